@@ -1,0 +1,67 @@
+import ./contents { Write }
+import ./disk { Crash }
+import ./log { frame }
+import ./replay { Commit }
+import ./tree { Place, Record, root }
+
+const small = Layout { block_count: 20, log_blocks: 2, name_blocks: 1 }
+
+// Adds /a, which has a page in block 10 and a tail that belongs in block 11.
+fn Store.add_file(edit self) {
+  write = Write { size: block_size + 2, first: 0, blocks: [10, 11], tail: [1, 2] }
+  records: List<Record> = [
+    Record { node: 1, change: :create(Place { folder: root, name: "a" }, :file) },
+    Record { node: 1, change: :write(write) },
+  ]
+
+  @commit(Map.of_pairs([(u32(10), page_of([7]))]), frame(Commit { number: 1, records }))
+}
+
+test "a layout needs room for a log, names and data" {
+  expect Store.format(Layout { ..small, block_count: 8 }) succeeds
+  expect Store.format(Layout { ..small, block_count: 7 }) fails :bad_layout
+  expect Store.format(Layout { ..small, log_blocks: each(0, u32.max_value()) }) fails :bad_layout
+  expect Store.format(Layout { ..small, name_blocks: 0 }) fails :bad_layout
+}
+
+test "a commit is never found without its pages" (crash: Crash) {
+  var store = Store.format(small), is_done = true
+  store.cut_power_after(each(0..=4))
+  store.add_file() catch :power_lost { is_done = false }
+
+  (found, tree) = Store.mount(store.disk.after_crash(crash))
+  if is_done { expect tree.nodes.has(1) }
+  if tree.nodes.has(1) { expect found.disk.read(10) == page_of([7]) }
+}
+
+test "a tail is in the log or in its block, wherever saving the tree stops" (crash: Crash) {
+  var store = Store.format(small)
+  store.add_file()
+  store.cut_power_after(each(0..=5))
+  store.save_tree(Map(), store.read_back().tree) catch :power_lost {}
+
+  (found, tree) = Store.mount(store.disk.after_crash(crash))
+  expect tree.contents(1).tail == [1, 2] or found.disk.read(11) == page_of([1, 2])
+}
+
+test "saving a tree costs what was predicted, and empties the log" {
+  var store = Store.format(small)
+  store.add_file()
+  tree = store.read_back().tree
+  before = store.disk.traffic.writes
+  store.save_tree(Map(), tree)
+  expect store.disk.traffic.writes - before == tree_cost(tree)
+  expect store.log.used == 0 and Store.mount(store.disk).0.log.used == 0
+}
+
+test "a flipped bit in the header or the table is noticed" {
+  var store = Store.format(small)
+  store.add_file()
+  store.save_tree(Map(), store.read_back().tree)
+
+  block = each(header_block, u32(small.table_start(1)))
+  var disk = copy store.disk, bytes = copy disk.read(block).value
+  bytes[each(0..42)] ^= 1
+  disk.write(block, page_of(bytes))
+  expect Store.mount(disk) fails :damaged
+}
