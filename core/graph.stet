@@ -1,0 +1,122 @@
+// Which pending operations depend on which. It knows nothing else about them.
+
+// Operations are numbered from 1, in the order they were made since the volume was mounted.
+pub type OpId = Size
+
+// Why an operation has to be saved. Each explanation finishes "A needs B, as B …".
+pub table Reason   | explanation: Str {
+  contents         | "made or changed the file"
+  name             | "gave it its name"
+  parent_folder    | "made or moved a folder above it"
+  vacated_name     | "vacated its name"
+  replaced         | "made, moved or changed what it replaces"
+  folder_entry     | "changed what's in the folder"
+  reused_blocks    | "freed blocks that it reuses"
+  reused_name_room | "freed room for names that it reuses"
+}
+
+pub data Need { on: OpId, reason: Reason }
+
+// What pulled an operation in: another one, or with none, the sync itself.
+pub data Cause { needed_by: OpId?, reason: Reason }
+pub type Causes = Map<OpId, Cause>
+
+// An operation leaves the graph when it's saved. A need for it may stay, and then counts as met.
+pub type Graph { pub readonly needs: Map<OpId, List<Need>> = Map(), pub readonly next_id: OpId = 1 }
+  // An operation only needs earlier ones, so there are no cycles.
+  claim every id, needs in @needs {
+    id < @next_id and every need in needs { need.on < id }
+  }
+
+pub fn Graph.new() -> Graph { Graph {} }
+
+pub fn Graph.add(edit self, take needs: List<Need>) -> OpId {
+  require every need in needs { need.on < @next_id }
+
+  id = @next_id
+  @needs[id] = needs
+  @next_id += 1
+  id
+}
+
+pub fn Graph.remove(edit self, id: OpId) { @needs.swap_remove(id) }
+
+// Returns the pending operations that are wanted, directly or through others.
+pub fn Graph.closure(self, wanted: [Need]) -> Causes {
+  claim @is_met(wanted, result)
+  claim every id, _ in result { @needs.has(id) and @is_met(@needs[id], result) }
+  claim every id, cause in result { @is_true_cause(id, cause, wanted, result) }
+
+  var found = Causes(), waiting = List<OpId>()
+  @pull(wanted, none, edit found, edit waiting)
+  while waiting.pop() is some(next) {
+    invariant @is_met(wanted, found)
+    invariant every id in waiting { found.has(id) }
+    invariant every id, _ in found {
+      @needs.has(id) and (waiting.has(id) or @is_met(@needs[id], found))
+    }
+
+    invariant every id, cause in found { @is_true_cause(id, cause, wanted, found) }
+
+    @pull(@needs[next], next, edit found, edit waiting)
+  }
+
+  found
+}
+
+fn Graph.pull(self, needs: [Need], needed_by: OpId?, edit found: Causes, edit waiting: List<OpId>) {
+  claim @is_met(needs, found)
+  claim every id, cause in old found { found.get(id) == cause }
+  claim every id in old waiting { waiting.has(id) }
+  claim every id in waiting { (old waiting).has(id) or found.has(id) }
+  claim every id, cause in found {
+    (old found).has(id)
+      or (@needs.has(id)
+        and waiting.has(id)
+        and cause.needed_by == needed_by
+        and needs.has(Need { on: id, reason: cause.reason }))
+  }
+
+  for need in needs {
+    if @needs.has(need.on) and not found.has(need.on) {
+      found[need.on] = Cause { needed_by, reason: need.reason }
+      waiting.push(need.on)
+    }
+  }
+}
+
+spec fn Graph.is_met(self, needs: [Need], chosen: Causes) -> Bool {
+  every need in needs { chosen.has(need.on) or not @needs.has(need.on) }
+}
+
+spec fn Graph.is_true_cause(self, id: OpId, cause: Cause, wanted: [Need], chosen: Causes) -> Bool {
+  need = Need { on: id, reason: cause.reason }
+  other = cause.needed_by else return wanted.has(need)
+  chosen.has(other) and @needs.has(other) and @needs[other].has(need)
+}
+
+// A choice whose causes are all true, as the closure's are, has nothing to spare: any other choice
+// that meets every need includes all of it.
+pub proof fn nothing_is_spare(
+  graph: Graph,
+  wanted: [Need],
+  chosen: Causes,
+  other: Causes,
+  id: OpId,
+) {
+  require every each, cause in chosen {
+    graph.needs.has(each) and graph.is_true_cause(each, cause, wanted, chosen)
+  }
+
+  require graph.is_met(wanted, other)
+  require every each, _ in other {
+    graph.needs.has(each) and graph.is_met(graph.needs[each], other)
+  }
+
+  claim if chosen.has(id) { other.has(id) }
+  decreases graph.next_id - id
+
+  if chosen.get(id)?.needed_by is some(later) {
+    nothing_is_spare(graph, wanted, chosen, other, later)
+  }
+}
