@@ -188,3 +188,8 @@ pub fn Live.retire(edit self, op: OpId) {
   for (block, _) in saved.pages { @cache.drop_saved(op, block) }
   if @cut_short.get(saved.record.node) == op { @cut_short.swap_remove(saved.record.node) }
 }
+
+// Call this when a table has just been saved, which puts each saved tail in its block.
+pub fn Live.drop_saved_tails(edit self) {
+  @tree.drop_tails(node => @latest.last_write(node) is none)
+}

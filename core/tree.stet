@@ -168,3 +168,13 @@ fn Tree.unlink(edit self, place: Place) {
   if edit @nodes[place.folder].body is :folder(entries) { entries.swap_remove(place.name) }
   @totals.name_bytes -= place.name.size
 }
+
+// Drops the tails that have been written to their blocks.
+pub fn Tree.drop_tails(edit self, is_written: fn(NodeId) -> Bool) {
+  for id, edit node in @nodes {
+    if edit node.body is :file(contents) and not contents.tail.is_empty() and is_written(id) {
+      contents.tail = []
+      @totals.tails -= 1
+    }
+  }
+}

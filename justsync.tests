@@ -1,0 +1,88 @@
+fn pages(count: Size, letter: Str = "x") -> Text { letter.repeat(count * block_size) }
+fn Volume.restarted(self) -> Volume { Volume.mount(@after_crash()) }
+
+fn Volume.add(edit self, path: Str, bytes: [u8]) {
+  @create(path)
+  @append(path, bytes)
+}
+
+// Someone else has a large write pending.
+fn busy_volume(log_blocks: u32 = 64) -> Volume {
+  var volume = Volume.format(1024, log_blocks)
+  volume.add("/video", pages(200))
+  volume
+}
+
+test "a synced file survives a crash, with its folders and nothing else" {
+  var volume = busy_volume()
+  volume.make_folder("/db")
+  volume.add("/db/wal", "synced")
+  volume.add("/db/other", "lost")
+  volume.sync("/db/wal")
+  volume.append("/db/wal", ", and lost")
+  expect volume.read("/db/wal", 8, 3) == "and" and volume.pending_count() == 5
+
+  found = volume.restarted()
+  expect found.list("/") == ["db"] and found.list("/db") == ["wal"]
+  expect found.read("/db/wal") == "synced"
+  expect found.kind("/db") == :folder and found.kind("/db/wal") == :file
+  expect found.kind("/video") is none
+}
+
+test "a small append takes one write, and one more if it fills a block" {
+  var volume = busy_volume()
+  volume.create("/wal")
+  for i in 0..50 {
+    before = volume.traffic()
+    volume.append("/wal", "x".repeat(500))
+    volume.sync("/wal")
+    cost = if (i + 1) * 500 / block_size > i * 500 / block_size { 2 } else { 1 }
+    expect volume.traffic()
+      == Traffic { writes: before.writes + cost, flushes: before.flushes + cost }
+  }
+
+  expect volume.restarted().read("/wal") == "x".repeat(25_000)
+}
+
+test "many appends take a write for each block that they fill, and one more" {
+  var volume = busy_volume()
+  volume.create("/wal")
+  for _ in 0..2000 { volume.append("/wal", "twenty bytes of log\n") }
+  before = volume.traffic().writes
+  volume.sync("/wal")
+  expect volume.traffic().writes - before == 40_000 / block_size + 1
+  expect volume.restarted().read("/wal") == "twenty bytes of log\n".repeat(2000)
+}
+
+test "a full log doesn't make a sync wait for someone else's write" {
+  var volume = busy_volume(log_blocks: 2)
+  volume.create("/wal")
+  for i in 1..10 {
+    volume.append("/wal", "x")
+    volume.sync("/wal")
+    expect volume.restarted().read("/wal") == "x".repeat(i)
+  }
+
+  expect volume.restarted().list("/") == ["wal"]
+}
+
+test "syncing a folder saves a removal from it" {
+  var volume = busy_volume()
+  volume.make_folder("/db")
+  volume.add("/db/lock", "held")
+  volume.sync("/db/lock")
+  volume.remove("/db/lock")
+  expect volume.restarted().list("/db") == ["lock"]
+  volume.sync("/db")
+  expect volume.restarted().list("/db") == []
+}
+
+test "once the power fails, so does every call" {
+  var volume = busy_volume()
+  volume.cut_power_after(100)
+  expect volume.sync("/video") fails :power_lost
+  expect volume.sync("/") fails :power_lost
+  expect volume.create("/a") fails :power_lost
+  expect volume.read("/video") fails :power_lost
+  expect volume.restarted().list("/") == []
+}
