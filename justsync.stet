@@ -6,10 +6,12 @@
 pub module
 
 import ./core/disk
+import ./core/graph
 import ./core/layout { Layout }
 import ./core/live { Live }
 import ./core/plan { Plan }
 import ./core/problem
+import ./core/report
 import ./core/store { Store }
 import ./core/tree
 
@@ -18,6 +20,14 @@ pub type Disk = disk.Disk
 pub type Kind = tree.Kind
 pub type Problem = problem.Problem
 pub type Traffic = disk.Traffic
+
+// A report, and its parts.
+pub type Report = report.Report
+pub type Method = report.Method
+pub type Pulled = report.Pulled
+pub type Operation = live.Operation
+pub type Cause = graph.Cause
+pub type Reason = graph.Reason
 
 pub const block_size = disk.block_size
 
@@ -112,9 +122,20 @@ pub fn Volume.list(self, path: Str) -> List<Text> fails Problem {
 
 // Makes a file's bytes and its path survive a crash. For a folder, it saves its path and the names
 // in it, which is how to save a removal, but not the bytes of its files.
-pub fn Volume.sync(edit self, path: Str) fails Problem {
+pub fn Volume.sync(edit self, path: Str) -> ignorable Report fails Problem {
+  (plan, summary) = @plan_sync(path)
+  plan.carry_out(edit @live, edit @store)
+  summary
+}
+
+// Returns the report that a sync would, and saves nothing.
+pub fn Volume.explain(self, path: Str) -> Report fails Problem { @plan_sync(path).1 }
+
+fn Volume.plan_sync(self, path: Str) -> (Plan, Report) fails Problem {
   causes = @live.graph.closure(@live.latest.needs_of_sync(@live.tree, @find(path)))
-  Plan.short(@live, @store, causes.keys().sorted()).carry_out(edit @live, edit @store)
+  plan = Plan.short(@live, @store, causes.keys().sorted())
+  summary = report.describe(plan, causes, @live)
+  (plan, summary)
 }
 
 // How many operations a crash would lose.

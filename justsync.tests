@@ -86,3 +86,54 @@ test "once the power fails, so does every call" {
   expect volume.read("/video") fails :power_lost
   expect volume.restarted().list("/") == []
 }
+
+test "a sync explains a new folder and a vacated name, and leaves the renamed file's bytes" {
+  var volume = busy_volume()
+  volume.make_folder("/old")
+  volume.rename("/video", "/old/video")
+  volume.add("/video", "new")
+
+  preview = volume.explain("/video")
+  expect volume.restarted().list("/") == []
+  expect volume.sync("/video") == preview
+  expect "{preview}" == """
+    short commit: 5 operations in 1 write, 1 left in memory
+      #1 create /video (for #4: gave it its name)
+      #3 make folder /old (for #4: made or moved a folder above it)
+      #4 rename /video to /old/video (for #5: vacated its name)
+      #5 create /video (for the sync: gave it its name)
+      #6 append 3 bytes to /video (for the sync: made or changed the file)
+    """
+
+  expect volume.sync("/video")
+    == Report { method: :nothing, pulled: [], writes: 0, left_pending: 1 }
+}
+
+test "a removed file that a crash brings back hasn't lost its blocks to another" {
+  var volume = Volume.format(12, log_blocks: 4)
+  volume.add("/old", pages(3, "o"))
+  volume.sync("/old")
+  volume.remove("/old")
+  volume.add("/new", pages(2, "n"))
+  cause = Cause { needed_by: 5, reason: :reused_blocks }
+  expect volume.explain("/new").pulled[0]
+    == Pulled { id: 3, operation: :remove("/old"), cause, round: 1 }
+
+  steps = each(0..=6)
+  volume.cut_power_after(steps)
+  expect volume.sync("/new") fails :power_lost
+  found = Volume.mount(volume.after_crash(:keep_all))
+  match steps {
+    0 => expect found.list("/") == ["old"] and found.read("/old") == pages(3, "o")
+    6 => expect found.list("/") == ["new"] and found.read("/new") == pages(2, "n")
+    else => expect found.list("/") == []
+  }
+}
+
+test "the pages of a file that's removed before it's saved are never written" {
+  var volume = busy_volume()
+  volume.remove("/video")
+  volume.create("/video")
+  synced = volume.sync("/video")
+  expect synced.pulled.size == 4 and synced.writes == 1
+}

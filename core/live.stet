@@ -21,6 +21,20 @@ pub type Operation =
   | write(Text, Size)
   | resize(Text, Size)
 
+Operation is Shown {
+  fn text(self) -> Text {
+    match self {
+      :make_folder(path) => "make folder {path}"
+      :create(path) => "create {path}"
+      :rename(from, to) => "rename {from} to {to}"
+      :remove(path) => "remove {path}"
+      :append(path, size) => "append {size.with_noun("byte", "bytes")} to {path}"
+      :write(path, size) => "write {size.with_noun("byte", "bytes")} in {path}"
+      :resize(path, size) => "resize {path} to {size.with_noun("byte", "bytes")}"
+    }
+  }
+}
+
 pub data Pending {
   operation: Operation,
   record: Record,

@@ -6,7 +6,7 @@ import ./log { frame }
 import ./problem { Problem }
 import ./replay { Commit, Saved }
 import ./rounds
-import ./store { Store }
+import ./store { Store, tree_cost }
 import ./tree { NodeId, Record, Tree }
 
 // A commit goes in the log if it fits. Otherwise it's merged with what's saved into a new table,
@@ -79,6 +79,17 @@ fn pages_of(live: Live, ops: [OpId]) -> Map<Block, Page> {
   }
 
   pages
+}
+
+pub fn Plan.writes(self) -> Int {
+  @rounds.sum(round => round.pages.size + round.ending.writes())
+}
+
+fn Ending.writes(self) -> Int {
+  match self {
+    :commit(blocks) => blocks.size
+    :compaction(tree) => tree_cost(tree)
+  }
 }
 
 pub fn Plan.carry_out(self, edit live: Live, edit store: Store) fails Problem {
