@@ -133,9 +133,18 @@ pub fn Volume.explain(self, path: Str) -> Report fails Problem { @plan_sync(path
 
 fn Volume.plan_sync(self, path: Str) -> (Plan, Report) fails Problem {
   causes = @live.graph.closure(@live.latest.needs_of_sync(@live.tree, @find(path)))
-  plan = Plan.short(@live, @store, causes.keys().sorted())
+  plan = Plan.cheapest(@live, @store, causes.keys().sorted())
   summary = report.describe(plan, causes, @live)
   (plan, summary)
+}
+
+// Saves every pending operation, and empties the log.
+pub fn Volume.checkpoint(edit self) -> ignorable Report fails Problem {
+  @check_power()
+  plan = Plan.full(@live, @store)
+  summary = report.describe(plan, Map(), @live)
+  plan.carry_out(edit @live, edit @store)
+  summary
 }
 
 // How many operations a crash would lose.

@@ -137,3 +137,48 @@ test "the pages of a file that's removed before it's saved are never written" {
   synced = volume.sync("/video")
   expect synced.pulled.size == 4 and synced.writes == 1
 }
+
+// It takes four blocks of the log to record this.
+fn Volume.shuffle(edit self, path: Str) {
+  other = "/" + "n".repeat(200)
+  for _ in 0..70 {
+    @rename(path, other)
+    @rename(other, path)
+  }
+}
+
+test "a sync falls back to a checkpoint when that takes fewer writes" {
+  var volume = Volume.format(1024)
+  volume.add("/a", "needed")
+  volume.create("/b")
+  volume.shuffle("/a")
+  synced = volume.sync("/a")
+  expect synced.method == :checkpoint and synced.writes == 3 and synced.left_pending == 0
+  expect synced.pulled.filter(it => it.cause is none).map(it => it.operation) == [:create("/b")]
+  expect volume.restarted().list("/") == ["a", "b"] and volume.restarted().read("/a") == "needed"
+}
+
+test "a tie goes to the short commit" {
+  var volume = Volume.format(1024)
+  volume.add("/a", "needed")
+  volume.add("/b", "one more write")
+  volume.shuffle("/a")
+  var other = copy volume
+  expect other.checkpoint().writes == 4
+  synced = volume.sync("/a")
+  expect synced.method == :short_commit and synced.writes == 4
+}
+
+test "an interrupted checkpoint spares synced bytes that were cut off and rewritten" (
+  crash: Crash,
+) {
+  var volume = Volume.format(64)
+  volume.add("/a", "synced bytes")
+  volume.checkpoint()
+  volume.resize("/a", 3)
+  volume.append("/a", "tax")
+
+  volume.cut_power_after(each(0..=3))
+  expect volume.checkpoint() fails :power_lost
+  expect Volume.mount(volume.after_crash(crash)).read("/a") == "synced bytes"
+}

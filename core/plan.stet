@@ -10,11 +10,36 @@ import ./store { Store, tree_cost }
 import ./tree { NodeId, Record, Tree }
 
 // A commit goes in the log if it fits. Otherwise it's merged with what's saved into a new table,
-// which empties the log and still leaves unrelated operations in memory.
-pub type Ending = commit(List<Page>) | compaction(Tree)
+// which empties the log and still leaves unrelated operations in memory. A checkpoint makes its
+// table from the live tree, so it only holds how many writes that takes.
+pub type Ending = commit(List<Page>) | compaction(Tree) | checkpoint(Int)
 
 pub data Round { ops: List<OpId>, pages: Map<Block, Page>, ending: Ending }
 pub data Plan { rounds: List<Round> }
+
+// Saves these operations, or all that are pending if that takes fewer writes.
+pub fn Plan.cheapest(live: Live, store: Store, ops: [OpId]) -> Plan fails Problem {
+  short = Plan.short(live, store, ops)
+
+  // No checkpoint writes less than this, so most syncs never look at the other operations.
+  if short.writes() <= live.cache.page_count() + tree_cost(live.tree) { return short }
+  full = Plan.full(live, store)
+  if full.writes() < short.writes() { full } else { short }
+}
+
+// Saves every pending operation.
+pub fn Plan.full(live: Live, store: Store) -> Plan fails Problem {
+  var groups = rounds.split(live.graph, live.pending.keys().sorted())
+  ops = groups.pop() else []
+  var plan = plan_commits(live, store, groups)
+  plan.rounds.push(Round {
+    pages: pages_of(live, ops),
+    ops,
+    ending: :checkpoint(tree_cost(live.tree)),
+  })
+
+  plan
+}
 
 // Saves just these operations, which are in order and include all that they need.
 pub fn Plan.short(live: Live, store: Store, ops: [OpId]) -> Plan fails Problem {
@@ -89,6 +114,7 @@ fn Ending.writes(self) -> Int {
   match self {
     :commit(blocks) => blocks.size
     :compaction(tree) => tree_cost(tree)
+    :checkpoint(writes) => writes
   }
 }
 
@@ -97,10 +123,11 @@ pub fn Plan.carry_out(self, edit live: Live, edit store: Store) fails Problem {
     match round.ending {
       :commit(blocks) => store.commit(round.pages, blocks)
       :compaction(tree) => store.save_tree(round.pages, tree)
+      :checkpoint(_) => store.save_tree(round.pages, live.tree)
     }
 
     for op in round.ops { live.retire(op) }
   }
 
-  if @rounds.last()?.ending is some(:compaction(_)) { live.drop_saved_tails() }
+  if @rounds.last()?.ending is some(:compaction(_) | :checkpoint(_)) { live.drop_saved_tails() }
 }

@@ -8,8 +8,11 @@ pub table Method | title: Str {
   nothing        | "nothing to save"
   short_commit   | "short commit"
   compaction     | "compaction"
+  checkpoint     | "full checkpoint"
 }
 
+// An operation has no cause if it was only saved because a checkpoint saves everything.
+//
 // Each round is saved whole or not at all. They count from 1, and there's only one unless blocks
 // were reused.
 pub data Pulled { id: OpId, operation: Operation, cause: Cause?, round: Size }
@@ -39,6 +42,7 @@ pub fn describe(plan: Plan, causes: Causes, live: Live) -> Report {
 
 fn method_of(plan: Plan) -> Method {
   if plan.rounds.is_empty() { return :nothing }
+  if plan.rounds.any(round => round.ending is :checkpoint(_)) { return :checkpoint }
   if plan.rounds.any(round => round.ending is :compaction(_)) { :compaction } else { :short_commit }
 }
 
