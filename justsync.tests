@@ -182,3 +182,14 @@ test "an interrupted checkpoint spares synced bytes that were cut off and rewrit
   expect volume.checkpoint() fails :power_lost
   expect Volume.mount(volume.after_crash(crash)).read("/a") == "synced bytes"
 }
+
+test "a round that's logged after a compaction in the same sync is recovered" {
+  var volume = Volume.format(14, log_blocks: 1)
+  volume.add("/old", "old")
+  volume.sync("/old")
+  volume.add("/video", pages(volume.free_blocks()))
+  volume.remove("/old")
+  volume.add("/new", "new")
+  expect volume.sync("/new").method == :compaction
+  expect volume.restarted().list("/") == ["new"]
+}

@@ -60,7 +60,7 @@ pub fn Store.commit(edit self, pages: Map<Block, Page>, frame: [Page]) fails Pro
 // How many blocks save_tree writes, apart from the pages that it's given.
 pub fn tree_cost(tree: Tree) -> Int { tree.totals.tails + blocks_for(table_size(tree.totals)) + 1 }
 
-// Replaces all that's saved with this tree, and empties the log.
+// Replaces all that's saved with this tree, and empties the log. That counts as the next commit.
 pub fn Store.save_tree(edit self, pages: Map<Block, Page>, tree: Tree) fails Problem {
   for block, page in pages { @disk.write(block, page) }
   for _, node in tree.nodes {
@@ -73,7 +73,7 @@ pub fn Store.save_tree(edit self, pages: Map<Block, Page>, tree: Tree) fails Pro
     slot: 1 - @header.slot,
     table_size: bytes.size,
     table_crc: crc.crc32c(0, bytes),
-    last_commit: @last_commit,
+    last_commit: @last_commit + 1,
   }
 
   start = header.layout.table_start(header.slot)
@@ -83,6 +83,7 @@ pub fn Store.save_tree(edit self, pages: Map<Block, Page>, tree: Tree) fails Pro
   @disk.flush()
   @header = header
   @log.restart()
+  @last_commit += 1
 }
 
 // This is safe to tear: any saved bytes in the block are written again as they were.
