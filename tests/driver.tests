@@ -1,0 +1,98 @@
+// Makes the same random calls on a volume and on the model.
+import justsync { Report, Volume, block_size }
+import random { Rng }
+import ./model { Call, Model, View }
+
+// On the small ones, syncs reuse blocks and room for names, and fill the log.
+pub table Setup | block_count: u32 | log_blocks: u32 | name_size: Size {
+  roomy         | 2000             | 200             | 1
+  short_log     | 2000             | 1               | 1
+  few_blocks    | 34               | 20              | 1
+  long_names    | 200              | 6               | 700
+  cramped       | 14               | 2               | 700
+}
+
+pub data Driver { volume: Volume, model: Model, rng: Rng, setup: Setup }
+
+pub fn Driver.new(setup: Setup, seed: Int) -> Driver {
+  volume = Volume.format(setup.block_count, setup.log_blocks, name_blocks: 1)
+  Driver { volume, model: Model.new(), rng: random.new(seed), setup }
+}
+
+// The volume has to refuse what the model does, and otherwise may only run out of space.
+pub fn Driver.make_call(edit self) {
+  call = @pick_call()
+  run(edit @volume, call) catch problem {
+    match problem {
+      :volume_full => expect @volume.free_blocks() < 8
+      :names_full => expect @setup.name_size > 1
+      else => expect @model.run(call) fails _
+    }
+
+    return
+  }
+
+  @model.run(call)
+}
+
+fn run(edit volume: Volume, call: Call) {
+  match call {
+    :make_folder(path) => volume.make_folder(path)
+    :create(path) => volume.create(path)
+    :append(path, bytes) => volume.append(path, bytes)
+    :write(path, offset, bytes) => volume.write(path, offset, bytes)
+    :resize(path, size) => volume.resize(path, size)
+    :rename(from, to) => volume.rename(from, to)
+    :remove(path) => volume.remove(path)
+  }
+}
+
+fn Driver.pick_call(edit self) -> Call {
+  match @rng.below(16) {
+    0 | 1 => :make_folder(@pick_place())
+    2..=4 => :create(@pick_place())
+    5..=7 => :append(@pick_path(), @pick_bytes())
+    8 | 9 => :write(@pick_path(), @pick_size(), @pick_bytes())
+    10 | 11 => :resize(@pick_path(), @pick_size())
+    12..=14 => :rename(@pick_path(), @pick_place())
+    else => :remove(@pick_path())
+  }
+}
+
+pub fn Driver.pick_path(edit self) -> Text { @pick(@model.live_view().keys() + ["/"]) }
+
+// There are only three names, so that they often clash.
+fn Driver.pick_place(edit self) -> Text {
+  folder = @pick(@model.live_view().filter((_, item) => item is :folder).keys() + [""])
+  "{folder}/{@pick(["a", "b", "cc"]).repeat(@setup.name_size)}"
+}
+
+fn Driver.pick(edit self, choices: [Text]) -> Text { choices[@rng.below(choices.size)] }
+
+fn Driver.pick_size(edit self) -> Size {
+  match @rng.below(3) {
+    0 => @rng.below(20)
+    1 => (1 + @rng.below(2)) * block_size - 1 + @rng.below(3)
+    else => @rng.below(2 * block_size)
+  }
+}
+
+fn Driver.pick_bytes(edit self) -> List<u8> {
+  size = @pick_size()
+  @rng.bytes(size)
+}
+
+pub fn view_of(volume: Volume) -> View {
+  var view = View(), folders: List<Text> = [""]
+  while folders.pop() is some(folder) {
+    for name in volume.list("{folder}/") {
+      path = "{folder}/{name}"
+      view[path] = if volume.kind(path) == :file { :file(volume.read(path)) } else { :folder }
+      if view[path] is :folder { folders.push(path) }
+    }
+  }
+
+  view
+}
+
+pub fn ids_of(report: Report) -> List<Size> { report.pulled.map(pulled => pulled.id).sorted() }

@@ -1,0 +1,48 @@
+import justsync { Report, Volume }
+import ./driver { Driver, Setup, ids_of, view_of }
+
+test "a sync saves exactly what the model says it depends on" (setup: Setup, seed: Int) {
+  var driver = Driver.new(setup, seed)
+  for _ in 0..12 {
+    for _ in 0..driver.rng.below(20) { driver.make_call() }
+    expect view_of(driver.volume) == driver.model.live_view()
+
+    path = driver.pick_path()
+    report = sync_and_count(edit driver.volume, path)
+    reuses = reuses_in(report)
+    if setup is :roomy | :short_log { expect reuses == [] }
+    if report.method is :checkpoint {
+      expect ids_of(report) == driver.model.pending_ids()
+    } else {
+      expect ids_of(report) == driver.model.needed_by_sync(path, reuses)
+    }
+
+    // The disk has to agree with the report.
+    driver.model.save(ids_of(report))
+    expect report.left_pending == driver.model.pending_ids().size
+    expect view_of(Volume.mount(driver.volume.after_crash())) == driver.model.saved_view()
+  }
+}
+
+// The report has to match both the preview and the disk's own count, and not lose to a checkpoint.
+fn sync_and_count(edit volume: Volume, path: Str) -> Report {
+  var other = copy volume
+  other.checkpoint()
+  preview = volume.explain(path)
+  before = volume.traffic().writes
+  report = volume.sync(path)
+  expect report == preview and report.writes == volume.traffic().writes - before
+  expect volume.traffic().writes <= other.traffic().writes
+  report
+}
+
+fn reuses_in(report: Report) -> List<(Size, Size)> {
+  report.pulled.filter_map(pulled => {
+    cause = try pulled.cause
+    if cause.reason is :reused_blocks | :reused_name_room {
+      (try cause.needed_by, pulled.id)
+    } else {
+      none
+    }
+  })
+}
