@@ -1,0 +1,79 @@
+import justsync { Crash, Report, Volume }
+import ./driver { Driver, Setup, ids_of, view_of }
+import ./model { Model }
+
+// Syncs the path, or with none, makes a checkpoint.
+fn save(edit volume: Volume, path: Text?) -> Report {
+  if path is some(synced) { volume.sync(synced) } else { volume.checkpoint() }
+}
+
+test "a power cut at any step leaves whole rounds, on a volume that still works" (
+  setup: Setup,
+  seed: Int,
+) {
+  var driver = Driver.new(setup, seed)
+  for _ in 0..8 {
+    for _ in 0..driver.rng.below(25) { driver.make_call() }
+    path: Text? = if driver.rng.below(4) == 0 { none } else { driver.pick_path() }
+    var finished = copy driver.volume
+    report = save(edit finished, path)
+    steps = report.writes + finished.traffic().flushes - driver.volume.traffic().flushes
+
+    outcomes = after_each_round(driver.model, report)
+    var survivors = List<(Volume, Model)>()
+    for step in 0..steps {
+      var cut = copy driver.volume
+      cut.cut_power_after(step)
+      expect save(edit cut, path) fails :power_lost
+      for crash in [Crash.keep_all, :scramble(driver.rng.below(1 << 30))] {
+        found = Volume.mount(cut.after_crash(crash))
+        view = view_of(found)
+        matching = outcomes.filter(model => model.saved_view() == view)
+        expect not matching.is_empty()
+        expect view_of(Volume.mount(found.after_crash(crash))) == view
+        survivors.push((found, matching[0]))
+      }
+    }
+
+    // Sometimes the run goes on from one of those crashes.
+    if steps > 0 and driver.rng.below(3) == 0 {
+      (driver.volume, driver.model) = survivors.remove(driver.rng.below(survivors.size))
+      driver.model.crash()
+    } else {
+      driver.volume = finished
+      driver.model.save(ids_of(report))
+    }
+  }
+}
+
+fn after_each_round(model: Model, report: Report) -> List<Model> {
+  var outcomes: List<Model> = [model], next = copy model
+  for round in report.pulled.chunks_by(pulled => pulled.round) {
+    next.save(round.map(pulled => pulled.id))
+    outcomes.push(next)
+  }
+
+  outcomes
+}
+
+// This relies on neither the reports nor the model's dependencies, which could share a mistake.
+test "a synced file that's left alone survives whatever else happens" (setup: Setup, seed: Int) {
+  var driver = Driver.new(setup, seed), promised = Map<Text, List<u8>>()
+  for _ in 0..20 {
+    for _ in 0..driver.rng.below(10) {
+      driver.make_call()
+      now = driver.model.live_view()
+      promised.retain((path, bytes) => now.get(path) == :file(bytes))
+    }
+
+    path = driver.pick_path()
+    if driver.rng.below(6) == 0 { driver.volume.cut_power_after(driver.rng.below(6)) }
+    var has_power = true
+    _ = driver.volume.sync(path) catch :power_lost { has_power = false }
+    if has_power and driver.volume.kind(path) == :file { promised[path] = driver.volume.read(path) }
+
+    found = Volume.mount(driver.volume.after_crash(:scramble(seed)))
+    expect promised.all((synced, bytes) => found.read(synced) == bytes)
+    if not has_power { return }
+  }
+}
