@@ -76,7 +76,7 @@ fn Disk.take_step(edit self) fails Problem {
 
 // Returns the disk that a restart would find if the machine crashed now.
 pub fn Disk.after_crash(self, crash: Crash) -> Disk {
-  var found = Disk { block_count: @block_count, blank: @blank, flushed: @flushed }
+  var found = Disk { block_count: @block_count, blank: @blank, flushed: copy @flushed }
   for block, page in @cached {
     match crash {
       :lose_all => {}

@@ -167,7 +167,7 @@ fn Live.run(
   growth = names_size(@tree.totals) - names_before
   @space.take_name_room(max(growth, 0), edit needs)
   needs.extend(reuses)
-  op = @graph.add(needs)
+  op = @graph.add(needs)  // allow(slow-guard): it's one pass over a list that was just built.
   holder = Holder { pages_to_write: @pages_before(record) + pages.size, op }
   @space.hold(holder, freed, max(-growth, 0))
   @latest.note(op, record, vacated)
