@@ -193,3 +193,12 @@ test "a round that's logged after a compaction in the same sync is recovered" {
   expect volume.sync("/new").method == :compaction
   expect volume.restarted().list("/") == ["new"]
 }
+
+test "the largest volume works, with a file that's been extended to 256 MiB" {
+  var volume = Volume.format(u32.max_value())
+  volume.create("/table")
+  volume.write("/table", 1 << 28, "end")
+  volume.sync("/table")
+  expect volume.restarted().read("/table", (1 << 28) - 1, 1 << 56) == [0, 'e', 'n', 'd']
+  expect volume.resize("/table", 1 << 56) fails :volume_full
+}

@@ -58,6 +58,11 @@ pub fn Cache.pages_after(
       continue
     }
 
+    if file.size <= from and from + block_size <= offset {
+      pages.push(disk.blank)  // It's shared, so preallocating a file takes little memory.
+      continue
+    }
+
     var page = @read(disk, file, min(from, file.size), min(to, file.size))
     page.grow_to(to - from, 0)
     (low, high) = (max(from, offset), min(to, end))

@@ -20,7 +20,7 @@ pub data Traffic { writes: Int = 0, flushes: Int = 0 }
 pub type Disk {
   pub readonly block_count: u32,
   pub readonly traffic: Traffic = Traffic {},
-  blank: Page,
+  pub readonly blank: Page,
   flushed: Map<Block, Page> = Map(),
   cached: Map<Block, Page> = Map(),
   steps_until_cut: Size? = none,
