@@ -202,3 +202,8 @@ test "the largest volume works, with a file that's been extended to 256 MiB" {
   expect volume.restarted().read("/table", (1 << 28) - 1, 1 << 56) == [0, 'e', 'n', 'd']
   expect volume.resize("/table", 1 << 56) fails :volume_full
 }
+
+test "a disk that was never formatted doesn't mount" {
+  expect Volume.mount(Disk.new(each(0, 1, 100))) fails :damaged
+  expect "{Problem.damaged}" == "the disk is damaged in a way that no crash explains"
+}
