@@ -1,7 +1,8 @@
 # Notes
 
 ## Open questions
-- **What if a synced file is changed again, and another sync needs that change?** Say `/log` is synced and then renamed to `/log.1`, and a new `/log` is synced. Both files can't be at their synced path. Here the later change wins: a synced file keeps its bytes and path until a later change to it, or to a folder above it, is saved. The sync that saves such a change always lists it.
+- **What if a synced file is changed again, and another sync saves that change?** Say `/log` is synced and then renamed to `/log.1`, and a new `/log` is synced. Both files can't be at their synced path. Here the later change wins: a synced file keeps its bytes and path until a later change to it, or to a folder above it, is saved, as a dependency or by a checkpoint. The sync's report always lists that change.
+- **May a file on a full volume reuse its own synced blocks?** Here it may. If it's cut to nothing and rewritten into those blocks, the cut has to be saved first, so a crash during that sync can leave it empty. The other choice is to refuse the write.
 - **What does "cheaper" measure?** Here it's the number of blocks that this sync writes. A tie goes to the short commit.
 
 ## Rules that must always hold
@@ -10,5 +11,17 @@
 3. Replaying the records twice gives the same volume as replaying them once.
 4. Whenever the power fails, the volume mounts again, and no file shows another file's bytes or half of a write.
 5. A sync falls back to a full checkpoint only when that writes fewer blocks, and its report says truly what it saved and what that cost.
-6. Syncing a small append takes one write, and one more if it fills a block, whatever else is pending, while the log has room.
+6. Syncing a small append takes one write, and one more if it fills a block, whatever else is pending, while the log has room and there are unused blocks.
 7. A call that's refused changes nothing, and a sync never fails for lack of space.
+
+## Other rules
+- Nothing is saved in the background. Each pending operation keeps its bytes in memory until it's saved, even if they've since been overwritten.
+- A file that was never synced can be found empty after a crash, if another sync needed its name but not its bytes.
+- Paths begin with `/`. Spare slashes are ignored, `.` and `..` are refused, and names are compared byte for byte.
+- There are no links, open handles or sparse files. A gap in a file is zeros, and takes blocks.
+- An overwrite needs a free block for each one that it touches, and so does the first append after a pending cut. Removing or cutting a file needs none.
+- Writing no bytes, resizing to the same size and renaming to the same path aren't operations.
+- A name has no limit of its own, but all names share the room that the volume was formatted with.
+- Operations are numbered from 1 again after each mount.
+- In a crash, each sector of 512 bytes is written whole or not at all.
+- A mount refuses a damaged header or table, and a damaged commit that has another after it. A damaged last commit looks like a torn one, and is dropped. Data blocks have no checksums.
