@@ -1,11 +1,6 @@
 import justsync { Crash, Report, Volume }
-import ./driver { Driver, Setup, ids_of, view_of }
+import ./driver { Driver, Setup, ids_of, save, view_of }
 import ./model { Model }
-
-// Syncs the path, or with none, makes a checkpoint.
-fn save(edit volume: Volume, path: Text?) -> Report {
-  if path is some(synced) { volume.sync(synced) } else { volume.checkpoint() }
-}
 
 test "a power cut at any step leaves whole rounds, on a volume that still works" (
   setup: Setup,

@@ -1,5 +1,5 @@
 // Makes the same random calls on a volume and on the model.
-import justsync { Report, Volume, block_size }
+import justsync { Crash, Report, Volume, block_size }
 import random { Rng }
 import ./model { Call, Model, View }
 
@@ -80,6 +80,24 @@ fn Driver.pick_size(edit self) -> Size {
 fn Driver.pick_bytes(edit self) -> List<u8> {
   size = @pick_size()
   @rng.bytes(size)
+}
+
+// Syncs the path, or with none, makes a checkpoint.
+pub fn save(edit volume: Volume, path: Text?) -> Report {
+  if path is some(synced) { volume.sync(synced) } else { volume.checkpoint() }
+}
+
+// What a mount finds if the power is cut at each step of that save.
+pub fn interrupted(volume: Volume, path: Text?, crashes: [Crash]) -> List<Volume> {
+  var found = List<Volume>(), steps: Size = 0
+  loop {
+    var cut = copy volume, has_power = true
+    cut.cut_power_after(steps)
+    _ = save(edit cut, path) catch :power_lost { has_power = false }
+    if has_power { return found }
+    for crash in crashes { found.push(Volume.mount(cut.after_crash(crash))) }
+    steps += 1
+  }
 }
 
 pub fn view_of(volume: Volume) -> View {
