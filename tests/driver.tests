@@ -19,9 +19,11 @@ pub fn Driver.new(setup: Setup, seed: Int) -> Driver {
   Driver { volume, model: Model.new(), rng: random.new(seed), setup }
 }
 
-// The volume has to refuse what the model does, and otherwise may only run out of space.
-pub fn Driver.make_call(edit self) {
-  call = @pick_call()
+pub fn Driver.make_call(edit self) { _ = @try_call(@pick_call()) }
+
+// Returns false if the call is refused. The volume has to refuse what the model does, and otherwise
+// may only run out of space.
+pub fn Driver.try_call(edit self, call: Call) -> Bool {
   run(edit @volume, call) catch problem {
     match problem {
       :volume_full => expect @volume.free_blocks() < 8
@@ -29,10 +31,11 @@ pub fn Driver.make_call(edit self) {
       else => expect @model.run(call) fails _
     }
 
-    return
+    return false
   }
 
   @model.run(call)
+  true
 }
 
 fn run(edit volume: Volume, call: Call) {
@@ -69,7 +72,7 @@ fn Driver.pick_place(edit self) -> Text {
 
 fn Driver.pick(edit self, choices: [Text]) -> Text { choices[@rng.below(choices.size)] }
 
-fn Driver.pick_size(edit self) -> Size {
+pub fn Driver.pick_size(edit self) -> Size {
   match @rng.below(3) {
     0 => @rng.below(20)
     1 => (1 + @rng.below(2)) * block_size - 1 + @rng.below(3)
@@ -77,7 +80,7 @@ fn Driver.pick_size(edit self) -> Size {
   }
 }
 
-fn Driver.pick_bytes(edit self) -> List<u8> {
+pub fn Driver.pick_bytes(edit self) -> List<u8> {
   size = @pick_size()
   @rng.bytes(size)
 }

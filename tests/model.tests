@@ -165,7 +165,7 @@ fn Model.child(self, folder: Int, name: Str) -> Int? {
 fn Model.has_children(self, folder: Int) -> Bool { @live.any((_, node) => node.folder == folder) }
 fn Model.is_folder(self, node: Int) -> Bool { node == 0 or @live[node].item is :folder }
 
-fn Model.bytes_at(self, path: Str) -> List<u8> {
+pub fn Model.bytes_at(self, path: Str) -> List<u8> {
   some(:file(bytes)) = @live.get(@find(path))?.item else fail Refused {}
   bytes
 }
