@@ -86,12 +86,14 @@ pub fn Store.save_tree(edit self, pages: Map<Block, Page>, tree: Tree) fails Pro
   @last_commit += 1
 }
 
-// This is safe to tear: any saved bytes in the block are written again as they were.
+// This is safe to tear: any saved bytes in the block are written again as they were. That includes
+// those past the file's end, which are still in use on the disk until the cut is saved.
 fn Store.write_tail(edit self, contents: Contents) fails Problem {
   block = contents.blocks[contents.blocks.size - 1]
   end = contents.size % block_size
-  page = page_of(concat([@disk.read(block).value[..end - contents.tail.size], contents.tail]))
-  @disk.write(block, page)
+  var bytes = copy @disk.read(block).value
+  bytes[end - contents.tail.size..end].copy_from(contents.tail)
+  @disk.write(block, page_of(bytes))
 }
 
 pub fn Store.cut_power_after(edit self, steps: Size) { @disk.cut_power_after(steps) }
