@@ -1,16 +1,14 @@
 # Notes
 
 ## Open questions
-- **What if a synced file is changed again, and another sync saves that change?** Say `/log` is synced and then renamed to `/log.1`, and a new `/log` is synced. Both files can't be at their synced path. Here the later change wins: a synced file keeps its bytes and path until a later change to it, or to a folder above it, is saved, as a dependency or by a checkpoint. The sync's report always lists that change.
-- **May a file on a full volume reuse its own synced blocks?** Here it may. If it's cut to nothing and rewritten into those blocks, the cut has to be saved first, so a crash during that sync can leave it empty. The other choice is to refuse the write.
-- **What does "cheaper" measure?** Here it's the number of blocks that this sync writes. A tie goes to the short commit.
+None.
 
 ## Rules that must always hold
-1. After a crash, a file that I synced has the bytes that I synced, at the path where I synced it.
+1. After a crash, a file that I synced has the bytes that I synced, at the path where I synced it. A later change to it, or to a folder above it, wins once it's saved, whether by another sync or by a checkpoint.
 2. A short commit saves exactly the pending operations that my file depends on, directly or indirectly. Everything else stays in memory.
 3. Replaying the records twice gives the same volume as replaying them once.
-4. Whenever the power fails, the volume mounts again, and no file shows another file's bytes or half of a write.
-5. A sync falls back to a full checkpoint only when that writes fewer blocks, and its report says truly what it saved and what that cost.
+4. Whenever the power fails, the volume mounts again. Each file that's found has exactly the size and bytes that it had after one of my calls, and is no older than its last finished sync.
+5. A sync falls back to a full checkpoint only when that's cheaper, which means fewer blocks written by this sync. A tie goes to the short commit. Its report says truly what it saved and what that cost.
 6. Syncing a small append takes one write, and one more if it fills a block, whatever else is pending, while the log has room and there are unused blocks.
 7. A call that's refused changes nothing, and a sync never fails for lack of space.
 
@@ -18,6 +16,7 @@
 - Nothing is saved in the background. Each pending operation keeps its bytes in memory until it's saved, even if they've since been overwritten.
 - A file that was never synced can be found empty after a crash, if another sync needed its name but not its bytes.
 - Paths begin with `/`. Spare slashes are ignored, `.` and `..` are refused, and names are compared byte for byte.
+- On a full volume, a file may reuse its own blocks. An interrupted sync may then leave it as one of its earlier calls did, such as cut to nothing.
 - There are no links, open handles or sparse files. A gap in a file is zeros, and takes blocks.
 - An overwrite needs a free block for each one that it touches, and so does the first append after a pending cut. Removing or cutting a file needs none.
 - Writing no bytes, resizing to the same size and renaming to the same path aren't operations.

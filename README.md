@@ -80,6 +80,7 @@ These hold for calls that return. The code isn't proved to finish, and its index
 
 ## What's only tested
 - A synced file has its synced bytes at its synced path after a crash. NOTES.md says what happens if it's changed again.
+- Wherever the power fails, each file that's found has exactly the size and bytes that one of its calls left, and is no older than its last finished sync.
 - Random calls agree with a plain model, in what they read, what they refuse, what each sync pulls in and what a mount then finds. The model takes the report's word on where space was reused.
 - With the power cut at every write and flush of random syncs and checkpoints, the volume mounts, holds only whole rounds, and goes on working.
 - The counts of writes above, and that no sync writes more than a checkpoint would.
