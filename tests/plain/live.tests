@@ -1,0 +1,209 @@
+// The volume as its users see it, and the pending operations that set it apart from what's saved.
+import ./cache { Cache }
+import ./contents { Write }
+import ./dependencies { Latest }
+import ./disk { Block, Disk, Page, block_size, blocks_for }
+import ./graph { Graph, Need, OpId }
+import ./layout { Layout }
+import ./problem { Problem }
+import ./space { Holder, Space }
+import ./table { entry_size, names_size }
+import ./tree { Kind, NodeId, Place, Record, Tree }
+
+// An operation as its caller put it, with the paths that it had at the time. The sizes say how
+// many bytes were written, or what size the file was given.
+pub type Operation =
+  | make_folder(Text)
+  | create(Text)
+  | rename(Text, Text)
+  | remove(Text)
+  | append(Text, Size)
+  | write(Text, Size)
+  | resize(Text, Size)
+
+Operation is Shown {
+  fn text(self) -> Text {
+    match self {
+      :make_folder(path) => "make folder {path}"
+      :create(path) => "create {path}"
+      :rename(from, to) => "rename {from} to {to}"
+      :remove(path) => "remove {path}"
+      :append(path, size) => "append {size.with_noun("byte", "bytes")} to {path}"
+      :write(path, size) => "write {size.with_noun("byte", "bytes")} in {path}"
+      :resize(path, size) => "resize {path} to {size.with_noun("byte", "bytes")}"
+    }
+  }
+}
+
+pub data Pending {
+  operation: Operation,
+  record: Record,
+  pages: List<(Block, Page)>,
+  freed: List<Block>,
+  vacated: Place?,
+  holder: Holder,
+}
+
+pub type Live {
+  pub readonly tree: Tree,
+  pub readonly space: Space,
+  pub readonly pending: Map<OpId, Pending> = Map(),
+  pub readonly graph: Graph,
+  pub readonly latest: Latest,
+  pub readonly cache: Cache,
+
+  // Files whose last block has bytes past their end that are still saved, and the operation that
+  // cut those off. An append has to move to a new block, or it would write over them.
+  cut_short: Map<NodeId, OpId> = Map(),
+}
+
+pub fn Live.new(take tree: Tree, layout: Layout) -> Live fails Problem {
+  Live {
+    space: Space.left_by(tree, layout),
+    tree,
+    graph: Graph.new(),
+    latest: Latest.new(),
+    cache: Cache.new(),
+  }
+}
+
+pub fn Live.create(edit self, path: Str, kind: Kind) fails Problem {
+  record = Record { node: @tree.next_id, change: :create(@tree.place_of(path), kind) }
+  @run(if kind is :file { :create(path) } else { :make_folder(path) }, record)
+}
+
+pub fn Live.rename(edit self, from: Str, to: Str) fails Problem {
+  node = @tree.find(from)
+  place = @tree.place_of(to)
+  if @tree.occupant(place) == node { return }
+  @run(:rename(from, to), Record { node, change: :move(place) })
+}
+
+pub fn Live.remove(edit self, path: Str) fails Problem {
+  @run(:remove(path), Record { node: @tree.find(path), change: :remove })
+}
+
+pub fn Live.read(self, disk: Disk, path: Str, offset: Size, count: Size) -> List<u8> fails Problem {
+  file = @tree.contents(@tree.find(path))
+  @cache.read(disk, file, min(offset, file.size), min(offset + count, file.size))
+}
+
+pub fn Live.append(edit self, disk: Disk, path: Str, bytes: [u8]) fails Problem {
+  node = @tree.find(path)
+  size = @tree.contents(node).size
+  if not bytes.is_empty() { @put(disk, :append(path, bytes.size), node, size, bytes) }
+}
+
+pub fn Live.write(edit self, disk: Disk, path: Str, offset: Size, bytes: [u8]) fails Problem {
+  node = @tree.find(path)
+  _ = @tree.contents(node)
+  if not bytes.is_empty() { @put(disk, :write(path, bytes.size), node, offset, bytes) }
+}
+
+pub fn Live.resize(edit self, disk: Disk, path: Str, size: Size) fails Problem {
+  node = @tree.find(path)
+  old_size = @tree.contents(node).size
+  if size > old_size { @put(disk, :resize(path, size), node, size, []) }
+  if size < old_size {
+    op = @run(:resize(path, size), Record { node, change: :write(Write.cut_to(size)) })
+    @cut_short[node] = op
+  }
+}
+
+// Saved bytes are never written over. An append fills up the file's last block, and every other
+// page that's touched goes in a new one.
+fn Live.put(
+  edit self,
+  disk: Disk,
+  take operation: Operation,
+  node: NodeId,
+  offset: Size,
+  bytes: [u8],
+) fails Problem {
+  file = @tree.contents(node)
+  end = Size.of(offset + bytes.size) else fail :volume_full
+  size = max(file.size, end)
+  first = min(offset, file.size) / block_size
+  keeps_block = offset >= file.size and file.size % block_size != 0 and not @cut_short.has(node)
+  if keeps_block and end / block_size == first {
+    var tail = List.filled(offset - file.size, u8(0))
+    tail.extend(bytes)
+    @run(operation, Record { node, change: :write(Write { size, first: first + 1, tail }) })
+    return
+  }
+
+  var blocks: List<Block> = if keeps_block { [file.blocks[first]] } else { [] }
+  wanted = blocks_for(end) - first - blocks.size
+  if wanted > @space.free_blocks { fail :volume_full }
+  (whole, rest) = @cache.pages_after(disk, file, offset, bytes)
+
+  var reuses = List<Need>()
+  blocks.append(@space.take_blocks(wanted, edit reuses))
+  pages = List.filled_by(whole.size, i => (blocks[i], whole[i]))
+  write = Write { size, first, blocks, tail: rest }
+  if write.reaches_last_page() { @cut_short.swap_remove(node) }
+  @run(operation, Record { node, change: :write(write) }, pages, reuses)
+}
+
+// Applies a record and makes it pending. Nothing can fail once the tree has accepted it.
+fn Live.run(
+  edit self,
+  take operation: Operation,
+  take record: Record,
+  take pages: List<(Block, Page)> = [],
+  reuses: [Need] = [],
+) -> ignorable OpId fails Problem {
+  var needs = @latest.needs_of(@tree, record)
+  vacated: Place? = if record.change is :move(_) | :remove {
+    @tree.nodes[record.node].place
+  } else {
+    none
+  }
+
+  if @name_room_for(record) > @space.free_name_room { fail :names_full }
+  names_before = names_size(@tree.totals)
+  freed = @tree.apply(record)
+
+  growth = names_size(@tree.totals) - names_before
+  @space.take_name_room(max(growth, 0), edit needs)
+  needs.extend(reuses)
+  op = @graph.add(needs)  // allow(slow-guard): it's one pass over a list that was just built.
+  holder = Holder { pages_to_write: @pages_before(record) + pages.size, op }
+  @space.hold(holder, freed, max(-growth, 0))
+  @latest.note(op, record, vacated)
+  for block in freed { @cache.drop_freed(block) }
+  for (block, page) in pages { @cache.put(op, block, page) }
+  @pending[op] = Pending { operation, record, pages, freed, vacated, holder }
+  op
+}
+
+// Roughly how many pages of earlier writes would have to be saved along with this record.
+fn Live.pages_before(self, record: Record) -> Size {
+  if record.change is :remove { return 0 }
+  earlier = @latest.last_write(record.node) else return 0
+  @pending[earlier].holder.pages_to_write
+}
+
+fn Live.name_room_for(self, record: Record) -> Int fails Problem {
+  match record.change {
+    :create(place, _) | :move(place) if @tree.occupant(place) is not none => 0
+    :create(place, _) => entry_size + place.name.size
+    :move(place) => place.name.size - @tree.nodes[record.node].place.name.size
+    :remove | :write(_) => 0
+  }
+}
+
+// Drops an operation that has been saved.
+pub fn Live.retire(edit self, op: OpId) {
+  saved = @pending.swap_remove(op) else panic("only a pending operation is saved")
+  @graph.remove(op)
+  @latest.forget(op, saved.record, saved.vacated)
+  @space.release(saved.holder)
+  for (block, _) in saved.pages { @cache.drop_saved(op, block) }
+  if @cut_short.get(saved.record.node) == op { @cut_short.swap_remove(saved.record.node) }
+}
+
+// Call this when a table has just been saved, which puts each saved tail in its block.
+pub fn Live.drop_saved_tails(edit self) {
+  @tree.drop_tails(node => @latest.last_write(node) is none)
+}

@@ -1,0 +1,111 @@
+// Hands out blocks, and room in the table for names.
+//
+// What a pending operation frees is still in use on the disk, so it's held back. It's handed out
+// only when nothing else is left, and whoever gets it then needs that operation.
+import bitset { BitSet }
+import sorted { SortedMap }
+import ./disk { Block }
+import ./graph { Need, OpId }
+import ./layout { Layout }
+import ./problem { Problem }
+import ./table { names_size }
+import ./tree { Tree }
+
+// An operation that freed something. Those with the fewest pages to write are drawn on first.
+pub data Holder { pages_to_write: Size, op: OpId }
+
+pub Holder is Ordered
+
+pub type Space {
+  // The blocks from untouched to block_count are free, as are the recycled ones.
+  recycled: List<Block>,
+  untouched: Size,
+  block_count: Size,
+  held_blocks: SortedMap<Holder, List<Block>>,
+  unused_name_room: Size,
+  held_name_room: SortedMap<Holder, Size>,
+
+  // These two include what's held.
+  pub readonly free_blocks: Size,
+  pub readonly free_name_room: Size,
+}
+
+pub fn Space.left_by(tree: Tree, layout: Layout) -> Space fails Problem {
+  var used = BitSet.new()
+  for _, node in tree.nodes {
+    :file(contents) = node.body else continue
+    for block in contents.blocks {
+      if not layout.data_start() <= block < layout.block_count { fail :damaged }
+      if not used.add(block) { fail :damaged }
+    }
+  }
+
+  untouched = if used.last() is some(last) { last + 1 } else { layout.data_start() }
+  var recycled = List<Block>()
+  for block in layout.data_start()..untouched {
+    if not used.has(block) { recycled.push(u32(block)) }
+  }
+
+  name_room = Size.of(layout.name_room() - names_size(tree.totals)) else fail :damaged
+  Space {
+    recycled,
+    untouched,
+    block_count: layout.block_count,
+    held_blocks: SortedMap.new(),
+    unused_name_room: name_room,
+    held_name_room: SortedMap.new(),
+    free_blocks: layout.block_count - layout.data_start() - tree.totals.blocks,
+    free_name_room: name_room,
+  }
+}
+
+pub fn Space.take_blocks(edit self, count: Size, edit needs: List<Need>) -> List<Block> {
+  require count <= @free_blocks
+
+  @free_blocks -= count
+  var blocks = take_up_to(count, edit @recycled)
+  while blocks.size < count and @untouched < @block_count {
+    blocks.push(u32(@untouched))
+    @untouched += 1
+  }
+
+  while blocks.size < count {
+    var held = @held_blocks.pop_first() else panic("the rest of the free blocks are held")
+    needs.push(Need { on: held.key.op, reason: :reused_blocks })
+    blocks.append(take_up_to(count - blocks.size, edit held.value))
+    if not held.value.is_empty() { _ = @held_blocks.put(held.key, take held.value) }
+  }
+
+  blocks
+}
+
+fn take_up_to(count: Size, edit blocks: List<Block>) -> List<Block> {
+  blocks.split_off(max(blocks.size - count, 0))
+}
+
+pub fn Space.take_name_room(edit self, size: Size, edit needs: List<Need>) {
+  require size <= @free_name_room
+
+  @free_name_room -= size
+  var missing = size - @unused_name_room
+  @unused_name_room = max(-missing, 0)
+  while missing > 0 {
+    held = @held_name_room.pop_first() else panic("the rest of the free room is held")
+    needs.push(Need { on: held.key.op, reason: :reused_name_room })
+    missing -= held.value
+    if missing < 0 { _ = @held_name_room.put(held.key, -missing) }
+  }
+}
+
+pub fn Space.hold(edit self, holder: Holder, blocks: [Block], name_room: Size) {
+  if not blocks.is_empty() { _ = @held_blocks.put(holder, blocks) }
+  if name_room > 0 { _ = @held_name_room.put(holder, name_room) }
+  @free_blocks += blocks.size
+  @free_name_room += name_room
+}
+
+// The operation has been saved, so what's left of what it freed comes with no need.
+pub fn Space.release(edit self, holder: Holder) {
+  if @held_blocks.remove(holder) is some(blocks) { @recycled.extend(blocks) }
+  if @held_name_room.remove(holder) is some(size) { @unused_name_room += size }
+}
