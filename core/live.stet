@@ -41,6 +41,7 @@ pub data Pending {
   pages: List<(Block, Page)>,
   freed: List<Block>,
   vacated: Place?,
+  replaced: NodeId?,
   holder: Holder,
 }
 
@@ -55,11 +56,20 @@ pub type Live {
   // Files whose last block has bytes past their end that are still saved, and the operation that
   // cut those off. An append has to move to a new block, or it would write over them.
   cut_short: Map<NodeId, OpId> = Map(),
+
+  // Files that may have a tail that's in the log.
+  logged_tails: Set<NodeId>,
 }
 
 pub fn Live.new(take tree: Tree, layout: Layout) -> Live fails Problem {
+  var logged_tails = Set<NodeId>()
+  for id, node in tree.nodes {
+    if node.body is :file(contents) and not contents.tail.is_empty() { logged_tails.add(id) }
+  }
+
   Live {
     space: Space.left_by(tree, layout),
+    logged_tails,
     tree,
     graph: Graph.new(),
     latest: Latest.new(),
@@ -161,6 +171,7 @@ fn Live.run(
   }
 
   if @name_room_for(record) > @space.free_name_room { fail :names_full }
+  replaced = @tree.replaced_by(record)
   names_before = names_size(@tree.totals)
   freed = @tree.apply(record)
 
@@ -173,7 +184,7 @@ fn Live.run(
   @latest.note(op, record, vacated)
   for block in freed { @cache.drop_freed(block) }
   for (block, page) in pages { @cache.put(op, block, page) }
-  @pending[op] = Pending { operation, record, pages, freed, vacated, holder }
+  @pending[op] = Pending { operation, record, pages, freed, vacated, replaced, holder }
   op
 }
 
@@ -199,11 +210,14 @@ pub fn Live.retire(edit self, op: OpId) {
   @graph.remove(op)
   @latest.forget(op, saved.record, saved.vacated)
   @space.release(saved.holder)
+  if saved.record.change is :write(_) { @logged_tails.add(saved.record.node) }
   for (block, _) in saved.pages { @cache.drop_saved(op, block) }
   if @cut_short.get(saved.record.node) == op { @cut_short.swap_remove(saved.record.node) }
 }
 
 // Call this when a table has just been saved, which puts each saved tail in its block.
 pub fn Live.drop_saved_tails(edit self) {
-  @tree.drop_tails(node => @latest.last_write(node) is none)
+  for node in replace(edit @logged_tails, Set()) {
+    if @latest.last_write(node) is none { @tree.drop_tail(node) }
+  }
 }

@@ -1,18 +1,19 @@
 // Decides what a sync will write, and then writes it.
+import ./compaction { Compaction }
 import ./disk { Block, Page }
 import ./graph { OpId }
 import ./live { Live }
 import ./log { frame }
 import ./problem { Problem }
-import ./replay { Commit, Saved }
+import ./replay { Commit }
 import ./rounds
 import ./store { Store, tree_cost }
-import ./tree { NodeId, Record, Tree }
+import ./tree { NodeId, Record }
 
 // A commit goes in the log if it fits. Otherwise it's merged with what's saved into a new table,
 // which empties the log and still leaves unrelated operations in memory. A checkpoint makes its
 // table from the live tree, so it only holds how many writes that takes.
-pub type Ending = commit(List<Page>) | compaction(Tree) | checkpoint(Int)
+pub type Ending = commit(List<Page>, List<Record>) | compaction(Compaction) | checkpoint(Int)
 
 pub data Round { ops: List<OpId>, pages: Map<Block, Page>, ending: Ending }
 pub data Plan { rounds: List<Round> }
@@ -47,29 +48,41 @@ pub fn Plan.short(live: Live, store: Store, ops: [OpId]) -> Plan fails Problem {
 }
 
 fn plan_commits(live: Live, store: Store, take groups: List<List<OpId>>) -> Plan fails Problem {
-  var plan = Plan { rounds: [] }, logged = List<Commit>(), compacted: Saved? = none
-  var room = store.log.capacity - store.log.used
+  var plan = Plan { rounds: [] }, room = store.log.capacity - store.log.used
   for i, ops in take groups {
     commit = Commit { number: store.last_commit + i + 1, records: records_of(live, ops) }
     blocks = frame(commit)
-    pages = pages_of(live, ops)
-    logged.push(commit)
-    if blocks.size <= room {
-      room -= blocks.size
-      plan.rounds.push(Round { ops, pages, ending: :commit(blocks) })
-      continue
+    var records = take commit.records
+    for op in ops {
+      if live.pending[op].replaced is some(node) { records.push(Record { node, change: :remove }) }
     }
 
-    var saved = compacted.take() else store.read_back()
-    saved.replay(logged)
-    plan.rounds.push(Round { ops, pages, ending: :compaction(saved.tree) })
-    saved.tree.drop_tails(_ => true)
-    compacted = saved
-    logged.clear()
-    room = store.log.capacity
+    pages = pages_of(live, ops)
+    if blocks.size <= room {
+      room -= blocks.size
+      plan.rounds.push(Round { ops, pages, ending: :commit(blocks, records) })
+    } else {
+      room = store.log.capacity
+      plan.rounds.push(Round { ops, pages, ending: :compaction(plan.compaction(store, records)) })
+    }
   }
 
   plan
+}
+
+// Merges these records with all that will be saved once the rounds so far have been.
+fn Plan.compaction(self, store: Store, records: [Record]) -> Compaction fails Problem {
+  var batches: List<[Record]> = [records]
+  for round in reverse @rounds {
+    match round.ending {
+      :commit(_, logged) => batches.push(logged)
+      :compaction(earlier) => return Compaction.of(earlier.table, batches.reversed())
+      :checkpoint(_) => panic("a checkpoint is the last round")
+    }
+  }
+
+  batches.push(store.logged)
+  Compaction.of(store.table, batches.reversed())
 }
 
 // A run of writes at the end of one file becomes one record.
@@ -112,8 +125,8 @@ pub fn Plan.writes(self) -> Int {
 
 fn Ending.writes(self) -> Int {
   match self {
-    :commit(blocks) => blocks.size
-    :compaction(tree) => tree_cost(tree)
+    :commit(blocks, _) => blocks.size
+    :compaction(compaction) => compaction.writes()
     :checkpoint(writes) => writes
   }
 }
@@ -121,8 +134,8 @@ fn Ending.writes(self) -> Int {
 pub fn Plan.carry_out(self, edit live: Live, edit store: Store) fails Problem {
   for round in @rounds {
     match round.ending {
-      :commit(blocks) => store.commit(round.pages, blocks)
-      :compaction(tree) => store.save_tree(round.pages, tree)
+      :commit(blocks, records) => store.commit(round.pages, blocks, records)
+      :compaction(compaction) => store.compact(round.pages, compaction)
       :checkpoint(_) => store.save_tree(round.pages, live.tree)
     }
 

@@ -6,7 +6,8 @@ import ./tree { Record, Tree }
 // Records that are saved together or not at all. Commits are numbered from 1, with no gaps.
 pub data Commit { number: Size, records: List<Record> }
 
-pub data Saved { tree: Tree, last_commit: Size }
+// The records that were applied are kept for the next compaction, in the form that it takes.
+pub data Saved { tree: Tree, last_commit: Size, applied: List<Record> = [] }
 
 pub fn Saved.replay(edit self, commits: [Commit]) fails Problem {
   claim if succeeds {
@@ -20,15 +21,18 @@ pub fn Saved.replay(edit self, commits: [Commit]) fails Problem {
   for commit in commits {
     if commit.number <= @last_commit { continue }
     if commit.number != @last_commit + 1 { fail :damaged }
-    apply_all(edit @tree, commit.records)
+    apply_all(edit @tree, edit @applied, commit.records)
     @last_commit = commit.number
   }
 }
 
-fn apply_all(edit tree: Tree, records: [Record]) fails Problem {
+fn apply_all(edit tree: Tree, edit applied: List<Record>, records: [Record]) fails Problem {
   // A record is saved only after all that it depends on, so none is refused on a sound disk.
   for record in records {
+    replaced = tree.replaced_by(record) catch _ { fail :damaged }
     _ = tree.apply(record) catch _ { fail :damaged }
+    applied.push(record)
+    if replaced is some(node) { applied.push(Record { node, change: :remove }) }
   }
 }
 

@@ -1,20 +1,25 @@
 // What's saved: a table, and the commits that were logged after it. Each change takes effect in one
 // last write, which comes after a flush of everything that it refers to.
 import crc
+import ./compaction { Compaction }
 import ./contents { Contents }
 import ./disk { Block, Disk, Page, block_size, blocks_for, page_of }
 import ./layout { Header, Layout, header_block, log_start }
 import ./log { CommitLog }
 import ./problem { Problem }
 import ./replay { Saved }
-import ./table { decode, encode, table_size }
-import ./tree { Tree }
+import ./table { Table, decode, table_size }
+import ./tree { Record, Tree }
 
 pub type Store {
   pub readonly disk: Disk,
   pub readonly header: Header,
   pub readonly log: CommitLog,
   pub readonly last_commit: Size,
+
+  // The current table and the log's records, so that a compaction needn't read them back.
+  pub readonly table: Table = Table {},
+  pub readonly logged: List<Record> = [],
 }
 
 pub fn Store.format(layout: Layout) -> Store fails Problem {
@@ -28,60 +33,72 @@ pub fn Store.format(layout: Layout) -> Store fails Problem {
 
 pub fn Store.mount(take disk: Disk) -> (Store, Tree) fails Problem {
   header = Header.read(disk)
-  var saved = read_table(disk, header), log = CommitLog.new(log_start, header.layout.log_blocks)
-  saved.replay(log.recover(edit disk, header.last_commit))
-  (Store { disk, header, log, last_commit: saved.last_commit }, saved.tree)
-}
-
-// Reads what a mount would find.
-pub fn Store.read_back(self) -> Saved fails Problem {
-  var saved = read_table(@disk, @header)
-  saved.replay(@log.read_after(@disk, @header.last_commit).0)
-  saved
-}
-
-fn read_table(disk: Disk, header: Header) -> Saved fails Problem {
   start = header.layout.table_start(header.slot)
-  var bytes = List<u8>()
-  for i in 0..blocks_for(header.table_size) { bytes.extend(disk.read(u32(start + i)).value) }
-  bytes.truncate(header.table_size)
-  if crc.crc32c(0, bytes) != header.table_crc { fail :damaged }
-  Saved { tree: decode(bytes), last_commit: header.last_commit }
+  table = Table {
+    pages: List.filled_by(blocks_for(header.table_size), i => disk.read(u32(start + i))),
+    size: header.table_size,
+    crc: header.table_crc,
+  }
+
+  var saved = Saved { tree: check_and_decode(table), last_commit: header.last_commit }
+  var log = CommitLog.new(log_start, header.layout.log_blocks)
+  saved.replay(log.recover(edit disk, header.last_commit))
+  Saved { tree, last_commit, applied } = take saved
+  (Store { disk, header, log, last_commit, table, logged: applied }, tree)
+}
+
+fn check_and_decode(table: Table) -> Tree fails Problem {
+  bytes = table.bytes(0, table.size)
+  if crc.crc32c(0, bytes) != table.crc { fail :damaged }
+  decode(bytes)
 }
 
 // Saves the next commit, given as a frame for the log, and the pages that its records refer to.
-pub fn Store.commit(edit self, pages: Map<Block, Page>, frame: [Page]) fails Problem {
+pub fn Store.commit(edit self, pages: Map<Block, Page>, frame: [Page], records: [Record])
+    fails Problem {
   for block, page in pages { @disk.write(block, page) }
   if not pages.is_empty() { @disk.flush() }
   @log.append(edit @disk, frame)
+  @logged.extend(records)
   @last_commit += 1
+}
+
+pub fn Store.compact(edit self, pages: Map<Block, Page>, compaction: Compaction) fails Problem {
+  for block, page in pages { @disk.write(block, page) }
+  for contents in compaction.with_tails { @write_tail(contents) }
+  @save_table(compaction.table)
 }
 
 // How many blocks save_tree writes, apart from the pages that it's given.
 pub fn tree_cost(tree: Tree) -> Int { tree.totals.tails + blocks_for(table_size(tree.totals)) + 1 }
 
-// Replaces all that's saved with this tree, and empties the log. That counts as the next commit.
 pub fn Store.save_tree(edit self, pages: Map<Block, Page>, tree: Tree) fails Problem {
   for block, page in pages { @disk.write(block, page) }
   for _, node in tree.nodes {
     if node.body is :file(contents) and not contents.tail.is_empty() { @write_tail(contents) }
   }
 
-  bytes = encode(tree)
+  @save_table(Table.of(tree))
+}
+
+// Replaces all that's saved with this table, and empties the log. That counts as the next commit.
+fn Store.save_table(edit self, take table: Table) fails Problem {
   header = Header {
     layout: @header.layout,
     slot: 1 - @header.slot,
-    table_size: bytes.size,
-    table_crc: crc.crc32c(0, bytes),
+    table_size: table.size,
+    table_crc: table.crc,
     last_commit: @last_commit + 1,
   }
 
   start = header.layout.table_start(header.slot)
-  for i, piece in bytes.chunks(block_size) { @disk.write(u32(start + i), page_of(piece)) }
+  for i, page in table.pages { @disk.write(u32(start + i), page) }
   @disk.flush()
   @disk.write(header_block, header.page())
   @disk.flush()
   @header = header
+  @table = table
+  @logged.clear()
   @log.restart()
   @last_commit += 1
 }

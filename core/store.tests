@@ -2,7 +2,7 @@ import ./contents { Write }
 import ./disk { Crash }
 import ./log { frame }
 import ./replay { Commit }
-import ./tree { Place, Record, root }
+import ./tree { Place, root }
 
 const small = Layout { block_count: 20, log_blocks: 2, name_blocks: 1 }
 
@@ -14,7 +14,18 @@ fn Store.add_file(edit self) {
     Record { node: 1, change: :write(write) },
   ]
 
-  @commit(Map.of_pairs([(u32(10), page_of([7]))]), frame(Commit { number: 1, records }))
+  @commit(Map.of_pairs([(u32(10), page_of([7]))]), frame(Commit { number: 1, records }), records)
+}
+
+fn Store.saved_tree(self) -> Tree { Store.mount(@disk).1 }
+
+// Saves a new table, in each of the two ways.
+fn Store.empty_log(edit self) {
+  if each(true, false) {
+    @save_tree(Map(), @saved_tree())
+  } else {
+    @compact(Map(), Compaction.of(@table, [@logged]))
+  }
 }
 
 test "a layout needs room for a log, names and data" {
@@ -38,7 +49,7 @@ test "a tail is in the log or in its block, wherever saving the tree stops" (cra
   var store = Store.format(small)
   store.add_file()
   store.cut_power_after(each(0..=5))
-  store.save_tree(Map(), store.read_back().tree) catch :power_lost {}
+  store.empty_log() catch :power_lost {}
 
   (found, tree) = Store.mount(store.disk.after_crash(crash))
   expect tree.contents(1).tail == [1, 2] or found.disk.read(11) == page_of([1, 2])
@@ -47,9 +58,9 @@ test "a tail is in the log or in its block, wherever saving the tree stops" (cra
 test "saving a tree costs what was predicted, and empties the log" {
   var store = Store.format(small)
   store.add_file()
-  tree = store.read_back().tree
+  tree = store.saved_tree()
   before = store.disk.traffic.writes
-  store.save_tree(Map(), tree)
+  store.empty_log()
   expect store.disk.traffic.writes - before == tree_cost(tree)
   expect store.log.used == 0 and Store.mount(store.disk).0.log.used == 0
 }
@@ -57,7 +68,7 @@ test "saving a tree costs what was predicted, and empties the log" {
 test "a flipped bit in the header or the table is noticed" {
   var store = Store.format(small)
   store.add_file()
-  store.save_tree(Map(), store.read_back().tree)
+  store.empty_log()
 
   block = each(header_block, u32(small.table_start(1)))
   var disk = copy store.disk, bytes = copy disk.read(block).value

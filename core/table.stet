@@ -6,11 +6,12 @@
 //   4 bytes each   its blocks
 //
 // The widths are fixed so that each sync can tell what a table would cost without making one.
+import crc
 import cursor { Cursor }
-import ./contents { Write }
-import ./disk { blocks_for }
+import ./contents { Contents }
+import ./disk { Page, block_size, blocks_for, page_of }
 import ./problem { Problem }
-import ./tree { Node, NodeId, Place, Record, Totals, Tree, root }
+import ./tree { Node, NodeId, Place, Totals, Tree, root }
 
 pub const entry_size = 33
 pub const block_number_size = 4
@@ -20,52 +21,152 @@ pub fn names_size(totals: Totals) -> Size { totals.nodes * entry_size + totals.n
 
 pub fn table_size(totals: Totals) -> Size { names_size(totals) + totals.blocks * block_number_size }
 
+// A table's pages, and marks that let the next table share them up to the first entry that changes.
+// One that was read from a disk has no marks.
+pub data Table {
+  pages: List<Page> = [],
+  size: Size = 0,
+  crc: u32 = 0,
+  marks: List<Frozen<Mark>> = [],
+}
+
+// The entries that start in one page: where the first does, and the CRC of the pages before.
+pub data Mark { start: Size = 0, crc: u32 = 0, ids: List<NodeId> = [] }
+
 // Tails are left out, so they have to be written to their blocks.
-pub fn encode(tree: Tree) -> List<u8> {
-  var out = List<u8>(), waiting: List<NodeId> = [root]
+pub fn Table.of(tree: Tree) -> Table {
+  var out = Writer {}, waiting: List<NodeId> = [root]
   while waiting.pop() is some(id) {
     node = tree.nodes[id]
-    if id != root { put_entry(edit out, id, node) }
+    if id != root { out.put_node(id, node) }
     if node.body is :folder(entries) {
       for _, child in entries { waiting.push(child) }
     }
   }
 
+  out.finish()
+}
+
+pub fn Table.bytes(self, from: Size, to: Size) -> List<u8> {
+  var out = List<u8>()
+  out.reserve(to - from)
+  while from + out.size < to {
+    at = from + out.size
+    out.extend(@pages[at / block_size].value[at % block_size..].first_items(to - at))
+  }
+
   out
 }
 
-fn put_entry(edit out: List<u8>, id: NodeId, node: Node) {
-  size = if node.body is :file(contents) { contents.size } else { 0 }
-  out.push(if node.body is :file(_) { 1 } else { 0 })
-  for number in [id, node.place.folder, size, node.place.name.size] { out.put_le64(u64(number)) }
-  out.extend(node.place.name)
-  if node.body is :file(contents) {
-    for block in contents.blocks { out.put_le32(block) }
+// Returns a writer that has a first part of the table, which has none of these nodes' entries, and
+// the bytes of the rest. The nodes are all in the table.
+pub fn Table.reopen_before(self, ids: Set<NodeId>) -> (Writer, List<u8>) {
+  var missing = ids.size
+  for at, mark in reverse @marks {
+    missing -= mark.ids.count(id => ids.has(id))
+    if missing > 0 { continue }
+
+    kept = mark.start / block_size
+    table = Table {
+      pages: @pages[..kept],
+      size: kept * block_size,
+      crc: mark.crc,
+      marks: @marks[..at],
+    }
+
+    return (Writer { table, rest: @bytes(table.size, mark.start) }, @bytes(mark.start, @size))
   }
+
+  (Writer {}, @bytes(0, @size))
+}
+
+// The table has the pages that are full. The mark is for the next one, whose bytes are in `rest`.
+pub type Writer { table: Table = Table {}, rest: List<u8> = [], mark: Mark = Mark {} }
+
+pub fn Writer.put_node(edit self, id: NodeId, node: Node) {
+  @begin_entry(id)
+  var head = [u8(0); entry_size]
+  head.store_le64(1, u64(id))
+  head.store_le64(9, u64(node.place.folder))
+  head.store_le64(25, u64(node.place.name.size))
+  if node.body is :file(contents) {
+    head[0] = 1
+    head.store_le64(17, u64(contents.size))
+  }
+
+  @rest.extend(head)
+  @rest.extend(node.place.name)
+  if node.body is :file(contents) { @rest.put_le32s(contents.blocks, block => block) }
+}
+
+pub fn Writer.put_entry(edit self, entry: Entry) {
+  @begin_entry(entry.id)
+  @rest.extend(entry.bytes)
+}
+
+fn Writer.begin_entry(edit self, id: NodeId) {
+  if @rest.size >= block_size { @add_pages(@rest.size - @rest.size % block_size) }
+  if @mark.ids.is_empty() {
+    (@mark.start, @mark.crc) = (@table.size + @rest.size, @table.crc)
+  }
+
+  @mark.ids.push(id)
+}
+
+fn Writer.add_pages(edit self, size: Size) {
+  for piece in @rest[..size].chunks(block_size) { @table.pages.push(page_of(piece)) }
+  @table.size += size
+  @table.crc = crc.crc32c(@table.crc, @rest[..size])
+  @rest.remove_range(0, size)
+  if not @mark.ids.is_empty() { @table.marks.push(Frozen.of(copy @mark)) }
+  @mark.ids.clear()
+}
+
+pub fn Writer.finish(take self) -> Table {
+  @add_pages(@rest.size)
+  @table
+}
+
+// An entry as it lies in a table. Its name hasn't been checked yet.
+pub data Entry { bytes: [u8], id: NodeId, folder: NodeId, size: Size, name: [u8], blocks: [u8] }
+
+pub fn Entry.read(edit input: Cursor) -> Entry fails Problem {
+  all = input.rest
+  if all.size < entry_size { fail :damaged }
+  size = read_size(all, 17)
+  name_end = entry_size + read_size(all, 25)
+  bytes = input.bytes(name_end + blocks_for(size) * block_number_size) catch _ { fail :damaged }
+  Entry {
+    bytes,
+    id: read_size(all, 1),
+    folder: read_size(all, 9),
+    size,
+    name: bytes[entry_size..name_end],
+    blocks: bytes[name_end..],
+  }
+}
+
+fn read_size(bytes: [u8], at: Size) -> Size fails Problem {
+  Size.of(bytes.load_le64(at)) else fail :damaged
+}
+
+// A folder comes without the names in it.
+pub fn Entry.node(self) -> Node fails Problem {
+  place = Place { folder: @folder, name: @name.utf8() else fail :damaged }
+  if @bytes[0] != 1 {
+    if @size > 0 { fail :damaged }
+    return Node { place, body: :folder(Map()) }
+  }
+
+  Node { place, body: :file(Contents { size: @size, blocks: @blocks.load_le32s(block => block) }) }
 }
 
 pub fn decode(bytes: [u8]) -> Tree fails Problem {
   var input = cursor.new(bytes), tree = Tree.new()
   while not input.is_at_end() {
-    read_entry(edit input, edit tree) catch _ { fail :damaged }
+    entry = Entry.read(edit input)
+    tree.add(entry.id, entry.node()) catch _ { fail :damaged }
   }
 
   tree
 }
-
-fn read_entry(edit input: Cursor, edit tree: Tree) {
-  is_file = input.u8() == 1
-  node = read_size(edit input)
-  folder = read_size(edit input)
-  size = read_size(edit input)
-  name = input.bytes(read_size(edit input)).utf8() else fail Problem.damaged
-  place = Place { folder, name }
-  _ = tree.apply(Record { node, change: :create(place, if is_file { :file } else { :folder }) })
-  if size == 0 { return }
-
-  numbers = input.bytes(blocks_for(size) * block_number_size)
-  blocks = List.filled_by(blocks_for(size), i => numbers.load_le32(i * block_number_size))
-  _ = tree.apply(Record { node, change: :write(Write { size, first: 0, blocks }) })
-}
-
-fn read_size(edit input: Cursor) -> Size { Size.of(input.le64()) else fail Problem.damaged }

@@ -1,3 +1,11 @@
+import ./contents { Write }
+import ./tree { Record }
+
+fn encode(tree: Tree) -> List<u8> {
+  table = Table.of(tree)
+  table.bytes(0, table.size)
+}
+
 // The file is older than the folder that it's in.
 fn sample() -> Tree {
   var tree = Tree.new()

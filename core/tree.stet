@@ -18,6 +18,10 @@ pub data Record { node: NodeId, change: Change }
 pub type Body = file(Contents) | folder(Map<Text, NodeId>)
 pub data Node { place: Place, body: Body }
 
+pub fn Node.new(take place: Place, kind: Kind) -> Node {
+  Node { place, body: if kind is :file { :file(Contents {}) } else { :folder(Map()) } }
+}
+
 // Running totals, which give a checkpoint's cost without a walk. They leave out the root.
 pub data Totals { nodes: Size = 0, name_bytes: Size = 0, blocks: Size = 0, tails: Size = 0 }
 
@@ -46,6 +50,13 @@ pub fn Tree.contents(self, id: NodeId) -> read Contents fails Problem {
 
 pub fn Tree.occupant(self, place: Place) -> NodeId? fails Problem {
   @entries(place.folder).get(place.name)
+}
+
+// Returns the node that a record would remove by moving another into its place.
+pub fn Tree.replaced_by(self, record: Record) -> NodeId? fails Problem {
+  :move(place) = record.change else return none
+  occupant = @occupant(place)
+  if occupant == record.node { none } else { occupant }
 }
 
 // Returns the node and the folders above it, from the bottom up and without the root.
@@ -87,7 +98,7 @@ fn is_dots(name: Str) -> Bool { name == "." or name == ".." }
 pub fn Tree.apply(edit self, record: Record) -> List<Block> fails Problem {
   match record.change {
     :create(place, kind) => {
-      @create(record.node, place, kind)
+      @add(record.node, Node.new(place, kind))
       []
     }
     :move(place) => @move(record.node, place)
@@ -96,12 +107,14 @@ pub fn Tree.apply(edit self, record: Record) -> List<Block> fails Problem {
   }
 }
 
-fn Tree.create(edit self, id: NodeId, place: Place, kind: Kind) fails Problem {
-  if @occupant(place) is not none or @nodes.has(id) { fail :exists }
+// The node is a file with no tail, or an empty folder.
+pub fn Tree.add(edit self, id: NodeId, take node: Node) fails Problem {
+  if @occupant(node.place) is not none or @nodes.has(id) { fail :exists }
   after = NodeId.of(id + 1) else fail :damaged
-  @nodes[id] = Node { place, body: if kind is :file { :file(Contents {}) } else { :folder(Map()) } }
-  @link(place, id)
+  @link(node.place, id)
   @totals.nodes += 1
+  if node.body is :file(contents) { @totals.blocks += contents.blocks.size }
+  @nodes[id] = node
   @next_id = max(@next_id, after)
 }
 
@@ -169,12 +182,10 @@ fn Tree.unlink(edit self, place: Place) {
   @totals.name_bytes -= place.name.size
 }
 
-// Drops the tails that have been written to their blocks.
-pub fn Tree.drop_tails(edit self, is_written: fn(NodeId) -> Bool) {
-  for id, edit node in @nodes {
-    if edit node.body is :file(contents) and not contents.tail.is_empty() and is_written(id) {
-      contents.tail = []
-      @totals.tails -= 1
-    }
+// Drops a file's tail, which has been written to its block.
+pub fn Tree.drop_tail(edit self, id: NodeId) {
+  if edit @nodes.get(id) is some(node) and edit node.body is :file(contents) {
+    @totals.tails -= tail_count(contents)
+    contents.tail = []
   }
 }
