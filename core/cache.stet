@@ -1,24 +1,29 @@
 // The pages that pending writes have made, and reading a file through them.
+import ./block_map { BlockMap }
 import ./contents { Contents }
-import ./disk { Block, Disk, Page, block_size, blocks_for, page_of }
+import ./disk { Block, Disk, Page, block_size, blocks_for, copy_part, page_of }
 import ./graph { OpId }
 
 data Unsaved { op: OpId, page: Page }
 
-pub type Cache { unsaved: Map<Block, Unsaved> = Map() }
+pub type Cache { unsaved: BlockMap<Unsaved> = BlockMap.new() }
 
 pub fn Cache.new() -> Cache { Cache {} }
 pub fn Cache.page_count(self) -> Size { @unsaved.size }
 
 pub fn Cache.put(edit self, op: OpId, block: Block, take page: Page) {
-  @unsaved[block] = Unsaved { op, page }
+  @unsaved.put(block, Unsaved { op, page })
 }
 
-pub fn Cache.drop_freed(edit self, block: Block) { @unsaved.swap_remove(block) }
+pub fn Cache.drop_freed(edit self, block: Block) { @unsaved.remove(block) }
 
 // The block may have been freed and reused since, and then its new page has to stay.
 pub fn Cache.drop_saved(edit self, op: OpId, block: Block) {
-  if @unsaved.get(block)?.op == op { @unsaved.swap_remove(block) }
+  if @unsaved.get(block)?.op == op { @unsaved.remove(block) }
+}
+
+fn Cache.page(self, disk: Disk, block: Block) -> read Page {
+  if @unsaved.get(block) is some(unsaved) { unsaved.page } else { disk.page(block) }
 }
 
 pub fn Cache.read(self, disk: Disk, file: Contents, from: Size, to: Size) -> List<u8> {
@@ -29,9 +34,9 @@ pub fn Cache.read(self, disk: Disk, file: Contents, from: Size, to: Size) -> Lis
   var out = List<u8>(), at = from
   out.reserve(to - from)
   while at < stored_end {
-    block = file.blocks[at / block_size]
-    page = @unsaved.get(block)?.page else disk.read(block)
-    out.extend(page.value[at % block_size..].first_items(stored_end - at))
+    page = @page(disk, file.blocks[at / block_size])
+    start = at % block_size
+    copy_part(page, start, min(start + stored_end - at, block_size), edit out)
     at = from + out.size
   }
 

@@ -36,3 +36,16 @@ test "nothing reaches the disk once the power is cut" {
   expect disk.after_crash(:lose_all).read(1) == filled(0)
   expect disk.after_crash(:keep_all).read(2) == filled(0)
 }
+
+test "a short page is read, and torn, as if it had zeros to its end" (crash: Crash) {
+  var short = Disk.new(4), whole = Disk.new(4)
+  short.put(1, Frozen.of([7, 7]))
+  whole.write(1, page_of([7, 7]))
+  short.flush()
+  whole.flush()
+  expect short.read(1) == whole.read(1)
+
+  short.write(1, filled(8))
+  whole.write(1, filled(8))
+  expect short.after_crash(crash).read(1) == whole.after_crash(crash).read(1)
+}

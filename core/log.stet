@@ -9,7 +9,7 @@
 //   8 bytes   the size of its records
 //   the records
 import crc
-import ./disk { Block, Disk, Page, block_size, page_of }
+import ./disk { Block, Disk, Page, block_size, copy_part }
 import ./problem { Problem }
 import ./records
 import ./replay { Commit }
@@ -33,10 +33,11 @@ pub fn frame(commit: Commit) -> List<Page> {
 
   var pages = List<Page>()
   for piece in bytes.chunks(room_in_block) {
-    var page = List.filled(block_size, u8(0))
-    page[0] = if pages.is_empty() { starts_frame } else { continues_frame }
-    page[1..=piece.size].copy_from(piece)
-    pages.push(page_of(page))
+    var page = List<u8>()
+    page.reserve_exact(1 + piece.size)
+    page.push(if pages.is_empty() { starts_frame } else { continues_frame })
+    page.extend(piece)
+    pages.push(Frozen.of(page))
   }
 
   pages
@@ -45,7 +46,7 @@ pub fn frame(commit: Commit) -> List<Page> {
 pub fn CommitLog.append(edit self, edit disk: Disk, pages: [Page]) fails Problem {
   require @used + pages.size <= @capacity
 
-  for i, page in pages { disk.write(@block(@used + i), page) }
+  for i, page in pages { disk.put(@block(@used + i), page) }
   disk.flush()
   @used += pages.size
 }
@@ -79,7 +80,7 @@ pub fn CommitLog.recover(edit self, edit disk: Disk, number: Size) -> List<Commi
 
   // A torn frame is erased, or sectors from a later attempt could make it whole.
   if used < @capacity and @number_at(disk, used) == next {
-    disk.write(@block(used), page_of([]))
+    disk.put(@block(used), disk.blank)
     disk.flush()
   }
 
@@ -89,19 +90,28 @@ pub fn CommitLog.recover(edit self, edit disk: Disk, number: Size) -> List<Commi
 fn CommitLog.block(self, at: Int) -> Block { u32(@start + at) }
 
 fn CommitLog.number_at(self, disk: Disk, at: Int) -> u64? {
-  page = disk.read(@block(at))
-  if page.value[0] == starts_frame { page.value[1..].load_le64(4) } else { none }
+  if disk.page(@block(at)).first() == starts_frame {
+    @header_at(disk, at).load_le64(4)
+  } else {
+    none
+  }
+}
+
+fn CommitLog.header_at(self, disk: Disk, at: Int) -> List<u8> {
+  var header = List<u8>()
+  copy_part(disk.page(@block(at)), 1, 1 + header_size, edit header)
+  header
 }
 
 // Returns none if the frame is torn.
 fn CommitLog.read_frame(self, disk: Disk, at: Int) -> List<u8>? {
-  size = header_size + try Size.of(disk.read(@block(at)).value[1..].load_le64(12))
+  size = header_size + try Size.of(@header_at(disk, at).load_le64(12))
   count = size.ceil_div(room_in_block)
   if at + count > @capacity { return none }
 
   var bytes = List<u8>()
   for i in at..at + count {
-    bytes.extend(disk.read(@block(i)).value[1..].first_items(size - bytes.size))
+    copy_part(disk.page(@block(i)), 1, 1 + min(size - bytes.size, room_in_block), edit bytes)
   }
 
   if bytes.load_le32(0) == crc.crc32c(0, bytes[4..]) { bytes } else { none }

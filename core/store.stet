@@ -3,7 +3,7 @@
 import crc
 import ./compaction { Compaction }
 import ./contents { Contents }
-import ./disk { Block, Disk, Page, block_size, blocks_for, page_of }
+import ./disk { Block, Disk, Page, block_size, blocks_for }
 import ./layout { Header, Layout, header_block, log_start }
 import ./log { CommitLog }
 import ./problem { Problem }
@@ -26,7 +26,7 @@ pub fn Store.format(layout: Layout) -> Store fails Problem {
   if not layout.is_possible() { fail :bad_layout }
   header = Header { layout, slot: 0, table_size: 0, table_crc: 0, last_commit: 0 }
   var disk = Disk.new(layout.block_count)
-  disk.write(header_block, header.page())
+  disk.put(header_block, header.page())
   disk.flush()
   Store { disk, header, log: CommitLog.new(log_start, layout.log_blocks), last_commit: 0 }
 }
@@ -56,7 +56,7 @@ fn check_and_decode(table: Table) -> Tree fails Problem {
 // Saves the next commit, given as a frame for the log, and the pages that its records refer to.
 pub fn Store.commit(edit self, pages: Map<Block, Page>, frame: [Page], records: [Record])
     fails Problem {
-  for block, page in pages { @disk.write(block, page) }
+  for block, page in pages { @disk.put(block, page) }
   if not pages.is_empty() { @disk.flush() }
   @log.append(edit @disk, frame)
   @logged.extend(records)
@@ -64,7 +64,7 @@ pub fn Store.commit(edit self, pages: Map<Block, Page>, frame: [Page], records: 
 }
 
 pub fn Store.compact(edit self, pages: Map<Block, Page>, compaction: Compaction) fails Problem {
-  for block, page in pages { @disk.write(block, page) }
+  for block, page in pages { @disk.put(block, page) }
   for contents in compaction.with_tails { @write_tail(contents) }
   @save_table(compaction.table)
 }
@@ -73,7 +73,7 @@ pub fn Store.compact(edit self, pages: Map<Block, Page>, compaction: Compaction)
 pub fn tree_cost(tree: Tree) -> Int { tree.totals.tails + blocks_for(table_size(tree.totals)) + 1 }
 
 pub fn Store.save_tree(edit self, pages: Map<Block, Page>, tree: Tree) fails Problem {
-  for block, page in pages { @disk.write(block, page) }
+  for block, page in pages { @disk.put(block, page) }
   for _, node in tree.nodes {
     if node.body is :file(contents) and not contents.tail.is_empty() { @write_tail(contents) }
   }
@@ -92,9 +92,9 @@ fn Store.save_table(edit self, take table: Table) fails Problem {
   }
 
   start = header.layout.table_start(header.slot)
-  for i, page in table.pages { @disk.write(u32(start + i), page) }
+  for i, page in table.pages { @disk.put(u32(start + i), page) }
   @disk.flush()
-  @disk.write(header_block, header.page())
+  @disk.put(header_block, header.page())
   @disk.flush()
   @header = header
   @table = table
@@ -108,9 +108,11 @@ fn Store.save_table(edit self, take table: Table) fails Problem {
 fn Store.write_tail(edit self, contents: Contents) fails Problem {
   block = contents.blocks[contents.blocks.size - 1]
   end = contents.size % block_size
-  var bytes = copy @disk.read(block).value
+  before = @disk.page(block)
+  var bytes = List.filled(max(before.size, end), u8(0))
+  bytes[..before.size].copy_from(before.value)
   bytes[end - contents.tail.size..end].copy_from(contents.tail)
-  @disk.write(block, page_of(bytes))
+  @disk.put(block, Frozen.of(bytes))
 }
 
 pub fn Store.cut_power_after(edit self, steps: Size) { @disk.cut_power_after(steps) }

@@ -1,5 +1,5 @@
 import ./contents { Write }
-import ./disk { Crash }
+import ./disk { Crash, page_of }
 import ./log { frame }
 import ./replay { Commit }
 import ./tree { Place, root }
