@@ -1,4 +1,5 @@
 // Which pending operations depend on which. It knows nothing else about them.
+import ./id_list { IdList }
 
 // Operations are numbered from 1, in the order they were made since the volume was mounted.
 pub type OpId = Size
@@ -22,10 +23,13 @@ pub data Cause { needed_by: OpId?, reason: Reason }
 pub type Causes = Map<OpId, Cause>
 
 // An operation leaves the graph when it's saved. A need for it may stay, and then counts as met.
-pub type Graph { pub readonly needs: Map<OpId, List<Need>> = Map(), pub readonly next_id: OpId = 1 }
+pub type Graph {
+  pub readonly needs: IdList<List<Need>> = IdList.new(),
+  pub readonly next_id: OpId = 1,
+}
   // An operation only needs earlier ones, so there are no cycles.
-  claim every id, needs in @needs {
-    id < @next_id and every need in needs { need.on < id }
+  tested claim every id in @needs.keys() {
+    id < @next_id and every need in @needs.at(id) { need.on < id }
   }
 
 pub fn Graph.new() -> Graph { Graph {} }
@@ -34,18 +38,19 @@ pub fn Graph.add(edit self, take needs: List<Need>) -> OpId {
   require every need in needs { need.on < @next_id }
 
   id = @next_id
-  @needs[id] = needs
+  @needs.push(id, needs)
   @next_id += 1
   id
 }
 
-pub fn Graph.remove(edit self, id: OpId) { @needs.swap_remove(id) }
+pub fn Graph.remove(edit self, id: OpId) { @needs.remove(id) }
+pub fn Graph.tidy(edit self) { @needs.tidy() }
 
 // Returns the pending operations that are wanted, directly or through others.
 pub fn Graph.closure(self, wanted: [Need]) -> Causes {
-  claim @is_met(wanted, result)
-  claim every id, _ in result { @needs.has(id) and @is_met(@needs[id], result) }
-  claim every id, cause in result { @is_true_cause(id, cause, wanted, result) }
+  tested claim @is_met(wanted, result)
+  tested claim every id, _ in result { @needs.has(id) and @is_met(@needs.at(id), result) }
+  tested claim every id, cause in result { @is_true_cause(id, cause, wanted, result) }
 
   var found = Causes(), waiting = List<OpId>()
   @pull(wanted, none, edit found, edit waiting)
@@ -53,23 +58,23 @@ pub fn Graph.closure(self, wanted: [Need]) -> Causes {
     invariant @is_met(wanted, found)
     invariant every id in waiting { found.has(id) }
     invariant every id, _ in found {
-      @needs.has(id) and (waiting.has(id) or @is_met(@needs[id], found))
+      @needs.has(id) and (waiting.has(id) or @is_met(@needs.at(id), found))
     }
 
     invariant every id, cause in found { @is_true_cause(id, cause, wanted, found) }
 
-    @pull(@needs[next], next, edit found, edit waiting)
+    @pull(@needs.at(next), next, edit found, edit waiting)
   }
 
   found
 }
 
 fn Graph.pull(self, needs: [Need], needed_by: OpId?, edit found: Causes, edit waiting: List<OpId>) {
-  claim @is_met(needs, found)
-  claim every id, cause in old found { found.get(id) == cause }
-  claim every id in old waiting { waiting.has(id) }
-  claim every id in waiting { (old waiting).has(id) or found.has(id) }
-  claim every id, cause in found {
+  tested claim @is_met(needs, found)
+  tested claim every id, cause in old found { found.get(id) == cause }
+  tested claim every id in old waiting { waiting.has(id) }
+  tested claim every id in waiting { (old waiting).has(id) or found.has(id) }
+  tested claim every id, cause in found {
     (old found).has(id)
       or (@needs.has(id)
         and waiting.has(id)
@@ -92,7 +97,7 @@ spec fn Graph.is_met(self, needs: [Need], chosen: Causes) -> Bool {
 spec fn Graph.is_true_cause(self, id: OpId, cause: Cause, wanted: [Need], chosen: Causes) -> Bool {
   need = Need { on: id, reason: cause.reason }
   other = cause.needed_by else return wanted.has(need)
-  chosen.has(other) and @needs.has(other) and @needs[other].has(need)
+  chosen.has(other) and @needs.has(other) and @needs.at(other).has(need)
 }
 
 // A choice whose causes are all true, as the closure's are, has nothing to spare: any other choice
@@ -110,10 +115,10 @@ pub proof fn nothing_is_spare(
 
   require graph.is_met(wanted, other)
   require every each, _ in other {
-    graph.needs.has(each) and graph.is_met(graph.needs[each], other)
+    graph.needs.has(each) and graph.is_met(graph.needs.at(each), other)
   }
 
-  claim if chosen.has(id) { other.has(id) }
+  tested claim if chosen.has(id) { other.has(id) }
   decreases graph.next_id - id
 
   if chosen.get(id)?.needed_by is some(later) {

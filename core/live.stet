@@ -4,6 +4,7 @@ import ./contents { Write }
 import ./dependencies { Latest }
 import ./disk { Block, Disk, Page, block_size, blocks_for }
 import ./graph { Graph, Need, OpId }
+import ./id_list { IdList }
 import ./layout { Layout }
 import ./problem { Problem }
 import ./space { Holder, Space }
@@ -48,7 +49,7 @@ pub data Pending {
 pub type Live {
   pub readonly tree: Tree,
   pub readonly space: Space,
-  pub readonly pending: Map<OpId, Pending> = Map(),
+  pub readonly pending: IdList<Pending> = IdList.new(),
   pub readonly graph: Graph,
   pub readonly latest: Latest,
   pub readonly cache: Cache,
@@ -184,7 +185,7 @@ fn Live.run(
   @latest.note(op, record, vacated)
   for block in freed { @cache.drop_freed(block) }
   for (block, page) in pages { @cache.put(op, block, page) }
-  @pending[op] = Pending { operation, record, pages, freed, vacated, replaced, holder }
+  @pending.push(op, Pending { operation, record, pages, freed, vacated, replaced, holder })
   op
 }
 
@@ -192,7 +193,7 @@ fn Live.run(
 fn Live.pages_before(self, record: Record) -> Size {
   if record.change is :remove { return 0 }
   earlier = @latest.last_write(record.node) else return 0
-  @pending[earlier].holder.pages_to_write
+  @pending.at(earlier).holder.pages_to_write
 }
 
 fn Live.name_room_for(self, record: Record) -> Int fails Problem {
@@ -204,9 +205,15 @@ fn Live.name_room_for(self, record: Record) -> Int fails Problem {
   }
 }
 
-// Drops an operation that has been saved.
-pub fn Live.retire(edit self, op: OpId) {
-  saved = @pending.swap_remove(op) else panic("only a pending operation is saved")
+// Drops operations that have been saved.
+pub fn Live.retire(edit self, ops: [OpId]) {
+  for op in ops { @retire_one(op) }
+  @pending.tidy()
+  @graph.tidy()
+}
+
+fn Live.retire_one(edit self, op: OpId) {
+  saved = @pending.remove(op) else panic("only a pending operation is saved")
   @graph.remove(op)
   @latest.forget(op, saved.record, saved.vacated)
   @space.release(saved.holder)

@@ -9,9 +9,10 @@ test "an operation is pending until it's retired, unless it was refused or did n
   live.create("/d/a", :file)
   live.rename("/d/a", "/d/a")
   expect live.remove("/d") fails :not_empty
-  expect live.pending.map((_, it) => it.operation) == [:make_folder("/d"), :create("/d/a")]
+  expect live.pending.keys().map(op => live.pending.at(op).operation)
+    == [:make_folder("/d"), :create("/d/a")]
 
-  live.retire(1)
+  live.retire([1])
   expect live.pending.keys() == [2] and live.graph.needs.keys() == [2]
 }
 
@@ -24,7 +25,7 @@ test "a name that only fits in room that was freed needs the operation that free
 
   live.rename(longest, "/short")
   live.create("/a", :file)
-  expect live.graph.needs[3] == [Need { on: 2, reason: :reused_name_room }]
+  expect live.graph.needs.at(3) == [Need { on: 2, reason: :reused_name_room }]
 }
 
 fn with_file(text: Str) -> Live {
@@ -67,6 +68,6 @@ test "a write into reused blocks needs the operation that freed them" {
   live.remove("/a")
   expect live.write(disk, "/b", 1 << 56, "b") fails :volume_full
   live.append(disk, "/b", "b")
-  expect live.graph.needs[5]
+  expect live.graph.needs.at(5)
     == [Need { on: 3, reason: :contents }, Need { on: 4, reason: :reused_blocks }]
 }

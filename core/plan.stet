@@ -30,7 +30,7 @@ pub fn Plan.cheapest(live: Live, store: Store, ops: [OpId]) -> Plan fails Proble
 
 // Saves every pending operation.
 pub fn Plan.full(live: Live, store: Store) -> Plan fails Problem {
-  var groups = rounds.split(live.graph, live.pending.keys().sorted())
+  var groups = rounds.split(live.graph, live.pending.keys())
   ops = groups.pop() else []
   var plan = plan_commits(live, store, groups)
   plan.rounds.push(Round {
@@ -54,7 +54,9 @@ fn plan_commits(live: Live, store: Store, take groups: List<List<OpId>>) -> Plan
     blocks = frame(commit)
     var records = take commit.records
     for op in ops {
-      if live.pending[op].replaced is some(node) { records.push(Record { node, change: :remove }) }
+      if live.pending.at(op).replaced is some(node) {
+        records.push(Record { node, change: :remove })
+      }
     }
 
     pages = pages_of(live, ops)
@@ -89,7 +91,7 @@ fn Plan.compaction(self, store: Store, records: [Record]) -> Compaction fails Pr
 fn records_of(live: Live, ops: [OpId]) -> List<Record> {
   var records = List<Record>(), open_runs = Map<NodeId, Size>()
   for op in ops {
-    record = live.pending[op].record
+    record = live.pending.at(op).record
     if record.change is :write(write) {
       if not write.reaches_last_page() {
         open_runs.swap_remove(record.node)
@@ -111,7 +113,7 @@ fn records_of(live: Live, ops: [OpId]) -> List<Record> {
 fn pages_of(live: Live, ops: [OpId]) -> Map<Block, Page> {
   var pages = Map<Block, Page>()
   for op in ops {
-    pending = live.pending[op]
+    pending = live.pending.at(op)
     for block in pending.freed { pages.swap_remove(block) }
     for (block, page) in pending.pages { pages[block] = page }
   }
@@ -139,7 +141,7 @@ pub fn Plan.carry_out(self, edit live: Live, edit store: Store) fails Problem {
       :checkpoint(_) => store.save_tree(round.pages, live.tree)
     }
 
-    for op in round.ops { live.retire(op) }
+    live.retire(round.ops)
   }
 
   if @rounds.last()?.ending is some(:compaction(_) | :checkpoint(_)) { live.drop_saved_tails() }

@@ -25,7 +25,7 @@ pub fn describe(plan: Plan, causes: Causes, live: Live) -> Report {
     for id in round.ops {
       pulled.push(Pulled {
         id,
-        operation: live.pending[id].operation,
+        operation: live.pending.at(id).operation,
         cause: causes.get(id),
         round: i + 1,
       })

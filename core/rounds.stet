@@ -7,6 +7,11 @@ import ./graph { Graph, Need, OpId }
 
 // Each operation goes as late as it can, so that an interrupted sync has saved as little as it can.
 pub fn split(graph: Graph, ids: [OpId]) -> List<List<OpId>> {
+  if ids.is_empty() { return [] }
+  if not ids.any(id => graph.needs.at(id).any(need => need.reason is :reused_blocks)) {
+    return [ids]
+  }
+
   leads = find_leads(graph, ids)
   var rounds = List<List<OpId>>()
   for id in ids {
@@ -21,22 +26,22 @@ pub fn split(graph: Graph, ids: [OpId]) -> List<List<OpId>> {
 // Returns how many rounds before the last each operation has to be saved.
 fn find_leads(graph: Graph, ids: [OpId]) -> Map<OpId, Size> {
   require ids.is_sorted()
-  claim every id in ids { is_placed(graph, id, result) }
+  tested claim every id in ids { is_placed(graph, id, result) }
 
   var leads = Map<OpId, Size>()
   for at, id in reverse ids {
     invariant every i in at..ids.size { is_placed(graph, ids[i], leads) }
 
     lead = leads.get_or_insert(id, 0)
-    raise(graph, graph.needs[id], lead, edit leads)
+    raise(graph, graph.needs.at(id), lead, edit leads)
   }
 
   leads
 }
 
 fn raise(graph: Graph, needs: [Need], lead: Size, edit leads: Map<OpId, Size>) {
-  claim every need in needs { comes_in_time(graph, need, lead, leads) }
-  claim every id, before in old leads {
+  tested claim every need in needs { comes_in_time(graph, need, lead, leads) }
+  tested claim every id, before in old leads {
     leads.get(id) is some(now)
       and (now == before or (now > before and needs.any(need => need.on == id)))
   }
@@ -51,7 +56,7 @@ fn raise(graph: Graph, needs: [Need], lead: Size, edit leads: Map<OpId, Size>) {
 spec fn is_placed(graph: Graph, id: OpId, leads: Map<OpId, Size>) -> Bool {
   leads.has(id)
     and graph.needs.has(id)
-    and every need in graph.needs[id] { comes_in_time(graph, need, leads[id], leads) }
+    and every need in graph.needs.at(id) { comes_in_time(graph, need, leads[id], leads) }
 }
 
 spec fn comes_in_time(graph: Graph, need: Need, lead: Int, leads: Map<OpId, Size>) -> Bool {

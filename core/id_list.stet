@@ -1,0 +1,65 @@
+// A map whose keys are added in rising order, as the ids of operations are. Its items lie in that
+// order, so a run of them is read straight through memory, and most are found with no search.
+
+pub type IdList<T: Owned> {
+  ids: List<Size> = [],
+  items: List<T?> = [],  // A removed item leaves a hole, until the list is tidied.
+  pub readonly size: Size = 0,
+}
+  tested claim @ids.size == @items.size and @size == @items.count(item => item is not none)
+  tested claim every i in 1..@ids.size { @ids[i - 1] < @ids[i] }
+
+pub fn IdList.new() -> IdList<T> { IdList {} }
+
+pub fn IdList.push(edit self, id: Size, take item: T) {
+  require @ids.is_empty() or @ids[@ids.size - 1] < id
+
+  @ids.push(id)
+  @items.push(item)
+  @size += 1
+}
+
+pub fn IdList.get(self, id: Size) -> edit T? { @items[try position(@ids, id)] }
+pub fn IdList.has(self, id: Size) -> Bool { @get(id) is not none }
+pub fn IdList.at(self, id: Size) -> edit T { @get(id) else panic("the id is in the list") }
+
+pub fn IdList.keys(self) -> List<Size> {
+  var keys = List<Size>()
+  keys.reserve(@size)
+  for at, item in @items {
+    if item is not none { keys.push(@ids[at]) }
+  }
+
+  keys
+}
+
+pub fn IdList.remove(edit self, id: Size) -> ignorable T? {
+  item = try @items[try position(@ids, id)].take()
+  @size -= 1
+  item
+}
+
+// Call this after a batch of removals. It drops the holes at the end, and the rest once they
+// outnumber the items.
+pub fn IdList.tidy(edit self) {
+  var end = @items.size
+  while end > 0 and @items[end - 1] is none { end -= 1 }
+  @ids.truncate(end)
+  @items.truncate(end)
+  if end > 2 * @size {
+    @ids = @keys()
+    @items.retain(item => item is not none)
+  }
+}
+
+// Finds an id among rising ones. If none was skipped after it, its distance from the last says
+// where it is.
+pub inline fn position(ids: [Size], id: Size) -> Size? {
+  guess = ids.size - 1 - (try ids.last() - id)
+  if 0 <= guess < ids.size and ids[guess] == id { guess } else { search(ids, id) }
+}
+
+fn search(ids: [Size], id: Size) -> Size? {
+  at = ids.partition_point(other => other < id)
+  if at < ids.size and ids[at] == id { at } else { none }
+}

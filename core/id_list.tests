@@ -1,0 +1,22 @@
+type Step = push(u8) | remove(u8) | tidy
+
+test "an id list agrees with a Map" (steps: List<Step>) {
+  var list = IdList<Text>.new(), plain = Map<Size, Text>(), last: Size = 0
+  for step in steps {
+    match step {
+      :push(gap) => {
+        last += 1 + gap % 3 / 2
+        list.push(last, "{last}")
+        plain[last] = "{last}"
+      }
+      :remove(pick) => expect list.remove(pick % (last + 2)) == plain.swap_remove(pick % (last + 2))
+      :tidy => {
+        list.tidy()
+        expect list.items.size <= 2 * list.size
+      }
+    }
+
+    expect list.size == plain.size and list.keys() == plain.keys().sorted()
+    for id in 0..last + 2 { expect list.get(id) == plain.get(id) }
+  }
+}
