@@ -207,3 +207,27 @@ test "a disk that was never formatted doesn't mount" {
   expect Volume.mount(Disk.new(each(0, 1, 100))) fails :damaged
   expect "{Problem.damaged}" == "the disk is damaged in a way that no crash explains"
 }
+
+test "each version of a page that's overwritten while pending can still be saved" {
+  var volume = Volume.format(14, log_blocks: 4), page = pages(1).into_bytes()
+  volume.add("/db", pages(volume.free_blocks() - 1))
+
+  // Each write takes the block that the last one freed, so each is a round of its own.
+  var versions = List<List<u8>>()
+  for i in 0..6 {
+    page[i * 700] = 'y'
+    volume.write("/db", 0, page)
+    versions.push(page)
+  }
+
+  var found = List<List<u8>>()
+  for steps in 0..100 {
+    var cut = copy volume
+    cut.cut_power_after(steps)
+    _ = cut.sync("/db") catch :power_lost {}
+    restarted = cut.restarted()
+    if restarted.kind("/db") == :file { found.push_unique(restarted.read("/db", 0, block_size)) }
+  }
+
+  expect found == versions
+}

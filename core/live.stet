@@ -1,8 +1,8 @@
 // The volume as its users see it, and the pending operations that set it apart from what's saved.
-import ./cache { Cache }
+import ./cache { Cache, Draft }
 import ./contents { Write }
 import ./dependencies { Latest }
-import ./disk { Block, Disk, Page, block_size, blocks_for }
+import ./disk { Block, Disk, block_size, blocks_for }
 import ./graph { Graph, Need, OpId }
 import ./id_list { IdList }
 import ./layout { Layout }
@@ -39,11 +39,16 @@ Operation is Shown {
 pub data Pending {
   operation: Operation,
   record: Record,
-  pages: List<(Block, Page)>,
+  drafts: List<Draft>,  // One for each of a write's blocks, but for that of a partial last page.
   freed: List<Block>,
+  frees_unsaved: Bool,  // Whether an operation that was still pending had a page for one of those.
   vacated: Place?,
   replaced: NodeId?,
   holder: Holder,
+}
+
+pub fn Pending.blocks(self) -> [Block] {
+  if @record.change is :write(write) { write.blocks[..@drafts.size] } else { [] }
 }
 
 pub type Live {
@@ -146,14 +151,13 @@ fn Live.put(
   var blocks: List<Block> = if keeps_block { [file.blocks[first]] } else { [] }
   wanted = blocks_for(end) - first - blocks.size
   if wanted > @space.free_blocks { fail :volume_full }
-  (whole, rest) = @cache.pages_after(disk, file, offset, bytes)
 
   var reuses = List<Need>()
   blocks.append(@space.take_blocks(wanted, edit reuses))
-  pages = List.filled_by(whole.size, i => (blocks[i], whole[i]))
+  (drafts, rest) = @cache.write(@graph.next_id, disk, file, offset, bytes, blocks)
   write = Write { size, first, blocks, tail: rest }
   if write.reaches_last_page() { @cut_short.swap_remove(node) }
-  @run(operation, Record { node, change: :write(write) }, pages, reuses)
+  @run(operation, Record { node, change: :write(write) }, drafts, reuses)
 }
 
 // Applies a record and makes it pending. Nothing can fail once the tree has accepted it.
@@ -161,7 +165,7 @@ fn Live.run(
   edit self,
   take operation: Operation,
   take record: Record,
-  take pages: List<(Block, Page)> = [],
+  take drafts: List<Draft> = [],
   reuses: [Need] = [],
 ) -> ignorable OpId fails Problem {
   var needs = @latest.needs_of(@tree, record)
@@ -180,12 +184,25 @@ fn Live.run(
   @space.take_name_room(max(growth, 0), edit needs)
   needs.extend(reuses)
   op = @graph.add(needs)  // allow(slow-guard): it's one pass over a list that was just built.
-  holder = Holder { pages_to_write: @pages_before(record) + pages.size, op }
+  holder = Holder { pages_to_write: @pages_before(record) + drafts.size, op }
   @space.hold(holder, freed, max(-growth, 0))
   @latest.note(op, record, vacated)
-  for block in freed { @cache.drop_freed(block) }
-  for (block, page) in pages { @cache.put(op, block, page) }
-  @pending.push(op, Pending { operation, record, pages, freed, vacated, replaced, holder })
+  var frees_unsaved = drafts.any(draft => draft is :patched(_))
+  for block in freed {
+    if @cache.drop_freed(block) { frees_unsaved = true }
+  }
+
+  @pending.push(op, Pending {
+    operation,
+    record,
+    drafts,
+    freed,
+    frees_unsaved,
+    vacated,
+    replaced,
+    holder,
+  })
+
   op
 }
 
@@ -218,7 +235,7 @@ fn Live.retire_one(edit self, op: OpId) {
   @latest.forget(op, saved.record, saved.vacated)
   @space.release(saved.holder)
   if saved.record.change is :write(_) { @logged_tails.add(saved.record.node) }
-  for (block, _) in saved.pages { @cache.drop_saved(op, block) }
+  for block in saved.blocks() { @cache.drop_saved(op, block) }
   if @cut_short.get(saved.record.node) == op { @cut_short.swap_remove(saved.record.node) }
 }
 

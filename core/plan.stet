@@ -1,9 +1,10 @@
 // Decides what a sync will write, and then writes it.
 import ./compaction { Compaction }
-import ./disk { Block, Page }
+import ./disk { Block, Disk, Page }
 import ./graph { OpId }
 import ./live { Live }
 import ./log { frame }
+import ./patch
 import ./problem { Problem }
 import ./replay { Commit }
 import ./rounds
@@ -15,7 +16,7 @@ import ./tree { NodeId, Record }
 // table from the live tree, so it only holds how many writes that takes.
 pub type Ending = commit(List<Page>, List<Record>) | compaction(Compaction) | checkpoint(Int)
 
-pub data Round { ops: List<OpId>, pages: Map<Block, Page>, ending: Ending }
+pub data Round { ops: List<OpId>, page_count: Size, ending: Ending }
 pub data Plan { rounds: List<Round> }
 
 // Saves these operations, or all that are pending if that takes fewer writes.
@@ -34,7 +35,7 @@ pub fn Plan.full(live: Live, store: Store) -> Plan fails Problem {
   ops = groups.pop() else []
   var plan = plan_commits(live, store, groups)
   plan.rounds.push(Round {
-    pages: pages_of(live, ops),
+    page_count: count_pages(live, ops),
     ops,
     ending: :checkpoint(tree_cost(live.tree)),
   })
@@ -59,13 +60,17 @@ fn plan_commits(live: Live, store: Store, take groups: List<List<OpId>>) -> Plan
       }
     }
 
-    pages = pages_of(live, ops)
+    page_count = count_pages(live, ops)
     if blocks.size <= room {
       room -= blocks.size
-      plan.rounds.push(Round { ops, pages, ending: :commit(blocks, records) })
+      plan.rounds.push(Round { ops, page_count, ending: :commit(blocks, records) })
     } else {
       room = store.log.capacity
-      plan.rounds.push(Round { ops, pages, ending: :compaction(plan.compaction(store, records)) })
+      plan.rounds.push(Round {
+        ops,
+        page_count,
+        ending: :compaction(plan.compaction(store, records)),
+      })
     }
   }
 
@@ -110,19 +115,51 @@ fn records_of(live: Live, ops: [OpId]) -> List<Record> {
 }
 
 // A page whose block is freed in the same round is never written.
-fn pages_of(live: Live, ops: [OpId]) -> Map<Block, Page> {
-  var pages = Map<Block, Page>()
+fn count_pages(live: Live, ops: [OpId]) -> Size {
+  if not frees_own_pages(live, ops) { return ops.sum(op => live.pending.at(op).drafts.size) }
+  var blocks = Set<Block>()
   for op in ops {
     pending = live.pending.at(op)
-    for block in pending.freed { pages.swap_remove(block) }
-    for (block, page) in pending.pages { pages[block] = page }
+    for block in pending.freed { blocks.swap_remove(block) }
+    blocks.extend(pending.blocks())
   }
 
-  pages
+  blocks.size
+}
+
+// This may say yes when the page is from an earlier round.
+fn frees_own_pages(live: Live, ops: [OpId]) -> Bool {
+  ops.any(op => live.pending.at(op).frees_unsaved)
+}
+
+// The rounds before this one have been saved, so a patch's base is in this round or on the disk.
+// Nothing has reused its block, since it's the patch's own operation that frees it.
+fn pages_of(live: Live, disk: Disk, ops: [OpId]) -> List<(Block, Page)> {
+  var pages = List<(Block, Page)>(), latest = Map<Block, Page>()
+  is_plain = not frees_own_pages(live, ops)
+  for op in ops {
+    pending = live.pending.at(op)
+    for i, block in pending.blocks() {
+      page = match pending.drafts[i] {
+        :whole(whole) => copy whole
+        :patched(revision) => {
+          var base = latest.swap_remove(revision.base) else disk.read(revision.base)
+          base.edit_value(bytes => patch.apply(revision.patch, edit bytes))
+          base
+        }
+      }
+
+      if is_plain { pages.push((block, page)) } else { latest[block] = page }
+    }
+
+    for block in pending.freed { latest.swap_remove(block) }
+  }
+
+  if is_plain { pages } else { latest.into_list() }
 }
 
 pub fn Plan.writes(self) -> Int {
-  @rounds.sum(round => round.pages.size + round.ending.writes())
+  @rounds.sum(round => round.page_count + round.ending.writes())
 }
 
 fn Ending.writes(self) -> Int {
@@ -135,10 +172,11 @@ fn Ending.writes(self) -> Int {
 
 pub fn Plan.carry_out(self, edit live: Live, edit store: Store) fails Problem {
   for round in @rounds {
+    pages = pages_of(live, store.disk, round.ops)
     match round.ending {
-      :commit(blocks, records) => store.commit(round.pages, blocks, records)
-      :compaction(compaction) => store.compact(round.pages, compaction)
-      :checkpoint(_) => store.save_tree(round.pages, live.tree)
+      :commit(blocks, records) => store.commit(pages, blocks, records)
+      :compaction(compaction) => store.compact(pages, compaction)
+      :checkpoint(_) => store.save_tree(pages, live.tree)
     }
 
     live.retire(round.ops)

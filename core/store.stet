@@ -54,17 +54,17 @@ fn check_and_decode(table: Table) -> Tree fails Problem {
 }
 
 // Saves the next commit, given as a frame for the log, and the pages that its records refer to.
-pub fn Store.commit(edit self, pages: Map<Block, Page>, frame: [Page], records: [Record])
+pub fn Store.commit(edit self, pages: [(Block, Page)], frame: [Page], records: [Record])
     fails Problem {
-  for block, page in pages { @disk.put(block, page) }
+  for (block, page) in pages { @disk.put(block, page) }
   if not pages.is_empty() { @disk.flush() }
   @log.append(edit @disk, frame)
   @logged.extend(records)
   @last_commit += 1
 }
 
-pub fn Store.compact(edit self, pages: Map<Block, Page>, compaction: Compaction) fails Problem {
-  for block, page in pages { @disk.put(block, page) }
+pub fn Store.compact(edit self, pages: [(Block, Page)], compaction: Compaction) fails Problem {
+  for (block, page) in pages { @disk.put(block, page) }
   for contents in compaction.with_tails { @write_tail(contents) }
   @save_table(compaction.table)
 }
@@ -72,8 +72,8 @@ pub fn Store.compact(edit self, pages: Map<Block, Page>, compaction: Compaction)
 // How many blocks save_tree writes, apart from the pages that it's given.
 pub fn tree_cost(tree: Tree) -> Int { tree.totals.tails + blocks_for(table_size(tree.totals)) + 1 }
 
-pub fn Store.save_tree(edit self, pages: Map<Block, Page>, tree: Tree) fails Problem {
-  for block, page in pages { @disk.put(block, page) }
+pub fn Store.save_tree(edit self, pages: [(Block, Page)], tree: Tree) fails Problem {
+  for (block, page) in pages { @disk.put(block, page) }
   for _, node in tree.nodes {
     if node.body is :file(contents) and not contents.tail.is_empty() { @write_tail(contents) }
   }

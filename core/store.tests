@@ -14,7 +14,7 @@ fn Store.add_file(edit self) {
     Record { node: 1, change: :write(write) },
   ]
 
-  @commit(Map.of_pairs([(u32(10), page_of([7]))]), frame(Commit { number: 1, records }), records)
+  @commit([(u32(10), page_of([7]))], frame(Commit { number: 1, records }), records)
 }
 
 fn Store.saved_tree(self) -> Tree { Store.mount(@disk).1 }
@@ -22,9 +22,9 @@ fn Store.saved_tree(self) -> Tree { Store.mount(@disk).1 }
 // Saves a new table, in each of the two ways.
 fn Store.empty_log(edit self) {
   if each(true, false) {
-    @save_tree(Map(), @saved_tree())
+    @save_tree([], @saved_tree())
   } else {
-    @compact(Map(), Compaction.of(@table, [@logged]))
+    @compact([], Compaction.of(@table, [@logged]))
   }
 }
 
