@@ -1,5 +1,6 @@
 // A map whose keys are blocks. Neighbors are kept together in chunks, which a copy shares until it
 // changes them.
+import hint
 
 // A block is a place on the disk.
 pub type Block = u32
@@ -19,18 +20,33 @@ pub fn BlockMap.get(self, block: Block) -> read T? {
 
 // Returns what was there.
 pub fn BlockMap.put(edit self, block: Block, take item: T) -> ignorable T? {
-  edit chunk = @chunks.get_or_insert_by(block / chunk_size, () => empty_chunk<T>())
   var found: T? = item
-  chunk.edit_value(items => swap(edit items[block % chunk_size], edit found))
-  if found is none { @size += 1 }
+  @edit_slot(block, (edit slot) => swap(edit slot, edit found))
   found
 }
 
-fn empty_chunk<T: Copy + Owned>() -> Frozen<[T?; chunk_size]> { Frozen.of([none; chunk_size]) }
-
 pub fn BlockMap.remove(edit self, block: Block) -> ignorable T? {
-  edit chunk = try @chunks.get(block / chunk_size)
-  found = chunk.edit_value(items => items[block % chunk_size].take())
-  if found is not none { @size -= 1 }
+  var found: T? = none
+  if @get(block) is not none {
+    @edit_slot(block, (edit slot) => swap(edit slot, edit found))
+  }
+
   found
+}
+
+pub inline fn BlockMap.edit_slot(edit self, block: Block, change: nonblocking fn(edit T?)) {
+  edit chunk = @chunks.get_or_insert_by(block / chunk_size, () => empty_chunk<T>())
+  growth = chunk.edit_value(items => {
+    edit slot = items[block % chunk_size]
+    was_full = slot is not none
+    change(edit slot)
+    Int(slot is not none) - Int(was_full)
+  })
+
+  @size += growth
+}
+
+fn empty_chunk<T: Copy + Owned>() -> Frozen<[T?; chunk_size]> {
+  hint.no_inline()
+  Frozen.of([none; chunk_size])
 }

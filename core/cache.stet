@@ -1,7 +1,7 @@
 // The pages that pending writes have made, and reading a file through them.
 import ./block_map { BlockMap }
 import ./contents { Contents }
-import ./disk { Block, Disk, Page, block_size, copy_part }
+import ./disk { Block, Disk, Page, block_size, copy_part, page_of, prefetch }
 import ./graph { OpId }
 import ./patch { Patch }
 
@@ -25,8 +25,8 @@ pub fn Cache.drop_saved(edit self, op: OpId, block: Block) {
   if @unsaved.get(block)?.op == op { @unsaved.remove(block) }
 }
 
-fn Cache.page(self, disk: Disk, block: Block) -> read Page {
-  if @unsaved.get(block) is some(unsaved) { unsaved.page } else { disk.page(block) }
+fn Cache.bytes(self, disk: Disk, block: Block) -> [u8] {
+  if @unsaved.get(block) is some(unsaved) { unsaved.page.value } else { disk.bytes(block) }
 }
 
 pub fn Cache.read(self, disk: Disk, file: Contents, from: Size, to: Size) -> List<u8> {
@@ -44,9 +44,11 @@ fn Cache.read_into(self, edit out: List<u8>, disk: Disk, file: Contents, from: S
   stored_end = min(to, tail_start)
   var at = from
   while at < stored_end {
-    page = @page(disk, file.blocks[at / block_size])
+    bytes = @bytes(disk, file.blocks[at / block_size])
     start = at % block_size
-    copy_part(page, start, min(start + stored_end - at, block_size), edit out)
+    end = min(start + stored_end - at, block_size)
+    if end <= bytes.size { prefetch(bytes[start..end]) }
+    copy_part(bytes, start, end, edit out)
     at = from + out.size
   }
 
@@ -80,25 +82,23 @@ pub fn Cache.write(
     }
 
     if file.size <= from and from + block_size <= offset {
-      drafts.push(@keep(op, block, disk.blank))
+      drafts.push(@keep(op, block, disk.zeros))
       continue
     }
 
     var page = List<u8>()
     page.reserve_exact(to - from)
     @read_into(edit page, disk, file, min(from, file.size), min(to, file.size))
-    (low, high) = (min(max(from, offset), to), min(to, end))
-    page.grow_to(max(page.size, low - from), 0)
+    page.grow_to(to - from, 0)
+    (low, high) = (max(from, offset), min(to, end))
     if low < high {
-      overlap = min(page.size - (low - from), high - low)
-      page[low - from..][..overlap].copy_from(bytes[low - offset..][..overlap])
-      page.extend(bytes[low - offset + overlap..high - offset])
+      page[low - from..high - from].copy_from(bytes[low - offset..high - offset])
     }
 
     if page.size < block_size {
       rest = page
     } else {
-      drafts.push(@revise(op, base, block, page) else @keep(op, block, Frozen.of(page)))
+      drafts.push(@revise(op, base, block, page) else @keep(op, block, page_of(page)))
     }
   }
 
@@ -107,7 +107,7 @@ pub fn Cache.write(
 
 // One page of zeros is shared, so preallocating a file takes little memory.
 fn copy_of(page: [u8], disk: Disk) -> Page {
-  if page.load_le64(0) == 0 and page == disk.blank.value { disk.blank } else { Frozen.of(page) }
+  if page.load_le64(0) == 0 and page == disk.zeros.value[..] { disk.zeros } else { page_of(page) }
 }
 
 fn Cache.keep(edit self, op: OpId, block: Block, take page: Page) -> Draft {

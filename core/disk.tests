@@ -1,4 +1,4 @@
-fn filled(byte: u8) -> Page { page_of(List.filled(block_size, byte)) }
+fn filled(byte: u8) -> Image { image_of(List.filled(block_size, byte)) }
 
 test "a flushed write survives any crash" (crash: Crash) {
   var disk = Disk.new(4)
@@ -39,8 +39,8 @@ test "nothing reaches the disk once the power is cut" {
 
 test "a short page is read, and torn, as if it had zeros to its end" (crash: Crash) {
   var short = Disk.new(4), whole = Disk.new(4)
-  short.put(1, Frozen.of([7, 7]))
-  whole.write(1, page_of([7, 7]))
+  short.rewrite(1, (edit bytes) => bytes.extend([7, 7]))
+  whole.write(1, image_of([7, 7]))
   short.flush()
   whole.flush()
   expect short.read(1) == whole.read(1)

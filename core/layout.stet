@@ -51,7 +51,7 @@ pub fn Header.page(self) -> Page {
 
 pub fn Header.read(disk: Disk) -> Header fails Problem {
   if disk.block_count == 0 { fail :damaged }
-  page = disk.read(header_block)
+  page = disk.page(header_block)
   bytes = page.value[..header_size]
   if not bytes.starts_with(magic) { fail :damaged }
   if page.value.load_le32(header_size) != crc.crc32c(0, bytes) { fail :damaged }

@@ -9,7 +9,7 @@
 //   8 bytes   the size of its records
 //   the records
 import crc
-import ./disk { Block, Disk, Page, block_size, copy_part }
+import ./disk { Block, Disk, block_size, copy_part }
 import ./problem { Problem }
 import ./records
 import ./replay { Commit }
@@ -23,7 +23,7 @@ pub type CommitLog { start: Block, pub readonly capacity: u32, pub readonly used
 
 pub fn CommitLog.new(start: Block, capacity: u32) -> CommitLog { CommitLog { start, capacity } }
 
-pub fn frame(commit: Commit) -> List<Page> {
+pub fn frame(commit: Commit) -> List<List<u8>> {
   body = records.encode(commit.records)
   var bytes = List.filled(header_size, u8(0))
   bytes.store_le64(4, u64(commit.number))
@@ -31,22 +31,25 @@ pub fn frame(commit: Commit) -> List<Page> {
   bytes.extend(body)
   bytes.store_le32(0, crc.crc32c(0, bytes[4..]))
 
-  var pages = List<Page>()
+  var pages = List<List<u8>>()
   for piece in bytes.chunks(room_in_block) {
     var page = List<u8>()
     page.reserve_exact(1 + piece.size)
     page.push(if pages.is_empty() { starts_frame } else { continues_frame })
     page.extend(piece)
-    pages.push(Frozen.of(page))
+    pages.push(page)
   }
 
   pages
 }
 
-pub fn CommitLog.append(edit self, edit disk: Disk, pages: [Page]) fails Problem {
+pub fn CommitLog.append(edit self, edit disk: Disk, pages: [List<u8>]) fails Problem {
   require @used + pages.size <= @capacity
 
-  for i, page in pages { disk.put(@block(@used + i), page) }
+  for i, page in pages {
+    disk.rewrite(@block(@used + i), (edit bytes) => { bytes = page })
+  }
+
   disk.flush()
   @used += pages.size
 }
@@ -80,7 +83,7 @@ pub fn CommitLog.recover(edit self, edit disk: Disk, number: Size) -> List<Commi
 
   // A torn frame is erased, or sectors from a later attempt could make it whole.
   if used < @capacity and @number_at(disk, used) == next {
-    disk.put(@block(used), disk.blank)
+    disk.put(@block(used), disk.zeros)
     disk.flush()
   }
 
@@ -90,7 +93,7 @@ pub fn CommitLog.recover(edit self, edit disk: Disk, number: Size) -> List<Commi
 fn CommitLog.block(self, at: Int) -> Block { u32(@start + at) }
 
 fn CommitLog.number_at(self, disk: Disk, at: Int) -> u64? {
-  if disk.page(@block(at)).first() == starts_frame {
+  if disk.bytes(@block(at)).first() == starts_frame {
     @header_at(disk, at).load_le64(4)
   } else {
     none
@@ -99,7 +102,7 @@ fn CommitLog.number_at(self, disk: Disk, at: Int) -> u64? {
 
 fn CommitLog.header_at(self, disk: Disk, at: Int) -> List<u8> {
   var header = List<u8>()
-  copy_part(disk.page(@block(at)), 1, 1 + header_size, edit header)
+  copy_part(disk.bytes(@block(at)), 1, 1 + header_size, edit header)
   header
 }
 
@@ -111,7 +114,7 @@ fn CommitLog.read_frame(self, disk: Disk, at: Int) -> List<u8>? {
 
   var bytes = List<u8>()
   for i in at..at + count {
-    copy_part(disk.page(@block(i)), 1, 1 + min(size - bytes.size, room_in_block), edit bytes)
+    copy_part(disk.bytes(@block(i)), 1, 1 + min(size - bytes.size, room_in_block), edit bytes)
   }
 
   if bytes.load_le32(0) == crc.crc32c(0, bytes[4..]) { bytes } else { none }

@@ -1,5 +1,5 @@
 import ./contents { Write }
-import ./disk { Crash, page_of }
+import ./disk { Crash, image_of }
 import ./tree { Record }
 
 fn commit_with(number: Size, tail: [u8]) -> Commit {
@@ -44,14 +44,14 @@ test "an interrupted commit is whole or gone" (crash: Crash) {
 test "a torn commit doesn't come back when a later attempt supplies its missing part" {
   var disk = disk_with([]), log = new_log()
   pages = frame(long(1))
-  disk.write(1, page_of(pages[0].value))
+  disk.write(1, image_of(pages[0]))
   expect log.recover(edit disk, 0) == []
-  disk.write(2, page_of(pages[1].value))
+  disk.write(2, image_of(pages[1]))
   expect log.recover(edit disk, 0) == []
 }
 
 test "a file's bytes can't pass for a frame" {
-  forged = page_of(frame(short(3))[0].value).value[..40]
+  forged = image_of(frame(short(3))[0]).value[..40]
   for padding in 4050..4080 {
     var disk = disk_with([commit_with(1, concat(["x".repeat(padding), forged]))]), log = new_log()
     log.append(edit disk, frame(short(2)))
@@ -61,6 +61,6 @@ test "a file's bytes can't pass for a frame" {
 
 test "a bad frame before a good one is damage, and not a crash" {
   var disk = disk_with([short(1), short(2), short(3)]), log = new_log()
-  disk.write(2, page_of([]))
+  disk.write(2, image_of([]))
   expect log.recover(edit disk, 0) fails :damaged
 }

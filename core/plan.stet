@@ -14,7 +14,7 @@ import ./tree { NodeId, Record }
 // A commit goes in the log if it fits. Otherwise it's merged with what's saved into a new table,
 // which empties the log and still leaves unrelated operations in memory. A checkpoint makes its
 // table from the live tree, so it only holds how many writes that takes.
-pub type Ending = commit(List<Page>, List<Record>) | compaction(Compaction) | checkpoint(Int)
+pub type Ending = commit(List<List<u8>>, List<Record>) | compaction(Compaction) | checkpoint(Int)
 
 pub data Round { ops: List<OpId>, page_count: Size, ending: Ending }
 pub data Plan { rounds: List<Round> }
@@ -143,7 +143,7 @@ fn pages_of(live: Live, disk: Disk, ops: [OpId]) -> List<(Block, Page)> {
       page = match pending.drafts[i] {
         :whole(whole) => copy whole
         :patched(revision) => {
-          var base = latest.swap_remove(revision.base) else disk.read(revision.base)
+          var base = latest.swap_remove(revision.base) else disk.page(revision.base)
           base.edit_value(bytes => patch.apply(revision.patch, edit bytes))
           base
         }

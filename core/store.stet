@@ -35,7 +35,7 @@ pub fn Store.mount(take disk: Disk) -> (Store, Tree) fails Problem {
   header = Header.read(disk)
   start = header.layout.table_start(header.slot)
   table = Table {
-    pages: List.filled_by(blocks_for(header.table_size), i => disk.read(u32(start + i))),
+    pages: List.filled_by(blocks_for(header.table_size), i => disk.page(u32(start + i))),
     size: header.table_size,
     crc: header.table_crc,
   }
@@ -54,7 +54,7 @@ fn check_and_decode(table: Table) -> Tree fails Problem {
 }
 
 // Saves the next commit, given as a frame for the log, and the pages that its records refer to.
-pub fn Store.commit(edit self, pages: [(Block, Page)], frame: [Page], records: [Record])
+pub fn Store.commit(edit self, pages: [(Block, Page)], frame: [List<u8>], records: [Record])
     fails Problem {
   for (block, page) in pages { @disk.put(block, page) }
   if not pages.is_empty() { @disk.flush() }
@@ -108,11 +108,11 @@ fn Store.save_table(edit self, take table: Table) fails Problem {
 fn Store.write_tail(edit self, contents: Contents) fails Problem {
   block = contents.blocks[contents.blocks.size - 1]
   end = contents.size % block_size
-  before = @disk.page(block)
-  var bytes = List.filled(max(before.size, end), u8(0))
-  bytes[..before.size].copy_from(before.value)
-  bytes[end - contents.tail.size..end].copy_from(contents.tail)
-  @disk.put(block, Frozen.of(bytes))
+  @disk.rewrite(block, (edit bytes) => {
+    bytes.reserve_exact(max(end - bytes.size, 0))
+    bytes.grow_to(max(bytes.size, end), 0)
+    bytes[end - contents.tail.size..end].copy_from(contents.tail)
+  })
 }
 
 pub fn Store.cut_power_after(edit self, steps: Size) { @disk.cut_power_after(steps) }

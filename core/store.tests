@@ -1,5 +1,5 @@
 import ./contents { Write }
-import ./disk { Crash, page_of }
+import ./disk { Crash, image_of, page_of }
 import ./log { frame }
 import ./replay { Commit }
 import ./tree { Place, root }
@@ -42,7 +42,7 @@ test "a commit is never found without its pages" (crash: Crash) {
 
   (found, tree) = Store.mount(store.disk.after_crash(crash))
   if is_done { expect tree.nodes.has(1) }
-  if tree.nodes.has(1) { expect found.disk.read(10) == page_of([7]) }
+  if tree.nodes.has(1) { expect found.disk.read(10) == image_of([7]) }
 }
 
 test "a tail is in the log or in its block, wherever saving the tree stops" (crash: Crash) {
@@ -52,7 +52,7 @@ test "a tail is in the log or in its block, wherever saving the tree stops" (cra
   store.empty_log() catch :power_lost {}
 
   (found, tree) = Store.mount(store.disk.after_crash(crash))
-  expect tree.contents(1).tail == [1, 2] or found.disk.read(11) == page_of([1, 2])
+  expect tree.contents(1).tail == [1, 2] or found.disk.read(11) == image_of([1, 2])
 }
 
 test "saving a tree costs what was predicted, and empties the log" {
@@ -73,6 +73,6 @@ test "a flipped bit in the header or the table is noticed" {
   block = each(header_block, u32(small.table_start(1)))
   var disk = copy store.disk, bytes = copy disk.read(block).value
   bytes[each(0..42)] ^= 1
-  disk.write(block, page_of(bytes))
+  disk.write(block, image_of(bytes))
   expect Store.mount(disk) fails :damaged
 }
