@@ -4,7 +4,9 @@
 // can share all the pages before them, however many other files the volume has.
 import cursor
 import ./contents { Contents }
+import ./disk { Block }
 import ./problem { Problem }
+import ./records
 import ./table { Entry, Table, Writer }
 import ./tree { Node, NodeId, Record }
 
@@ -14,7 +16,7 @@ pub data Compaction { table: Table, with_tails: List<Contents> }
 type Nodes = Map<NodeId, Node>
 
 // Names aren't looked up here, so a node that a move replaces needs a record that removes it.
-pub fn Compaction.of(table: Table, batches: [[Record]]) -> Compaction fails Problem {
+pub fn Compaction.of(table: Table, batches: [[u8]]) -> Compaction fails Problem {
   changing = changed_entries(batches)
   (start, rest) = table.reopen_before(changing)
   var out = start, input = cursor.new(rest), nodes = Nodes()
@@ -28,8 +30,9 @@ pub fn Compaction.of(table: Table, batches: [[Record]]) -> Compaction fails Prob
     }
   }
 
-  for records in batches {
-    for record in records { apply(edit nodes, record) }
+  var freed = List<Block>()
+  for batch in batches {
+    records.read_own(batch, record => apply(edit nodes, record, edit freed))
   }
 
   with_tails = put_folders_first(edit out, nodes)
@@ -39,25 +42,29 @@ pub fn Compaction.of(table: Table, batches: [[Record]]) -> Compaction fails Prob
 pub fn Compaction.writes(self) -> Int { @with_tails.size + @table.pages.size + 1 }
 
 // The nodes that the records change, apart from those that they create.
-fn changed_entries(batches: [[Record]]) -> Set<NodeId> {
+fn changed_entries(batches: [[u8]]) -> Set<NodeId> {
   var seen = Set<NodeId>(), changed = Set<NodeId>()
-  for records in batches {
-    for record in records {
+  for batch in batches {
+    records.read_own(batch, record => {
       if seen.add(record.node) and record.change is not :create(_, _) { changed.add(record.node) }
-    }
+    })
   }
 
   changed
 }
 
 // The records have all been accepted by a tree already.
-fn apply(edit nodes: Nodes, record: Record) {
+fn apply(edit nodes: Nodes, record: Record, edit freed: List<Block>) {
   match record.change {
     :create(place, kind) => nodes[record.node] = Node.new(place, kind)
-    :move(place) => nodes[record.node].place = place
+    :move(place) => {
+      edit node = nodes[record.node]
+      (node.folder, node.name) = (place.folder, place.name)
+    }
     :remove => nodes.swap_remove(record.node)
     :write(write) => if edit nodes[record.node].body is :file(contents) {
-      _ = contents.apply(write)
+      contents.apply(write, edit freed)
+      freed.clear()
     }
   }
 }
@@ -68,7 +75,7 @@ fn put_folders_first(edit out: Writer, take nodes: Nodes) -> List<Contents> {
   for id in nodes.keys() {
     var at = id
     while nodes.swap_remove(at) is some(node) {
-      folder = node.place.folder
+      folder = node.folder
       lineage.push((at, node))
       at = folder
     }

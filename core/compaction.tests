@@ -1,4 +1,5 @@
 import crc
+import ./samples
 import ./contents { Write }
 import ./table { decode }
 import ./tree { Change, Place, Tree, root }
@@ -9,7 +10,8 @@ data Scene { tree: Tree, table: Table }
 fn Scene.new() -> Scene {
   var tree = Tree.new()
   for id in 1..303 {
-    place = Place { folder: if id <= 2 { root } else { 1 + id % 2 }, name: "{id}".repeat(20) }
+    name = "{id}".repeat(20)
+    place = Place { folder: if id <= 2 { root } else { 1 + id % 2 }, name }
     tree.add(id, Node.new(place, if id <= 2 { :folder } else { :file }))
   }
 
@@ -18,21 +20,21 @@ fn Scene.new() -> Scene {
 
 // Returns how many of the table's pages were made again.
 fn Scene.compact(edit self, changes: [(NodeId, Change)]) -> ignorable Size {
-  records = changes.map(((node, change)) => Record { node, change })
-  for record in records { _ = @tree.apply(record) }
-  before = replace(edit @table, Compaction.of(@table, [records]).table)
+  all = changes.map(((node, change)) => Record { node, change })
+  for record in all { samples.apply(edit @tree, record) }
+  before = replace(edit @table, Compaction.of(@table, [samples.encode(all)]).table)
   bytes = @table.bytes(0, @table.size)
   expect decode(bytes).nodes == @tree.nodes and @table.crc == crc.crc32c(0, bytes)
   @table.pages.size - @table.pages.common_prefix(before.pages).size
 }
 
-fn fill(block: u32) -> Change { :write(Write { size: 4096, first: 0, blocks: [block] }) }
+fn fill(blocks: [u32]) -> Change { :write(Write { size: 4096, first: 0, blocks }) }
 
 test "a file that changes again costs only the table's last page" {
   var scene = Scene.new()
   id = each(3, 4, 150, 301, 302)
-  scene.compact([(id, fill(7))])
-  expect scene.table.pages.size > 5 and scene.compact([(id, fill(8))]) == 1
+  scene.compact([(id, fill([7]))])
+  expect scene.table.pages.size > 5 and scene.compact([(id, fill([8]))]) == 1
 }
 
 test "a folder that moves into a newer one still comes before its files" {

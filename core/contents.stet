@@ -9,7 +9,7 @@ pub data Contents { size: Size = 0, blocks: List<Block> = [], tail: List<u8> = [
 
 // Gives a file this size, puts its pages from `first` on in these blocks, and makes `tail` its last
 // bytes. An append, an overwrite and a resize are each one of these.
-pub data Write { size: Size, first: Size, blocks: List<Block> = [], tail: List<u8> = [] }
+pub data Write { size: Size, first: Size, blocks: [Block] = [], tail: [u8] = [] }
 
 pub fn Write.cut_to(size: Size) -> Write { Write { size, first: blocks_for(size) } }
 
@@ -31,27 +31,41 @@ pub fn Contents.accepts(self, write: Write) -> Bool {
     and (write.size - write.tail.size <= @size or write.first * block_size <= @size)
 }
 
-// Returns the blocks that the file no longer uses.
-pub fn Contents.apply(edit self, write: Write) -> List<Block> {
+// Adds the blocks that the file no longer uses to `freed`.
+pub fn Contents.apply(edit self, write: Write, edit freed: List<Block>) {
   require @accepts(write)
 
-  var freed = @blocks.split_off(min(blocks_for(write.size), @blocks.size))
+  kept = blocks_for(write.size)
+  if kept < @blocks.size {
+    freed.extend(@blocks[kept..])
+    @blocks.truncate(kept)
+  }
+
   replaced = min(write.blocks.size, @blocks.size - write.first)
   for i, block in write.blocks[..replaced] {
     previous = replace(edit @blocks[write.first + i], block)
     if previous != block { freed.push(previous) }
   }
 
-  @blocks.extend(write.blocks[replaced..])
+  if replaced < write.blocks.size { @blocks.extend(write.blocks[replaced..]) }
   update_tail(edit @tail, @size, write)
   @size = write.size
-  freed
 }
 
-// Makes this write do the work of the next one too, so that a run of appends takes one record, and
+// Writes at the end of a file that have been merged, so that a run of appends takes one record, and
 // that record carries no bytes of the pages that they filled.
-pub fn Write.absorb(edit self, next: Write) {
-  require @reaches_last_page(), next.reaches_last_page(), next.first <= @end()
+pub data Merged { size: Size, first: Size, blocks: List<Block>, tail: List<u8> }
+
+pub fn Merged.of(write: Write) -> Merged {
+  Merged { size: write.size, first: write.first, blocks: write.blocks, tail: write.tail }
+}
+
+pub fn Merged.write(self) -> Write {
+  Write { size: @size, first: @first, blocks: @blocks, tail: @tail }
+}
+
+pub fn Merged.absorb(edit self, next: Write) {
+  require @write().reaches_last_page(), next.reaches_last_page(), next.first <= @write().end()
 
   @first = min(@first, next.first)
   @blocks.truncate(next.first - @first)

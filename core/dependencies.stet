@@ -45,7 +45,7 @@ pub fn Latest.needs_of_sync(self, tree: Tree, node: NodeId) -> List<Need> {
   var needs = List<Need>()
   @need_contents(edit needs, node)
   need(edit needs, @places.get(node), :name)
-  @need_path(edit needs, tree, tree.nodes[node].place.folder)
+  @need_path(edit needs, tree, tree.nodes[node].folder)
   needs
 }
 

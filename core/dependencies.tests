@@ -1,7 +1,9 @@
+import ./records
+import ./samples
 import ./contents { Write }
-import ./tree { Change, Kind }
+import ./tree { Change, Kind, Node }
 
-data Scene { tree: Tree, latest: Latest, done: List<(Record, Place?)> = [] }
+data Scene { tree: Tree, latest: Latest, done: List<(List<u8>, Node?)> = [] }
 
 fn Scene.new() -> Scene { Scene { tree: Tree.new(), latest: Latest.new() } }
 
@@ -10,10 +12,10 @@ fn summary(needs: [Need]) -> Text { needs.map(it => "{it.on} {it.reason.name}").
 fn Scene.run(edit self, node: NodeId, change: Change) -> ignorable Text {
   record = Record { node, change }
   needs = @latest.needs_of(@tree, record)
-  vacated: Place? = if change is :move(_) | :remove { @tree.nodes[node].place } else { none }
-  _ = @tree.apply(record)
-  @done.push((record, vacated))
-  @latest.note(@done.size, record, vacated)
+  vacated: Node? = if change is :move(_) | :remove { @tree.nodes[node] } else { none }
+  samples.apply(edit @tree, record)
+  @done.push((samples.encode([record]), vacated))
+  @latest.note(@done.size, record, vacated?.place())
   summary(needs)
 }
 
@@ -62,6 +64,9 @@ test "removing a folder needs what emptied it, and nothing is remembered once it
   scene.move("/d/a", "/a")
   expect scene.remove("/d") == "3 folder_entry, 1 name"
 
-  for i, (record, vacated) in scene.done { scene.latest.forget(i + 1, record, vacated) }
+  for i, (record, vacated) in scene.done {
+    records.read_own(record, it => scene.latest.forget(i + 1, it, vacated?.place()))
+  }
+
   expect scene.latest == Latest.new()
 }

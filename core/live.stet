@@ -7,6 +7,7 @@ import ./graph { Graph, Need, OpId }
 import ./id_list { IdList }
 import ./layout { Layout }
 import ./problem { Problem }
+import ./records
 import ./space { Holder, Space }
 import ./table { entry_size, names_size }
 import ./tree { Kind, NodeId, Place, Record, Tree }
@@ -38,17 +39,21 @@ Operation is Shown {
 
 pub data Pending {
   operation: Operation,
-  record: Record,
-  drafts: List<Draft>,  // One for each of a write's blocks, but for that of a partial last page.
+  node: NodeId,
+  record: List<u8>,
+  reaches_last_page: Bool,
+  blocks: List<Block>,
+  drafts: List<Draft>,  // One for each of those blocks.
   freed: List<Block>,
   frees_unsaved: Bool,  // Whether an operation that was still pending had a page for one of those.
-  vacated: Place?,
+  vacated: (NodeId, Text)?,
   replaced: NodeId?,
   holder: Holder,
 }
 
-pub fn Pending.blocks(self) -> [Block] {
-  if @record.change is :write(write) { write.blocks[..@drafts.size] } else { [] }
+fn place_of(vacated: (NodeId, Text)?) -> Place? {
+  some((folder, name)) = vacated else return none
+  Place { folder, name }
 }
 
 pub type Live {
@@ -164,13 +169,13 @@ fn Live.put(
 fn Live.run(
   edit self,
   take operation: Operation,
-  take record: Record,
+  record: Record,
   take drafts: List<Draft> = [],
   reuses: [Need] = [],
 ) -> ignorable OpId fails Problem {
   var needs = @latest.needs_of(@tree, record)
-  vacated: Place? = if record.change is :move(_) | :remove {
-    @tree.nodes[record.node].place
+  vacated: (NodeId, Text)? = if record.change is :move(_) | :remove {
+    (@tree.nodes[record.node].folder, @tree.nodes[record.node].name)
   } else {
     none
   }
@@ -178,7 +183,8 @@ fn Live.run(
   if @name_room_for(record) > @space.free_name_room { fail :names_full }
   replaced = @tree.replaced_by(record)
   names_before = names_size(@tree.totals)
-  freed = @tree.apply(record)
+  var freed = List<Block>()
+  @tree.apply(record, edit freed)
 
   growth = names_size(@tree.totals) - names_before
   @space.take_name_room(max(growth, 0), edit needs)
@@ -186,15 +192,20 @@ fn Live.run(
   op = @graph.add(needs)  // allow(slow-guard): it's one pass over a list that was just built.
   holder = Holder { pages_to_write: @pages_before(record) + drafts.size, op }
   @space.hold(holder, freed, max(-growth, 0))
-  @latest.note(op, record, vacated)
+  @latest.note(op, record, place_of(vacated))
   var frees_unsaved = drafts.any(draft => draft is :patched(_))
   for block in freed {
     if @cache.drop_freed(block) { frees_unsaved = true }
   }
 
+  var bytes = List<u8>()
+  records.put(edit bytes, record)
   @pending.push(op, Pending {
     operation,
-    record,
+    node: record.node,
+    record: bytes,
+    reaches_last_page: record.change is :write(it) and it.reaches_last_page(),
+    blocks: if record.change is :write(write) { write.blocks[..drafts.size] } else { [] },
     drafts,
     freed,
     frees_unsaved,
@@ -217,7 +228,7 @@ fn Live.name_room_for(self, record: Record) -> Int fails Problem {
   match record.change {
     :create(place, _) | :move(place) if @tree.occupant(place) is not none => 0
     :create(place, _) => entry_size + place.name.size
-    :move(place) => place.name.size - @tree.nodes[record.node].place.name.size
+    :move(place) => place.name.size - @tree.nodes[record.node].name.size
     :remove | :write(_) => 0
   }
 }
@@ -232,11 +243,14 @@ pub fn Live.retire(edit self, ops: [OpId]) {
 fn Live.retire_one(edit self, op: OpId) {
   saved = @pending.remove(op) else panic("only a pending operation is saved")
   @graph.remove(op)
-  @latest.forget(op, saved.record, saved.vacated)
+  records.read_own(saved.record, record => @latest.forget(op, record, place_of(saved.vacated)))
   @space.release(saved.holder)
-  if saved.record.change is :write(_) { @logged_tails.add(saved.record.node) }
-  for block in saved.blocks() { @cache.drop_saved(op, block) }
-  if @cut_short.get(saved.record.node) == op { @cut_short.swap_remove(saved.record.node) }
+  if saved.operation is :append(_, _) | :write(_, _) | :resize(_, _) {
+    @logged_tails.add(saved.node)
+  }
+
+  for block in saved.blocks { @cache.drop_saved(op, block) }
+  if @cut_short.get(saved.node) == op { @cut_short.swap_remove(saved.node) }
 }
 
 // Call this when a table has just been saved, which puts each saved tail in its block.

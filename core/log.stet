@@ -11,7 +11,6 @@
 import crc
 import ./disk { Block, Disk, block_size, copy_part }
 import ./problem { Problem }
-import ./records
 import ./replay { Commit }
 
 const starts_frame: u8 = 1
@@ -23,47 +22,45 @@ pub type CommitLog { start: Block, pub readonly capacity: u32, pub readonly used
 
 pub fn CommitLog.new(start: Block, capacity: u32) -> CommitLog { CommitLog { start, capacity } }
 
-pub fn frame(commit: Commit) -> List<List<u8>> {
-  body = records.encode(commit.records)
-  var bytes = List.filled(header_size, u8(0))
-  bytes.store_le64(4, u64(commit.number))
-  bytes.store_le64(12, u64(body.size))
-  bytes.extend(body)
-  bytes.store_le32(0, crc.crc32c(0, bytes[4..]))
+// How many blocks the frame for this many bytes of records takes.
+pub fn frame_blocks(size: Size) -> Size { (header_size + size).ceil_div(room_in_block) }
 
-  var pages = List<List<u8>>()
-  for piece in bytes.chunks(room_in_block) {
-    var page = List<u8>()
-    page.reserve_exact(1 + piece.size)
-    page.push(if pages.is_empty() { starts_frame } else { continues_frame })
-    page.extend(piece)
-    pages.push(page)
-  }
+pub fn CommitLog.append(edit self, edit disk: Disk, number: Size, records: [u8]) fails Problem {
+  require @used + frame_blocks(records.size) <= @capacity
 
-  pages
-}
+  var head = [starts_frame; 1 + header_size]
+  head.store_le64(5, u64(number))
+  head.store_le64(13, u64(records.size))
+  first = records.first_items(room_in_block - header_size)
+  rest = records[first.size..]
+  disk.rewrite(@block(@used), (edit bytes) => {
+    bytes.clear()
+    bytes.reserve_exact(head.size + first.size)
+    bytes.extend(head)
+    bytes.extend(first)
+    sum = crc.crc32c(0, bytes[5..])
+    bytes.store_le32(1, if rest.is_empty() { sum } else { crc.crc32c(sum, rest) })
+  })
 
-pub fn CommitLog.append(edit self, edit disk: Disk, pages: [List<u8>]) fails Problem {
-  require @used + pages.size <= @capacity
-
-  for i, page in pages {
-    disk.rewrite(@block(@used + i), (edit bytes) => { bytes = page })
+  for i, piece in rest.chunks(room_in_block) {
+    disk.rewrite(@block(@used + 1 + i), (edit bytes) => {
+      bytes = concat([[continues_frame], piece])
+    })
   }
 
   disk.flush()
-  @used += pages.size
+  @used += frame_blocks(records.size)
 }
 
 // The old frames stay on the disk, where their numbers show that they're old.
 pub fn CommitLog.restart(edit self) { @used = 0 }
 
 // Returns the commits that follow the one with this number, and how many blocks they take.
-pub fn CommitLog.read_after(self, disk: Disk, number: Size) -> (List<Commit>, Size) fails Problem {
+pub fn CommitLog.read_after(self, disk: Disk, number: Size) -> (List<Commit>, Size) {
   var commits = List<Commit>(), at: Size = 0
   while at < @capacity and @number_at(disk, at) == u64(number + commits.size + 1) {
     bytes = @read_frame(disk, at) else break
-    decoded = records.decode(bytes[header_size..], disk.block_count)
-    commits.push(Commit { number: number + commits.size + 1, records: decoded })
+    commits.push(Commit { number: number + commits.size + 1, records: bytes[header_size..] })
     at += bytes.size.ceil_div(room_in_block)
   }
 

@@ -1,12 +1,13 @@
 // Decides what a sync will write, and then writes it.
 import ./compaction { Compaction }
+import ./contents { Merged, Write }
 import ./disk { Block, Disk, Page }
 import ./graph { OpId }
 import ./live { Live }
-import ./log { frame }
+import ./log { frame_blocks }
 import ./patch
 import ./problem { Problem }
-import ./replay { Commit }
+import ./records
 import ./rounds
 import ./store { Store, tree_cost }
 import ./tree { NodeId, Record }
@@ -14,7 +15,10 @@ import ./tree { NodeId, Record }
 // A commit goes in the log if it fits. Otherwise it's merged with what's saved into a new table,
 // which empties the log and still leaves unrelated operations in memory. A checkpoint makes its
 // table from the live tree, so it only holds how many writes that takes.
-pub type Ending = commit(List<List<u8>>, List<Record>) | compaction(Compaction) | checkpoint(Int)
+pub type Ending = commit(Batch) | compaction(Compaction) | checkpoint(Int)
+
+// A round's records, and one more for each node that they replace.
+pub data Batch { records: List<u8>, removals: List<u8> }
 
 pub data Round { ops: List<OpId>, page_count: Size, ending: Ending }
 pub data Plan { rounds: List<Round> }
@@ -50,26 +54,19 @@ pub fn Plan.short(live: Live, store: Store, ops: [OpId]) -> Plan fails Problem {
 
 fn plan_commits(live: Live, store: Store, take groups: List<List<OpId>>) -> Plan fails Problem {
   var plan = Plan { rounds: [] }, room = store.log.capacity - store.log.used
-  for i, ops in take groups {
-    commit = Commit { number: store.last_commit + i + 1, records: records_of(live, ops) }
-    blocks = frame(commit)
-    var records = take commit.records
-    for op in ops {
-      if live.pending.at(op).replaced is some(node) {
-        records.push(Record { node, change: :remove })
-      }
-    }
-
+  for ops in take groups {
+    batch = batch_of(live, ops)
+    blocks = frame_blocks(batch.records.size)
     page_count = count_pages(live, ops)
-    if blocks.size <= room {
-      room -= blocks.size
-      plan.rounds.push(Round { ops, page_count, ending: :commit(blocks, records) })
+    if blocks <= room {
+      room -= blocks
+      plan.rounds.push(Round { ops, page_count, ending: :commit(batch) })
     } else {
       room = store.log.capacity
       plan.rounds.push(Round {
         ops,
         page_count,
-        ending: :compaction(plan.compaction(store, records)),
+        ending: :compaction(plan.compaction(store, batch)),
       })
     }
   }
@@ -77,41 +74,66 @@ fn plan_commits(live: Live, store: Store, take groups: List<List<OpId>>) -> Plan
   plan
 }
 
-// Merges these records with all that will be saved once the rounds so far have been.
-fn Plan.compaction(self, store: Store, records: [Record]) -> Compaction fails Problem {
-  var batches: List<[Record]> = [records]
+// Merges a batch with all that will be saved once the rounds so far have been.
+fn Plan.compaction(self, store: Store, last: Batch) -> Compaction fails Problem {
+  var newest_first: List<[u8]> = [last.removals, last.records]
   for round in reverse @rounds {
     match round.ending {
-      :commit(_, logged) => batches.push(logged)
-      :compaction(earlier) => return Compaction.of(earlier.table, batches.reversed())
+      :commit(batch) => newest_first.extend([batch.removals[..], batch.records[..]])
+      :compaction(earlier) => return Compaction.of(earlier.table, newest_first.reversed())
       :checkpoint(_) => panic("a checkpoint is the last round")
     }
   }
 
-  batches.push(store.logged)
-  Compaction.of(store.table, batches.reversed())
+  newest_first.push(store.logged)
+  Compaction.of(store.table, newest_first.reversed())
 }
 
-// A run of writes at the end of one file becomes one record.
-fn records_of(live: Live, ops: [OpId]) -> List<Record> {
-  var records = List<Record>(), open_runs = Map<NodeId, Size>()
+// A run of writes at the end of one file becomes one record, in the place of the first.
+fn batch_of(live: Live, ops: [OpId]) -> Batch {
+  var kept = List<OpId>(), open_runs = Map<NodeId, OpId>(), runs = Map<OpId, Merged>()
   for op in ops {
-    record = live.pending.at(op).record
-    if record.change is :write(write) {
-      if not write.reaches_last_page() {
-        open_runs.swap_remove(record.node)
-      } else if open_runs.get(record.node) is some(at) and edit records[at].change is :write(run) {
-        run.absorb(write)
-        continue
-      } else {
-        open_runs[record.node] = records.size
-      }
+    pending = live.pending.at(op)
+    if not pending.reaches_last_page {
+      if pending.operation is :write(_, _) { open_runs.swap_remove(pending.node) }
+      kept.push(op)
+      continue
     }
 
-    records.push(record)
+    first = open_runs.get_or_insert(pending.node, op)
+    if first == op {
+      kept.push(op)
+      continue
+    }
+
+    if not runs.has(first) {
+      with_write(live.pending.at(first).record, write => { runs[first] = Merged.of(write) })
+    }
+
+    with_write(pending.record, write => runs[first].absorb(write))
   }
 
-  records
+  var batch = Batch { records: [], removals: [] }
+  for op in kept {
+    pending = live.pending.at(op)
+    if runs.get(op) is some(run) {
+      records.put(edit batch.records, Record { node: pending.node, change: :write(run.write()) })
+    } else {
+      batch.records.extend(pending.record)
+    }
+
+    if pending.replaced is some(node) {
+      records.put(edit batch.removals, Record { node, change: :remove })
+    }
+  }
+
+  batch
+}
+
+fn with_write(record: [u8], visit: fn(Write)) {
+  records.read_own(record, it => {
+    if it.change is :write(write) { visit(write) }
+  })
 }
 
 // A page whose block is freed in the same round is never written.
@@ -121,7 +143,7 @@ fn count_pages(live: Live, ops: [OpId]) -> Size {
   for op in ops {
     pending = live.pending.at(op)
     for block in pending.freed { blocks.swap_remove(block) }
-    blocks.extend(pending.blocks())
+    blocks.extend(pending.blocks)
   }
 
   blocks.size
@@ -139,7 +161,7 @@ fn pages_of(live: Live, disk: Disk, ops: [OpId]) -> List<(Block, Page)> {
   is_plain = not frees_own_pages(live, ops)
   for op in ops {
     pending = live.pending.at(op)
-    for i, block in pending.blocks() {
+    for i, block in pending.blocks {
       page = match pending.drafts[i] {
         :whole(whole) => copy whole
         :patched(revision) => {
@@ -164,7 +186,7 @@ pub fn Plan.writes(self) -> Int {
 
 fn Ending.writes(self) -> Int {
   match self {
-    :commit(blocks, _) => blocks.size
+    :commit(batch) => frame_blocks(batch.records.size)
     :compaction(compaction) => compaction.writes()
     :checkpoint(writes) => writes
   }
@@ -174,7 +196,7 @@ pub fn Plan.carry_out(self, edit live: Live, edit store: Store) fails Problem {
   for round in @rounds {
     pages = pages_of(live, store.disk, round.ops)
     match round.ending {
-      :commit(blocks, records) => store.commit(pages, blocks, records)
+      :commit(batch) => store.commit(pages, batch.records, batch.removals)
       :compaction(compaction) => store.compact(pages, compaction)
       :checkpoint(_) => store.save_tree(pages, live.tree)
     }

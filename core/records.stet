@@ -22,27 +22,22 @@ table tag_of(change: Change) -> Tag {
   :write(_)           => :write
 }
 
-pub fn encode(records: [Record]) -> List<u8> {
-  var out = List<u8>()
-  for record in records {
-    out.push(u8(Int(tag_of(record.change))))
-    leb128.put(edit out, u64(record.node))
-    match record.change {
-      :create(place, _) | :move(place) => {
-        leb128.put(edit out, u64(place.folder))
-        cursor.put_length_prefixed(edit out, place.name)
-      }
-      :remove => {}
-      :write(write) => {
-        leb128.put(edit out, u64(write.size))
-        leb128.put(edit out, u64(write.first))
-        put_blocks(edit out, write.blocks)
-        cursor.put_length_prefixed(edit out, write.tail)
-      }
+pub fn put(edit out: List<u8>, record: Record) {
+  out.push(u8(Int(tag_of(record.change))))
+  leb128.put(edit out, u64(record.node))
+  match record.change {
+    :create(place, _) | :move(place) => {
+      leb128.put(edit out, u64(place.folder))
+      cursor.put_length_prefixed(edit out, place.name)
+    }
+    :remove => {}
+    :write(write) => {
+      leb128.put(edit out, u64(write.size))
+      leb128.put(edit out, u64(write.first))
+      put_blocks(edit out, write.blocks)
+      cursor.put_length_prefixed(edit out, write.tail)
     }
   }
-
-  out
 }
 
 fn put_blocks(edit out: List<u8>, blocks: [Block]) {
@@ -58,46 +53,54 @@ fn put_blocks(edit out: List<u8>, blocks: [Block]) {
 }
 
 // The disk's block count keeps a few bad bytes from asking for a huge list of blocks.
-pub fn decode(bytes: [u8], block_count: u32) -> List<Record> fails Problem {
-  var input = cursor.new(bytes), records = List<Record>()
+pub fn read_each<E>(bytes: [u8], block_count: u32, visit: fn(Record) fails E) fails Problem | E {
+  var input = cursor.new(bytes), blocks = List<Block>()
   while not input.is_at_end() {
-    records.push(read_record(edit input, block_count) catch _ { fail :damaged })
+    tag = Tag.all.get(input.u8() catch _ { fail Problem.damaged }) else fail Problem.damaged
+    node = read_size(edit input)
+    change: Change = match tag {
+      :create_file => :create(read_place(edit input), :file)
+      :create_folder => :create(read_place(edit input), :folder)
+      :move => :move(read_place(edit input))
+      :remove => :remove
+      :write => {
+        size = read_size(edit input)
+        first = read_size(edit input)
+        read_blocks(edit input, block_count, edit blocks)
+        :write(Write { size, first, blocks, tail: read_bytes(edit input) })
+      }
+    }
+
+    visit(Record { node, change })
   }
-
-  records
 }
 
-fn read_record(edit input: Cursor, block_count: u32) -> Record {
-  tag = Tag.all.get(input.u8()) else fail Problem.damaged
-  node = input.varint_size()
-  change: Change = match tag {
-    :create_file => :create(read_place(edit input), :file)
-    :create_folder => :create(read_place(edit input), :folder)
-    :move => :move(read_place(edit input))
-    :remove => :remove
-    :write => :write(read_write(edit input, block_count))
-  }
-
-  Record { node, change }
+inline fn read_size(edit input: Cursor) -> Size fails Problem {
+  input.varint_size() catch _ { fail :damaged }
 }
 
-fn read_place(edit input: Cursor) -> Place {
-  folder = input.varint_size()
-  name = input.length_prefixed().utf8() else fail Problem.damaged
-  Place { folder, name }
+inline fn read_bytes(edit input: Cursor) -> [u8] fails Problem {
+  input.length_prefixed() catch _ { fail :damaged }
 }
 
-fn read_write(edit input: Cursor, block_count: u32) -> Write {
-  size = input.varint_size()
-  first = input.varint_size()
-  var blocks = List<Block>()
+fn read_place(edit input: Cursor) -> Place fails Problem {
+  folder = read_size(edit input)
+  Place { folder, name: read_bytes(edit input).utf8() else fail :damaged }
+}
+
+inline fn read_blocks(edit input: Cursor, block_count: u32, edit blocks: List<Block>)
+    fails Problem {
+  blocks.clear()
   loop {
-    length = input.varint_size()
-    if length == 0 { break }
-    start = input.varint_size()
-    if max(start, blocks.size) + length > block_count { fail Problem.damaged }
+    length = read_size(edit input)
+    if length == 0 { return }
+    start = read_size(edit input)
+    if max(start, blocks.size) + length > block_count { fail :damaged }
     for block in start..start + length { blocks.push(u32(block)) }
   }
+}
 
-  Write { size, first, blocks, tail: input.length_prefixed() }
+// For records that this program wrote, or has already accepted.
+pub fn read_own(bytes: [u8], visit: fn(Record)) {
+  read_each(bytes, u32.max_value(), visit) catch _ { panic("these records are sound") }
 }

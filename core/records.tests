@@ -1,14 +1,55 @@
+import ./samples { encode }
+import ./tree { Kind }
+
 const block_count = u32.max_value()
 
-fn is_on_disk(record: Record) -> Bool {
-  not (record.change is :write(write) and write.blocks.has(block_count))
+// A record that owns its parts, so that it can be generated and kept.
+type Sample =
+  | create(Size, Size, Text, Kind)
+  | move(Size, Size, Text)
+  | remove(Size)
+  | write(Size, Size, Size, List<Block>, List<u8>)
+
+fn Sample.record(self) -> Record {
+  match self {
+    :create(node, folder, name, kind) => Record {
+      node,
+      change: :create(Place { folder, name }, kind),
+    }
+    :move(node, folder, name) => Record { node, change: :move(Place { folder, name }) }
+    :remove(node) => Record { node, change: :remove }
+    :write(node, size, first, blocks, tail) => Record {
+      node,
+      change: :write(Write { size, first, blocks, tail }),
+    }
+  }
 }
 
-test "records read back, unless they name a block past the disk's end" (records: List<Record>) {
+fn owned(record: Record) -> Sample {
+  match record.change {
+    :create(place, kind) => :create(record.node, place.folder, place.name, kind)
+    :move(place) => :move(record.node, place.folder, place.name)
+    :remove => :remove(record.node)
+    :write(write) => :write(record.node, write.size, write.first, write.blocks, write.tail)
+  }
+}
+
+fn decode(bytes: [u8], blocks: u32) -> List<Sample> {
+  var found = List<Sample>()
+  read_each(bytes, blocks, record => found.push(owned(record)))
+  found
+}
+
+fn is_on_disk(record: Sample) -> Bool {
+  not (record is :write(_, _, _, blocks, _) and blocks.has(block_count))
+}
+
+test "records read back, unless they name a block past the disk's end" (records: List<Sample>) {
+  bytes = encode(records.map(it => it.record()))
   if records.all(is_on_disk) {
-    expect decode(encode(records), block_count) == records
+    expect decode(bytes, block_count) == records
   } else {
-    expect decode(encode(records), block_count) fails :damaged
+    expect decode(bytes, block_count) fails :damaged
   }
 }
 
@@ -16,7 +57,7 @@ test "a write of 4 MB in two runs has a record of 17 bytes" {
   blocks = List.filled_by(1000, i => u32(if i < 500 { 200 + i } else { 900 + i }))
   record = Record { node: 1, change: :write(Write { size: 4_096_000, first: 0, blocks }) }
   expect encode([record]).size == 17
-  expect decode(encode([record]), 1900) == [record]
+  expect decode(encode([record]), 1900) == [owned(record)]
   expect decode(encode([record]), 1899) fails :damaged
 }
 

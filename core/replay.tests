@@ -1,18 +1,19 @@
+import ./samples
 import ./tree { Place, root }
 
 fn top(name: Str) -> Place { Place { folder: root, name } }
-fn blank() -> Saved { Saved { tree: Tree.new(), last_commit: 0 } }
+fn blank() -> Saved { Saved { tree: Tree.new(), last_commit: 0, block_count: 1 } }
 
 // Run again, the move would put the first file over the second.
 fn rotation() -> List<Commit> {
-  records = [
+  all = [
     Record { node: 1, change: :create(top("new"), :file) },
     Record { node: 1, change: :move(top("log")) },
     Record { node: 1, change: :move(top("log.1")) },
     Record { node: 2, change: :create(top("log"), :file) },
   ]
 
-  List.filled_by(4, i => Commit { number: i + 1, records: [records[i]] })
+  List.filled_by(4, i => Commit { number: i + 1, records: samples.encode([all[i]]) })
 }
 
 test "replaying some or all of the commits again changes nothing" {

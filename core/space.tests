@@ -1,3 +1,4 @@
+import ./samples
 import ./contents { Write }
 import ./disk { block_size }
 import ./tree { Place, Record, root }
@@ -11,8 +12,12 @@ const light = Holder { pages_to_write: 0, op: 2 }
 fn tree_using(blocks: [Block]) -> Tree {
   var tree = Tree.new()
   write = Write { size: blocks.size * block_size, first: 0, blocks }
-  _ = tree.apply(Record { node: 1, change: :create(Place { folder: root, name: "a" }, :file) })
-  _ = tree.apply(Record { node: 1, change: :write(write) })
+  samples.apply(edit tree, Record {
+    node: 1,
+    change: :create(Place { folder: root, name: "a" }, :file),
+  })
+
+  samples.apply(edit tree, Record { node: 1, change: :write(write) })
   tree
 }
 

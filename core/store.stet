@@ -9,7 +9,7 @@ import ./log { CommitLog }
 import ./problem { Problem }
 import ./replay { Saved }
 import ./table { Table, decode, table_size }
-import ./tree { Record, Tree }
+import ./tree { Tree }
 
 pub type Store {
   pub readonly disk: Disk,
@@ -19,7 +19,7 @@ pub type Store {
 
   // The current table and the log's records, so that a compaction needn't read them back.
   pub readonly table: Table = Table {},
-  pub readonly logged: List<Record> = [],
+  pub readonly logged: List<u8> = [],
 }
 
 pub fn Store.format(layout: Layout) -> Store fails Problem {
@@ -40,10 +40,15 @@ pub fn Store.mount(take disk: Disk) -> (Store, Tree) fails Problem {
     crc: header.table_crc,
   }
 
-  var saved = Saved { tree: check_and_decode(table), last_commit: header.last_commit }
+  var saved = Saved {
+    tree: check_and_decode(table),
+    last_commit: header.last_commit,
+    block_count: disk.block_count,
+  }
+
   var log = CommitLog.new(log_start, header.layout.log_blocks)
   saved.replay(log.recover(edit disk, header.last_commit))
-  Saved { tree, last_commit, applied } = take saved
+  Saved { tree, last_commit, applied, .. } = take saved
   (Store { disk, header, log, last_commit, table, logged: applied }, tree)
 }
 
@@ -53,13 +58,15 @@ fn check_and_decode(table: Table) -> Tree fails Problem {
   decode(bytes)
 }
 
-// Saves the next commit, given as a frame for the log, and the pages that its records refer to.
-pub fn Store.commit(edit self, pages: [(Block, Page)], frame: [List<u8>], records: [Record])
+// Saves the next commit, and the pages that its records refer to. The removals are of the nodes
+// that its moves replace, which the log leaves unsaid and a compaction has to be told.
+pub fn Store.commit(edit self, pages: [(Block, Page)], records: [u8], removals: [u8])
     fails Problem {
   for (block, page) in pages { @disk.put(block, page) }
   if not pages.is_empty() { @disk.flush() }
-  @log.append(edit @disk, frame)
+  @log.append(edit @disk, @last_commit + 1, records)
   @logged.extend(records)
+  if not removals.is_empty() { @logged.extend(removals) }
   @last_commit += 1
 }
 

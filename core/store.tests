@@ -1,8 +1,7 @@
 import ./contents { Write }
 import ./disk { Crash, image_of, page_of }
-import ./log { frame }
-import ./replay { Commit }
-import ./tree { Place, root }
+import ./samples
+import ./tree { Place, Record, root }
 
 const small = Layout { block_count: 20, log_blocks: 2, name_blocks: 1 }
 
@@ -14,7 +13,7 @@ fn Store.add_file(edit self) {
     Record { node: 1, change: :write(write) },
   ]
 
-  @commit([(u32(10), page_of([7]))], frame(Commit { number: 1, records }), records)
+  @commit([(u32(10), page_of([7]))], samples.encode(records), [])
 }
 
 fn Store.saved_tree(self) -> Tree { Store.mount(@disk).1 }

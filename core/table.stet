@@ -11,7 +11,7 @@ import cursor { Cursor }
 import ./contents { Contents }
 import ./disk { Page, block_size, blocks_for, page_of }
 import ./problem { Problem }
-import ./tree { Node, NodeId, Place, Totals, Tree, root }
+import ./tree { Node, NodeId, Totals, Tree, root }
 
 pub const entry_size = 33
 pub const block_number_size = 4
@@ -87,15 +87,15 @@ pub fn Writer.put_node(edit self, id: NodeId, node: Node) {
   @begin_entry(id)
   var head = [u8(0); entry_size]
   head.store_le64(1, u64(id))
-  head.store_le64(9, u64(node.place.folder))
-  head.store_le64(25, u64(node.place.name.size))
+  head.store_le64(9, u64(node.folder))
+  head.store_le64(25, u64(node.name.size))
   if node.body is :file(contents) {
     head[0] = 1
     head.store_le64(17, u64(contents.size))
   }
 
   @rest.extend(head)
-  @rest.extend(node.place.name)
+  @rest.extend(node.name)
   if node.body is :file(contents) { @rest.put_le32s(contents.blocks, block => block) }
 }
 
@@ -152,13 +152,17 @@ fn read_size(bytes: [u8], at: Size) -> Size fails Problem {
 
 // A folder comes without the names in it.
 pub fn Entry.node(self) -> Node fails Problem {
-  place = Place { folder: @folder, name: @name.utf8() else fail :damaged }
+  name = @name.utf8() else fail :damaged
   if @bytes[0] != 1 {
     if @size > 0 { fail :damaged }
-    return Node { place, body: :folder(Map()) }
+    return Node { folder: @folder, name, body: :folder(Map()) }
   }
 
-  Node { place, body: :file(Contents { size: @size, blocks: @blocks.load_le32s(block => block) }) }
+  Node {
+    folder: @folder,
+    name,
+    body: :file(Contents { size: @size, blocks: @blocks.load_le32s(block => block) }),
+  }
 }
 
 pub fn decode(bytes: [u8]) -> Tree fails Problem {

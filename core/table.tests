@@ -1,5 +1,6 @@
+import ./samples
 import ./contents { Write }
-import ./tree { Record }
+import ./tree { Place, Record }
 
 fn encode(tree: Tree) -> List<u8> {
   table = Table.of(tree)
@@ -16,7 +17,7 @@ fn sample() -> Tree {
     Record { node: 1, change: :move(Place { folder: 2, name: "né" }) },
   ]
 
-  for record in records { _ = tree.apply(record) }
+  for record in records { samples.apply(edit tree, record) }
   tree
 }
 

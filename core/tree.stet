@@ -9,17 +9,20 @@ pub type NodeId = Size
 pub const root: NodeId = 0
 
 pub type Kind = file | folder
-pub data Place { folder: NodeId, name: Text }
+pub data Place { folder: NodeId, name: Str }
 
 // A move replaces whatever is at its destination.
 pub type Change = create(Place, Kind) | move(Place) | remove | write(Write)
 pub data Record { node: NodeId, change: Change }
 
 pub type Body = file(Contents) | folder(Map<Text, NodeId>)
-pub data Node { place: Place, body: Body }
+pub data Node { folder: NodeId, name: Text, body: Body }
 
-pub fn Node.new(take place: Place, kind: Kind) -> Node {
-  Node { place, body: if kind is :file { :file(Contents {}) } else { :folder(Map()) } }
+pub fn Node.place(self) -> Place { Place { folder: @folder, name: @name } }
+
+pub fn Node.new(place: Place, kind: Kind) -> Node {
+  body: Body = if kind is :file { :file(Contents {}) } else { :folder(Map()) }
+  Node { folder: place.folder, name: place.name, body }
 }
 
 // Running totals, which give a checkpoint's cost without a walk. They leave out the root.
@@ -32,7 +35,7 @@ pub type Tree {
 }
 
 pub fn Tree.new() -> Tree {
-  top = Node { place: Place { folder: root, name: "" }, body: :folder(Map()) }
+  top = Node { folder: root, name: "", body: :folder(Map()) }
   Tree { nodes: Map.of_pairs([(root, top)]) }
 }
 
@@ -64,7 +67,7 @@ pub fn Tree.lineage(self, id: NodeId) -> List<NodeId> {
   var found = List<NodeId>(), at = id
   while at != root {
     found.push(at)
-    at = @nodes[at].place.folder
+    at = @nodes[at].folder
   }
 
   found
@@ -84,6 +87,8 @@ pub fn Tree.find(self, path: Str) -> NodeId fails Problem {
 
 // Returns the place that a path names, whether or not anything is there.
 pub fn Tree.place_of(self, path: Str) -> Place fails Problem {
+  from path
+
   if not path.starts_with("/") { fail :bad_path }
   last = path.bytes.find_last_where(byte => byte != '/') else fail :is_root
   start = (path[..=last].find_last('/') else panic("the path begins with a slash")) + 1
@@ -94,75 +99,71 @@ pub fn Tree.place_of(self, path: Str) -> Place fails Problem {
 
 fn is_dots(name: Str) -> Bool { name == "." or name == ".." }
 
-// Returns the blocks that the record frees. A record that's refused changes nothing.
-pub fn Tree.apply(edit self, record: Record) -> List<Block> fails Problem {
+// Adds the blocks that the record frees to `freed`. A record that's refused changes nothing.
+pub fn Tree.apply(edit self, record: Record, edit freed: List<Block>) fails Problem {
   match record.change {
-    :create(place, kind) => {
-      @add(record.node, Node.new(place, kind))
-      []
-    }
-    :move(place) => @move(record.node, place)
-    :remove => @remove(record.node)
-    :write(write) => @write(record.node, write)
+    :create(place, kind) => @add(record.node, Node.new(place, kind))
+    :move(place) => @move(record.node, place, edit freed)
+    :remove => @remove(record.node, edit freed)
+    :write(write) => @write(record.node, write, edit freed)
   }
 }
 
 // The node is a file with no tail, or an empty folder.
 pub fn Tree.add(edit self, id: NodeId, take node: Node) fails Problem {
-  if @occupant(node.place) is not none or @nodes.has(id) { fail :exists }
+  if @occupant(node.place()) is not none or @nodes.has(id) { fail :exists }
   after = NodeId.of(id + 1) else fail :damaged
-  @link(node.place, id)
+  @link(node.place(), id)
   @totals.nodes += 1
   if node.body is :file(contents) { @totals.blocks += contents.blocks.size }
   @nodes[id] = node
   @next_id = max(@next_id, after)
 }
 
-fn Tree.move(edit self, id: NodeId, place: Place) -> List<Block> fails Problem {
+fn Tree.move(edit self, id: NodeId, place: Place, edit freed: List<Block>) fails Problem {
   if id == root { fail :is_root }
   if not @nodes.has(id) { fail :missing }
   occupant = @occupant(place)
-  if occupant == id { return [] }
+  if occupant == id { return }
   if @lineage(place.folder).has(id) { fail :into_itself }
 
-  var freed = List<Block>()
   if occupant is some(other) {
     match (@nodes[id].body is :file(_), @nodes[other].body is :file(_)) {
       (true, false) => fail :not_a_file
       (false, true) => fail :not_a_folder
-      else => freed = @remove(other)
+      else => @remove(other, edit freed)
     }
   }
 
-  vacated = replace(edit @nodes[id].place, place)
-  @unlink(vacated)
+  edit node = @nodes[id]
+  (folder, name) = (replace(edit node.folder, place.folder), replace(edit node.name, place.name))
+  @unlink(Place { folder, name })
   @link(place, id)
-  freed
 }
 
-fn Tree.remove(edit self, id: NodeId) -> List<Block> fails Problem {
+fn Tree.remove(edit self, id: NodeId, edit freed: List<Block>) fails Problem {
   if id == root { fail :is_root }
   if @nodes.get(id)?.body is some(:folder(entries)) and not entries.is_empty() { fail :not_empty }
-  Node { place, body } = @nodes.swap_remove(id) else fail :missing
-  @unlink(place)
+  Node { folder, name, body } = @nodes.swap_remove(id) else fail :missing
+  @unlink(Place { folder, name })
   @totals.nodes -= 1
 
-  :file(contents) = take body else return []
+  :file(contents) = take body else return
   @totals.blocks -= contents.blocks.size
   @totals.tails -= tail_count(contents)
-  contents.blocks
+  freed.append(take contents.blocks)
 }
 
-fn Tree.write(edit self, id: NodeId, write: Write) -> List<Block> fails Problem {
+fn Tree.write(edit self, id: NodeId, write: Write, edit freed: List<Block>) fails Problem {
   edit node = @nodes.get(id) else fail :missing
   if edit node.body is :file(contents) {
     if not contents.accepts(write) { fail :damaged }
     @totals.blocks -= contents.blocks.size
     @totals.tails -= tail_count(contents)
-    freed = contents.apply(write)
+    contents.apply(write, edit freed)
     @totals.blocks += contents.blocks.size
     @totals.tails += tail_count(contents)
-    return freed
+    return
   }
 
   fail :not_a_file

@@ -1,18 +1,23 @@
+import ./samples
+
 // It has /docs/old/, /empty/, and the files /docs/a and /b.
 fn sample() -> Tree {
   var tree = Tree.new()
   for path in ["/docs/", "/docs/old/", "/empty/", "/docs/a", "/b"] {
     kind: Kind = if path.ends_with("/") { :folder } else { :file }
-    _ = tree.apply(Record { node: tree.next_id, change: :create(tree.place_of(path), kind) })
+    samples.apply(edit tree, Record {
+      node: tree.next_id,
+      change: :create(tree.place_of(path), kind),
+    })
   }
 
   write = Write { size: 1, first: 0, blocks: [9], tail: [1] }
-  _ = tree.apply(Record { node: tree.find("/b"), change: :write(write) })
+  samples.apply(edit tree, Record { node: tree.find("/b"), change: :write(write) })
   tree
 }
 
 fn Tree.rename(edit self, from: Str, to: Str) -> List<Block> {
-  @apply(Record { node: @find(from), change: :move(@place_of(to)) })
+  samples.apply(edit self, Record { node: @find(from), change: :move(@place_of(to)) })
 }
 
 test "paths are absolute, and spare slashes are ignored" {
@@ -52,8 +57,16 @@ test "a record that's refused changes nothing" {
   expect tree.rename("/empty", "/b") fails :not_a_folder
   expect tree.rename("/empty", "/b/c") fails :not_a_folder
   expect tree.rename("/", "/c") fails :is_root
-  expect tree.apply(Record { node: tree.find("/docs"), change: :remove }) fails :not_empty
-  expect tree.apply(Record { node: 99, change: :remove }) fails :missing
-  expect tree.apply(Record { node: 99, change: :create(tree.place_of("/b"), :file) }) fails :exists
+  expect samples.apply(edit tree, Record {
+    node: tree.find("/docs"),
+    change: :remove,
+  }) fails :not_empty
+
+  expect samples.apply(edit tree, Record { node: 99, change: :remove }) fails :missing
+  expect samples.apply(edit tree, Record {
+    node: 99,
+    change: :create(tree.place_of("/b"), :file),
+  }) fails :exists
+
   expect tree == sample()
 }
