@@ -1,28 +1,78 @@
 // The pages that pending writes have made, and reading a file through them.
+//
+// A sync may need any version of a page, even one that has since been replaced. To keep those
+// small, a write that changes little of an unsaved page changes it in place, and keeps a patch.
 import ./block_map { BlockMap }
 import ./contents { Contents }
 import ./disk { Block, Disk, Page, block_size, copy_part, page_of, prefetch }
 import ./graph { OpId }
 import ./patch { Patch }
 
-// What a pending write keeps of a page that it made. A later sync may need any version of a page,
-// so one that replaces another unsaved page is kept as a patch on what that one's block gets.
-pub type Draft = whole(Page) | patched(Box<Revision>)
-pub data Revision { base: Block, patch: Patch }
+data Unsaved { op: OpId, page: Page, has_patch: Bool = false }
 
-data Unsaved { op: OpId, page: Page }
+pub type Pages = List<(Block, Page)>
 
-pub type Cache { unsaved: BlockMap<Unsaved> = BlockMap.new() }
+pub type Cache {
+  unsaved: BlockMap<Unsaved> = BlockMap.new(),
+
+  // Pages whose blocks have been freed, and which no patch can make again, by who wrote them.
+  replaced: Map<OpId, Pages> = Map(),
+}
 
 pub fn Cache.new() -> Cache { Cache {} }
 pub fn Cache.page_count(self) -> Size { @unsaved.size }
 
-// Returns whether the block had a page here.
-pub fn Cache.drop_freed(edit self, block: Block) -> Bool { @unsaved.remove(block) is not none }
+// Call this when a block is freed. Returns whether it had a page here.
+pub fn Cache.set_aside(edit self, block: Block) -> Bool {
+  Unsaved { op, page, has_patch } = @unsaved.remove(block) else return false
+  if not has_patch { @replaced.get_or_insert(op, []).push((block, page)) }
+  true
+}
 
-// The block may have been freed and reused since, and then its new page has to stay.
-pub fn Cache.drop_saved(edit self, op: OpId, block: Block) {
-  if @unsaved.get(block)?.op == op { @unsaved.remove(block) }
+// Collects the pages that a round has to write. Those that are replaced in it are left out.
+pub data Collected { current: Pages = [], replaced: Map<Block, Page> = Map() }
+
+pub fn Collected.pages(take self) -> Pages {
+  if not @replaced.is_empty() { @current.append(replace(edit @replaced, Map()).into_list()) }
+  @current
+}
+
+// Gives up the pages of the next operation in a round. The rounds before have been saved, so a
+// patch's base is in this round or on the disk. Nothing has reused its block, since it's this
+// operation that frees it.
+pub fn Cache.collect(
+  edit self,
+  op: OpId,
+  blocks: [Block],
+  patches: [u8],
+  freed: [Block],
+  disk: Disk,
+  edit out: Collected,
+) {
+  var rest = patches
+  while not rest.is_empty() {
+    (next, after) = Patch.read(rest)
+    rest = after
+    if @unsaved.get(next.block)?.op == op { continue }
+    var page = out.replaced.swap_remove(next.base) else disk.page(next.base)
+    page.edit_value(bytes => next.apply(edit bytes))
+    out.replaced[next.block] = page
+  }
+
+  if not out.replaced.is_empty() {
+    for block in freed { out.replaced.swap_remove(block) }
+  }
+
+  if not @replaced.is_empty() and @replaced.swap_remove(op) is some(pages) {
+    for (block, page) in take pages { out.replaced[block] = page }
+  }
+
+  // A block may have been freed and reused since, and then its new page has to stay.
+  for block in blocks {
+    if @unsaved.get(block)?.op == op and @unsaved.remove(block) is some(unsaved) {
+      out.current.push((block, take unsaved.page))
+    }
+  }
 }
 
 fn Cache.bytes(self, disk: Disk, block: Block) -> [u8] {
@@ -55,9 +105,9 @@ fn Cache.read_into(self, edit out: List<u8>, disk: Disk, file: Contents, from: S
   if at < to { out.extend(file.tail[at - tail_start..to - tail_start]) }
 }
 
-// Makes what a write leaves in each page that it touches, given a block for each. It keeps and
-// returns the whole ones, and then returns the bytes of a partial last one. If the write starts
-// past the file's end, it also touches the gap, which gets zeros.
+// Keeps what a write leaves in each page that it touches, given a block for each, and returns the
+// bytes of a partial last one. If the write starts past the file's end, it also touches the gap,
+// which gets zeros.
 pub fn Cache.write(
   edit self,
   op: OpId,
@@ -66,23 +116,21 @@ pub fn Cache.write(
   offset: Size,
   bytes: [u8],
   blocks: [Block],
-) -> (List<Draft>, List<u8>) {
+  edit patches: List<u8>,
+) -> List<u8> {
   end = offset + bytes.size
   first = min(offset, file.size) / block_size
-  var drafts = List<Draft>(), rest = List<u8>()
-  drafts.reserve_exact(min(blocks.size, max(file.size, end) / block_size - first))
   for i, block in blocks {
     from = (first + i) * block_size
     to = min(from + block_size, max(file.size, end))
     base: Block? = if to <= file.size { file.blocks[first + i] } else { none }
     if offset <= from and from + block_size <= end {
-      page = bytes[from - offset..to - offset]
-      drafts.push(@revise(op, base, block, page) else @keep(op, block, copy_of(page, disk)))
+      @keep(op, disk, block, base, bytes[from - offset..to - offset], edit patches)
       continue
     }
 
     if file.size <= from and from + block_size <= offset {
-      drafts.push(@keep(op, block, disk.zeros))
+      @unsaved.put(block, Unsaved { op, page: disk.zeros })
       continue
     }
 
@@ -95,33 +143,35 @@ pub fn Cache.write(
       page[low - from..high - from].copy_from(bytes[low - offset..high - offset])
     }
 
-    if page.size < block_size {
-      rest = page
-    } else {
-      drafts.push(@revise(op, base, block, page) else @keep(op, block, page_of(page)))
-    }
+    if page.size < block_size { return page }
+    @keep(op, disk, block, base, page, edit patches)
   }
 
-  (drafts, rest)
+  []
 }
 
-// One page of zeros is shared, so preallocating a file takes little memory.
-fn copy_of(page: [u8], disk: Disk) -> Page {
-  if page.load_le64(0) == 0 and page == disk.zeros.value[..] { disk.zeros } else { page_of(page) }
-}
+// `base` is the block whose page this one replaces.
+fn Cache.keep(
+  edit self,
+  op: OpId,
+  disk: Disk,
+  block: Block,
+  base: Block?,
+  bytes: [u8],
+  edit patches: List<u8>,
+) {
+  start = patches.size
+  if base is some(earlier)
+      and @unsaved.get(earlier) is some(before)
+      and patch.put(edit patches, block, earlier, before.page.value, bytes) {
+    var page = copy before.page
+    _ = @set_aside(earlier)
+    page.edit_value(it => Patch.read(patches[start..]).0.apply(edit it))
+    @unsaved.put(block, Unsaved { op, page, has_patch: true })
+    return
+  }
 
-fn Cache.keep(edit self, op: OpId, block: Block, take page: Page) -> Draft {
-  @unsaved.put(block, Unsaved { op, page })
-  :whole(page)
-}
-
-// If the page that's being replaced is unsaved, and little of it changes, moves it to the new block
-// and changes it there.
-fn Cache.revise(edit self, op: OpId, replaced: Block?, block: Block, after: [u8]) -> Draft? {
-  base = try replaced
-  changes = try patch.between((try @unsaved.get(base)).page.value, after)
-  var page = (try @unsaved.remove(base)).page
-  page.edit_value(bytes => patch.apply(changes, edit bytes))
-  @unsaved.put(block, Unsaved { op, page })
-  :patched(Box.of(Revision { base, patch: changes }))
+  // One page of zeros is shared, so preallocating a file takes little memory.
+  is_zeros = bytes.load_le64(0) == 0 and bytes == disk.zeros.value[..]
+  @unsaved.put(block, Unsaved { op, page: if is_zeros { disk.zeros } else { page_of(bytes) } })
 }

@@ -1,5 +1,5 @@
 // The volume as its users see it, and the pending operations that set it apart from what's saved.
-import ./cache { Cache, Draft }
+import ./cache { Cache, Collected, Pages }
 import ./contents { Write }
 import ./dependencies { Latest }
 import ./disk { Block, Disk, block_size, blocks_for }
@@ -43,7 +43,7 @@ pub data Pending {
   record: List<u8>,
   reaches_last_page: Bool,
   blocks: List<Block>,
-  drafts: List<Draft>,  // One for each of those blocks.
+  patches: List<u8>,
   freed: List<Block>,
   frees_unsaved: Bool,  // Whether an operation that was still pending had a page for one of those.
   vacated: (NodeId, Text)?,
@@ -159,10 +159,17 @@ fn Live.put(
 
   var reuses = List<Need>()
   blocks.append(@space.take_blocks(wanted, edit reuses))
-  (drafts, rest) = @cache.write(@graph.next_id, disk, file, offset, bytes, blocks)
+  var patches = List<u8>()
+  rest = @cache.write(@graph.next_id, disk, file, offset, bytes, blocks, edit patches)
   write = Write { size, first, blocks, tail: rest }
   if write.reaches_last_page() { @cut_short.swap_remove(node) }
-  @run(operation, Record { node, change: :write(write) }, drafts, reuses)
+  @run(
+    operation,
+    Record { node, change: :write(write) },
+    blocks[..blocks.size - Int(not rest.is_empty())],
+    patches,
+    reuses,
+  )
 }
 
 // Applies a record and makes it pending. Nothing can fail once the tree has accepted it.
@@ -170,7 +177,8 @@ fn Live.run(
   edit self,
   take operation: Operation,
   record: Record,
-  take drafts: List<Draft> = [],
+  blocks: [Block] = [],
+  take patches: List<u8> = [],
   reuses: [Need] = [],
 ) -> ignorable OpId fails Problem {
   var needs = @latest.needs_of(@tree, record)
@@ -190,12 +198,12 @@ fn Live.run(
   @space.take_name_room(max(growth, 0), edit needs)
   needs.extend(reuses)
   op = @graph.add(needs)  // allow(slow-guard): it's one pass over a list that was just built.
-  holder = Holder { pages_to_write: @pages_before(record) + drafts.size, op }
+  holder = Holder { pages_to_write: @pages_before(record) + blocks.size, op }
   @space.hold(holder, freed, max(-growth, 0))
   @latest.note(op, record, place_of(vacated))
-  var frees_unsaved = drafts.any(draft => draft is :patched(_))
+  var frees_unsaved = not patches.is_empty()
   for block in freed {
-    if @cache.drop_freed(block) { frees_unsaved = true }
+    if @cache.set_aside(block) { frees_unsaved = true }
   }
 
   var bytes = List<u8>()
@@ -205,8 +213,8 @@ fn Live.run(
     node: record.node,
     record: bytes,
     reaches_last_page: record.change is :write(it) and it.reaches_last_page(),
-    blocks: if record.change is :write(write) { write.blocks[..drafts.size] } else { [] },
-    drafts,
+    blocks,
+    patches,
     freed,
     frees_unsaved,
     vacated,
@@ -233,6 +241,17 @@ fn Live.name_room_for(self, record: Record) -> Int fails Problem {
   }
 }
 
+// Gives up the pages that have to be written to save these operations.
+pub fn Live.take_pages(edit self, disk: Disk, ops: [OpId]) -> Pages {
+  var collected = Collected {}
+  for op in ops {
+    pending = @pending.at(op)
+    @cache.collect(op, pending.blocks, pending.patches, pending.freed, disk, edit collected)
+  }
+
+  collected.pages()
+}
+
 // Drops operations that have been saved.
 pub fn Live.retire(edit self, ops: [OpId]) {
   for op in ops { @retire_one(op) }
@@ -249,7 +268,6 @@ fn Live.retire_one(edit self, op: OpId) {
     @logged_tails.add(saved.node)
   }
 
-  for block in saved.blocks { @cache.drop_saved(op, block) }
   if @cut_short.get(saved.node) == op { @cut_short.swap_remove(saved.node) }
 }
 

@@ -1,16 +1,21 @@
-// The difference between two versions of a page, as the pieces that changed. Each piece is its
-// position, in one byte, and then its new bytes.
-import ./disk { block_size }
+// The difference between two versions of a page, as the pieces that changed:
+//
+//   4 bytes each    the new version's block, and the old one's
+//   1 byte          how many pieces there are
+//   33 bytes each   a piece's position, and its new bytes
+import ./disk { Block, block_size }
 
 const piece_size = 32
 
 // A page that changes more than this is kept whole.
 const max_pieces = block_size / piece_size / 2
 
-pub type Patch = List<u8>
+const head_size = 9
 
-// Returns none if too much has changed.
-pub simd fn between(before: [u8], after: [u8]) -> Patch? {
+pub data Patch { block: Block, base: Block, pieces: [u8] }
+
+// Adds a patch to `out`, unless too much has changed. Returns whether it did.
+pub simd fn put(edit out: List<u8>, block: Block, base: Block, before: [u8], after: [u8]) -> Bool {
   require before.size == block_size, after.size == block_size
 
   var changed = [u8(0); block_size / piece_size], count: Size = 0
@@ -22,23 +27,37 @@ pub simd fn between(before: [u8], after: [u8]) -> Patch? {
     }
 
     if difference == 0 { continue }
-    if count == max_pieces { return none }
+    if count == max_pieces { return false }
     changed[count] = u8(index)
     count += 1
   }
 
-  var patch = Patch()
-  patch.reserve_exact(count * (1 + piece_size))
+  out.reserve(head_size + count * (1 + piece_size))
+  out.put_le32(block)
+  out.put_le32(base)
+  out.push(u8(count))
   for index in changed[..count] {
-    patch.push(index)
-    patch.extend(after.chunk(index, piece_size))
+    out.push(index)
+    out.extend(after.chunk(index, piece_size))
   }
 
-  patch
+  true
 }
 
-pub fn apply(patch: [u8], edit page: [u8]) {
-  for piece in patch.chunks(1 + piece_size) {
+// Returns the first patch in the bytes, and the rest of them.
+pub fn Patch.read(bytes: [u8]) -> (Patch, [u8]) {
+  end = head_size + Int(bytes[8]) * (1 + piece_size)
+  patch = Patch {
+    block: bytes.load_le32(0),
+    base: bytes.load_le32(4),
+    pieces: bytes[head_size..end],
+  }
+
+  (patch, bytes[end..])
+}
+
+pub fn Patch.apply(self, edit page: [u8]) {
+  for piece in @pieces.chunks(1 + piece_size) {
     page.chunk(piece[0], piece_size).copy_from(piece[1..])
   }
 }

@@ -1,11 +1,10 @@
 // Decides what a sync will write, and then writes it.
 import ./compaction { Compaction }
 import ./contents { Merged, Write }
-import ./disk { Block, Disk, Page }
+import ./disk { Block }
 import ./graph { OpId }
 import ./live { Live }
 import ./log { frame_blocks }
-import ./patch
 import ./problem { Problem }
 import ./records
 import ./rounds
@@ -138,7 +137,7 @@ fn with_write(record: [u8], visit: fn(Write)) {
 
 // A page whose block is freed in the same round is never written.
 fn count_pages(live: Live, ops: [OpId]) -> Size {
-  if not frees_own_pages(live, ops) { return ops.sum(op => live.pending.at(op).drafts.size) }
+  if not frees_own_pages(live, ops) { return ops.sum(op => live.pending.at(op).blocks.size) }
   var blocks = Set<Block>()
   for op in ops {
     pending = live.pending.at(op)
@@ -154,32 +153,6 @@ fn frees_own_pages(live: Live, ops: [OpId]) -> Bool {
   ops.any(op => live.pending.at(op).frees_unsaved)
 }
 
-// The rounds before this one have been saved, so a patch's base is in this round or on the disk.
-// Nothing has reused its block, since it's the patch's own operation that frees it.
-fn pages_of(live: Live, disk: Disk, ops: [OpId]) -> List<(Block, Page)> {
-  var pages = List<(Block, Page)>(), latest = Map<Block, Page>()
-  is_plain = not frees_own_pages(live, ops)
-  for op in ops {
-    pending = live.pending.at(op)
-    for i, block in pending.blocks {
-      page = match pending.drafts[i] {
-        :whole(whole) => copy whole
-        :patched(revision) => {
-          var base = latest.swap_remove(revision.base) else disk.page(revision.base)
-          base.edit_value(bytes => patch.apply(revision.patch, edit bytes))
-          base
-        }
-      }
-
-      if is_plain { pages.push((block, page)) } else { latest[block] = page }
-    }
-
-    for block in pending.freed { latest.swap_remove(block) }
-  }
-
-  if is_plain { pages } else { latest.into_list() }
-}
-
 pub fn Plan.writes(self) -> Int {
   @rounds.sum(round => round.page_count + round.ending.writes())
 }
@@ -192,9 +165,10 @@ fn Ending.writes(self) -> Int {
   }
 }
 
+// If the power fails, the pages of that round are lost, but nothing can read them after that.
 pub fn Plan.carry_out(self, edit live: Live, edit store: Store) fails Problem {
   for round in @rounds {
-    pages = pages_of(live, store.disk, round.ops)
+    pages = live.take_pages(store.disk, round.ops)
     match round.ending {
       :commit(batch) => store.commit(pages, batch.records, batch.removals)
       :compaction(compaction) => store.compact(pages, compaction)

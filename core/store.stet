@@ -1,9 +1,10 @@
 // What's saved: a table, and the commits that were logged after it. Each change takes effect in one
 // last write, which comes after a flush of everything that it refers to.
 import crc
+import ./cache { Pages }
 import ./compaction { Compaction }
 import ./contents { Contents }
-import ./disk { Block, Disk, Page, block_size, blocks_for }
+import ./disk { Disk, block_size, blocks_for }
 import ./layout { Header, Layout, header_block, log_start }
 import ./log { CommitLog }
 import ./problem { Problem }
@@ -60,18 +61,20 @@ fn check_and_decode(table: Table) -> Tree fails Problem {
 
 // Saves the next commit, and the pages that its records refer to. The removals are of the nodes
 // that its moves replace, which the log leaves unsaid and a compaction has to be told.
-pub fn Store.commit(edit self, pages: [(Block, Page)], records: [u8], removals: [u8])
-    fails Problem {
-  for (block, page) in pages { @disk.put(block, page) }
-  if not pages.is_empty() { @disk.flush() }
+pub fn Store.commit(edit self, take pages: Pages, records: [u8], removals: [u8]) fails Problem {
+  if not pages.is_empty() {
+    for (block, page) in take pages { @disk.put(block, page) }
+    @disk.flush()
+  }
+
   @log.append(edit @disk, @last_commit + 1, records)
   @logged.extend(records)
   if not removals.is_empty() { @logged.extend(removals) }
   @last_commit += 1
 }
 
-pub fn Store.compact(edit self, pages: [(Block, Page)], compaction: Compaction) fails Problem {
-  for (block, page) in pages { @disk.put(block, page) }
+pub fn Store.compact(edit self, take pages: Pages, compaction: Compaction) fails Problem {
+  for (block, page) in take pages { @disk.put(block, page) }
   for contents in compaction.with_tails { @write_tail(contents) }
   @save_table(compaction.table)
 }
@@ -79,8 +82,8 @@ pub fn Store.compact(edit self, pages: [(Block, Page)], compaction: Compaction) 
 // How many blocks save_tree writes, apart from the pages that it's given.
 pub fn tree_cost(tree: Tree) -> Int { tree.totals.tails + blocks_for(table_size(tree.totals)) + 1 }
 
-pub fn Store.save_tree(edit self, pages: [(Block, Page)], tree: Tree) fails Problem {
-  for (block, page) in pages { @disk.put(block, page) }
+pub fn Store.save_tree(edit self, take pages: Pages, tree: Tree) fails Problem {
+  for (block, page) in take pages { @disk.put(block, page) }
   for _, node in tree.nodes {
     if node.body is :file(contents) and not contents.tail.is_empty() { @write_tail(contents) }
   }
