@@ -9,6 +9,7 @@ import ./core/disk
 import ./core/graph
 import ./core/layout { Layout }
 import ./core/live { Live }
+import ./core/pending
 import ./core/plan { Plan }
 import ./core/problem
 import ./core/report
@@ -25,7 +26,7 @@ pub type Traffic = disk.Traffic
 pub type Report = report.Report
 pub type Method = report.Method
 pub type Pulled = report.Pulled
-pub type Operation = live.Operation
+pub type Operation = pending.Operation
 pub type Cause = graph.Cause
 pub type Reason = graph.Reason
 
@@ -148,7 +149,7 @@ pub fn Volume.checkpoint(edit self) -> ignorable Report fails Problem {
 }
 
 // How many operations a crash would lose.
-pub fn Volume.pending_count(self) -> Size { @live.pending.size }
+pub fn Volume.pending_count(self) -> Size { @live.pending.ops.size }
 
 pub fn Volume.free_blocks(self) -> Size { @live.space.free_blocks }
 

@@ -92,12 +92,16 @@ fn Latest.note_entry(edit self, op: OpId, place: Place) {
 
 // Forgets an operation that has been saved, wherever it's still the latest.
 pub fn Latest.forget(edit self, op: OpId, record: Record, vacated: Place?) {
-  if @contents.get(record.node) == op { @contents.swap_remove(record.node) }
+  @forget_write(op, record.node)
   if vacated is some(place) { @forget_entry(op, place) }
   if record.change is :create(place, _) | :move(place) {
     if @places.get(record.node) == op { @places.swap_remove(record.node) }
     @forget_entry(op, place)
   }
+}
+
+pub fn Latest.forget_write(edit self, op: OpId, node: NodeId) {
+  if @contents.get(node) == op { @contents.swap_remove(node) }
 }
 
 fn Latest.forget_entry(edit self, op: OpId, place: Place) {

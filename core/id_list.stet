@@ -23,15 +23,21 @@ pub fn IdList.get(self, id: Size) -> edit T? { @items[try position(@ids, id)] }
 pub fn IdList.has(self, id: Size) -> Bool { @get(id) is not none }
 pub fn IdList.at(self, id: Size) -> edit T { @get(id) else panic("the id is in the list") }
 
-pub fn IdList.keys(self) -> List<Size> {
+// The item with the highest id, if the list is tidy.
+pub fn IdList.last(self) -> read T? { try @items.last() }
+
+pub fn IdList.keys_from(self, first: Size) -> List<Size> {
+  start = @ids.partition_point(id => id < first)
   var keys = List<Size>()
-  keys.reserve(@size)
-  for at, item in @items {
-    if item is not none { keys.push(@ids[at]) }
+  keys.reserve(min(@size, @ids.size - start))
+  for at in start..@ids.size {
+    if @items[at] is not none { keys.push(@ids[at]) }
   }
 
   keys
 }
+
+pub fn IdList.keys(self) -> List<Size> { @keys_from(0) }
 
 pub fn IdList.remove(edit self, id: Size) -> ignorable T? {
   item = try @items[try position(@ids, id)].take()
@@ -44,12 +50,19 @@ pub fn IdList.remove(edit self, id: Size) -> ignorable T? {
 pub fn IdList.tidy(edit self) {
   var end = @items.size
   while end > 0 and @items[end - 1] is none { end -= 1 }
-  @ids.truncate(end)
-  @items.truncate(end)
+  cut_to(edit @ids, end)
+  cut_to(edit @items, end)
   if end > 2 * @size {
     @ids = @keys()
     @items.retain(item => item is not none)
   }
+}
+
+// Truncates a list, and gives back its memory if it was long and little is left.
+pub inline fn cut_to<T>(edit list: List<T>, size: Size) {
+  is_mostly_cut = list.size > 4 * size + 4096
+  list.truncate(size)
+  if is_mostly_cut { list.shrink_to_fit() }
 }
 
 // Finds an id among rising ones. If none was skipped after it, its distance from the last says

@@ -9,11 +9,11 @@ test "an operation is pending until it's retired, unless it was refused or did n
   live.create("/d/a", :file)
   live.rename("/d/a", "/d/a")
   expect live.remove("/d") fails :not_empty
-  expect live.pending.keys().map(op => live.pending.at(op).operation)
+  expect live.pending.ops.keys().map(op => live.pending.operation(live.pending.ops.at(op)))
     == [:make_folder("/d"), :create("/d/a")]
 
   live.retire([1])
-  expect live.pending.keys() == [2] and live.graph.needs.keys() == [2]
+  expect live.pending.ops.keys() == [2] and live.graph.needs.keys() == [2]
 }
 
 test "a name that only fits in room that was freed needs the operation that freed it" {

@@ -34,7 +34,7 @@ pub fn Plan.cheapest(live: Live, store: Store, ops: [OpId]) -> Plan fails Proble
 
 // Saves every pending operation.
 pub fn Plan.full(live: Live, store: Store) -> Plan fails Problem {
-  var groups = rounds.split(live.graph, live.pending.keys())
+  var groups = rounds.split(live.graph, live.pending.ops.keys())
   ops = groups.pop() else []
   var plan = plan_commits(live, store, groups)
   plan.rounds.push(Round {
@@ -92,36 +92,39 @@ fn Plan.compaction(self, store: Store, last: Batch) -> Compaction fails Problem 
 fn batch_of(live: Live, ops: [OpId]) -> Batch {
   var kept = List<OpId>(), open_runs = Map<NodeId, OpId>(), runs = Map<OpId, Merged>()
   for op in ops {
-    pending = live.pending.at(op)
-    if not pending.reaches_last_page {
-      if pending.operation is :write(_, _) { open_runs.swap_remove(pending.node) }
+    facts = live.pending.facts(op)
+    if not facts.reaches_last_page {
+      if facts.verb is :write { open_runs.swap_remove(facts.node) }
       kept.push(op)
       continue
     }
 
-    first = open_runs.get_or_insert(pending.node, op)
+    first = open_runs.get_or_insert(facts.node, op)
     if first == op {
       kept.push(op)
       continue
     }
 
     if not runs.has(first) {
-      with_write(live.pending.at(first).record, write => { runs[first] = Merged.of(write) })
+      with_write(live, first, write => { runs[first] = Merged.of(write) })
     }
 
-    with_write(pending.record, write => runs[first].absorb(write))
+    with_write(live, op, write => runs[first].absorb(write))
   }
 
   var batch = Batch { records: [], removals: [] }
   for op in kept {
-    pending = live.pending.at(op)
+    pending = live.pending.ops.at(op)
     if runs.get(op) is some(run) {
-      records.put(edit batch.records, Record { node: pending.node, change: :write(run.write()) })
+      records.put(edit batch.records, Record {
+        node: pending.facts.node,
+        change: :write(run.write()),
+      })
     } else {
-      batch.records.extend(pending.record)
+      batch.records.extend(live.pending.record(pending))
     }
 
-    if pending.replaced is some(node) {
+    if pending.facts.replaced is some(node) {
       records.put(edit batch.removals, Record { node, change: :remove })
     }
   }
@@ -129,20 +132,23 @@ fn batch_of(live: Live, ops: [OpId]) -> Batch {
   batch
 }
 
-fn with_write(record: [u8], visit: fn(Write)) {
-  records.read_own(record, it => {
+fn with_write(live: Live, op: OpId, visit: fn(Write)) {
+  records.read_own(live.pending.record(live.pending.ops.at(op)), it => {
     if it.change is :write(write) { visit(write) }
   })
 }
 
 // A page whose block is freed in the same round is never written.
 fn count_pages(live: Live, ops: [OpId]) -> Size {
-  if not frees_own_pages(live, ops) { return ops.sum(op => live.pending.at(op).blocks.size) }
+  if not frees_own_pages(live, ops) {
+    return ops.sum(op => live.pending.blocks_of(live.pending.ops.at(op)).size)
+  }
+
   var blocks = Set<Block>()
   for op in ops {
-    pending = live.pending.at(op)
-    for block in pending.freed { blocks.swap_remove(block) }
-    blocks.extend(pending.blocks)
+    pending = live.pending.ops.at(op)
+    for block in live.pending.freed(pending) { blocks.swap_remove(block) }
+    blocks.extend(live.pending.blocks_of(pending))
   }
 
   blocks.size
@@ -150,7 +156,7 @@ fn count_pages(live: Live, ops: [OpId]) -> Size {
 
 // This may say yes when the page is from an earlier round.
 fn frees_own_pages(live: Live, ops: [OpId]) -> Bool {
-  ops.any(op => live.pending.at(op).frees_unsaved)
+  ops.any(op => live.pending.facts(op).frees_unsaved)
 }
 
 pub fn Plan.writes(self) -> Int {

@@ -1,6 +1,7 @@
 // What a sync pulled in, why, and what it cost.
 import ./graph { Cause, Causes, OpId }
-import ./live { Live, Operation }
+import ./live { Live }
+import ./pending { Operation }
 import ./plan { Plan }
 
 // A compaction saves the same operations as a short commit, when the log has no room for them.
@@ -21,11 +22,12 @@ pub data Report { method: Method, pulled: List<Pulled>, writes: Int, left_pendin
 
 pub fn describe(plan: Plan, causes: Causes, live: Live) -> Report {
   var pulled = List<Pulled>()
+  pulled.reserve_exact(plan.rounds.sum(round => round.ops.size))
   for i, round in plan.rounds {
     for id in round.ops {
       pulled.push(Pulled {
         id,
-        operation: live.pending.at(id).operation,
+        operation: live.pending.operation(live.pending.ops.at(id)),
         cause: causes.get(id),
         round: i + 1,
       })
@@ -35,7 +37,7 @@ pub fn describe(plan: Plan, causes: Causes, live: Live) -> Report {
   Report {
     method: method_of(plan),
     writes: plan.writes(),
-    left_pending: live.pending.size - pulled.size,
+    left_pending: live.pending.ops.size - pulled.size,
     pulled,
   }
 }

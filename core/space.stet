@@ -3,27 +3,52 @@
 // What a pending operation frees is still in use on the disk, so it's held back. It's handed out
 // only when nothing else is left, and whoever gets it then needs that operation.
 import bitset { BitSet }
-import sorted { SortedMap }
 import ./disk { Block }
 import ./graph { Need, OpId }
 import ./layout { Layout }
+import ./pending { Facts, Pending }
 import ./problem { Problem }
 import ./table { names_size }
 import ./tree { Tree }
 
 // An operation that freed something. Those with the fewest pages to write are drawn on first.
-pub data Holder { pages_to_write: Size, op: OpId }
+data Holder { pages_to_write: Size, op: OpId }
 
-pub Holder is Ordered
+Holder is Ordered
+
+// The operations that hold something. Few volumes run out of unused space, so operations are only
+// added when one is needed. Those that have been saved are dropped as they come up.
+type Holders { queue: Heap<Holder> = Heap(), listed_until: OpId = 0 }
+
+fn Holders.cheapest(edit self, pending: Pending, holds: fn(Facts) -> Bool) -> OpId {
+  if @queue.size > 2 * pending.ops.size {
+    @queue.retain(holder => pending.ops.has(holder.op), (a, b) => a < b)
+  }
+
+  for op in pending.ops.keys_from(@listed_until) {
+    facts = pending.ops.at(op).facts
+    if holds(facts) {
+      @queue.push(Holder { pages_to_write: facts.pages_to_write, op }, (a, b) => a < b)
+    }
+
+    @listed_until = op + 1
+  }
+
+  loop {
+    op = (@queue.peek() else panic("the rest of what's free is held")).op
+    if pending.ops.get(op) is some(found) and holds(found.facts) { return op }
+    @queue.pop((a, b) => a < b)
+  }
+}
 
 pub type Space {
   // The blocks from untouched to block_count are free, as are the recycled ones.
   recycled: List<Block>,
   untouched: Size,
   block_count: Size,
-  held_blocks: SortedMap<Holder, List<Block>>,
+  block_holders: Holders = Holders {},
   unused_name_room: Size,
-  held_name_room: SortedMap<Holder, Size>,
+  name_room_holders: Holders = Holders {},
 
   // These two include what's held.
   pub readonly free_blocks: Size,
@@ -51,61 +76,64 @@ pub fn Space.left_by(tree: Tree, layout: Layout) -> Space fails Problem {
     recycled,
     untouched,
     block_count: layout.block_count,
-    held_blocks: SortedMap.new(),
     unused_name_room: name_room,
-    held_name_room: SortedMap.new(),
     free_blocks: layout.block_count - layout.data_start() - tree.totals.blocks,
     free_name_room: name_room,
   }
 }
 
-pub fn Space.take_blocks(edit self, count: Size, edit needs: List<Need>) -> List<Block> {
+pub fn Space.take_blocks(
+  edit self,
+  count: Size,
+  edit pending: Pending,
+  edit needs: List<Need>,
+  edit blocks: List<Block>,
+) {
   require count <= @free_blocks
 
   @free_blocks -= count
-  var blocks = take_up_to(count, edit @recycled)
-  while blocks.size < count and @untouched < @block_count {
+  end = blocks.size + count
+  blocks.reserve(count)
+  kept = max(@recycled.size - count, 0)
+  blocks.extend(@recycled[kept..])
+  @recycled.truncate(kept)
+  while blocks.size < end and @untouched < @block_count {
     blocks.push(u32(@untouched))
     @untouched += 1
   }
 
-  while blocks.size < count {
-    var held = @held_blocks.pop_first() else panic("the rest of the free blocks are held")
-    needs.push(Need { on: held.key.op, reason: :reused_blocks })
-    blocks.append(take_up_to(count - blocks.size, edit held.value))
-    if not held.value.is_empty() { _ = @held_blocks.put(held.key, take held.value) }
+  while blocks.size < end {
+    id = @block_holders.cheapest(pending, facts => facts.held_blocks > 0)
+    needs.push(Need { on: id, reason: :reused_blocks })
+    op = pending.ops.at(id)
+    left = max(op.facts.held_blocks - (end - blocks.size), 0)
+    blocks.extend(pending.freed(op)[left..op.facts.held_blocks])
+    pending.facts(id).held_blocks = u32(left)
   }
-
-  blocks
 }
 
-fn take_up_to(count: Size, edit blocks: List<Block>) -> List<Block> {
-  blocks.split_off(max(blocks.size - count, 0))
-}
-
-pub fn Space.take_name_room(edit self, size: Size, edit needs: List<Need>) {
+pub fn Space.take_name_room(edit self, size: Size, edit pending: Pending, edit needs: List<Need>) {
   require size <= @free_name_room
 
   @free_name_room -= size
   var missing = size - @unused_name_room
   @unused_name_room = max(-missing, 0)
   while missing > 0 {
-    held = @held_name_room.pop_first() else panic("the rest of the free room is held")
-    needs.push(Need { on: held.key.op, reason: :reused_name_room })
-    missing -= held.value
-    if missing < 0 { _ = @held_name_room.put(held.key, -missing) }
+    id = @name_room_holders.cheapest(pending, facts => facts.held_name_room > 0)
+    needs.push(Need { on: id, reason: :reused_name_room })
+    missing -= pending.facts(id).held_name_room
+    pending.facts(id).held_name_room = max(-missing, 0)
   }
 }
 
-pub fn Space.hold(edit self, holder: Holder, blocks: [Block], name_room: Size) {
-  if not blocks.is_empty() { _ = @held_blocks.put(holder, blocks) }
-  if name_room > 0 { _ = @held_name_room.put(holder, name_room) }
-  @free_blocks += blocks.size
-  @free_name_room += name_room
+// Counts what a new operation has freed.
+pub fn Space.hold(edit self, facts: Facts) {
+  @free_blocks += facts.held_blocks
+  @free_name_room += facts.held_name_room
 }
 
 // The operation has been saved, so what's left of what it freed comes with no need.
-pub fn Space.release(edit self, holder: Holder) {
-  if @held_blocks.remove(holder) is some(blocks) { @recycled.extend(blocks) }
-  if @held_name_room.remove(holder) is some(size) { @unused_name_room += size }
+pub inline fn Space.release(edit self, facts: Facts, freed: [Block]) {
+  if facts.held_blocks > 0 { @recycled.extend(freed[..facts.held_blocks]) }
+  @unused_name_room += facts.held_name_room
 }

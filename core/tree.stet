@@ -90,11 +90,20 @@ pub fn Tree.place_of(self, path: Str) -> Place fails Problem {
   from path
 
   if not path.starts_with("/") { fail :bad_path }
-  last = path.bytes.find_last_where(byte => byte != '/') else fail :is_root
-  start = (path[..=last].find_last('/') else panic("the path begins with a slash")) + 1
-  name = path[start..=last]
+  (above, name) = split_last(path)
+  if name.is_empty() { fail :is_root }
   if is_dots(name) { fail :bad_path }
-  Place { folder: @find(path[..start]), name }
+  Place { folder: @find(above), name }
+}
+
+pub fn last_name(path: Str) -> Str { split_last(path).1 }
+
+fn split_last(path: Str) -> (Str, Str) {
+  var end = path.size
+  while end > 0 and path[end - 1] == '/' { end -= 1 }
+  var start = end
+  while start > 0 and path[start - 1] != '/' { start -= 1 }
+  (path[..start], path[start..end])
 }
 
 fn is_dots(name: Str) -> Bool { name == "." or name == ".." }

@@ -1,0 +1,180 @@
+// The operations that haven't been saved.
+//
+// There can be millions, so none owns any memory. Their paths, records and blocks lie in two lists,
+// in the order that they were made.
+import ./disk { Block }
+import ./graph { OpId }
+import ./id_list { IdList, cut_to }
+import ./tree { NodeId }
+
+// An operation as its caller put it, with the paths that it had at the time. The sizes say how
+// many bytes were written, or what size the file was given.
+pub type Operation =
+  | make_folder(Text)
+  | create(Text)
+  | rename(Text, Text)
+  | remove(Text)
+  | append(Text, Size)
+  | write(Text, Size)
+  | resize(Text, Size)
+
+Operation is Shown {
+  fn text(self) -> Text {
+    match self {
+      :make_folder(path) => "make folder {path}"
+      :create(path) => "create {path}"
+      :rename(from, to) => "rename {from} to {to}"
+      :remove(path) => "remove {path}"
+      :append(path, size) => "append {size.with_noun("byte", "bytes")} to {path}"
+      :write(path, size) => "write {size.with_noun("byte", "bytes")} in {path}"
+      :resize(path, size) => "resize {path} to {size.with_noun("byte", "bytes")}"
+    }
+  }
+}
+
+pub type Verb = make_folder | create | rename | remove | append | write | resize
+
+// What's known about an operation, apart from its lists.
+pub data Facts {
+  verb: Verb,
+  node: NodeId,
+  size: Size = 0,              // The Operation's size. For a rename, it's that of the first path.
+  vacated_folder: NodeId = 0,  // For a rename or a removal.
+  replaced: NodeId? = none,
+  reaches_last_page: Bool = false,
+
+  // Whether an operation that was still pending had a page for a block that this one freed.
+  frees_unsaved: Bool = false,
+
+  // Roughly how many pages would have to be written to save this operation.
+  pages_to_write: Size = 0,
+
+  // How much of what it freed hasn't been reused. Blocks are reused from the last.
+  held_blocks: u32 = 0,
+  held_name_room: Size = 0,
+}
+
+pub type Op {
+  pub facts: Facts,
+  at: Size,
+  paths_size: Size,
+  record_size: Size,
+  patches_size: Size,
+  blocks_at: Size,
+  page_count: u32,
+  freed_count: u32,
+}
+
+fn Op.byte_count(self) -> Size { @paths_size + @record_size + @patches_size }
+fn Op.block_count(self) -> Size { Int(@page_count) + @freed_count }
+
+pub type Pending {
+  pub readonly ops: IdList<Op> = IdList.new(),
+  bytes: List<u8> = [],
+  blocks: List<Block> = [],
+  in_use: Size = 0,  // How many items of those two lists belong to operations that are still here.
+}
+
+pub fn Pending.new() -> Pending { Pending {} }
+
+// The blocks are those that it has whole pages for.
+pub inline fn Pending.push(
+  edit self,
+  id: OpId,
+  facts: Facts,
+  paths: Str,
+  put_record: fn(edit List<u8>),
+  patches: [u8],
+  blocks: [Block],
+  freed: [Block],
+) {
+  (at, blocks_at) = (@bytes.size, @blocks.size)
+  @bytes.extend(paths)
+  put_record(edit @bytes)
+  op = Op {
+    facts,
+    at,
+    paths_size: paths.size,
+    record_size: @bytes.size - at - paths.size,
+    patches_size: patches.size,
+    blocks_at,
+    page_count: u32(blocks.size),
+    freed_count: u32(freed.size),
+  }
+
+  if not patches.is_empty() { @bytes.extend(patches) }
+  if not blocks.is_empty() { @blocks.extend(blocks) }
+  if not freed.is_empty() { @blocks.extend(freed) }
+  @in_use += op.byte_count() + op.block_count()
+  @ops.push(id, op)
+}
+
+pub fn Pending.facts(self, id: OpId) -> edit Facts { @ops.at(id).facts }
+
+// The parts of an operation. One that has been removed keeps them until the list is tidied.
+pub fn Pending.record(self, op: Op) -> [u8] { @bytes[op.at + op.paths_size..][..op.record_size] }
+
+pub fn Pending.patches(self, op: Op) -> [u8] {
+  @bytes[op.at + op.paths_size + op.record_size..][..op.patches_size]
+}
+
+pub fn Pending.blocks_of(self, op: Op) -> [Block] { @blocks[op.blocks_at..][..op.page_count] }
+
+pub fn Pending.freed(self, op: Op) -> [Block] {
+  @blocks[op.blocks_at + op.page_count..][..op.freed_count]
+}
+
+// A rename has two paths, and for anything else the second is empty.
+pub inline fn Pending.paths(self, op: Op) -> (Str, Str) {
+  both = @bytes[op.at..][..op.paths_size].utf8() else panic("paths are stored as they came")
+  split = if op.facts.verb is :rename { op.facts.size } else { both.size }
+  (both[..split], both[split..])
+}
+
+pub inline fn Pending.operation(self, op: Op) -> Operation {
+  (path, to) = @paths(op)
+  match op.facts.verb {
+    :make_folder => :make_folder(path)
+    :create => :create(path)
+    :rename => :rename(path, to)
+    :remove => :remove(path)
+    :append => :append(path, op.facts.size)
+    :write => :write(path, op.facts.size)
+    :resize => :resize(path, op.facts.size)
+  }
+}
+
+pub inline fn Pending.remove(edit self, id: OpId) -> Op {
+  op = @ops.remove(id) else panic("only a pending operation is removed")
+  @in_use -= op.byte_count() + op.block_count()
+  op
+}
+
+// Call this after a batch of removals. It drops what they left at the end of the lists, and the
+// rest once that's more than is in use.
+pub fn Pending.tidy(edit self) {
+  @ops.tidy()
+  var byte_count: Size = 0, block_count: Size = 0
+  if @ops.last() is some(op) {
+    (byte_count, block_count) = (op.at + op.byte_count(), op.blocks_at + op.block_count())
+  }
+
+  if byte_count + block_count > 2 * @in_use { (byte_count, block_count) = @close_gaps() }
+  cut_to(edit @bytes, byte_count)
+  cut_to(edit @blocks, block_count)
+}
+
+// Returns how many bytes and blocks are left.
+fn Pending.close_gaps(edit self) -> (Size, Size) {
+  var at: Size = 0, blocks_at: Size = 0
+  for id in @ops.keys() {
+    edit op = @ops.at(id)
+    @bytes.copy_items(op.at, at, op.byte_count())
+    @blocks.copy_items(op.blocks_at, blocks_at, op.block_count())
+    (op.at, op.blocks_at) = (at, blocks_at)
+    at += op.byte_count()
+    blocks_at += op.block_count()
+  }
+
+  (at, blocks_at)
+}
