@@ -7,15 +7,18 @@ pub type Block = u32
 
 const chunk_size = 256
 
+// Without the Box, each edit would move the whole array out of the Frozen and back.
+type Chunk<T: Copy + Owned> = Frozen<Box<[T?; chunk_size]>>
+
 pub type BlockMap<T: Copy + Owned> {
-  chunks: Map<u32, Frozen<[T?; chunk_size]>> = Map(),
+  chunks: Map<u32, Chunk<T>> = Map(),
   pub readonly size: Size = 0,
 }
 
 pub fn BlockMap.new() -> BlockMap<T> { BlockMap {} }
 
 pub fn BlockMap.get(self, block: Block) -> read T? {
-  (try @chunks.get(block / chunk_size)).value[block % chunk_size]
+  (try @chunks.get(block / chunk_size))[block % chunk_size]
 }
 
 // Returns what was there.
@@ -46,7 +49,7 @@ pub inline fn BlockMap.edit_slot(edit self, block: Block, change: nonblocking fn
   @size += growth
 }
 
-fn empty_chunk<T: Copy + Owned>() -> Frozen<[T?; chunk_size]> {
+fn empty_chunk<T: Copy + Owned>() -> Chunk<T> {
   hint.no_inline()
-  Frozen.of([none; chunk_size])
+  Frozen.of(Box.of([none; chunk_size]))
 }

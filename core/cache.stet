@@ -8,7 +8,34 @@ import ./disk { Block, Disk, Page, block_size, copy_part, page_of, prefetch }
 import ./graph { OpId }
 import ./patch { Patch }
 
-data Unsaved { op: OpId, page: Page, has_patch: Bool = false }
+// A page that patches have made has one owner, so that the next can change it where it is.
+type Version = written(Page) | patched(Box<[u8; block_size]>)
+
+fn Version.bytes(self) -> [u8] {
+  match self {
+    :written(page) => page.value
+    :patched(bytes) => bytes.value
+  }
+}
+
+fn Version.into_page(take self) -> Page {
+  match take self {
+    :written(page) => page
+    :patched(bytes) => Frozen.of(bytes.value)
+  }
+}
+
+fn Version.patched_by(take self, changes: Patch) -> Version {
+  var bytes = match take self {
+    :written(page) => Box.of(page.value)
+    :patched(own) => own
+  }
+
+  changes.apply(edit bytes.value)
+  :patched(bytes)
+}
+
+data Unsaved { op: OpId, version: Version }
 
 pub type Pages = List<(Block, Page)>
 
@@ -23,17 +50,22 @@ pub fn Cache.new() -> Cache { Cache {} }
 pub fn Cache.page_count(self) -> Size { @unsaved.size }
 
 // Call this when a block is freed. Returns whether it had a page here.
-pub fn Cache.set_aside(edit self, block: Block) -> Bool {
-  Unsaved { op, page, has_patch } = @unsaved.remove(block) else return false
-  if not has_patch { @replaced.get_or_insert(op, []).push((block, page)) }
-  true
+pub fn Cache.set_aside(edit self, block: Block) -> Bool { @take_replaced(block) is not none }
+
+fn Cache.take_replaced(edit self, block: Block) -> Version? {
+  Unsaved { op, version } = try @unsaved.remove(block)
+  if version is :written(page) { @replaced.get_or_insert(op, []).push((block, page)) }
+  version
 }
 
 // Collects the pages that a round has to write. Those that are replaced in it are left out.
-pub data Collected { current: Pages = [], replaced: Map<Block, Page> = Map() }
+pub data Collected { current: Pages = [], replaced: Map<Block, Version> = Map() }
 
 pub fn Collected.pages(take self) -> Pages {
-  if not @replaced.is_empty() { @current.append(replace(edit @replaced, Map()).into_list()) }
+  for (block, version) in take replace(edit @replaced, Map()).into_list() {
+    @current.push((block, version.into_page()))
+  }
+
   @current
 }
 
@@ -54,9 +86,8 @@ pub fn Cache.collect(
     (next, after) = Patch.read(rest)
     rest = after
     if @unsaved.get(next.block)?.op == op { continue }
-    var page = out.replaced.swap_remove(next.base) else disk.page(next.base)
-    page.edit_value(bytes => next.apply(edit bytes))
-    out.replaced[next.block] = page
+    base = out.replaced.swap_remove(next.base) else :written(disk.page(next.base))
+    out.replaced[next.block] = base.patched_by(next)
   }
 
   if not out.replaced.is_empty() {
@@ -64,19 +95,19 @@ pub fn Cache.collect(
   }
 
   if not @replaced.is_empty() and @replaced.swap_remove(op) is some(pages) {
-    for (block, page) in take pages { out.replaced[block] = page }
+    for (block, page) in take pages { out.replaced[block] = :written(page) }
   }
 
   // A block may have been freed and reused since, and then its new page has to stay.
   for block in blocks {
     if @unsaved.get(block)?.op == op and @unsaved.remove(block) is some(unsaved) {
-      out.current.push((block, take unsaved.page))
+      out.current.push((block, (take unsaved.version).into_page()))
     }
   }
 }
 
 fn Cache.bytes(self, disk: Disk, block: Block) -> [u8] {
-  if @unsaved.get(block) is some(unsaved) { unsaved.page.value } else { disk.bytes(block) }
+  if @unsaved.get(block) is some(unsaved) { unsaved.version.bytes() } else { disk.bytes(block) }
 }
 
 pub fn Cache.read(self, disk: Disk, file: Contents, from: Size, to: Size) -> List<u8> {
@@ -130,7 +161,7 @@ pub fn Cache.write(
     }
 
     if file.size <= from and from + block_size <= offset {
-      @unsaved.put(block, Unsaved { op, page: disk.zeros })
+      @unsaved.put(block, Unsaved { op, version: :written(disk.zeros) })
       continue
     }
 
@@ -163,15 +194,14 @@ fn Cache.keep(
   start = patches.size
   if base is some(earlier)
       and @unsaved.get(earlier) is some(before)
-      and patch.put(edit patches, block, earlier, before.page.value, bytes) {
-    var page = copy before.page
-    _ = @set_aside(earlier)
-    page.edit_value(it => Patch.read(patches[start..]).0.apply(edit it))
-    @unsaved.put(block, Unsaved { op, page, has_patch: true })
+      and patch.put(edit patches, block, earlier, before.version.bytes(), bytes) {
+    version = @take_replaced(earlier) else panic("it was just found")
+    @unsaved.put(block, Unsaved { op, version: version.patched_by(Patch.read(patches[start..]).0) })
     return
   }
 
   // One page of zeros is shared, so preallocating a file takes little memory.
   is_zeros = bytes.load_le64(0) == 0 and bytes == disk.zeros.value[..]
-  @unsaved.put(block, Unsaved { op, page: if is_zeros { disk.zeros } else { page_of(bytes) } })
+  page = if is_zeros { disk.zeros } else { page_of(bytes) }
+  @unsaved.put(block, Unsaved { op, version: :written(page) })
 }

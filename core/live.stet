@@ -133,15 +133,15 @@ fn Live.put(edit self, disk: Disk, facts: Facts, path: Str, offset: Size, bytes:
 // Applies a write and makes it pending. The blocks are those that it has whole pages for.
 fn Live.change_contents(
   edit self,
-  take facts: Facts,
+  call: Facts,
   path: Str,
   write: Write,
   blocks: [Block] = [],
   patches: [u8] = [],
   reuses: [Need] = [],
 ) -> ignorable OpId fails Problem {
-  record = Record { node: facts.node, change: :write(write) }
-  var needs = @latest.needs_of(@tree, record), freed = List<Block>()
+  record = Record { node: call.node, change: :write(write) }
+  var facts = call, needs = @latest.needs_of(@tree, record), freed = List<Block>()
   needs.extend(reuses)
   @tree.apply(record, edit freed)
   facts.reaches_last_page = write.reaches_last_page()
@@ -153,8 +153,8 @@ fn Live.change_contents(
 
 // Applies a create, a move or a removal, and makes it pending. Nothing can fail once the tree has
 // accepted it.
-fn Live.change_names(edit self, take facts: Facts, paths: Str, record: Record) fails Problem {
-  var needs = @latest.needs_of(@tree, record), freed = List<Block>()
+fn Live.change_names(edit self, call: Facts, paths: Str, record: Record) fails Problem {
+  var facts = call, needs = @latest.needs_of(@tree, record), freed = List<Block>()
   if @name_room_for(record) > @space.free_name_room { fail :names_full }
   if record.change is :move(_) | :remove { facts.vacated_folder = @tree.nodes[record.node].folder }
   if record.change is :move(_) { facts.pages_to_write = @pages_before(record.node) }
