@@ -113,7 +113,7 @@ pub fn Volume.file_size(self, path: Str) -> Size fails Problem {
 // Returns none if there's nothing at the path.
 pub fn Volume.kind(self, path: Str) -> Kind? fails Problem {
   node = @find(path) catch :missing { return none }
-  if @live.tree.nodes[node].body is :file(_) { :file } else { :folder }
+  if @live.tree.node(node).body is :file(_) { :file } else { :folder }
 }
 
 // Returns the names in a folder, sorted by their bytes.
@@ -163,7 +163,7 @@ pub fn Volume.cut_power_after(edit self, steps: Size) { @store.cut_power_after(s
 // Returns the disk that a restart would find if the machine crashed now. The volume carries on.
 pub fn Volume.after_crash(self, crash: Crash = :lose_all) -> Disk { @store.disk.after_crash(crash) }
 
-fn Volume.find(self, path: Str) -> tree.NodeId fails Problem {
+fn Volume.find(self, path: Str) -> tree.Index fails Problem {
   @check_power()
   @live.tree.find(path)
 }

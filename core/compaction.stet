@@ -6,13 +6,14 @@ import cursor
 import ./contents { Contents }
 import ./disk { Block }
 import ./problem { Problem }
-import ./records
+import ./records { Link, Record }
 import ./table { Entry, Table, Writer }
-import ./tree { Node, NodeId, Record }
+import ./tree { Body, NodeId }
 
 // A new table, and the files whose tails have to be written to their blocks along with it.
 pub data Compaction { table: Table, with_tails: List<Contents> }
 
+data Node { folder: NodeId, name: Text, body: Body }
 type Nodes = Map<NodeId, Node>
 
 // Names aren't looked up here, so a node that a move replaces needs a record that removes it.
@@ -24,7 +25,7 @@ pub fn Compaction.of(table: Table, batches: [[u8]]) -> Compaction fails Problem 
     // If a folder's entry goes to the end, so do those of everything in it.
     entry = Entry.read(edit input)
     if changing.has(entry.id) or nodes.has(entry.folder) {
-      nodes[entry.id] = entry.node()
+      nodes[entry.id] = Node { folder: entry.folder, name: entry.link().name, body: entry.body() }
     } else {
       out.put_entry(entry)
     }
@@ -56,10 +57,14 @@ fn changed_entries(batches: [[u8]]) -> Set<NodeId> {
 // The records have all been accepted by a tree already.
 fn apply(edit nodes: Nodes, record: Record, edit freed: List<Block>) {
   match record.change {
-    :create(place, kind) => nodes[record.node] = Node.new(place, kind)
-    :move(place) => {
+    :create(link, kind) => nodes[record.node] = Node {
+      folder: link.folder,
+      name: link.name,
+      body: Body.empty(kind),
+    }
+    :move(link) => {
       edit node = nodes[record.node]
-      (node.folder, node.name) = (place.folder, place.name)
+      (node.folder, node.name) = (link.folder, link.name)
     }
     :remove => nodes.swap_remove(record.node)
     :write(write) => if edit nodes[record.node].body is :file(contents) {
@@ -81,7 +86,7 @@ fn put_folders_first(edit out: Writer, take nodes: Nodes) -> List<Contents> {
     }
 
     while lineage.pop() is some((next, node)) {
-      out.put_node(next, node)
+      out.put_node(next, Link { folder: node.folder, name: node.name }, node.body)
       if take node.body is :file(contents) and not contents.tail.is_empty() {
         with_tails.push(contents)
       }

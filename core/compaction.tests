@@ -1,30 +1,33 @@
 import crc
-import ./samples
+import ./loader { Loader }
+import ./records { Change }
+import ./samples { listing }
 import ./contents { Write }
 import ./table { decode }
-import ./tree { Change, Place, Tree, root }
+import ./tree { root }
 
-data Scene { tree: Tree, table: Table }
+data Scene { loader: Loader, table: Table }
 
 // Folders 1 and 2 have 150 files each, which takes several pages.
 fn Scene.new() -> Scene {
-  var tree = Tree.new()
+  var loader = Loader.new()
   for id in 1..303 {
     name = "{id}".repeat(20)
-    place = Place { folder: if id <= 2 { root } else { 1 + id % 2 }, name }
-    tree.add(id, Node.new(place, if id <= 2 { :folder } else { :file }))
+    link = Link { folder: if id <= 2 { root } else { 1 + id % 2 }, name }
+    loader.add(id, link, Body.empty(if id <= 2 { :folder } else { :file }))
   }
 
-  Scene { table: Table.of(tree), tree }
+  Scene { table: Table.of(loader.tree), loader }
 }
 
 // Returns how many of the table's pages were made again.
 fn Scene.compact(edit self, changes: [(NodeId, Change)]) -> ignorable Size {
   all = changes.map(((node, change)) => Record { node, change })
-  for record in all { samples.apply(edit @tree, record) }
+  samples.apply(edit @loader, all)
   before = replace(edit @table, Compaction.of(@table, [samples.encode(all)]).table)
   bytes = @table.bytes(0, @table.size)
-  expect decode(bytes).nodes == @tree.nodes and @table.crc == crc.crc32c(0, bytes)
+  expect listing(decode(bytes).tree) == listing(@loader.tree)
+  expect @table.crc == crc.crc32c(0, bytes)
   @table.pages.size - @table.pages.common_prefix(before.pages).size
 }
 
@@ -41,11 +44,11 @@ test "a folder that moves into a newer one still comes before its files" {
   var scene = Scene.new()
   if each(true, false) { scene.table.marks = [] }
   scene.compact([
-    (400, :create(Place { folder: root, name: "new" }, :folder)),
-    (1, :move(Place { folder: 400, name: "one" })),
-    (2, :move(Place { folder: 1, name: "two" })),
+    (400, :create(Link { folder: root, name: "new" }, :folder)),
+    (1, :move(Link { folder: 400, name: "one" })),
+    (2, :move(Link { folder: 1, name: "two" })),
     (9, :remove),
   ])
 
-  scene.compact([(400, :move(Place { folder: root, name: "newer" }))])
+  scene.compact([(400, :move(Link { folder: root, name: "newer" }))])
 }

@@ -1,36 +1,49 @@
-import ./records
-import ./samples
-import ./contents { Write }
-import ./tree { Change, Kind, Node }
+import ./disk { Block }
+import ./tree { Body }
 
-data Scene { tree: Tree, latest: Latest, done: List<(List<u8>, Node?)> = [] }
+// For each operation that's done, its node and the folder and name that it vacated.
+data Scene { tree: Tree, latest: Latest, done: List<(Index, (Index, Text)?)> = [] }
 
 fn Scene.new() -> Scene { Scene { tree: Tree.new(), latest: Latest.new() } }
 
 fn summary(needs: [Need]) -> Text { needs.map(it => "{it.on} {it.reason.name}").join(", ") }
 
-fn Scene.run(edit self, node: NodeId, change: Change) -> ignorable Text {
-  record = Record { node, change }
-  needs = @latest.needs_of(@tree, record)
-  vacated: Node? = if change is :move(_) | :remove { @tree.nodes[node] } else { none }
-  samples.apply(edit @tree, record)
-  @done.push((samples.encode([record]), vacated))
-  @latest.note(@done.size, record, vacated?.place())
+fn Scene.create(edit self, path: Str, kind: Kind) -> ignorable Text {
+  place = @tree.place_of(path)
+  needs = @latest.needs_of_create(@tree, place)
+  node = @tree.add(@tree.next_id, place, Body.empty(kind))
+  @done.push((node, none))
+  @latest.note_create(@done.size, node, place, kind)
   summary(needs)
 }
 
-fn Scene.create(edit self, path: Str, kind: Kind) -> ignorable Text {
-  @run(@tree.next_id, :create(@tree.place_of(path), kind))
-}
-
 fn Scene.write(edit self, path: Str) -> ignorable Text {
-  @run(@tree.find(path), :write(Write.cut_to(0)))
+  node = @tree.find(path)
+  needs = @latest.needs_of_write(node)
+  @done.push((node, none))
+  @latest.note_write(@done.size, node)
+  summary(needs)
 }
 
-fn Scene.remove(edit self, path: Str) -> ignorable Text { @run(@tree.find(path), :remove) }
+fn Scene.remove(edit self, path: Str) -> ignorable Text {
+  (node, from) = (@tree.find(path), @tree.place_of(path))
+  needs = @latest.needs_of_removal(node)
+  var freed = List<Block>()
+  @tree.remove(node, edit freed)
+  @done.push((node, (from.folder, from.name)))
+  @latest.note_removal(@done.size, node, from)
+  summary(needs)
+}
 
-fn Scene.move(edit self, from: Str, to: Str) -> ignorable Text {
-  @run(@tree.find(from), :move(@tree.place_of(to)))
+fn Scene.move(edit self, path: Str, new_path: Str) -> ignorable Text {
+  (node, from, to) = (@tree.find(path), @tree.place_of(path), @tree.place_of(new_path))
+  occupant = @tree.occupant(to)
+  needs = @latest.needs_of_move(@tree, node, to, occupant)
+  var freed = List<Block>()
+  @tree.move(node, to, edit freed)
+  @done.push((node, (from.folder, from.name)))
+  @latest.note_move(@done.size, node, from, to, occupant)
+  summary(needs)
 }
 
 fn Scene.sync(self, path: Str) -> Text { summary(@latest.needs_of_sync(@tree, @tree.find(path))) }
@@ -64,9 +77,17 @@ test "removing a folder needs what emptied it, and nothing is remembered once it
   scene.move("/d/a", "/a")
   expect scene.remove("/d") == "3 folder_entry, 1 name"
 
-  for i, (record, vacated) in scene.done {
-    records.read_own(record, it => scene.latest.forget(i + 1, it, vacated?.place()))
+  for i, (node, vacated) in scene.done {
+    scene.latest.forget_write(i + 1, node)
+    if vacated is some((folder, name)) {
+      scene.latest.forget_departure(i + 1, Place { folder, name })
+    }
+
+    scene.latest.forget_arrival(i + 1, scene.tree, node)
   }
 
-  expect scene.latest == Latest.new()
+  for marks in scene.latest.nodes {
+    expect marks.contents is none and marks.place is none
+    expect marks.changes is none or marks.changes?.value == Changes {}
+  }
 }

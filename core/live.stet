@@ -7,10 +7,10 @@ import ./graph { Graph, Need, OpId }
 import ./layout { Layout }
 import ./pending { Facts, Pending }
 import ./problem { Problem }
-import ./records
+import ./records { Link, Record }
 import ./space { Space }
-import ./table { entry_size, names_size }
-import ./tree { Kind, NodeId, Place, Record, Tree, last_name }
+import ./table { entry_size }
+import ./tree { Body, Index, Kind, Place, Tree, last_name }
 
 pub type Live {
   pub readonly tree: Tree,
@@ -22,16 +22,16 @@ pub type Live {
 
   // Files whose last block has bytes past their end that are still saved, and the operation that
   // cut those off. An append has to move to a new block, or it would write over them.
-  cut_short: Map<NodeId, OpId> = Map(),
+  cut_short: Map<Index, OpId> = Map(),
 
   // Files that may have a tail that's in the log.
-  logged_tails: Set<NodeId>,
+  logged_tails: Set<Index>,
 }
 
 pub fn Live.new(take tree: Tree, layout: Layout) -> Live fails Problem {
-  var logged_tails = Set<NodeId>()
-  for id, node in tree.nodes {
-    if node.body is :file(contents) and not contents.tail.is_empty() { logged_tails.add(id) }
+  var logged_tails = Set<Index>()
+  for at, node in tree.nodes {
+    if node?.body is some(:file(contents)) and not contents.tail.is_empty() { logged_tails.add(at) }
   }
 
   Live {
@@ -44,28 +44,66 @@ pub fn Live.new(take tree: Tree, layout: Layout) -> Live fails Problem {
   }
 }
 
+// In each of these, nothing can fail once the tree has accepted the change.
+
 pub fn Live.create(edit self, path: Str, kind: Kind) fails Problem {
-  record = Record { node: @tree.next_id, change: :create(@tree.place_of(path), kind) }
-  @change_names(
-    Facts { verb: if kind is :file { :create } else { :make_folder }, node: record.node },
-    path,
-    record,
-  )
+  place = @tree.place_of(path)
+  room = entry_size + place.name.size
+  if room > @space.free_name_room and @tree.occupant(place) is none { fail :names_full }
+  var needs = @latest.needs_of_create(@tree, place)
+  record = Record { node: @tree.next_id, change: :create(@link(place), kind) }
+  node = @tree.add(record.node, place, Body.empty(kind))
+  @cut_short.swap_remove(node)  // The index may have been another file's.
+
+  @space.take_name_room(room, edit @pending, edit needs)
+  var facts = Facts { verb: if kind is :file { :create } else { :make_folder }, node }
+  @latest.note_create(@add(edit facts, path, record, needs, [], [], []), node, place, kind)
 }
 
 pub fn Live.rename(edit self, from: Str, to: Str) fails Problem {
   node = @tree.find(from)
   place = @tree.place_of(to)
-  if @tree.occupant(place) == node { return }
-  @change_names(Facts { verb: :rename, node, size: from.size }, from + to, Record {
+  occupant = @tree.occupant(place)
+  if occupant == node { return }
+  vacated = Place { folder: @tree.node(node).folder, name: last_name(from) }
+  growth = (if occupant is none { place.name.size } else { -entry_size }) - vacated.name.size
+  if growth > @space.free_name_room { fail :names_full }
+
+  var needs = @latest.needs_of_move(@tree, node, place, occupant), freed = List<Block>()
+  var facts = Facts {
+    verb: :rename,
     node,
-    change: :move(place),
-  })
+    size: from.size,
+    vacated_folder: vacated.folder,
+    replaced: occupant.map(other => @tree.node(other).id),
+    pages_to_write: @pages_before(node),
+    held_name_room: max(-growth, 0),
+  }
+
+  @tree.move(node, place, edit freed)
+  @space.take_name_room(max(growth, 0), edit @pending, edit needs)
+  record = Record { node: @tree.node(node).id, change: :move(@link(place)) }
+  op = @add(edit facts, from + to, record, needs, [], [], freed)
+  @latest.note_move(op, node, vacated, place, occupant)
 }
 
 pub fn Live.remove(edit self, path: Str) fails Problem {
   node = @tree.find(path)
-  @change_names(Facts { verb: :remove, node }, path, Record { node, change: :remove })
+  vacated = Place { folder: @tree.node(node).folder, name: last_name(path) }
+  record = Record { node: @tree.node(node).id, change: :remove }
+  var freed = List<Block>()
+  @tree.remove(node, edit freed)
+
+  held_name_room = entry_size + vacated.name.size
+  var facts = Facts { verb: :remove, node, vacated_folder: vacated.folder, held_name_room }
+  op = @add(edit facts, path, record, @latest.needs_of_removal(node), [], [], freed)
+  @latest.note_removal(op, node, vacated)
+}
+
+fn Live.link(self, place: Place) -> Link {
+  from place
+
+  Link { folder: @tree.node(place.folder).id, name: place.name }
 }
 
 pub fn Live.read(self, disk: Disk, path: Str, offset: Size, count: Size) -> List<u8> fails Problem {
@@ -140,42 +178,15 @@ fn Live.change_contents(
   patches: [u8] = [],
   reuses: [Need] = [],
 ) -> ignorable OpId fails Problem {
-  record = Record { node: call.node, change: :write(write) }
-  var facts = call, needs = @latest.needs_of(@tree, record), freed = List<Block>()
-  needs.extend(reuses)
-  @tree.apply(record, edit freed)
+  var facts = call, needs = @latest.needs_of_write(call.node), freed = List<Block>()
+  if not reuses.is_empty() { needs.extend(reuses) }
+  @tree.write(call.node, write, edit freed)
   facts.reaches_last_page = write.reaches_last_page()
-  facts.pages_to_write = @pages_before(facts.node) + blocks.size
+  facts.pages_to_write = @pages_before(call.node) + blocks.size
+  record = Record { node: @tree.node(call.node).id, change: :write(write) }
   op = @add(edit facts, path, record, needs, patches, blocks, freed)
-  @latest.note(op, record, none)
+  @latest.note_write(op, call.node)
   op
-}
-
-// Applies a create, a move or a removal, and makes it pending. Nothing can fail once the tree has
-// accepted it.
-fn Live.change_names(edit self, call: Facts, paths: Str, record: Record) fails Problem {
-  var facts = call, needs = @latest.needs_of(@tree, record), freed = List<Block>()
-  if @name_room_for(record) > @space.free_name_room { fail :names_full }
-  if record.change is :move(_) | :remove { facts.vacated_folder = @tree.nodes[record.node].folder }
-  if record.change is :move(_) { facts.pages_to_write = @pages_before(record.node) }
-  facts.replaced = @tree.replaced_by(record)
-  names_before = names_size(@tree.totals)
-  @tree.apply(record, edit freed)
-
-  growth = names_size(@tree.totals) - names_before
-  @space.take_name_room(max(growth, 0), edit @pending, edit needs)
-  facts.held_name_room = max(-growth, 0)
-  op = @add(edit facts, paths, record, needs, [], [], freed)
-  @latest.note(op, record, vacated(facts, paths))
-}
-
-// The place that a rename or a removal left.
-fn vacated(facts: Facts, paths: Str) -> Place? {
-  match facts.verb {
-    :rename => Place { folder: facts.vacated_folder, name: last_name(paths[..facts.size]) }
-    :remove => Place { folder: facts.vacated_folder, name: last_name(paths) }
-    else => none
-  }
 }
 
 inline fn Live.add(
@@ -209,17 +220,8 @@ inline fn Live.add(
 }
 
 // Roughly how many pages of earlier writes would have to be saved along with a change to the node.
-fn Live.pages_before(self, node: NodeId) -> Size {
+fn Live.pages_before(self, node: Index) -> Size {
   @pending.facts(@latest.last_write(node) else return 0).pages_to_write
-}
-
-fn Live.name_room_for(self, record: Record) -> Int fails Problem {
-  match record.change {
-    :create(place, _) | :move(place) if @tree.occupant(place) is not none => 0
-    :create(place, _) => entry_size + place.name.size
-    :move(place) => place.name.size - @tree.nodes[record.node].name.size
-    :remove | :write(_) => 0
-  }
 }
 
 // Gives up the pages that have to be written to save these operations.
@@ -246,15 +248,19 @@ fn Live.retire_one(edit self, id: OpId) {
   node = op.facts.node
   @graph.remove(id)
   @space.release(op.facts, @pending.freed(op))
+  @latest.forget_write(id, node)
   if op.facts.verb is :append | :write | :resize {
-    @latest.forget_write(id, node)
     @logged_tails.add(node)
     if op.facts.verb is :resize and @cut_short.get(node) == id { @cut_short.swap_remove(node) }
     return
   }
 
-  left = vacated(op.facts, @pending.paths(op).0)
-  records.read_own(@pending.record(op), record => @latest.forget(id, record, left))
+  if op.facts.verb is :rename | :remove {
+    name = last_name(@pending.paths(op).0)
+    @latest.forget_departure(id, Place { folder: op.facts.vacated_folder, name })
+  }
+
+  @latest.forget_arrival(id, @tree, node)
 }
 
 // Call this when a table has just been saved, which puts each saved tail in its block.

@@ -1,7 +1,7 @@
 import ./contents { Write }
 import ./disk { Crash, image_of }
 import ./samples
-import ./tree { Record }
+import ./records { Record }
 
 fn commit_with(number: Size, tail: [u8]) -> Commit {
   write = Write { size: tail.size, first: 1, tail }

@@ -5,7 +5,7 @@
 import ./disk { Block }
 import ./graph { OpId }
 import ./id_list { IdList, cut_to }
-import ./tree { NodeId }
+import ./tree { Index, NodeId }
 
 // An operation as its caller put it, with the paths that it had at the time. The sizes say how
 // many bytes were written, or what size the file was given.
@@ -37,9 +37,9 @@ pub type Verb = make_folder | create | rename | remove | append | write | resize
 // What's known about an operation, apart from its lists.
 pub data Facts {
   verb: Verb,
-  node: NodeId,
-  size: Size = 0,              // The Operation's size. For a rename, it's that of the first path.
-  vacated_folder: NodeId = 0,  // For a rename or a removal.
+  node: Index,
+  size: Size = 0,             // The Operation's size. For a rename, it's that of the first path.
+  vacated_folder: Index = 0,  // For a rename or a removal.
   replaced: NodeId? = none,
   reaches_last_page: Bool = false,
 

@@ -6,10 +6,10 @@ import ./graph { OpId }
 import ./live { Live }
 import ./log { frame_blocks }
 import ./problem { Problem }
-import ./records
+import ./records { Record }
 import ./rounds
 import ./store { Store, tree_cost }
-import ./tree { NodeId, Record }
+import ./tree { NodeId }
 
 // A commit goes in the log if it fits. Otherwise it's merged with what's saved into a new table,
 // which empties the log and still leaves unrelated operations in memory. A checkpoint makes its
@@ -93,13 +93,14 @@ fn batch_of(live: Live, ops: [OpId]) -> Batch {
   var kept = List<OpId>(), open_runs = Map<NodeId, OpId>(), runs = Map<OpId, Merged>()
   for op in ops {
     facts = live.pending.facts(op)
+    node = records.node_of(live.pending.record(live.pending.ops.at(op)))
     if not facts.reaches_last_page {
-      if facts.verb is :write { open_runs.swap_remove(facts.node) }
+      if facts.verb is :write { open_runs.swap_remove(node) }
       kept.push(op)
       continue
     }
 
-    first = open_runs.get_or_insert(facts.node, op)
+    first = open_runs.get_or_insert(node, op)
     if first == op {
       kept.push(op)
       continue
@@ -117,7 +118,7 @@ fn batch_of(live: Live, ops: [OpId]) -> Batch {
     pending = live.pending.ops.at(op)
     if runs.get(op) is some(run) {
       records.put(edit batch.records, Record {
-        node: pending.facts.node,
+        node: records.node_of(live.pending.record(pending)),
         change: :write(run.write()),
       })
     } else {

@@ -1,7 +1,7 @@
-// How records are written as bytes. Numbers are LEB128, and names and tails follow their sizes.
+// Records, and their bytes. Numbers are LEB128, and names and tails follow their sizes.
 //
-//   record   a tag byte, the node's id, and then a place, a write or nothing
-//   place    the folder's id, the name
+//   record   a tag byte, the node's id, and then a link, a write or nothing
+//   link     the folder's id, the name
 //   write    the size, the first page, the blocks, the tail
 //   blocks   a length and a first block for each run of adjacent blocks, and then 0
 import cursor { Cursor }
@@ -9,7 +9,12 @@ import leb128
 import ./contents { Write }
 import ./disk { Block }
 import ./problem { Problem }
-import ./tree { Change, Place, Record }
+import ./tree { Kind, NodeId }
+
+// Records name files by id and not by path, so a write doesn't depend on the renames before it.
+pub data Link { folder: NodeId, name: Str }
+pub type Change = create(Link, Kind) | move(Link) | remove | write(Write)
+pub data Record { node: NodeId, change: Change }
 
 // A tag's byte is its position here.
 type Tag = create_file | create_folder | move | remove | write
@@ -26,9 +31,9 @@ pub fn put(edit out: List<u8>, record: Record) {
   out.push(u8(Int(tag_of(record.change))))
   leb128.put(edit out, u64(record.node))
   match record.change {
-    :create(place, _) | :move(place) => {
-      leb128.put(edit out, u64(place.folder))
-      cursor.put_length_prefixed(edit out, place.name)
+    :create(link, _) | :move(link) => {
+      leb128.put(edit out, u64(link.folder))
+      cursor.put_length_prefixed(edit out, link.name)
     }
     :remove => {}
     :write(write) => {
@@ -59,9 +64,9 @@ pub fn read_each<E>(bytes: [u8], block_count: u32, visit: fn(Record) fails E) fa
     tag = Tag.all.get(input.u8() catch _ { fail Problem.damaged }) else fail Problem.damaged
     node = read_size(edit input)
     change: Change = match tag {
-      :create_file => :create(read_place(edit input), :file)
-      :create_folder => :create(read_place(edit input), :folder)
-      :move => :move(read_place(edit input))
+      :create_file => :create(read_link(edit input), :file)
+      :create_folder => :create(read_link(edit input), :folder)
+      :move => :move(read_link(edit input))
       :remove => :remove
       :write => {
         size = read_size(edit input)
@@ -83,9 +88,9 @@ inline fn read_bytes(edit input: Cursor) -> [u8] fails Problem {
   input.length_prefixed() catch _ { fail :damaged }
 }
 
-fn read_place(edit input: Cursor) -> Place fails Problem {
+fn read_link(edit input: Cursor) -> Link fails Problem {
   folder = read_size(edit input)
-  Place { folder, name: read_bytes(edit input).utf8() else fail :damaged }
+  Link { folder, name: read_bytes(edit input).utf8() else fail :damaged }
 }
 
 inline fn read_blocks(edit input: Cursor, block_count: u32, edit blocks: List<Block>)
@@ -103,4 +108,11 @@ inline fn read_blocks(edit input: Cursor, block_count: u32, edit blocks: List<Bl
 // For records that this program wrote, or has already accepted.
 pub fn read_own(bytes: [u8], visit: fn(Record)) {
   read_each(bytes, u32.max_value(), visit) catch _ { panic("these records are sound") }
+}
+
+// The id of the node that a record of this program's own is about.
+pub fn node_of(record: [u8]) -> NodeId {
+  var at = 1
+  NodeId.of(leb128.read(record, edit at) else panic("the record is sound"))
+    else panic("so is its id")
 }

@@ -1,5 +1,4 @@
 import ./samples { encode }
-import ./tree { Kind }
 
 const block_count = u32.max_value()
 
@@ -14,9 +13,9 @@ fn Sample.record(self) -> Record {
   match self {
     :create(node, folder, name, kind) => Record {
       node,
-      change: :create(Place { folder, name }, kind),
+      change: :create(Link { folder, name }, kind),
     }
-    :move(node, folder, name) => Record { node, change: :move(Place { folder, name }) }
+    :move(node, folder, name) => Record { node, change: :move(Link { folder, name }) }
     :remove(node) => Record { node, change: :remove }
     :write(node, size, first, blocks, tail) => Record {
       node,
@@ -27,8 +26,8 @@ fn Sample.record(self) -> Record {
 
 fn owned(record: Record) -> Sample {
   match record.change {
-    :create(place, kind) => :create(record.node, place.folder, place.name, kind)
-    :move(place) => :move(record.node, place.folder, place.name)
+    :create(link, kind) => :create(record.node, link.folder, link.name, kind)
+    :move(link) => :move(record.node, link.folder, link.name)
     :remove => :remove(record.node)
     :write(write) => :write(record.node, write.size, write.first, write.blocks, write.tail)
   }
@@ -62,7 +61,7 @@ test "a write of 4 MB in two runs has a record of 17 bytes" {
 }
 
 test "bytes that are cut short, or have an unknown tag, are damage" {
-  bytes = encode([Record { node: 300, change: :move(Place { folder: 2, name: "log" }) }])
+  bytes = encode([Record { node: 300, change: :move(Link { folder: 2, name: "log" }) }])
   expect bytes == [2, 172, 2, 2, 3, 'l', 'o', 'g']
   expect decode(bytes[..each(1..8)], 100) fails :damaged
   expect decode([5, 1], 100) fails :damaged

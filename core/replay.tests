@@ -1,8 +1,12 @@
 import ./samples
-import ./tree { Place, root }
+import ./records { Link }
+import ./tree { root }
 
-fn top(name: Str) -> Place { Place { folder: root, name } }
-fn blank() -> Saved { Saved { tree: Tree.new(), last_commit: 0, block_count: 1 } }
+fn top(name: Str) -> Link { Link { folder: root, name } }
+
+fn blank() -> Saved {
+  Saved { loader: Loader.new(), last_commit: 0, block_count: 1 }
+}
 
 // Run again, the move would put the first file over the second.
 fn rotation() -> List<Commit> {
@@ -22,7 +26,7 @@ test "replaying some or all of the commits again changes nothing" {
   twice.replay(rotation()[..each(0..=4)])
   twice.replay(rotation())
   expect twice == once
-  expect once.tree.find("/log.1") == 1 and once.tree.find("/log") == 2
+  expect once.loader.tree.find("/log.1") == 1 and once.loader.tree.find("/log") == 2
 }
 
 test "a missing commit, or a record that doesn't apply, is damage" {

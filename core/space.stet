@@ -57,8 +57,8 @@ pub type Space {
 
 pub fn Space.left_by(tree: Tree, layout: Layout) -> Space fails Problem {
   var used = BitSet.new()
-  for _, node in tree.nodes {
-    :file(contents) = node.body else continue
+  for node in tree.nodes {
+    some(:file(contents)) = node?.body else continue
     for block in contents.blocks {
       if not layout.data_start() <= block < layout.block_count { fail :damaged }
       if not used.add(block) { fail :damaged }

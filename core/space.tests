@@ -1,7 +1,8 @@
 import ./samples
 import ./contents { Write }
 import ./disk { block_size }
-import ./tree { Place, Record, root }
+import ./records { Link, Record }
+import ./tree { root }
 
 // Its data blocks are 7 to 11.
 const small = Layout { block_count: 12, log_blocks: 2, name_blocks: 1 }
@@ -41,15 +42,11 @@ fn Scene.take_name_room(edit self, size: Size) {
 }
 
 fn tree_using(blocks: [Block]) -> Tree {
-  var tree = Tree.new()
   write = Write { size: blocks.size * block_size, first: 0, blocks }
-  samples.apply(edit tree, Record {
-    node: 1,
-    change: :create(Place { folder: root, name: "a" }, :file),
-  })
-
-  samples.apply(edit tree, Record { node: 1, change: :write(write) })
-  tree
+  samples.tree_of([
+    Record { node: 1, change: :create(Link { folder: root, name: "a" }, :file) },
+    Record { node: 1, change: :write(write) },
+  ])
 }
 
 test "the blocks that no file uses are free" {

@@ -6,6 +6,7 @@ import ./compaction { Compaction }
 import ./contents { Contents }
 import ./disk { Disk, block_size, blocks_for }
 import ./layout { Header, Layout, header_block, log_start }
+import ./loader { Loader }
 import ./log { CommitLog }
 import ./problem { Problem }
 import ./replay { Saved }
@@ -42,18 +43,18 @@ pub fn Store.mount(take disk: Disk) -> (Store, Tree) fails Problem {
   }
 
   var saved = Saved {
-    tree: check_and_decode(table),
+    loader: check_and_decode(table),
     last_commit: header.last_commit,
     block_count: disk.block_count,
   }
 
   var log = CommitLog.new(log_start, header.layout.log_blocks)
   saved.replay(log.recover(edit disk, header.last_commit))
-  Saved { tree, last_commit, applied, .. } = take saved
-  (Store { disk, header, log, last_commit, table, logged: applied }, tree)
+  Saved { loader, last_commit, applied, .. } = take saved
+  (Store { disk, header, log, last_commit, table, logged: applied }, take loader.tree)
 }
 
-fn check_and_decode(table: Table) -> Tree fails Problem {
+fn check_and_decode(table: Table) -> Loader fails Problem {
   bytes = table.bytes(0, table.size)
   if crc.crc32c(0, bytes) != table.crc { fail :damaged }
   decode(bytes)
@@ -84,8 +85,10 @@ pub fn tree_cost(tree: Tree) -> Int { tree.totals.tails + blocks_for(table_size(
 
 pub fn Store.save_tree(edit self, take pages: Pages, tree: Tree) fails Problem {
   for (block, page) in take pages { @disk.put(block, page) }
-  for _, node in tree.nodes {
-    if node.body is :file(contents) and not contents.tail.is_empty() { @write_tail(contents) }
+  for node in tree.nodes {
+    if node?.body is some(:file(contents)) and not contents.tail.is_empty() {
+      @write_tail(contents)
+    }
   }
 
   @save_table(Table.of(tree))

@@ -1,7 +1,8 @@
 import ./contents { Write }
 import ./disk { Crash, image_of, page_of }
 import ./samples
-import ./tree { Place, Record, root }
+import ./records { Link, Record }
+import ./tree { root }
 
 const small = Layout { block_count: 20, log_blocks: 2, name_blocks: 1 }
 
@@ -9,7 +10,7 @@ const small = Layout { block_count: 20, log_blocks: 2, name_blocks: 1 }
 fn Store.add_file(edit self) {
   write = Write { size: block_size + 2, first: 0, blocks: [10, 11], tail: [1, 2] }
   records: List<Record> = [
-    Record { node: 1, change: :create(Place { folder: root, name: "a" }, :file) },
+    Record { node: 1, change: :create(Link { folder: root, name: "a" }, :file) },
     Record { node: 1, change: :write(write) },
   ]
 
@@ -40,8 +41,8 @@ test "a commit is never found without its pages" (crash: Crash) {
   store.add_file() catch :power_lost { is_done = false }
 
   (found, tree) = Store.mount(store.disk.after_crash(crash))
-  if is_done { expect tree.nodes.has(1) }
-  if tree.nodes.has(1) { expect found.disk.read(10) == image_of([7]) }
+  if is_done { expect samples.listing(tree).has(1) }
+  if samples.listing(tree).has(1) { expect found.disk.read(10) == image_of([7]) }
 }
 
 test "a tail is in the log or in its block, wherever saving the tree stops" (crash: Crash) {

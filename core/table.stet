@@ -6,12 +6,15 @@
 //   4 bytes each   its blocks
 //
 // The widths are fixed so that each sync can tell what a table would cost without making one.
+import bitset { BitSet }
 import crc
 import cursor { Cursor }
 import ./contents { Contents }
 import ./disk { Page, block_size, blocks_for, page_of }
+import ./loader { Loader }
 import ./problem { Problem }
-import ./tree { Node, NodeId, Totals, Tree, root }
+import ./records { Link }
+import ./tree { Body, Index, NodeId, Totals, Tree, root }
 
 pub const entry_size = 33
 pub const block_number_size = 4
@@ -35,12 +38,22 @@ pub data Mark { start: Size = 0, crc: u32 = 0, ids: List<NodeId> = [] }
 
 // Tails are left out, so they have to be written to their blocks.
 pub fn Table.of(tree: Tree) -> Table {
-  var out = Writer {}, waiting: List<NodeId> = [root]
-  while waiting.pop() is some(id) {
-    node = tree.nodes[id]
-    if id != root { out.put_node(id, node) }
-    if node.body is :folder(entries) {
-      for _, child in entries { waiting.push(child) }
+  var out = Writer {}, done = BitSet.of([root]), lineage = List<Index>()
+  for start, slot in tree.nodes {
+    if slot is none { continue }
+    var at: Index = start
+    while done.add(at) {
+      lineage.push(at)
+      at = tree.node(at).folder
+    }
+
+    while lineage.pop() is some(next) {
+      node = tree.node(next)
+      out.put_node(
+        node.id,
+        Link { folder: tree.node(node.folder).id, name: tree.name(next) },
+        node.body,
+      )
     }
   }
 
@@ -83,20 +96,20 @@ pub fn Table.reopen_before(self, ids: Set<NodeId>) -> (Writer, List<u8>) {
 // The table has the pages that are full. The mark is for the next one, whose bytes are in `rest`.
 pub type Writer { table: Table = Table {}, rest: List<u8> = [], mark: Mark = Mark {} }
 
-pub fn Writer.put_node(edit self, id: NodeId, node: Node) {
+pub fn Writer.put_node(edit self, id: NodeId, link: Link, body: Body) {
   @begin_entry(id)
   var head = [u8(0); entry_size]
   head.store_le64(1, u64(id))
-  head.store_le64(9, u64(node.folder))
-  head.store_le64(25, u64(node.name.size))
-  if node.body is :file(contents) {
+  head.store_le64(9, u64(link.folder))
+  head.store_le64(25, u64(link.name.size))
+  if body is :file(contents) {
     head[0] = 1
     head.store_le64(17, u64(contents.size))
   }
 
   @rest.extend(head)
-  @rest.extend(node.name)
-  if node.body is :file(contents) { @rest.put_le32s(contents.blocks, block => block) }
+  @rest.extend(link.name)
+  if body is :file(contents) { @rest.put_le32s(contents.blocks, block => block) }
 }
 
 pub fn Writer.put_entry(edit self, entry: Entry) {
@@ -150,27 +163,26 @@ fn read_size(bytes: [u8], at: Size) -> Size fails Problem {
   Size.of(bytes.load_le64(at)) else fail :damaged
 }
 
-// A folder comes without the names in it.
-pub fn Entry.node(self) -> Node fails Problem {
-  name = @name.utf8() else fail :damaged
-  if @bytes[0] != 1 {
-    if @size > 0 { fail :damaged }
-    return Node { folder: @folder, name, body: :folder(Map()) }
-  }
-
-  Node {
-    folder: @folder,
-    name,
-    body: :file(Contents { size: @size, blocks: @blocks.load_le32s(block => block) }),
-  }
+pub fn Entry.link(self) -> Link fails Problem {
+  Link { folder: @folder, name: @name.utf8() else fail :damaged }
 }
 
-pub fn decode(bytes: [u8]) -> Tree fails Problem {
-  var input = cursor.new(bytes), tree = Tree.new()
-  while not input.is_at_end() {
-    entry = Entry.read(edit input)
-    tree.add(entry.id, entry.node()) catch _ { fail :damaged }
+// A folder comes without the names in it.
+pub fn Entry.body(self) -> Body fails Problem {
+  if @bytes[0] == 1 {
+    return :file(Contents { size: @size, blocks: @blocks.load_le32s(block => block) })
   }
 
-  tree
+  if @size > 0 { fail :damaged }
+  Body.empty(:folder)
+}
+
+pub fn decode(bytes: [u8]) -> Loader fails Problem {
+  var input = cursor.new(bytes), loader = Loader.new()
+  while not input.is_at_end() {
+    entry = Entry.read(edit input)
+    loader.add(entry.id, entry.link(), entry.body()) catch _ { fail :damaged }
+  }
+
+  loader
 }

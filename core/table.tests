@@ -1,6 +1,6 @@
 import ./samples
 import ./contents { Write }
-import ./tree { Place, Record }
+import ./records { Record }
 
 fn encode(tree: Tree) -> List<u8> {
   table = Table.of(tree)
@@ -9,21 +9,19 @@ fn encode(tree: Tree) -> List<u8> {
 
 // The file is older than the folder that it's in.
 fn sample() -> Tree {
-  var tree = Tree.new()
-  records = [
-    Record { node: 1, change: :create(Place { folder: root, name: "a" }, :file) },
+  samples.tree_of([
+    Record { node: 1, change: :create(Link { folder: root, name: "a" }, :file) },
     Record { node: 1, change: :write(Write { size: 5000, first: 0, blocks: [9, 4] }) },
-    Record { node: 2, change: :create(Place { folder: root, name: "docs" }, :folder) },
-    Record { node: 1, change: :move(Place { folder: 2, name: "né" }) },
-  ]
-
-  for record in records { samples.apply(edit tree, record) }
-  tree
+    Record { node: 2, change: :create(Link { folder: root, name: "docs" }, :folder) },
+    Record { node: 1, change: :move(Link { folder: 2, name: "né" }) },
+  ])
 }
 
 test "a table reads back, and has the size that the totals predict" {
   tree = each(sample(), Tree.new())
-  expect decode(encode(tree)) == tree
+  found = decode(encode(tree)).tree
+  expect samples.listing(found) == samples.listing(tree)
+  expect found.totals == tree.totals and found.next_id == tree.next_id
   expect encode(tree).size == table_size(tree.totals)
 }
 

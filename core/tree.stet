@@ -1,85 +1,86 @@
 // A volume's files and folders. Running an operation and replaying it after a crash both come down
-// to applying its record here.
+// to the same calls here.
 import ./contents { Contents, Write }
 import ./disk { Block }
 import ./problem { Problem }
 
-// Records name files by id and not by path, so a write doesn't depend on the renames before it.
+// On the disk, a node goes by its id, which no other has had.
 pub type NodeId = Size
-pub const root: NodeId = 0
+
+// In memory, it goes by its index in the tree's list, which is reused once it has been removed.
+pub type Index = Size
+
+pub const root = 0  // This is both its id and its index.
 
 pub type Kind = file | folder
-pub data Place { folder: NodeId, name: Str }
+pub data Place { folder: Index, name: Str }
 
-// A move replaces whatever is at its destination.
-pub type Change = create(Place, Kind) | move(Place) | remove | write(Write)
-pub data Record { node: NodeId, change: Change }
+pub type Body = file(Contents) | folder(Map<Text, Index>)
 
-pub type Body = file(Contents) | folder(Map<Text, NodeId>)
-pub data Node { folder: NodeId, name: Text, body: Body }
-
-pub fn Node.place(self) -> Place { Place { folder: @folder, name: @name } }
-
-pub fn Node.new(place: Place, kind: Kind) -> Node {
-  body: Body = if kind is :file { :file(Contents {}) } else { :folder(Map()) }
-  Node { folder: place.folder, name: place.name, body }
+pub fn Body.empty(kind: Kind) -> Body {
+  if kind is :file { :file(Contents {}) } else { :folder(Map()) }
 }
+
+// Its name is the key at this position in its folder's entries.
+pub data Node { id: NodeId, folder: Index, position: Size, body: Body }
 
 // Running totals, which give a checkpoint's cost without a walk. They leave out the root.
 pub data Totals { nodes: Size = 0, name_bytes: Size = 0, blocks: Size = 0, tails: Size = 0 }
 
 pub type Tree {
-  pub readonly nodes: Map<NodeId, Node>,
+  pub readonly nodes: List<Node?>,
+  unused: List<Index> = [],
   pub readonly next_id: NodeId = root + 1,
   pub readonly totals: Totals = Totals {},
 }
 
 pub fn Tree.new() -> Tree {
-  top = Node { folder: root, name: "", body: :folder(Map()) }
-  Tree { nodes: Map.of_pairs([(root, top)]) }
+  Tree { nodes: [Node { id: root, folder: root, position: 0, body: Body.empty(:folder) }] }
 }
 
-pub fn Tree.entries(self, id: NodeId) -> read Map<Text, NodeId> fails Problem {
-  node = @nodes.get(id) else fail :missing
-  :folder(entries) = node.body else fail :not_a_folder
+pub inline fn Tree.node(self, at: Index) -> edit Node { @nodes[at] else panic("it's in the tree") }
+
+pub inline fn Tree.entries(self, at: Index) -> read Map<Text, Index> fails Problem {
+  :folder(entries) = @node(at).body else fail :not_a_folder
   entries
 }
 
-pub fn Tree.contents(self, id: NodeId) -> read Contents fails Problem {
-  node = @nodes.get(id) else fail :missing
-  :file(contents) = node.body else fail :not_a_file
+pub inline fn Tree.contents(self, at: Index) -> read Contents fails Problem {
+  :file(contents) = @node(at).body else fail :not_a_file
   contents
 }
 
-pub fn Tree.occupant(self, place: Place) -> NodeId? fails Problem {
+pub fn Tree.name(self, at: Index) -> Str {
+  if at == root { return "" }
+  node = @node(at)
+  :folder(entries) = @node(node.folder).body else panic("a node is in a folder")
+  entries.key_at(node.position)
+}
+
+pub fn Tree.occupant(self, place: Place) -> Index? fails Problem {
   @entries(place.folder).get(place.name)
 }
 
-// Returns the node that a record would remove by moving another into its place.
-pub fn Tree.replaced_by(self, record: Record) -> NodeId? fails Problem {
-  :move(place) = record.change else return none
-  occupant = @occupant(place)
-  if occupant == record.node { none } else { occupant }
+// Whether a node is the folder, or is somewhere inside it.
+fn Tree.is_within(self, node: Index, folder: Index) -> Bool {
+  var at = node
+  while at != folder and at != root { at = @node(at).folder }
+  at == folder
 }
 
-// Returns the node and the folders above it, from the bottom up and without the root.
-pub fn Tree.lineage(self, id: NodeId) -> List<NodeId> {
-  var found = List<NodeId>(), at = id
-  while at != root {
-    found.push(at)
-    at = @nodes[at].folder
-  }
+pub fn Tree.find(self, path: Str) -> Index fails Problem {
+  if path.is_empty() or path[0] != '/' { fail :bad_path }
+  var at: Index = root, start: Size = 1
+  while start < path.size {
+    var end = start
+    while end < path.size and path[end] != '/' { end += 1 }
+    if end > start {
+      name = path[start..end]
+      if is_dots(name) { fail :bad_path }
+      at = @entries(at).get(name) else fail :missing
+    }
 
-  found
-}
-
-pub fn Tree.find(self, path: Str) -> NodeId fails Problem {
-  if not path.starts_with("/") { fail :bad_path }
-  var at = root
-  for name in path.split('/') {
-    if name.is_empty() { continue }
-    if is_dots(name) { fail :bad_path }
-    at = @entries(at).get(name) else fail :missing
+    start = end + 1
   }
 
   at
@@ -106,66 +107,64 @@ fn split_last(path: Str) -> (Str, Str) {
   (path[..start], path[start..end])
 }
 
-fn is_dots(name: Str) -> Bool { name == "." or name == ".." }
+inline fn is_dots(name: Str) -> Bool { name[0] == '.' and (name == "." or name == "..") }
 
-// Adds the blocks that the record frees to `freed`. A record that's refused changes nothing.
-pub fn Tree.apply(edit self, record: Record, edit freed: List<Block>) fails Problem {
-  match record.change {
-    :create(place, kind) => @add(record.node, Node.new(place, kind))
-    :move(place) => @move(record.node, place, edit freed)
-    :remove => @remove(record.node, edit freed)
-    :write(write) => @write(record.node, write, edit freed)
-  }
-}
+// Each change below adds the blocks that it frees to `freed`. One that's refused changes nothing.
 
-// The node is a file with no tail, or an empty folder.
-pub fn Tree.add(edit self, id: NodeId, take node: Node) fails Problem {
-  if @occupant(node.place()) is not none or @nodes.has(id) { fail :exists }
-  after = NodeId.of(id + 1) else fail :damaged
-  @link(node.place(), id)
+// The body is a file with no tail, or an empty folder. No node in the tree has the id.
+pub fn Tree.add(edit self, id: NodeId, place: Place, take body: Body) -> ignorable Index
+    fails Problem {
+  if @occupant(place) is not none { fail :exists }
+  @next_id = max(@next_id, NodeId.of(id + 1) else fail :damaged)
   @totals.nodes += 1
-  if node.body is :file(contents) { @totals.blocks += contents.blocks.size }
-  @nodes[id] = node
-  @next_id = max(@next_id, after)
+  if body is :file(contents) { @totals.blocks += contents.blocks.size }
+
+  at = @unused.pop() else @nodes.size
+  node = Node { id, folder: place.folder, position: @link(place, at), body }
+  if at == @nodes.size { @nodes.push(node) } else { @nodes[at] = node }
+  at
 }
 
-fn Tree.move(edit self, id: NodeId, place: Place, edit freed: List<Block>) fails Problem {
-  if id == root { fail :is_root }
-  if not @nodes.has(id) { fail :missing }
+// A move replaces whatever is at its destination.
+pub fn Tree.move(edit self, at: Index, place: Place, edit freed: List<Block>) fails Problem {
+  if at == root { fail :is_root }
   occupant = @occupant(place)
-  if occupant == id { return }
-  if @lineage(place.folder).has(id) { fail :into_itself }
-
+  if occupant == at { return }
+  if @is_within(place.folder, at) { fail :into_itself }
   if occupant is some(other) {
-    match (@nodes[id].body is :file(_), @nodes[other].body is :file(_)) {
+    match (@node(at).body is :file(_), @node(other).body is :file(_)) {
       (true, false) => fail :not_a_file
       (false, true) => fail :not_a_folder
       else => @remove(other, edit freed)
     }
   }
 
-  edit node = @nodes[id]
-  (folder, name) = (replace(edit node.folder, place.folder), replace(edit node.name, place.name))
-  @unlink(Place { folder, name })
-  @link(place, id)
+  @unlink(at)
+  position = @link(place, at)
+  edit node = @node(at)
+  (node.folder, node.position) = (place.folder, position)
 }
 
-fn Tree.remove(edit self, id: NodeId, edit freed: List<Block>) fails Problem {
-  if id == root { fail :is_root }
-  if @nodes.get(id)?.body is some(:folder(entries)) and not entries.is_empty() { fail :not_empty }
-  Node { folder, name, body } = @nodes.swap_remove(id) else fail :missing
-  @unlink(Place { folder, name })
+pub fn Tree.remove(edit self, at: Index, edit freed: List<Block>) fails Problem {
+  if at == root { fail :is_root }
+  match @node(at).body {
+    :folder(entries) => if not entries.is_empty() { fail :not_empty }
+    :file(contents) => {
+      freed.extend(contents.blocks)
+      @totals.blocks -= contents.blocks.size
+      @totals.tails -= tail_count(contents)
+    }
+  }
+
+  @unlink(at)
+  @nodes[at] = none
+  @unused.push(at)
   @totals.nodes -= 1
-
-  :file(contents) = take body else return
-  @totals.blocks -= contents.blocks.size
-  @totals.tails -= tail_count(contents)
-  freed.append(take contents.blocks)
 }
 
-fn Tree.write(edit self, id: NodeId, write: Write, edit freed: List<Block>) fails Problem {
-  edit node = @nodes.get(id) else fail :missing
-  if edit node.body is :file(contents) {
+pub inline fn Tree.write(edit self, at: Index, write: Write, edit freed: List<Block>)
+    fails Problem {
+  if edit @nodes[at] is some(node) and edit node.body is :file(contents) {
     if not contents.accepts(write) { fail :damaged }
     @totals.blocks -= contents.blocks.size
     @totals.tails -= tail_count(contents)
@@ -178,23 +177,33 @@ fn Tree.write(edit self, id: NodeId, write: Write, edit freed: List<Block>) fail
   fail :not_a_file
 }
 
-fn tail_count(contents: Contents) -> Size {
-  if contents.tail.is_empty() { 0 } else { 1 }
-}
+fn tail_count(contents: Contents) -> Size { Int(not contents.tail.is_empty()) }
 
-fn Tree.link(edit self, place: Place, id: NodeId) {
-  if edit @nodes[place.folder].body is :folder(entries) { entries[place.name] = id }
+// Returns the name's position in its folder.
+fn Tree.link(edit self, place: Place, at: Index) -> Size {
   @totals.name_bytes += place.name.size
+  if edit @node(place.folder).body is :folder(entries) {
+    return entries.position_or_insert(place.name, at)
+  }
+
+  panic("the place was found to be in a folder")
 }
 
-fn Tree.unlink(edit self, place: Place) {
-  if edit @nodes[place.folder].body is :folder(entries) { entries.swap_remove(place.name) }
-  @totals.name_bytes -= place.name.size
+fn Tree.unlink(edit self, at: Index) {
+  (folder, position) = (@node(at).folder, @node(at).position)
+  name = copy @name(at)
+  @totals.name_bytes -= name.size
+  if edit @node(folder).body is :folder(entries) {
+    entries.swap_remove(name)
+    if position == entries.size { return }
+    moved = entries.value_at(position)
+    @node(moved).position = position
+  }
 }
 
-// Drops a file's tail, which has been written to its block.
-pub fn Tree.drop_tail(edit self, id: NodeId) {
-  if edit @nodes.get(id) is some(node) and edit node.body is :file(contents) {
+// Drops a file's tail, which has been written to its block. The index may be unused by now.
+pub fn Tree.drop_tail(edit self, at: Index) {
+  if edit @nodes[at] is some(node) and edit node.body is :file(contents) {
     @totals.tails -= tail_count(contents)
     contents.tail = []
   }

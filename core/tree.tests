@@ -1,23 +1,20 @@
-import ./samples
-
 // It has /docs/old/, /empty/, and the files /docs/a and /b.
 fn sample() -> Tree {
   var tree = Tree.new()
   for path in ["/docs/", "/docs/old/", "/empty/", "/docs/a", "/b"] {
     kind: Kind = if path.ends_with("/") { :folder } else { :file }
-    samples.apply(edit tree, Record {
-      node: tree.next_id,
-      change: :create(tree.place_of(path), kind),
-    })
+    tree.add(tree.next_id, tree.place_of(path), Body.empty(kind))
   }
 
-  write = Write { size: 1, first: 0, blocks: [9], tail: [1] }
-  samples.apply(edit tree, Record { node: tree.find("/b"), change: :write(write) })
+  var freed = List<Block>()
+  tree.write(tree.find("/b"), Write { size: 1, first: 0, blocks: [9], tail: [1] }, edit freed)
   tree
 }
 
 fn Tree.rename(edit self, from: Str, to: Str) -> List<Block> {
-  samples.apply(edit self, Record { node: @find(from), change: :move(@place_of(to)) })
+  var freed = List<Block>()
+  @move(@find(from), @place_of(to), edit freed)
+  freed
 }
 
 test "paths are absolute, and spare slashes are ignored" {
@@ -46,10 +43,12 @@ test "a move replaces the file that was there, and frees its blocks" {
 test "a folder takes its contents with it" {
   var tree = sample()
   _ = tree.rename("/docs", "/empty")
-  expect tree.lineage(tree.find("/empty/a")) == [tree.find("/empty/a"), tree.find("/empty")]
+  at = tree.find("/empty/a")
+  expect tree.name(at) == "a" and tree.node(at).folder == tree.find("/empty")
+  expect tree.name(tree.find("/empty")) == "empty" and tree.node(tree.find("/empty")).folder == root
 }
 
-test "a record that's refused changes nothing" {
+test "a change that's refused changes nothing" {
   var tree = sample()
   expect tree.rename("/docs", "/docs/old/docs") fails :into_itself
   expect tree.rename("/empty", "/docs") fails :not_empty
@@ -57,16 +56,9 @@ test "a record that's refused changes nothing" {
   expect tree.rename("/empty", "/b") fails :not_a_folder
   expect tree.rename("/empty", "/b/c") fails :not_a_folder
   expect tree.rename("/", "/c") fails :is_root
-  expect samples.apply(edit tree, Record {
-    node: tree.find("/docs"),
-    change: :remove,
-  }) fails :not_empty
 
-  expect samples.apply(edit tree, Record { node: 99, change: :remove }) fails :missing
-  expect samples.apply(edit tree, Record {
-    node: 99,
-    change: :create(tree.place_of("/b"), :file),
-  }) fails :exists
-
+  var freed = List<Block>()
+  expect tree.remove(tree.find("/docs"), edit freed) fails :not_empty
+  expect tree.add(99, tree.place_of("/b"), Body.empty(:file)) fails :exists
   expect tree == sample()
 }
