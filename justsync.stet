@@ -10,7 +10,7 @@ import ./core/graph
 import ./core/layout { Layout }
 import ./core/live { Live }
 import ./core/pending
-import ./core/plan { Plan }
+import ./core/plan { Plan, commit_alone }
 import ./core/problem
 import ./core/report
 import ./core/store { Store }
@@ -124,16 +124,36 @@ pub fn Volume.list(self, path: Str) -> List<Text> fails Problem {
 // Makes a file's bytes and its path survive a crash. For a folder, it saves its path and the names
 // in it, which is how to save a removal, but not the bytes of its files.
 pub fn Volume.sync(edit self, path: Str) -> ignorable Report fails Problem {
-  (plan, summary) = @plan_sync(path)
+  wanted = @needs_of_sync(path)
+  if @live.graph.only_need(wanted) is some(need) and @sync_alone(need) is some(done) { return done }
+  (plan, summary) = @plan_sync(wanted)
   plan.carry_out(edit @live, edit @store)
   summary
 }
 
-// Returns the report that a sync would, and saves nothing.
-pub fn Volume.explain(self, path: Str) -> Report fails Problem { @plan_sync(path).1 }
+inline fn Volume.sync_alone(edit self, need: graph.Need) -> Report? fails Problem {
+  operation = @live.pending.operation(@live.pending.ops.at(need.on))
+  writes = try commit_alone(edit @live, edit @store, need.on)
+  cause = Cause { needed_by: none, reason: need.reason }
+  Report {
+    method: :short_commit,
+    pulled: [Pulled { id: need.on, operation, cause, round: 1 }],
+    writes,
+    left_pending: @pending_count(),
+  }
+}
 
-fn Volume.plan_sync(self, path: Str) -> (Plan, Report) fails Problem {
-  causes = @live.graph.closure(@live.latest.needs_of_sync(@live.tree, @find(path)))
+// Returns the report that a sync would, and saves nothing.
+pub fn Volume.explain(self, path: Str) -> Report fails Problem {
+  @plan_sync(@needs_of_sync(path)).1
+}
+
+fn Volume.needs_of_sync(self, path: Str) -> List<graph.Need> fails Problem {
+  @live.latest.needs_of_sync(@live.tree, @find(path))
+}
+
+fn Volume.plan_sync(self, wanted: [graph.Need]) -> (Plan, Report) fails Problem {
+  causes = @live.graph.closure(wanted)
   plan = Plan.cheapest(@live, @store, causes.keys().sorted())
   summary = report.describe(plan, causes, @live)
   (plan, summary)

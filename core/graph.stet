@@ -69,6 +69,18 @@ pub fn Graph.closure(self, wanted: [Need]) -> Causes {
   found
 }
 
+// If the closure would have just one operation, returns the need that pulls it in. That's true of
+// most syncs.
+pub inline fn Graph.only_need(self, wanted: [Need]) -> Need? {
+  tested claim if result is some(only) {
+    @closure(wanted) == Map.of_pairs([(only.on, Cause { needed_by: none, reason: only.reason })])
+  }
+
+  only = try wanted.first()
+  if wanted.any(need => need.on != only.on) { return none }
+  if (try @needs.get(only.on)).any(need => @needs.has(need.on)) { none } else { only }
+}
+
 fn Graph.pull(self, needs: [Need], needed_by: OpId?, edit found: Causes, edit waiting: List<OpId>) {
   tested claim @is_met(needs, found)
   tested claim every id, cause in old found { found.get(id) == cause }

@@ -19,3 +19,11 @@ test "an operation that has been saved isn't pulled in again" {
   graph.remove(1)
   expect graph.closure([after(1), after(2)]).keys() == [2]
 }
+
+test "an operation is the only need if all that it needs has been saved" {
+  var graph = graph_of([[], [after(1)], []])
+  expect graph.only_need([after(1), Need { on: 1, reason: :name }]) == after(1)
+  expect graph.only_need([after(1), after(3)]) is none and graph.only_need([after(2)]) is none
+  graph.remove(1)
+  expect graph.only_need([after(2)]) == after(2) and graph.only_need([after(1)]) is none
+}

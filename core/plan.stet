@@ -1,10 +1,12 @@
 // Decides what a sync will write, and then writes it.
+import ./cache { Pages }
 import ./compaction { Compaction }
 import ./contents { Merged, Write }
 import ./disk { Block }
 import ./graph { OpId }
 import ./live { Live }
 import ./log { frame_blocks }
+import ./pending { Facts }
 import ./problem { Problem }
 import ./records { Record }
 import ./rounds
@@ -22,12 +24,34 @@ pub data Batch { records: List<u8>, removals: List<u8> }
 pub data Round { ops: List<OpId>, page_count: Size, ending: Ending }
 pub data Plan { rounds: List<Round> }
 
+// No checkpoint writes less than this, so most syncs never look at the other operations.
+fn checkpoint_floor(live: Live) -> Int { live.cache.page_count() + tree_cost(live.tree) }
+
+// Saves an operation that needs no other, without the cost of making a plan, and returns how many
+// writes that took. It does nothing unless a plan would be sure to choose a short commit.
+pub inline fn commit_alone(edit live: Live, edit store: Store, id: OpId) -> Int? fails Problem {
+  op = copy live.pending.ops.at(id)
+  blocks = frame_blocks(live.pending.record(op).size)
+  page_count = live.pending.blocks_of(op).size
+  if blocks > store.log.capacity - store.log.used { return none }
+  if blocks + page_count > checkpoint_floor(live) { return none }
+
+  var removals = List<u8>()
+  put_removal(edit removals, op.facts)
+  pages: Pages = if page_count == 0 { [] } else { live.take_pages(store.disk, [id]) }
+  store.commit(pages, live.pending.record(op), removals)
+  live.retire([id])
+  blocks + page_count
+}
+
+fn put_removal(edit out: List<u8>, facts: Facts) {
+  if facts.replaced is some(node) { records.put(edit out, Record { node, change: :remove }) }
+}
+
 // Saves these operations, or all that are pending if that takes fewer writes.
 pub fn Plan.cheapest(live: Live, store: Store, ops: [OpId]) -> Plan fails Problem {
   short = Plan.short(live, store, ops)
-
-  // No checkpoint writes less than this, so most syncs never look at the other operations.
-  if short.writes() <= live.cache.page_count() + tree_cost(live.tree) { return short }
+  if short.writes() <= checkpoint_floor(live) { return short }
   full = Plan.full(live, store)
   if full.writes() < short.writes() { full } else { short }
 }
@@ -125,9 +149,7 @@ fn batch_of(live: Live, ops: [OpId]) -> Batch {
       batch.records.extend(live.pending.record(pending))
     }
 
-    if pending.facts.replaced is some(node) {
-      records.put(edit batch.removals, Record { node, change: :remove })
-    }
+    put_removal(edit batch.removals, pending.facts)
   }
 
   batch
