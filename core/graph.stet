@@ -44,6 +44,7 @@ pub fn Graph.add(edit self, take needs: List<Need>) -> OpId {
 }
 
 pub fn Graph.remove(edit self, id: OpId) { @needs.remove(id) }
+pub fn Graph.clear(edit self) { @needs = IdList.new() }
 pub fn Graph.tidy(edit self) { @needs.tidy() }
 
 // Returns the pending operations that are wanted, directly or through others.

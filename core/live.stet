@@ -263,7 +263,23 @@ fn Live.retire_one(edit self, id: OpId) {
   @latest.forget_arrival(id, @tree, node)
 }
 
-// Call this when a table has just been saved, which puts each saved tail in its block.
+// Call this when a checkpoint has saved everything. These are the operations that were left.
+pub fn Live.retire_all(edit self, ops: [OpId]) {
+  for id in ops {
+    op = @pending.ops.at(id)
+    @space.release(op.facts, @pending.freed(op))
+  }
+
+  @pending = Pending.new()
+  @graph.clear()
+  @latest = Latest.new()
+  @cache = Cache.new()
+  @cut_short = Map()
+  @logged_tails = Set()
+  for at in 0..@tree.nodes.size { @tree.drop_tail(at) }
+}
+
+// Call this after a compaction, which puts each saved tail in its block.
 pub fn Live.drop_saved_tails(edit self) {
   for node in replace(edit @logged_tails, Set()) {
     if @latest.last_write(node) is none { @tree.drop_tail(node) }

@@ -60,13 +60,11 @@ pub fn Plan.cheapest(live: Live, store: Store, ops: [OpId]) -> Plan fails Proble
 pub fn Plan.full(live: Live, store: Store) -> Plan fails Problem {
   var groups = rounds.split(live.graph, live.pending.ops.keys())
   ops = groups.pop() else []
-  var plan = plan_commits(live, store, groups)
-  plan.rounds.push(Round {
-    page_count: count_pages(live, ops),
-    ops,
-    ending: :checkpoint(tree_cost(live.tree)),
-  })
 
+  // With only one round, the pages are just those that the live files have.
+  page_count = if groups.is_empty() { live.cache.page_count() } else { count_pages(live, ops) }
+  var plan = plan_commits(live, store, groups)
+  plan.rounds.push(Round { ops, page_count, ending: :checkpoint(tree_cost(live.tree)) })
   plan
 }
 
@@ -204,8 +202,8 @@ pub fn Plan.carry_out(self, edit live: Live, edit store: Store) fails Problem {
       :checkpoint(_) => store.save_tree(pages, live.tree)
     }
 
-    live.retire(round.ops)
+    if round.ending is :checkpoint(_) { live.retire_all(round.ops) } else { live.retire(round.ops) }
   }
 
-  if @rounds.last()?.ending is some(:compaction(_) | :checkpoint(_)) { live.drop_saved_tails() }
+  if @rounds.last()?.ending is some(:compaction(_)) { live.drop_saved_tails() }
 }
