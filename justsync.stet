@@ -153,9 +153,9 @@ fn Volume.needs_of_sync(self, path: Str) -> List<graph.Need> fails Problem {
 }
 
 fn Volume.plan_sync(self, wanted: [graph.Need]) -> (Plan, Report) fails Problem {
-  causes = @live.graph.closure(wanted)
-  plan = Plan.cheapest(@live, @store, causes.keys().sorted())
-  summary = report.describe(plan, causes, @live)
+  (needed, causes) = graph.in_order(@live.graph.closure(wanted))
+  plan = Plan.cheapest(@live, @store, needed)
+  summary = report.describe(plan, needed, causes, @live)
   (plan, summary)
 }
 
@@ -163,7 +163,7 @@ fn Volume.plan_sync(self, wanted: [graph.Need]) -> (Plan, Report) fails Problem 
 pub fn Volume.checkpoint(edit self) -> ignorable Report fails Problem {
   @check_power()
   plan = Plan.full(@live, @store)
-  summary = report.describe(plan, Map(), @live)
+  summary = report.describe(plan, [], [], @live)
   plan.carry_out(edit @live, edit @store)
   summary
 }

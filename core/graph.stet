@@ -70,6 +70,14 @@ pub fn Graph.closure(self, wanted: [Need]) -> Causes {
   found
 }
 
+// Returns the operations from the earliest, and the cause of each.
+pub fn in_order(take causes: Causes) -> (List<OpId>, List<Cause>) {
+  var all = causes.into_list()
+  all.reverse()  // They were mostly found from the latest, so this leaves little to sort.
+  all.sort_by(((id, _)) => id)
+  (all.map(((id, _)) => id), all.map(((_, cause)) => cause))
+}
+
 // If the closure would have just one operation, returns the need that pulls it in. That's true of
 // most syncs.
 pub inline fn Graph.only_need(self, wanted: [Need]) -> Need? {

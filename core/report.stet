@@ -1,5 +1,6 @@
 // What a sync pulled in, why, and what it cost.
-import ./graph { Cause, Causes, OpId }
+import ./graph { Cause, OpId }
+import ./id_list { position }
 import ./live { Live }
 import ./pending { Operation }
 import ./plan { Plan }
@@ -20,7 +21,8 @@ pub data Pulled { id: OpId, operation: Operation, cause: Cause?, round: Size }
 
 pub data Report { method: Method, pulled: List<Pulled>, writes: Int, left_pending: Size }
 
-pub fn describe(plan: Plan, causes: Causes, live: Live) -> Report {
+// The causes are those of the needed operations, which are in order.
+pub fn describe(plan: Plan, needed: [OpId], causes: [Cause], live: Live) -> Report {
   var pulled = List<Pulled>()
   pulled.reserve_exact(plan.rounds.sum(round => round.ops.size))
   for i, round in plan.rounds {
@@ -28,7 +30,7 @@ pub fn describe(plan: Plan, causes: Causes, live: Live) -> Report {
       pulled.push(Pulled {
         id,
         operation: live.pending.operation(live.pending.ops.at(id)),
-        cause: causes.get(id),
+        cause: position(needed, id).map(at => causes[at]),
         round: i + 1,
       })
     }

@@ -4,63 +4,48 @@
 // power fails in between, the block's old owner would come back with the wrong bytes. So whatever
 // freed the block has to be saved in an earlier round. A sync that reuses nothing has one round.
 import ./graph { Graph, Need, OpId }
+import ./id_list { position }
 
 // Each operation goes as late as it can, so that an interrupted sync has saved as little as it can.
-pub fn split(graph: Graph, ids: [OpId]) -> List<List<OpId>> {
+// The ids are in order, and include all the pending operations that they need.
+pub fn split(graph: Graph, take ids: List<OpId>) -> List<List<OpId>> {
   if ids.is_empty() { return [] }
   if not ids.any(id => graph.needs.at(id).any(need => need.reason is :reused_blocks)) {
     return [ids]
   }
 
   leads = find_leads(graph, ids)
-  var rounds = List<List<OpId>>()
-  for id in ids {
-    rounds.grow_to(max(rounds.size, leads[id] + 1), [])
-    rounds[leads[id]].push(id)
-  }
-
-  rounds.reverse()
+  last = leads.max() else 0
+  var rounds = List.filled(last + 1, List<OpId>())
+  for at, id in ids { rounds[last - leads[at]].push(id) }
   rounds
 }
 
 // Returns how many rounds before the last each operation has to be saved.
-fn find_leads(graph: Graph, ids: [OpId]) -> Map<OpId, Size> {
-  require ids.is_sorted()
-  tested claim every id in ids { is_placed(graph, id, result) }
+fn find_leads(graph: Graph, ids: [OpId]) -> List<Size> {
+  require every i in 1..ids.size { ids[i - 1] < ids[i] }
+  tested claim result.size == ids.size
+    and every at in 0..ids.size { is_placed(graph, ids, at, result) }
 
-  var leads = Map<OpId, Size>()
+  var leads = List.filled(ids.size, Size(0))
   for at, id in reverse ids {
-    invariant every i in at..ids.size { is_placed(graph, ids[i], leads) }
-
-    lead = leads.get_or_insert(id, 0)
-    raise(graph, graph.needs.at(id), lead, edit leads)
+    for need in graph.needs.at(id) {
+      other = position(ids[..at], need.on) else continue
+      leads[other] = max(leads[other], leads[at] + Int(need.reason is :reused_blocks))
+    }
   }
 
   leads
 }
 
-fn raise(graph: Graph, needs: [Need], lead: Size, edit leads: Map<OpId, Size>) {
-  tested claim every need in needs { comes_in_time(graph, need, lead, leads) }
-  tested claim every id, before in old leads {
-    leads.get(id) is some(now)
-      and (now == before or (now > before and needs.any(need => need.on == id)))
-  }
-
-  for need in needs {
-    if not graph.needs.has(need.on) { continue }
-    edit other = leads.get_or_insert(need.on, 0)
-    other = max(other, if need.reason is :reused_blocks { lead + 1 } else { lead })
+spec fn is_placed(graph: Graph, ids: [OpId], at: Int, leads: [Size]) -> Bool {
+  every need in graph.needs.at(ids[at]) {
+    every other in 0..ids.size {
+      if ids[other] == need.on { comes_in_time(need, leads[at], leads[other]) }
+    }
   }
 }
 
-spec fn is_placed(graph: Graph, id: OpId, leads: Map<OpId, Size>) -> Bool {
-  leads.has(id)
-    and graph.needs.has(id)
-    and every need in graph.needs.at(id) { comes_in_time(graph, need, leads[id], leads) }
-}
-
-spec fn comes_in_time(graph: Graph, need: Need, lead: Int, leads: Map<OpId, Size>) -> Bool {
-  if not graph.needs.has(need.on) { return true }
-  other = leads.get(need.on) else return false
+spec fn comes_in_time(need: Need, lead: Int, other: Int) -> Bool {
   if need.reason is :reused_blocks { other > lead } else { other >= lead }
 }
