@@ -4,7 +4,7 @@
 // small, a write that changes little of an unsaved page changes it in place, and keeps a patch.
 import ./block_map { BlockMap }
 import ./contents { Contents }
-import ./disk { Block, Disk, Page, block_size, copy_part, page_of, prefetch }
+import ./disk { Block, Disk, Page, block_size, prefetch }
 import ./graph { OpId }
 import ./patch { Patch }
 
@@ -110,15 +110,36 @@ fn Cache.bytes(self, disk: Disk, block: Block) -> [u8] {
   if @unsaved.get(block) is some(unsaved) { unsaved.version.bytes() } else { disk.bytes(block) }
 }
 
+// Reads part of one block of a file that has no pending write. The bytes are asked for first, so
+// that they're on their way while the list is made.
+pub inline fn read_saved(disk: Disk, file: Contents, from: Size, to: Size) -> List<u8>? {
+  if from == to or to > file.size - file.tail.size { return none }
+  start = from % block_size
+  part = try disk.bytes(file.blocks[from / block_size]).slice(start, start + to - from)
+  prefetch(part)
+  copy part
+}
+
 pub fn Cache.read(self, disk: Disk, file: Contents, from: Size, to: Size) -> List<u8> {
   var out = List<u8>()
   out.reserve_exact(to - from)
-  @read_into(edit out, disk, file, from, to)
+  @read_each(disk, file, from, to, (part, zeros) => {
+    out.extend(part)
+    out.grow_by(zeros, 0)
+  })
+
   out
 }
 
-// `out` starts empty.
-fn Cache.read_into(self, edit out: List<u8>, disk: Disk, file: Contents, from: Size, to: Size) {
+// Visits a range of a file in order, as pieces that are each followed by some zeros.
+inline fn Cache.read_each(
+  self,
+  disk: Disk,
+  file: Contents,
+  from: Size,
+  to: Size,
+  visit: fn([u8], Size),
+) {
   require from <= to <= file.size
 
   tail_start = file.size - file.tail.size
@@ -128,12 +149,13 @@ fn Cache.read_into(self, edit out: List<u8>, disk: Disk, file: Contents, from: S
     bytes = @bytes(disk, file.blocks[at / block_size])
     start = at % block_size
     end = min(start + stored_end - at, block_size)
-    if end <= bytes.size { prefetch(bytes[start..end]) }
-    copy_part(bytes, start, end, edit out)
-    at = from + out.size
+    part = bytes[min(start, bytes.size)..min(end, bytes.size)]
+    prefetch(part)
+    visit(part, end - start - part.size)
+    at += end - start
   }
 
-  if at < to { out.extend(file.tail[at - tail_start..to - tail_start]) }
+  if at < to { visit(file.tail[at - tail_start..to - tail_start], 0) }
 }
 
 // Keeps what a write leaves in each page that it touches, given a block for each, and returns the
@@ -151,57 +173,70 @@ pub fn Cache.write(
 ) -> List<u8> {
   end = offset + bytes.size
   first = min(offset, file.size) / block_size
+  if file.size % block_size == 0 and offset == file.size and bytes.size < block_size {
+    return bytes  // They start a new page, and don't fill it.
+  }
+
+  var page = [u8(0); block_size]
   for i, block in blocks {
     from = (first + i) * block_size
     to = min(from + block_size, max(file.size, end))
-    base: Block? = if to <= file.size { file.blocks[first + i] } else { none }
-    if offset <= from and from + block_size <= end {
-      @keep(op, disk, block, base, bytes[from - offset..to - offset], edit patches)
-      continue
-    }
-
     if file.size <= from and from + block_size <= offset {
       @unsaved.put(block, Unsaved { op, version: :written(disk.zeros) })
       continue
     }
 
-    var page = List<u8>()
-    page.reserve_exact(to - from)
-    @read_into(edit page, disk, file, min(from, file.size), min(to, file.size))
-    page.grow_to(to - from, 0)
     (low, high) = (max(from, offset), min(to, end))
-    if low < high {
-      page[low - from..high - from].copy_from(bytes[low - offset..high - offset])
+    base: Block? = if to <= file.size { file.blocks[first + i] } else { none }
+    if high - low == block_size {
+      whole = bytes[low - offset..high - offset]
+      if @patch(op, block, base, whole, edit patches) { continue }
+      page.copy_from(whole)
+    } else {
+      @read_into(edit page[..to - from], disk, file, from)
+      if low < high {
+        page[low - from..high - from].copy_from(bytes[low - offset..high - offset])
+      }
+
+      if to - from < block_size { return page[..to - from] }
+      if @patch(op, block, base, page, edit patches) { continue }
     }
 
-    if page.size < block_size { return page }
-    @keep(op, disk, block, base, page, edit patches)
+    // One page of zeros is shared, so preallocating a file takes little memory.
+    is_zeros = page.load_le64(0) == 0 and page == disk.zeros.value
+    version: Version = :written(if is_zeros { disk.zeros } else { Frozen.of(page) })
+    @unsaved.put(block, Unsaved { op, version })
   }
 
   []
 }
 
-// `base` is the block whose page this one replaces.
-fn Cache.keep(
+// What lies past the file's end is read as zeros.
+fn Cache.read_into(self, edit out: [u8], disk: Disk, file: Contents, from: Size) {
+  var filled: Size = 0
+  @read_each(disk, file, min(from, file.size), min(from + out.size, file.size), (part, zeros) => {
+    out[filled..][..part.size].copy_from(part)
+    out[filled + part.size..][..zeros].fill(0)
+    filled += part.size + zeros
+  })
+
+  out[filled..].fill(0)
+}
+
+// If the replaced page is unsaved and much like the new one, changes it and moves it to the block.
+inline fn Cache.patch(
   edit self,
   op: OpId,
-  disk: Disk,
   block: Block,
-  base: Block?,
-  bytes: [u8],
+  replaced: Block?,
+  page: [u8],
   edit patches: List<u8>,
-) {
+) -> Bool {
+  base = replaced else return false
   start = patches.size
-  if base is some(earlier)
-      and @unsaved.get(earlier) is some(before)
-      and patch.put(edit patches, block, earlier, before.version.bytes(), bytes) {
-    version = @take_replaced(earlier) else panic("it was just found")
-    @unsaved.put(block, Unsaved { op, version: version.patched_by(Patch.read(patches[start..]).0) })
-    return
-  }
-
-  // One page of zeros is shared, so preallocating a file takes little memory.
-  is_zeros = bytes.load_le64(0) == 0 and bytes == disk.zeros.value[..]
-  page = if is_zeros { disk.zeros } else { page_of(bytes) }
-  @unsaved.put(block, Unsaved { op, version: :written(page) })
+  before = @unsaved.get(base) else return false
+  if not patch.put(edit patches, block, base, before.version.bytes(), page) { return false }
+  version = @take_replaced(base) else panic("it was just found")
+  @unsaved.put(block, Unsaved { op, version: version.patched_by(Patch.read(patches[start..]).0) })
+  true
 }

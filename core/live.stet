@@ -1,5 +1,5 @@
 // The volume as its users see it, and the pending operations that set it apart from what's saved.
-import ./cache { Cache, Collected, Pages }
+import ./cache { Cache, Collected, Pages, read_saved }
 import ./contents { Write }
 import ./dependencies { Latest }
 import ./disk { Block, Disk, block_size, blocks_for }
@@ -107,8 +107,14 @@ fn Live.link(self, place: Place) -> Link {
 }
 
 pub fn Live.read(self, disk: Disk, path: Str, offset: Size, count: Size) -> List<u8> fails Problem {
-  file = @tree.contents(@tree.find(path))
-  @cache.read(disk, file, min(offset, file.size), min(offset + count, file.size))
+  node = @tree.find(path)
+  file = @tree.contents(node)
+  (from, to) = (min(offset, file.size), min(offset + count, file.size))
+  if @latest.last_write(node) is none and read_saved(disk, file, from, to) is some(bytes) {
+    return bytes
+  }
+
+  @cache.read(disk, file, from, to)
 }
 
 pub fn Live.append(edit self, disk: Disk, path: Str, bytes: [u8]) fails Problem {

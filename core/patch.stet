@@ -7,6 +7,9 @@ import ./disk { Block, block_size }
 
 const piece_size = 32
 
+// Most of a page is unchanged, so it's first compared in larger groups.
+const group_size = 256
+
 // A page that changes more than this is kept whole.
 const max_pieces = block_size / piece_size / 2
 
@@ -19,17 +22,14 @@ pub simd fn put(edit out: List<u8>, block: Block, base: Block, before: [u8], aft
   require before.size == block_size, after.size == block_size
 
   var changed = [u8(0); block_size / piece_size], count: Size = 0
-  for index in 0..block_size / piece_size {
-    var difference: u64 = 0
-    for at in 0..piece_size by 8 {
-      difference |= before.load_le64(index * piece_size + at)
-        ^ after.load_le64(index * piece_size + at)
+  for group in 0..block_size / group_size {
+    if is_same<group_size>(before, after, group * group_size) { continue }
+    for at in group * group_size..(group + 1) * group_size by piece_size {
+      if is_same<piece_size>(before, after, at) { continue }
+      if count == max_pieces { return false }
+      changed[count] = u8(at / piece_size)
+      count += 1
     }
-
-    if difference == 0 { continue }
-    if count == max_pieces { return false }
-    changed[count] = u8(index)
-    count += 1
   }
 
   out.reserve(head_size + count * (1 + piece_size))
@@ -42,6 +42,18 @@ pub simd fn put(edit out: List<u8>, block: Block, base: Block, before: [u8], aft
   }
 
   true
+}
+
+inline fn is_same<n>(before: [u8], after: [u8], at: Int) -> Bool {
+  (a, b) = (before[at..][..n], after[at..][..n])
+  var lanes = [u8(0); piece_size]
+  for start in 0..n by piece_size {
+    for k in 0..piece_size { lanes[k] |= a[start + k] ^ b[start + k] }
+  }
+
+  var difference: u8 = 0
+  for k in 0..piece_size { difference |= lanes[k] }
+  difference == 0
 }
 
 // Returns the first patch in the bytes, and the rest of them.

@@ -40,7 +40,8 @@ test "the package gives the plain version's answers" (shape: Shape, seed: Int) {
       0 => pair.save(none)
       1 => pair.crash()
       2 => pair.compare_disks()
-      3..=6 => pair.edit_pages()
+      3 => pair.compare_files("/")
+      4..=7 => pair.edit_pages()
       else => pair.save(pair.pick_path())
     }
   }
@@ -161,6 +162,10 @@ fn Pair.compare_counts(self) {
 fn Pair.compare_files(self, path: Str) {
   if @slow.kind(path) == :file {
     expect @fast.read(path) == @slow.read(path)
+    for offset in 0..@slow.file_size(path) + 1500 by 1500 {
+      expect @fast.read(path, offset, 2000) == @slow.read(path, offset, 2000)
+    }
+
     return
   }
 
