@@ -159,8 +159,8 @@ pub fn Disk.after_crash(self, crash: Crash) -> Disk {
     block_count: @block_count,
     blank: @blank,
     zeros: @zeros,
-    whole: @whole,
-    short: @short,
+    whole: copy @whole,
+    short: copy @short,
   }
 
   for block, before in @flushed {

@@ -46,13 +46,8 @@ pub simd fn put(edit out: List<u8>, block: Block, base: Block, before: [u8], aft
 
 inline fn is_same<n>(before: [u8], after: [u8], at: Int) -> Bool {
   (a, b) = (before[at..][..n], after[at..][..n])
-  var lanes = [u8(0); piece_size]
-  for start in 0..n by piece_size {
-    for k in 0..piece_size { lanes[k] |= a[start + k] ^ b[start + k] }
-  }
-
-  var difference: u8 = 0
-  for k in 0..piece_size { difference |= lanes[k] }
+  var difference: u64 = 0
+  for word in 0..n / 8 { difference |= a.load_le64(word * 8) ^ b.load_le64(word * 8) }
   difference == 0
 }
 

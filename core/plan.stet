@@ -6,7 +6,7 @@ import ./disk { Block }
 import ./graph { OpId }
 import ./live { Live }
 import ./log { frame_blocks }
-import ./pending { Facts }
+import ./pending { Facts, Pending }
 import ./problem { Problem }
 import ./records { Record }
 import ./rounds
@@ -62,7 +62,12 @@ pub fn Plan.full(live: Live, store: Store) -> Plan fails Problem {
   ops = groups.pop() else []
 
   // With only one round, the pages are just those that the live files have.
-  page_count = if groups.is_empty() { live.cache.page_count() } else { count_pages(live, ops) }
+  page_count = if groups.is_empty() {
+    live.cache.page_count()
+  } else {
+    count_pages(live.pending, ops)
+  }
+
   var plan = plan_commits(live, store, groups)
   plan.rounds.push(Round { ops, page_count, ending: :checkpoint(tree_cost(live.tree)) })
   plan
@@ -76,9 +81,9 @@ pub fn Plan.short(live: Live, store: Store, ops: [OpId]) -> Plan fails Problem {
 fn plan_commits(live: Live, store: Store, take groups: List<List<OpId>>) -> Plan fails Problem {
   var plan = Plan { rounds: [] }, room = store.log.capacity - store.log.used
   for ops in take groups {
-    batch = batch_of(live, ops)
+    batch = batch_of(live.pending, ops)
     blocks = frame_blocks(batch.records.size)
-    page_count = count_pages(live, ops)
+    page_count = count_pages(live.pending, ops)
     if blocks <= room {
       room -= blocks
       plan.rounds.push(Round { ops, page_count, ending: :commit(batch) })
@@ -111,73 +116,69 @@ fn Plan.compaction(self, store: Store, last: Batch) -> Compaction fails Problem 
 }
 
 // A run of writes at the end of one file becomes one record, in the place of the first.
-fn batch_of(live: Live, ops: [OpId]) -> Batch {
-  var kept = List<OpId>(), open_runs = Map<NodeId, OpId>(), runs = Map<OpId, Merged>()
-  for op in ops {
-    facts = live.pending.facts(op)
-    node = records.node_of(live.pending.record(live.pending.ops.at(op)))
-    if not facts.reaches_last_page {
-      if facts.verb is :write { open_runs.swap_remove(node) }
-      kept.push(op)
-      continue
+fn batch_of(pending: Pending, ops: [OpId]) -> Batch {
+  var kept = List<[u8]>(), open_runs = Map<NodeId, Size>(), runs = Map<Size, Merged>()
+  var batch = Batch { records: [], removals: [] }
+  for id in ops {
+    op = pending.ops.at(id)
+    record = pending.record(op)
+    put_removal(edit batch.removals, op.facts)
+    if op.facts.reaches_last_page {
+      first = open_runs.get_or_insert(records.node_of(record), kept.size)
+      if first < kept.size {
+        if not runs.has(first) {
+          with_write(kept[first], write => { runs[first] = Merged.of(write) })
+        }
+
+        with_write(record, write => runs[first].absorb(write))
+        continue
+      }
+    } else if op.facts.verb is :write and not open_runs.is_empty() {
+      open_runs.swap_remove(records.node_of(record))
     }
 
-    first = open_runs.get_or_insert(node, op)
-    if first == op {
-      kept.push(op)
-      continue
-    }
-
-    if not runs.has(first) {
-      with_write(live, first, write => { runs[first] = Merged.of(write) })
-    }
-
-    with_write(live, op, write => runs[first].absorb(write))
+    kept.push(record)
   }
 
-  var batch = Batch { records: [], removals: [] }
-  for op in kept {
-    pending = live.pending.ops.at(op)
-    if runs.get(op) is some(run) {
-      records.put(edit batch.records, Record {
-        node: records.node_of(live.pending.record(pending)),
-        change: :write(run.write()),
-      })
+  for at, record in kept {
+    if runs.get(at) is some(run) {
+      merged = Record { node: records.node_of(record), change: :write(run.write()) }
+      records.put(edit batch.records, merged)
     } else {
-      batch.records.extend(live.pending.record(pending))
+      batch.records.extend(record)
     }
-
-    put_removal(edit batch.removals, pending.facts)
   }
 
   batch
 }
 
-fn with_write(live: Live, op: OpId, visit: fn(Write)) {
-  records.read_own(live.pending.record(live.pending.ops.at(op)), it => {
+fn with_write(record: [u8], visit: fn(Write)) {
+  records.read_own(record, it => {
     if it.change is :write(write) { visit(write) }
   })
 }
 
 // A page whose block is freed in the same round is never written.
-fn count_pages(live: Live, ops: [OpId]) -> Size {
-  if not frees_own_pages(live, ops) {
-    return ops.sum(op => live.pending.blocks_of(live.pending.ops.at(op)).size)
+fn count_pages(pending: Pending, ops: [OpId]) -> Size {
+  var count: Size = 0
+  for id in ops {
+    op = pending.ops.at(id)
+    if op.facts.frees_unsaved { return count_surviving_pages(pending, ops) }
+    count += pending.blocks_of(op).size
   }
 
+  count
+}
+
+fn count_surviving_pages(pending: Pending, ops: [OpId]) -> Size {
   var blocks = Set<Block>()
-  for op in ops {
-    pending = live.pending.ops.at(op)
-    for block in live.pending.freed(pending) { blocks.swap_remove(block) }
-    blocks.extend(live.pending.blocks_of(pending))
+  for id in ops {
+    op = pending.ops.at(id)
+    for block in pending.freed(op) { blocks.swap_remove(block) }
+    blocks.extend(pending.blocks_of(op))
   }
 
   blocks.size
-}
-
-// This may say yes when the page is from an earlier round.
-fn frees_own_pages(live: Live, ops: [OpId]) -> Bool {
-  ops.any(op => live.pending.facts(op).frees_unsaved)
 }
 
 pub fn Plan.writes(self) -> Int {
