@@ -28,8 +28,10 @@ pub type Graph {
   pub readonly next_id: OpId = 1,
 }
   // An operation only needs earlier ones, so there are no cycles.
-  tested claim every id in @needs.keys() {
-    id < @next_id and every need in @needs.at(id) { need.on < id }
+  claim every id: OpId {
+    if @needs.get(id) is some(needs) {
+      id < @next_id and every need in needs { need.on < id }
+    }
   }
 
 pub fn Graph.new() -> Graph { Graph {} }
@@ -49,9 +51,9 @@ pub fn Graph.tidy(edit self) { @needs.tidy() }
 
 // Returns the pending operations that are wanted, directly or through others.
 pub fn Graph.closure(self, wanted: [Need]) -> Causes {
-  tested claim @is_met(wanted, result)
-  tested claim every id, _ in result { @needs.has(id) and @is_met(@needs.at(id), result) }
-  tested claim every id, cause in result { @is_true_cause(id, cause, wanted, result) }
+  claim @is_met(wanted, result)
+  claim every id, _ in result { @needs.has(id) and @is_met(@needs.at(id), result) }
+  claim every id, cause in result { @is_true_cause(id, cause, wanted, result) }
 
   var found = Causes(), waiting = List<OpId>()
   @pull(wanted, none, edit found, edit waiting)
@@ -64,7 +66,14 @@ pub fn Graph.closure(self, wanted: [Need]) -> Causes {
 
     invariant every id, cause in found { @is_true_cause(id, cause, wanted, found) }
 
+    spec before = found
     @pull(@needs.at(next), next, edit found, edit waiting)
+    prove every id, _ in before { found.has(id) }
+    prove every id, _ in before {
+      if @is_met(@needs.at(id), before) { @is_met(@needs.at(id), found) }
+    }
+
+    prove every id, cause in before { @is_true_cause(id, cause, wanted, found) }
   }
 
   found
@@ -81,8 +90,12 @@ pub fn in_order(take causes: Causes) -> (List<OpId>, List<Cause>) {
 // If the closure would have just one operation, returns the need that pulls it in. That's true of
 // most syncs.
 pub inline fn Graph.only_need(self, wanted: [Need]) -> Need? {
-  tested claim if result is some(only) {
-    @closure(wanted) == Map.of_pairs([(only.on, Cause { needed_by: none, reason: only.reason })])
+  claim if result is some(only) {
+    wanted.has(only) and @needs.has(only.on) and every need in wanted { need.on == only.on }
+  }
+
+  claim if result is some(only) {
+    every need in @needs.at(only.on) { not @needs.has(need.on) }
   }
 
   only = try wanted.first()
@@ -91,11 +104,11 @@ pub inline fn Graph.only_need(self, wanted: [Need]) -> Need? {
 }
 
 fn Graph.pull(self, needs: [Need], needed_by: OpId?, edit found: Causes, edit waiting: List<OpId>) {
-  tested claim @is_met(needs, found)
-  tested claim every id, cause in old found { found.get(id) == cause }
-  tested claim every id in old waiting { waiting.has(id) }
-  tested claim every id in waiting { (old waiting).has(id) or found.has(id) }
-  tested claim every id, cause in found {
+  claim @is_met(needs, found)
+  claim every id, cause in old found { found.get(id) == cause }
+  claim every id in old waiting { waiting.has(id) }
+  claim every id in waiting { (old waiting).has(id) or found.has(id) }
+  claim every id, cause in found {
     (old found).has(id)
       or (@needs.has(id)
         and waiting.has(id)
@@ -139,7 +152,7 @@ pub proof fn nothing_is_spare(
     graph.needs.has(each) and graph.is_met(graph.needs.at(each), other)
   }
 
-  tested claim if chosen.has(id) { other.has(id) }
+  claim if chosen.has(id) { other.has(id) }
   decreases graph.next_id - id
 
   if chosen.get(id)?.needed_by is some(later) {

@@ -6,13 +6,25 @@ pub type IdList<T: Owned> {
   items: List<T?> = [],  // A removed item leaves a hole, until the list is tidied.
   pub readonly size: Size = 0,
 }
-  tested claim @ids.size == @items.size and @size == @items.count(item => item is not none)
-  tested claim every i in 1..@ids.size { @ids[i - 1] < @ids[i] }
+  claim @ids.size == @items.size and is_rising(@ids)
+  claim @size == @items.count(item => item is not none)
 
-pub fn IdList.new() -> IdList<T> { IdList {} }
+pub spec fn is_rising(ids: [Size]) -> Bool {
+  every j in 0..ids.size {
+    every i in 0..j { ids[i] < ids[j] }
+  }
+}
+
+pub fn IdList.new() -> IdList<T> {
+  claim every id: Size { not result.has(id) }
+
+  IdList {}
+}
 
 pub fn IdList.push(edit self, id: Size, take item: T) {
   require @ids.is_empty() or @ids[@ids.size - 1] < id
+  claim identical(@get(id), some(old item))
+  claim every other: Size { other == id or identical(@get(other), (old self).get(other)) }
 
   @ids.push(id)
   @items.push(item)
@@ -40,6 +52,9 @@ pub fn IdList.keys_from(self, first: Size) -> List<Size> {
 pub fn IdList.keys(self) -> List<Size> { @keys_from(0) }
 
 pub fn IdList.remove(edit self, id: Size) -> ignorable T? {
+  claim identical(result, (old self).get(id)) and not @has(id)
+  claim every other: Size { other == id or identical(@get(other), (old self).get(other)) }
+
   item = try @items[try position(@ids, id)].take()
   @size -= 1
   item
@@ -48,14 +63,46 @@ pub fn IdList.remove(edit self, id: Size) -> ignorable T? {
 // Call this after a batch of removals. It drops the holes at the end, and the rest once they
 // outnumber the items.
 pub fn IdList.tidy(edit self) {
+  claim every id: Size { identical(@get(id), (old self).get(id)) }
+
+  @drop_last_holes()
+  if @items.size > 2 * @size { @close_holes() }
+}
+
+inline fn IdList.drop_last_holes(edit self) {
+  claim every id: Size { identical(@get(id), (old self).get(id)) }
+
   var end = @items.size
-  while end > 0 and @items[end - 1] is none { end -= 1 }
+  while end > 0 and @items[end - 1] is none {
+    invariant every at in end..@items.size { @items[at] is none }
+    invariant @size == @items[..end].count(item => item is not none)
+
+    end -= 1
+  }
+
   cut_to(edit @ids, end)
   cut_to(edit @items, end)
-  if end > 2 * @size {
-    @ids = @keys()
-    @items.retain(item => item is not none)
+}
+
+fn IdList.close_holes(edit self) {
+  claim every id: Size { identical(@get(id), (old self).get(id)) }
+
+  spec before = self
+  var kept = IdList<T>.new()
+  for at, id in @ids {
+    invariant @items.size == before.items.size
+    invariant every later in at..@ids.size { identical(@items[later], before.items[later]) }
+    invariant every other: Size {
+      identical(
+        kept.get(other),
+        if at < @ids.size and other >= @ids[at] { none } else { before.get(other) },
+      )
+    }
+
+    if @items[at].take() is some(item) { kept.push(id, item) }
   }
+
+  self = kept
 }
 
 // Truncates a list, and gives back its memory if it was long and little is left.
@@ -68,6 +115,13 @@ pub inline fn cut_to<T>(edit list: List<T>, size: Size) {
 // Finds an id among rising ones. If none was skipped after it, its distance from the last says
 // where it is.
 pub inline fn position(ids: [Size], id: Size) -> Size? {
+  claim if result is some(at) { at < ids.size and ids[at] == id }
+  claim if is_rising(ids) {
+    every at in 0..ids.size {
+      if ids[at] == id { result == at }
+    }
+  }
+
   guess = ids.size - 1 - (try ids.last() - id)
   if 0 <= guess < ids.size and ids[guess] == id { guess } else { search(ids, id) }
 }
