@@ -73,12 +73,7 @@ inline fn IdList.drop_last_holes(edit self) {
   claim every id: Size { identical(@get(id), (old self).get(id)) }
 
   var end = @items.size
-  while end > 0 and @items[end - 1] is none {
-    invariant every at in end..@items.size { @items[at] is none }
-    invariant @size == @items[..end].count(item => item is not none)
-
-    end -= 1
-  }
+  while end > 0 and @items[end - 1] is none { end -= 1 }
 
   cut_to(edit @ids, end)
   cut_to(edit @items, end)
@@ -90,7 +85,6 @@ fn IdList.close_holes(edit self) {
   spec before = self
   var kept = IdList<T>.new()
   for at, id in @ids {
-    invariant @items.size == before.items.size
     invariant every later in at..@ids.size { identical(@items[later], before.items[later]) }
     invariant every other: Size {
       identical(

@@ -29,6 +29,7 @@ fn find_leads(graph: Graph, ids: [OpId]) -> List<Size> {
   proof rises_throughout(ids)
   var leads = List.filled(ids.size, Size(0))
   for at, id in reverse ids {
+    // An operation's lead is final once the later ones, which are all that can need it, are done.
     invariant leads.size == ids.size
       and every later in at..ids.size { is_placed(graph, ids, later, leads) }
 
