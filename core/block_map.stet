@@ -1,6 +1,5 @@
 // A map whose keys are blocks. Neighbors are kept together in chunks, which a copy shares until it
 // changes them.
-import hint
 
 // A block is a place on the disk.
 pub type Block = u32
@@ -49,7 +48,4 @@ pub inline fn BlockMap.edit_slot(edit self, block: Block, change: nonblocking fn
   @size += growth
 }
 
-fn empty_chunk<T: Copy + Owned>() -> Chunk<T> {
-  hint.no_inline()
-  Frozen.of(Box.of([none; chunk_size]))
-}
+fn empty_chunk<T: Copy + Owned>() -> Chunk<T> { Frozen.of(Box.of([none; chunk_size])) }

@@ -21,7 +21,8 @@ pub type Live {
   pub readonly cache: Cache,
 
   // Files whose last block has bytes past their end that are still saved, and the operation that
-  // cut those off. An append has to move to a new block, or it would write over them.
+  // cut those off. An append has to move to a new block, or it would write over them. If the
+  // index is reused, the new file's first write takes it out.
   cut_short: Map<Index, OpId> = Map(),
 
   // Files that may have a tail that's in the log.
@@ -53,7 +54,6 @@ pub fn Live.create(edit self, path: Str, kind: Kind) fails Problem {
   var needs = @latest.needs_of_create(@tree, place)
   record = Record { node: @tree.next_id, change: :create(@link(place), kind) }
   node = @tree.add(record.node, place, Body.empty(kind))
-  @cut_short.swap_remove(node)  // The index may have been another file's.
 
   @space.take_name_room(room, edit @pending, edit needs)
   var facts = Facts { verb: if kind is :file { :create } else { :make_folder }, node }

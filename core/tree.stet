@@ -4,7 +4,7 @@ import ./contents { Contents, Write }
 import ./disk { Block }
 import ./problem { Problem }
 
-// On the disk, a node goes by its id, which no other has had.
+// On the disk, a node goes by its id, which isn't reused while the volume is mounted.
 pub type NodeId = Size
 
 // In memory, it goes by its index in the tree's list, which is reused once it has been removed.
