@@ -13,7 +13,7 @@ None.
 7. A call that's refused changes nothing, and a sync never fails for lack of space.
 
 ## Other rules
-- Nothing is saved in the background. Each pending operation keeps its bytes in memory until it's saved, even if they've since been overwritten.
+- Nothing is saved in the background. Each pending operation keeps its bytes in memory until it's saved, even if they've since been overwritten. If it changes little of a page that's still pending, it keeps only what changed.
 - A file that was never synced can be found empty after a crash, if another sync needed its name but not its bytes.
 - Paths begin with `/`. Spare slashes are ignored, `.` and `..` are refused, and names are compared byte for byte.
 - On a full volume, a file may reuse its own blocks. An interrupted sync may then leave it as one of its earlier calls did, such as cut to nothing.
@@ -23,4 +23,5 @@ None.
 - A name has no limit of its own, but all names share the room that the volume was formatted with.
 - Operations are numbered from 1 again after each mount.
 - In a crash, each sector of 512 bytes is written whole or not at all.
+- A table's entries are in no fixed order, except that each comes after its folder's.
 - A mount refuses a damaged header or table, and a damaged commit that has another after it. A damaged last commit looks like a torn one, and is dropped. Data blocks have no checksums.

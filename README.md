@@ -68,19 +68,22 @@ From bench/main.stet, on one core, with a write of 1 GiB pending throughout. The
 
 | Workload | Time for each | Blocks written for each |
 |-|-:|-:|
-| Append 100 bytes and sync, a million times | 2 µs | 1.03 |
-| Overwrite a page and sync, 200,000 times | 4 µs | 2.01 |
-| Create a small file and sync, 200,000 times | 13 µs | 2.09 |
+| Append 100 bytes and sync, a million times | 0.2 µs | 1.03 |
+| Overwrite a page and sync, 200,000 times | 1.1 µs | 2.01 |
+| Create a small file and sync, 200,000 times | 1.1 µs | 2.09 |
+
+bench/databases.stet has several databases share a volume of 4 GiB with 200,000 small files and two large writes. It takes 1.0 s and 2.5 GB, of which 2.3 GB is the files' own bytes. bench/unusual.stet times tiny volumes, and loads that miss the shortcuts.
 
 ## What's proved
 These hold for calls that return. The code isn't proved to finish, and its indexes and sums are checked at run time.
-- Given the dependencies that were recorded, the search picks exactly the pending operations that a sync needs, directly or indirectly, and the cause that it gives for each is one of those dependencies. Recording the right ones, and writing what was picked, are only tested.
+- Given the dependencies that were recorded, the search picks exactly the pending operations that a sync needs, directly or indirectly, and the cause that it gives for each is one of those dependencies. The shortcut for a sync of one operation is only taken if that's the only one wanted and it needs nothing that's pending. Recording the right ones, and writing what was picked, are only tested.
 - If a list of commits replays successfully, replaying it again succeeds and changes nothing. Commits are numbered, and one that's already included is passed over. Reading them from the disk is only tested.
-- The round that's worked out for an operation is no earlier than that of anything it's recorded as needing, and is later if it reuses that one's blocks. Writing the rounds in that order is only tested.
+- The round that's worked out for an operation is no earlier than that of anything in the same sync that it's recorded as needing, and is later if it reuses that one's blocks. Writing the rounds in that order is only tested.
 
 ## What's only tested
 - A synced file has its synced bytes at its synced path after a crash. NOTES.md says what happens if it's changed again.
 - Wherever the power fails, each file that's found has exactly the size and bytes that one of its calls left, and is no older than its last finished sync.
 - Random calls agree with a plain model, in what they read, what they refuse, what each sync pulls in and what a mount then finds. The model takes the report's word on where space was reused.
+- Random calls get the same answers, reports and counts as from the plain version in tests/plain/, which is the package before it was tuned. The two leave the same bytes in the log and the data blocks once a sync has finished, and mount each other's disks.
 - With the power cut at every write and flush of random syncs and checkpoints, the volume mounts, holds only whole rounds, and goes on working.
 - The counts of writes above, and that no sync writes more than a checkpoint would.
