@@ -64,7 +64,7 @@ test "a synced file that's left alone survives whatever else happens" (setup: Se
     path = driver.pick_path()
     if driver.rng.below(6) == 0 { driver.volume.cut_power_after(driver.rng.below(6)) }
     var has_power = true
-    _ = driver.volume.sync(path) catch :power_lost { has_power = false }
+    driver.save(path) catch :power_lost { has_power = false }
     if has_power and driver.volume.kind(path) == :file { promised[path] = driver.volume.read(path) }
 
     found = Volume.mount(driver.volume.after_crash(:scramble(seed)))

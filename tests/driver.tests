@@ -1,42 +1,49 @@
 // Makes the same random calls on a volume and on the model.
-import justsync { Crash, Report, Volume, block_size }
+import justsync { Crash, Problem, Report, Volume, block_size }
 import random { Rng }
-import ./model { Call, Model, View }
+import ./model { Call, Model, Room, View }
 
-// On the small ones, syncs reuse blocks and room for names, and fill the log.
-pub table Setup | block_count: u32 | log_blocks: u32 | name_size: Size {
-  roomy         | 2000             | 200             | 1
-  short_log     | 2000             | 1               | 1
-  few_blocks    | 34               | 20              | 1
-  long_names    | 200              | 6               | 700
-  cramped       | 14               | 2               | 700
+// On the small ones, syncs reuse blocks and room for names, and fill the log. On the last, four
+// names fill their room to the byte.
+pub table Setup | block_count: u32 | log_blocks: u32 | data_blocks: Size | name_size: Size {
+  roomy         | 2000             | 200             | 1793              | 1
+  short_log     | 2000             | 1               | 1992              | 1
+  few_blocks    | 34               | 20              | 9                 | 1
+  long_names    | 200              | 6               | 189               | 700
+  cramped       | 14               | 2               | 7                 | 700
+  exact_names   | 40               | 20              | 15                | 991
 }
 
 pub data Driver { volume: Volume, model: Model, rng: Rng, setup: Setup }
 
 pub fn Driver.new(setup: Setup, seed: Int) -> Driver {
   volume = Volume.format(setup.block_count, setup.log_blocks, name_blocks: 1)
-  Driver { volume, model: Model.new(), rng: random.new(seed), setup }
+  Driver { volume, model: setup.new_model(), rng: random.new(seed), setup }
+}
+
+pub fn Setup.new_model(self) -> Model {
+  Model.new(Room { blocks: @data_blocks, name_bytes: block_size })
 }
 
 pub fn Driver.make_call(edit self) { _ = @try_call(@pick_call()) }
 
-// Returns false if the call is refused. The volume has to refuse what the model does, and otherwise
-// may only run out of space.
+// Returns false if the call is refused. The volume has to refuse just what the model does, for the
+// same reason.
 pub fn Driver.try_call(edit self, call: Call) -> Bool {
-  run(edit @volume, call) catch problem {
-    match problem {
-      :volume_full => expect @volume.free_blocks() < 8
-      :names_full => expect @setup.name_size > 1
-      else => expect @model.run(call) fails _
-    }
-
-    return false
-  }
-
-  @model.run(call)
-  true
+  refusal = problem_of(() => run(edit @volume, call))
+  expect refusal == problem_of(() => @model.run(call))
+  expect @volume.free_blocks() == @model.free().blocks
+  expect @volume.pending_count() == @model.pending_ids().size
+  refusal is none
 }
+
+fn problem_of(call: fn() fails Problem) -> Problem? {
+  call() catch problem { return problem }
+  none
+}
+
+// Syncs the path, or with none, makes a checkpoint.
+pub fn Driver.save(edit self, path: Text?) { @model.save(ids_of(save(edit @volume, path))) }
 
 fn run(edit volume: Volume, call: Call) {
   match call {

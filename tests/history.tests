@@ -3,8 +3,8 @@
 //
 // The calls keep to three names, so that each file goes through a lot between its syncs.
 import justsync { Crash, Volume }
-import ./driver { Driver, Setup, interrupted, save, view_of }
-import ./model { Call, Model }
+import ./driver { Driver, Setup, interrupted, view_of }
+import ./model { Call }
 
 const names: List<Text> = ["/a", "/b", "/c"]
 
@@ -106,7 +106,7 @@ fn Run.save_or_crash(edit self, path: Text?) {
 
 // Syncs the path, or with none, makes a checkpoint.
 fn Run.save(edit self, path: Text?) {
-  _ = save(edit @driver.volume, path)
+  @driver.save(path)
   for name in names {
     if path is none or path == name { @note_synced(name) }
   }
@@ -142,11 +142,14 @@ fn Run.note_synced(edit self, path: Str) {
 
 fn Run.restart(edit self, found: Volume) {
   @driver.volume = found
-  @driver.model = Model.new()
+  @driver.model = @driver.setup.new_model()
   @pasts.clear()
   for path, _ in view_of(found) {
     @driver.model.run(:create(path))
     @driver.model.run(:append(path, found.read(path)))
     @note_synced(path)
   }
+
+  @driver.model.save(@driver.model.pending_ids())
+  @driver.model.crash()
 }

@@ -1,5 +1,9 @@
-// A slow and plain file system, which shares no code with the real one. It has no blocks or log,
-// and it finds dependencies by comparing every pair of pending operations.
+// A slow and plain file system, which shares no code with the real one. It has no log, it only
+// counts its blocks, and it finds dependencies by comparing every pair of pending operations.
+import justsync { Problem }
+
+const page_size = 4096
+const entry_size = 33
 
 pub type Call =
   | make_folder(Text)
@@ -20,11 +24,23 @@ type Effect = make(Int, Node) | put(Int, Int, Text) | fill(Int, List<u8>) | dele
 
 // One operation depends on an earlier one if it relies on something that the earlier one changed.
 type Thing = bytes(Int) | place(Int) | name(Int, Text) | listing(Int)
-data Op { id: Size, effects: List<Effect>, relies_on: List<Thing>, changes: List<Thing> }
 
-pub data Refused {}
+data Op {
+  id: Size = 0,
+  effects: List<Effect>,
+  relies_on: List<Thing>,
+  changes: List<Thing>,
+  end: End = :untouched,
+}
+
+// What an operation does to its file's last page.
+type End = untouched | cut | written
+
+// An amount of each kind of space.
+pub data Room { blocks: Int = 0, name_bytes: Int = 0 }
 
 pub type Model {
+  capacity: Room,
   live: World = Map(),
   saved: World = Map(),
   pending: List<Op> = [],
@@ -32,20 +48,26 @@ pub type Model {
   node_count: Int = 0,
 }
 
-pub fn Model.new() -> Model { Model {} }
+pub fn Model.new(capacity: Room) -> Model { Model { capacity } }
 pub fn Model.live_view(self) -> View { view_of(@live) }
 pub fn Model.saved_view(self) -> View { view_of(@saved) }
 pub fn Model.pending_ids(self) -> List<Size> { @pending.map(op => op.id) }
 
-pub fn Model.run(edit self, call: Call) {
+pub fn Model.free(self) -> Room {
+  nodes = @live.values()
+  Room {
+    blocks: @capacity.blocks - nodes.sum(node => blocks_in(node.item)),
+    name_bytes: @capacity.name_bytes - nodes.sum(node => entry_size + node.name.size),
+  }
+}
+
+pub fn Model.run(edit self, call: Call) fails Problem {
   match call {
     :make_folder(path) => @create(path, :folder)
     :create(path) => @create(path, :file([]))
     :append(path, bytes) => @write(path, @bytes_at(path).size, bytes)
     :write(path, offset, bytes) => @write(path, offset, bytes)
-    :resize(path, size) => if size != @bytes_at(path).size {
-      @fill(path, (@bytes_at(path) + List.filled(size, u8(0)))[..size])
-    }
+    :resize(path, size) => @resize(path, size)
     :rename(from, to) => @rename(from, to)
     :remove(path) => @remove(path)
   }
@@ -76,67 +98,105 @@ pub fn Model.save(edit self, ids: [Size]) {
 }
 
 pub fn Model.crash(edit self) {
-  self = Model { live: @saved, saved: @saved, node_count: @node_count }
+  self = Model { capacity: @capacity, live: @saved, saved: @saved, node_count: @node_count }
 }
 
 fn Model.create(edit self, path: Str, item: Item) {
   (folder, name) = @split(path)
-  if @child(folder, name) is not none { fail Refused {} }
+  if @child(folder, name) is not none { fail Problem.exists }
+  if entry_size + name.size > @free().name_bytes { fail Problem.names_full }
   @node_count += 1
   node = @node_count
   var changes: List<Thing> = [:place(node), :name(folder, name), :listing(folder)]
   if item is :file(_) { changes.push(:bytes(node)) }
-  @record(
-    [:make(node, Node { folder, name, item })],
-    @places_above(folder) + [:name(folder, name)],
+  @record(Op {
+    effects: [:make(node, Node { folder, name, item })],
+    relies_on: @places_above(folder) + [:name(folder, name)],
     changes,
-  )
+  })
 }
 
 fn Model.write(edit self, path: Str, offset: Size, bytes: [u8]) {
-  var all = @bytes_at(path)
-  if bytes.is_empty() { return }
-  all.grow_to(max(all.size, offset + bytes.size), 0)
-  all[offset..offset + bytes.size].copy_from(bytes)
-  @fill(path, all)
+  _ = @bytes_at(path)
+  if not bytes.is_empty() { @put(path, offset, bytes) }
 }
 
-fn Model.fill(edit self, path: Str, bytes: [u8]) {
+fn Model.resize(edit self, path: Str, size: Size) {
+  all = @bytes_at(path)
+  if size > all.size { @put(path, size, []) }
+  if size < all.size { @fill(path, all[..size], :cut) }
+}
+
+// Each page that's touched needs a free block, except a partial last one that's only added to.
+fn Model.put(edit self, path: Str, offset: Size, bytes: [u8]) {
+  var all = @bytes_at(path)
+  end = offset + bytes.size
+  touched = end.ceil_div(page_size) - min(offset, all.size) / page_size
+  adds_to_page = offset >= all.size and all.size % page_size != 0 and not @has_pending_cut(path)
+  if touched - Int(adds_to_page) > @free().blocks { fail Problem.volume_full }
+
+  all.grow_to(max(all.size, end), 0)
+  all[offset..end].copy_from(bytes)
+  is_at_end = end.ceil_div(page_size) == all.size.ceil_div(page_size)
+  @fill(path, all, if is_at_end { :written } else { :untouched })
+}
+
+// Whether a pending cut is the last thing that happened to the file's last page.
+fn Model.has_pending_cut(self, path: Str) -> Bool {
   node = @find(path)
-  @record([:fill(node, bytes)], [:bytes(node)], [:bytes(node)])
+  @pending.last_where(op => op.changes.has(:bytes(node)) and op.end != :untouched)?.end == :cut
+}
+
+fn Model.fill(edit self, path: Str, bytes: [u8], end: End) {
+  node = @find(path)
+  @record(Op {
+    effects: [:fill(node, bytes)],
+    relies_on: [:bytes(node)],
+    changes: [:bytes(node)],
+    end,
+  })
 }
 
 fn Model.remove(edit self, path: Str) {
   node = @find(path)
-  if node == 0 or @has_children(node) { fail Refused {} }
-  @record([:delete(node)], [:bytes(node), :place(node), :listing(node)], @vacating(node))
+  if node == 0 { fail Problem.is_root }
+  if @has_children(node) { fail Problem.not_empty }
+  @record(Op {
+    effects: [:delete(node)],
+    relies_on: [:bytes(node), :place(node), :listing(node)],
+    changes: @vacating(node),
+  })
 }
 
 fn Model.rename(edit self, from: Str, to: Str) {
   node = @find(from)
   (folder, name) = @split(to)
   if from == to { return }
-  if node == 0 or to.starts_with("{from}/") { fail Refused {} }
+  occupant = @child(folder, name)
+  growth = name.size - (@live.get(node)?.name.size else 0)
+  if occupant is none and growth > @free().name_bytes { fail Problem.names_full }
+  if node == 0 { fail Problem.is_root }
+  if to.starts_with("{from}/") { fail Problem.into_itself }
 
   var effects: List<Effect> = [:put(node, folder, name)]
   var relies_on = @places_above(folder) + [:place(node), :name(folder, name)]
-  if @child(folder, name) is some(other) {
-    if @is_folder(other) != @is_folder(node) or @has_children(other) { fail Refused {} }
+  if occupant is some(other) {
+    if @is_folder(other) and not @is_folder(node) { fail Problem.not_a_file }
+    if @is_folder(node) and not @is_folder(other) { fail Problem.not_a_folder }
+    if @has_children(other) { fail Problem.not_empty }
     effects.push(:delete(other))
     relies_on.extend([:bytes(node), :bytes(other), :place(other), :listing(other)])
   }
 
-  @record(
-    effects,
-    relies_on,
-    @vacating(node) + [:place(node), :name(folder, name), :listing(folder)],
-  )
+  changes = @vacating(node) + [:place(node), :name(folder, name), :listing(folder)]
+  @record(Op { effects, relies_on, changes })
 }
 
-fn Model.record(edit self, effects: [Effect], relies_on: [Thing], changes: [Thing]) {
-  apply(edit @live, effects)
+fn Model.record(edit self, take op: Op) {
+  apply(edit @live, op.effects)
   @op_count += 1
-  @pending.push(Op { id: @op_count, effects, relies_on, changes })
+  op.id = @op_count
+  @pending.push(op)
 }
 
 fn Model.vacating(self, node: Int) -> List<Thing> {
@@ -149,13 +209,16 @@ fn Model.places_above(self, node: Int) -> List<Thing> {
 
 fn Model.find(self, path: Str) -> Int {
   if path == "" or path == "/" { return 0 }
-  @live.keys().first_where(node => path_of(@live, node) == path) else fail Refused {}
+  (folder, name) = @split(path)
+  @child(folder, name) else fail Problem.missing
 }
 
 fn Model.split(self, path: Str) -> (Int, Text) {
+  if path == "/" { fail Problem.is_root }
   (above, name) = path.cut_last('/')
-  if path == "/" or not @is_folder(@find(above)) { fail Refused {} }
-  (@find(above), name else fail Refused {})
+  folder = @find(above)
+  if not @is_folder(folder) { fail Problem.not_a_folder }
+  (folder, name else fail Problem.bad_path)
 }
 
 fn Model.child(self, folder: Int, name: Str) -> Int? {
@@ -166,7 +229,7 @@ fn Model.has_children(self, folder: Int) -> Bool { @live.any((_, node) => node.f
 fn Model.is_folder(self, node: Int) -> Bool { node == 0 or @live[node].item is :folder }
 
 pub fn Model.bytes_at(self, path: Str) -> List<u8> {
-  some(:file(bytes)) = @live.get(@find(path))?.item else fail Refused {}
+  some(:file(bytes)) = @live.get(@find(path))?.item else fail Problem.not_a_file
   bytes
 }
 
@@ -179,6 +242,10 @@ fn apply(edit world: World, effects: [Effect]) {
       :delete(id) => world.swap_remove(id)
     }
   }
+}
+
+fn blocks_in(item: Item) -> Int {
+  if item is :file(bytes) { bytes.size.ceil_div(page_size) } else { 0 }
 }
 
 fn path_of(world: World, id: Int) -> Text {
