@@ -16,6 +16,7 @@ None.
 - Nothing is saved in the background. Each pending operation keeps its bytes in memory until it's saved, even if they've since been overwritten. If it changes little of a page that's still pending, it keeps only what changed.
 - A file that was never synced can be found empty after a crash, if another sync needed its name but not its bytes.
 - Paths begin with `/`. Spare slashes are ignored, `.` and `..` are refused, and names are compared byte for byte.
+- Once unused space runs out, it's taken first from the pending operation with the fewest pages behind it, and then from the oldest. Those are the whole pages that its file's writes have made since all of them were last saved, and a removal counts none.
 - On a full volume, a file may reuse its own blocks. An interrupted sync may then leave it as one of its earlier calls did, such as cut to nothing.
 - There are no links, open handles or sparse files. A gap in a file is zeros, and takes blocks.
 - An overwrite needs a free block for each one that it touches, and so does the first append after a pending cut. Removing or cutting a file needs none.

@@ -11,10 +11,13 @@ test "a sync saves exactly what the model says it depends on" (setup: Setup, see
     report = sync_and_count(edit driver.volume, path)
     reuses = reuses_in(report)
     if setup is :roomy | :short_log { expect reuses == [] }
+    expect reuses.all(((later, earlier)) => driver.model.reuses(later, earlier))
     if report.method is :checkpoint {
       expect ids_of(report) == driver.model.pending_ids()
+      caused = report.pulled.filter(pulled => pulled.cause is not none)
+      expect caused.map(pulled => pulled.id).sorted() == driver.model.needed_by_sync(path)
     } else {
-      expect ids_of(report) == driver.model.needed_by_sync(path, reuses)
+      expect ids_of(report) == driver.model.needed_by_sync(path)
     }
 
     // The disk has to agree with the report.

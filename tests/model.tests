@@ -31,6 +31,9 @@ data Op {
   relies_on: List<Thing>,
   changes: List<Thing>,
   end: End = :untouched,
+  reuses: List<Size> = [],  // The earlier operations whose space it took.
+  held: Room = Room {},     // What it freed, less what has been reused.
+  pages: Int = 0,           // The whole pages that it and its file's earlier writes made.
 }
 
 // What an operation does to its file's last page.
@@ -38,6 +41,11 @@ type End = untouched | cut | written
 
 // An amount of each kind of space.
 pub data Room { blocks: Int = 0, name_bytes: Int = 0 }
+type Resource = blocks | name_bytes
+
+fn Room.of(self, resource: Resource) -> edit Int {
+  if resource is :blocks { @blocks } else { @name_bytes }
+}
 
 pub type Model {
   capacity: Room,
@@ -73,20 +81,25 @@ pub fn Model.run(edit self, call: Call) fails Problem {
   }
 }
 
-// The operations that a sync depends on. The model can't tell where space was reused, so it's given
-// those dependencies, each as a later and an earlier id.
-pub fn Model.needed_by_sync(self, path: Str, reuses: [(Size, Size)]) -> List<Size> {
+// The operations that a sync depends on.
+pub fn Model.needed_by_sync(self, path: Str) -> List<Size> {
   node = @find(path)
-  var wanted = @places_above(node), needed = List<Size>()
+  var wanted = @places_above(node), reused = List<Size>(), needed = List<Size>()
   wanted.extend([:bytes(node), :listing(node)])
   for op in reverse @pending {
-    if op.changes.any(thing => wanted.has(thing)) or needed.any(id => reuses.has((id, op.id))) {
+    if op.changes.any(thing => wanted.has(thing)) or reused.has(op.id) {
       needed.push(op.id)
       wanted.extend(op.relies_on)
+      reused.extend(op.reuses)
     }
   }
 
   needed.reversed()
+}
+
+// Whether an operation took space that another had freed.
+pub fn Model.reuses(self, later: Size, earlier: Size) -> Bool {
+  @pending.any(op => op.id == later and op.reuses.has(earlier))
 }
 
 pub fn Model.save(edit self, ids: [Size]) {
@@ -133,12 +146,14 @@ fn Model.put(edit self, path: Str, offset: Size, bytes: [u8]) {
   end = offset + bytes.size
   touched = end.ceil_div(page_size) - min(offset, all.size) / page_size
   adds_to_page = offset >= all.size and all.size % page_size != 0 and not @has_pending_cut(path)
-  if touched - Int(adds_to_page) > @free().blocks { fail Problem.volume_full }
+  taken = touched - Int(adds_to_page)
+  if taken > @free().blocks { fail Problem.volume_full }
 
   all.grow_to(max(all.size, end), 0)
   all[offset..end].copy_from(bytes)
   is_at_end = end.ceil_div(page_size) == all.size.ceil_div(page_size)
-  @fill(path, all, if is_at_end { :written } else { :untouched })
+  whole = touched - Int(is_at_end and all.size % page_size != 0)
+  @fill(path, all, if is_at_end { :written } else { :untouched }, taken, whole)
 }
 
 // Whether a pending cut is the last thing that happened to the file's last page.
@@ -147,14 +162,21 @@ fn Model.has_pending_cut(self, path: Str) -> Bool {
   @pending.last_where(op => op.changes.has(:bytes(node)) and op.end != :untouched)?.end == :cut
 }
 
-fn Model.fill(edit self, path: Str, bytes: [u8], end: End) {
+fn Model.fill(edit self, path: Str, bytes: [u8], end: End, taken: Int = 0, new_pages: Int = 0) {
   node = @find(path)
-  @record(Op {
+  op = Op {
     effects: [:fill(node, bytes)],
     relies_on: [:bytes(node)],
     changes: [:bytes(node)],
     end,
-  })
+    pages: @pages_of(node) + new_pages,
+  }
+
+  @record(op, taken)
+}
+
+fn Model.pages_of(self, node: Int) -> Int {
+  @pending.last_where(op => op.changes.has(:bytes(node)))?.pages else 0
 }
 
 fn Model.remove(edit self, path: Str) {
@@ -189,14 +211,39 @@ fn Model.rename(edit self, from: Str, to: Str) {
   }
 
   changes = @vacating(node) + [:place(node), :name(folder, name), :listing(folder)]
-  @record(Op { effects, relies_on, changes })
+  @record(Op { effects, relies_on, changes, pages: @pages_of(node) })
 }
 
-fn Model.record(edit self, take op: Op) {
+// What an operation frees, or takes for names, is found by counting before and after.
+fn Model.record(edit self, take op: Op, taken_blocks: Int = 0) {
+  before = @free()
   apply(edit @live, op.effects)
+  taken = Room { blocks: taken_blocks, name_bytes: max(before.name_bytes - @free().name_bytes, 0) }
+  for resource in Resource.all {
+    op.reuses.extend(@reuse(resource, taken.of(resource), before.of(resource)))
+    op.held.of(resource) = @free().of(resource) - before.of(resource) + taken.of(resource)
+  }
+
   @op_count += 1
   op.id = @op_count
   @pending.push(op)
+}
+
+// Takes from what pending operations have freed, but only what unused space can't give. Returns
+// those operations.
+fn Model.reuse(edit self, resource: Resource, wanted: Int, free: Int) -> List<Size> {
+  unused = free - @pending.sum(op => op.held.of(resource))
+  var missing = wanted - unused, ids = List<Size>()
+  for at in List.filled_by(@pending.size, at => at).sorted_by(at => @pending[at].pages) {
+    edit op = @pending[at]
+    part = min(missing, op.held.of(resource))
+    if part <= 0 { continue }
+    op.held.of(resource) -= part
+    missing -= part
+    ids.push(op.id)
+  }
+
+  ids
 }
 
 fn Model.vacating(self, node: Int) -> List<Thing> {
