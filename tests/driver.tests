@@ -77,7 +77,7 @@ fn Driver.pick_place(edit self) -> Text {
   "{folder}/{@pick(["a", "b", "cc"]).repeat(@setup.name_size)}"
 }
 
-fn Driver.pick(edit self, choices: [Text]) -> Text { choices[@rng.below(choices.size)] }
+pub fn Driver.pick(edit self, choices: [Text]) -> Text { choices[@rng.below(choices.size)] }
 
 pub fn Driver.pick_size(edit self) -> Size {
   match @rng.below(3) {
