@@ -1,5 +1,5 @@
 // Which pending operations depend on which. It knows nothing else about them.
-import ./id_list { IdList }
+import ./id_list { IdList, is_rising }
 
 // Operations are numbered from 1, in the order they were made since the volume was mounted.
 pub type OpId = Size
@@ -47,7 +47,12 @@ pub fn Graph.add(edit self, take needs: List<Need>) -> OpId {
 
 pub fn Graph.remove(edit self, id: OpId) { @needs.remove(id) }
 pub fn Graph.clear(edit self) { @needs = IdList.new() }
-pub fn Graph.tidy(edit self) { @needs.tidy() }
+
+pub fn Graph.tidy(edit self) {
+  claim every id: OpId { identical(@needs.get(id), (old @needs).get(id)) }
+
+  @needs.tidy()
+}
 
 // Returns the pending operations that are wanted, directly or through others.
 pub fn Graph.closure(self, wanted: [Need]) -> Causes {
@@ -81,6 +86,10 @@ pub fn Graph.closure(self, wanted: [Need]) -> Causes {
 
 // Returns the operations from the earliest, and the cause of each.
 pub fn in_order(take causes: Causes) -> (List<OpId>, List<Cause>) {
+  claim is_rising(result.0) and every id: OpId { result.0.has(id) == (old causes).has(id) }
+  claim result.1.size == result.0.size
+    and every at, id in result.0 { (old causes).get(id) == result.1[at] }
+
   var all = causes.into_list()
   all.reverse()  // They were mostly found from the latest, so this leaves little to sort.
   all.sort_by(((id, _)) => id)
@@ -122,6 +131,15 @@ fn Graph.pull(self, needs: [Need], needed_by: OpId?, edit found: Causes, edit wa
       waiting.push(need.on)
     }
   }
+}
+
+// The operations are all pending, and include every pending one that any of them needs.
+pub spec fn Graph.is_closed(self, ids: [OpId]) -> Bool {
+  every id in ids { @needs.has(id) and @is_covered(@needs.at(id), ids) }
+}
+
+pub spec fn Graph.is_covered(self, needs: [Need], ids: [OpId]) -> Bool {
+  every need in needs { ids.has(need.on) or not @needs.has(need.on) }
 }
 
 spec fn Graph.is_met(self, needs: [Need], chosen: Causes) -> Bool {

@@ -39,6 +39,8 @@ pub fn IdList.at(self, id: Size) -> edit T { @get(id) else panic("the id is in t
 pub fn IdList.last(self) -> read T? { try @items.last() }
 
 pub fn IdList.keys_from(self, first: Size) -> List<Size> {
+  claim is_rising(result) and every id: Size { result.has(id) == (id >= first and @has(id)) }
+
   start = @ids.partition_point(id => id < first)
   var keys = List<Size>()
   keys.reserve(min(@size, @ids.size - start))

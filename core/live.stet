@@ -28,6 +28,7 @@ pub type Live {
   // Files that may have a tail that's in the log.
   logged_tails: Set<Index>,
 }
+  claim every id: OpId { @pending.ops.has(id) == @graph.needs.has(id) }
 
 pub fn Live.new(take tree: Tree, layout: Layout) -> Live fails Problem {
   var logged_tails = Set<Index>()

@@ -153,6 +153,8 @@ pub inline fn Pending.remove(edit self, id: OpId) -> Op {
 // Call this after a batch of removals. It drops what they left at the end of the lists, and the
 // rest once that's more than is in use.
 pub fn Pending.tidy(edit self) {
+  claim every id: OpId { @ops.has(id) == (old @ops).has(id) }
+
   @ops.tidy()
   var byte_count: Size = 0, block_count: Size = 0
   if @ops.last() is some(op) {
@@ -166,6 +168,8 @@ pub fn Pending.tidy(edit self) {
 
 // Returns how many bytes and blocks are left.
 fn Pending.close_gaps(edit self) -> (Size, Size) {
+  claim every id: OpId { @ops.has(id) == (old @ops).has(id) }
+
   var at: Size = 0, blocks_at: Size = 0
   for id in @ops.keys() {
     edit op = @ops.at(id)

@@ -4,6 +4,7 @@ import ./compaction { Compaction }
 import ./contents { Merged, Write }
 import ./disk { Block }
 import ./graph { OpId }
+import ./id_list { is_rising }
 import ./live { Live }
 import ./log { frame_blocks }
 import ./pending { Facts, Pending }
@@ -50,6 +51,8 @@ fn put_removal(edit out: List<u8>, facts: Facts) {
 
 // Saves these operations, or all that are pending if that takes fewer writes.
 pub fn Plan.cheapest(live: Live, store: Store, ops: [OpId]) -> Plan fails Problem {
+  proved require is_rising(ops) and live.graph.is_closed(ops)
+
   short = Plan.short(live, store, ops)
   if short.writes() <= checkpoint_floor(live) { return short }
   full = Plan.full(live, store)
@@ -73,8 +76,10 @@ pub fn Plan.full(live: Live, store: Store) -> Plan fails Problem {
   plan
 }
 
-// Saves just these operations, which are in order and include all that they need.
+// Saves just these operations.
 pub fn Plan.short(live: Live, store: Store, ops: [OpId]) -> Plan fails Problem {
+  proved require is_rising(ops) and live.graph.is_closed(ops)
+
   plan_commits(live, store, rounds.split(live.graph, ops))
 }
 

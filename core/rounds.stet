@@ -7,8 +7,12 @@ import ./graph { Graph, Need, OpId }
 import ./id_list { is_rising, position }
 
 // Each operation goes as late as it can, so that an interrupted sync has saved as little as it can.
-// The ids are in order, and include all the pending operations that they need.
 pub fn split(graph: Graph, take ids: List<OpId>) -> List<List<OpId>> {
+  proved require is_rising(ids) and graph.is_closed(ids)
+  claim is_split_of(result, old ids)
+  claim is_in_time(graph, result)
+  claim is_never_early(graph, result)
+
   if ids.is_empty() { return [] }
   if not ids.any(id => graph.needs.at(id).any(need => need.reason is :reused_blocks)) {
     return [ids]
@@ -16,22 +20,111 @@ pub fn split(graph: Graph, take ids: List<OpId>) -> List<List<OpId>> {
 
   leads = find_leads(graph, ids)
   last = leads.max() else 0
-  var rounds = List.filled(last + 1, List<OpId>())
-  for at, id in ids { rounds[last - leads[at]].push(id) }
+  rounds = deal(ids, leads, last)
+  proof leads_carry_over(graph, ids, leads, rounds)
   rounds
+}
+
+// Each id is in just one round, the rounds have nothing else, and each is in order.
+pub spec fn is_split_of(rounds: [List<OpId>], ids: [OpId]) -> Bool {
+  (every id in ids {
+    any round in rounds { round.has(id) }
+  })
+    and (every round in rounds {
+      is_rising(round) and every id in round { ids.has(id) }
+    })
+    and every later in 0..rounds.size {
+      every id in rounds[later] {
+        every earlier in 0..later { not rounds[earlier].has(id) }
+      }
+    }
+}
+
+// Each pending operation that another needs is in that one's round or an earlier one. If it freed
+// the other's blocks, it's in an earlier one.
+pub spec fn is_in_time(graph: Graph, rounds: [List<OpId>]) -> Bool {
+  every at, round in rounds {
+    every id in round {
+      graph.needs.has(id) and every need in graph.needs.at(id) {
+        if graph.needs.has(need.on) { is_before(rounds, need.on, at + 1 - gap(need)) }
+      }
+    }
+  }
+}
+
+pub spec fn is_before(rounds: [List<OpId>], id: OpId, end: Int) -> Bool {
+  any at, round in rounds { at < end and round.has(id) }
+}
+
+// An operation is only before the last round if another needs it to be just there.
+spec fn is_never_early(graph: Graph, rounds: [List<OpId>]) -> Bool {
+  every at in 0..rounds.size - 1 {
+    every id in rounds[at] {
+      any later, round in rounds {
+        any other in round { needs_with_gap(graph, other, id, later - at) }
+      }
+    }
+  }
+}
+
+spec fn needs_with_gap(graph: Graph, id: OpId, on: OpId, rounds: Int) -> Bool {
+  graph.needs.get(id) is some(needs) and any need in needs { need.on == on and gap(need) == rounds }
+}
+
+// How many rounds there have to be from the operation that's needed to the one that needs it.
+pub spec fn gap(need: Need) -> Int {
+  if need.reason is :reused_blocks { 1 } else { 0 }
+}
+
+inline fn deal(ids: [OpId], leads: [Size], last: Size) -> List<List<OpId>> {
+  proved require is_rising(ids) and leads.size == ids.size and every lead in leads { lead <= last }
+  claim result.size == last + 1 and is_dealt(result, ids, leads, ids.size)
+
+  var rounds = List.filled(last + 1, List<OpId>())
+  for at, id in ids {
+    invariant rounds.size == last + 1 and is_dealt(rounds, ids, leads, at)
+
+    rounds[last - leads[at]].push(id)
+  }
+
+  rounds
+}
+
+// The rounds have the first `count` ids, each as far from the last round as its lead says.
+spec fn is_dealt(rounds: [List<OpId>], ids: [OpId], leads: [Size], count: Int) -> Bool {
+  count <= ids.size == leads.size
+    and (every at in 0..count {
+      leads[at] < rounds.size and rounds[rounds.size - 1 - leads[at]].has(ids[at])
+    })
+    and every r, round in rounds {
+      is_rising(round) and every id in round {
+        any at in 0..count { ids[at] == id and leads[at] == rounds.size - 1 - r }
+      }
+    }
+}
+
+proof fn leads_carry_over(graph: Graph, ids: [OpId], leads: [Size], rounds: [List<OpId>]) {
+  require is_rising(ids), is_dealt(rounds, ids, leads, ids.size)
+  require every at in 0..ids.size { is_placed(graph, ids, at, leads) }
+  require every at in 0..ids.size { has_reason(graph, ids, at, leads, 0) }
+  claim is_split_of(rounds, ids)
+  claim is_in_time(graph, rounds)
+  claim is_never_early(graph, rounds)
 }
 
 // Returns how many rounds before the last each operation has to be saved.
 fn find_leads(graph: Graph, ids: [OpId]) -> List<Size> {
   require every i in 1..ids.size { ids[i - 1] < ids[i] }
+  proved require is_rising(ids) and graph.is_closed(ids)
   claim result.size == ids.size and every at in 0..ids.size { is_placed(graph, ids, at, result) }
+  claim every at in 0..ids.size { has_reason(graph, ids, at, result, 0) }
 
-  proof rises_throughout(ids)
   var leads = List.filled(ids.size, Size(0))
   for at, id in reverse ids {
     // An operation's lead is final once the later ones, which are all that can need it, are done.
     invariant leads.size == ids.size
       and every later in at..ids.size { is_placed(graph, ids, later, leads) }
+    invariant every each in 0..ids.size { has_reason(graph, ids, each, leads, at) }
 
     raise(graph.needs.at(id), leads[at], ids[..at], edit leads[..at])
   }
@@ -42,11 +135,17 @@ fn find_leads(graph: Graph, ids: [OpId]) -> List<Size> {
 fn raise(needs: [Need], lead: Size, ids: [OpId], edit leads: [Size]) {
   require ids.size == leads.size
   proved require is_rising(ids)
-  claim every at in 0..ids.size { leads[at] >= (old leads)[at] }
   claim every need in needs {
     every at in 0..ids.size {
-      if ids[at] == need.on { comes_in_time(need, lead, leads[at]) }
+      if ids[at] == need.on { leads[at] >= lead + gap(need) }
     }
+  }
+
+  // Only an operation that's needed is moved earlier, and no further than it has to be.
+  claim every at in 0..ids.size {
+    leads[at] == (old leads)[at]
+      or (leads[at] > (old leads)[at]
+        and any need in needs { need.on == ids[at] and leads[at] == lead + gap(need) })
   }
 
   for need in needs {
@@ -55,22 +154,19 @@ fn raise(needs: [Need], lead: Size, ids: [OpId], edit leads: [Size]) {
   }
 }
 
-proof fn rises_throughout(ids: [OpId]) {
-  require every i in 1..ids.size { ids[i - 1] < ids[i] }
-  claim is_rising(ids)
-
-  if ids.size > 1 { rises_throughout(ids[..ids.size - 1]) }
-}
-
+// Each pending operation that this one needs is among the ids, and far enough ahead of it.
 spec fn is_placed(graph: Graph, ids: [OpId], at: Int, leads: [Size]) -> Bool {
   needs = graph.needs.get(ids[at]) else return false
   every need in needs {
-    every other in 0..ids.size {
-      if ids[other] == need.on { comes_in_time(need, leads[at], leads[other]) }
+    (ids.has(need.on) or not graph.needs.has(need.on)) and every other in 0..ids.size {
+      if ids[other] == need.on { leads[other] >= leads[at] + gap(need) }
     }
   }
 }
 
-spec fn comes_in_time(need: Need, lead: Int, other: Int) -> Bool {
-  if need.reason is :reused_blocks { other > lead } else { other >= lead }
+// An operation has no lead, or just the one that a need of some operation from `first` on asks for.
+spec fn has_reason(graph: Graph, ids: [OpId], at: Int, leads: [Size], first: Int) -> Bool {
+  leads[at] == 0 or any other in first..ids.size {
+    needs_with_gap(graph, ids[other], ids[at], leads[at] - leads[other])
+  }
 }
