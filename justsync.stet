@@ -124,6 +124,10 @@ pub fn Volume.list(self, path: Str) -> List<Text> fails Problem {
 // Makes a file's bytes and its path survive a crash. For a folder, it saves its path and the names
 // in it, which is how to save a removal, but not the bytes of its files.
 pub fn Volume.sync(edit self, path: Str) -> ignorable Report fails Problem {
+  claim if succeeds {
+    (old self).is_choice_for(path, result) and @is_left_by(old self, result)
+  }
+
   wanted = @needs_of_sync(path)
   if @live.graph.only_need(wanted) is some(need) and @sync_alone(need) is some(done) { return done }
   (plan, summary) = @plan_sync(wanted)
@@ -145,15 +149,40 @@ inline fn Volume.sync_alone(edit self, need: graph.Need) -> Report? fails Proble
 
 // Returns the report that a sync would, and saves nothing.
 pub fn Volume.explain(self, path: Str) -> Report fails Problem {
+  claim if succeeds { @is_choice_for(path, result) }
+
   @plan_sync(@needs_of_sync(path)).1
 }
+
+// The report has exactly the pending operations that a sync of the path needs, directly or
+// indirectly. For a checkpoint it has them all.
+spec fn Volume.is_choice_for(self, path: Str, summary: Report) -> Bool {
+  wanted = @needs_of_sync(path) catch _ { return false }
+  every id: graph.OpId {
+    summary.has(id)
+      == if summary.method is :checkpoint {
+        @is_pending(id)
+      } else {
+        @live.graph.is_needed(wanted, id)
+      }
+  }
+}
+
+// What's in the report is no longer pending, and everything else still is.
+spec fn Volume.is_left_by(self, before: Volume, summary: Report) -> Bool {
+  every id: graph.OpId {
+    @is_pending(id) == (before.is_pending(id) and not summary.has(id))
+  }
+}
+
+spec fn Volume.is_pending(self, id: graph.OpId) -> Bool { @live.pending.ops.has(id) }
 
 fn Volume.needs_of_sync(self, path: Str) -> List<graph.Need> fails Problem {
   @live.latest.needs_of_sync(@live.tree, @find(path))
 }
 
 fn Volume.plan_sync(self, wanted: [graph.Need]) -> (Plan, Report) fails Problem {
-  (needed, causes) = graph.in_order(@live.graph.closure(wanted))
+  (needed, causes) = @live.graph.needed(wanted)
   plan = Plan.cheapest(@live, @store, needed)
   summary = report.describe(plan, needed, causes, @live)
   (plan, summary)
@@ -161,6 +190,12 @@ fn Volume.plan_sync(self, wanted: [graph.Need]) -> (Plan, Report) fails Problem 
 
 // Saves every pending operation, and empties the log.
 pub fn Volume.checkpoint(edit self) -> ignorable Report fails Problem {
+  claim if succeeds {
+    every id: graph.OpId {
+      result.has(id) == (old self).is_pending(id) and not @is_pending(id)
+    }
+  }
+
   @check_power()
   plan = Plan.full(@live, @store)
   summary = report.describe(plan, [], [], @live)

@@ -54,8 +54,34 @@ pub fn Graph.tidy(edit self) {
   @needs.tidy()
 }
 
+// The operation is pending, and is wanted, or is needed by another of which that's true.
+pub spec fn Graph.is_needed(self, wanted: [Need], id: Int) -> Bool {
+  decreases @next_id - id
+
+  0 <= id < @next_id
+    and @needs.has(id)
+    and (wanted.any(need => need.on == id) or any later in id + 1..@next_id {
+      @is_needed(wanted, later)
+        and @needs.get(later) is some(needs)
+        and needs.any(need => need.on == id)
+    })
+}
+
+// Returns the operations that are needed, from the earliest, and the cause of each.
+pub fn Graph.needed(self, wanted: [Need]) -> (List<OpId>, List<Cause>) {
+  claim every id: OpId { result.0.has(id) == @is_needed(wanted, id) }
+  claim is_rising(result.0) and @is_closed(result.0)
+
+  causes = @closure(wanted)
+  prove every id: OpId { causes.has(id) == @is_needed(wanted, id) } by {
+    closure_is_what_is_needed(self, wanted, causes, id)
+  }
+
+  in_order(causes)
+}
+
 // Returns the pending operations that are wanted, directly or through others.
-pub fn Graph.closure(self, wanted: [Need]) -> Causes {
+fn Graph.closure(self, wanted: [Need]) -> Causes {
   claim @is_met(wanted, result)
   claim every id, _ in result { @needs.has(id) and @is_met(@needs.at(id), result) }
   claim every id, cause in result { @is_true_cause(id, cause, wanted, result) }
@@ -85,7 +111,7 @@ pub fn Graph.closure(self, wanted: [Need]) -> Causes {
 }
 
 // Returns the operations from the earliest, and the cause of each.
-pub fn in_order(take causes: Causes) -> (List<OpId>, List<Cause>) {
+fn in_order(take causes: Causes) -> (List<OpId>, List<Cause>) {
   claim is_rising(result.0) and every id: OpId { result.0.has(id) == (old causes).has(id) }
   claim result.1.size == result.0.size
     and every at, id in result.0 { (old causes).get(id) == result.1[at] }
@@ -107,9 +133,18 @@ pub inline fn Graph.only_need(self, wanted: [Need]) -> Need? {
     every need in @needs.at(only.on) { not @needs.has(need.on) }
   }
 
+  claim if result is some(only) {
+    every id: OpId { @is_needed(wanted, id) == (id == only.on) }
+  }
+
   only = try wanted.first()
   if wanted.any(need => need.on != only.on) { return none }
-  if (try @needs.get(only.on)).any(need => @needs.has(need.on)) { none } else { only }
+  if (try @needs.get(only.on)).any(need => @needs.has(need.on)) { return none }
+  prove every id: OpId { @is_needed(wanted, id) == (id == only.on) } by {
+    one_is_needed(self, wanted, only.on, id)
+  }
+
+  only
 }
 
 fn Graph.pull(self, needs: [Need], needed_by: OpId?, edit found: Causes, edit waiting: List<OpId>) {
@@ -136,6 +171,13 @@ fn Graph.pull(self, needs: [Need], needed_by: OpId?, edit found: Causes, edit wa
 // The operations are all pending, and include every pending one that any of them needs.
 pub spec fn Graph.is_closed(self, ids: [OpId]) -> Bool {
   every id in ids { @needs.has(id) and @is_covered(@needs.at(id), ids) }
+}
+
+// These operations have left the graph, and nothing else in it has changed.
+pub spec fn Graph.is_left_of(self, before: Graph, ids: [OpId]) -> Bool {
+  every id: OpId {
+    if ids.has(id) { not @needs.has(id) } else { identical(@needs.get(id), before.needs.get(id)) }
+  }
 }
 
 pub spec fn Graph.is_covered(self, needs: [Need], ids: [OpId]) -> Bool {
@@ -175,5 +217,36 @@ pub proof fn nothing_is_spare(
 
   if chosen.get(id)?.needed_by is some(later) {
     nothing_is_spare(graph, wanted, chosen, other, later)
+  }
+}
+
+proof fn closure_is_what_is_needed(graph: Graph, wanted: [Need], chosen: Causes, id: OpId) {
+  require graph.is_met(wanted, chosen)
+  require every each, cause in chosen {
+    graph.needs.has(each)
+      and graph.is_met(graph.needs.at(each), chosen)
+      and graph.is_true_cause(each, cause, wanted, chosen)
+  }
+
+  claim chosen.has(id) == graph.is_needed(wanted, id)
+  decreases graph.next_id - id
+
+  prove every later in id + 1..graph.next_id {
+    chosen.has(later) == graph.is_needed(wanted, later)
+  } by {
+    closure_is_what_is_needed(graph, wanted, chosen, later)
+  }
+}
+
+proof fn one_is_needed(graph: Graph, wanted: [Need], only: OpId, id: OpId) {
+  require not wanted.is_empty(), every need in wanted { need.on == only }
+  require graph.needs.has(only), every need in graph.needs.at(only) { not graph.needs.has(need.on) }
+  claim graph.is_needed(wanted, id) == (id == only)
+  decreases graph.next_id - id
+
+  prove every later in id + 1..graph.next_id {
+    graph.is_needed(wanted, later) == (later == only)
+  } by {
+    one_is_needed(graph, wanted, only, later)
   }
 }

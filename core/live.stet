@@ -8,6 +8,7 @@ import ./layout { Layout }
 import ./pending { Facts, Pending }
 import ./problem { Problem }
 import ./records { Link, Record }
+import ./rounds { can_go_next }
 import ./space { Space }
 import ./table { entry_size }
 import ./tree { Body, Index, Kind, Place, Tree, last_name }
@@ -233,6 +234,9 @@ fn Live.pages_before(self, node: Index) -> Size {
 
 // Gives up the pages that have to be written to save these operations.
 pub fn Live.take_pages(edit self, disk: Disk, ops: [OpId]) -> Pages {
+  proved require can_go_next(@graph, ops)
+  claim identical(self, Live { ..old self, cache: @cache })
+
   var collected = Collected {}
   for id in ops {
     op = @pending.ops.at(id)
@@ -245,12 +249,22 @@ pub fn Live.take_pages(edit self, disk: Disk, ops: [OpId]) -> Pages {
 
 // Drops operations that have been saved.
 pub fn Live.retire(edit self, ops: [OpId]) {
-  for op in ops { @retire_one(op) }
+  proved require @graph.is_closed(ops)
+  claim @graph.is_left_of(old @graph, ops)
+
+  for at, op in ops {
+    invariant @graph.is_left_of(old @graph, ops[..at])
+
+    @retire_one(op)
+  }
+
   @pending.tidy()
   @graph.tidy()
 }
 
 fn Live.retire_one(edit self, id: OpId) {
+  claim @graph.is_left_of(old @graph, [id])
+
   op = @pending.remove(id)
   node = op.facts.node
   @graph.remove(id)
@@ -272,6 +286,9 @@ fn Live.retire_one(edit self, id: OpId) {
 
 // Call this when a checkpoint has saved everything. These are the operations that were left.
 pub fn Live.retire_all(edit self, ops: [OpId]) {
+  proved require every id: OpId { ops.has(id) == @graph.needs.has(id) }
+  claim every id: OpId { not @graph.needs.has(id) }
+
   for id in ops {
     op = @pending.ops.at(id)
     @space.release(op.facts, @pending.freed(op))

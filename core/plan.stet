@@ -3,14 +3,14 @@ import ./cache { Pages }
 import ./compaction { Compaction }
 import ./contents { Merged, Write }
 import ./disk { Block }
-import ./graph { OpId }
+import ./graph { Graph, OpId }
 import ./id_list { is_rising }
 import ./live { Live }
 import ./log { frame_blocks }
 import ./pending { Facts, Pending }
 import ./problem { Problem }
 import ./records { Record }
-import ./rounds
+import ./rounds { are_apart, is_before, is_in_time }
 import ./store { Store, tree_cost }
 import ./tree { NodeId }
 
@@ -25,12 +25,37 @@ pub data Batch { records: List<u8>, removals: List<u8> }
 pub data Round { ops: List<OpId>, page_count: Size, ending: Ending }
 pub data Plan { rounds: List<Round> }
 
+pub spec fn Plan.groups(self) -> [List<OpId>] { @rounds.map(round => round.ops) }
+
+pub spec fn Plan.has(self, id: OpId) -> Bool {
+  any round in @rounds { round.ops.has(id) }
+}
+
+pub spec fn Plan.is_checkpoint(self) -> Bool {
+  any round in @rounds { round.ending is :checkpoint(_) }
+}
+
+// No operation comes twice, or before one that it needs. A checkpoint comes last, and leaves none.
+pub spec fn Plan.is_sound(self, graph: Graph) -> Bool {
+  are_apart(@groups())
+    and is_in_time(graph, @groups())
+    and (every at in 0..@rounds.size - 1 { @rounds[at].ending is not :checkpoint(_) })
+    and (not @is_checkpoint() or every id: OpId { @has(id) == graph.needs.has(id) })
+}
+
 // No checkpoint writes less than this, so most syncs never look at the other operations.
 fn checkpoint_floor(live: Live) -> Int { live.cache.page_count() + tree_cost(live.tree) }
 
 // Saves an operation that needs no other, without the cost of making a plan, and returns how many
 // writes that took. It does nothing unless a plan would be sure to choose a short commit.
 pub inline fn commit_alone(edit live: Live, edit store: Store, id: OpId) -> Int? fails Problem {
+  proved require live.graph.needs.get(id) is some(needs)
+    and every need in needs { not live.graph.needs.has(need.on) }
+  claim if succeeds and result is none { identical(live, old live) and identical(store, old store) }
+  claim if succeeds and result is not none {
+    live.graph.is_left_of(old live.graph, [id]) and store.last_commit == old store.last_commit + 1
+  }
+
   op = copy live.pending.ops.at(id)
   blocks = frame_blocks(live.pending.record(op).size)
   page_count = live.pending.blocks_of(op).size
@@ -52,6 +77,14 @@ fn put_removal(edit out: List<u8>, facts: Facts) {
 // Saves these operations, or all that are pending if that takes fewer writes.
 pub fn Plan.cheapest(live: Live, store: Store, ops: [OpId]) -> Plan fails Problem {
   proved require is_rising(ops) and live.graph.is_closed(ops)
+  claim if succeeds { result.is_sound(live.graph) }
+  claim if succeeds and not result.is_checkpoint() {
+    every id: OpId { result.has(id) == ops.has(id) }
+  }
+
+  claim if succeeds and result.is_checkpoint() {
+    result.writes() < Plan.short(live, store, ops).writes()
+  }
 
   short = Plan.short(live, store, ops)
   if short.writes() <= checkpoint_floor(live) { return short }
@@ -61,6 +94,8 @@ pub fn Plan.cheapest(live: Live, store: Store, ops: [OpId]) -> Plan fails Proble
 
 // Saves every pending operation.
 pub fn Plan.full(live: Live, store: Store) -> Plan fails Problem {
+  claim if succeeds { result.is_sound(live.graph) and result.is_checkpoint() }
+
   var groups = rounds.split(live.graph, live.pending.ops.keys())
   ops = groups.pop() else []
 
@@ -79,13 +114,21 @@ pub fn Plan.full(live: Live, store: Store) -> Plan fails Problem {
 // Saves just these operations.
 pub fn Plan.short(live: Live, store: Store, ops: [OpId]) -> Plan fails Problem {
   proved require is_rising(ops) and live.graph.is_closed(ops)
+  claim if succeeds { result.is_sound(live.graph) and not result.is_checkpoint() }
+  claim if succeeds {
+    every id: OpId { result.has(id) == ops.has(id) }
+  }
 
   plan_commits(live, store, rounds.split(live.graph, ops))
 }
 
 fn plan_commits(live: Live, store: Store, take groups: List<List<OpId>>) -> Plan fails Problem {
+  claim if succeeds { result.groups() == old groups and not result.is_checkpoint() }
+
   var plan = Plan { rounds: [] }, room = store.log.capacity - store.log.used
-  for ops in take groups {
+  for at, ops in take groups {
+    invariant plan.groups() == (old groups)[..at] and not plan.is_checkpoint()
+
     batch = batch_of(live.pending, ops)
     blocks = frame_blocks(batch.records.size)
     page_count = count_pages(live.pending, ops)
@@ -200,7 +243,25 @@ fn Ending.writes(self) -> Int {
 
 // If the power fails, the pages of that round are lost, but nothing can read them after that.
 pub fn Plan.carry_out(self, edit live: Live, edit store: Store) fails Problem {
-  for round in @rounds {
+  proved require @is_sound(live.graph)
+  claim if succeeds {
+    every id: OpId {
+      live.graph.needs.has(id) == ((old live.graph).needs.has(id) and not @has(id))
+    }
+  }
+
+  claim if succeeds { store.last_commit == old store.last_commit + @rounds.size }
+
+  for at, round in @rounds {
+    invariant store.last_commit == old store.last_commit + at
+    invariant every id: OpId {
+      if is_before(@groups(), id, at) {
+        not live.graph.needs.has(id)
+      } else {
+        identical(live.graph.needs.get(id), (old live.graph).needs.get(id))
+      }
+    }
+
     pages = live.take_pages(store.disk, round.ops)
     match round.ending {
       :commit(batch) => store.commit(pages, batch.records, batch.removals)

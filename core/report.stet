@@ -4,6 +4,7 @@ import ./id_list { position }
 import ./live { Live }
 import ./pending { Operation }
 import ./plan { Plan }
+import ./rounds
 
 // A compaction saves the same operations as a short commit, when the log has no room for them.
 pub table Method | title: Str {
@@ -21,12 +22,32 @@ pub data Pulled { id: OpId, operation: Operation, cause: Cause?, round: Size }
 
 pub data Report { method: Method, pulled: List<Pulled>, writes: Int, left_pending: Size }
 
+pub spec fn Report.has(self, id: OpId) -> Bool {
+  any pulled in @pulled { pulled.id == id }
+}
+
 // The causes are those of the needed operations, which are in order.
 pub fn describe(plan: Plan, needed: [OpId], causes: [Cause], live: Live) -> Report {
+  claim every id: OpId { result.has(id) == plan.has(id) }
+  claim result.pulled.map(it => it.id) == plan.rounds.flat_map(round => round.ops)
+  claim (result.method is :checkpoint) == plan.is_checkpoint()
+
   var pulled = List<Pulled>()
   pulled.reserve_exact(plan.rounds.sum(round => round.ops.size))
   for i, round in plan.rounds {
-    for id in round.ops {
+    invariant pulled.map(it => it.id) == plan.rounds[..i].flat_map(each => each.ops)
+    invariant every id: OpId {
+      pulled.any(it => it.id == id) == rounds.is_before(plan.groups(), id, i)
+    }
+
+    for done, id in round.ops {
+      invariant pulled.map(it => it.id)
+        == plan.rounds[..i].flat_map(each => each.ops) + round.ops[..done]
+      invariant every other: OpId {
+        pulled.any(it => it.id == other)
+          == (rounds.is_before(plan.groups(), other, i) or round.ops[..done].has(other))
+      }
+
       pulled.push(Pulled {
         id,
         operation: live.pending.operation(live.pending.ops.at(id)),

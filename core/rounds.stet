@@ -25,19 +25,18 @@ pub fn split(graph: Graph, take ids: List<OpId>) -> List<List<OpId>> {
   rounds
 }
 
-// Each id is in just one round, the rounds have nothing else, and each is in order.
+// Each id is in just one round, and the rounds have nothing else.
 pub spec fn is_split_of(rounds: [List<OpId>], ids: [OpId]) -> Bool {
-  (every id in ids {
-    any round in rounds { round.has(id) }
-  })
-    and (every round in rounds {
-      is_rising(round) and every id in round { ids.has(id) }
-    })
-    and every later in 0..rounds.size {
-      every id in rounds[later] {
-        every earlier in 0..later { not rounds[earlier].has(id) }
-      }
-    }
+  are_apart(rounds) and every id: OpId {
+    ids.has(id) == any round in rounds { round.has(id) }
+  }
+}
+
+// Each round is in order, and no id comes twice.
+pub spec fn are_apart(rounds: [List<OpId>]) -> Bool {
+  every at, round in rounds {
+    is_rising(round) and every id in round { not is_before(rounds, id, at) }
+  }
 }
 
 // Each pending operation that another needs is in that one's round or an earlier one. If it freed
@@ -49,6 +48,14 @@ pub spec fn is_in_time(graph: Graph, rounds: [List<OpId>]) -> Bool {
         if graph.needs.has(need.on) { is_before(rounds, need.on, at + 1 - gap(need)) }
       }
     }
+  }
+}
+
+// Nothing that these operations need is left behind, and the blocks that they reuse are free on the
+// disk, since what freed them has been saved.
+pub spec fn can_go_next(graph: Graph, ids: [OpId]) -> Bool {
+  graph.is_closed(ids) and every id in ids {
+    every need in graph.needs.at(id) { gap(need) == 0 or not graph.needs.has(need.on) }
   }
 }
 

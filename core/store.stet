@@ -63,6 +63,8 @@ fn check_and_decode(table: Table) -> Loader fails Problem {
 // Saves the next commit, and the pages that its records refer to. The removals are of the nodes
 // that its moves replace, which the log leaves unsaid and a compaction has to be told.
 pub fn Store.commit(edit self, take pages: Pages, records: [u8], removals: [u8]) fails Problem {
+  claim if succeeds { @last_commit == old @last_commit + 1 }
+
   if not pages.is_empty() {
     for (block, page) in take pages { @disk.put(block, page) }
     @disk.flush()
@@ -75,6 +77,8 @@ pub fn Store.commit(edit self, take pages: Pages, records: [u8], removals: [u8])
 }
 
 pub fn Store.compact(edit self, take pages: Pages, compaction: Compaction) fails Problem {
+  claim if succeeds { @last_commit == old @last_commit + 1 }
+
   for (block, page) in take pages { @disk.put(block, page) }
   for contents in compaction.with_tails { @write_tail(contents) }
   @save_table(compaction.table)
@@ -84,6 +88,8 @@ pub fn Store.compact(edit self, take pages: Pages, compaction: Compaction) fails
 pub fn tree_cost(tree: Tree) -> Int { tree.totals.tails + blocks_for(table_size(tree.totals)) + 1 }
 
 pub fn Store.save_tree(edit self, take pages: Pages, tree: Tree) fails Problem {
+  claim if succeeds { @last_commit == old @last_commit + 1 }
+
   for (block, page) in take pages { @disk.put(block, page) }
   for node in tree.nodes {
     if node?.body is some(:file(contents)) and not contents.tail.is_empty() {
