@@ -22,12 +22,22 @@ pub fn BlockMap.get(self, block: Block) -> read T? {
 
 // Returns what was there.
 pub fn BlockMap.put(edit self, block: Block, take item: T) -> ignorable T? {
+  claim identical(result, (old self).get(block)) and identical(@get(block), some(old item))
+  claim every other: Block {
+    other == block or identical(@get(other), (old self).get(other))
+  }
+
   var found: T? = item
   @edit_slot(block, (edit slot) => swap(edit slot, edit found))
   found
 }
 
 pub fn BlockMap.remove(edit self, block: Block) -> ignorable T? {
+  claim identical(result, (old self).get(block)) and @get(block) is none
+  claim every other: Block {
+    other == block or identical(@get(other), (old self).get(other))
+  }
+
   var found: T? = none
   if @get(block) is not none {
     @edit_slot(block, (edit slot) => swap(edit slot, edit found))

@@ -6,7 +6,7 @@ import ./block_map { BlockMap }
 import ./contents { Contents }
 import ./disk { Block, Disk, Page, block_size, prefetch }
 import ./graph { OpId }
-import ./patch { Patch }
+import ./patch { Patch, is_patch, patched }
 
 // A page that patches have made has one owner, so that the next can change it where it is.
 type Version = written(Page) | patched(Box<[u8; block_size]>)
@@ -19,6 +19,8 @@ fn Version.bytes(self) -> [u8] {
 }
 
 fn Version.into_page(take self) -> Page {
+  claim result.value[..] == (old self).bytes()
+
   match take self {
     :written(page) => page
     :patched(bytes) => Frozen.of(bytes.value)
@@ -26,6 +28,8 @@ fn Version.into_page(take self) -> Page {
 }
 
 fn Version.patched_by(take self, changes: Patch) -> Version {
+  claim result.bytes() == patched((old self).bytes(), changes.pieces)
+
   var bytes = match take self {
     :written(page) => Box.of(page.value)
     :patched(own) => own
@@ -69,6 +73,20 @@ pub fn Collected.pages(take self) -> Pages {
   @current
 }
 
+// Makes a page again, from its patch and the version before it.
+inline fn Collected.remake(edit self, changes: Patch, disk: Disk) {
+  spec base = (old @replaced).get(changes.base)?.bytes() else disk.page(changes.base).value[..]
+  claim @replaced.get(changes.block) is some(page) and page.bytes() == patched(base, changes.pieces)
+  claim every other: Block {
+    other == changes.block
+      or other == changes.base
+      or identical(@replaced.get(other), (old @replaced).get(other))
+  }
+
+  before = @replaced.swap_remove(changes.base) else :written(disk.page(changes.base))
+  @replaced[changes.block] = before.patched_by(changes)
+}
+
 // Gives up the pages of the next operation in a round. The rounds before have been saved, so a
 // patch's base is in this round or on the disk. Nothing has reused its block, since it's this
 // operation that frees it.
@@ -81,13 +99,22 @@ pub fn Cache.collect(
   disk: Disk,
   edit out: Collected,
 ) {
+  // The operation's pages that are still current are handed over, and everyone else's stay.
+  claim (old out.current).is_prefix_of(out.current)
+  claim every block: Block {
+    if blocks.has(block) and (old @unsaved).get(block) is some(unsaved) and unsaved.op == op {
+      @unsaved.get(block) is none and is_among(out.current, block, unsaved.version.bytes())
+    } else {
+      identical(@unsaved.get(block), (old @unsaved).get(block))
+    }
+  }
+
   var rest = patches
   while not rest.is_empty() {
     (next, after) = Patch.read(rest)
     rest = after
     if @unsaved.get(next.block)?.op == op { continue }
-    base = out.replaced.swap_remove(next.base) else :written(disk.page(next.base))
-    out.replaced[next.block] = base.patched_by(next)
+    out.remake(next, disk)
   }
 
   if not out.replaced.is_empty() {
@@ -99,11 +126,42 @@ pub fn Cache.collect(
   }
 
   // A block may have been freed and reused since, and then its new page has to stay.
-  for block in blocks {
+  for at, block in blocks {
+    invariant (old out.current).is_prefix_of(out.current)
+    invariant every each: Block {
+      if blocks[..at].has(each) and (old @unsaved).get(each) is some(unsaved) and unsaved.op == op {
+        @unsaved.get(each) is none and is_among(out.current, each, unsaved.version.bytes())
+      } else {
+        identical(@unsaved.get(each), (old @unsaved).get(each))
+      }
+    }
+
     if @unsaved.get(block)?.op == op and @unsaved.remove(block) is some(unsaved) {
       out.current.push((block, (take unsaved.version).into_page()))
     }
   }
+}
+
+spec fn is_among(pages: [(Block, Page)], block: Block, bytes: [u8]) -> Bool {
+  any pair in pages { pair.0 == block and pair.1.value[..] == bytes }
+}
+
+spec fn Cache.holds(self, block: Block, op: OpId, page: [u8]) -> Bool {
+  @unsaved.get(block) is some(unsaved) and unsaved.op == op and unsaved.version.bytes() == page
+}
+
+// A file's byte is in its tail, in an unsaved page or on the disk. Past its end, it's 0.
+pub spec fn Cache.byte_at(self, disk: Disk, file: Contents, at: Int) -> u8 {
+  tail_start = file.size - file.tail.size
+  if at >= tail_start { return file.tail.get(at - tail_start) else 0 }
+  block = file.blocks.get(at / block_size) else return 0
+  unsaved = @unsaved.get(block) else return disk.byte_at(block, at % block_size)
+  unsaved.version.bytes().get(at % block_size) else 0
+}
+
+// The bytes are those of the file, from this offset on.
+pub spec fn Cache.shows(self, disk: Disk, file: Contents, from: Int, bytes: [u8]) -> Bool {
+  every i, byte in bytes { byte == @byte_at(disk, file, from + i) }
 }
 
 fn Cache.bytes(self, disk: Disk, block: Block) -> [u8] {
@@ -113,6 +171,12 @@ fn Cache.bytes(self, disk: Disk, block: Block) -> [u8] {
 // Reads part of one block of a file that has no pending write. The bytes are asked for first, so
 // that they're on their way while the list is made.
 pub inline fn read_saved(disk: Disk, file: Contents, from: Size, to: Size) -> List<u8>? {
+  claim if result is some(bytes) {
+    bytes.size == to - from and every i, byte in bytes {
+      byte == disk.byte_at(file.blocks[(from + i) / block_size], (from + i) % block_size)
+    }
+  }
+
   if from == to or to > file.size - file.tail.size { return none }
   start = from % block_size
   part = try disk.bytes(file.blocks[from / block_size]).slice(start, start + to - from)
@@ -121,9 +185,13 @@ pub inline fn read_saved(disk: Disk, file: Contents, from: Size, to: Size) -> Li
 }
 
 pub fn Cache.read(self, disk: Disk, file: Contents, from: Size, to: Size) -> List<u8> {
+  claim result.size == to - from and @shows(disk, file, from, result)
+
   var out = List<u8>()
   out.reserve_exact(to - from)
   @read_each(disk, file, from, to, (part, zeros) => {
+    invariant @shows(disk, file, from, out)
+
     out.extend(part)
     out.grow_by(zeros, 0)
   })
@@ -144,18 +212,63 @@ inline fn Cache.read_each(
 
   tail_start = file.size - file.tail.size
   stored_end = min(to, tail_start)
-  var at = from
-  while at < stored_end {
+  var done: Size = 0
+  while from + done < stored_end {
+    at = from + done
     bytes = @bytes(disk, file.blocks[at / block_size])
     start = at % block_size
     end = min(start + stored_end - at, block_size)
     part = bytes[min(start, bytes.size)..min(end, bytes.size)]
     prefetch(part)
     visit(part, end - start - part.size)
-    at += end - start
+    done += end - start
   }
 
+  at = from + done
   if at < to { visit(file.tail[at - tail_start..to - tail_start], 0) }
+}
+
+// A write, and the file as it was before. Its pages count from the first that it touches.
+spec data Change { cache: Cache, disk: Disk, file: Contents, offset: Int, bytes: List<u8> }
+
+spec fn Change.first(self) -> Int { min(@offset, @file.size) / block_size }
+spec fn Change.end(self) -> Int { @offset + @bytes.size }
+
+spec fn Change.size_of(self, page: Int) -> Int {
+  min(max(@file.size, @end()) - (@first() + page) * block_size, block_size)
+}
+
+spec fn Change.is_whole(self, page: Int) -> Bool { @size_of(page) == block_size }
+
+// The page has the bytes that were written, and around those, what the file had.
+spec fn Change.leaves(self, page: Int, found: [u8]) -> Bool {
+  found.size == @size_of(page) and every i, byte in found {
+    at = (@first() + page) * block_size + i
+    byte
+      == if @offset <= at < @end() {
+        @bytes[at - @offset]
+      } else {
+        @cache.byte_at(@disk, @file, at)
+      }
+  }
+}
+
+// There's a block for each page, and no two pages share one, before the write or after it.
+spec fn Change.fits(self, blocks: [Block]) -> Bool {
+  @first() + blocks.size == @end().ceil_div(block_size) and every later in 0..blocks.size {
+    every page in 0..later {
+      blocks[page] != blocks[later]
+        and if @file.blocks.get(@first() + later) is some(replaced) {
+          blocks[page] != replaced and @file.blocks.get(@first() + page) != replaced
+        }
+    }
+  }
+}
+
+spec fn Cache.has_page(self, block: Block, op: OpId, change: Change, page: Int) -> Bool {
+  @unsaved.get(block) is some(unsaved)
+    and unsaved.op == op
+    and change.leaves(page, unsaved.version.bytes())
 }
 
 // Keeps what a write leaves in each page that it touches, given a block for each, and returns the
@@ -171,6 +284,13 @@ pub fn Cache.write(
   blocks: [Block],
   edit patches: List<u8>,
 ) -> List<u8> {
+  spec change = Change { cache: old self, disk, file, offset, bytes }
+  claim if change.fits(blocks) {
+    every i, block in blocks {
+      if change.is_whole(i) { @has_page(block, op, change, i) } else { change.leaves(i, result) }
+    }
+  }
+
   end = offset + bytes.size
   first = min(offset, file.size) / block_size
   if file.size % block_size == 0 and offset == file.size and bytes.size < block_size {
@@ -179,6 +299,18 @@ pub fn Cache.write(
 
   var page = [u8(0); block_size]
   for i, block in blocks {
+    invariant if change.fits(blocks) {
+      every done in 0..i {
+        change.is_whole(done) and @has_page(blocks[done], op, change, done)
+      }
+    }
+
+    invariant if change.fits(blocks) {
+      every later in first + i..min(first + blocks.size, file.blocks.size) {
+        identical(@unsaved.get(file.blocks[later]), (old @unsaved).get(file.blocks[later]))
+      }
+    }
+
     from = (first + i) * block_size
     to = min(from + block_size, max(file.size, end))
     if file.size <= from and from + block_size <= offset {
@@ -213,8 +345,12 @@ pub fn Cache.write(
 
 // What lies past the file's end is read as zeros.
 fn Cache.read_into(self, edit out: [u8], disk: Disk, file: Contents, from: Size) {
+  claim @shows(disk, file, from, out)
+
   var filled: Size = 0
   @read_each(disk, file, min(from, file.size), min(from + out.size, file.size), (part, zeros) => {
+    invariant filled <= out.size and @shows(disk, file, from, out[..filled])
+
     out[filled..][..part.size].copy_from(part)
     out[filled + part.size..][..zeros].fill(0)
     filled += part.size + zeros
@@ -232,6 +368,20 @@ inline fn Cache.patch(
   page: [u8],
   edit patches: List<u8>,
 ) -> Bool {
+  claim if result {
+    replaced is some(base)
+      and (old @unsaved).get(base) is some(before)
+      and (old patches).is_prefix_of(patches)
+      and is_patch(patches[old patches.size..], block, base, before.version.bytes(), page)
+  } else {
+    identical(self, old self) and patches == old patches
+  }
+
+  claim if result { @holds(block, op, page) }
+  claim every other: Block {
+    other == block or other == replaced or identical(@unsaved.get(other), (old @unsaved).get(other))
+  }
+
   base = replaced else return false
   start = patches.size
   before = @unsaved.get(base) else return false

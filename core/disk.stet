@@ -36,6 +36,8 @@ pub type Disk {
   steps_until_cut: Size? = none,
   has_power: Bool = true,
 }
+  claim every byte in @zeros.value { byte == 0 }
+  claim every block: Block { (@short.get(block)?.size else 0) <= block_size }
 
 // Pads the bytes with zeros to fill a block.
 pub fn page_of(bytes: [u8]) -> Page {
@@ -72,6 +74,11 @@ pub inline fn prefetch(bytes: [u8]) {
 pub fn Disk.new(block_count: u32) -> Disk { Disk { block_count } }
 
 pub fn Disk.read(self, block: Block) -> Image { image_of(@bytes(block)) }
+
+pub spec fn Disk.byte_at(self, block: Block, at: Int) -> u8 {
+  if @whole.get(block) is some(page) { return page.value.get(at) else 0 }
+  @short.get(block)?.get(at) else 0
+}
 
 // These may stop short of the block's end.
 internal fn Disk.bytes(self, block: Block) -> [u8] {
