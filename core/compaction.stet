@@ -11,17 +11,22 @@ import ./table { Entry, Table, Writer }
 import ./tree { Body, NodeId }
 
 // A new table, and the files whose tails have to be written to their blocks along with it.
-pub data Compaction { table: Table, with_tails: List<Contents> }
+pub type Compaction { pub readonly table: Table, pub readonly with_tails: List<Contents> }
+  claim @table.is_sound()
 
 data Node { folder: NodeId, name: Text, body: Body }
 type Nodes = Map<NodeId, Node>
 
 // Names aren't looked up here, so a node that a move replaces needs a record that removes it.
 pub fn Compaction.of(table: Table, batches: [[u8]]) -> Compaction fails Problem {
+  proved require table.is_sound()
+
   changing = changed_entries(batches)
   (start, rest) = table.reopen_before(changing)
   var out = start, input = cursor.new(rest), nodes = Nodes()
   while not input.is_at_end() {
+    invariant out.is_sound()
+
     // If a folder's entry goes to the end, so do those of everything in it.
     entry = Entry.read(edit input)
     if changing.has(entry.id) or nodes.has(entry.folder) {
@@ -76,8 +81,13 @@ fn apply(edit nodes: Nodes, record: Record, edit freed: List<Block>) {
 
 // Returns the files that have tails.
 fn put_folders_first(edit out: Writer, take nodes: Nodes) -> List<Contents> {
+  proved require out.is_sound()
+  claim out.is_sound()
+
   var with_tails = List<Contents>(), lineage = List<(NodeId, Node)>()
   for id in nodes.keys() {
+    invariant out.is_sound()
+
     var at = id
     while nodes.swap_remove(at) is some(node) {
       folder = node.folder
@@ -86,6 +96,8 @@ fn put_folders_first(edit out: Writer, take nodes: Nodes) -> List<Contents> {
     }
 
     while lineage.pop() is some((next, node)) {
+      invariant out.is_sound()
+
       out.put_node(next, Link { folder: node.folder, name: node.name }, node.body)
       if take node.body is :file(contents) and not contents.tail.is_empty() {
         with_tails.push(contents)

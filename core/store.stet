@@ -10,6 +10,7 @@ import ./loader { Loader }
 import ./log { CommitLog }
 import ./problem { Problem }
 import ./replay { Saved }
+import ./rows { is_whole }
 import ./table { Table, decode, table_size }
 import ./tree { Tree }
 
@@ -23,6 +24,7 @@ pub type Store {
   pub readonly table: Table = Table {},
   pub readonly logged: List<u8> = [],
 }
+  claim @table.is_sound()
 
 pub fn Store.format(layout: Layout) -> Store fails Problem {
   if not layout.is_possible() { fail :bad_layout }
@@ -55,6 +57,8 @@ pub fn Store.mount(take disk: Disk) -> (Store, Tree) fails Problem {
 }
 
 fn check_and_decode(table: Table) -> Loader fails Problem {
+  claim if succeeds { is_whole(table.content()) }
+
   bytes = table.bytes(0, table.size)
   if crc.crc32c(0, bytes) != table.crc { fail :damaged }
   decode(bytes)
@@ -102,6 +106,8 @@ pub fn Store.save_tree(edit self, take pages: Pages, tree: Tree) fails Problem {
 
 // Replaces all that's saved with this table, and empties the log. That counts as the next commit.
 fn Store.save_table(edit self, take table: Table) fails Problem {
+  proved require table.is_sound()
+
   header = Header {
     layout: @header.layout,
     slot: 1 - @header.slot,
