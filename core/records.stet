@@ -8,6 +8,10 @@ import cursor { Cursor }
 import leb128
 import ./contents { Write }
 import ./disk { Block }
+import ./logged {
+  Logged, Spot, encoded, encoded_blocks, first_blocks, first_bytes, first_number, first_record,
+  first_spot, numbers, run_size,
+}
 import ./problem { Problem }
 import ./tree { Kind, NodeId }
 
@@ -28,6 +32,8 @@ table tag_of(change: Change) -> Tag {
 }
 
 pub fn put(edit out: List<u8>, record: Record) {
+  claim out == old out + encoded(record)
+
   out.push(u8(Int(tag_of(record.change))))
   leb128.put(edit out, u64(record.node))
   match record.change {
@@ -46,8 +52,13 @@ pub fn put(edit out: List<u8>, record: Record) {
 }
 
 fn put_blocks(edit out: List<u8>, blocks: [Block]) {
+  claim out == old out + encoded_blocks(blocks)
+
   var start = 0
   for end in 1..=blocks.size {
+    invariant start < end and (start == blocks.size or run_size(blocks[start..]) >= end - start)
+    invariant out + encoded_blocks(blocks[start..]) == old out + encoded_blocks(blocks)
+
     if end < blocks.size and blocks[end] == Int(blocks[end - 1]) + 1 { continue }
     leb128.put(edit out, u64(end - start))
     leb128.put(edit out, blocks[start])
@@ -57,51 +68,86 @@ fn put_blocks(edit out: List<u8>, blocks: [Block]) {
   out.push(0)
 }
 
-// The disk's block count keeps a few bad bytes from asking for a huge list of blocks.
 pub fn read_each<E>(bytes: [u8], block_count: u32, visit: fn(Record) fails E) fails Problem | E {
   var input = cursor.new(bytes), blocks = List<Block>()
-  while not input.is_at_end() {
-    tag = Tag.all.get(input.u8() catch _ { fail Problem.damaged }) else fail Problem.damaged
-    node = read_size(edit input)
-    change: Change = match tag {
-      :create_file => :create(read_link(edit input), :file)
-      :create_folder => :create(read_link(edit input), :folder)
-      :move => :move(read_link(edit input))
-      :remove => :remove
-      :write => {
-        size = read_size(edit input)
-        first = read_size(edit input)
-        read_blocks(edit input, block_count, edit blocks)
-        :write(Write { size, first, blocks, tail: read_bytes(edit input) })
-      }
-    }
+  while not input.is_at_end() { read_next(edit input, block_count, edit blocks, visit) }
+}
 
-    visit(Record { node, change })
+// A write's blocks are kept in the list. The disk's block count keeps a few bad bytes from asking
+// for a huge one.
+inline fn read_next<E>(
+  edit input: Cursor,
+  block_count: u32,
+  edit blocks: List<Block>,
+  visit: fn(Record) fails E,
+) fails Problem | E {
+  claim if succeeds {
+    first_record(old input.rest) is some((_, rest)) and rest == input.rest
   }
+
+  tag = Tag.all.get(input.u8() catch _ { fail Problem.damaged }) else fail Problem.damaged
+  node = read_size(edit input)
+  change: Change = match tag {
+    :create_file => :create(read_link(edit input), :file)
+    :create_folder => :create(read_link(edit input), :folder)
+    :move => :move(read_link(edit input))
+    :remove => :remove
+    :write => {
+      size = read_size(edit input)
+      first = read_size(edit input)
+      read_blocks(edit input, block_count, edit blocks)
+      :write(Write { size, first, blocks, tail: read_bytes(edit input) })
+    }
+  }
+
+  // What's visited is the first record in the input.
+  record = Record { node, change }
+  prove first_record(old input.rest) == (Logged.of(record), input.rest)
+  visit(record)
 }
 
 inline fn read_size(edit input: Cursor) -> Size fails Problem {
+  claim if succeeds { first_number(old input.rest) == (Int(result), input.rest) }
+
   input.varint_size() catch _ { fail :damaged }
 }
 
 inline fn read_bytes(edit input: Cursor) -> [u8] fails Problem {
+  claim if succeeds { first_bytes(old input.rest) == (result, input.rest) }
+
   input.length_prefixed() catch _ { fail :damaged }
 }
 
 fn read_link(edit input: Cursor) -> Link fails Problem {
+  claim if succeeds {
+    first_spot(old input.rest)
+      == (Spot { folder: result.folder, name: result.name.bytes }, input.rest)
+  }
+
   folder = read_size(edit input)
   Link { folder, name: read_bytes(edit input).utf8() else fail :damaged }
 }
 
 inline fn read_blocks(edit input: Cursor, block_count: u32, edit blocks: List<Block>)
     fails Problem {
+  claim if succeeds {
+    first_blocks([], old input.rest) == (numbers(blocks), input.rest)
+  }
+
   blocks.clear()
   loop {
+    invariant first_blocks([], old input.rest) == first_blocks(numbers(blocks), input.rest)
+
     length = read_size(edit input)
     if length == 0 { return }
     start = read_size(edit input)
     if max(start, blocks.size) + length > block_count { fail :damaged }
-    for block in start..start + length { blocks.push(u32(block)) }
+    spec earlier = numbers(blocks)
+    for block in start..start + length {
+      invariant numbers(blocks) == earlier + range_list(start, block)
+
+      blocks.push(u32(block))
+    }
   }
 }
 
