@@ -2,11 +2,18 @@
 //
 // The entries that change go at the end. Busy files therefore gather there, and the next compaction
 // can share all the pages before them, however many other files the volume has.
+part proofs/compaction
+
 import cursor
-import ./contents { Contents }
+import ./contents { Contents, Shape }
 import ./disk { Block }
+import ./logged { Logged, Spot, records_in }
 import ./problem { Problem }
 import ./records { Link, Record }
+import ./rows { Row, row_of, rows_in }
+import ./states {
+  State, all_in, first_use, has_distinct_ids, is_stored, next_state, replayed, state_in, state_of,
+}
 import ./table { Entry, Table, Writer }
 import ./tree { Body, NodeId }
 
@@ -20,28 +27,30 @@ type Nodes = Map<NodeId, Node>
 // Names aren't looked up here, so a node that a move replaces needs a record that removes it.
 pub fn Compaction.of(table: Table, batches: [[u8]]) -> Compaction fails Problem {
   proved require table.is_sound()
+  spec all = all_in(batches)
 
-  changing = changed_entries(batches)
-  (start, rest) = table.reopen_before(changing)
-  var out = start, input = cursor.new(rest), nodes = Nodes()
-  while not input.is_at_end() {
-    invariant out.is_sound()
-
-    // If a folder's entry goes to the end, so do those of everything in it.
-    entry = Entry.read(edit input)
-    if changing.has(entry.id) or nodes.has(entry.folder) {
-      nodes[entry.id] = Node { folder: entry.folder, name: entry.link().name, body: entry.body() }
-    } else {
-      out.put_entry(entry)
+  // Each node has one entry, which says what the records leave of it. Its tail is written too.
+  claim if succeeds and has_distinct_ids(table.rows(), all) {
+    result.table.rows().all_distinct(row => row.id) and every id: NodeId {
+      is_stored(
+        replayed(state_in(table.rows(), id), id, all),
+        id,
+        result.table.rows(),
+        result.with_tails,
+      )
     }
   }
 
-  var freed = List<Block>()
-  for batch in batches {
-    records.read_own(batch, record => apply(edit nodes, record, edit freed))
+  var (out, nodes) = take_out(table, changed_entries(batches))
+  spec kept = out.rows()
+  spec first = nodes
+  apply_all(edit nodes, batches)
+  spec last = nodes
+  with_tails = put_folders_first(edit out, nodes)
+  proof if has_distinct_ids(table.rows(), all) {
+    nothing_is_lost(table.rows(), all, kept, first, last, out.rows(), with_tails)
   }
 
-  with_tails = put_folders_first(edit out, nodes)
   Compaction { table: out.finish(), with_tails }
 }
 
@@ -49,18 +58,98 @@ pub fn Compaction.writes(self) -> Int { @with_tails.size + @table.pages.size + 1
 
 // The nodes that the records change, apart from those that they create.
 fn changed_entries(batches: [[u8]]) -> Set<NodeId> {
-  var seen = Set<NodeId>(), changed = Set<NodeId>()
-  for batch in batches {
-    records.read_own(batch, record => {
-      if seen.add(record.node) and record.change is not :create(_, _) { changed.add(record.node) }
-    })
+  claim every id: NodeId {
+    result.has(id) == (first_use(all_in(batches), id) is :changes)
+  }
+
+  var seen = Set<NodeId>(), changed = Set<NodeId>(), blocks = List<Block>()
+  spec var done: [Logged] = []
+  for at, batch in batches {
+    invariant done == all_in(batches[..at]) and are_uses(done, seen, changed)
+
+    var input = cursor.new(batch)
+    while not input.is_at_end() {
+      invariant done + records_in(input.rest) == all_in(batches[..=at])
+        and are_uses(done, seen, changed)
+
+      records.read_next_own(edit input, edit blocks, record => {
+        if seen.add(record.node) and record.change is not :create(_, _) { changed.add(record.node) }
+        spec done = done + [Logged.of(record)]
+      })
+    }
   }
 
   changed
 }
 
+// Returns a writer with the entries that stay where they are, and the nodes of the rest.
+fn take_out(table: Table, changing: Set<NodeId>) -> (Writer, Nodes) fails Problem {
+  proved require table.is_sound()
+  claim if succeeds { result.0.is_sound() }
+  claim if succeeds and table.rows().all_distinct(row => row.id) {
+    is_shared_out(table.rows(), result.0.rows(), result.1) and every row in result.0.rows() {
+      every id in changing { row.id != id }
+    }
+  }
+
+  (start, rest) = table.reopen_before(changing)
+  var out = start, input = cursor.new(rest), nodes = Nodes()
+  spec var done = out.rows()
+  while not input.is_at_end() {
+    invariant out.is_sound() and done + rows_in(input.rest) == table.rows()
+    invariant if table.rows().all_distinct(row => row.id) {
+      is_shared_out(done, out.rows(), nodes) and every row in out.rows() {
+        every id in changing { row.id != id }
+      }
+    }
+
+    // If a folder's entry goes to the end, so do those of everything in it.
+    entry = Entry.read(edit input)
+    prove if table.rows().all_distinct(row => row.id) {
+      every i, row in done { table.rows()[i] == row and row.id != entry.id }
+    } by {
+      prove table.rows()[done.size] == row_of(entry.bytes)
+    }
+
+    if changing.has(entry.id) or nodes.has(entry.folder) {
+      nodes[entry.id] = Node { folder: entry.folder, name: entry.link().name, body: entry.body() }
+    } else {
+      out.put_entry(entry)
+    }
+
+    spec done = done + [row_of(entry.bytes)]
+  }
+
+  (out, nodes)
+}
+
+fn apply_all(edit nodes: Nodes, batches: [[u8]]) {
+  claim follows(nodes, old nodes, all_in(batches))
+
+  var blocks = List<Block>(), freed = List<Block>()
+  spec var done: [Logged] = []
+  for at, batch in batches {
+    invariant done == all_in(batches[..at]) and follows(nodes, old nodes, done)
+
+    var input = cursor.new(batch)
+    while not input.is_at_end() {
+      invariant done + records_in(input.rest) == all_in(batches[..=at])
+        and follows(nodes, old nodes, done)
+
+      records.read_next_own(edit input, edit blocks, record => {
+        apply(edit nodes, record, edit freed)
+        spec done = done + [Logged.of(record)]
+      })
+    }
+  }
+}
+
 // The records have all been accepted by a tree already.
 fn apply(edit nodes: Nodes, record: Record, edit freed: List<Block>) {
+  claim every id: NodeId {
+    state_at(nodes, id) == next_state(state_at(old nodes, id), id, Logged.of(record))
+  }
+
   match record.change {
     :create(link, kind) => nodes[record.node] = Node {
       folder: link.folder,
@@ -82,14 +171,23 @@ fn apply(edit nodes: Nodes, record: Record, edit freed: List<Block>) {
 // Returns the files that have tails.
 fn put_folders_first(edit out: Writer, take nodes: Nodes) -> List<Contents> {
   proved require out.is_sound()
-  claim out.is_sound()
+  spec first = (old out).rows()
+  claim out.is_sound() and are_added(first, out.rows(), result, old nodes, [], Nodes())
 
   var with_tails = List<Contents>(), lineage = List<(NodeId, Node)>()
-  for id in nodes.keys() {
+  ids = nodes.keys()
+  for done, id in ids {
     invariant out.is_sound()
+      and lineage.is_empty()
+      and are_added(first, out.rows(), with_tails, old nodes, lineage, nodes)
+    invariant every earlier in ids[..done] { not nodes.has(earlier) }
 
     var at = id
     while nodes.swap_remove(at) is some(node) {
+      invariant are_added(first, out.rows(), with_tails, old nodes, lineage, nodes)
+      invariant (at == id or not nodes.has(id))
+        and every earlier in ids[..done] { not nodes.has(earlier) }
+
       folder = node.folder
       lineage.push((at, node))
       at = folder
@@ -97,6 +195,7 @@ fn put_folders_first(edit out: Writer, take nodes: Nodes) -> List<Contents> {
 
     while lineage.pop() is some((next, node)) {
       invariant out.is_sound()
+        and are_added(first, out.rows(), with_tails, old nodes, lineage, nodes)
 
       out.put_node(next, Link { folder: node.folder, name: node.name }, node.body)
       if take node.body is :file(contents) and not contents.tail.is_empty() {

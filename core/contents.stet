@@ -3,6 +3,7 @@
 // Whole pages are stored in blocks. What's written to a file's last, partial page is its tail,
 // which travels inside the record, so that a small append needs no write but the record's own.
 import ./disk { Block, block_size, blocks_for }
+import ./logged { Placement, numbers }
 
 // The tail is the file's last bytes, if they haven't been written to its last block yet.
 pub data Contents { size: Size = 0, blocks: List<Block> = [], tail: List<u8> = [] }
@@ -10,6 +11,25 @@ pub data Contents { size: Size = 0, blocks: List<Block> = [], tail: List<u8> = [
 // Gives a file this size, puts its pages from `first` on in these blocks, and makes `tail` its last
 // bytes. An append, an overwrite and a resize are each one of these.
 pub data Write { size: Size, first: Size, blocks: [Block] = [], tail: [u8] = [] }
+
+// Contents, as claims see them.
+pub spec data Shape { size: Int = 0, blocks: List<Int> = [], tail: List<u8> = [] }
+
+pub spec fn Contents.shape(self) -> Shape {
+  Shape { size: @size, blocks: numbers(@blocks), tail: @tail }
+}
+
+// Each page stays in its block unless the write places it or cuts it off. So does the old tail, as
+// far as it comes before the new one.
+pub spec fn Shape.after(self, write: Placement) -> Shape {
+  pages = write.size.ceil_div(block_size)
+  end = write.first + write.blocks.size
+  blocks =
+    range_list(0, pages).map(at => write.blocks.get(at - write.first) else @blocks.get(at) else 0)
+  keeps_tail = @size.ceil_div(block_size) == pages and (write.blocks.is_empty() or end != pages)
+  kept = if keeps_tail { write.size - write.tail.size - (@size - @tail.size) } else { 0 }
+  Shape { size: write.size, blocks, tail: @tail[..max(min(kept, @tail.size), 0)] + write.tail }
+}
 
 pub fn Write.cut_to(size: Size) -> Write { Write { size, first: blocks_for(size) } }
 
@@ -34,6 +54,7 @@ pub fn Contents.accepts(self, write: Write) -> Bool {
 // Adds the blocks that the file no longer uses to `freed`.
 pub fn Contents.apply(edit self, write: Write, edit freed: List<Block>) {
   require @accepts(write)
+  claim @shape() == (old self).shape().after(Placement.of(write))
 
   kept = blocks_for(write.size)
   if kept < @blocks.size {

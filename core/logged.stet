@@ -19,15 +19,19 @@ pub spec fn Logged.of(record: Record) -> Logged {
     :create(link, kind) => :create(Spot { folder: link.folder, name: link.name.bytes }, kind)
     :move(link) => :move(Spot { folder: link.folder, name: link.name.bytes })
     :remove => :remove
-    :write(write) => :write(Placement {
-      size: write.size,
-      first: write.first,
-      blocks: numbers(write.blocks),
-      tail: write.tail,
-    })
+    :write(write) => :write(Placement.of(write))
   }
 
   Logged { node: record.node, effect }
+}
+
+pub spec fn Placement.of(write: Write) -> Placement {
+  Placement {
+    size: write.size,
+    first: write.first,
+    blocks: numbers(write.blocks),
+    tail: write.tail,
+  }
 }
 
 pub spec fn numbers(blocks: [Block]) -> [Int] { blocks.map(block => Int(block)) }

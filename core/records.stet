@@ -156,6 +156,12 @@ pub fn read_own(bytes: [u8], visit: fn(Record)) {
   read_each(bytes, u32.max_value(), visit) catch _ { panic("these records are sound") }
 }
 
+pub inline fn read_next_own(edit input: Cursor, edit blocks: List<Block>, visit: fn(Record)) {
+  read_next(edit input, u32.max_value(), edit blocks, visit) catch _ {
+    panic("this record is sound")
+  }
+}
+
 // The id of the node that a record of this program's own is about.
 pub fn node_of(record: [u8]) -> NodeId {
   var at = 1
