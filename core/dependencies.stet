@@ -1,5 +1,6 @@
 // The rules for what an operation, or a sync, depends on. Space adds those about reuse.
-import ./graph { Need, OpId, Reason }
+import ./graph { Need, OpId, Reason, is_on }
+import ./things { Reliance, Steps, Thing, above, all_of, root_is_top, vacancy }
 import ./tree { Index, Kind, Place, Tree, root }
 
 // The latest pending operation to touch each thing. That one needs those before it in turn.
@@ -23,20 +24,56 @@ pub fn Latest.new() -> Latest { Latest {} }
 pub inline fn Latest.last_write(self, node: Index) -> OpId? { @nodes.get(node)?.contents }
 inline fn Latest.last_move(self, node: Index) -> OpId? { @nodes.get(node)?.place }
 
+// Whether the operation is the latest to touch the thing, or for a listing, one of its names.
+pub spec fn Latest.has(self, thing: Thing, op: OpId) -> Bool {
+  marks = @nodes.get(thing.node()) else return false
+  match thing {
+    :bytes(_) => marks.contents == op
+    :place(_) => marks.place == op
+    :listing(_) => marks.changes is some(changes) and any entry in changes.list { entry.op == op }
+    :vacancy(_, name) => marks.changes is some(changes) and changes.vacater(name) == op
+  }
+}
+
+spec fn Changes.vacater(self, name: Text) -> OpId? { @list.get(try @vacated.get(name))?.op }
+
+// Whether it's the latest to touch anything that's relied on.
+pub spec fn Latest.has_any(self, tree: Tree, reliance: Reliance, op: OpId) -> Bool {
+  (any thing in reliance.things { @has(thing, op) })
+    or any steps: Steps { @has_moved(tree, reliance.folder, steps.count, op) }
+}
+
+pub spec fn Latest.has_moved(self, tree: Tree, folder: Index, count: Int, op: OpId) -> Bool {
+  count >= 0 and above(tree, folder, count) != root and @has(:place(above(tree, folder, count)), op)
+}
+
+// The needs are for just those operations.
+pub spec fn Latest.are_needs(self, tree: Tree, reliance: Reliance, needs: [Need]) -> Bool {
+  every op: OpId { is_on(needs, op) == @has_any(tree, reliance, op) }
+}
+
 // In each of these, the tree is as it was before the operation.
 
 pub fn Latest.needs_of_create(self, tree: Tree, place: Place) -> List<Need> {
+  claim @are_needs(tree, Reliance.of_create(place), result)
+
   var needs = List<Need>()
   @need_vacancy(edit needs, tree, place)
   needs
 }
 
 pub fn Latest.needs_of_write(self, node: Index) -> List<Need> {
+  claim every op: OpId { is_on(result, op) == @has(:bytes(node), op) }
+
   on = @last_write(node) else return []
   [Need { on, reason: :contents }]
 }
 
 pub fn Latest.needs_of_removal(self, node: Index) -> List<Need> {
+  claim every op: OpId {
+    is_on(result, op) == any thing in all_of(node) { @has(thing, op) }
+  }
+
   var needs = List<Need>()
   @need_node(edit needs, node)
   needs
@@ -49,6 +86,8 @@ pub fn Latest.needs_of_move(
   place: Place,
   occupant: Index?,
 ) -> List<Need> {
+  claim @are_needs(tree, Reliance.of_move(node, place, occupant), result)
+
   var needs = List<Need>()
   need(edit needs, @last_move(node), :name)
   if occupant is some(replaced) {
@@ -67,6 +106,8 @@ pub fn Latest.needs_of_move(
 
 // What has to be saved for a crash to leave this node at its path, with its bytes or its entries.
 pub fn Latest.needs_of_sync(self, tree: Tree, node: Index) -> List<Need> {
+  claim @are_needs(tree, Reliance.of_sync(tree, node), result)
+
   var needs = List<Need>()
   @need_node(edit needs, node)
   @need_path(edit needs, tree, tree.node(node).folder)
@@ -80,6 +121,10 @@ fn Latest.need_node(self, edit needs: List<Need>, node: Index) {
 }
 
 fn Latest.need_entries(self, edit needs: List<Need>, folder: Index) {
+  claim every op: OpId {
+    is_on(needs, op) == (is_on(old needs, op) or @has(:listing(folder), op))
+  }
+
   changes = @nodes.get(folder)?.changes else return
   for entry in changes.list { need(edit needs, entry.op, :folder_entry) }
 }
@@ -95,10 +140,35 @@ fn Latest.need_vacancy(self, edit needs: List<Need>, tree: Tree, place: Place) {
 
 // It takes every folder up to the root, or two moves saved out of order could make a cycle.
 fn Latest.need_path(self, edit needs: List<Need>, tree: Tree, folder: Index) {
+  claim every op: OpId {
+    is_on(needs, op)
+      == (is_on(old needs, op) or any steps: Steps { @has_moved(tree, folder, steps.count, op) })
+  }
+
   var at = folder
+  spec var done = Steps { count: 0 }
   while at != root {
+    invariant done.count >= 0 and at == above(tree, folder, done.count)
+    invariant every op: OpId {
+      is_on(needs, op)
+        == (is_on(old needs, op) or any steps: Steps {
+          steps.count < done.count and @has_moved(tree, folder, steps.count, op)
+        })
+    }
+
     need(edit needs, @last_move(at), :parent_folder)
+    prove every op: OpId {
+      (@last_move(at) == op) == @has_moved(tree, folder, done.count, op)
+    }
+
     at = tree.node(at).folder
+    spec done = Steps { count: done.count + 1 }
+  }
+
+  prove every steps: Steps {
+    steps.count < done.count or above(tree, folder, steps.count) == root
+  } by {
+    if steps.count >= done.count { root_is_top(tree, folder, done.count, steps.count) }
   }
 }
 

@@ -18,6 +18,10 @@ pub table Reason   | explanation: Str {
 
 pub data Need { on: OpId, reason: Reason }
 
+pub spec fn is_on(needs: [Need], id: Int) -> Bool {
+  any need in needs { need.on == id }
+}
+
 // What pulled an operation in: another one, or with none, the sync itself.
 pub data Cause { needed_by: OpId?, reason: Reason }
 pub type Causes = Map<OpId, Cause>

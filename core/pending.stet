@@ -124,6 +124,12 @@ pub fn Pending.freed(self, op: Op) -> [Block] {
   @blocks[op.blocks_at + op.page_count..][..op.freed_count]
 }
 
+pub spec fn Pending.has_freed(self, id: OpId, block: Block) -> Bool {
+  op = @ops.get(id) else return false
+  start = op.blocks_at + op.page_count
+  any at in start..min(start + op.freed_count, @blocks.size) { @blocks[at] == block }
+}
+
 // A rename has two paths, and for anything else the second is empty.
 pub inline fn Pending.paths(self, op: Op) -> (Str, Str) {
   both = @bytes[op.at..][..op.paths_size].utf8() else panic("paths are stored as they came")

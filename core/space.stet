@@ -21,6 +21,8 @@ Holder is Ordered
 type Holders { queue: Heap<Holder> = Heap(), listed_until: OpId = 0 }
 
 fn Holders.cheapest(edit self, pending: Pending, holds: fn(Facts) -> Bool) -> OpId {
+  claim pending.ops.get(result) is some(op) and holds(op.facts)
+
   if @queue.size > 2 * pending.ops.size {
     @queue.retain(holder => pending.ops.has(holder.op), (a, b) => a < b)
   }
@@ -82,6 +84,19 @@ pub fn Space.left_by(tree: Tree, layout: Layout) -> Space fails Problem {
   }
 }
 
+// Each block was unused, or comes with a need for the operation that freed it. Each need is for one
+// that freed some of the blocks.
+spec fn Space.accounts_for(self, pending: Pending, blocks: [Block], needs: [Need]) -> Bool {
+  (every block in blocks {
+    @recycled.has(block)
+      or @untouched <= block < @block_count
+      or any need in needs { pending.has_freed(need.on, block) }
+  })
+    and every need in needs {
+      need.reason is :reused_blocks and any block in blocks { pending.has_freed(need.on, block) }
+    }
+}
+
 pub fn Space.take_blocks(
   edit self,
   count: Size,
@@ -90,6 +105,12 @@ pub fn Space.take_blocks(
   edit blocks: List<Block>,
 ) {
   require count <= @free_blocks
+  claim (old blocks).is_prefix_of(blocks)
+    and blocks.size == old blocks.size + count
+    and (old needs).is_prefix_of(needs)
+  claim (old self).accounts_for(old pending, blocks[old blocks.size..], needs[old needs.size..])
+  claim if count <= old @recycled.size + old @block_count - old @untouched { needs == old needs }
+  claim every id: OpId { pending.ops.has(id) == (old pending.ops).has(id) }
 
   @free_blocks -= count
   end = blocks.size + count
@@ -103,6 +124,21 @@ pub fn Space.take_blocks(
   }
 
   while blocks.size < end {
+    invariant every id: OpId {
+      pending.ops.has(id) == (old pending.ops).has(id) and every block: Block {
+        pending.has_freed(id, block) == (old pending).has_freed(id, block)
+      }
+    }
+
+    invariant (old blocks).is_prefix_of(blocks)
+      and (old needs).is_prefix_of(needs)
+      and blocks.size <= end
+    invariant (old self).accounts_for(
+      old pending,
+      blocks[old blocks.size..],
+      needs[old needs.size..],
+    )
+
     id = @block_holders.cheapest(pending, facts => facts.held_blocks > 0)
     needs.push(Need { on: id, reason: :reused_blocks })
     op = pending.ops.at(id)
@@ -112,13 +148,39 @@ pub fn Space.take_blocks(
   }
 }
 
+spec fn holds_name_room(pending: Pending, id: OpId) -> Bool {
+  pending.ops.get(id) is some(op) and op.facts.held_name_room > 0
+}
+
 pub fn Space.take_name_room(edit self, size: Size, edit pending: Pending, edit needs: List<Need>) {
   require size <= @free_name_room
+  claim (old needs).is_prefix_of(needs)
+    and (needs.size == old needs.size) == (size <= old @unused_name_room)
+  claim every need in needs[old needs.size..] {
+    need.reason is :reused_name_room and holds_name_room(old pending, need.on)
+  }
+
+  claim every id: OpId { pending.ops.has(id) == (old pending.ops).has(id) }
 
   @free_name_room -= size
   var missing = size - @unused_name_room
   @unused_name_room = max(-missing, 0)
   while missing > 0 {
+    invariant if needs.size == old needs.size {
+      missing == size - old @unused_name_room
+    } else {
+      size > old @unused_name_room
+    }
+
+    invariant every id: OpId {
+      pending.ops.has(id) == (old pending.ops).has(id)
+        and (not holds_name_room(pending, id) or holds_name_room(old pending, id))
+    }
+
+    invariant (old needs).is_prefix_of(needs) and every need in needs[old needs.size..] {
+      need.reason is :reused_name_room and holds_name_room(old pending, need.on)
+    }
+
     id = @name_room_holders.cheapest(pending, facts => facts.held_name_room > 0)
     needs.push(Need { on: id, reason: :reused_name_room })
     missing -= pending.facts(id).held_name_room

@@ -1,0 +1,60 @@
+// What operations change and rely on, for the claims about dependencies. None of this runs.
+import ./tree { Index, Place, Tree, root }
+
+pub type Thing =
+  | bytes(Index)          // A file's bytes, which creating it changes too.
+  | place(Index)          // Where a node is.
+  | listing(Index)        // The names in a folder.
+  | vacancy(Index, Text)  // That a name in a folder is free.
+
+pub spec fn vacancy(place: Place) -> Thing { :vacancy(place.folder, place.name) }
+
+pub spec fn Thing.node(self) -> Index {
+  match self {
+    :bytes(node) | :place(node) | :listing(node) | :vacancy(node, _) => node
+  }
+}
+
+// Something relies on these things, and on where the folder is, and each folder above it.
+pub spec data Reliance { things: List<Thing>, folder: Index = root }
+
+pub spec fn Reliance.of_create(place: Place) -> Reliance {
+  Reliance { things: [vacancy(place)], folder: place.folder }
+}
+
+pub spec fn Reliance.of_write(node: Index) -> Reliance { Reliance { things: [:bytes(node)] } }
+pub spec fn Reliance.of_removal(node: Index) -> Reliance { Reliance { things: all_of(node) } }
+
+pub spec fn Reliance.of_move(node: Index, place: Place, occupant: Index?) -> Reliance {
+  things: [Thing] = if occupant is some(replaced) {
+    [:place(node), :bytes(node)] + all_of(replaced)
+  } else {
+    [:place(node), vacancy(place)]
+  }
+
+  Reliance { things, folder: place.folder }
+}
+
+pub spec fn Reliance.of_sync(tree: Tree, node: Index) -> Reliance {
+  Reliance { things: all_of(node), folder: folder_of(tree, node) }
+}
+
+pub spec fn all_of(node: Index) -> [Thing] { [:bytes(node), :place(node), :listing(node)] }
+
+pub spec fn folder_of(tree: Tree, node: Index) -> Index {
+  if tree.nodes.get(node) is some(some(it)) { it.folder } else { root }
+}
+
+pub spec data Steps { count: Int }
+
+// The folder that's this many steps above another, or else the root.
+pub spec fn above(tree: Tree, folder: Index, count: Int) -> Index {
+  if count <= 0 { return folder }
+  below = above(tree, folder, count - 1)
+  if below == root { root } else { folder_of(tree, below) }
+}
+
+pub proof fn root_is_top(tree: Tree, folder: Index, count: Int, later: Int) {
+  require 0 <= count <= later, above(tree, folder, count) == root
+  claim above(tree, folder, later) == root
+}
