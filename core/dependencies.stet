@@ -1,6 +1,6 @@
 // The rules for what an operation, or a sync, depends on. Space adds those about reuse.
 import ./graph { Need, OpId, Reason, is_on }
-import ./things { Reliance, Steps, Thing, above, all_of, root_is_top, vacancy }
+import ./things { Reliance, Step, Steps, Thing, above, all_of, root_is_top, vacancy }
 import ./tree { Index, Kind, Place, Tree, root }
 
 // The latest pending operation to touch each thing. That one needs those before it in turn.
@@ -176,11 +176,48 @@ inline fn need(edit needs: List<Need>, op: OpId?, reason: Reason) {
   if op is some(on) { needs.push(Need { on, reason }) }
 }
 
+// Each vacated name and its entry point to each other.
+pub spec fn Latest.is_sound(self) -> Bool {
+  every marks in @nodes { marks.changes is not some(changes) or changes.is_sound() }
+}
+
+spec fn Changes.is_sound(self) -> Bool {
+  (every name, at in @vacated {
+    @list.get(at)?.holder is some(:vacated(held)) and held.value == name
+  })
+    and every at, entry in @list {
+      entry.holder is not :vacated(name) or @vacated.get(name.value) == at
+    }
+}
+
+// The step's operation is now the latest for what it changed, and nothing else is new. Any that it
+// displaced was the latest for something that it relied on, unless that thing has ended.
+pub spec fn Latest.follows(self, before: Latest, step: Step, relied: [Thing]) -> Bool {
+  @is_sound() and (every thing in step.changed { @has(thing, step.op) }) and every thing: Thing {
+    every op: OpId {
+      counts = before.has(thing, op) and not step.ends(thing)
+      if @has(thing, op) {
+        counts or (op == step.op and step.changed.has(thing))
+      } else {
+        not counts or (step.changed.has(thing) and any other in relied { before.has(other, op) })
+      }
+    }
+  }
+}
+
 // These note a new operation.
 
-pub inline fn Latest.note_write(edit self, op: OpId, node: Index) { @marks(node).contents = op }
+pub inline fn Latest.note_write(edit self, op: OpId, node: Index) {
+  proved require @is_sound()
+  claim @follows(old self, Step.of_write(op, node), Reliance.of_write(node).things)
+
+  @marks(node).contents = op
+}
 
 pub fn Latest.note_create(edit self, op: OpId, node: Index, place: Place, kind: Kind) {
+  proved require @is_sound()
+  claim @follows(old self, Step.of_create(op, node, place, kind), Reliance.of_create(place).things)
+
   if kind is :file { @note_write(op, node) }
   @note_arrival(op, node, place, none)
 }
@@ -193,44 +230,87 @@ pub fn Latest.note_move(
   to: Place,
   replaced: Index?,
 ) {
+  require from != to, replaced != node, replaced != from.folder, replaced != to.folder
+  proved require @is_sound()
+  claim @follows(
+    old self,
+    Step.of_move(op, node, from, to, replaced),
+    Reliance.of_move(node, to, replaced).things,
+  )
+
   @note_departure(op, node, from)
   @note_arrival(op, node, to, replaced)
 }
 
 pub fn Latest.note_removal(edit self, op: OpId, node: Index, from: Place) {
+  require node != from.folder
+  proved require @is_sound()
+  claim @follows(old self, Step.of_removal(op, node, from), Reliance.of_removal(node).things)
+
   @note_departure(op, node, from)
   @marks(node) = Marks {}
 }
 
 fn Latest.note_departure(edit self, op: OpId, node: Index, place: Place) {
-  at = @put_entry(place.folder, @entry_of(node), Entry { op, holder: :vacated(Box.of(place.name)) })
-  @changes(place.folder).vacated[place.name] = at
+  proved require @is_sound()
+  spec step = Step {
+    op,
+    changed: [vacancy(place), :listing(place.folder)],
+    voided: [vacancy(place)],
+  }
+
+  claim @follows(old self, step, [:place(node)])
+
+  earlier = @entry_of(node, place.folder)
+  edit changes = @changes(place.folder)
+  at = changes.put(earlier, Entry { op, holder: :vacated(Box.of(place.name)) })
+  if changes.vacated.put(place.name, at) is not none { panic("the name was in use") }
 }
 
 fn Latest.note_arrival(edit self, op: OpId, node: Index, place: Place, replaced: Index?) {
-  var earlier = @changes(place.folder).vacated.swap_remove(place.name)
-  if replaced is some(other) {
-    earlier = @entry_of(other)
-    @marks(other) = Marks {}
+  proved require @is_sound() and replaced != node and replaced != place.folder
+  spec step = Step {
+    op,
+    changed: [:place(node), :listing(place.folder)],
+    voided: if replaced is none { [:place(node), vacancy(place)] } else { [:place(node)] },
+    removed: replaced,
   }
 
-  at = @put_entry(place.folder, earlier, Entry { op, holder: :node(node) })
+  claim @follows(old self, step, [
+    if replaced is some(other) { :place(other) } else { vacancy(place) },
+  ])
+
+  var earlier: Size? = none
+  if replaced is some(other) {
+    earlier = @entry_of(other, place.folder)
+    @marks(other) = Marks {}
+  } else {
+    earlier = @changes(place.folder).vacated.swap_remove(place.name)
+  }
+
+  at = @changes(place.folder).put(earlier, Entry { op, holder: :node(node) })
   edit marks = @marks(node)
   (marks.place, marks.entry) = (op, at)
 }
 
-fn Latest.entry_of(self, node: Index) -> Size? { @last_move(node).map(_ => @nodes[node].entry) }
+// Where the pending operation that put the node in this folder is in the folder's list.
+fn Latest.entry_of(self, node: Index, folder: Index) -> Size? {
+  op = try @last_move(node)
+  at = @nodes[node].entry
+  entry = @nodes[folder].changes?.list.get(at) else panic("the folder lists the operation")
+  if entry.op != op or entry.holder is not :node(_) { panic("the node knows where it's listed") }
+  at
+}
 
 // Replaces the name's earlier entry, if it has one. Returns where it is.
-fn Latest.put_entry(edit self, folder: Index, earlier: Size?, take entry: Entry) -> Size {
-  edit list = @changes(folder).list
-  at = earlier else list.size
-  if at == list.size { list.push(entry) } else { list[at] = entry }
+fn Changes.put(edit self, earlier: Size?, take entry: Entry) -> Size {
+  at = earlier else @list.size
+  if at == @list.size { @list.push(entry) } else { @list[at] = entry }
   at
 }
 
 inline fn Latest.marks(edit self, node: Index) -> edit Marks {
-  while @nodes.size <= node { @nodes.push(Marks {}) }
+  if @nodes.size <= node { @nodes.grow_to(node + 1, Marks {}) }
   @nodes[node]
 }
 
@@ -240,14 +320,29 @@ fn Latest.changes(edit self, folder: Index) -> edit Changes {
   (marks.changes else panic("it was just made")).value
 }
 
+// Nothing is new, and only this operation may have been forgotten.
+pub spec fn Latest.forgets(self, before: Latest, saved: OpId) -> Bool {
+  @is_sound() and every thing: Thing {
+    every op: OpId {
+      if @has(thing, op) { before.has(thing, op) } else { op == saved or not before.has(thing, op) }
+    }
+  }
+}
+
 // These forget an operation that has been saved, wherever it's still the latest. Its indexes may
 // have been reused since, and then nothing there names it.
 
 pub inline fn Latest.forget_write(edit self, op: OpId, node: Index) {
+  proved require @is_sound()
+  claim @forgets(old self, op)
+
   if @last_write(node) == op { @nodes[node].contents = none }
 }
 
 pub fn Latest.forget_departure(edit self, op: OpId, place: Place) {
+  proved require @is_sound()
+  claim @forgets(old self, op)
+
   changes = @nodes[place.folder].changes else return
   at = changes.vacated.get(place.name) else return
   if changes.list[at].op != op { return }
@@ -256,9 +351,14 @@ pub fn Latest.forget_departure(edit self, op: OpId, place: Place) {
 }
 
 pub fn Latest.forget_arrival(edit self, op: OpId, tree: Tree, node: Index) {
+  proved require @is_sound()
+  claim @forgets(old self, op)
+
   if @last_move(node) != op { return }
+  folder = tree.node(node).folder
+  at = @entry_of(node, folder) else return
   @nodes[node].place = none
-  @remove_entry(tree.node(node).folder, @nodes[node].entry)
+  @remove_entry(folder, at)
 }
 
 fn Latest.remove_entry(edit self, folder: Index, at: Size) {

@@ -30,6 +30,7 @@ pub type Live {
   logged_tails: Set<Index>,
 }
   claim every id: OpId { @pending.ops.has(id) == @graph.needs.has(id) }
+  claim @latest.is_sound()
 
 pub fn Live.new(take tree: Tree, layout: Layout) -> Live fails Problem {
   var logged_tails = Set<Index>()

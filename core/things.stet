@@ -1,5 +1,6 @@
 // What operations change and rely on, for the claims about dependencies. None of this runs.
-import ./tree { Index, Place, Tree, root }
+import ./graph { OpId }
+import ./tree { Index, Kind, Place, Tree, root }
 
 pub type Thing =
   | bytes(Index)          // A file's bytes, which creating it changes too.
@@ -37,6 +38,42 @@ pub spec fn Reliance.of_move(node: Index, place: Place, occupant: Index?) -> Rel
 
 pub spec fn Reliance.of_sync(tree: Tree, node: Index) -> Reliance {
   Reliance { things: all_of(node), folder: folder_of(tree, node) }
+}
+
+// What an operation does. No earlier one counts any more for the things that it voids, or for those
+// of the node that it removes.
+pub spec data Step {
+  op: OpId,
+  changed: List<Thing>,
+  voided: List<Thing> = [],
+  removed: Index? = none,
+}
+
+pub spec fn Step.ends(self, thing: Thing) -> Bool { @voided.has(thing) or @removed == thing.node() }
+
+pub spec fn Step.of_create(op: OpId, node: Index, place: Place, kind: Kind) -> Step {
+  own: [Thing] = if kind is :file { [:place(node), :bytes(node)] } else { [:place(node)] }
+  Step { op, changed: own + [:listing(place.folder)], voided: own + [vacancy(place)] }
+}
+
+pub spec fn Step.of_write(op: OpId, node: Index) -> Step { Step { op, changed: [:bytes(node)] } }
+
+pub spec fn Step.of_removal(op: OpId, node: Index, from: Place) -> Step {
+  Step {
+    op,
+    changed: [vacancy(from), :listing(from.folder)],
+    voided: [vacancy(from)],
+    removed: node,
+  }
+}
+
+pub spec fn Step.of_move(op: OpId, node: Index, from: Place, to: Place, replaced: Index?) -> Step {
+  Step {
+    op,
+    changed: [:place(node), vacancy(from), :listing(from.folder), :listing(to.folder)],
+    voided: if replaced is none { [vacancy(from), vacancy(to)] } else { [vacancy(from)] },
+    removed: replaced,
+  }
 }
 
 pub spec fn all_of(node: Index) -> [Thing] { [:bytes(node), :place(node), :listing(node)] }
