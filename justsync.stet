@@ -7,6 +7,7 @@ pub module
 
 import ./core/disk
 import ./core/graph
+import ./core/history { latest_are_enough }
 import ./core/layout { Layout }
 import ./core/live { Live }
 import ./core/pending
@@ -14,6 +15,7 @@ import ./core/plan { Plan, commit_alone }
 import ./core/problem
 import ./core/report
 import ./core/store { Store }
+import ./core/things { Reliance }
 import ./core/tree
 
 pub type Crash = disk.Crash
@@ -128,6 +130,12 @@ pub fn Volume.sync(edit self, path: Str) -> ignorable Report fails Problem {
     (old self).is_choice_for(path, result) and @is_left_by(old self, result)
   }
 
+  // Nothing that wrote it, named it, or made or moved a folder above it, is left for a crash to
+  // lose.
+  claim if succeeds {
+    every id: graph.OpId { not (@is_pending(id) and (old self).affects(path, id)) }
+  }
+
   wanted = @needs_of_sync(path)
   if @live.graph.only_need(wanted) is some(need) and @sync_alone(need) is some(done) { return done }
   (plan, summary) = @plan_sync(wanted)
@@ -175,10 +183,34 @@ spec fn Volume.is_left_by(self, before: Volume, summary: Report) -> Bool {
   }
 }
 
+spec fn Volume.affects(self, path: Str, id: graph.OpId) -> Bool {
+  node = @find(path) catch _ { return false }
+  @live.history.affects(@live.tree, Reliance.of_sync(@live.tree, node), id)
+}
+
 spec fn Volume.is_pending(self, id: graph.OpId) -> Bool { @live.pending.ops.has(id) }
 
 fn Volume.needs_of_sync(self, path: Str) -> List<graph.Need> fails Problem {
-  @live.latest.needs_of_sync(@live.tree, @find(path))
+  claim if succeeds {
+    @live.history.are_right(
+      @live.graph,
+      @live.tree,
+      Reliance.of_sync(@live.tree, @find(path)),
+      result,
+    )
+  }
+
+  node = @find(path)
+  wanted = @live.latest.needs_of_sync(@live.tree, node)
+  proof latest_are_enough(
+    @live.history,
+    @live.graph,
+    @live.latest,
+    @live.tree,
+    Reliance.of_sync(@live.tree, node),
+    wanted,
+  )
+  wanted
 }
 
 fn Volume.plan_sync(self, wanted: [graph.Need]) -> (Plan, Report) fails Problem {

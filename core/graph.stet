@@ -42,6 +42,7 @@ pub fn Graph.new() -> Graph { Graph {} }
 
 pub fn Graph.add(edit self, take needs: List<Need>) -> OpId {
   require every need in needs { need.on < @next_id }
+  claim result == old @next_id and @has_added(old self) and @needs.get(result) == some(old needs)
 
   id = @next_id
   @needs.push(id, needs)
@@ -175,6 +176,13 @@ fn Graph.pull(self, needs: [Need], needed_by: OpId?, edit found: Causes, edit wa
 // The operations are all pending, and include every pending one that any of them needs.
 pub spec fn Graph.is_closed(self, ids: [OpId]) -> Bool {
   every id in ids { @needs.has(id) and @is_covered(@needs.at(id), ids) }
+}
+
+// One operation has been added, and nothing else has changed.
+pub spec fn Graph.has_added(self, before: Graph) -> Bool {
+  @next_id == before.next_id + 1 and every id: OpId {
+    id == before.next_id or identical(@needs.get(id), before.needs.get(id))
+  }
 }
 
 // These operations have left the graph, and nothing else in it has changed.

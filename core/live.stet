@@ -4,6 +4,8 @@ import ./contents { Write }
 import ./dependencies { Latest }
 import ./disk { Block, Disk, block_size, blocks_for }
 import ./graph { Graph, Need, OpId }
+import ./history { Books, History, are_reuses, step_is_right }
+import ./id_list { is_rising }
 import ./layout { Layout }
 import ./pending { Facts, Pending }
 import ./problem { Problem }
@@ -11,6 +13,7 @@ import ./records { Link, Record }
 import ./rounds { can_go_next }
 import ./space { Space }
 import ./table { entry_size }
+import ./things { Reliance, Step, folder_of }
 import ./tree { Body, Index, Kind, Place, Tree, last_name }
 
 pub type Live {
@@ -28,9 +31,26 @@ pub type Live {
 
   // Files that may have a tail that's in the log.
   logged_tails: Set<Index>,
+  pub readonly history: ProofOnly<History> = proof_only(History {}),
 }
   claim every id: OpId { @pending.ops.has(id) == @graph.needs.has(id) }
-  claim @latest.is_sound()
+  claim @latest.is_sound() and @history.is_chained(@graph, @latest)
+
+spec fn Live.books(self) -> Books {
+  Books { history: @history, graph: @graph, latest: @latest, tree: @tree }
+}
+
+// The step is the one new operation, and it has the right needs for what it relies on.
+spec fn Live.has_recorded(self, before: Live, reliance: Reliance, step: Step) -> Bool {
+  @history == before.history.after(step)
+    and @graph.has_added(before.graph)
+    and @graph.needs.get(before.graph.next_id) is some(needs)
+    and before.history.are_right_with_reuse(before.graph, before.tree, reliance, needs)
+}
+
+spec fn Live.has_written(self, before: Live, node: Index) -> Bool {
+  @has_recorded(before, Reliance.of_write(node), Step.of_write(before.graph.next_id, node))
+}
 
 pub fn Live.new(take tree: Tree, layout: Layout) -> Live fails Problem {
   var logged_tails = Set<Index>()
@@ -51,19 +71,49 @@ pub fn Live.new(take tree: Tree, layout: Layout) -> Live fails Problem {
 // In each of these, nothing can fail once the tree has accepted the change.
 
 pub fn Live.create(edit self, path: Str, kind: Kind) fails Problem {
+  claim if fails { identical(self, old self) }
+  claim if succeeds {
+    place = (old @tree).place_of(path)
+    @tree.occupant(place) is some(node)
+      and @has_recorded(
+        old self,
+        Reliance.of_create(place),
+        Step.of_create(old @graph.next_id, node, place, kind),
+      )
+  }
+
   place = @tree.place_of(path)
   room = entry_size + place.name.size
   if room > @space.free_name_room and @tree.occupant(place) is none { fail :names_full }
   var needs = @latest.needs_of_create(@tree, place)
+  spec own = needs
   record = Record { node: @tree.next_id, change: :create(@link(place), kind) }
   node = @tree.add(record.node, place, Body.empty(kind))
 
   @space.take_name_room(room, edit @pending, edit needs)
   var facts = Facts { verb: if kind is :file { :create } else { :make_folder }, node }
-  @latest.note_create(@add(edit facts, path, record, needs, [], [], []), node, place, kind)
+  op = @add(edit facts, path, record, needs, [], [], [])
+  @latest.note_create(op, node, place, kind)
+
+  spec step = Step.of_create(op, node, place, kind)
+  proof step_is_right((old self).books(), @graph, @latest, Reliance.of_create(place), step, own)
+  @history = proof_only(@history.after(step))
 }
 
 pub fn Live.rename(edit self, from: Str, to: Str) fails Problem {
+  claim if fails { identical(self, old self) }
+  claim if succeeds {
+    (node, place) = ((old @tree).find(from), (old @tree).place_of(to))
+    occupant = (old @tree).occupant(place)
+    vacated = Place { folder: folder_of(old @tree, node), name: last_name(from) }
+    step = Step.of_move(old @graph.next_id, node, vacated, place, occupant)
+    if occupant == node {
+      identical(self, old self)
+    } else {
+      @has_recorded(old self, Reliance.of_move(node, place, occupant), step)
+    }
+  }
+
   node = @tree.find(from)
   place = @tree.place_of(to)
   occupant = @tree.occupant(place)
@@ -73,6 +123,7 @@ pub fn Live.rename(edit self, from: Str, to: Str) fails Problem {
   if growth > @space.free_name_room { fail :names_full }
 
   var needs = @latest.needs_of_move(@tree, node, place, occupant), freed = List<Block>()
+  spec own = needs
   var facts = Facts {
     verb: :rename,
     node,
@@ -88,9 +139,31 @@ pub fn Live.rename(edit self, from: Str, to: Str) fails Problem {
   record = Record { node: @tree.node(node).id, change: :move(@link(place)) }
   op = @add(edit facts, from + to, record, needs, [], [], freed)
   @latest.note_move(op, node, vacated, place, occupant)
+
+  spec step = Step.of_move(op, node, vacated, place, occupant)
+  proof step_is_right(
+    (old self).books(),
+    @graph,
+    @latest,
+    Reliance.of_move(node, place, occupant),
+    step,
+    own,
+  )
+  @history = proof_only(@history.after(step))
 }
 
 pub fn Live.remove(edit self, path: Str) fails Problem {
+  claim if fails { identical(self, old self) }
+  claim if succeeds {
+    node = (old @tree).find(path)
+    vacated = Place { folder: folder_of(old @tree, node), name: last_name(path) }
+    @has_recorded(
+      old self,
+      Reliance.of_removal(node),
+      Step.of_removal(old @graph.next_id, node, vacated),
+    )
+  }
+
   node = @tree.find(path)
   vacated = Place { folder: @tree.node(node).folder, name: last_name(path) }
   record = Record { node: @tree.node(node).id, change: :remove }
@@ -99,8 +172,14 @@ pub fn Live.remove(edit self, path: Str) fails Problem {
 
   held_name_room = entry_size + vacated.name.size
   var facts = Facts { verb: :remove, node, vacated_folder: vacated.folder, held_name_room }
-  op = @add(edit facts, path, record, @latest.needs_of_removal(node), [], [], freed)
+  needs = @latest.needs_of_removal(node)
+  spec own = needs
+  op = @add(edit facts, path, record, needs, [], [], freed)
   @latest.note_removal(op, node, vacated)
+
+  spec step = Step.of_removal(op, node, vacated)
+  proof step_is_right((old self).books(), @graph, @latest, Reliance.of_removal(node), step, own)
+  @history = proof_only(@history.after(step))
 }
 
 fn Live.link(self, place: Place) -> Link {
@@ -121,6 +200,9 @@ pub fn Live.read(self, disk: Disk, path: Str, offset: Size, count: Size) -> List
 }
 
 pub fn Live.append(edit self, disk: Disk, path: Str, bytes: [u8]) fails Problem {
+  claim if fails and not fails :damaged { identical(self, old self) }
+  claim if succeeds and not bytes.is_empty() { @has_written(old self, (old @tree).find(path)) }
+
   node = @tree.find(path)
   size = @tree.contents(node).size
   if not bytes.is_empty() {
@@ -129,6 +211,9 @@ pub fn Live.append(edit self, disk: Disk, path: Str, bytes: [u8]) fails Problem 
 }
 
 pub fn Live.write(edit self, disk: Disk, path: Str, offset: Size, bytes: [u8]) fails Problem {
+  claim if fails and not fails :damaged { identical(self, old self) }
+  claim if succeeds and not bytes.is_empty() { @has_written(old self, (old @tree).find(path)) }
+
   node = @tree.find(path)
   _ = @tree.contents(node)
   if not bytes.is_empty() {
@@ -137,6 +222,12 @@ pub fn Live.write(edit self, disk: Disk, path: Str, offset: Size, bytes: [u8]) f
 }
 
 pub fn Live.resize(edit self, disk: Disk, path: Str, size: Size) fails Problem {
+  claim if fails and not fails :damaged { identical(self, old self) }
+  claim if succeeds {
+    node = (old @tree).find(path)
+    (old @tree).contents(node).size == size or @has_written(old self, node)
+  }
+
   node = @tree.find(path)
   old_size = @tree.contents(node).size
   facts = Facts { verb: :resize, node, size }
@@ -151,6 +242,9 @@ pub fn Live.resize(edit self, disk: Disk, path: Str, size: Size) fails Problem {
 // page that's touched goes in a new one.
 fn Live.put(edit self, disk: Disk, facts: Facts, path: Str, offset: Size, bytes: [u8])
     fails Problem {
+  claim if fails and not fails :damaged { identical(self, old self) }
+  claim if succeeds { @has_written(old self, facts.node) }
+
   file = @tree.contents(facts.node)
   end = Size.of(offset + bytes.size) else fail :volume_full
   size = max(file.size, end)
@@ -187,7 +281,12 @@ fn Live.change_contents(
   patches: [u8] = [],
   reuses: [Need] = [],
 ) -> ignorable OpId fails Problem {
+  proved require are_reuses(reuses)
+  claim if fails { identical(self, old self) }
+  claim if succeeds { @has_written(old self, call.node) }
+
   var facts = call, needs = @latest.needs_of_write(call.node), freed = List<Block>()
+  spec own = needs
   if not reuses.is_empty() { needs.extend(reuses) }
   @tree.write(call.node, write, edit freed)
   facts.reaches_last_page = write.reaches_last_page()
@@ -195,6 +294,10 @@ fn Live.change_contents(
   record = Record { node: @tree.node(call.node).id, change: :write(write) }
   op = @add(edit facts, path, record, needs, patches, blocks, freed)
   @latest.note_write(op, call.node)
+
+  spec step = Step.of_write(op, call.node)
+  proof step_is_right((old self).books(), @graph, @latest, Reliance.of_write(call.node), step, own)
+  @history = proof_only(@history.after(step))
   op
 }
 
@@ -208,6 +311,17 @@ inline fn Live.add(
   blocks: [Block],
   freed: [Block],
 ) -> OpId {
+  claim result == old @graph.next_id
+    and @graph.has_added(old @graph)
+    and @graph.needs.get(result) == some(old needs)
+  claim identical(self, Live {
+    ..old self,
+    graph: @graph,
+    space: @space,
+    pending: @pending,
+    cache: @cache,
+  })
+
   facts.held_blocks = u32(freed.size)
   facts.frees_unsaved = not patches.is_empty()
   for block in freed {
@@ -250,7 +364,7 @@ pub fn Live.take_pages(edit self, disk: Disk, ops: [OpId]) -> Pages {
 
 // Drops operations that have been saved.
 pub fn Live.retire(edit self, ops: [OpId]) {
-  proved require @graph.is_closed(ops)
+  proved require is_rising(ops) and @graph.is_closed(ops)
   claim @graph.is_left_of(old @graph, ops)
 
   for at, op in ops {
@@ -264,6 +378,7 @@ pub fn Live.retire(edit self, ops: [OpId]) {
 }
 
 fn Live.retire_one(edit self, id: OpId) {
+  proved require @graph.is_closed([id])
   claim @graph.is_left_of(old @graph, [id])
 
   op = @pending.remove(id)

@@ -86,6 +86,8 @@ pub spec data Steps { count: Int }
 
 // The folder that's this many steps above another, or else the root.
 pub spec fn above(tree: Tree, folder: Index, count: Int) -> Index {
+  claim if folder == root { result == root }
+
   if count <= 0 { return folder }
   below = above(tree, folder, count - 1)
   if below == root { root } else { folder_of(tree, below) }

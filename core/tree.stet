@@ -33,6 +33,8 @@ pub type Tree {
   pub readonly next_id: NodeId = root + 1,
   pub readonly totals: Totals = Totals {},
 }
+  claim @unused.all_distinct(at => at)
+    and every at in @unused { at < @nodes.size and @nodes[at] is none }
 
 pub fn Tree.new() -> Tree {
   Tree { nodes: [Node { id: root, folder: root, position: 0, body: Body.empty(:folder) }] }
@@ -114,6 +116,8 @@ inline fn is_dots(name: Str) -> Bool { name[0] == '.' and (name == "." or name =
 // The body is a file with no tail, or an empty folder. No node in the tree has the id.
 pub fn Tree.add(edit self, id: NodeId, place: Place, take body: Body) -> ignorable Index
     fails Problem {
+  claim if succeeds { @occupant(place) == result } else { identical(self, old self) }
+
   if @occupant(place) is not none { fail :exists }
   @next_id = max(@next_id, NodeId.of(id + 1) else fail :damaged)
   @totals.nodes += 1
