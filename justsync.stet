@@ -61,17 +61,23 @@ pub fn Volume.mount(take found: Disk) -> Volume fails Problem {
 }
 
 pub fn Volume.make_folder(edit self, path: Str) fails Problem {
+  claim if fails { identical(self, old self) }
+
   @check_power()
   @live.create(path, :folder)
 }
 
 // Makes an empty file. It fails if the name is taken.
 pub fn Volume.create(edit self, path: Str) fails Problem {
+  claim if fails { identical(self, old self) }
+
   @check_power()
   @live.create(path, :file)
 }
 
 pub fn Volume.append(edit self, path: Str, bytes: [u8]) fails Problem {
+  claim if fails and not fails :damaged { identical(self, old self) }
+
   @check_power()
   @live.append(@store.disk, path, bytes)
 }
@@ -79,24 +85,32 @@ pub fn Volume.append(edit self, path: Str, bytes: [u8]) fails Problem {
 // A gap between the file's end and the offset gets zeros. Saved bytes aren't written over, so an
 // overwrite needs a free block for each one that it touches.
 pub fn Volume.write(edit self, path: Str, offset: Size, bytes: [u8]) fails Problem {
+  claim if fails and not fails :damaged { identical(self, old self) }
+
   @check_power()
   @live.write(@store.disk, path, offset, bytes)
 }
 
 // Cuts a file short, or extends it with zeros.
 pub fn Volume.resize(edit self, path: Str, size: Size) fails Problem {
+  claim if fails and not fails :damaged { identical(self, old self) }
+
   @check_power()
   @live.resize(@store.disk, path, size)
 }
 
 // As in POSIX, a file replaces any file at the destination, and a folder any empty folder.
 pub fn Volume.rename(edit self, from: Str, to: Str) fails Problem {
+  claim if fails { identical(self, old self) }
+
   @check_power()
   @live.rename(from, to)
 }
 
 // Removes a file or an empty folder.
 pub fn Volume.remove(edit self, path: Str) fails Problem {
+  claim if fails { identical(self, old self) }
+
   @check_power()
   @live.remove(path)
 }
@@ -129,6 +143,8 @@ pub fn Volume.sync(edit self, path: Str) -> ignorable Report fails Problem {
   claim if succeeds {
     (old self).is_choice_for(path, result) and @is_left_by(old self, result)
   }
+
+  claim if succeeds and not result.pulled.is_empty() { @store.disk.is_flushed() }
 
   // Nothing that wrote it, named it, or made or moved a folder above it, is left for a crash to
   // lose.
@@ -227,6 +243,8 @@ pub fn Volume.checkpoint(edit self) -> ignorable Report fails Problem {
       result.has(id) == (old self).is_pending(id) and not @is_pending(id)
     }
   }
+
+  claim if succeeds { @store.disk.is_flushed() }
 
   @check_power()
   plan = Plan.full(@live, @store)

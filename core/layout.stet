@@ -23,7 +23,7 @@ pub data Header { layout: Layout, slot: Slot, table_size: Size, table_crc: u32, 
 pub fn Layout.name_room(self) -> Size { Int(@name_blocks) * block_size }
 
 // A table has room to list every block, so that only names can fill it.
-fn Layout.table_blocks(self) -> Int {
+pub fn Layout.table_blocks(self) -> Int {
   @name_blocks + blocks_for(Int(@block_count) * block_number_size)
 }
 

@@ -27,6 +27,14 @@ pub fn frame_blocks(size: Size) -> Size { (header_size + size).ceil_div(room_in_
 
 pub fn CommitLog.append(edit self, edit disk: Disk, number: Size, records: [u8]) fails Problem {
   require @used + frame_blocks(records.size) <= @capacity
+  claim if succeeds {
+    disk.is_flushed() and @used == old @used + frame_blocks(records.size)
+  }
+
+  // It never writes over an earlier frame, or outside the log.
+  claim before Disk.rewrite(_, block, _) {
+    old @start + old @used <= block < old @start + old @capacity
+  }
 
   var head = [starts_frame; 1 + header_size]
   head.store_le64(5, u64(number))

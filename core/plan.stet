@@ -53,7 +53,9 @@ pub inline fn commit_alone(edit live: Live, edit store: Store, id: OpId) -> Int?
     and every need in needs { not live.graph.needs.has(need.on) }
   claim if succeeds and result is none { identical(live, old live) and identical(store, old store) }
   claim if succeeds and result is not none {
-    live.graph.is_left_of(old live.graph, [id]) and store.last_commit == old store.last_commit + 1
+    live.graph.is_left_of(old live.graph, [id])
+      and store.last_commit == old store.last_commit + 1
+      and store.disk.is_flushed()
   }
 
   op = copy live.pending.ops.at(id)
@@ -251,9 +253,11 @@ pub fn Plan.carry_out(self, edit live: Live, edit store: Store) fails Problem {
   }
 
   claim if succeeds { store.last_commit == old store.last_commit + @rounds.size }
+  claim if succeeds and not @rounds.is_empty() { store.disk.is_flushed() }
 
   for at, round in @rounds {
     invariant store.last_commit == old store.last_commit + at
+      and (at == 0 or store.disk.is_flushed())
     invariant every id: OpId {
       if is_before(@groups(), id, at) {
         not live.graph.needs.has(id)

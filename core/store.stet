@@ -67,7 +67,9 @@ fn check_and_decode(table: Table) -> Loader fails Problem {
 // Saves the next commit, and the pages that its records refer to. The removals are of the nodes
 // that its moves replace, which the log leaves unsaid and a compaction has to be told.
 pub fn Store.commit(edit self, take pages: Pages, records: [u8], removals: [u8]) fails Problem {
-  claim if succeeds { @last_commit == old @last_commit + 1 }
+  claim if succeeds { @last_commit == old @last_commit + 1 and @disk.is_flushed() }
+  claim if succeeds { @logged == old @logged + records + removals }
+  claim before CommitLog.append(_, target, _, _) { (old pages).is_empty() or target.is_flushed() }
 
   if not pages.is_empty() {
     for (block, page) in take pages { @disk.put(block, page) }
@@ -81,7 +83,7 @@ pub fn Store.commit(edit self, take pages: Pages, records: [u8], removals: [u8])
 }
 
 pub fn Store.compact(edit self, take pages: Pages, compaction: Compaction) fails Problem {
-  claim if succeeds { @last_commit == old @last_commit + 1 }
+  claim if succeeds { @last_commit == old @last_commit + 1 and @disk.is_flushed() }
 
   for (block, page) in take pages { @disk.put(block, page) }
   for contents in compaction.with_tails { @write_tail(contents) }
@@ -92,7 +94,7 @@ pub fn Store.compact(edit self, take pages: Pages, compaction: Compaction) fails
 pub fn tree_cost(tree: Tree) -> Int { tree.totals.tails + blocks_for(table_size(tree.totals)) + 1 }
 
 pub fn Store.save_tree(edit self, take pages: Pages, tree: Tree) fails Problem {
-  claim if succeeds { @last_commit == old @last_commit + 1 }
+  claim if succeeds { @last_commit == old @last_commit + 1 and @disk.is_flushed() }
 
   for (block, page) in take pages { @disk.put(block, page) }
   for node in tree.nodes {
@@ -106,7 +108,19 @@ pub fn Store.save_tree(edit self, take pages: Pages, tree: Tree) fails Problem {
 
 // Replaces all that's saved with this table, and empties the log. That counts as the next commit.
 fn Store.save_table(edit self, take table: Table) fails Problem {
+  require table.pages.size <= @header.layout.table_blocks()
   proved require table.is_sound()
+  claim if succeeds { @last_commit == old @last_commit + 1 and @disk.is_flushed() }
+
+  // The header waits for a flush, and all else goes in the slot that isn't in use.
+  spec spare = (old @header).layout.table_start(1 - (old @header).slot)
+  claim before Disk.put(target, block, _) {
+    if block == header_block {
+      target.is_flushed()
+    } else {
+      spare <= block < spare + (old @header).layout.table_blocks()
+    }
+  }
 
   header = Header {
     layout: @header.layout,
