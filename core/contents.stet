@@ -31,6 +31,15 @@ pub spec fn Shape.after(self, write: Placement) -> Shape {
   Shape { size: write.size, blocks, tail: @tail[..max(min(kept, @tail.size), 0)] + write.tail }
 }
 
+// The file has a block for each page, and the write leaves no bytes unaccounted for.
+spec fn Shape.is_ready_for(self, write: Placement) -> Bool {
+  @blocks.size == @size.ceil_div(block_size)
+    and @tail.size <= @size % block_size
+    and write.first <= @blocks.size
+    and write.tail.size <= write.size % block_size
+    and (write.size - write.tail.size <= @size or write.first * block_size <= @size)
+}
+
 pub fn Write.cut_to(size: Size) -> Write { Write { size, first: blocks_for(size) } }
 
 // The index of the page after those that this write places.
@@ -85,8 +94,21 @@ pub fn Merged.write(self) -> Write {
   Write { size: @size, first: @first, blocks: @blocks, tail: @tail }
 }
 
+spec fn Merged.placement(self) -> Placement {
+  Placement { size: @size, first: @first, blocks: numbers(@blocks), tail: @tail }
+}
+
 pub fn Merged.absorb(edit self, next: Write) {
   require @write().reaches_last_page(), next.reaches_last_page(), next.first <= @write().end()
+
+  // The merged write does to any file what the two would have done in turn.
+  claim every file: Contents {
+    between = file.shape().after((old self).placement())
+    if file.shape().is_ready_for((old self).placement())
+        and between.is_ready_for(Placement.of(next)) {
+      file.shape().after(@placement()) == between.after(Placement.of(next))
+    }
+  }
 
   @first = min(@first, next.first)
   @blocks.truncate(next.first - @first)
