@@ -1,4 +1,4 @@
-import justsync { Report, Volume }
+import justsync { Report, Volume, block_size }
 import ./driver { Driver, Setup, ids_of, view_of }
 
 test "a sync saves exactly what the model says it depends on" (setup: Setup, seed: Int) {
@@ -48,4 +48,24 @@ fn reuses_in(report: Report) -> List<(Size, Size)> {
       none
     }
   })
+}
+
+test "a small append takes one write, or two if it fills a block, whatever else is pending" (
+  seed: Int,
+) {
+  var driver = Driver.new(:roomy, seed)
+  for _ in 0..20 {
+    for _ in 0..driver.rng.below(20) { driver.make_call() }
+    path = driver.pick_path()
+    if driver.volume.kind(path) != :file { continue }
+    driver.save(path)
+
+    size = driver.volume.file_size(path)
+    count = 1 + driver.rng.below(2000)
+    expect driver.try_call(:append(path, driver.rng.bytes(count)))
+    before = driver.volume.traffic().writes
+    driver.save(path)
+    fills = (size + count) / block_size - size / block_size
+    expect driver.volume.traffic().writes == before + 1 + fills
+  }
 }
