@@ -146,8 +146,7 @@ pub fn Volume.sync(edit self, path: Str) -> ignorable Report fails Problem {
 
   claim if succeeds and not result.pulled.is_empty() { @store.disk.is_flushed() }
 
-  // Nothing that wrote it, named it, or made or moved a folder above it, is left for a crash to
-  // lose.
+  // Nothing is left pending that wrote it, named it, or made or moved a folder above it.
   claim if succeeds {
     every id: graph.OpId { not (@is_pending(id) and (old self).affects(path, id)) }
   }

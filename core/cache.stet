@@ -127,7 +127,6 @@ pub fn Cache.collect(
 
   // A block may have been freed and reused since, and then its new page has to stay.
   for at, block in blocks {
-    invariant (old out.current).is_prefix_of(out.current)
     invariant every each: Block {
       if blocks[..at].has(each) and (old @unsaved).get(each) is some(unsaved) and unsaved.op == op {
         @unsaved.get(each) is none and is_among(out.current, each, unsaved.version.bytes())

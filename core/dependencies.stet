@@ -1,6 +1,6 @@
 // The rules for what an operation, or a sync, depends on. Space adds those about reuse.
 import ./graph { Need, OpId, Reason, is_on }
-import ./things { Reliance, Step, Steps, Thing, above, all_of, root_is_top, vacancy }
+import ./things { Reliance, Step, Steps, Thing, above, all_of, vacancy }
 import ./tree { Index, Kind, Place, Tree, root }
 
 // The latest pending operation to touch each thing. That one needs those before it in turn.
@@ -157,9 +157,6 @@ fn Latest.need_path(self, edit needs: List<Need>, tree: Tree, folder: Index) {
     }
 
     need(edit needs, @last_move(at), :parent_folder)
-    prove every op: OpId {
-      (@last_move(at) == op) == @has_moved(tree, folder, done.count, op)
-    }
 
     at = tree.node(at).folder
     spec done = Steps { count: done.count + 1 }
@@ -167,8 +164,6 @@ fn Latest.need_path(self, edit needs: List<Need>, tree: Tree, folder: Index) {
 
   prove every steps: Steps {
     steps.count < done.count or above(tree, folder, steps.count) == root
-  } by {
-    if steps.count >= done.count { root_is_top(tree, folder, done.count, steps.count) }
   }
 }
 

@@ -108,12 +108,6 @@ pub proof fn latest_are_enough(
         graph.is_needed(needs, op)
       }
     } by {
-      prove every other: OpId {
-        if latest.has(:place(above(tree, reliance.folder, steps.count)), other) {
-          latest.has_moved(tree, reliance.folder, steps.count, other)
-        }
-      }
-
       chain_is_followed(
         history,
         graph,

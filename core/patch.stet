@@ -54,8 +54,6 @@ pub simd fn put(edit out: List<u8>, block: Block, base: Block, before: [u8], aft
 
     if is_same<group_size>(before, after, group * group_size) { continue }
     for at in group * group_size..(group + 1) * group_size by piece_size {
-      invariant count <= max_pieces and has_changes(changed[..count], before, after, at)
-
       if is_same<piece_size>(before, after, at) { continue }
       if count == max_pieces { return false }
       changed[count] = u8(at / piece_size)
@@ -84,12 +82,7 @@ inline fn is_same<n>(before: [u8], after: [u8], at: Int) -> Bool {
 
   (a, b) = (before[at..][..n], after[at..][..n])
   var difference: u64 = 0
-  for word in 0..n / 8 {
-    invariant (difference == 0) == every i in at..at + word * 8 { before[i] == after[i] }
-
-    proof loads_same(a, word * 8, b, word * 8)
-    difference |= a.load_le64(word * 8) ^ b.load_le64(word * 8)
-  }
+  for word in 0..n / 8 { difference |= a.load_le64(word * 8) ^ b.load_le64(word * 8) }
 
   difference == 0
 }

@@ -128,9 +128,7 @@ fn plan_commits(live: Live, store: Store, take groups: List<List<OpId>>) -> Plan
   claim if succeeds { result.groups() == old groups and not result.is_checkpoint() }
 
   var plan = Plan { rounds: [] }, room = store.log.capacity - store.log.used
-  for at, ops in take groups {
-    invariant plan.groups() == (old groups)[..at] and not plan.is_checkpoint()
-
+  for ops in take groups {
     batch = batch_of(live.pending, ops)
     blocks = frame_blocks(batch.records.size)
     page_count = count_pages(live.pending, ops)

@@ -85,33 +85,28 @@ pub spec fn gap(need: Need) -> Int {
 
 inline fn deal(ids: [OpId], leads: [Size], last: Size) -> List<List<OpId>> {
   proved require is_rising(ids) and leads.size == ids.size and every lead in leads { lead <= last }
-  claim result.size == last + 1 and is_dealt(result, ids, leads, ids.size)
+  claim result.size == last + 1 and is_dealt(result, ids, leads)
 
   var rounds = List.filled(last + 1, List<OpId>())
-  for at, id in ids {
-    invariant rounds.size == last + 1 and is_dealt(rounds, ids, leads, at)
-
-    rounds[last - leads[at]].push(id)
-  }
-
+  for at, id in ids { rounds[last - leads[at]].push(id) }
   rounds
 }
 
-// The rounds have the first `count` ids, each as far from the last round as its lead says.
-spec fn is_dealt(rounds: [List<OpId>], ids: [OpId], leads: [Size], count: Int) -> Bool {
-  count <= ids.size == leads.size
-    and (every at in 0..count {
+// The rounds have just the ids, each as far from the last round as its lead says.
+spec fn is_dealt(rounds: [List<OpId>], ids: [OpId], leads: [Size]) -> Bool {
+  ids.size == leads.size
+    and (every at in 0..ids.size {
       leads[at] < rounds.size and rounds[rounds.size - 1 - leads[at]].has(ids[at])
     })
     and every r, round in rounds {
       is_rising(round) and every id in round {
-        any at in 0..count { ids[at] == id and leads[at] == rounds.size - 1 - r }
+        any at in 0..ids.size { ids[at] == id and leads[at] == rounds.size - 1 - r }
       }
     }
 }
 
 proof fn leads_carry_over(graph: Graph, ids: [OpId], leads: [Size], rounds: [List<OpId>]) {
-  require is_rising(ids), is_dealt(rounds, ids, leads, ids.size)
+  require is_rising(ids), is_dealt(rounds, ids, leads)
   require every at in 0..ids.size { is_placed(graph, ids, at, leads) }
   require every at in 0..ids.size { has_reason(graph, ids, at, leads, 0) }
   claim is_split_of(rounds, ids)

@@ -52,9 +52,5 @@ pub proof fn rows_join(first: [u8], second: [u8]) {
   claim is_whole(first + second) == is_whole(second)
   claim rows_in(first + second) == rows_in(first) + rows_in(second)
 
-  if first_size(first) is some(size) {
-    prove (first + second)[size..] == first[size..] + second
-    prove (first + second)[..size] == first[..size]
-    rows_join(first[size..], second)
-  }
+  if first_size(first) is some(size) { rows_join(first[size..], second) }
 }

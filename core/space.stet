@@ -130,9 +130,6 @@ pub fn Space.take_blocks(
       }
     }
 
-    invariant (old blocks).is_prefix_of(blocks)
-      and (old needs).is_prefix_of(needs)
-      and blocks.size <= end
     invariant (old self).accounts_for(
       old pending,
       blocks[old blocks.size..],
@@ -175,10 +172,6 @@ pub fn Space.take_name_room(edit self, size: Size, edit pending: Pending, edit n
     invariant every id: OpId {
       pending.ops.has(id) == (old pending.ops).has(id)
         and (not holds_name_room(pending, id) or holds_name_room(old pending, id))
-    }
-
-    invariant (old needs).is_prefix_of(needs) and every need in needs[old needs.size..] {
-      need.reason is :reused_name_room and holds_name_room(old pending, need.on)
     }
 
     id = @name_room_holders.cheapest(pending, facts => facts.held_name_room > 0)

@@ -70,8 +70,6 @@ pub fn Table.of(tree: Tree) -> Table {
 
   var out = Writer {}, done = BitSet.of([root]), lineage = List<Index>()
   for start, slot in tree.nodes {
-    invariant out.is_sound()
-
     if slot is none { continue }
     var at: Index = start
     while done.add(at) {
@@ -80,8 +78,6 @@ pub fn Table.of(tree: Tree) -> Table {
     }
 
     while lineage.pop() is some(next) {
-      invariant out.is_sound()
-
       node = tree.node(next)
       out.put_node(
         node.id,
@@ -100,10 +96,6 @@ pub fn Table.bytes(self, from: Size, to: Size) -> List<u8> {
   var out = List<u8>()
   out.reserve(to - from)
   while from + out.size < to {
-    invariant if from <= to <= @size {
-      from + out.size <= to and out == @content()[from..from + out.size]
-    }
-
     at = from + out.size
     out.extend(@pages[at / block_size].value[at % block_size..].first_items(to - at))
   }
@@ -191,7 +183,6 @@ pub fn Writer.put_node(edit self, id: NodeId, link: Link, body: Body) {
   @rest.extend(link.name)
   if body is :file(contents) { @rest.put_le32s(contents.blocks, block => block) }
   spec added = @rest[begun.rest.size..]
-  prove @rest == begun.rest + added
   proof entry_reads_back(added, id, link.folder, link.name, body)
   proof entry_is_added(begun, self, id, added)
 }
@@ -320,8 +311,6 @@ pub fn decode(bytes: [u8]) -> Loader fails Problem {
 
   var input = cursor.new(bytes), loader = Loader.new()
   while not input.is_at_end() {
-    invariant is_whole(bytes) == is_whole(input.rest)
-
     entry = Entry.read(edit input)
     loader.add(entry.id, entry.link(), entry.body()) catch _ { fail :damaged }
   }

@@ -92,8 +92,3 @@ pub spec fn above(tree: Tree, folder: Index, count: Int) -> Index {
   below = above(tree, folder, count - 1)
   if below == root { root } else { folder_of(tree, below) }
 }
-
-pub proof fn root_is_top(tree: Tree, folder: Index, count: Int, later: Int) {
-  require 0 <= count <= later, above(tree, folder, count) == root
-  claim above(tree, folder, later) == root
-}

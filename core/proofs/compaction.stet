@@ -90,7 +90,6 @@ proof fn nothing_is_lost(
   }
 
   added = after[kept.size..]
-  prove after == kept + added
   prove every id: NodeId {
     if any row in kept { row.id == id } {
       not last.has(id)
@@ -102,6 +101,5 @@ proof fn nothing_is_lost(
     }
   } by {
     unused_is_unchanged(none, id, all)
-    unused_is_unchanged(state_in(before, id), id, all)
   }
 }

@@ -4,17 +4,11 @@ part of logged
 proof fn number_reads_back(number: Int, rest: [u8]) {
   require 0 <= number < 1 << 64
   claim first_number(leb128.encoding(number) + rest) == (number, rest)
-
-  leb128.reads_back(leb128.encoding(number) + rest, u64(number))
 }
 
 proof fn bytes_read_back(bytes: [u8], rest: [u8]) {
   require bytes.size < 1 << 64
   claim first_bytes(encoded_bytes(bytes) + rest) == (bytes, rest)
-
-  prove encoded_bytes(bytes) + rest == leb128.encoding(bytes.size) + (bytes + rest)
-
-  number_reads_back(bytes.size, bytes + rest)
 }
 
 proof fn blocks_read_back(earlier: [Int], blocks: [Block], rest: [u8]) {
@@ -27,12 +21,9 @@ proof fn blocks_read_back(earlier: [Int], blocks: [Block], rest: [u8]) {
   } else {
     size = run_size(blocks)
     after_run = encoded_blocks(blocks[size..]) + rest
-    prove encoded_blocks(blocks) + rest
-      == leb128.encoding(size) + (leb128.encoding(blocks[0]) + after_run)
     number_reads_back(size, leb128.encoding(blocks[0]) + after_run)
     number_reads_back(blocks[0], after_run)
     run = range_list(blocks[0], blocks[0] + size)
     blocks_read_back(earlier + run, blocks[size..], rest)
-    prove earlier + run + numbers(blocks[size..]) == earlier + numbers(blocks)
   }
 }

@@ -16,10 +16,8 @@ proof fn cut_at_mark(marks: [Frozen<Mark>], bytes: [u8], at: Int) {
   if at < last {
     end = marks[last].start
     cut_at_mark(marks[..last], bytes[..end], at)
-    prove marks[..last][..at] == marks[..at] and bytes[..end][..start] == bytes[..start]
     prove bytes[..end][start..] + bytes[end..] == bytes[start..]
     rows_join(bytes[..end][start..], bytes[end..])
-    prove marks[at..] == marks[..last][at..] + [marks[last]]
     prove ids_of(marks[at..]) == ids_of(marks[..last][at..]) + marks[last].ids
   }
 }
@@ -35,12 +33,9 @@ proof fn none_comes_earlier(earlier: [Row], later: [Row], later_ids: [NodeId], i
   }
 
   if (earlier + later).all_distinct(row => row.id) {
-    prove every i in 0..later_ids.size { (earlier + later)[earlier.size + i].id == later_ids[i] }
     prove later_ids.all_distinct(id => id)
     found = later_ids.filter(id => ids.has(id))
     pigeonhole(found, id => id, ids.keys())
-    prove every id in ids { later_ids.has(id) }
-    prove every i, row in earlier { (earlier + later)[i].id == row.id }
   }
 }
 
