@@ -75,15 +75,36 @@ From bench/main.stet, on one core, with a write of 1 GiB pending throughout. The
 bench/databases.stet has several databases share a volume of 4 GiB with 200,000 small files and two large writes. It takes 1.0 s and 2.5 GB, of which 2.3 GB is the files' own bytes. bench/unusual.stet times tiny volumes, and loads that miss the shortcuts.
 
 ## What's proved
-These hold for calls that return. The code isn't proved to finish, and its indexes and sums are checked at run time.
-- Given the dependencies that were recorded, the search picks exactly the pending operations that a sync needs, directly or indirectly, and the cause that it gives for each is one of those dependencies. The shortcut for a sync of one operation is only taken if that's the only one wanted and it needs nothing that's pending. Recording the right ones, and writing what was picked, are only tested.
-- If a list of commits replays successfully, replaying it again succeeds and changes nothing. Commits are numbered, and one that's already included is passed over. Reading them from the disk is only tested.
-- The round that's worked out for an operation is no earlier than that of anything in the same sync that it's recorded as needing, and is later if it reuses that one's blocks. Writing the rounds in that order is only tested.
+These hold for calls that return. The code isn't proved to finish, or to accept a call that it should. Each line says where its proof stops.
+
+**What a sync saves**
+- An operation depends on every pending one that changed something it relies on, as the table above says. It depends directly on no other, except to reuse space. The same goes for a sync. core/things.stet has those rules as claims state them. Finding the file or folder that a path names is only tested.
+- A block that's handed out was counted as unused, or comes with a need for the operation that freed it. There's no such need, for blocks or for room for names, while there's enough that's unused. Counting what's unused, and passing those needs on to the new operation, are only tested.
+- A sync reports exactly the pending operations that it depends on, directly or indirectly, or all of them if it's a checkpoint. Its plan has each just once. Afterward those are no longer pending, and all the others still are. So nothing is left pending that wrote the file, named it, or made or moved a folder above it.
+- Each cause that the search finds is a recorded dependency. Putting causes in the report is only tested.
+- An operation's round is no earlier than that of anything pending that it needs, and is later if it reuses that one's blocks. It's only before the last round if another operation needs it to be. A round's pages are only written once what freed their blocks has been saved.
+- A sync is only a checkpoint if the plan counts fewer writes for that. That the counts are true is only tested.
+
+**How it's written**
+- A commit goes in the log only after its pages have been flushed, and never over an earlier commit. A new table goes in the slot that isn't in use, and the header is only written after a flush. A sync that saved anything ends with a flush.
+- What's read from a record's bytes is the record that was written, and merging two writes at a file's end doesn't change what they do. Gathering a round's records, and framing them in the log, are only tested.
+- A patch makes the new page of the old one. Each page that a write touches gets the bytes written, and around them what the file had, whether or not a patch is kept. That's given that no two of those pages share a block, which is only tested. So is finding the right earlier version when a replaced page has to be made again.
+- A compaction's table has one entry for each file and folder that the last table and the records leave, with the folder, name, size and blocks that they leave it, and no other. Each tail that they leave is among those to write. That's given that no id is used for two nodes, which is only tested. So are giving it the right records, its checksum, and putting folders before what's in them. That a checkpoint's table has the whole tree is only tested.
+
+**Other rules**
+- If a list of commits replays successfully, replaying it again succeeds and changes nothing. Commits are numbered, and one that's already included is passed over. Reading them from the disk, and what the first replay does, are only tested.
+- A refused `make_folder`, `create`, `rename` or `remove` changes nothing. Nor does a refused `append`, `write` or `resize`, unless it fails with `:damaged`. That those never do is only tested.
+
+## What's checked at run time
+A bug that broke one of these would panic.
+- Indexes and sums that aren't proved safe.
+- A commit fits in the log, a table fits in its slot, and each file in a table has a block for each page.
+- A pending operation is where its folder's list of them is thought to have it.
 
 ## What's only tested
-- A synced file has its synced bytes at its synced path after a crash. NOTES.md says what happens if it's changed again.
-- Wherever the power fails, each file that's found has exactly the size and bytes that one of its calls left, and is no older than its last finished sync.
-- Random calls agree with a plain model, in what they read, what they refuse, what each sync pulls in and what a mount then finds. The model takes the report's word on where space was reused.
+- A synced file has its synced bytes at its synced path after a crash. The proofs above cover parts of that, but none follows the bytes through the disk and a mount. NOTES.md says what happens if it's changed again.
+- Wherever the power fails, each file that's found has exactly the size and bytes that one of its calls left, is in a place where it was put, and is no older than its last finished sync. The calls make, move and remove folders too.
+- Random calls agree with a plain model, in what they read, what each sync pulls in and what a mount then finds. The model counts space for itself, so it says exactly which calls are refused and why, and which reuse space.
 - Random calls get the same answers, reports and counts as from the plain version in tests/plain/, which is the package before it was tuned. The two leave the same bytes in the log and the data blocks once a sync has finished, and mount each other's disks.
 - With the power cut at every write and flush of random syncs and checkpoints, the volume mounts, holds only whole rounds, and goes on working.
-- The counts of writes above, and that no sync writes more than a checkpoint would.
+- The counts of writes above, that no sync writes more than a checkpoint would, and that none fails for lack of space.
