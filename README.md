@@ -82,11 +82,11 @@ These hold for calls that return. The code isn't proved to finish, or to accept 
 - A block that's handed out was counted as unused, or comes with a need for the operation that freed it. There's no such need, for blocks or for room for names, while there's enough that's unused. Counting what's unused, and passing those needs on to the new operation, are only tested.
 - A sync reports exactly the pending operations that it depends on, directly or indirectly, or all of them if it's a checkpoint. Its plan has each just once. Afterward those are no longer pending, and all the others still are. So nothing is left pending that wrote the file, named it, or made or moved a folder above it.
 - Each cause that the search finds is a recorded dependency. Putting causes in the report is only tested.
-- An operation's round is no earlier than that of anything pending that it needs, and is later if it reuses that one's blocks. It's only before the last round if another operation needs it to be. A round's pages are only written once what freed their blocks has been saved.
+- An operation's round is no earlier than that of anything pending that it needs, and is later if it reuses that one's blocks. It's only before the last round if another operation needs it to be. A round's pages are only written once all that's recorded as freeing their blocks has been saved.
 - A sync is only a checkpoint if the plan counts fewer writes for that. That the counts are true is only tested.
 
 **How it's written**
-- A commit goes in the log only after its pages have been flushed, and never over an earlier commit. A new table goes in the slot that isn't in use, and the header is only written after a flush. A sync that saved anything ends with a flush.
+- A commit goes in the log only after its pages have been flushed, and never over an earlier commit. A new table goes in the slot that isn't in use, and the header is only written once that table and the round's pages have been flushed. A sync that saved anything ends with a flush.
 - What's read from a record's bytes is the record that was written, and merging two writes at a file's end doesn't change what they do. Gathering a round's records, and framing them in the log, are only tested.
 - A patch makes the new page of the old one. Each page that a write touches gets the bytes written, and around them what the file had, whether or not a patch is kept. That's given that no two of those pages share a block, which is only tested. So is finding the right earlier version when a replaced page has to be made again.
 - A compaction's table has one entry for each file and folder that the last table and the records leave, with the folder, name, size and blocks that they leave it, and no other. Each tail that they leave is among those to write. That's given that no id is used for two nodes, which is only tested. So are giving it the right records, its checksum, and putting folders before what's in them. That a checkpoint's table has the whole tree is only tested.

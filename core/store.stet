@@ -69,7 +69,10 @@ fn check_and_decode(table: Table) -> Loader fails Problem {
 pub fn Store.commit(edit self, take pages: Pages, records: [u8], removals: [u8]) fails Problem {
   claim if succeeds { @last_commit == old @last_commit + 1 and @disk.is_flushed() }
   claim if succeeds { @logged == old @logged + records + removals }
-  claim before CommitLog.append(_, target, _, _) { (old pages).is_empty() or target.is_flushed() }
+  claim before CommitLog.append(_, target, _, _) {
+    target.traffic.writes == old @disk.traffic.writes + old pages.size
+      and ((old pages).is_empty() or target.is_flushed())
+  }
 
   if not pages.is_empty() {
     for (block, page) in take pages { @disk.put(block, page) }
@@ -84,6 +87,10 @@ pub fn Store.commit(edit self, take pages: Pages, records: [u8], removals: [u8])
 
 pub fn Store.compact(edit self, take pages: Pages, compaction: Compaction) fails Problem {
   claim if succeeds { @last_commit == old @last_commit + 1 and @disk.is_flushed() }
+  claim before Store.save_table(store, _) {
+    store.disk.traffic.writes
+      == old @disk.traffic.writes + old pages.size + compaction.with_tails.size
+  }
 
   for (block, page) in take pages { @disk.put(block, page) }
   for contents in compaction.with_tails { @write_tail(contents) }
@@ -95,6 +102,9 @@ pub fn tree_cost(tree: Tree) -> Int { tree.totals.tails + blocks_for(table_size(
 
 pub fn Store.save_tree(edit self, take pages: Pages, tree: Tree) fails Problem {
   claim if succeeds { @last_commit == old @last_commit + 1 and @disk.is_flushed() }
+  claim before Store.save_table(store, _) {
+    store.disk.traffic.writes >= old @disk.traffic.writes + old pages.size
+  }
 
   for (block, page) in take pages { @disk.put(block, page) }
   for node in tree.nodes {
@@ -112,11 +122,12 @@ fn Store.save_table(edit self, take table: Table) fails Problem {
   proved require table.is_sound()
   claim if succeeds { @last_commit == old @last_commit + 1 and @disk.is_flushed() }
 
-  // The header waits for a flush, and all else goes in the slot that isn't in use.
+  // The header waits until the table is flushed, and all else goes in the slot that isn't in use.
   spec spare = (old @header).layout.table_start(1 - (old @header).slot)
   claim before Disk.put(target, block, _) {
     if block == header_block {
       target.is_flushed()
+        and target.traffic.writes == old @disk.traffic.writes + old table.pages.size
     } else {
       spare <= block < spare + (old @header).layout.table_blocks()
     }
