@@ -1,5 +1,6 @@
+import crc
 import justsync { Crash, Report, Volume }
-import ./driver { Driver, Setup, ids_of, save, view_of }
+import ./driver { Driver, Setup, ids_of, interrupted, save, view_of }
 import ./model { Model }
 
 test "a power cut at any step leaves whole rounds, on a volume that still works" (
@@ -70,5 +71,30 @@ test "a synced file that's left alone survives whatever else happens" (setup: Se
     found = Volume.mount(driver.volume.after_crash(:scramble(seed)))
     expect promised.all((synced, bytes) => found.read(synced) == bytes)
     if not has_power { return }
+  }
+}
+
+// A row of 32 bytes that ends with its own checksum, as a database's often do.
+fn checked_row(number: Int) -> List<u8> {
+  var row = "row {number}".pad_end(28).into_bytes()
+  row.put_le32(crc.crc32c(0, row))
+  row
+}
+
+test "a torn sync of rows with their own checksums doesn't bring back older rows" {
+  var volume = Volume.format(4096)
+  volume.create("/wal")
+  volume.sync("/wal")
+  crashes = List.filled_by(8, seed => Crash.scramble(seed))
+  for batch in 0..100 {
+    before = volume.read("/wal")
+    for i in 0..20 { volume.append("/wal", checked_row(batch * 20 + i)) }
+    after = volume.read("/wal")
+    for found in interrupted(volume, "/wal", crashes) {
+      is_whole = found.read("/wal") == before or found.read("/wal") == after
+      expect is_whole
+    }
+
+    volume.sync("/wal")
   }
 }
