@@ -1,5 +1,7 @@
+import random { Rng }
+import xxh
 import ./contents { Write }
-import ./disk { Crash, image_of }
+import ./disk { Crash, image_of, sector_size }
 import ./samples
 import ./records { Record }
 
@@ -44,6 +46,54 @@ test "an interrupted commit is whole or gone" (crash: Crash) {
   disk = disk.after_crash(crash)
   found = log.recover(edit disk, 0)
   expect found == [short(1)] or found == [short(1), long(2)]
+}
+
+// The checksums that a file's own format may end each row with.
+type RowCheck = crc32c | crc32 | xxh32 | sum | parity
+
+fn RowCheck.of(self, row: [u8]) -> u32 {
+  var sum: u32 = 0, parity: u32 = 0
+  for word in row.load_le32s(word => word) { (sum, parity) = (sum -% word, parity ^ word) }
+  match self {
+    :crc32c => crc.crc32c(0, row)
+    :crc32 => crc.crc32(0, row)
+    :xxh32 => xxh.xxh32(row)
+    :sum => sum
+    :parity => parity
+  }
+}
+
+// Its rows line up with the sectors of the frame's first block.
+fn commit_of_rows(number: Size, check: RowCheck, row_size: Size, edit rng: Rng) -> Commit {
+  var bytes = rng.bytes(sector_size - 1 - header_size)
+  for _ in 0..3 * sector_size / row_size {
+    row = rng.bytes(row_size - 4)
+    bytes.extend(row)
+    bytes.put_le32(check.of(row))
+  }
+
+  Commit { number, records: bytes }
+}
+
+test "a commit is only found if all its sectors landed, whatever it and the old one hold" (
+  check: RowCheck,
+  seed: Int,
+) {
+  var rng = random.new(seed)
+  row_size = sector_size >> rng.below(7)
+  stale = commit_of_rows(1, check, row_size, edit rng)
+  fresh = commit_of_rows(3, check, row_size, edit rng)
+  (before, after) = (disk_with([stale]).read(1), disk_with([fresh]).read(1))
+  for landed in 0..=0b1111 {
+    var disk = Disk.new(8), log = new_log()
+    torn = List.filled_by(block_size, at => {
+      if (landed >> (at / sector_size)) & 1 == 1 { after.value[at] } else { before.value[at] }
+    })
+
+    disk.write(1, image_of(torn))
+    expect log.recover(edit disk, 2).map(commit => commit == fresh)
+      == if landed == 0b1111 { [true] } else { [] }
+  }
 }
 
 test "a torn commit doesn't come back when a later attempt supplies its missing part" {
