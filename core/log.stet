@@ -4,11 +4,11 @@
 // first byte of each block says whether a frame starts there, so a file's bytes that are left over
 // from an old frame can't pass for a new one. Without those bytes, a frame is:
 //
-//   4 bytes   the CRC-32C of the rest
+//   4 bytes   the checksum of the rest
 //   8 bytes   the commit's number
 //   8 bytes   the size of its records
 //   the records
-import crc
+import xxh
 import ./disk { Block, Disk, block_size, copy_part }
 import ./problem { Problem }
 import ./replay { Commit }
@@ -25,6 +25,12 @@ pub fn CommitLog.new(start: Block, capacity: u32) -> CommitLog { CommitLog { sta
 // How many blocks the frame for this many bytes of records takes.
 pub fn frame_blocks(size: Size) -> Size { (header_size + size).ceil_div(room_in_block) }
 
+// This mustn't be a CRC. Records hold files' bytes, and a CRC can't tell apart any two rows that
+// end with their own, so a torn frame could pass with an old frame's rows in it.
+fn checksum(number_and_size: [u8], records: [u8]) -> u32 {
+  xxh.xxh32(records, seed: xxh.xxh32(number_and_size))
+}
+
 pub fn CommitLog.append(edit self, edit disk: Disk, number: Size, records: [u8]) fails Problem {
   require @used + frame_blocks(records.size) <= @capacity
   claim if succeeds {
@@ -39,6 +45,7 @@ pub fn CommitLog.append(edit self, edit disk: Disk, number: Size, records: [u8])
   var head = [starts_frame; 1 + header_size]
   head.store_le64(5, u64(number))
   head.store_le64(13, u64(records.size))
+  head.store_le32(1, checksum(head[5..], records))
   first = records.first_items(room_in_block - header_size)
   rest = records[first.size..]
   disk.rewrite(@block(@used), (edit bytes) => {
@@ -46,8 +53,6 @@ pub fn CommitLog.append(edit self, edit disk: Disk, number: Size, records: [u8])
     bytes.reserve_exact(head.size + first.size)
     bytes.extend(head)
     bytes.extend(first)
-    sum = crc.crc32c(0, bytes[5..])
-    bytes.store_le32(1, if rest.is_empty() { sum } else { crc.crc32c(sum, rest) })
   })
 
   for i, piece in rest.chunks(room_in_block) {
@@ -122,5 +127,6 @@ fn CommitLog.read_frame(self, disk: Disk, at: Int) -> List<u8>? {
     copy_part(disk.bytes(@block(i)), 1, 1 + min(size - bytes.size, room_in_block), edit bytes)
   }
 
-  if bytes.load_le32(0) == crc.crc32c(0, bytes[4..]) { bytes } else { none }
+  expected = checksum(bytes[4..header_size], bytes[header_size..])
+  if bytes.load_le32(0) == expected { bytes } else { none }
 }

@@ -1,3 +1,4 @@
+import crc
 import random { Rng }
 import xxh
 import ./contents { Write }

@@ -76,3 +76,17 @@ test "a flipped bit in the header or the table is noticed" {
   disk.write(block, image_of(bytes))
   expect Store.mount(disk) fails :damaged
 }
+
+// Its log would look torn, and a synced commit would be dropped.
+test "a disk in another version of the format is refused" {
+  var disk = Store.format(small).disk, bytes = copy disk.read(header_block).value
+  version = each("1", "2", "3")
+  bytes[..10].copy_from("justsync {version}")
+  bytes.store_le32(41, crc.crc32c(0, bytes[..41]))
+  disk.write(header_block, image_of(bytes))
+  if version == "2" {
+    expect Store.mount(disk) succeeds
+  } else {
+    expect Store.mount(disk) fails :damaged
+  }
+}

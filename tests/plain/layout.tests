@@ -11,7 +11,7 @@ import ./table { block_number_size }
 pub const header_block: Block = 0
 pub const log_start: Block = 1
 
-const magic = "justsync 1\n\n"
+const magic = "justsync 2\n\n"
 const header_size = 41
 
 pub data Layout { block_count: u32, log_blocks: u32, name_blocks: u32 }

@@ -4,11 +4,11 @@
 // first byte of each block says whether a frame starts there, so a file's bytes that are left over
 // from an old frame can't pass for a new one. Without those bytes, a frame is:
 //
-//   4 bytes   the CRC-32C of the rest
+//   4 bytes   the XXH32 of the records, whose seed is that of the next 16 bytes
 //   8 bytes   the commit's number
 //   8 bytes   the size of its records
 //   the records
-import crc
+import xxh
 import ./disk { Block, Disk, Page, block_size, page_of }
 import ./problem { Problem }
 import ./records
@@ -23,13 +23,17 @@ pub type CommitLog { start: Block, pub readonly capacity: u32, pub readonly used
 
 pub fn CommitLog.new(start: Block, capacity: u32) -> CommitLog { CommitLog { start, capacity } }
 
+fn checksum(bytes: [u8]) -> u32 {
+  xxh.xxh32(bytes[header_size..], xxh.xxh32(bytes[4..header_size]))
+}
+
 pub fn frame(commit: Commit) -> List<Page> {
   body = records.encode(commit.records)
   var bytes = List.filled(header_size, u8(0))
   bytes.store_le64(4, u64(commit.number))
   bytes.store_le64(12, u64(body.size))
   bytes.extend(body)
-  bytes.store_le32(0, crc.crc32c(0, bytes[4..]))
+  bytes.store_le32(0, checksum(bytes))
 
   var pages = List<Page>()
   for piece in bytes.chunks(room_in_block) {
@@ -104,5 +108,5 @@ fn CommitLog.read_frame(self, disk: Disk, at: Int) -> List<u8>? {
     bytes.extend(disk.read(@block(i)).value[1..].first_items(size - bytes.size))
   }
 
-  if bytes.load_le32(0) == crc.crc32c(0, bytes[4..]) { bytes } else { none }
+  if bytes.load_le32(0) == checksum(bytes) { bytes } else { none }
 }
