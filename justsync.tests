@@ -208,6 +208,30 @@ test "a disk that was never formatted doesn't mount" {
   expect "{Problem.damaged}" == "the disk is damaged in a way that no crash explains"
 }
 
+// A copy of a disk that has /a, made block by block and not flushed.
+fn restored_disk() -> Disk {
+  var volume = Volume.format(64), restored = Disk.new(64)
+  volume.add("/a", "synced")
+  volume.sync("/a")
+  backup = volume.after_crash()
+  for block in 0..backup.block_count { restored.write(u32(block), backup.read(u32(block))) }
+  restored
+}
+
+test "a synced file survives even if the disk hadn't been flushed before it was mounted" {
+  var volume = Volume.mount(restored_disk())
+  volume.sync("/a")
+  expect volume.restarted().read("/a") == "synced"
+}
+
+test "a disk that has lost power doesn't mount" {
+  var found = restored_disk()
+  if each(true, false) { found.flush() }
+  found.cut_power_after(0)
+  expect found.flush() fails :power_lost
+  expect Volume.mount(found) fails :power_lost
+}
+
 test "each version of a page that's overwritten while pending can still be saved" {
   var volume = Volume.format(14, log_blocks: 4), page = pages(1).into_bytes()
   volume.add("/db", pages(volume.free_blocks() - 1))
