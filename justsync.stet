@@ -38,6 +38,8 @@ pub const block_size = disk.block_size
 const max_default_log_blocks = 8192
 
 pub type Volume { live: Live, store: Store }
+  // Between calls, a crash can only lose what's pending.
+  claim @store.disk.is_flushed() or @store.disk.is_off()
 
 // Makes an empty volume on a new disk. By default the log and the names each get a 64th of it, the
 // log up to 32 MiB. A file or folder takes 33 bytes of the room for names, plus its name.
@@ -144,7 +146,7 @@ pub fn Volume.sync(edit self, path: Str) -> ignorable Report fails Problem {
     (old self).is_choice_for(path, result) and @is_left_by(old self, result)
   }
 
-  claim if succeeds and not result.pulled.is_empty() { @store.disk.is_flushed() }
+  claim if succeeds { @store.disk.is_flushed() }
 
   // Nothing is left pending that wrote it, named it, or made or moved a folder above it.
   claim if succeeds {

@@ -153,6 +153,8 @@ pub spec fn Disk.is_flushed(self) -> Bool { @writes_at_flush == @traffic.writes 
 // Lets this many more writes and flushes succeed. The power fails at the next one.
 pub fn Disk.cut_power_after(edit self, steps: Size) { @steps_until_cut = steps }
 
+pub spec fn Disk.is_off(self) -> Bool { not @has_power }
+
 pub fn Disk.check_power(self) fails Problem {
   if not @has_power { fail :power_lost }
 }

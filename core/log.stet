@@ -37,6 +37,8 @@ pub fn CommitLog.append(edit self, edit disk: Disk, number: Size, records: [u8])
     disk.is_flushed() and @used == old @used + frame_blocks(records.size)
   }
 
+  claim if fails { disk.is_off() }
+
   // It never writes over an earlier frame, or outside the log.
   claim before Disk.rewrite(_, block, _) {
     old @start + old @used <= block < old @start + old @capacity

@@ -58,6 +58,8 @@ pub inline fn commit_alone(edit live: Live, edit store: Store, id: OpId) -> Int?
       and store.disk.is_flushed()
   }
 
+  claim if fails { store.disk.is_off() }
+
   op = copy live.pending.ops.at(id)
   blocks = frame_blocks(live.pending.record(op).size)
   page_count = live.pending.blocks_of(op).size
@@ -243,7 +245,7 @@ fn Ending.writes(self) -> Int {
 
 // If the power fails, the pages of that round are lost, but nothing can read them after that.
 pub fn Plan.carry_out(self, edit live: Live, edit store: Store) fails Problem {
-  proved require @is_sound(live.graph)
+  proved require @is_sound(live.graph) and store.disk.is_flushed()
   claim if succeeds {
     every id: OpId {
       live.graph.needs.has(id) == ((old live.graph).needs.has(id) and not @has(id))
@@ -251,11 +253,10 @@ pub fn Plan.carry_out(self, edit live: Live, edit store: Store) fails Problem {
   }
 
   claim if succeeds { store.last_commit == old store.last_commit + @rounds.size }
-  claim if succeeds and not @rounds.is_empty() { store.disk.is_flushed() }
+  claim if succeeds { store.disk.is_flushed() } else { store.disk.is_off() }
 
   for at, round in @rounds {
-    invariant store.last_commit == old store.last_commit + at
-      and (at == 0 or store.disk.is_flushed())
+    invariant store.last_commit == old store.last_commit + at and store.disk.is_flushed()
     invariant every id: OpId {
       if is_before(@groups(), id, at) {
         not live.graph.needs.has(id)

@@ -36,6 +36,8 @@ pub fn Store.format(layout: Layout) -> Store fails Problem {
 }
 
 pub fn Store.mount(take disk: Disk) -> (Store, Tree) fails Problem {
+  claim if succeeds { result.0.disk.is_flushed() }
+
   header = Header.read(disk)
   start = header.layout.table_start(header.slot)
   table = Table {
@@ -68,6 +70,7 @@ fn check_and_decode(table: Table) -> Loader fails Problem {
 // that its moves replace, which the log leaves unsaid and a compaction has to be told.
 pub fn Store.commit(edit self, take pages: Pages, records: [u8], removals: [u8]) fails Problem {
   claim if succeeds { @last_commit == old @last_commit + 1 and @disk.is_flushed() }
+  claim if fails { @disk.is_off() }
   claim if succeeds { @logged == old @logged + records + removals }
   claim before CommitLog.append(_, target, _, _) {
     target.traffic.writes == old @disk.traffic.writes + old pages.size
@@ -87,6 +90,7 @@ pub fn Store.commit(edit self, take pages: Pages, records: [u8], removals: [u8])
 
 pub fn Store.compact(edit self, take pages: Pages, compaction: Compaction) fails Problem {
   claim if succeeds { @last_commit == old @last_commit + 1 and @disk.is_flushed() }
+  claim if fails { @disk.is_off() }
   claim before Store.save_table(store, _) {
     store.disk.traffic.writes
       == old @disk.traffic.writes + old pages.size + compaction.with_tails.size
@@ -102,6 +106,7 @@ pub fn tree_cost(tree: Tree) -> Int { tree.totals.tails + blocks_for(table_size(
 
 pub fn Store.save_tree(edit self, take pages: Pages, tree: Tree) fails Problem {
   claim if succeeds { @last_commit == old @last_commit + 1 and @disk.is_flushed() }
+  claim if fails { @disk.is_off() }
   claim before Store.save_table(store, _) {
     store.disk.traffic.writes >= old @disk.traffic.writes + old pages.size
   }
@@ -121,6 +126,7 @@ fn Store.save_table(edit self, take table: Table) fails Problem {
   require table.pages.size <= @header.layout.table_blocks()
   proved require table.is_sound()
   claim if succeeds { @last_commit == old @last_commit + 1 and @disk.is_flushed() }
+  claim if fails { @disk.is_off() }
 
   // The header waits until the table is flushed, and all else goes in the slot that isn't in use.
   spec spare = (old @header).layout.table_start(1 - (old @header).slot)
