@@ -86,7 +86,7 @@ These hold for calls that return. The code isn't proved to finish, or to accept 
 - A sync is only a checkpoint if the plan counts fewer writes for that. That the counts are true is only tested.
 
 **How it's written**
-- A commit goes in the log only after its pages have been flushed, and never over an earlier commit. A new table goes in the slot that isn't in use, and the header is only written once that table and the round's pages have been flushed. A sync that saved anything ends with a flush.
+- A commit goes in the log only after its pages have been flushed, and never over an earlier commit. A new table goes in the slot that isn't in use, and the header is only written once that table and the round's pages have been flushed. After every call, a mount included, the disk has no unflushed writes unless it has lost power.
 - What's read from a record's bytes is the record that was written, and merging two writes at a file's end doesn't change what they do. Gathering a round's records, and framing them in the log, are only tested.
 - A patch makes the new page of the old one. Each page that a write touches gets the bytes written, and around them what the file had, whether or not a patch is kept. That's given that no two of those pages share a block, which is only tested. So is finding the right earlier version when a replaced page has to be made again.
 - A compaction's table has one entry for each file and folder that the last table and the records leave, with the folder, name, size and blocks that they leave it, and no other. Each tail that they leave is among those to write. That's given that no id is used for two nodes, which is only tested. So are giving it the right records, its checksum, and putting folders before what's in them. That a checkpoint's table has the whole tree is only tested.

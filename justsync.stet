@@ -56,7 +56,7 @@ pub fn Volume.format(block_count: u32, log_blocks: u32? = none, name_blocks: u32
   Volume { live: Live.new(tree.Tree.new(), layout), store }
 }
 
-// Recovers the volume that's on a disk, by replaying its log.
+// Recovers the volume that's on a disk, by replaying its log. Any unflushed writes are flushed.
 pub fn Volume.mount(take found: Disk) -> Volume fails Problem {
   (store, saved) = Store.mount(found)
   Volume { live: Live.new(saved, store.header.layout), store }
@@ -161,6 +161,8 @@ pub fn Volume.sync(edit self, path: Str) -> ignorable Report fails Problem {
 }
 
 inline fn Volume.sync_alone(edit self, need: graph.Need) -> Report? fails Problem {
+  proved require @live.graph.is_closed([need.on])
+
   operation = @live.pending.operation(@live.pending.ops.at(need.on))
   writes = try commit_alone(edit @live, edit @store, need.on)
   cause = Cause { needed_by: none, reason: need.reason }

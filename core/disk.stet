@@ -35,7 +35,7 @@ pub type Disk {
   flushed: Map<Block, Page> = Map(),  // What blocks held before the writes that a crash could lose.
   steps_until_cut: Size? = none,
   has_power: Bool = true,
-  writes_at_flush: ProofOnly<Int> = proof_only(0),
+  writes_at_flush: Int = 0,
 }
   claim every byte in @zeros.value { byte == 0 }
   claim every block: Block { (@short.get(block)?.size else 0) <= block_size }
@@ -144,11 +144,11 @@ pub fn Disk.flush(edit self) fails Problem {
   @take_step()
   if not @flushed.is_empty() { @flushed = Map() }
   @traffic.flushes += 1
-  @writes_at_flush = proof_only(@traffic.writes)
+  @writes_at_flush = @traffic.writes
 }
 
 // Nothing has been written since the last flush.
-pub spec fn Disk.is_flushed(self) -> Bool { @writes_at_flush == @traffic.writes }
+pub fn Disk.is_flushed(self) -> Bool { @writes_at_flush == @traffic.writes }
 
 // Lets this many more writes and flushes succeed. The power fails at the next one.
 pub fn Disk.cut_power_after(edit self, steps: Size) { @steps_until_cut = steps }

@@ -38,6 +38,10 @@ pub fn Store.format(layout: Layout) -> Store fails Problem {
 pub fn Store.mount(take disk: Disk) -> (Store, Tree) fails Problem {
   claim if succeeds { result.0.disk.is_flushed() }
 
+  // All that's found here counts as saved from now on, even if it was only just written.
+  disk.check_power()
+  if not disk.is_flushed() { disk.flush() }
+
   header = Header.read(disk)
   start = header.layout.table_start(header.slot)
   table = Table {
