@@ -203,6 +203,15 @@ test "the largest volume works, with a file that's been extended to 256 MiB" {
   expect volume.resize("/table", 1 << 56) fails :volume_full
 }
 
+test "an impossible rename isn't blamed on the room for names" {
+  var volume = Volume.format(64)
+  volume.make_folder("/d")
+  too_long = "n".repeat(5000)
+  expect volume.rename("/d", "/d/{too_long}") fails :into_itself
+  expect volume.rename("/", "/{too_long}") fails :is_root
+  expect volume.rename("/d", "/{too_long}") fails :names_full
+}
+
 test "a disk that was never formatted doesn't mount" {
   expect Volume.mount(Disk.new(each(0, 1, 100))) fails :damaged
   expect "{Problem.damaged}" == "the disk is damaged in a way that no crash explains"
