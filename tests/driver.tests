@@ -28,10 +28,15 @@ pub fn Setup.new_model(self) -> Model {
 pub fn Driver.make_call(edit self) { _ = @try_call(@pick_call()) }
 
 // Returns false if the call is refused. The volume has to refuse just what the model does, for the
-// same reason.
+// same reason. Lack of space is only the reason if more would help.
 pub fn Driver.try_call(edit self, call: Call) -> Bool {
   refusal = problem_of(() => run(edit @volume, call))
   expect refusal == problem_of(() => @model.run(call))
+  if refusal is some(:names_full | :volume_full) {
+    var roomy = @model.with_endless_room()
+    expect roomy.run(call) succeeds
+  }
+
   expect @volume.free_blocks() == @model.free().blocks
   expect @volume.pending_count() == @model.pending_ids().size
   refusal is none

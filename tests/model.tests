@@ -61,6 +61,10 @@ pub fn Model.live_view(self) -> View { view_of(@live) }
 pub fn Model.saved_view(self) -> View { view_of(@saved) }
 pub fn Model.pending_ids(self) -> List<Size> { @pending.map(op => op.id) }
 
+pub fn Model.with_endless_room(self) -> Model {
+  Model { ..self, capacity: Room { blocks: 1 << 40, name_bytes: 1 << 40 } }
+}
+
 pub fn Model.free(self) -> Room {
   nodes = @live.values()
   Room {
