@@ -21,6 +21,7 @@ None.
 - There are no links, open handles or sparse files. A gap in a file is zeros, and takes blocks.
 - An overwrite needs a free block for each one that it touches, and so does the first append after a pending cut. Removing or cutting a file needs none.
 - Writing no bytes, resizing to the same size and renaming to the same path aren't operations.
+- A call only fails with `:volume_full` or `:names_full` if it would succeed with more space.
 - A name has no limit of its own, but all names share the room that the volume was formatted with.
 - Operations are numbered from 1 again after each mount.
 - In a crash, each sector of 512 bytes is written whole or not at all.

@@ -120,7 +120,10 @@ pub fn Live.rename(edit self, from: Str, to: Str) fails Problem {
   if occupant == node { return }
   vacated = Place { folder: @tree.node(node).folder, name: last_name(from) }
   growth = (if occupant is none { place.name.size } else { -entry_size }) - vacated.name.size
-  if growth > @space.free_name_room { fail :names_full }
+  if growth > @space.free_name_room {
+    @tree.check_movable(node, place.folder)  // Room is only to blame if more would help.
+    fail :names_full
+  }
 
   var needs = @latest.needs_of_move(@tree, node, place, occupant), freed = List<Block>()
   spec own = needs

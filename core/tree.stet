@@ -70,6 +70,12 @@ fn Tree.is_within(self, node: Index, folder: Index) -> Bool {
   at == folder
 }
 
+// Fails if the node can't go in the folder under any name.
+pub fn Tree.check_movable(self, at: Index, folder: Index) fails Problem {
+  if at == root { fail :is_root }
+  if @is_within(folder, at) { fail :into_itself }
+}
+
 pub fn Tree.find(self, path: Str) -> Index fails Problem {
   if path.is_empty() or path[0] != '/' { fail :bad_path }
   var at: Index = root, start: Size = 1
@@ -131,10 +137,9 @@ pub fn Tree.add(edit self, id: NodeId, place: Place, take body: Body) -> ignorab
 
 // A move replaces whatever is at its destination.
 pub fn Tree.move(edit self, at: Index, place: Place, edit freed: List<Block>) fails Problem {
-  if at == root { fail :is_root }
   occupant = @occupant(place)
+  @check_movable(at, place.folder)
   if occupant == at { return }
-  if @is_within(place.folder, at) { fail :into_itself }
   if occupant is some(other) {
     match (@node(at).body is :file(_), @node(other).body is :file(_)) {
       (true, false) => fail :not_a_file

@@ -199,10 +199,10 @@ fn Model.rename(edit self, from: Str, to: Str) {
   (folder, name) = @split(to)
   if from == to { return }
   occupant = @child(folder, name)
-  growth = name.size - (@live.get(node)?.name.size else 0)
-  if occupant is none and growth > @free().name_bytes { fail Problem.names_full }
   if node == 0 { fail Problem.is_root }
   if to.starts_with("{from}/") { fail Problem.into_itself }
+  growth = name.size - @live[node].name.size
+  if occupant is none and growth > @free().name_bytes { fail Problem.names_full }
 
   var effects: List<Effect> = [:put(node, folder, name)]
   var relies_on = @places_above(folder) + [:place(node), :name(folder, name)]

@@ -160,7 +160,12 @@ fn Live.run(
     none
   }
 
-  if @name_room_for(record) > @space.free_name_room { fail :names_full }
+  if @name_room_for(record) > @space.free_name_room {
+    var trial = copy @tree
+    _ = trial.apply(record)  // Any other reason comes first.
+    fail :names_full
+  }
+
   names_before = names_size(@tree.totals)
   freed = @tree.apply(record)
 
