@@ -212,6 +212,12 @@ test "an impossible rename isn't blamed on the room for names" {
   expect volume.rename("/d", "/{too_long}") fails :names_full
 }
 
+test "a path with .. in it is refused, even after a name that's missing" {
+  var volume = Volume.format(64)
+  volume.create("/a")
+  expect volume.kind("/gone/../a") fails :bad_path
+}
+
 test "a disk that was never formatted doesn't mount" {
   expect Volume.mount(Disk.new(each(0, 1, 100))) fails :damaged
   expect "{Problem.damaged}" == "the disk is damaged in a way that no crash explains"
