@@ -30,6 +30,21 @@ test "paths are absolute, and spare slashes are ignored" {
   expect tree.place_of(bad) fails :bad_path
 }
 
+test "whether a path is bad depends only on how it's spelled" {
+  tree = sample()
+  choices: List<Text> = ["docs", "b", "gone", "", ".", "..", "..."]
+  names: List<Text> = List.filled_by(3, _ => choices[each(0..choices.size)])
+  path = "/" + names.join("/")
+  is_bad = names.has(".") or names.has("..")
+  expect is_refused_as_bad(() => { _ = tree.find(path) }) == is_bad
+  expect is_refused_as_bad(() => { _ = tree.place_of(path) }) == is_bad
+}
+
+fn is_refused_as_bad(call: fn() fails Problem) -> Bool {
+  call() catch problem { return problem is :bad_path }
+  false
+}
+
 test "a move replaces the file that was there, and frees its blocks" {
   var tree = sample()
   moved = tree.find("/docs/a")
