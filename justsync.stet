@@ -128,7 +128,7 @@ pub fn Volume.file_size(self, path: Str) -> Size fails Problem {
   @live.tree.contents(@find(path)).size
 }
 
-// Returns none if there's nothing at the path.
+// Returns none if there's nothing at the path. One that goes through a file is :not_a_folder.
 pub fn Volume.kind(self, path: Str) -> Kind? fails Problem {
   node = @find(path) catch :missing { return none }
   if @live.tree.node(node).body is :file(_) { :file } else { :folder }

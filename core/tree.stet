@@ -77,17 +77,12 @@ pub fn Tree.check_movable(self, at: Index, folder: Index) fails Problem {
 }
 
 pub fn Tree.find(self, path: Str) -> Index fails Problem {
-  if path.is_empty() or path[0] != '/' { fail :bad_path }
+  check_spelling(path)
   var at: Index = root, start: Size = 1
   while start < path.size {
     var end = start
     while end < path.size and path[end] != '/' { end += 1 }
-    if end > start {
-      name = path[start..end]
-      if is_dots(name) { fail :bad_path }
-      at = @entries(at).get(name) else fail :missing
-    }
-
+    if end > start { at = @entries(at).get(path[start..end]) else fail :missing }
     start = end + 1
   }
 
@@ -98,10 +93,9 @@ pub fn Tree.find(self, path: Str) -> Index fails Problem {
 pub fn Tree.place_of(self, path: Str) -> Place fails Problem {
   from path
 
-  if not path.starts_with("/") { fail :bad_path }
+  check_spelling(path)
   (above, name) = split_last(path)
   if name.is_empty() { fail :is_root }
-  if is_dots(name) { fail :bad_path }
   Place { folder: @find(above), name }
 }
 
@@ -115,7 +109,14 @@ fn split_last(path: Str) -> (Str, Str) {
   (path[..start], path[start..end])
 }
 
-inline fn is_dots(name: Str) -> Bool { name[0] == '.' and (name == "." or name == "..") }
+inline fn check_spelling(path: Str) fails Problem {
+  if not path.starts_with("/") { fail :bad_path }
+  for at in 1..path.size {
+    if path[at] == '.' and path[at - 1] == '/' and path[at..].cut('/').0 is "." | ".." {
+      fail :bad_path
+    }
+  }
+}
 
 // Each change below adds the blocks that it frees to `freed`. One that's refused changes nothing.
 

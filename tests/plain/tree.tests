@@ -60,11 +60,10 @@ pub fn Tree.lineage(self, id: NodeId) -> List<NodeId> {
 }
 
 pub fn Tree.find(self, path: Str) -> NodeId fails Problem {
-  if not path.starts_with("/") { fail :bad_path }
+  if not path.starts_with("/") or path.split('/').any(is_dots) { fail :bad_path }
   var at = root
   for name in path.split('/') {
     if name.is_empty() { continue }
-    if is_dots(name) { fail :bad_path }
     at = @entries(at).get(name) else fail :missing
   }
 
