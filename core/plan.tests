@@ -1,0 +1,22 @@
+import tasks
+import ./disk { block_size }
+import ./layout { Layout }
+import ./tree { Tree }
+
+// One file fills all but a block of the volume, so each overwrite reuses the block that the last
+// one freed, and is a round of its own.
+fn nearly_full(layout: Layout) -> (Live, Store) {
+  var store = Store.format(layout), live = Live.new(Tree.new(), layout)
+  live.create("/db", :file)
+  live.resize(store.disk, "/db", (live.space.free_blocks - 1) * block_size)
+  Plan.full(live, store).carry_out(edit live, edit store)
+  (live, store)
+}
+
+test "a sync that compacts a thousand times doesn't keep a thousand tables in memory" {
+  tasks.isolated(limits: tasks.Limits { memory: 24 << 20 }, () => {
+    var (live, store) = nearly_full(Layout { block_count: 32_768, log_blocks: 1, name_blocks: 1 })
+    for i in 0..2000 { live.write(store.disk, "/db", 0, "{i}") }
+    Plan.cheapest(live, store, live.pending.ops.keys()).carry_out(edit live, edit store)
+  })
+}
