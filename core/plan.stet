@@ -129,6 +129,9 @@ pub fn Plan.short(live: Live, store: Store, ops: [OpId]) -> Plan fails Problem {
 fn plan_commits(live: Live, store: Store, take groups: List<List<OpId>>) -> Plan fails Problem {
   claim if succeeds { result.groups() == old groups and not result.is_checkpoint() }
 
+  // A table grows with the volume, so a plan holds at most one, however many rounds it has.
+  claim if succeeds { result.rounds.count(round => round.ending is :compaction(_)) <= 1 }
+
   var plan = Plan { rounds: [] }, room = store.log.capacity - store.log.used
   for ops in take groups {
     batch = batch_of(live.pending, ops)
