@@ -84,6 +84,7 @@ These hold for calls that return. The code isn't proved to finish, or to accept 
 - Each cause that the search finds is a recorded dependency. Putting causes in the report is only tested.
 - An operation's round is no earlier than that of anything pending that it needs, and is later if it reuses that one's blocks. It's only before the last round if another operation needs it to be. A round's pages are only written once all that's recorded as freeing their blocks has been saved.
 - A sync is only a checkpoint if the plan counts fewer writes for that. That the counts are true is only tested.
+- The rounds of a plan hold at most one new table between them, however often they fill the log.
 
 **How it's written**
 - A commit goes in the log only after its pages have been flushed, and never over an earlier commit. A new table goes in the slot that isn't in use, and the header is only written once that table and the round's pages have been flushed. After every call, a mount included, the disk has no unflushed writes unless it has lost power.

@@ -15,9 +15,15 @@ import ./store { Store, tree_cost }
 import ./tree { NodeId }
 
 // A commit goes in the log if it fits. Otherwise it's merged with what's saved into a new table,
-// which empties the log and still leaves unrelated operations in memory. A checkpoint makes its
-// table from the live tree, so it only holds how many writes that takes.
-pub type Ending = commit(Batch) | compaction(Compaction) | checkpoint(Int)
+// which empties the log and still leaves unrelated operations in memory.
+//
+// Only a plan's first compaction keeps its table. A later one makes it again when its turn comes,
+// and a checkpoint makes one from the live tree, so those hold how many writes that takes.
+pub type Ending =
+  | commit(Batch)
+  | compaction(Compaction)
+  | later_compaction(Batch, Int)
+  | checkpoint(Int)
 
 // A round's records, and one more for each node that they replace.
 pub data Batch { records: List<u8>, removals: List<u8> }
@@ -130,9 +136,12 @@ fn plan_commits(live: Live, store: Store, take groups: List<List<OpId>>) -> Plan
   claim if succeeds { result.groups() == old groups and not result.is_checkpoint() }
 
   // A table grows with the volume, so a plan holds at most one, however many rounds it has.
-  claim if succeeds { result.rounds.count(round => round.ending is :compaction(_)) <= 1 }
+  claim if succeeds {
+    result.rounds.count(round => round.ending is :compaction(_)) <= 1
+  }
 
   var plan = Plan { rounds: [] }, room = store.log.capacity - store.log.used
+  var newest: Compaction? = none
   for ops in take groups {
     batch = batch_of(live.pending, ops)
     blocks = frame_blocks(batch.records.size)
@@ -142,24 +151,33 @@ fn plan_commits(live: Live, store: Store, take groups: List<List<OpId>>) -> Plan
       plan.rounds.push(Round { ops, page_count, ending: :commit(batch) })
     } else {
       room = store.log.capacity
-      plan.rounds.push(Round {
-        ops,
-        page_count,
-        ending: :compaction(plan.compaction(store, batch)),
-      })
+      compaction = plan.compaction(store, newest, batch)
+      if plan.rounds.any(round => round.ending is :compaction(_)) {
+        ending: Ending = :later_compaction(batch, compaction.writes())
+        plan.rounds.push(Round { ops, page_count, ending })
+        newest = compaction
+      } else {
+        plan.rounds.push(Round { ops, page_count, ending: :compaction(compaction) })
+      }
     }
   }
 
   plan
 }
 
-// Merges a batch with all that will be saved once the rounds so far have been.
-fn Plan.compaction(self, store: Store, last: Batch) -> Compaction fails Problem {
+// Merges a batch with all that will be saved once the rounds so far have been. If any of those is
+// a later compaction, `newest` is what the last such one made.
+fn Plan.compaction(self, store: Store, newest: Compaction?, last: Batch) -> Compaction
+    fails Problem {
   var newest_first: List<[u8]> = [last.removals, last.records]
   for round in reverse @rounds {
     match round.ending {
       :commit(batch) => newest_first.extend([batch.removals[..], batch.records[..]])
       :compaction(earlier) => return Compaction.of(earlier.table, newest_first.reversed())
+      :later_compaction(_, _) => {
+        earlier = newest else panic("the newest compaction is kept")
+        return Compaction.of(earlier.table, newest_first.reversed())
+      }
       :checkpoint(_) => panic("a checkpoint is the last round")
     }
   }
@@ -242,7 +260,7 @@ fn Ending.writes(self) -> Int {
   match self {
     :commit(batch) => frame_blocks(batch.records.size)
     :compaction(compaction) => compaction.writes()
-    :checkpoint(writes) => writes
+    :later_compaction(_, writes) | :checkpoint(writes) => writes
   }
 }
 
@@ -272,11 +290,20 @@ pub fn Plan.carry_out(self, edit live: Live, edit store: Store) fails Problem {
     match round.ending {
       :commit(batch) => store.commit(pages, batch.records, batch.removals)
       :compaction(compaction) => store.compact(pages, compaction)
+      :later_compaction(batch, _) => store.compact(pages, compact_again(store, batch))
       :checkpoint(_) => store.save_tree(pages, live.tree)
     }
 
     if round.ending is :checkpoint(_) { live.retire_all(round.ops) } else { live.retire(round.ops) }
   }
 
-  if @rounds.last()?.ending is some(:compaction(_)) { live.drop_saved_tails() }
+  if @rounds.last()?.ending is some(:compaction(_) | :later_compaction(_, _)) {
+    live.drop_saved_tails()
+  }
+}
+
+fn compact_again(store: Store, batch: Batch) -> Compaction {
+  Compaction.of(store.table, [store.logged[..], batch.records[..], batch.removals[..]]) catch _ {
+    panic("it succeeded when it was planned")
+  }
 }

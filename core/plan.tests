@@ -17,6 +17,22 @@ test "a sync that compacts a thousand times doesn't keep a thousand tables in me
   tasks.isolated(limits: tasks.Limits { memory: 24 << 20 }, () => {
     var (live, store) = nearly_full(Layout { block_count: 32_768, log_blocks: 1, name_blocks: 1 })
     for i in 0..2000 { live.write(store.disk, "/db", 0, "{i}") }
-    Plan.cheapest(live, store, live.pending.ops.keys()).carry_out(edit live, edit store)
+    plan = Plan.cheapest(live, store, live.pending.ops.keys())
+    before = store.disk.traffic.writes
+    plan.carry_out(edit live, edit store)
+    expect store.disk.traffic.writes == before + plan.writes()
   })
+}
+
+test "a sync that ends with a later compaction leaves no tail for a checkpoint to write" {
+  var (live, store) = nearly_full(Layout { block_count: 20, log_blocks: 1, name_blocks: 1 })
+  for i in 0..4 { live.write(store.disk, "/db", 0, "{i}") }
+  live.resize(store.disk, "/db", 0)
+  live.append(store.disk, "/db", "x".repeat(live.space.free_blocks * block_size))
+  live.resize(store.disk, "/db", 0)
+  live.append(store.disk, "/db", "tail")
+  plan = Plan.short(live, store, live.pending.ops.keys())
+  expect plan.rounds.last()?.ending is some(:later_compaction(_, _))
+  plan.carry_out(edit live, edit store)
+  expect live.tree.totals.tails == 0 and live.read(store.disk, "/db", 0, 9) == "tail"
 }
