@@ -1,3 +1,5 @@
+import tasks
+
 fn pages(count: Size, letter: Str = "x") -> Text { letter.repeat(count * block_size) }
 fn Volume.restarted(self) -> Volume { Volume.mount(@after_crash()) }
 
@@ -269,4 +271,25 @@ test "each version of a page that's overwritten while pending can still be saved
   }
 
   expect found == versions
+}
+
+// Someone else's pending overwrites have used up the unused blocks, though few blocks are in use.
+fn with_hot_file() -> Volume {
+  var volume = Volume.format(65_536)
+  volume.add("/db", pages(16))
+  volume.add("/hot", pages(1))
+  volume.checkpoint()
+  for _ in 0..volume.free_blocks() { volume.write("/hot", 0, "1") }
+  volume
+}
+
+test "a sync in rounds doesn't take longer for someone else's pending operations" {
+  tasks.isolated(limits: tasks.Limits { cpu: :total(5s) }, () => {
+    var volume = with_hot_file()
+    for i in 0..1000 {
+      for _ in 0..10 { volume.write("/hot", 0, "2") }
+      for page in 0..10 { volume.write("/db", page * block_size, "{i}") }
+      expect volume.sync("/db").left_pending > 60_000
+    }
+  })
 }
