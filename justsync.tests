@@ -1,3 +1,4 @@
+import random
 import tasks
 
 fn pages(count: Size, letter: Str = "x") -> Text { letter.repeat(count * block_size) }
@@ -289,6 +290,21 @@ test "a sync in rounds doesn't take longer for someone else's pending operations
     for i in 0..1000 {
       for _ in 0..10 { volume.write("/hot", 0, "2") }
       for page in 0..10 { volume.write("/db", page * block_size, "{i}") }
+      expect volume.sync("/db").left_pending > 60_000
+    }
+  })
+}
+
+test "nor does any transaction, however many pages it writes and however often" {
+  tasks.isolated(limits: tasks.Limits { cpu: :total(5s) }, () => {
+    var volume = with_hot_file(), rng = random.new(1)
+    for _ in 0..1000 {
+      (count, spread) = (1 + rng.below(30), 1 + rng.below(16))
+      for _ in 0..count { volume.write("/hot", 0, "2") }
+      for _ in 0..count {
+        volume.write("/db", rng.below(spread) * block_size, rng.bytes(8))
+      }
+
       expect volume.sync("/db").left_pending > 60_000
     }
   })
