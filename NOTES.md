@@ -1,7 +1,7 @@
 # Notes
 
 ## Open questions
-None.
+- **May a sync in rounds skip the comparison with a checkpoint when far more is pending than it saves?** Today the comparison is exact. A quick lower bound usually settles it, and otherwise the sync plans a checkpoint of everything that's pending. That can happen on every sync when there are no unused blocks, the table is small, and the file has one page rewritten many times among writes of other sizes: 120 ms each, beside a million pending operations. Skipping it would rarely cost a few more writes than a checkpoint.
 
 ## Rules that must always hold
 1. After a crash, a file that I synced has the bytes that I synced, at the path where I synced it. A later change to it, or to a folder above it, wins once it's saved, whether by another sync or by a checkpoint.

@@ -295,7 +295,7 @@ test "a sync in rounds doesn't take longer for someone else's pending operations
   })
 }
 
-test "nor does any transaction, however many pages it writes and however often" {
+test "nor does a transaction of writes to single pages, however many and however often" {
   tasks.isolated(limits: tasks.Limits { cpu: :total(5s) }, () => {
     var volume = with_hot_file(), rng = random.new(1)
     for _ in 0..1000 {

@@ -53,6 +53,9 @@ pub type Cache {
 pub fn Cache.new() -> Cache { Cache {} }
 pub fn Cache.page_count(self) -> Size { @unsaved.size }
 
+// Whether the page that a pending operation wrote to the block is still part of its file.
+pub fn Cache.is_current(self, block: Block, op: OpId) -> Bool { @unsaved.get(block)?.op == op }
+
 // Call this when a block is freed. Returns whether it had a page here.
 pub fn Cache.set_aside(edit self, block: Block) -> Bool { @take_replaced(block) is not none }
 
@@ -113,7 +116,7 @@ pub fn Cache.collect(
   while not rest.is_empty() {
     (next, after) = Patch.read(rest)
     rest = after
-    if @unsaved.get(next.block)?.op == op { continue }
+    if @is_current(next.block, op) { continue }
     out.remake(next, disk)
   }
 
@@ -135,7 +138,7 @@ pub fn Cache.collect(
       }
     }
 
-    if @unsaved.get(block)?.op == op and @unsaved.remove(block) is some(unsaved) {
+    if @is_current(block, op) and @unsaved.remove(block) is some(unsaved) {
       out.current.push((block, (take unsaved.version).into_page()))
     }
   }

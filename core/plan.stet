@@ -3,7 +3,7 @@ import ./cache { Pages }
 import ./compaction { Compaction }
 import ./contents { Merged, Write }
 import ./disk { Block }
-import ./graph { Graph, OpId }
+import ./graph { Graph, Need, OpId }
 import ./id_list { is_rising }
 import ./live { Live }
 import ./log { frame_blocks }
@@ -52,6 +52,23 @@ pub spec fn Plan.is_sound(self, graph: Graph) -> Bool {
 // No checkpoint writes less than this, so most syncs never look at the other operations.
 fn checkpoint_floor(live: Live) -> Int { live.cache.page_count() + tree_cost(live.tree) }
 
+// A checkpoint would have to save this plan's operations too, so it has at least as many rounds.
+// This is the least that those add to its floor.
+fn Plan.cost_of_rounds(self, live: Live) -> Int {
+  if @rounds.size <= 1 { return 0 }
+  @rounds[1..].sum(round => 1 + round.ops.sum(id => stale_pages_before(live, id)))
+}
+
+// If an operation reuses blocks that its file's last write freed, any plan writes all of that
+// write's pages in an earlier round. This counts those that have since been replaced.
+fn stale_pages_before(live: Live, id: OpId) -> Int {
+  needs = live.graph.needs.at(id)
+  last = needs.first_where(need => need.reason is :contents)?.on else return 0
+  if not needs.has(Need { on: last, reason: :reused_blocks }) { return 0 }
+  op = live.pending.ops.get(last) else return 0
+  live.pending.blocks_of(op).count(block => not live.cache.is_current(block, last))
+}
+
 // Saves an operation that needs no other, without the cost of making a plan, and returns how many
 // writes that took. It does nothing unless a plan would be sure to choose a short commit.
 pub inline fn commit_alone(edit live: Live, edit store: Store, id: OpId) -> Int? fails Problem {
@@ -97,7 +114,7 @@ pub fn Plan.cheapest(live: Live, store: Store, ops: [OpId]) -> Plan fails Proble
   }
 
   short = Plan.short(live, store, ops)
-  if short.writes() <= checkpoint_floor(live) { return short }
+  if short.writes() <= checkpoint_floor(live) + short.cost_of_rounds(live) { return short }
   full = Plan.full(live, store)
   if full.writes() < short.writes() { full } else { short }
 }

@@ -1,3 +1,4 @@
+import random
 import tasks
 import ./disk { block_size }
 import ./layout { Layout }
@@ -35,4 +36,23 @@ test "a sync that ends with a later compaction leaves no tail for a checkpoint t
   expect plan.rounds.last()?.ending is some(:later_compaction(_, _))
   plan.carry_out(edit live, edit store)
   expect live.tree.totals.tails == 0 and live.read(store.disk, "/db", 0, 9) == "tail"
+}
+
+test "no checkpoint is cheaper than the floor that a sync is compared with" (seed: Int) {
+  var rng = random.new(seed)
+  var (live, store) = nearly_full(Layout { block_count: 100, log_blocks: 80, name_blocks: 1 })
+  live.resize(store.disk, "/db", (8 + rng.below(4)) * block_size)
+  live.create("/other", :file)
+  for _ in 0..40 {
+    path = if rng.chance(0.5) { "/db" } else { "/other" }
+    for _ in 0..rng.below(6) {
+      at = rng.below(3 * block_size)
+      live.write(store.disk, path, at, rng.bytes(rng.below(2000))) catch :volume_full {}
+    }
+
+    (needed, _) = live.graph.needed(live.latest.needs_of_sync(live.tree, live.tree.find(path)))
+    short = Plan.short(live, store, needed)
+    expect checkpoint_floor(live) + short.cost_of_rounds(live) <= Plan.full(live, store).writes()
+    if rng.chance(0.3) { short.carry_out(edit live, edit store) }
+  }
 }
