@@ -164,6 +164,8 @@ fn apply(edit nodes: Nodes, record: Record, edit freed: List<Block>) {
     :write(write) => if edit nodes[record.node].body is :file(contents) {
       contents.apply(write, edit freed)
       freed.clear()
+    } else {
+      panic("only a file is written")
     }
   }
 }

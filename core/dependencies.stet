@@ -351,7 +351,7 @@ pub fn Latest.forget_arrival(edit self, op: OpId, tree: Tree, node: Index) {
 
   if @last_move(node) != op { return }
   folder = tree.node(node).folder
-  at = @entry_of(node, folder) else return
+  at = @entry_of(node, folder) else panic("its move is pending")
   @nodes[node].place = none
   @remove_entry(folder, at)
 }

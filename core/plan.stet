@@ -242,7 +242,8 @@ fn batch_of(pending: Pending, ops: [OpId]) -> Batch {
 
 fn with_write(record: [u8], visit: fn(Write)) {
   records.read_own(record, it => {
-    if it.change is :write(write) { visit(write) }
+    :write(write) = it.change else panic("only a write reaches a last page")
+    visit(write)
   })
 }
 
