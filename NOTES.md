@@ -28,4 +28,4 @@
 - A torn commit is told by a 32-bit XXH32, so about one in four billion would pass for whole. It's no defense against bytes that were chosen to collide.
 - The disk's format is version 2. A mount refuses any other as `:damaged`.
 - A table's entries are in no fixed order, except that each comes after its folder's.
-- A mount refuses a damaged header or table, and a damaged commit that has another after it. A damaged last commit looks like a torn one, and is dropped. Data blocks have no checksums.
+- A mount refuses a damaged header or table, and a damaged commit that has another after it. A damaged last commit looks like a torn one, and is dropped. Damage that raises the number of any commit in the log past the next one is refused. Data blocks have no checksums.

@@ -197,6 +197,38 @@ test "a round that's logged after a compaction in the same sync is recovered" {
   expect volume.restarted().list("/") == ["new"]
 }
 
+test "a file that's replaced in a sync's second compaction stays replaced" {
+  var volume = Volume.format(14, log_blocks: 1)
+  volume.create("/old")
+  volume.add("/new", pages(volume.free_blocks() - 1))
+  volume.checkpoint()
+  volume.create("/unrelated")
+  for i in 0..4 { volume.write("/new", 0, "{i}") }
+  volume.rename("/new", "/old")
+  expect volume.sync("/old").method == :compaction
+  expect volume.restarted().list("/") == ["old"] and volume.restarted().read("/old", 0, 2) == "3x"
+}
+
+test "a damaged byte in the log is refused, unless it could be a torn last commit" {
+  var volume = Volume.format(1024)
+  volume.create("/a")
+  for text in ["first", "last"] {
+    volume.append("/a", text)
+    volume.sync("/a")
+  }
+
+  // Bytes 5 to 12 of a block are its commit's number, and this can only raise it.
+  (block, at) = (u32(each(1, 2)), each(0..30))
+  var found = volume.after_crash(), bytes = copy found.read(block).value
+  bytes[at] ^= 0x40
+  found.write(block, Frozen.of(bytes))
+  if block == 1 or 5 <= at <= 12 {
+    expect Volume.mount(found) fails :damaged
+  } else {
+    expect Volume.mount(found).read("/a") == "first"
+  }
+}
+
 test "the largest volume works, with a file that's been extended to 256 MiB" {
   var volume = Volume.format(u32.max_value())
   volume.create("/table")
