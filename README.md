@@ -106,6 +106,8 @@ A bug that broke one of these would panic.
 - A synced file has its synced bytes at its synced path after a crash. The proofs above cover parts of that, but none follows the bytes through the disk and a mount. NOTES.md says what happens if it's changed again.
 - Wherever the power fails, each file that's found has exactly the size and bytes that one of its calls left, is in a place where it was put, and is no older than its last finished sync. The calls make, move and remove folders too.
 - Random calls agree with a plain model, in what they read, what each sync pulls in and what a mount then finds. The model counts space for itself, so it says exactly which calls are refused and why, and which reuse space.
-- Random calls get the same answers, reports and counts as from the plain version in tests/plain/, which is the package before it was tuned. The two leave the same bytes in the log and the data blocks once a sync has finished, and mount each other's disks.
+- Random calls get the same answers, reports and counts as from the plain version in tests/plain/, which is the package without its tuning. The two leave the same bytes in the log and the data blocks once a sync has finished, and mount each other's disks.
 - With the power cut at every write and flush of random syncs and checkpoints, the volume mounts, holds only whole rounds, and goes on working.
+- A torn commit isn't taken for a whole one, even if its files hold rows with checksums of their own.
+- A sync of writes to single pages doesn't slow down with another file's pending overwrites. NOTES.md has a case that does.
 - The counts of writes above, that no sync writes more than a checkpoint would, and that none fails for lack of space.
