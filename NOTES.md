@@ -4,7 +4,7 @@
 - **Should a rename into a name that a pending operation vacated save the file's bytes?** Today only a rename that replaces a file does. Move a synced `/config` to `/config.bak`, move an unsynced `/new` to `/config`, and then create another `/new` and sync it. After a crash, `/config` is empty. Saving the bytes would prevent that, but could make such a sync wait for a large write.
 - **Should reuse count all that an operation would pull in?** Today it only counts the operation's own file, and a removal counts as free even if that file had reused someone else's blocks. On a full volume, a one-byte append took 3,896 writes that way, though another removal had a block that needed none of them. Counting those would change what syncs pull in.
 - **Should what's pending have a limit?** Today it has none, and a file that's made and removed without a sync keeps its bytes. Ten thousand of 64 KiB took 655 MB on a volume of 16 MiB, and the next append that needed a block pulled in 29,274 operations. A limit would have to refuse calls, or checkpoint unasked.
-- **May a sync in rounds skip the comparison with a checkpoint when far more is pending than it saves?** Today the comparison is exact. A quick lower bound usually settles it, and otherwise the sync plans a checkpoint of everything that's pending. That can happen on every sync when there are no unused blocks, the table is small, and the file has one page rewritten many times among writes of other sizes: 120 ms each, beside a million pending operations. Skipping it would rarely cost a few more writes than a checkpoint.
+- **May a sync in rounds skip the comparison with a checkpoint when far more is pending than it saves?** Today the comparison is exact. A quick lower bound usually settles it, and otherwise the sync plans a checkpoint of everything that's pending. That can happen on every sync when unused blocks have run out, the table is small, and one page is rewritten many times through two or more spare blocks: 120 ms each, beside a million pending operations. Skipping it would rarely cost a few more writes than a checkpoint.
 
 ## Rules that must always hold
 1. After a crash, a file that I synced has the bytes that I synced, at the path where I synced it. A later change to it, or to a folder above it, wins once it's saved, whether by another sync or by a checkpoint.

@@ -109,5 +109,5 @@ A bug that broke one of these would panic.
 - Random calls get the same answers, reports and counts as from the plain version in tests/plain/, which is the package without its tuning. The two leave the same bytes in the log and the data blocks once a sync has finished, and mount each other's disks.
 - With the power cut at every write and flush of random syncs and checkpoints, the volume mounts, holds only whole rounds, and goes on working.
 - A torn commit isn't taken for a whole one, even if its files hold rows with checksums of their own.
-- A sync of writes to single pages doesn't slow down with another file's pending overwrites. NOTES.md has a case that does.
+- A sync of writes to single pages stays quick when another file's pending overwrites have taken every unused block. NOTES.md has a case that doesn't.
 - The counts of writes above, that no sync writes more than a checkpoint would, and that none fails for lack of space.
