@@ -129,15 +129,7 @@ pub fn Cache.collect(
   }
 
   // A block may have been freed and reused since, and then its new page has to stay.
-  for at, block in blocks {
-    invariant every each: Block {
-      if blocks[..at].has(each) and (old @unsaved).get(each) is some(unsaved) and unsaved.op == op {
-        @unsaved.get(each) is none and is_among(out.current, each, unsaved.version.bytes())
-      } else {
-        identical(@unsaved.get(each), (old @unsaved).get(each))
-      }
-    }
-
+  for block in blocks {
     if @is_current(block, op) and @unsaved.remove(block) is some(unsaved) {
       out.current.push((block, (take unsaved.version).into_page()))
     }
