@@ -1,0 +1,136 @@
+// Whose space is reused, once there's none that's unused.
+import justsync { Crash, Report, Volume, block_size }
+import ./driver { interrupted }
+
+fn pages(count: Size, letter: Str = "p") -> Text { letter.repeat(count * block_size) }
+fn restarted(volume: Volume) -> Volume { Volume.mount(volume.after_crash()) }
+
+fn add(edit volume: Volume, path: Str, bytes: [u8]) {
+  volume.create(path)
+  volume.append(path, bytes)
+}
+
+fn with_wal_and_old() -> Volume {
+  var volume = Volume.format(4096)
+  volume.create("/wal")
+  add(edit volume, "/old", pages(1, "o"))
+  volume.checkpoint()
+  volume
+}
+
+fn upload(edit volume: Volume, spare_blocks: Size) {
+  volume.create("/upload")
+  volume.resize("/upload", (volume.free_blocks() - spare_blocks) * block_size)
+}
+
+// The last free block goes to /tmp, by way of /upload.
+fn fill_up(edit volume: Volume) {
+  upload(edit volume, spare_blocks: 1)
+  volume.write("/upload", 0, "u")
+  add(edit volume, "/tmp", pages(1))
+}
+
+data Cost { saved: Size, writes: Int, left: Size }
+
+fn cost_of(report: Report) -> Cost {
+  Cost { saved: report.pulled.size, writes: report.writes, left: report.left_pending }
+}
+
+fn sync_wal(edit volume: Volume) -> Cost {
+  (preview, before) = (volume.explain("/wal"), volume.traffic().writes)
+  expect volume.sync("/wal") == preview and preview.method == :short_commit
+  expect volume.traffic().writes == before + preview.writes
+  cost_of(preview)
+}
+
+fn log_a_byte(edit volume: Volume) -> Cost {
+  volume.append("/wal", "x")
+  cost = sync_wal(edit volume)
+  expect restarted(volume).read("/wal") == "x"
+  cost
+}
+
+test "a saved file's block is reused before one that came from an upload" {
+  var volume = with_wal_and_old()
+  fill_up(edit volume)
+  volume.remove("/tmp")
+  volume.remove("/old")
+  expect log_a_byte(edit volume) == Cost { saved: 2, writes: 2, left: 6 }
+  expect restarted(volume).list("/") == ["wal"]
+}
+
+test "three pages are saved rather than the upload that's behind a cut" {
+  var volume = with_wal_and_old()
+  add(edit volume, "/new", pages(3))
+  fill_up(edit volume)
+  volume.resize("/tmp", 0)
+  volume.rename("/new", "/old")
+  expect log_a_byte(edit volume) == Cost { saved: 4, writes: 5, left: 6 }
+}
+
+test "an upload counts when it's behind a vacated name" {
+  var volume = with_wal_and_old()
+  volume.create("/data")
+  volume.checkpoint()
+  upload(edit volume, spare_blocks: 1)
+  volume.rename("/upload", "/data")
+  volume.rename("/data", "/data.1")
+  add(edit volume, "/data", pages(1))
+  volume.remove("/data")
+  volume.remove("/old")
+  expect log_a_byte(edit volume) == Cost { saved: 2, writes: 2, left: 7 }
+}
+
+test "a removed file's own pages don't count" {
+  var volume = with_wal_and_old()
+  add(edit volume, "/new", pages(3))
+  upload(edit volume, spare_blocks: 0)
+  volume.rename("/new", "/old")
+  volume.remove("/upload")
+  expect log_a_byte(edit volume) == Cost { saved: 4, writes: 2, left: 3 }
+}
+
+test "pages that have since been saved don't count" {
+  var volume = with_wal_and_old()
+  add(edit volume, "/new", pages(1000))
+  fill_up(edit volume)
+  volume.remove("/tmp")
+  volume.rename("/new", "/old")
+  volume.sync("/upload")
+  expect log_a_byte(edit volume) == Cost { saved: 4, writes: 2, left: 3 }
+}
+
+test "a costly block is used if there's no other" {
+  var volume = with_wal_and_old()
+  fill_up(edit volume)
+  volume.remove("/tmp")
+  expect log_a_byte(edit volume) == Cost { saved: 7, writes: 3896, left: 0 }
+}
+
+test "a saved file's room for names is reused before room that came from an upload" {
+  var volume = Volume.format(4096, 64, 1)
+  for path in ["/old", "/data", "/{"n".repeat(3951)}"] { volume.create(path) }
+  volume.checkpoint()
+  volume.create("/upload")
+  volume.resize("/upload", 3000 * block_size)
+  volume.rename("/upload", "/data")
+  volume.create("/tmp")
+  volume.remove("/tmp")
+  volume.remove("/old")
+  volume.create("/wal")
+  expect sync_wal(edit volume) == Cost { saved: 2, writes: 1, left: 5 }
+}
+
+test "a file that's moved into a vacated name only has its bytes if it was synced" {
+  var volume = Volume.format(4096)
+  add(edit volume, "/config", "old")
+  volume.sync("/config")
+  add(edit volume, "/new", "new")
+  is_synced = each(false, true)
+  if is_synced { volume.sync("/new") }
+  volume.rename("/config", "/config.bak")
+  volume.rename("/new", "/config")
+  volume.sync("/")
+  expect restarted(volume).read("/config.bak") == "old"
+  expect restarted(volume).read("/config") == if is_synced { "new" } else { "" }
+}
