@@ -1,5 +1,6 @@
 // Whose space is reused, once there's none that's unused.
-import justsync { Crash, Report, Volume, block_size }
+import justsync { Report, Volume, block_size }
+import random { Rng }
 import ./driver { interrupted }
 
 fn pages(count: Size, letter: Str = "p") -> Text { letter.repeat(count * block_size) }
@@ -133,4 +134,53 @@ test "a file that's moved into a vacated name only has its bytes if it was synce
   volume.sync("/")
   expect restarted(volume).read("/config.bak") == "old"
   expect restarted(volume).read("/config") == if is_synced { "new" } else { "" }
+}
+
+// A few of these fill the room for names.
+fn long_path(letter: Str) -> Text { "/{letter.repeat(700)}" }
+
+// Other people write, move, remove and sync their files.
+fn act(edit volume: Volume, edit rng: Rng) {
+  paths = ["a", "b", "c", "d"].map(letter => long_path(letter))
+  (path, other) = (paths[rng.below(4)], paths[rng.below(4)])
+  size = [0, 20, block_size, 3 * block_size][rng.below(4)]
+  if volume.kind(path) is none { volume.create(path) }
+  match rng.below(12) {
+    0..=2 => volume.append(path, rng.bytes(size))
+    3..=5 => volume.write(path, 0, rng.bytes(size))
+    6 => volume.resize(path, size)
+    7 | 8 => volume.rename(path, other)
+    9 | 10 => volume.remove(path)
+    else => volume.sync(path)
+  }
+}
+
+fn all_bytes(volume: Volume) -> List<List<u8>> {
+  volume.list("/").map(name => volume.read("/{name}"))
+}
+
+// This looks only at the disk, so it doesn't rely on any count of pages.
+test "a sync saves no one else's bytes for space that a saved file's removal could give it" (
+  seed: Int,
+) {
+  var volume = Volume.format(1000, 800, 1), rng = random.new(seed)
+  add(edit volume, long_path("o"), pages(1))
+  volume.checkpoint()
+  upload(edit volume, spare_blocks: 8)
+  for _ in 0..40 {
+    act(edit volume, edit rng) catch :volume_full {}
+
+    var mine = copy volume
+    mine.remove(long_path("o"))
+    add(edit mine, long_path("w"), "x")
+    allowed = all_bytes(restarted(mine)) + [copy "x".bytes]
+    var states = interrupted(mine, long_path("w"), [:keep_all])
+    mine.sync(long_path("w"))
+    expect restarted(mine).read(long_path("w")) == "x"
+    states.push(restarted(mine))
+    for bytes in states.flat_map(found => all_bytes(found)) {
+      was_already_saved = allowed.any(earlier => earlier.starts_with(bytes))
+      expect was_already_saved
+    }
+  }
 }
