@@ -1,0 +1,65 @@
+// The pages that would be written to save one operation, along with all that it depends on.
+//
+// A file's writes are saved in order, so whatever needs one of them needs those before it. That
+// lets tallies be merged file by file, and then pages that are reached in two ways count once.
+import ./graph { OpId }
+import ./tree { NodeId }
+
+// A tally keeps only this many files apart, so that it stays small however many are behind it.
+const max_files = 8
+
+// One file's pages, as of the latest operation to change its bytes. The early ones go in a round
+// before the last, so they're written even if the file is then cut or removed.
+data Share { file: NodeId, as_of: OpId = 0, pages: Size = 0, early: Size = 0 }
+
+pub type Tally {
+  shares: List<Share> = [],
+
+  // Pages that no later change can take back. It stands in for the shares that were dropped.
+  settled: Size = 0,
+}
+
+// What an operation does to a file's bytes. By default it leaves none, as a removal does.
+pub data Growth { whole_pages: Size = 0, has_tail: Bool = false, blocks_left: Size = 0 }
+
+pub fn Tally.new() -> Tally { Tally {} }
+pub fn Tally.is_empty(self) -> Bool { @shares.is_empty() }
+
+// With a file, it's what the count would be if that file were removed.
+pub fn Tally.pages(self, without: NodeId? = none) -> Size {
+  in_last_round = @shares.sum(it => if it.file == without { 0 } else { it.pages - it.early })
+  max(@shares.sum(it => it.early), @settled) + in_last_round
+}
+
+// Merges in the tally of an operation that this one needs.
+pub fn Tally.include(edit self, other: Tally, in_earlier_round: Bool) {
+  @settled = max(@settled, if in_earlier_round { other.pages() } else { other.settled })
+  for theirs in other.shares {
+    edit share = @share_of(theirs.file)
+    if theirs.as_of > share.as_of { (share.as_of, share.pages) = (theirs.as_of, theirs.pages) }
+    share.early = max(share.early, if in_earlier_round { theirs.pages } else { theirs.early })
+    share.pages = max(share.pages, share.early)
+  }
+}
+
+// Counts the operation itself, once all that it needs has been included. A tail counts only if the
+// file has nothing else, so that a count of 0 means that no file gets any bytes.
+pub fn Tally.change(edit self, op: OpId, file: NodeId, growth: Growth) {
+  edit share = @share_of(file)
+  made = max(share.pages + growth.whole_pages, Int(growth.has_tail))
+  (share.as_of, share.pages) = (op, min(made, share.early + growth.blocks_left))
+}
+
+// Drops the smallest shares if there are too many, but not those of these two files.
+pub fn Tally.trim(edit self, own: NodeId, replaced: NodeId?) {
+  while @shares.size > max_files {
+    at = @shares.find_min_by(it => (it.file == own or it.file == replaced, it.pages, it.as_of))
+    @settled = max(@settled, @shares.remove(at else panic("it has shares")).pages)
+  }
+}
+
+fn Tally.share_of(edit self, file: NodeId) -> edit Share {
+  at = @shares.find_where(it => it.file == file) else @shares.size
+  if at == @shares.size { @shares.push(Share { file }) }
+  @shares[at]
+}
