@@ -13,6 +13,7 @@ import ./records { Link, Record }
 import ./rounds { can_go_next }
 import ./space { Space }
 import ./table { entry_size }
+import ./tally { Growth }
 import ./things { Reliance, Step, folder_of }
 import ./tree { Body, Index, Kind, Place, Tree, last_name }
 
@@ -294,6 +295,12 @@ fn Live.change_contents(
   @tree.write(call.node, write, edit freed)
   facts.reaches_last_page = write.reaches_last_page()
   facts.pages_to_write = @pages_before(call.node) + blocks.size
+  facts.growth = Growth {
+    whole_pages: u32(blocks.size),
+    has_tail: not write.tail.is_empty(),
+    blocks_left: u32(blocks_for(write.size)),
+  }
+
   record = Record { node: @tree.node(call.node).id, change: :write(write) }
   op = @add(edit facts, path, record, needs, patches, blocks, freed)
   @latest.note_write(op, call.node)

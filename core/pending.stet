@@ -5,6 +5,7 @@
 import ./disk { Block }
 import ./graph { OpId }
 import ./id_list { IdList, cut_to }
+import ./tally { Growth }
 import ./tree { Index, NodeId }
 
 // An operation as its caller put it, with the paths that it had at the time. The sizes say how
@@ -42,6 +43,7 @@ pub data Facts {
   vacated_folder: Index = 0,  // For a rename or a removal.
   replaced: NodeId? = none,
   reaches_last_page: Bool = false,
+  growth: Growth = Growth {},
 
   // Whether an operation that was still pending had a page for a block that this one freed.
   frees_unsaved: Bool = false,

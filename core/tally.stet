@@ -19,8 +19,8 @@ pub type Tally {
   settled: Size = 0,
 }
 
-// What an operation does to a file's bytes. By default it leaves none, as a removal does.
-pub data Growth { whole_pages: Size = 0, has_tail: Bool = false, blocks_left: Size = 0 }
+// What a write or a resize does to its file.
+pub data Growth { whole_pages: u32 = 0, has_tail: Bool = false, blocks_left: u32 = 0 }
 
 pub fn Tally.new() -> Tally { Tally {} }
 pub fn Tally.is_empty(self) -> Bool { @shares.is_empty() }
@@ -48,6 +48,11 @@ pub fn Tally.change(edit self, op: OpId, file: NodeId, growth: Growth) {
   edit share = @share_of(file)
   made = max(share.pages + growth.whole_pages, Int(growth.has_tail))
   (share.as_of, share.pages) = (op, min(made, share.early + growth.blocks_left))
+}
+
+// The file keeps its share, so that an older one that's reached some other way doesn't count.
+pub fn Tally.remove(edit self, op: OpId, file: NodeId) {
+  if @shares.any(it => it.file == file) { @change(op, file, Growth { blocks_left: 0 }) }
 }
 
 // Drops the smallest shares if there are too many, but not those of these two files.

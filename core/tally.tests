@@ -16,7 +16,7 @@ fn Tally.changing(take self, op: OpId, file: NodeId, growth: Growth) -> Tally {
   self
 }
 
-fn writes(count: Size) -> Growth { Growth { whole_pages: count, blocks_left: 1000 } }
+fn writes(count: Size) -> Growth { Growth { whole_pages: u32(count), blocks_left: 1000 } }
 
 const removal = Growth {}
 
@@ -32,7 +32,7 @@ test "pages that are cut off or removed don't count, even if another file leads 
   written = after([]).changing(1, 1, writes(100))
   other = after([written]).changing(2, 2, writes(3))
   left = each(0, 7)
-  cut = after([written]).changing(3, 1, Growth { blocks_left: left })
+  cut = after([written]).changing(3, 1, Growth { blocks_left: u32(left) })
   expect after([cut, other]).pages() == left + 3 and after([other, cut]).pages() == left + 3
 }
 

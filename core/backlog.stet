@@ -1,0 +1,132 @@
+// Keeps a tally of the pages behind each pending operation, and lowers it as they're saved.
+//
+// Few volumes run out of unused space, so nothing is counted until someone asks. Saving one
+// operation can lower a million tallies, so recounts are rationed, and a tally can be too high.
+import ./graph { Graph, Need, OpId }
+import ./id_list { IdList }
+import ./pending { Pending }
+import ./tally { Growth, Tally }
+import ./tree { NodeId }
+import ./records
+
+// How many recounts can go to passing on small changes, and how many each new operation earns back.
+const max_spare_recounts = 10_000
+const recounts_per_operation = 4
+
+// A recount looks at each of the operation's needs. After the first few, it has to earn those looks
+// as its needs change. So only an operation with very many needs ever waits for one.
+const free_recounts = 4
+const looks_per_change = 64
+
+data Entry { tally: Tally, credit: Size, needed_by: List<OpId> = [] }
+
+pub type Backlog {
+  entries: IdList<Entry> = IdList.new(),  // An operation with no writes behind it has none.
+  counted_until: OpId = 0,
+  outdated: Heap<OpId> = Heap(),
+  spare_recounts: Size = max_spare_recounts,
+}
+
+pub fn Backlog.new() -> Backlog { Backlog {} }
+
+// This is as of the last update.
+pub fn Backlog.pages_behind(self, id: OpId) -> Size {
+  if @entries.get(id) is some(entry) { entry.tally.pages() } else { 0 }
+}
+
+// Call this when an operation has been saved.
+pub inline fn Backlog.forget(edit self, id: OpId) {
+  if id >= @counted_until { return }
+  entry = @entries.remove(id) else return
+  @mark_outdated(entry.needed_by)
+  @entries.tidy()
+}
+
+// Returns the operations that are new since the last update, or whose counts have changed.
+pub fn Backlog.update(edit self, graph: Graph, pending: Pending) -> List<OpId> {
+  var changed = List<OpId>()
+
+  // They come from the oldest, so an operation's needs are all done before it.
+  while @outdated.pop((a, b) => a < b) is some(id) {
+    if @outdated.peek() != id and @recount(id, graph, pending) { changed.push(id) }
+  }
+
+  for id in pending.ops.keys_from(@counted_until) {
+    @add(id, graph.needs.at(id), pending)
+    changed.push(id)
+  }
+
+  changed
+}
+
+fn Backlog.add(edit self, id: OpId, needs: [Need], pending: Pending) {
+  @counted_until = id + 1
+  @spare_recounts = min(@spare_recounts + recounts_per_operation, max_spare_recounts)
+  tally = @count(id, needs, pending)
+  if tally.is_empty() { return }
+  for need in needs {
+    if edit @entries.get(need.on) is some(needed) { needed.needed_by.push(id) }
+  }
+
+  @entries.push(id, Entry { tally, credit: free_recounts * needs.size })
+}
+
+// Returns whether its count has changed.
+fn Backlog.recount(edit self, id: OpId, graph: Graph, pending: Pending) -> Bool {
+  credit = @entries.get(id)?.credit else return false  // It has been saved too.
+  needs = graph.needs.at(id)
+  if credit < needs.size { return false }
+  tally = @count(id, needs, pending)
+  edit entry = @entries.at(id)
+  entry.credit -= needs.size
+  if tally == entry.tally { return false }
+
+  file = file_of(id, pending)
+  is_small_change = rough_size(tally, file) == rough_size(entry.tally, file)
+  has_new_count = tally.pages() != entry.tally.pages()
+  entry.tally = tally
+  if is_small_change {
+    if entry.needed_by.size > @spare_recounts { return has_new_count }
+    @spare_recounts -= entry.needed_by.size
+  }
+
+  @mark_outdated(@entries.at(id).needed_by)
+  has_new_count
+}
+
+// A count can only fall past a power of two a few times, so that's always passed on. That includes
+// falling to 0. The second is for the sake of an operation that removes the file.
+fn rough_size(tally: Tally, file: NodeId) -> (Int, Int) {
+  (tally.pages().bit_width(), tally.pages(without: file).bit_width())
+}
+
+fn Backlog.mark_outdated(edit self, ids: [OpId]) {
+  for id in ids {
+    @entries.at(id).credit += looks_per_change
+    @outdated.push(id, (a, b) => a < b)
+  }
+}
+
+fn Backlog.count(self, id: OpId, needs: [Need], pending: Pending) -> Tally {
+  (file, facts) = (file_of(id, pending), pending.facts(id))
+  var tally = Tally.new()
+  for need in needs {
+    needed = @entries.get(need.on) else continue
+    tally.include(needed.tally, in_earlier_round: need.reason is :reused_blocks)
+    tally.trim(file, facts.replaced)
+  }
+
+  match facts.verb {
+    :append | :write | :resize => tally.change(id, file, facts.growth)
+    :remove => tally.remove(id, file)
+    :rename => if facts.replaced is some(replaced) { tally.remove(id, replaced) }
+    :create | :make_folder => {}
+  }
+
+  tally.trim(file, facts.replaced)
+  tally
+}
+
+fn file_of(id: OpId, pending: Pending) -> NodeId {
+  records.node_of(pending.record(pending.ops.at(id)))
+}

@@ -1,0 +1,114 @@
+import random { Rng }
+import ./disk { Block, block_size }
+import ./layout { Layout }
+import ./live { Live }
+import ./plan { Plan }
+import ./store { Store }
+import ./tree { Tree }
+
+data Scene { live: Live, store: Store, backlog: Backlog = Backlog.new() }
+
+fn Scene.new(data_blocks: u32) -> Scene {
+  layout = Layout { block_count: 105 + data_blocks, log_blocks: 100, name_blocks: 1 }
+  Scene { live: Live.new(Tree.new(), layout), store: Store.format(layout) }
+}
+
+fn Scene.update(edit self) { _ = @backlog.update(@live.graph, @live.pending) }
+fn Scene.last_op(self) -> OpId { @live.graph.next_id - 1 }
+
+fn Scene.plan_for(self, id: OpId) -> Plan {
+  Plan.short(@live, @store, @live.graph.needed([Need { on: id, reason: :contents }]).0)
+}
+
+fn Scene.save(edit self, id: OpId) {
+  plan = @plan_for(id)
+  plan.carry_out(edit @live, edit @store)
+  for saved in plan.rounds.flat_map(round => round.ops) { @backlog.forget(saved) }
+}
+
+fn Scene.act(edit self, edit rng: Rng, file_count: Size) {
+  (path, other) = ("/{rng.below(file_count)}", "/{rng.below(file_count)}")
+  size = [0, 20, block_size, 3 * block_size][rng.below(4)]
+  @live.create(path, :file) catch :exists {}
+  match rng.below(12) {
+    0..=2 => @live.append(@store.disk, path, "a".repeat(size))
+    3..=6 => @live.write(@store.disk, path, 0, "w".repeat(size))
+    7 => @live.resize(@store.disk, path, size)
+    8 | 9 => @live.rename(path, other)
+    10 => @live.remove(path)
+    else => if rng.choice(@live.pending.ops.keys()) is some(id) { @save(id) }
+  }
+}
+
+// The most pages that saving the operation writes for one file in one round.
+fn Scene.largest_write(self, id: OpId) -> Size {
+  var largest: Size = 0
+  for round in @plan_for(id).rounds {
+    var owners = Map<Block, NodeId>()
+    for saved in round.ops {
+      op = @live.pending.ops.at(saved)
+      for block in @live.pending.freed(op) { owners.swap_remove(block) }
+      for block in @live.pending.blocks_of(op) { owners[block] = file_of(saved, @live.pending) }
+    }
+
+    for _, file in owners { largest = max(largest, owners.count((_, it) => it == file)) }
+  }
+
+  largest
+}
+
+// It calls `check` now and then, just after an update.
+fn play<E>(seed: Int, file_count: Size, is_rationed: Bool, check: fn(Scene) fails E) {
+  var scene = Scene.new(u32(3 * file_count)), rng = random.new(seed)
+  for step in 1..=200 {
+    scene.act(edit rng, file_count) catch :volume_full {}
+    if is_rationed { scene.backlog.spare_recounts = 0 }
+    if step % 2 == 0 { scene.update() }
+    if step % 50 == 0 { check(scene) }
+  }
+}
+
+// That's both fewer and more than a tally keeps apart.
+type FileCount = Int where 2 <= it <= 24
+
+test "no count hides a large write, even when recounts are rationed" (
+  seed: Int,
+  file_count: FileCount,
+  is_rationed: Bool,
+) {
+  play(seed, file_count, is_rationed, scene => {
+    for id in scene.live.pending.ops.keys() {
+      expect scene.backlog.pages_behind(id) >= scene.largest_write(id)
+    }
+  })
+}
+
+test "counts that were kept through syncs are the same as new ones" (
+  seed: Int,
+  file_count: FileCount,
+) {
+  play(seed, file_count, is_rationed: false, check: scene => {
+    var fresh = Backlog.new()
+    for id in fresh.update(scene.live.graph, scene.live.pending) {
+      expect scene.backlog.pages_behind(id) == fresh.pages_behind(id)
+    }
+  })
+}
+
+test "a count falls to 0 when the pages behind it are saved, however far back they are" {
+  var scene = Scene.new(200)
+  for path in ["/upload", "/tmp"] { scene.live.create(path, :file) }
+  scene.live.resize(scene.store.disk, "/tmp", 150 * block_size)
+  scene.live.resize(scene.store.disk, "/upload", 49 * block_size)
+  scene.live.write(scene.store.disk, "/upload", 0, "u")
+  upload = scene.last_op()
+  for _ in 0..1000 { scene.live.append(scene.store.disk, "/tmp", "t") }
+  scene.live.remove("/tmp")
+  scene.update()
+  expect scene.backlog.pages_behind(scene.last_op()) == 49
+
+  scene.save(upload)
+  scene.backlog.spare_recounts = 0
+  scene.update()
+  expect scene.backlog.pages_behind(scene.last_op()) == 0
+}
