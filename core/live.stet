@@ -91,7 +91,7 @@ pub fn Live.create(edit self, path: Str, kind: Kind) fails Problem {
   record = Record { node: @tree.next_id, change: :create(@link(place), kind) }
   node = @tree.add(record.node, place, Body.empty(kind))
 
-  @space.take_name_room(room, edit @pending, edit needs)
+  @space.take_name_room(room, @graph, edit @pending, edit needs)
   var facts = Facts { verb: if kind is :file { :create } else { :make_folder }, node }
   op = @add(edit facts, path, record, needs, [], [], [])
   @latest.note_create(op, node, place, kind)
@@ -134,12 +134,11 @@ pub fn Live.rename(edit self, from: Str, to: Str) fails Problem {
     size: from.size,
     vacated_folder: vacated.folder,
     replaced: occupant.map(other => @tree.node(other).id),
-    pages_to_write: @pages_before(node),
     held_name_room: max(-growth, 0),
   }
 
   @tree.move(node, place, edit freed)
-  @space.take_name_room(max(growth, 0), edit @pending, edit needs)
+  @space.take_name_room(max(growth, 0), @graph, edit @pending, edit needs)
   record = Record { node: @tree.node(node).id, change: :move(@link(place)) }
   op = @add(edit facts, from + to, record, needs, [], [], freed)
   @latest.note_move(op, node, vacated, place, occupant)
@@ -267,7 +266,7 @@ fn Live.put(edit self, disk: Disk, facts: Facts, path: Str, offset: Size, bytes:
   if wanted > @space.free_blocks { fail :volume_full }
 
   var reuses = List<Need>(), patches = List<u8>()
-  @space.take_blocks(wanted, edit @pending, edit reuses, edit blocks)
+  @space.take_blocks(wanted, @graph, edit @pending, edit reuses, edit blocks)
   tail = @cache.write(@graph.next_id, disk, file, offset, bytes, blocks, edit patches)
   write = Write { size, first, blocks, tail }
   if write.reaches_last_page() { @cut_short.swap_remove(facts.node) }
@@ -294,7 +293,6 @@ fn Live.change_contents(
   if not reuses.is_empty() { needs.extend(reuses) }
   @tree.write(call.node, write, edit freed)
   facts.reaches_last_page = write.reaches_last_page()
-  facts.pages_to_write = @pages_before(call.node) + blocks.size
   facts.growth = Growth {
     whole_pages: u32(blocks.size),
     has_tail: not write.tail.is_empty(),
@@ -352,11 +350,6 @@ inline fn Live.add(
   op
 }
 
-// Roughly how many pages of earlier writes would have to be saved along with a change to the node.
-fn Live.pages_before(self, node: Index) -> Size {
-  @pending.facts(@latest.last_write(node) else return 0).pages_to_write
-}
-
 // Gives up the pages that have to be written to save these operations.
 pub fn Live.take_pages(edit self, disk: Disk, ops: [OpId]) -> Pages {
   proved require can_go_next(@graph, ops)
@@ -394,7 +387,7 @@ fn Live.retire_one(edit self, id: OpId) {
   op = @pending.remove(id)
   node = op.facts.node
   @graph.remove(id)
-  @space.release(op.facts, @pending.freed(op))
+  @space.release(id, op.facts, @pending.freed(op))
   @latest.forget_write(id, node)
   if op.facts.verb is :append | :write | :resize {
     @logged_tails.add(node)
@@ -415,11 +408,7 @@ pub fn Live.retire_all(edit self, ops: [OpId]) {
   proved require every id: OpId { ops.has(id) == @graph.needs.has(id) }
   claim every id: OpId { not @graph.needs.has(id) }
 
-  for id in ops {
-    op = @pending.ops.at(id)
-    @space.release(op.facts, @pending.freed(op))
-  }
-
+  @space.release_all(ops, @pending)
   @pending = Pending.new()
   @graph.clear()
   @latest = Latest.new()

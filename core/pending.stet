@@ -48,9 +48,6 @@ pub data Facts {
   // Whether an operation that was still pending had a page for a block that this one freed.
   frees_unsaved: Bool = false,
 
-  // Roughly how many pages would have to be written to save this operation.
-  pages_to_write: Size = 0,
-
   // How much of what it freed hasn't been reused. Blocks are reused from the last.
   held_blocks: u32 = 0,
   held_name_room: Size = 0,

@@ -4,53 +4,21 @@
 // only when nothing else is left, and whoever gets it then needs that operation.
 import bitset { BitSet }
 import ./disk { Block }
-import ./graph { Need, OpId }
+import ./graph { Graph, Need, OpId }
+import ./holders { Holders }
 import ./layout { Layout }
 import ./pending { Facts, Pending }
 import ./problem { Problem }
 import ./table { names_size }
 import ./tree { Tree }
 
-// An operation that freed something. Those with the fewest pages to write are drawn on first.
-data Holder { pages_to_write: Size, op: OpId }
-
-Holder is Ordered
-
-// The operations that hold something. Few volumes run out of unused space, so operations are only
-// added when one is needed. Those that have been saved are dropped as they come up.
-type Holders { queue: Heap<Holder> = Heap(), listed_until: OpId = 0 }
-
-fn Holders.cheapest(edit self, pending: Pending, holds: fn(Facts) -> Bool) -> OpId {
-  claim pending.ops.get(result) is some(op) and holds(op.facts)
-
-  if @queue.size > 2 * pending.ops.size {
-    @queue.retain(holder => pending.ops.has(holder.op), (a, b) => a < b)
-  }
-
-  for op in pending.ops.keys_from(@listed_until) {
-    facts = pending.ops.at(op).facts
-    if holds(facts) {
-      @queue.push(Holder { pages_to_write: facts.pages_to_write, op }, (a, b) => a < b)
-    }
-
-    @listed_until = op + 1
-  }
-
-  loop {
-    op = (@queue.peek() else panic("the rest of what's free is held")).op
-    if pending.ops.get(op) is some(found) and holds(found.facts) { return op }
-    @queue.pop((a, b) => a < b)
-  }
-}
-
 pub type Space {
   // The blocks from untouched to block_count are free, as are the recycled ones.
   recycled: List<Block>,
   untouched: Size,
   block_count: Size,
-  block_holders: Holders = Holders {},
   unused_name_room: Size,
-  name_room_holders: Holders = Holders {},
+  holders: Holders = Holders.new(),
 
   // These two include what's held.
   pub readonly free_blocks: Size,
@@ -100,6 +68,7 @@ spec fn Space.accounts_for(self, pending: Pending, blocks: [Block], needs: [Need
 pub fn Space.take_blocks(
   edit self,
   count: Size,
+  graph: Graph,
   edit pending: Pending,
   edit needs: List<Need>,
   edit blocks: List<Block>,
@@ -136,7 +105,7 @@ pub fn Space.take_blocks(
       needs[old needs.size..],
     )
 
-    id = @block_holders.cheapest(pending, facts => facts.held_blocks > 0)
+    id = @holders.cheapest(:blocks, graph, pending)
     needs.push(Need { on: id, reason: :reused_blocks })
     op = pending.ops.at(id)
     left = max(op.facts.held_blocks - (end - blocks.size), 0)
@@ -149,7 +118,13 @@ spec fn holds_name_room(pending: Pending, id: OpId) -> Bool {
   pending.ops.get(id) is some(op) and op.facts.held_name_room > 0
 }
 
-pub fn Space.take_name_room(edit self, size: Size, edit pending: Pending, edit needs: List<Need>) {
+pub fn Space.take_name_room(
+  edit self,
+  size: Size,
+  graph: Graph,
+  edit pending: Pending,
+  edit needs: List<Need>,
+) {
   require size <= @free_name_room
   claim (old needs).is_prefix_of(needs)
     and (needs.size == old needs.size) == (size <= old @unused_name_room)
@@ -174,7 +149,7 @@ pub fn Space.take_name_room(edit self, size: Size, edit pending: Pending, edit n
         and (not holds_name_room(pending, id) or holds_name_room(old pending, id))
     }
 
-    id = @name_room_holders.cheapest(pending, facts => facts.held_name_room > 0)
+    id = @holders.cheapest(:name_room, graph, pending)
     needs.push(Need { on: id, reason: :reused_name_room })
     missing -= pending.facts(id).held_name_room
     pending.facts(id).held_name_room = max(-missing, 0)
@@ -188,7 +163,22 @@ pub fn Space.hold(edit self, facts: Facts) {
 }
 
 // The operation has been saved, so what's left of what it freed comes with no need.
-pub inline fn Space.release(edit self, facts: Facts, freed: [Block]) {
+pub inline fn Space.release(edit self, id: OpId, facts: Facts, freed: [Block]) {
+  @recycle(facts, freed)
+  @holders.forget(id)
+}
+
+// The same, for all the operations that were still pending.
+pub fn Space.release_all(edit self, ids: [OpId], pending: Pending) {
+  for id in ids {
+    op = pending.ops.at(id)
+    @recycle(op.facts, pending.freed(op))
+  }
+
+  @holders = Holders.new()
+}
+
+inline fn Space.recycle(edit self, facts: Facts, freed: [Block]) {
   if facts.held_blocks > 0 { @recycled.extend(freed[..facts.held_blocks]) }
   @unused_name_room += facts.held_name_room
 }

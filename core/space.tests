@@ -2,43 +2,49 @@ import ./samples
 import ./contents { Write }
 import ./disk { block_size }
 import ./records { Link, Record }
+import ./tally { Growth }
 import ./tree { root }
 
 // Its data blocks are 7 to 11.
 const small = Layout { block_count: 12, log_blocks: 2, name_blocks: 1 }
 
-// Its operations free things, and do nothing else.
-data Scene { space: Space, pending: Pending = Pending.new(), needs: List<Need> = [] }
+// Each of its operations writes some pages of a file of its own, and frees things.
+data Scene {
+  space: Space,
+  graph: Graph = Graph.new(),
+  pending: Pending = Pending.new(),
+  needs: List<Need> = [],
+}
 
-const heavy: OpId = 1
-const light: OpId = 2
-
-fn Scene.hold(edit self, op: OpId, blocks: [Block], name_room: Size) {
+fn Scene.hold(edit self, pages: u32, blocks: [Block], name_room: Size) -> OpId {
+  op = @graph.add([])
   facts = Facts {
-    verb: :remove,
-    node: 1,
-    pages_to_write: if op == heavy { 100 } else { 0 },
+    verb: :write,
+    node: op,
+    growth: Growth { whole_pages: pages, blocks_left: pages },
     held_blocks: u32(blocks.size),
     held_name_room: name_room,
   }
 
+  record = samples.encode([Record { node: op, change: :write(Write.cut_to(0)) }])
   @space.hold(facts)
-  @pending.push(op, facts, "", (edit _) => {}, [], [], blocks)
+  @pending.push(op, facts, "", (edit out) => out.extend(record), [], [], blocks)
+  op
 }
 
 fn Scene.release(edit self, id: OpId) {
   op = @pending.remove(id)
-  @space.release(op.facts, @pending.freed(op))
+  @space.release(id, op.facts, @pending.freed(op))
 }
 
 fn Scene.take_blocks(edit self, count: Size) -> List<Block> {
   var blocks = List<Block>()
-  @space.take_blocks(count, edit @pending, edit @needs, edit blocks)
+  @space.take_blocks(count, @graph, edit @pending, edit @needs, edit blocks)
   blocks
 }
 
 fn Scene.take_name_room(edit self, size: Size) {
-  @space.take_name_room(size, edit @pending, edit @needs)
+  @space.take_name_room(size, @graph, edit @pending, edit @needs)
 }
 
 fn tree_using(blocks: [Block]) -> Tree {
@@ -61,8 +67,8 @@ test "a block that's used twice, or isn't a data block, is damage" {
 
 test "held blocks go last, starting with those that are cheapest to free" {
   var scene = Scene { space: Space.left_by(tree_using([7, 8, 9, 10]), small) }
-  scene.hold(heavy, [7, 8], 0)
-  scene.hold(light, [9, 10], 0)
+  heavy = scene.hold(100, [7, 8], 0)
+  light = scene.hold(0, [9, 10], 0)
   expect scene.take_blocks(2) == [11, 10]
   expect scene.needs == [Need { on: light, reason: :reused_blocks }]
 
@@ -75,7 +81,7 @@ test "held blocks go last, starting with those that are cheapest to free" {
 test "held room for names goes last too" {
   var scene = Scene { space: Space.left_by(Tree.new(), small) }
   scene.take_name_room(4090)
-  scene.hold(light, [], 40)
+  light = scene.hold(0, [], 40)
   scene.take_name_room(6)
   expect scene.needs == []
 

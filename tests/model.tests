@@ -31,10 +31,16 @@ data Op {
   relies_on: List<Thing>,
   changes: List<Thing>,
   end: End = :untouched,
-  reuses: List<Size> = [],  // The earlier operations whose space it took.
-  held: Room = Room {},     // What it freed, less what has been reused.
-  pages: Int = 0,           // The whole pages that it and its file's earlier writes made.
+  reuses: List<(Size, Resource)> = [],  // The earlier operations whose space it took.
+  held: Room = Room {},                 // What it freed, less what has been reused.
+  output: Output? = none,
 }
+
+// What an operation writes to a file, and how many blocks it leaves it. A removal leaves none.
+data Output { file: Int, whole_pages: Int = 0, has_bytes: Bool = false, blocks: Int = 0 }
+
+// By file, the pages that are behind an operation.
+type Pages = Map<Int, Int>
 
 // What an operation does to its file's last page.
 type End = untouched | cut | written
@@ -88,13 +94,16 @@ pub fn Model.run(edit self, call: Call) fails Problem {
 // The operations that a sync depends on.
 pub fn Model.needed_by_sync(self, path: Str) -> List<Size> {
   node = @find(path)
-  var wanted = @places_above(node), reused = List<Size>(), needed = List<Size>()
-  wanted.extend([:bytes(node), :listing(node)])
-  for op in reverse @pending {
+  needed_among(@pending, @places_above(node) + [:bytes(node), :listing(node)], [])
+}
+
+fn needed_among(ops: [Op], take wanted: List<Thing>, take reused: List<Size>) -> List<Size> {
+  var needed = List<Size>()
+  for op in reverse ops {
     if op.changes.any(thing => wanted.has(thing)) or reused.has(op.id) {
       needed.push(op.id)
       wanted.extend(op.relies_on)
-      reused.extend(op.reuses)
+      reused.extend(op.reuses.map(it => it.0))
     }
   }
 
@@ -103,7 +112,7 @@ pub fn Model.needed_by_sync(self, path: Str) -> List<Size> {
 
 // Whether an operation took space that another had freed.
 pub fn Model.reuses(self, later: Size, earlier: Size) -> Bool {
-  @pending.any(op => op.id == later and op.reuses.has(earlier))
+  @pending.any(op => op.id == later and op.reuses.any(it => it.0 == earlier))
 }
 
 pub fn Model.save(edit self, ids: [Size]) {
@@ -173,14 +182,15 @@ fn Model.fill(edit self, path: Str, bytes: [u8], end: End, taken: Int = 0, new_p
     relies_on: [:bytes(node)],
     changes: [:bytes(node)],
     end,
-    pages: @pages_of(node) + new_pages,
+    output: Output {
+      file: node,
+      whole_pages: new_pages,
+      has_bytes: end != :cut,
+      blocks: bytes.size.ceil_div(page_size),
+    },
   }
 
   @record(op, taken)
-}
-
-fn Model.pages_of(self, node: Int) -> Int {
-  @pending.last_where(op => op.changes.has(:bytes(node)))?.pages else 0
 }
 
 fn Model.remove(edit self, path: Str) {
@@ -191,6 +201,7 @@ fn Model.remove(edit self, path: Str) {
     effects: [:delete(node)],
     relies_on: [:bytes(node), :place(node), :listing(node)],
     changes: @vacating(node),
+    output: Output { file: node },
   })
 }
 
@@ -215,7 +226,7 @@ fn Model.rename(edit self, from: Str, to: Str) {
   }
 
   changes = @vacating(node) + [:place(node), :name(folder, name), :listing(folder)]
-  @record(Op { effects, relies_on, changes, pages: @pages_of(node) })
+  @record(Op { effects, relies_on, changes, output: occupant.map(file => Output { file }) })
 }
 
 // What an operation frees, or takes for names, is found by counting before and after.
@@ -224,7 +235,8 @@ fn Model.record(edit self, take op: Op, taken_blocks: Int = 0) {
   apply(edit @live, op.effects)
   taken = Room { blocks: taken_blocks, name_bytes: max(before.name_bytes - @free().name_bytes, 0) }
   for resource in Resource.all {
-    op.reuses.extend(@reuse(resource, taken.of(resource), before.of(resource)))
+    ids = @reuse(resource, taken.of(resource), before.of(resource))
+    op.reuses.extend(ids.map(id => (id, resource)))
     op.held.of(resource) = @free().of(resource) - before.of(resource) + taken.of(resource)
   }
 
@@ -238,7 +250,9 @@ fn Model.record(edit self, take op: Op, taken_blocks: Int = 0) {
 fn Model.reuse(edit self, resource: Resource, wanted: Int, free: Int) -> List<Size> {
   unused = free - @pending.sum(op => op.held.of(resource))
   var missing = wanted - unused, ids = List<Size>()
-  for at in List.filled_by(@pending.size, at => at).sorted_by(at => @pending[at].pages) {
+  if missing <= 0 { return ids }
+  behind = @pages_behind_each()
+  for at in List.filled_by(@pending.size, at => at).sorted_by(at => behind[at]) {
     edit op = @pending[at]
     part = min(missing, op.held.of(resource))
     if part <= 0 { continue }
@@ -248,6 +262,40 @@ fn Model.reuse(edit self, resource: Resource, wanted: Int, free: Int) -> List<Si
   }
 
   ids
+}
+
+// Each file counts as the last operation on it leaves it, among those that would be saved. But what
+// freed a reused block is saved first, so none of the pages behind that can be taken back.
+fn Model.pages_behind_each(self) -> List<Int> {
+  var behind = Map<Size, Pages>()
+  for at, op in @pending {
+    needed = needed_among(@pending[..at], op.relies_on, op.reuses.map(it => it.0))
+    var pages = Pages(), saved_first = Pages()
+    for other in @pending[..=at] {
+      if other.id != op.id and not needed.has(other.id) { continue }
+      for (id, resource) in other.reuses {
+        if resource is :blocks and behind.get(id) is some(first) { raise(edit saved_first, first) }
+      }
+
+      if other.id != op.id and other.output?.file is some(file) {
+        pages[file] = behind[other.id][file]
+      }
+    }
+
+    raise(edit pages, saved_first)
+    if op.output is some(output) {
+      made = max((pages.get(output.file) else 0) + output.whole_pages, Int(output.has_bytes))
+      pages[output.file] = min(made, (saved_first.get(output.file) else 0) + output.blocks)
+    }
+
+    behind[op.id] = pages
+  }
+
+  behind.values().map(pages => pages.values().sum())
+}
+
+fn raise(edit pages: Pages, least: Pages) {
+  for file, count in least { pages[file] = max(pages.get(file) else 0, count) }
 }
 
 fn Model.vacating(self, node: Int) -> List<Thing> {

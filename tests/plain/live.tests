@@ -6,7 +6,7 @@ import ./disk { Block, Disk, Page, block_size, blocks_for }
 import ./graph { Graph, Need, OpId }
 import ./layout { Layout }
 import ./problem { Problem }
-import ./space { Holder, Space }
+import ./space { Costs, Space }
 import ./table { entry_size, names_size }
 import ./tree { Kind, NodeId, Place, Record, Tree }
 
@@ -41,7 +41,7 @@ pub data Pending {
   pages: List<(Block, Page)>,
   freed: List<Block>,
   vacated: Place?,
-  holder: Holder,
+  removed: NodeId?,
 }
 
 pub type Live {
@@ -138,7 +138,7 @@ fn Live.put(
   (whole, rest) = @cache.pages_after(disk, file, offset, bytes)
 
   var reuses = List<Need>()
-  blocks.append(@space.take_blocks(wanted, edit reuses))
+  blocks.append(@space.take_blocks(wanted, () => pages_behind(@graph, @pending), edit reuses))
   pages = List.filled_by(whole.size, i => (blocks[i], whole[i]))
   write = Write { size, first, blocks, tail: rest }
   if write.reaches_last_page() { @cut_short.swap_remove(node) }
@@ -166,27 +166,61 @@ fn Live.run(
     fail :names_full
   }
 
+  removed: NodeId? = match record.change {
+    :remove => record.node
+    :move(place) => @tree.occupant(place)
+    else => none
+  }
+
   names_before = names_size(@tree.totals)
   freed = @tree.apply(record)
 
   growth = names_size(@tree.totals) - names_before
-  @space.take_name_room(max(growth, 0), edit needs)
+  @space.take_name_room(max(growth, 0), () => pages_behind(@graph, @pending), edit needs)
   needs.extend(reuses)
   op = @graph.add(needs)  // allow(slow-guard): it's one pass over a list that was just built.
-  holder = Holder { pages_to_write: @pages_before(record) + pages.size, op }
-  @space.hold(holder, freed, max(-growth, 0))
+  @space.hold(op, freed, max(-growth, 0))
   @latest.note(op, record, vacated)
   for block in freed { @cache.drop_freed(block) }
   for (block, page) in pages { @cache.put(op, block, page) }
-  @pending[op] = Pending { operation, record, pages, freed, vacated, holder }
+  @pending[op] = Pending { operation, record, pages, freed, vacated, removed }
   op
 }
 
-// Roughly how many pages of earlier writes would have to be saved along with this record.
-fn Live.pages_before(self, record: Record) -> Size {
-  if record.change is :remove { return 0 }
-  earlier = @latest.last_write(record.node) else return 0
-  @pending[earlier].holder.pages_to_write
+// A file's pages after the last operation on it, and how many of those go in earlier rounds.
+data Count { last: OpId = 0, pages: Int = 0, early: Int = 0 }
+
+// It counts everything again each time, and keeps any number of files apart.
+fn pages_behind(graph: Graph, pending: Map<OpId, Pending>) -> Costs {
+  var all = Map<OpId, Map<NodeId, Count>>()
+  for op in pending.keys().sorted() {
+    var files = Map<NodeId, Count>()
+    for need in graph.needs[op] {
+      needed = all.get(need.on) else continue
+      for file, theirs in needed {
+        mine = files.get(file) else Count {}
+        newer = if theirs.last > mine.last { theirs } else { mine }
+        early =
+          max(mine.early, if need.reason is :reused_blocks { theirs.pages } else { theirs.early })
+        files[file] = Count { last: newer.last, pages: max(newer.pages, early), early }
+      }
+    }
+
+    if pending[op].removed is some(file) {
+      edit count = files.get_or_insert(file, Count {})
+      (count.last, count.pages) = (op, count.early)
+    }
+
+    if pending[op].record.change is :write(write) {
+      edit count = files.get_or_insert(pending[op].record.node, Count {})
+      made = max(count.pages + pending[op].pages.size, min(write.tail.size, 1))
+      (count.last, count.pages) = (op, min(made, count.early + blocks_for(write.size)))
+    }
+
+    all[op] = files
+  }
+
+  Map.of(all.keys(), op => (op, all[op].values().sum(count => count.pages)))
 }
 
 fn Live.name_room_for(self, record: Record) -> Int fails Problem {
@@ -203,7 +237,7 @@ pub fn Live.retire(edit self, op: OpId) {
   saved = @pending.swap_remove(op) else panic("only a pending operation is saved")
   @graph.remove(op)
   @latest.forget(op, saved.record, saved.vacated)
-  @space.release(saved.holder)
+  @space.release(op)
   for (block, _) in saved.pages { @cache.drop_saved(op, block) }
   if @cut_short.get(saved.record.node) == op { @cut_short.swap_remove(saved.record.node) }
 }

@@ -3,7 +3,6 @@
 // What a pending operation frees is still in use on the disk, so it's held back. It's handed out
 // only when nothing else is left, and whoever gets it then needs that operation.
 import bitset { BitSet }
-import sorted { SortedMap }
 import ./disk { Block }
 import ./graph { Need, OpId }
 import ./layout { Layout }
@@ -11,19 +10,17 @@ import ./problem { Problem }
 import ./table { names_size }
 import ./tree { Tree }
 
-// An operation that freed something. Those with the fewest pages to write are drawn on first.
-pub data Holder { pages_to_write: Size, op: OpId }
-
-pub Holder is Ordered
+// The pages behind each pending operation. Those with the fewest are drawn on first.
+pub type Costs = Map<OpId, Int>
 
 pub type Space {
   // The blocks from untouched to block_count are free, as are the recycled ones.
   recycled: List<Block>,
   untouched: Size,
   block_count: Size,
-  held_blocks: SortedMap<Holder, List<Block>>,
+  held_blocks: Map<OpId, List<Block>>,
   unused_name_room: Size,
-  held_name_room: SortedMap<Holder, Size>,
+  held_name_room: Map<OpId, Size>,
 
   // These two include what's held.
   pub readonly free_blocks: Size,
@@ -51,15 +48,20 @@ pub fn Space.left_by(tree: Tree, layout: Layout) -> Space fails Problem {
     recycled,
     untouched,
     block_count: layout.block_count,
-    held_blocks: SortedMap.new(),
+    held_blocks: Map(),
     unused_name_room: name_room,
-    held_name_room: SortedMap.new(),
+    held_name_room: Map(),
     free_blocks: layout.block_count - layout.data_start() - tree.totals.blocks,
     free_name_room: name_room,
   }
 }
 
-pub fn Space.take_blocks(edit self, count: Size, edit needs: List<Need>) -> List<Block> {
+pub fn Space.take_blocks(
+  edit self,
+  count: Size,
+  costs: fn() -> Costs,
+  edit needs: List<Need>,
+) -> List<Block> {
   require count <= @free_blocks
 
   @free_blocks -= count
@@ -70,34 +72,38 @@ pub fn Space.take_blocks(edit self, count: Size, edit needs: List<Need>) -> List
   }
 
   while blocks.size < count {
-    var held = @held_blocks.pop_first() else panic("the rest of the free blocks are held")
-    needs.push(Need { on: held.key.op, reason: :reused_blocks })
-    blocks.append(take_up_to(count - blocks.size, edit held.value))
-    if not held.value.is_empty() { _ = @held_blocks.put(held.key, take held.value) }
+    op = cheapest(@held_blocks.keys(), costs())
+    needs.push(Need { on: op, reason: :reused_blocks })
+    blocks.append(take_up_to(count - blocks.size, edit @held_blocks[op]))
+    if @held_blocks[op].is_empty() { @held_blocks.swap_remove(op) }
   }
 
   blocks
+}
+
+fn cheapest(holders: [OpId], costs: Costs) -> OpId {
+  holders.min_by(op => (costs[op], op)) else panic("the rest of what's free is held")
 }
 
 fn take_up_to(count: Size, edit blocks: List<Block>) -> List<Block> {
   blocks.split_off(max(blocks.size - count, 0))
 }
 
-pub fn Space.take_name_room(edit self, size: Size, edit needs: List<Need>) {
+pub fn Space.take_name_room(edit self, size: Size, costs: fn() -> Costs, edit needs: List<Need>) {
   require size <= @free_name_room
 
   @free_name_room -= size
   var missing = size - @unused_name_room
   @unused_name_room = max(-missing, 0)
   while missing > 0 {
-    held = @held_name_room.pop_first() else panic("the rest of the free room is held")
-    needs.push(Need { on: held.key.op, reason: :reused_name_room })
-    missing -= held.value
-    if missing < 0 { _ = @held_name_room.put(held.key, -missing) }
+    op = cheapest(@held_name_room.keys(), costs())
+    needs.push(Need { on: op, reason: :reused_name_room })
+    missing -= @held_name_room[op]
+    if missing < 0 { @held_name_room[op] = -missing } else { @held_name_room.swap_remove(op) }
   }
 }
 
-pub fn Space.hold(edit self, holder: Holder, blocks: [Block], name_room: Size) {
+pub fn Space.hold(edit self, holder: OpId, blocks: [Block], name_room: Size) {
   if not blocks.is_empty() { _ = @held_blocks.put(holder, blocks) }
   if name_room > 0 { _ = @held_name_room.put(holder, name_room) }
   @free_blocks += blocks.size
@@ -105,7 +111,7 @@ pub fn Space.hold(edit self, holder: Holder, blocks: [Block], name_room: Size) {
 }
 
 // The operation has been saved, so what's left of what it freed comes with no need.
-pub fn Space.release(edit self, holder: Holder) {
-  if @held_blocks.remove(holder) is some(blocks) { @recycled.extend(blocks) }
-  if @held_name_room.remove(holder) is some(size) { @unused_name_room += size }
+pub fn Space.release(edit self, holder: OpId) {
+  if @held_blocks.swap_remove(holder) is some(blocks) { @recycled.extend(blocks) }
+  if @held_name_room.swap_remove(holder) is some(size) { @unused_name_room += size }
 }

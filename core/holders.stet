@@ -1,0 +1,66 @@
+// Chooses whose space is reused: that of the pending operation with the fewest pages behind it, and
+// then that of the oldest.
+import ./backlog { Backlog }
+import ./graph { Graph, OpId }
+import ./pending { Pending }
+
+pub type Resource = blocks | name_room
+
+// Whether the operation is pending, and freed some of this that hasn't been reused.
+pub fn holds(pending: Pending, id: OpId, resource: Resource) -> Bool {
+  facts = pending.ops.get(id)?.facts else return false
+  if resource is :blocks { facts.held_blocks > 0 } else { facts.held_name_room > 0 }
+}
+
+data Holder { pages_behind: Size, op: OpId }
+
+Holder is Ordered
+
+// An operation is queued again whenever its count changes. What's out of date is dropped as it
+// comes up.
+pub type Holders {
+  backlog: Backlog = Backlog.new(),
+  of_blocks: Heap<Holder> = Heap(),
+  of_name_room: Heap<Holder> = Heap(),
+}
+
+pub fn Holders.new() -> Holders { Holders {} }
+
+// Call this when an operation has been saved.
+pub inline fn Holders.forget(edit self, id: OpId) { @backlog.forget(id) }
+
+pub fn Holders.cheapest(edit self, resource: Resource, graph: Graph, pending: Pending) -> OpId {
+  claim holds(pending, result, resource)
+
+  changed = @backlog.update(graph, pending)
+  enqueue(edit @of_blocks, :blocks, changed, @backlog, pending)
+  enqueue(edit @of_name_room, :name_room, changed, @backlog, pending)
+  edit queue = if resource is :blocks { @of_blocks } else { @of_name_room }
+  loop {
+    first = queue.peek() else panic("the rest of what's free is held")
+    if first.is_current(resource, @backlog, pending) { return first.op }
+    queue.pop((a, b) => a < b)
+  }
+}
+
+fn enqueue(
+  edit queue: Heap<Holder>,
+  resource: Resource,
+  ops: [OpId],
+  backlog: Backlog,
+  pending: Pending,
+) {
+  if queue.size > 2 * pending.ops.size {
+    queue.retain(holder => holder.is_current(resource, backlog, pending), (a, b) => a < b)
+  }
+
+  for op in ops {
+    if holds(pending, op, resource) {
+      queue.push(Holder { pages_behind: backlog.pages_behind(op), op }, (a, b) => a < b)
+    }
+  }
+}
+
+fn Holder.is_current(self, resource: Resource, backlog: Backlog, pending: Pending) -> Bool {
+  holds(pending, @op, resource) and backlog.pages_behind(@op) == @pages_behind
+}
