@@ -1,5 +1,5 @@
 // Whose space is reused, once there's none that's unused.
-import justsync { Report, Volume, block_size }
+import justsync { Crash, Report, Volume, block_size }
 import random { Rng }
 import ./driver { interrupted }
 
@@ -134,6 +134,75 @@ test "a file that's moved into a vacated name only has its bytes if it was synce
   volume.sync("/")
   expect restarted(volume).read("/config.bak") == "old"
   expect restarted(volume).read("/config") == if is_synced { "new" } else { "" }
+}
+
+test "a count that was made before the pages were saved isn't kept" {
+  var volume = with_wal_and_old()
+  add(edit volume, "/old2", pages(1))
+  volume.checkpoint()
+  add(edit volume, "/new", pages(1000))
+  fill_up(edit volume)
+  for path in ["/tmp", "/old2"] { volume.remove(path) }
+  volume.rename("/new", "/old")
+  add(edit volume, "/other", "o")  // To choose its block, every operation is counted.
+  volume.sync("/upload")
+  expect log_a_byte(edit volume).writes == 2
+}
+
+test "a removed upload counts if it reused its own block, since it's then written after all" {
+  var volume = with_wal_and_old()
+  upload(edit volume, spare_blocks: 1)
+  for text in ["u", "v"] { volume.write("/upload", 0, text) }
+  volume.remove("/upload")
+  var without_choice = copy volume
+  expect log_a_byte(edit without_choice).writes > 3000
+
+  volume.remove("/old")
+  expect log_a_byte(edit volume) == Cost { saved: 2, writes: 2, left: 5 }
+}
+
+test "an upload doesn't count once it has been cut off or replaced" {
+  var volume = with_wal_and_old()
+  volume.create("/data")
+  add(edit volume, "/new", pages(1000))
+  upload(edit volume, spare_blocks: 0)
+  volume.rename("/new", "/old")
+  volume.rename("/upload", "/data")
+  if each(true, false) {
+    volume.resize("/data", 0)
+  } else {
+    volume.create("/upload")
+    volume.rename("/upload", "/data")
+  }
+
+  expect log_a_byte(edit volume).writes == 2
+}
+
+test "an upload counts even if it's of many files that are each less than a page" {
+  var volume = with_wal_and_old()
+  for i in 0..1000 { add(edit volume, "/{i}", "old") }
+  upload(edit volume, spare_blocks: 1)
+  volume.checkpoint()
+  for i in 0..1000 { volume.write("/{i}", 0, "n".repeat(4000)) }
+  volume.remove("/old")
+  expect log_a_byte(edit volume) == Cost { saved: 2, writes: 2, left: 1000 }
+}
+
+test "wherever the power fails, a file whose block is reused has its own bytes or is replaced" (
+  crash: Crash,
+) {
+  var volume = with_wal_and_old()
+  add(edit volume, "/new", pages(3))
+  fill_up(edit volume)
+  volume.remove("/tmp")
+  volume.rename("/new", "/old")
+  volume.append("/wal", pages(1, "w"))
+  for found in interrupted(volume, "/wal", [crash]) {
+    (old_bytes, wal) = (found.read("/old"), found.read("/wal"))
+    expect found.list("/") == ["old", "wal"]
+    expect old_bytes == pages(1, "o") or old_bytes == pages(3)
+    expect wal == "" or (wal == pages(1, "w") and old_bytes == pages(3))
+  }
 }
 
 // A few of these fill the room for names.
