@@ -307,12 +307,12 @@ test "each version of a page that's overwritten while pending can still be saved
 }
 
 // Someone else's pending overwrites have used up the unused blocks, though few blocks are in use.
-fn with_hot_file() -> Volume {
+fn with_hot_file(hot_pages: Size = 1) -> Volume {
   var volume = Volume.format(65_536)
   volume.add("/db", pages(16))
-  volume.add("/hot", pages(1))
+  volume.add("/hot", pages(hot_pages))
   volume.checkpoint()
-  for _ in 0..volume.free_blocks() { volume.write("/hot", 0, "1") }
+  for i in 0..volume.free_blocks() { volume.write("/hot", i % hot_pages * block_size, "1") }
   volume
 }
 
@@ -328,11 +328,13 @@ test "a sync in rounds doesn't take longer for someone else's pending operations
 }
 
 test "nor does a transaction of writes to single pages, however many and however often" {
-  tasks.isolated(limits: tasks.Limits { cpu: :total(5s) }, () => {
-    var volume = with_hot_file(), rng = random.new(1)
+  // With more hot pages, the writes themselves take longer.
+  (hot_pages, limit) = each((1, 5s), (30, 12s))
+  tasks.isolated(limits: tasks.Limits { cpu: :total(limit) }, () => {
+    var volume = with_hot_file(hot_pages), rng = random.new(1)
     for _ in 0..1000 {
       (count, spread) = (1 + rng.below(30), 1 + rng.below(16))
-      for _ in 0..count { volume.write("/hot", 0, "2") }
+      for i in 0..count { volume.write("/hot", i % hot_pages * block_size, "2") }
       for _ in 0..count {
         volume.write("/db", rng.below(spread) * block_size, rng.bytes(8))
       }

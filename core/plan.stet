@@ -11,6 +11,7 @@ import ./pending { Facts, Pending }
 import ./problem { Problem }
 import ./records { Record }
 import ./rounds { are_apart, is_before, is_in_time }
+import ./space
 import ./store { Store, tree_cost }
 import ./tree { NodeId }
 
@@ -56,7 +57,25 @@ fn checkpoint_floor(live: Live) -> Int { live.cache.page_count() + tree_cost(liv
 // This is the least that those add to its floor.
 fn Plan.cost_of_rounds(self, live: Live) -> Int {
   if @rounds.size <= 1 { return 0 }
+
+  // Only a lender, and what it needs, goes before the last round. So if these rounds have every
+  // lender, a checkpoint begins with just the same ones.
+  early = @rounds[..@rounds.size - 1]
+  if early.sum(round => round.ops.count(id => is_lender(live.pending, id)))
+      == live.space.lender_count {
+    return early.sum(round => 1 + round.page_count - round.ops.sum(id => current_pages(live, id)))
+  }
+
   @rounds[1..].sum(round => 1 + round.ops.sum(id => stale_pages_before(live, id)))
+}
+
+fn is_lender(pending: Pending, id: OpId) -> Bool {
+  op = pending.ops.at(id)
+  space.has_lent(op.facts, pending.freed(op))
+}
+
+fn current_pages(live: Live, id: OpId) -> Int {
+  live.pending.blocks_of(live.pending.ops.at(id)).count(block => live.cache.is_current(block, id))
 }
 
 // If an operation reuses blocks that its file's last write freed, any plan writes all of that

@@ -50,6 +50,8 @@ test "no checkpoint is cheaper than the floor that a sync is compared with" (see
       live.write(store.disk, path, at, rng.bytes(rng.below(2000))) catch :volume_full {}
     }
 
+    expect live.space.lender_count
+      == live.pending.ops.keys().count(id => is_lender(live.pending, id))
     (needed, _) = live.graph.needed(live.latest.needs_of_sync(live.tree, live.tree.find(path)))
     short = Plan.short(live, store, needed)
     expect checkpoint_floor(live) + short.cost_of_rounds(live) <= Plan.full(live, store).writes()

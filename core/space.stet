@@ -19,11 +19,15 @@ pub type Space {
   block_count: Size,
   unused_name_room: Size,
   holders: Holders = Holders.new(),
+  pub readonly lender_count: Size = 0,
 
   // These two include what's held.
   pub readonly free_blocks: Size,
   pub readonly free_name_room: Size,
 }
+
+// A lender is a pending operation that freed a block which has since been reused.
+pub inline fn has_lent(facts: Facts, freed: [Block]) -> Bool { facts.held_blocks < freed.size }
 
 pub fn Space.left_by(tree: Tree, layout: Layout) -> Space fails Problem {
   var used = BitSet.new()
@@ -108,6 +112,7 @@ pub fn Space.take_blocks(
     id = @holders.cheapest(:blocks, graph, pending)
     needs.push(Need { on: id, reason: :reused_blocks })
     op = pending.ops.at(id)
+    if not has_lent(op.facts, pending.freed(op)) { @lender_count += 1 }
     left = max(op.facts.held_blocks - (end - blocks.size), 0)
     blocks.extend(pending.freed(op)[left..op.facts.held_blocks])
     pending.facts(id).held_blocks = u32(left)
@@ -180,5 +185,6 @@ pub fn Space.release_all(edit self, ids: [OpId], pending: Pending) {
 
 inline fn Space.recycle(edit self, facts: Facts, freed: [Block]) {
   if facts.held_blocks > 0 { @recycled.extend(freed[..facts.held_blocks]) }
+  if has_lent(facts, freed) { @lender_count -= 1 }
   @unused_name_room += facts.held_name_room
 }
