@@ -63,6 +63,23 @@ The sync then saves those in one of three ways:
 
 A sync happens whole or not at all, unless it reuses blocks. Then it goes in rounds, each whole or not at all, so that a block is free on the disk before it's written again.
 
+**Sync a file before you move it into place.** A rename into a vacated name doesn't save the file's bytes. If you move /config to /config.bak and an unsynced /new to /config, and then sync the folder, a crash leaves /config empty.
+
+## Whose space is reused
+Unused space goes first. After that, blocks and room for names come from the pending operation with the fewest pages behind it, and then from the oldest. If only costly space is left, it's used.
+
+The pages behind an operation are those that would be written to save it, in its own file and in any other that it depends on, directly or indirectly. Pages that have been saved don't count. Nor do those that have been cut off or removed by then, unless an earlier round would have to write them. Removing a file that has nothing pending always counts 0.
+
+The count is an estimate. It's never less than the whole pages that any one file would write in one round, but it can be wrong in these ways:
+- **Overwrites.** A page counts each time that it's written, up to the size of its file, though one write may do. If a file is written in several rounds, some of those can be missed.
+- **Records.** The log's own blocks don't count, however many operations and rounds there are. A file's last, partial page only counts if the file had no other page pending.
+- **More than 8 files.** Only the largest are kept apart. Of the rest that are saved in one round, all but one can be missed. They can also count more than once, or after they've been removed.
+- **Very many dependents.** If syncs keep lowering the counts of thousands of operations, small drops aren't passed on, so some saved pages still count. An operation that directly needs more than 64 others can lag in the same way, and so can those that depend on it.
+
+## Known limits
+- What's pending has no limit. It stays in memory until a sync or a checkpoint saves it, even for a file that's been removed. Ten thousand temporary files of 64 KiB took 655 MB on a volume of 16 MiB.
+- A sync's comparison with a checkpoint is exact. A quick lower bound usually settles it, and otherwise the sync plans a checkpoint of all that's pending. That can happen on every sync when unused blocks have run out, the table is small, and one page is rewritten many times through two or more spare blocks: up to 120 ms each, beside a million pending operations.
+
 ## Speed
 From bench/main.stet, on one core, with a write of 1 GiB pending throughout. The times include the simulated disk.
 
@@ -74,12 +91,14 @@ From bench/main.stet, on one core, with a write of 1 GiB pending throughout. The
 
 bench/databases.stet has several databases share a volume of 4 GiB with 200,000 small files and two large writes. It takes 1.0 s and 2.5 GB, of which 2.3 GB is the files' own bytes. bench/unusual.stet times tiny volumes, and loads that miss the shortcuts.
 
+bench/reuse.stet reuses space beside a million pending operations. The first choice counts them all, in about 0.15 s. After that a write and its sync average 1 to 90 µs, though one that lowers most of the counts makes the next choice about as slow as the first.
+
 ## What's proved
 These hold for calls that return. The code isn't proved to finish, or to accept a call that it should. Each line says where its proof stops.
 
 **What a sync saves**
 - An operation depends on every pending one that changed something it relies on, as the table above says. It depends directly on no other, except to reuse space. The same goes for a sync. core/things.stet has those rules as claims state them. Finding the file or folder that a path names is only tested.
-- A block that's handed out was counted as unused, or comes with a need for the operation that freed it. There's no such need, for blocks or for room for names, while there's enough that's unused. Counting what's unused, and passing those needs on to the new operation, are only tested.
+- A block that's handed out was counted as unused, or comes with a need for the operation that freed it. There's no such need, for blocks or for room for names, while there's enough that's unused. Counting what's unused, choosing among operations, and passing those needs on to the new operation, are only tested.
 - A sync reports exactly the pending operations that it depends on, directly or indirectly, or all of them if it's a checkpoint. Its plan has each just once. Afterward those are no longer pending, and all the others still are. So nothing is left pending that wrote the file, named it, or made or moved a folder above it.
 - Each cause that the search finds is a recorded dependency. Putting causes in the report is only tested.
 - An operation's round is no earlier than that of anything pending that it needs, and is later if it reuses that one's blocks. It's only before the last round if another operation needs it to be. A round's pages are only written once all that's recorded as freeing their blocks has been saved.
@@ -109,5 +128,6 @@ A bug that broke one of these would panic.
 - Random calls get the same answers, reports and counts as from the plain version in tests/plain/, which is the package without its tuning. The two leave the same bytes in the log and the data blocks once a sync has finished, and mount each other's disks.
 - With the power cut at every write and flush of random syncs and checkpoints, the volume mounts, holds only whole rounds, and goes on working.
 - A torn commit isn't taken for a whole one, even if its files hold rows with checksums of their own.
-- A sync of writes to single pages stays quick when another file's pending overwrites have taken every unused block. NOTES.md has a case that doesn't.
+- A sync of writes to single pages stays quick when another file's pending overwrites have taken every unused block. The known limits have a case that doesn't.
+- A sync saves no one else's bytes for space that the removal of a saved file could give it. The choice of space agrees with the model's, no count hides a large write, and choosing stays quick beside a million pending operations.
 - The counts of writes above, that no sync writes more than a checkpoint would, and that none fails for lack of space.
