@@ -91,7 +91,7 @@ From bench/main.stet, on one core, with a write of 1 GiB pending throughout. The
 
 bench/databases.stet has several databases share a volume of 4 GiB with 200,000 small files and two large writes. It takes 1.0 s and 2.5 GB, of which 2.3 GB is the files' own bytes. bench/unusual.stet times tiny volumes, and loads that miss the shortcuts.
 
-bench/reuse.stet reuses space beside a million pending operations. The first choice counts them all, in about 0.15 s. After that a write and its sync average 1 to 90 µs, though one that lowers most of the counts makes the next choice about as slow as the first.
+bench/reuse.stet reuses space beside a million pending operations. The first choice counts them all, in about 0.15 s. After that a write and its sync average 1 to 100 µs, though one that lowers most of the counts makes the next choice about as slow as the first.
 
 ## What's proved
 These hold for calls that return. The code isn't proved to finish, or to accept a call that it should. Each line says where its proof stops.
