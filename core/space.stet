@@ -114,7 +114,10 @@ pub fn Space.take_blocks(
     op = pending.ops.at(id)
     if not has_lent(op.facts, pending.freed(op)) { @lender_count += 1 }
     left = max(op.facts.held_blocks - (end - blocks.size), 0)
+    spec taken = blocks[old blocks.size..]
     blocks.extend(pending.freed(op)[left..op.facts.held_blocks])
+    prove (old pending).has_freed(id, blocks[old blocks.size..][taken.size])
+    prove every block in taken { blocks[old blocks.size..].has(block) }
     pending.facts(id).held_blocks = u32(left)
   }
 }
