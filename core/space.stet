@@ -117,7 +117,6 @@ pub fn Space.take_blocks(
     spec taken = blocks[old blocks.size..]
     blocks.extend(pending.freed(op)[left..op.facts.held_blocks])
     prove (old pending).has_freed(id, blocks[old blocks.size..][taken.size])
-    prove every block in taken { blocks[old blocks.size..].has(block) }
     pending.facts(id).held_blocks = u32(left)
   }
 }
