@@ -1,10 +1,10 @@
 # Notes
 
 ## Open questions
-- **Should reuse count rounds as well as pages?** Today it counts only pages, and a tie goes to the oldest. Make, write and remove 1,000 temporary files through one spare block, and then remove a saved file. Neither last removal has a page behind it, so a one-byte append takes the older one's block, and its sync takes 1,061 writes where 2 would do. Breaking ties by rounds would prevent that, but the oldest would no longer always go first.
+- **Should writing ahead pass over pages that have since been replaced?** Today it takes the oldest operation's pages strictly from the lowest, and looking ahead only chooses which operations are saved. Append 100 pages, overwrite the first 5, and take steps of 10: those 5 are written twice. Leaving them for last would spare that, but wouldn't be "lowest first".
 
 ## Rules that must always hold
-1. After a crash, a file that I synced has the bytes that I synced, at the path where I synced it. A later change to it, or to a folder above it, wins once it's saved, whether by another sync or by a checkpoint.
+1. After a crash, a file that I synced has the bytes that I synced, at the path where I synced it. A later change to it, or to a folder above it, wins once it's saved, whether by another sync, a step or a checkpoint.
 2. A short commit saves exactly the pending operations that my file depends on, directly or indirectly. Everything else stays in memory.
 3. Replaying the records twice gives the same volume as replaying them once.
 4. Whenever the power fails, the volume mounts again. Each file that's found has exactly the size and bytes that it had after one of my calls, and is no older than its last finished sync.
@@ -12,9 +12,14 @@
 6. Syncing a small append takes one write, and one more if it fills a block, whatever else is pending, while the log has room and there are unused blocks.
 7. A call that's refused changes nothing, and a sync never fails for lack of space.
 8. My small sync doesn't wait for someone else's large write for the sake of space that the removal of a saved file could give it at no such cost.
+9. A step never writes more than its budget, and never saves an operation ahead of an older one that's pending, even if the power fails between its rounds.
+10. If I change nothing more, steps of `least_budget()` end with nothing pending, however full the volume is. Every larger budget is accepted too, and every smaller one is refused.
+11. A crash shows no page that was written ahead until its operation is saved, and nothing writes that page again unless it has changed.
 
 ## Other rules
-- Nothing is saved in the background. Each pending operation keeps its bytes in memory until it's saved, even if they've since been overwritten. If it changes little of a page that's still pending, it keeps only what changed.
+- Nothing is saved in the background. Each pending operation keeps its bytes in memory until it's saved or they're written ahead, even if they've since been overwritten. If it changes little of a page that's still pending, it keeps only what changed.
+- A step is never a checkpoint. Its report gives no causes, and counts the pages written ahead among its writes. If it saves no operation, its method is `:nothing`.
+- A resize adds nothing to `pending_bytes()`, and nor does the gap before a write. Their pages of zeros are written ahead like any others.
 - A file that was never synced can be found empty after a crash, if another sync needed its name but not its bytes.
 - Paths begin with `/`. Spare slashes are ignored, `.` and `..` are refused, and names are compared byte for byte.
 - Whose space is reused is settled by the call that needs the space, and not by the sync. Space that's freed in between doesn't change it.
