@@ -259,6 +259,9 @@ pub fn Volume.checkpoint(edit self) -> ignorable Report fails Problem {
 // How many operations a crash would lose.
 pub fn Volume.pending_count(self) -> Size { @live.pending.ops.size }
 
+// How many bytes were passed to the appends and writes among those, whatever has become of them.
+pub fn Volume.pending_bytes(self) -> Size { @live.pending.bytes_passed }
+
 pub fn Volume.free_blocks(self) -> Size { @live.space.free_blocks }
 
 // The disk's writes and flushes since it was formatted, or since its last crash.

@@ -343,3 +343,17 @@ test "nor does a transaction of writes to single pages, however many and however
     }
   })
 }
+
+test "pending bytes are those passed to appends and writes, until those are saved" {
+  var volume = Volume.format(64)
+  volume.add("/a", "12345")
+  volume.write("/a", 9000, "678")
+  volume.resize("/a", 20_000)
+  volume.remove("/a")
+  volume.add("/b", "90")
+  expect volume.pending_bytes() == 10
+  volume.sync("/b")
+  expect volume.pending_bytes() == 8
+  volume.checkpoint()
+  expect volume.pending_bytes() == 0
+}

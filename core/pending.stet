@@ -53,6 +53,10 @@ pub data Facts {
   held_name_room: Size = 0,
 }
 
+fn Facts.bytes_passed(self) -> Size {
+  if @verb is :append | :write { @size } else { 0 }
+}
+
 pub type Op {
   pub facts: Facts,
   at: Size,
@@ -69,6 +73,7 @@ fn Op.block_count(self) -> Size { Int(@page_count) + @freed_count }
 
 pub type Pending {
   pub readonly ops: IdList<Op> = IdList.new(),
+  pub readonly bytes_passed: Size = 0,  // To the appends and writes among them.
   bytes: List<u8> = [],
   blocks: List<Block> = [],
   in_use: Size = 0,  // How many items of those two lists belong to operations that are still here.
@@ -105,6 +110,7 @@ pub inline fn Pending.push(
   if not blocks.is_empty() { @blocks.extend(blocks) }
   if not freed.is_empty() { @blocks.extend(freed) }
   @in_use += op.byte_count() + op.block_count()
+  @bytes_passed += facts.bytes_passed()
   @ops.push(id, op)
 }
 
@@ -152,6 +158,7 @@ pub inline fn Pending.operation(self, op: Op) -> Operation {
 pub inline fn Pending.remove(edit self, id: OpId) -> Op {
   op = @ops.remove(id) else panic("only a pending operation is removed")
   @in_use -= op.byte_count() + op.block_count()
+  @bytes_passed -= op.facts.bytes_passed()
   op
 }
 

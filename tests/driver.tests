@@ -39,6 +39,7 @@ pub fn Driver.try_call(edit self, call: Call) -> Bool {
 
   expect @volume.free_blocks() == @model.free().blocks
   expect @volume.pending_count() == @model.pending_ids().size
+  expect @volume.pending_bytes() == @model.pending_bytes()
   refusal is none
 }
 

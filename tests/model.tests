@@ -34,6 +34,7 @@ data Op {
   reuses: List<(Size, Resource)> = [],  // The earlier operations whose space it took.
   held: Room = Room {},                 // What it freed, less what has been reused.
   output: Output? = none,
+  bytes_passed: Size = 0,
 }
 
 // What an operation writes to a file, and how many blocks it leaves it. A removal leaves none.
@@ -66,6 +67,7 @@ pub fn Model.new(capacity: Room) -> Model { Model { capacity } }
 pub fn Model.live_view(self) -> View { view_of(@live) }
 pub fn Model.saved_view(self) -> View { view_of(@saved) }
 pub fn Model.pending_ids(self) -> List<Size> { @pending.map(op => op.id) }
+pub fn Model.pending_bytes(self) -> Size { @pending.sum(op => op.bytes_passed) }
 
 pub fn Model.with_endless_room(self) -> Model {
   Model { ..self, capacity: Room { blocks: 1 << 40, name_bytes: 1 << 40 } }
@@ -167,6 +169,7 @@ fn Model.put(edit self, path: Str, offset: Size, bytes: [u8]) {
   is_at_end = end.ceil_div(page_size) == all.size.ceil_div(page_size)
   whole = touched - Int(is_at_end and all.size % page_size != 0)
   @fill(path, all, if is_at_end { :written } else { :untouched }, taken, whole)
+  @pending[@pending.size - 1].bytes_passed = bytes.size
 }
 
 // Whether a pending cut is the last thing that happened to the file's last page.
