@@ -4,10 +4,12 @@
 pub type IdList<T: Owned> {
   ids: List<Size> = [],
   items: List<T?> = [],  // A removed item leaves a hole, until the list is tidied.
+  start: Size = 0,       // There are only holes before this.
   pub readonly size: Size = 0,
 }
   claim @ids.size == @items.size and is_rising(@ids)
   claim @size == @items.count(item => item is not none)
+  claim @start <= @items.size and every at in 0..@start { @items[at] is none }
 
 pub spec fn is_rising(ids: [Size]) -> Bool {
   every j in 0..ids.size {
@@ -37,6 +39,32 @@ pub fn IdList.at(self, id: Size) -> edit T { @get(id) else panic("the id is in t
 
 // The item with the highest id, if the list is tidy.
 pub fn IdList.last(self) -> read T? { try @items.last() }
+
+pub fn IdList.first_key(self) -> Size? {
+  claim @is_lowest_from(0, result)
+
+  @key_from(@start)
+}
+
+pub fn IdList.key_after(self, id: Size) -> Size? {
+  claim @is_lowest_from(id + 1, result)
+
+  @key_from(1 + (position(@ids, id) else panic("the id is in the list")))
+}
+
+pub spec fn IdList.is_lowest_from(self, first: Int, key: Size?) -> Bool {
+  (key is not some(found) or (found >= first and @has(found))) and every id: Size {
+    if id >= first and @has(id) { key is some(lowest) and lowest <= id }
+  }
+}
+
+inline fn IdList.key_from(self, first: Size) -> Size? {
+  for at in first..@ids.size {
+    if @items[at] is not none { return @ids[at] }
+  }
+
+  none
+}
 
 pub fn IdList.keys_from(self, first: Size) -> List<Size> {
   claim is_rising(result) and every id: Size { result.has(id) == (id >= first and @has(id)) }
@@ -69,6 +97,7 @@ pub fn IdList.tidy(edit self) {
 
   @drop_last_holes()
   if @items.size > 2 * @size { @close_holes() }
+  while @start < @items.size and @items[@start] is none { @start += 1 }
 }
 
 inline fn IdList.drop_last_holes(edit self) {
@@ -77,6 +106,7 @@ inline fn IdList.drop_last_holes(edit self) {
   var end = @items.size
   while end > 0 and @items[end - 1] is none { end -= 1 }
 
+  @start = min(@start, end)
   cut_to(edit @ids, end)
   cut_to(edit @items, end)
 }

@@ -18,5 +18,9 @@ test "an id list agrees with a Map" (steps: List<Step>) {
 
     expect list.size == plain.size and list.keys() == plain.keys().sorted()
     for id in 0..last + 2 { expect list.get(id) == plain.get(id) }
+    expect list.first_key() == plain.keys().min()
+    for id, _ in plain {
+      expect list.key_after(id) == plain.keys().filter(it => it > id).min()
+    }
   }
 }
