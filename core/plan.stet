@@ -168,6 +168,18 @@ pub fn Plan.short(live: Live, store: Store, ops: [OpId]) -> Plan fails Problem {
   plan_commits(live, store, rounds.split(live.graph, ops))
 }
 
+// The same, but strictly from the oldest, with a round beginning at each of the starts.
+pub fn Plan.in_order(live: Live, store: Store, ops: [OpId], starts: [OpId]) -> Plan fails Problem {
+  proved require is_rising(ops) and live.graph.is_closed(ops)
+  claim if succeeds { result.is_sound(live.graph) and not result.is_checkpoint() }
+  claim if succeeds { result.rounds.flat_map(round => round.ops) == ops }
+  claim if succeeds {
+    every id: OpId { result.has(id) == ops.has(id) }
+  }
+
+  plan_commits(live, store, rounds.split_in_order(live.graph, ops, starts))
+}
+
 fn plan_commits(live: Live, store: Store, take groups: List<List<OpId>>) -> Plan fails Problem {
   claim if succeeds { result.groups() == old groups and not result.is_checkpoint() }
 

@@ -25,6 +25,37 @@ pub fn split(graph: Graph, take ids: List<OpId>) -> List<List<OpId>> {
   rounds
 }
 
+// For a step, which can't let any operation go before an older one. A round begins at each of the
+// starts, and wherever else one has to.
+pub fn split_in_order(graph: Graph, ids: [OpId], starts: [OpId]) -> List<List<OpId>> {
+  proved require is_rising(ids) and graph.is_closed(ids)
+  claim is_split_of(result, ids)
+  claim is_in_time(graph, result)
+  claim result.flat_map(round => round) == ids
+
+  var rounds = List<List<OpId>>(), start: Size = 0
+  while start < ids.size {
+    var end = start + 1
+    while end < ids.size
+        and position(starts, ids[end]) is none
+        and not reuses_since(graph, ids[end], ids[start]) {
+      end += 1
+    }
+
+    rounds.push(ids[start..end])
+    start = end
+  }
+
+  rounds
+}
+
+// Whether the operation reuses blocks that were freed by a pending one from `first` on.
+pub fn reuses_since(graph: Graph, id: OpId, first: OpId) -> Bool {
+  graph.needs.at(id).any(need => {
+    need.on >= first and need.reason is :reused_blocks and graph.needs.has(need.on)
+  })
+}
+
 // Each id is in just one round, and the rounds have nothing else.
 pub spec fn is_split_of(rounds: [List<OpId>], ids: [OpId]) -> Bool {
   are_apart(rounds) and every id: OpId {
