@@ -52,6 +52,13 @@ fn Write.keeps_last_block(self, old_size: Size) -> Bool {
   blocks_for(old_size) == blocks_for(@size) and (@blocks.is_empty() or not @reaches_last_page())
 }
 
+// Where the file's tail begins after the write, given where it did before. An empty one has none.
+pub fn Write.tail_start_after(self, before: Size?) -> Size? {
+  own = @size - @tail.size
+  if before is some(start) and @size - @size % block_size <= start < own { return start }
+  if @tail.is_empty() { none } else { own }
+}
+
 // Whether the write leaves the file with a block for each page, and no bytes unaccounted for.
 pub fn Contents.accepts(self, write: Write) -> Bool {
   write.first <= @blocks.size

@@ -1,7 +1,7 @@
 // Decides what a sync will write, and then writes it.
 import ./cache { Pages }
 import ./compaction { Compaction }
-import ./contents { Merged, Write }
+import ./contents { Merged }
 import ./disk { Block }
 import ./graph { Graph, Need, OpId }
 import ./id_list { is_rising }
@@ -9,7 +9,7 @@ import ./live { Live }
 import ./log { frame_blocks }
 import ./pending { Facts, Pending }
 import ./problem { Problem }
-import ./records { Record }
+import ./records { Record, with_write }
 import ./rounds { are_apart, is_before, is_in_time }
 import ./space
 import ./store { Store, tree_cost }
@@ -269,13 +269,6 @@ fn batch_of(pending: Pending, ops: [OpId]) -> Batch {
   }
 
   batch
-}
-
-fn with_write(record: [u8], visit: fn(Write)) {
-  records.read_own(record, it => {
-    :write(write) = it.change else panic("only a write reaches a last page")
-    visit(write)
-  })
 }
 
 // A page whose block is freed in the same round is never written.

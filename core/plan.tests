@@ -1,5 +1,6 @@
 import random
 import tasks
+import ./batch_size { BatchSize }
 import ./disk { block_size }
 import ./layout { Layout }
 import ./tree { Tree }
@@ -56,5 +57,27 @@ test "no checkpoint is cheaper than the floor that a sync is compared with" (see
     short = Plan.short(live, store, needed)
     expect checkpoint_floor(live) + short.cost_of_rounds(live) <= Plan.full(live, store).writes()
     if rng.chance(0.3) { short.carry_out(edit live, edit store) }
+  }
+}
+
+test "a batch's size is known without making it" (seed: Int) {
+  layout = Layout { block_count: 100_000, log_blocks: 1, name_blocks: 1 }
+  disk = Store.format(layout).disk
+  var live = Live.new(Tree.new(), layout), size = BatchSize.new(), rng = random.new(seed)
+  for _ in 0..60 {
+    (path, next) = ("/{rng.below(2)}", live.graph.next_id)
+    count = [1 + rng.below(200), rng.below(2 * block_size), block_size][rng.below(3)]
+    live.create(path, :file) catch :exists {}
+    near_end = max(live.tree.contents(live.tree.find(path)).size - rng.below(3) * count, 0)
+    match rng.below(12) {
+      0..=4 => live.append(disk, path, rng.bytes(count))
+      5..=7 => live.write(disk, path, near_end, rng.bytes(count))
+      8 | 9 => live.resize(disk, path, near_end)
+      10 => live.resize(disk, path, rng.below(200) * count)
+      else => live.remove(path)
+    }
+
+    for id in live.pending.ops.keys_from(next) { size.add(live.pending, live.pending.ops.at(id)) }
+    expect size.bytes == batch_of(live.pending, live.pending.ops.keys()).records.size
   }
 }

@@ -51,6 +51,8 @@ pub fn put(edit out: List<u8>, record: Record) {
   }
 }
 
+pub fn number_size(number: Size) -> Size { max(number.bit_width(), 1).ceil_div(7) }
+
 fn put_blocks(edit out: List<u8>, blocks: [Block]) {
   claim out == old out + encoded_blocks(blocks)
 
@@ -154,6 +156,13 @@ inline fn read_blocks(edit input: Cursor, block_count: u32, edit blocks: List<Bl
 // For records that this program wrote, or has already accepted.
 pub fn read_own(bytes: [u8], visit: fn(Record)) {
   read_each(bytes, u32.max_value(), visit) catch _ { panic("these records are sound") }
+}
+
+pub fn with_write(record: [u8], visit: fn(Write)) {
+  read_own(record, it => {
+    :write(write) = it.change else panic("only a write reaches a last page")
+    visit(write)
+  })
 }
 
 pub inline fn read_next_own(edit input: Cursor, edit blocks: List<Block>, visit: fn(Record)) {
