@@ -12,7 +12,7 @@ import ./problem { Problem }
 import ./records { Link, Record }
 import ./rounds { can_go_next }
 import ./space { Space }
-import ./table { entry_size }
+import ./table { block_number_size, entry_size }
 import ./tally { Growth }
 import ./things { Reliance, Step, folder_of }
 import ./tree { Body, Index, Kind, Place, Tree, last_name }
@@ -93,6 +93,7 @@ pub fn Live.create(edit self, path: Str, kind: Kind) fails Problem {
 
   @space.take_name_room(room, @graph, edit @pending, edit needs)
   var facts = Facts { verb: if kind is :file { :create } else { :make_folder }, node }
+  facts.table_growth = room
   op = @add(edit facts, path, record, needs, [], [], [])
   @latest.note_create(op, node, place, kind)
 
@@ -138,6 +139,7 @@ pub fn Live.rename(edit self, from: Str, to: Str) fails Problem {
   }
 
   @tree.move(node, place, edit freed)
+  facts.table_growth = growth - freed.size * block_number_size
   @space.take_name_room(max(growth, 0), @graph, edit @pending, edit needs)
   record = Record { node: @tree.node(node).id, change: :move(@link(place)) }
   op = @add(edit facts, from + to, record, needs, [], [], freed)
@@ -175,6 +177,7 @@ pub fn Live.remove(edit self, path: Str) fails Problem {
 
   held_name_room = entry_size + vacated.name.size
   var facts = Facts { verb: :remove, node, vacated_folder: vacated.folder, held_name_room }
+  facts.table_growth = -held_name_room - freed.size * block_number_size
   needs = @latest.needs_of_removal(node)
   spec own = needs
   op = @add(edit facts, path, record, needs, [], [], freed)
@@ -291,9 +294,12 @@ fn Live.change_contents(
   var facts = call, needs = @latest.needs_of_write(call.node), freed = List<Block>()
   spec own = needs
   if not reuses.is_empty() { needs.extend(reuses) }
+  blocks_before = @tree.totals.blocks
   @tree.write(call.node, write, edit freed)
+  facts.table_growth = (@tree.totals.blocks - blocks_before) * block_number_size
   facts.reaches_last_page = write.reaches_last_page()
   facts.growth = Growth {
+    first_page: u32(write.first),
     whole_pages: u32(blocks.size),
     has_tail: not write.tail.is_empty(),
     blocks_left: u32(blocks_for(write.size)),

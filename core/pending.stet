@@ -44,6 +44,7 @@ pub data Facts {
   replaced: NodeId? = none,
   reaches_last_page: Bool = false,
   growth: Growth = Growth {},
+  table_growth: Int = 0,  // The bytes that saving it adds to a table.
 
   // Whether an operation that was still pending had a page for a block that this one freed.
   frees_unsaved: Bool = false,
@@ -74,6 +75,7 @@ fn Op.block_count(self) -> Size { Int(@page_count) + @freed_count }
 pub type Pending {
   pub readonly ops: IdList<Op> = IdList.new(),
   pub readonly bytes_passed: Size = 0,  // To the appends and writes among them.
+  pub readonly table_growth: Int = 0,
   bytes: List<u8> = [],
   blocks: List<Block> = [],
   in_use: Size = 0,  // How many items of those two lists belong to operations that are still here.
@@ -111,6 +113,7 @@ pub inline fn Pending.push(
   if not freed.is_empty() { @blocks.extend(freed) }
   @in_use += op.byte_count() + op.block_count()
   @bytes_passed += facts.bytes_passed()
+  @table_growth += facts.table_growth
   @ops.push(id, op)
 }
 
@@ -159,6 +162,7 @@ pub inline fn Pending.remove(edit self, id: OpId) -> Op {
   op = @ops.remove(id) else panic("only a pending operation is removed")
   @in_use -= op.byte_count() + op.block_count()
   @bytes_passed -= op.facts.bytes_passed()
+  @table_growth -= op.facts.table_growth
   op
 }
 

@@ -106,7 +106,9 @@ pub fn Store.compact(edit self, take pages: Pages, compaction: Compaction) fails
 }
 
 // How many blocks save_tree writes, apart from the pages that it's given.
-pub fn tree_cost(tree: Tree) -> Int { tree.totals.tails + blocks_for(table_size(tree.totals)) + 1 }
+pub fn tree_cost(tree: Tree) -> Int { table_cost(table_size(tree.totals), tree.totals.tails) }
+
+pub fn table_cost(size: Size, tails: Size) -> Int { tails + blocks_for(size) + 1 }
 
 pub fn Store.save_tree(edit self, take pages: Pages, tree: Tree) fails Problem {
   claim if succeeds { @last_commit == old @last_commit + 1 and @disk.is_flushed() }

@@ -20,7 +20,12 @@ pub type Tally {
 }
 
 // What a write or a resize does to its file.
-pub data Growth { whole_pages: u32 = 0, has_tail: Bool = false, blocks_left: u32 = 0 }
+pub data Growth {
+  first_page: u32 = 0,
+  whole_pages: u32 = 0,
+  has_tail: Bool = false,
+  blocks_left: u32 = 0,
+}
 
 pub fn Tally.new() -> Tally { Tally {} }
 pub fn Tally.is_empty(self) -> Bool { @shares.is_empty() }

@@ -1,0 +1,148 @@
+// How many writes it would take to save a run of the oldest operations, as the run grows.
+//
+// A longer run can cost less, so a step has to try many. This gives a plan's count for each without
+// making one, and only reads an operation's record if the run's pages are within the limit.
+import ./batch_size { BatchSize }
+import ./graph { OpId }
+import ./live { Live }
+import ./log { frame_blocks }
+import ./page_set { PageSet }
+import ./records
+import ./rounds { reuses_since }
+import ./store { Store, table_cost }
+import ./table { table_size }
+import ./tree { NodeId }
+
+pub type Forecast {
+  limit: Size,
+  pub readonly ops: List<OpId> = [],
+  pub readonly starts: List<OpId> = [],  // Of the rounds after the first.
+
+  // Where the last round begins, and where it will end if another has to follow it.
+  begun: Boundary,
+  next: Boundary,
+  round: LastRound = LastRound {},
+
+  // What a compaction at the end of the run would write. The tails aren't found until then.
+  table_size: Size,
+  tails: Tails? = none,
+}
+
+// A place between rounds: the operations and writes before it, and the room that's left in the log.
+data Boundary { op_count: Size = 0, writes: Int = 0, room: Int }
+
+data LastRound {
+  pages: PageSet = PageSet.new(),
+  lasting_pages: Size = 0,  // It has at least this many that no pending operation replaces.
+  records: BatchSize = BatchSize.new(),
+  record_count: Size = 0,
+}
+
+// Where each tail that's in the log begins, once this many of the operations are saved.
+data Tails { starts: Map<NodeId, Size> = Map(), op_count: Size = 0 }
+
+pub fn Forecast.new(live: Live, store: Store, limit: Size) -> Forecast {
+  start = Boundary { room: store.log.capacity - store.log.used }
+  saved_size = table_size(live.tree.totals) - live.pending.table_growth
+  Forecast { limit, begun: start, next: start, table_size: saved_size }
+}
+
+// No longer run takes fewer writes than this.
+pub fn Forecast.floor(self) -> Int { @begun.writes + @round.lasting_pages + 1 }
+
+// Adds the next operation. Returns the run's writes, or none if they're over the limit.
+pub fn Forecast.add(edit self, id: OpId, live: Live, store: Store) -> Size? {
+  if @ops.get(@begun.op_count) is some(first) and reuses_since(live.graph, id, first) {
+    @begin_round(id, live, store)
+  }
+
+  op = live.pending.ops.at(id)
+  @ops.push(id)
+  @table_size += op.facts.table_growth
+  @round.add_pages(id, live, @limit)
+  end = @end(live, store)
+
+  // What frees no blocks can wait for the next round, where its pages may be replaced.
+  if not live.pending.freed(op).is_empty() { @next = end }
+  if end.writes <= @limit { end.writes } else { none }
+}
+
+fn Forecast.begin_round(edit self, borrower: OpId, live: Live, store: Store) {
+  (@begun, @round) = (@next, LastRound {})
+  @starts.push(@ops.get(@begun.op_count) else borrower)
+  was_compacted = @begun.room == store.log.capacity
+  if was_compacted { @tails = Tails { op_count: @begun.op_count } }
+  for id in @ops[@begun.op_count..] { @round.add_pages(id, live, @limit) }
+}
+
+fn LastRound.add_pages(edit self, id: OpId, live: Live, limit: Size) {
+  op = live.pending.ops.at(id)
+  file = records.node_of(live.pending.record(op))
+  match op.facts.verb {
+    :append | :write | :resize => {
+      growth = op.facts.growth
+      end = Int(growth.first_page) + growth.whole_pages
+      @pages.add(file, growth.first_page, end)
+      @pages.remove(file, if growth.has_tail { end } else { growth.blocks_left })
+    }
+    :remove => @pages.remove(file, 0)
+    :rename => if op.facts.replaced is some(replaced) { @pages.remove(replaced, 0) }
+    :create | :make_folder => {}
+  }
+
+  for block in live.pending.blocks_of(op) {
+    if @lasting_pages >= limit or not live.cache.is_current(block, id) { break }
+    @lasting_pages += 1
+  }
+}
+
+// Ends the last round here. It stops counting once the writes are sure to be over the limit.
+fn Forecast.end(edit self, live: Live, store: Store) -> Boundary {
+  before = @begun.writes + @round.pages.size
+  too_costly = Boundary { op_count: @ops.size, writes: @limit + 1, room: 0 }
+  if before >= @limit { return too_costly }
+
+  for id in @ops[@begun.op_count + @round.record_count..] {
+    @round.records.add(live.pending, live.pending.ops.at(id))
+    @round.record_count += 1
+  }
+
+  blocks = frame_blocks(@round.records.bytes)
+  if blocks <= @begun.room {
+    return Boundary { op_count: @ops.size, writes: before + blocks, room: @begun.room - blocks }
+  }
+
+  if before + table_cost(@table_size, tails: 0) > @limit { return too_costly }
+  writes = before + table_cost(@table_size, @count_tails(live, store))
+  Boundary { op_count: @ops.size, writes, room: store.log.capacity }
+}
+
+fn Forecast.count_tails(edit self, live: Live, store: Store) -> Size {
+  var tails = @tails.take() else Tails.in_log(store)
+  for id in @ops[tails.op_count..] {
+    op = live.pending.ops.at(id)
+    tails.apply(live.pending.record(op))
+    if op.facts.replaced is some(replaced) { tails.starts.swap_remove(replaced) }
+  }
+
+  tails.op_count = @ops.size
+  count = tails.starts.size
+  @tails = tails
+  count
+}
+
+fn Tails.in_log(store: Store) -> Tails {
+  var tails = Tails {}
+  tails.apply(store.logged)
+  tails
+}
+
+fn Tails.apply(edit self, batch: [u8]) {
+  records.read_own(batch, record => match record.change {
+    :write(write) => if write.tail_start_after(@starts.swap_remove(record.node)) is some(start) {
+      @starts[record.node] = start
+    }
+    :remove => { @starts.swap_remove(record.node) }
+    :create(_, _) | :move(_) => {}
+  })
+}
