@@ -17,6 +17,7 @@ import ./core/report
 import ./core/store { Store }
 import ./core/things { Reliance }
 import ./core/tree
+import ./core/write_back
 
 pub type Crash = disk.Crash
 pub type Disk = disk.Disk
@@ -254,6 +255,22 @@ pub fn Volume.checkpoint(edit self) -> ignorable Report fails Problem {
   summary = report.describe(plan, [], [], @live)
   plan.carry_out(edit @live, edit @store)
   summary
+}
+
+// Takes a step that writes at most `budget` blocks of any kind. It saves the oldest pending
+// operations that fit, and fails with :budget_too_small if there are some and it can do nothing.
+pub fn Volume.write_back(edit self, budget: Size) -> ignorable Report fails Problem {
+  @check_power()
+  plan = write_back.plan_step(@live, @store, budget)
+  summary = report.describe(plan, [], [], @live)
+  plan.carry_out(edit @live, edit @store)
+  summary
+}
+
+// The smallest budget that a step would accept now. It accepts every larger one too.
+pub fn Volume.least_budget(self) -> Size fails Problem {
+  @check_power()
+  write_back.least_budget(@live, @store)
 }
 
 // How many operations a crash would lose.

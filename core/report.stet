@@ -14,7 +14,7 @@ pub table Method | title: Str {
   checkpoint     | "full checkpoint"
 }
 
-// An operation has no cause if it was only saved because a checkpoint saves everything.
+// An operation has no cause if a step saved it, or a checkpoint that didn't need it.
 //
 // Each round is saved whole or not at all. They count from 1, and there's only one unless blocks
 // were reused.
