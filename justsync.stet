@@ -258,12 +258,15 @@ pub fn Volume.checkpoint(edit self) -> ignorable Report fails Problem {
 }
 
 // Takes a step that writes at most `budget` blocks of any kind. It saves the oldest pending
-// operations that fit, and fails with :budget_too_small if there are some and it can do nothing.
+// operations that fit, and then writes pages of the next one ahead. It fails with :budget_too_small
+// if something is pending and it can do neither.
 pub fn Volume.write_back(edit self, budget: Size) -> ignorable Report fails Problem {
   @check_power()
-  plan = write_back.plan_step(@live, @store, budget)
-  summary = report.describe(plan, [], [], @live)
-  plan.carry_out(edit @live, edit @store)
+  step = write_back.Step.within(budget, @live, @store)
+  var summary = report.describe(step.plan, [], [], @live)
+  summary.pages_ahead = step.pages_ahead
+  summary.writes += step.pages_ahead
+  step.carry_out(edit @live, edit @store)
   summary
 }
 

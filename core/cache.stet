@@ -48,6 +48,9 @@ pub type Cache {
 
   // Pages whose blocks have been freed, and which no patch can make again, by who wrote them.
   replaced: Map<OpId, Pages> = Map(),
+
+  // Those move here when their operation is written ahead, since that takes a few at a time.
+  replaced_by_block: Map<(OpId, Block), Page> = Map(),
 }
 
 pub fn Cache.new() -> Cache { Cache {} }
@@ -128,12 +131,30 @@ pub fn Cache.collect(
     for (block, page) in take pages { out.replaced[block] = :written(page) }
   }
 
+  if not @replaced_by_block.is_empty() {
+    for block in blocks {
+      page = @replaced_by_block.swap_remove((op, block)) else continue
+      out.replaced[block] = :written(page)
+    }
+  }
+
   // A block may have been freed and reused since, and then its new page has to stay.
   for block in blocks {
     if @is_current(block, op) and @unsaved.remove(block) is some(unsaved) {
       out.current.push((block, (take unsaved.version).into_page()))
     }
   }
+}
+
+// Gives up some pages of the oldest operation, given their blocks and any patches that make them.
+pub fn Cache.take_ahead(edit self, op: OpId, blocks: [Block], patches: [u8], disk: Disk) -> Pages {
+  if @replaced.swap_remove(op) is some(pages) {
+    for (block, page) in take pages { @replaced_by_block[(op, block)] = page }
+  }
+
+  var collected = Collected {}
+  @collect(op, blocks, patches, [], disk, edit collected)
+  collected.pages()
 }
 
 spec fn is_among(pages: [(Block, Page)], block: Block, bytes: [u8]) -> Bool {

@@ -371,6 +371,21 @@ pub fn Live.take_pages(edit self, disk: Disk, ops: [OpId]) -> Pages {
   collected.pages()
 }
 
+// Gives up an operation's lowest pages, to be written before it's saved. All that it needs has been
+// saved, so nothing on the disk uses their blocks, but for bytes that an append writes as they
+// were.
+pub fn Live.take_pages_ahead(edit self, disk: Disk, id: OpId, count: Size) -> Pages {
+  proved require can_go_next(@graph, [id])
+  claim identical(@graph, old @graph)
+
+  op = @pending.ops.at(id)
+  (blocks, patches) = (@pending.blocks_of(op)[..count], @pending.first_patches(op, count))
+  pages = @cache.take_ahead(id, blocks, patches, disk)
+  @pending.drop_first_pages(id, u32(count))
+  @pending.tidy()
+  pages
+}
+
 // Drops operations that have been saved.
 pub fn Live.retire(edit self, ops: [OpId]) {
   proved require is_rising(ops) and @graph.is_closed(ops)

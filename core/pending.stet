@@ -5,6 +5,7 @@
 import ./disk { Block }
 import ./graph { OpId }
 import ./id_list { IdList, cut_to }
+import ./patch { Patch }
 import ./tally { Growth }
 import ./tree { Index, NodeId }
 
@@ -119,7 +120,8 @@ pub inline fn Pending.push(
 
 pub fn Pending.facts(self, id: OpId) -> edit Facts { @ops.at(id).facts }
 
-// The parts of an operation. One that has been removed keeps them until the list is tidied.
+// The parts of an operation. One that has been removed keeps them until the list is tidied. A page
+// that has been written ahead is no longer among its blocks or its patches.
 pub fn Pending.record(self, op: Op) -> [u8] { @bytes[op.at + op.paths_size..][..op.record_size] }
 
 pub fn Pending.patches(self, op: Op) -> [u8] {
@@ -156,6 +158,35 @@ pub inline fn Pending.operation(self, op: Op) -> Operation {
     :write => :write(path, op.facts.size)
     :resize => :resize(path, op.facts.size)
   }
+}
+
+// The patches for this many of its lowest pages.
+pub fn Pending.first_patches(self, op: Op, page_count: Size) -> [u8] {
+  all = @patches(op)
+  var rest = all
+  for block in @blocks_of(op)[..page_count] {
+    if rest.is_empty() { break }
+    (next, after) = Patch.read(rest)
+    if next.block == block { rest = after }
+  }
+
+  all[..all.size - rest.size]
+}
+
+// Drops an operation's lowest pages, which are being written ahead.
+pub fn Pending.drop_first_pages(edit self, id: OpId, count: u32) {
+  claim every other: OpId { @ops.has(other) == (old @ops).has(other) }
+
+  patches_size = @first_patches(@ops.at(id), count).size
+  edit op = @ops.at(id)
+  if patches_size > 0 {
+    @bytes.copy_items(op.at, op.at + patches_size, op.paths_size + op.record_size)
+  }
+
+  (op.at, op.patches_size) = (op.at + patches_size, op.patches_size - patches_size)
+  (op.blocks_at, op.page_count) = (op.blocks_at + count, op.page_count - count)
+  op.facts.growth.write_ahead(count)
+  @in_use -= patches_size + count
 }
 
 pub inline fn Pending.remove(edit self, id: OpId) -> Op {

@@ -20,7 +20,13 @@ pub table Method | title: Str {
 // were reused.
 pub data Pulled { id: OpId, operation: Operation, cause: Cause?, round: Size }
 
-pub data Report { method: Method, pulled: List<Pulled>, writes: Int, left_pending: Size }
+pub data Report {
+  method: Method,
+  pulled: List<Pulled>,
+  writes: Int,
+  left_pending: Size,
+  pages_ahead: Size = 0,  // How many of a step's writes were for an operation that's still pending.
+}
 
 pub spec fn Report.has(self, id: OpId) -> Bool {
   any pulled in @pulled { pulled.id == id }
@@ -75,7 +81,17 @@ Report is Shown {
   fn text(self) -> Text {
     saved = @pulled.size.with_noun("operation", "operations")
     cost = @writes.with_noun("write", "writes")
-    var out = "{@method.title}: {saved} in {cost}, {@left_pending} left in memory"
+    title = if @method is :nothing and @pages_ahead > 0 {
+      "nothing saved yet"
+    } else {
+      @method.title
+    }
+
+    var out = "{title}: {saved} in {cost}, {@left_pending} left in memory"
+    if @pages_ahead > 0 {
+      out.add(", {@pages_ahead.with_noun("page", "pages")} written ahead")
+    }
+
     has_rounds = @pulled.any(pulled => pulled.round > 1)
     for pulled in @pulled {
       out.add(if has_rounds { "\n  round {pulled.round}: {pulled}" } else { "\n  {pulled}" })

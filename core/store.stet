@@ -92,6 +92,15 @@ pub fn Store.commit(edit self, take pages: Pages, records: [u8], removals: [u8])
   @last_commit += 1
 }
 
+// Writes pages that no commit refers to yet.
+pub fn Store.write_ahead(edit self, take pages: Pages) fails Problem {
+  claim if succeeds { @disk.is_flushed() } else { @disk.is_off() }
+  claim identical(self, Store { ..old self, disk: @disk })
+
+  for (block, page) in take pages { @disk.put(block, page) }
+  @disk.flush()
+}
+
 pub fn Store.compact(edit self, take pages: Pages, compaction: Compaction) fails Problem {
   claim if succeeds { @last_commit == old @last_commit + 1 and @disk.is_flushed() }
   claim if fails { @disk.is_off() }

@@ -27,6 +27,11 @@ pub data Growth {
   blocks_left: u32 = 0,
 }
 
+pub fn Growth.write_ahead(edit self, count: u32) {
+  @first_page += count
+  @whole_pages -= count
+}
+
 pub fn Tally.new() -> Tally { Tally {} }
 pub fn Tally.is_empty(self) -> Bool { @shares.is_empty() }
 

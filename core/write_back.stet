@@ -14,11 +14,14 @@ const lookahead = 1024
 const ops_per_block = 1024
 
 // The cost is the run's writes, and the pages of the operation that it leaves to go next.
-data Run { op_count: Size = 0, start_count: Size = 0, cost: Int = 0 }
+data Run { op_count: Size = 0, start_count: Size = 0, next: OpId?, cost: Int = 0 }
 
-pub fn plan_step(live: Live, store: Store, budget: Size) -> Plan fails Problem {
-  var forecast = Forecast.new(live, store, budget), best = Run {}
-  var next = live.pending.ops.first_key()
+// What's left of the budget after the plan goes to pages of the oldest operation that it leaves.
+pub data Step { plan: Plan, pages_ahead: Size }
+
+pub fn Step.within(budget: Size, live: Live, store: Store) -> Step fails Problem {
+  var forecast = Forecast.new(live, store, budget), next = live.pending.ops.first_key()
+  var best = Run { next }
   while next is some(id)
       and forecast.ops.size < best.op_count + lookahead
       and forecast.floor() <= budget {
@@ -26,20 +29,30 @@ pub fn plan_step(live: Live, store: Store, budget: Size) -> Plan fails Problem {
     writes = forecast.add(id, live, store) else continue
     cost = writes + page_count(live, next)
     if forecast.ops.size.ceil_div(ops_per_block) <= budget or cost < best.cost {
-      best = Run { op_count: forecast.ops.size, start_count: forecast.starts.size, cost }
+      best = Run { op_count: forecast.ops.size, start_count: forecast.starts.size, next, cost }
     }
   }
 
-  if best.op_count == 0 and live.pending.ops.size > 0 { fail :budget_too_small }
   (ops, starts) = (forecast.ops[..best.op_count], forecast.starts[..best.start_count])
   plan = Plan.in_order(live, store, ops, starts)
   if plan.writes() > budget { panic("a plan takes the writes that were forecast") }
-  plan
+  pages_ahead = min(budget - plan.writes(), page_count(live, best.next))
+  if ops.is_empty() and pages_ahead == 0 and best.next is not none { fail :budget_too_small }
+  Step { plan, pages_ahead }
+}
+
+pub fn Step.carry_out(self, edit live: Live, edit store: Store) fails Problem {
+  @plan.carry_out(edit live, edit store)
+  if @pages_ahead == 0 { return }
+  oldest = live.pending.ops.first_key() else panic("the plan leaves the pages' operation")
+  store.write_ahead(live.take_pages_ahead(store.disk, oldest, @pages_ahead))
 }
 
 pub fn least_budget(live: Live, store: Store) -> Size {
-  var forecast = Forecast.new(live, store, Size.largest()), least: Size? = none
   var next = live.pending.ops.first_key()
+  if page_count(live, next) > 0 { return 1 }
+
+  var forecast = Forecast.new(live, store, Size.largest()), least: Size? = none
   while next is some(id) and forecast.ops.size < lookahead {
     writes = forecast.add(id, live, store) else panic("there's no limit")
     cheapest = min(least else writes, writes)

@@ -1,5 +1,6 @@
 // Saving the backlog in steps.
-import justsync { Report, Volume, block_size }
+import justsync { Crash, Report, Volume, block_size }
+import tasks
 
 fn pages(count: Size, letter: Str = "p") -> Text { letter.repeat(count * block_size) }
 fn restarted(volume: Volume) -> Volume { Volume.mount(volume.after_crash()) }
@@ -14,10 +15,15 @@ fn use_temporary_file(edit volume: Volume) {
   volume.remove("/tmp")
 }
 
-data Cost { saved: Size, writes: Int, left: Size }
+data Cost { saved: Size, writes: Int, left: Size, ahead: Size = 0 }
 
 fn cost_of(report: Report) -> Cost {
-  Cost { saved: report.pulled.size, writes: report.writes, left: report.left_pending }
+  Cost {
+    saved: report.pulled.size,
+    writes: report.writes,
+    left: report.left_pending,
+    ahead: report.pages_ahead,
+  }
 }
 
 fn step(edit volume: Volume, budget: Size) -> ignorable Cost {
@@ -116,4 +122,138 @@ test "once the power fails, so do steps" {
   volume.cut_power_after(0)
   for budget in [1, 0] { expect volume.write_back(budget) fails :power_lost }
   expect volume.least_budget() fails :power_lost
+}
+
+// Each page has its own number in it.
+fn numbered_pages(count: Size) -> Text {
+  List.filled_by(count, i => "{i}".pad_end(block_size)).join("")
+}
+
+fn upload_after(steps: Size) -> Volume {
+  var volume = Volume.format(4096)
+  add(edit volume, "/upload", numbered_pages(1000))
+  for _ in 0..steps { volume.write_back(100) }
+  volume
+}
+
+fn sync(edit volume: Volume, path: Str) -> Cost {
+  (preview, before) = (volume.explain(path), volume.traffic().writes)
+  expect volume.sync(path) == preview and volume.traffic().writes == before + preview.writes
+  cost_of(preview)
+}
+
+test "a large write is written ahead, and isn't found after a crash until it's saved" {
+  var volume = upload_after(steps: 0)
+  upload = numbered_pages(1000)
+  for i in 0..10 {
+    saved = Int(i == 0)
+    expect step(edit volume, 100) == Cost { saved, writes: 100, left: 1, ahead: 100 - saved }
+    expect volume.pending_bytes() == 4_096_000 and volume.least_budget() == 1
+    expect volume.write_back(0) fails :budget_too_small
+    expect volume.read("/upload") == upload and restarted(volume).read("/upload") == ""
+  }
+
+  expect step(edit volume, 100) == Cost { saved: 1, writes: 2, left: 0 }
+  expect volume.pending_bytes() == 0 and volume.least_budget() == 0
+  expect volume.write_back(0) succeeds
+  expect restarted(volume).read("/upload") == upload
+}
+
+test "a report says how many pages were written ahead" {
+  var volume = upload_after(steps: 0)
+  expect "{volume.write_back(100)}" == """
+    short commit: 1 operation in 100 writes, 1 left in memory, 99 pages written ahead
+      #1 create /upload
+    """
+  expect "{volume.write_back(1)}"
+    == "nothing saved yet: 0 operations in 1 write, 1 left in memory, 1 page written ahead"
+}
+
+test "no sync or checkpoint writes those pages again" {
+  var volume = upload_after(steps: 3), without_steps = upload_after(steps: 0)
+  add(edit volume, "/wal", "x")
+  expect sync(edit volume, "/wal") == Cost { saved: 2, writes: 1, left: 1 }
+
+  var other = copy volume
+  expect other.checkpoint().writes == 701 + 3  // The log's tail, the table and the header.
+  expect sync(edit volume, "/upload").writes == 702
+  expect sync(edit without_steps, "/upload").writes == 1001
+  for saved in [volume, other] {
+    expect restarted(saved).read("/upload") == numbered_pages(1000)
+  }
+}
+
+test "a page that changes after it's written ahead is written again" {
+  var volume = upload_after(steps: 1)
+  volume.write("/upload", 0, "y")
+  volume.resize("/upload", 50 * block_size)
+  expect sync(edit volume, "/upload") == Cost { saved: 3, writes: 2, left: 0 }
+  expect restarted(volume).read("/upload") == "y" + numbered_pages(50)[1..]
+}
+
+test "each version of some pages is written ahead as it was, however little the next changes" {
+  var volume = Volume.format(4096), versions: List<List<u8>> = [[]]
+  volume.create("/db")
+  for i in 0..4 {
+    var bytes = numbered_pages(5).into_bytes()
+    for page in 0..5 { bytes[page * block_size + 100 * i] = 'x' }
+    bytes[i * block_size..][..block_size].fill(u8(i))  // This one is kept whole.
+    volume.write("/db", 0, bytes)
+    versions.push(bytes)
+  }
+
+  budget = each(1, 2, 3)
+  var found = List<List<u8>>()
+  while volume.pending_count() > 0 {
+    step(edit volume, budget)
+    expect volume.read("/db") == versions[4]
+    found.push_unique(restarted(volume).read("/db"))
+  }
+
+  expect found == versions
+}
+
+test "a step that stops for its count of operations doesn't stop just before a removal" {
+  var volume = Volume.format(40_000, log_blocks: 1)
+  for i in 0..each(0..3) { volume.create("/{i}") }
+  for _ in 0..1100 { use_temporary_file(edit volume) }
+  cost = step(edit volume, 3)
+  expect 3072 <= cost.saved <= 3074 and cost.ahead == 0
+}
+
+test "pages only go ahead into a removed file's blocks once the removal is saved" {
+  var volume = Volume.format(4096)
+  old_bytes = pages(3895, "o")
+  add(edit volume, "/old", old_bytes)
+  expect volume.free_blocks() == 0
+  volume.checkpoint()
+  volume.remove("/old")
+  add(edit volume, "/new", pages(10, "n"))
+  for steps in 0..7 {
+    var cut = copy volume
+    cut.cut_power_after(steps)
+    expect cut.write_back(5) fails :power_lost
+    for crash in [Crash.lose_all, :keep_all, :scramble(steps)] {
+      found = Volume.mount(cut.after_crash(crash))
+      is_before = found.list("/") == ["old"] and found.read("/old") == old_bytes
+      is_after = found.list("/") == ["new"] and found.read("/new") == ""
+      expect is_before or is_after
+    }
+  }
+
+  volume.cut_power_after(7)
+  expect step(edit volume, 5) == Cost { saved: 2, writes: 5, left: 1, ahead: 4 }
+  volume.cut_power_after(100)
+  expect sync(edit volume, "/new").writes == 7
+  expect restarted(volume).read("/new") == pages(10, "n")
+}
+
+test "steps keep ten thousand temporary files within 60 MB" {
+  tasks.isolated(limits: tasks.Limits { memory: 60_000_000 }, () => {
+    var volume = Volume.format(4096)
+    for _ in 0..10_000 {
+      use_temporary_file(edit volume)
+      while volume.pending_bytes() > 4 << 20 { expect step(edit volume, 64).writes == 1 }
+    }
+  })
 }
