@@ -42,6 +42,11 @@ pub inline fn Backlog.forget(edit self, id: OpId) {
   @entries.tidy()
 }
 
+// Call this when some of an operation's pages have been written ahead.
+pub fn Backlog.note_written_ahead(edit self, id: OpId) {
+  if @entries.has(id) { @mark_outdated([id]) }
+}
+
 // Returns the operations that are new since the last update, or whose counts have changed.
 pub fn Backlog.update(edit self, graph: Graph, pending: Pending) -> List<OpId> {
   var changed = List<OpId>()
@@ -74,7 +79,8 @@ fn Backlog.add(edit self, id: OpId, needs: [Need], pending: Pending) {
 // Returns whether its count has changed.
 fn Backlog.recount(edit self, id: OpId, graph: Graph, pending: Pending) -> Bool {
   credit = @entries.get(id)?.credit else return false  // It has been saved too.
-  needs = graph.needs.at(id)
+  is_oldest = pending.ops.first_key() == id            // Then its needs have all been met.
+  needs: [Need] = if is_oldest { [] } else { graph.needs.at(id) }
   if credit < needs.size { return false }
   tally = @count(id, needs, pending)
   edit entry = @entries.at(id)
@@ -113,6 +119,7 @@ fn Backlog.count(self, id: OpId, needs: [Need], pending: Pending) -> Tally {
   for need in needs {
     needed = @entries.get(need.on) else continue
     tally.include(needed.tally, in_earlier_round: need.reason is :reused_blocks)
+    if need.reason is :contents { tally.follow(needed.tally) }
     tally.trim(file, facts.replaced)
   }
 

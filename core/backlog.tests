@@ -5,6 +5,7 @@ import ./live { Live }
 import ./plan { Plan }
 import ./store { Store }
 import ./tree { Tree }
+import ./write_back { Step, least_budget }
 
 data Scene { live: Live, store: Store, backlog: Backlog = Backlog.new() }
 
@@ -24,6 +25,15 @@ fn Scene.save(edit self, id: OpId) {
   plan = @plan_for(id)
   plan.carry_out(edit @live, edit @store)
   for saved in plan.rounds.flat_map(round => round.ops) { @backlog.forget(saved) }
+}
+
+fn Scene.take_step(edit self, extra_budget: Size) {
+  step = Step.within(least_budget(@live, @store) + extra_budget, @live, @store)
+  step.carry_out(edit @live, edit @store)
+  for saved in step.plan.rounds.flat_map(round => round.ops) { @backlog.forget(saved) }
+  if step.pages_ahead > 0 and @live.pending.ops.first_key() is some(oldest) {
+    @backlog.note_written_ahead(oldest)
+  }
 }
 
 fn Scene.act(edit self, edit rng: Rng, file_count: Size) {
@@ -58,10 +68,17 @@ fn Scene.largest_write(self, id: OpId) -> Size {
 }
 
 // It calls `check` now and then, just after an update.
-fn play<E>(seed: Int, file_count: Size, is_rationed: Bool, check: fn(Scene) fails E) {
+fn play<E>(
+  seed: Int,
+  file_count: Size,
+  is_rationed: Bool,
+  takes_steps: Bool,
+  check: fn(Scene) fails E,
+) {
   var scene = Scene.new(u32(3 * file_count)), rng = random.new(seed)
   for step in 1..=200 {
     scene.act(edit rng, file_count) catch :volume_full {}
+    if takes_steps and step % 5 == 0 { scene.take_step(rng.below(3)) }
     if is_rationed { scene.backlog.spare_recounts = 0 }
     if step % 2 == 0 { scene.update() }
     if step % 50 == 0 { check(scene) }
@@ -76,7 +93,7 @@ test "no count hides a large write, even when recounts are rationed" (
   file_count: FileCount,
   is_rationed: Bool,
 ) {
-  play(seed, file_count, is_rationed, scene => {
+  play(seed, file_count, is_rationed, each(false, true), scene => {
     for id in scene.live.pending.ops.keys() {
       expect scene.backlog.pages_behind(id) >= scene.largest_write(id)
     }
@@ -87,7 +104,7 @@ test "counts that were kept through syncs are the same as new ones" (
   seed: Int,
   file_count: FileCount,
 ) {
-  play(seed, file_count, is_rationed: false, check: scene => {
+  play(seed, file_count, is_rationed: false, takes_steps: each(false, true), check: scene => {
     var fresh = Backlog.new()
     for id in fresh.update(scene.live.graph, scene.live.pending) {
       expect scene.backlog.pages_behind(id) == fresh.pages_behind(id)

@@ -29,6 +29,8 @@ pub fn Holders.new() -> Holders { Holders {} }
 // Call this when an operation has been saved.
 pub inline fn Holders.forget(edit self, id: OpId) { @backlog.forget(id) }
 
+pub fn Holders.note_written_ahead(edit self, id: OpId) { @backlog.note_written_ahead(id) }
+
 pub fn Holders.cheapest(edit self, resource: Resource, graph: Graph, pending: Pending) -> OpId {
   claim holds(pending, result, resource)
 

@@ -383,6 +383,7 @@ pub fn Live.take_pages_ahead(edit self, disk: Disk, id: OpId, count: Size) -> Pa
   pages = @cache.take_ahead(id, blocks, patches, disk)
   @pending.drop_first_pages(id, u32(count))
   @pending.tidy()
+  @space.note_written_ahead(id)
   pages
 }
 

@@ -169,6 +169,9 @@ pub fn Space.hold(edit self, facts: Facts) {
   @free_name_room += facts.held_name_room
 }
 
+// Pages that are written ahead no longer count in choosing whose space is reused.
+pub fn Space.note_written_ahead(edit self, id: OpId) { @holders.note_written_ahead(id) }
+
 // The operation has been saved, so what's left of what it freed comes with no need.
 pub inline fn Space.release(edit self, id: OpId, facts: Facts, freed: [Block]) {
   @recycle(facts, freed)

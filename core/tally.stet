@@ -17,19 +17,37 @@ pub type Tally {
 
   // Pages that no later change can take back. It stands in for the shares that were dropped.
   settled: Size = 0,
+  on_disk: OnDisk = OnDisk {},
 }
 
-// What a write or a resize does to its file.
+// Since a step wrote pages ahead, the operation's own file has at least `count` pages before `end`
+// that need no write. A cut keeps the lowest pages, so it mustn't count those.
+data OnDisk { count: u32 = 0, end: u32 = 0 }
+
+fn OnDisk.after(self, growth: Growth) -> OnDisk {
+  if growth.is_written_ahead {
+    return OnDisk { count: growth.first_page, end: growth.first_page }
+  }
+
+  end = min(@end, growth.blocks_left)
+  touched_end = Int(growth.first_page) + growth.whole_pages + Int(growth.has_tail)
+  lost = Int(@end - end) + max(min(touched_end, end) - growth.first_page, 0)
+  if lost < @count { OnDisk { count: u32(@count - lost), end } } else { OnDisk {} }
+}
+
+// What a write or a resize does to its file. Its pages leave out those that were written ahead.
 pub data Growth {
   first_page: u32 = 0,
   whole_pages: u32 = 0,
   has_tail: Bool = false,
+  is_written_ahead: Bool = false,
   blocks_left: u32 = 0,
 }
 
 pub fn Growth.write_ahead(edit self, count: u32) {
   @first_page += count
   @whole_pages -= count
+  @is_written_ahead = true
 }
 
 pub fn Tally.new() -> Tally { Tally {} }
@@ -52,12 +70,17 @@ pub fn Tally.include(edit self, other: Tally, in_earlier_round: Bool) {
   }
 }
 
+// Call this too, if that operation is the last one to change the same file.
+pub fn Tally.follow(edit self, previous: Tally) { @on_disk = previous.on_disk }
+
 // Counts the operation itself, once all that it needs has been included. A tail counts only if the
 // file has nothing else, so that a count of 0 means that no file gets any bytes.
 pub fn Tally.change(edit self, op: OpId, file: NodeId, growth: Growth) {
+  @on_disk = @on_disk.after(growth)
+  most = growth.blocks_left - @on_disk.count
   edit share = @share_of(file)
   made = max(share.pages + growth.whole_pages, Int(growth.has_tail))
-  (share.as_of, share.pages) = (op, min(made, share.early + growth.blocks_left))
+  (share.as_of, share.pages) = (op, min(made, share.early + most))
 }
 
 // The file keeps its share, so that an older one that's reached some other way doesn't count.

@@ -253,3 +253,39 @@ test "a sync saves no one else's bytes for space that a saved file's removal cou
     }
   }
 }
+
+// The oldest pending operation is a write of 1,000 pages to /big, and no block is unused.
+fn with_big_write() -> Volume {
+  var volume = with_wal_and_old()
+  volume.create("/big")
+  for path in ["/old2", "/old3"] { add(edit volume, path, pages(1)) }
+  upload(edit volume, spare_blocks: 1003)
+  volume.checkpoint()
+  volume.append("/big", pages(1000))
+  add(edit volume, "/new", pages(3))
+  volume.rename("/new", "/old")
+  volume
+}
+
+// To choose this block, every operation is counted.
+fn count_all(edit volume: Volume) {
+  volume.remove("/old3")
+  add(edit volume, "/other", "o")
+}
+
+test "pages that were written ahead don't count" {
+  var volume = with_big_write()
+  volume.rename("/big", "/old2")
+  if each(false, true) { count_all(edit volume) }
+  expect volume.write_back(999).pages_ahead == 999
+  expect log_a_byte(edit volume).writes == 3
+}
+
+test "nor do they count when they're all that a cut keeps" {
+  var volume = with_big_write()
+  volume.resize("/big", 50 * block_size)
+  if each(false, true) { count_all(edit volume) }
+  (ahead, writes) = each((99, 2), (48, 4), (10, 5))
+  for _ in 0..ahead { expect volume.write_back(1).pages_ahead == 1 }
+  expect log_a_byte(edit volume).writes == writes
+}
