@@ -40,6 +40,10 @@ spec fn Shape.is_ready_for(self, write: Placement) -> Bool {
     and (write.size - write.tail.size <= @size or write.first * block_size <= @size)
 }
 
+spec fn Shape.has_tail_at(self, start: Size?) -> Bool {
+  if start is some(at) { at == @size - @tail.size and at < @size } else { @tail.is_empty() }
+}
+
 pub fn Write.cut_to(size: Size) -> Write { Write { size, first: blocks_for(size) } }
 
 // The index of the page after those that this write places.
@@ -54,8 +58,14 @@ fn Write.keeps_last_block(self, old_size: Size) -> Bool {
 
 // Where the file's tail begins after the write, given where it did before. An empty one has none.
 pub fn Write.tail_start_after(self, before: Size?) -> Size? {
+  claim every file: Contents {
+    if file.shape().is_ready_for(Placement.of(self)) and file.shape().has_tail_at(before) {
+      file.shape().after(Placement.of(self)).has_tail_at(result)
+    }
+  }
+
   own = @size - @tail.size
-  if before is some(start) and @size - @size % block_size <= start < own { return start }
+  if before is some(start) and start < own and @keeps_last_block(start + 1) { return start }
   if @tail.is_empty() { none } else { own }
 }
 

@@ -257,3 +257,15 @@ test "steps keep ten thousand temporary files within 60 MB" {
     }
   })
 }
+
+test "a tail that was filled out and cut again in one commit costs a compaction nothing" {
+  var volume = Volume.format(64, log_blocks: 2)
+  add(edit volume, "/a", "tail")
+  volume.sync("/a")
+  volume.append("/a", pages(1))
+  volume.resize("/a", 100)
+  volume.sync("/a")
+  volume.create("/b")
+  expect volume.least_budget() == 2
+  expect volume.write_back(2).method == :compaction
+}
