@@ -50,6 +50,25 @@ test "the package gives the plain version's answers" (shape: Shape, seed: Int) {
   pair.compare_files("/")
 }
 
+test "so do its steps, and all that follows them" (shape: Shape, seed: Int) {
+  var pair = Pair.new(shape, seed)
+  for _ in 0..60 {
+    for _ in 0..pair.rng.below(12) { pair.make_call(pair.pick_call()) }
+    match pair.rng.below(30) {
+      0 => pair.save(none)
+      1 => pair.crash()
+      2 => pair.compare_disks()
+      3..=5 => pair.compare_files("/")
+      6..=9 => pair.edit_pages()
+      10..=14 => pair.save(pair.pick_path())
+      else => pair.take_step(pair.rng.below(if pair.rng.chance(0.8) { 4 } else { 20 }))
+    }
+  }
+
+  pair.compare_disks()
+  pair.compare_files("/")
+}
+
 // What a call returned, or why it failed, in a form that both versions share.
 fn outcome<E: Shown>(call: fn() -> Text fails E) -> Text {
   call() catch problem { "{problem}" }
@@ -97,6 +116,12 @@ fn Pair.save(edit self, path: Text?) {
     expect outcome(() => "{@fast.checkpoint()}") == outcome(() => "{@slow.checkpoint()}")
   }
 
+  @compare_counts()
+}
+
+fn Pair.take_step(edit self, budget: Size) {
+  expect @fast.least_budget() == @slow.least_budget()
+  expect outcome(() => "{@fast.write_back(budget)}") == outcome(() => "{@slow.write_back(budget)}")
   @compare_counts()
 }
 

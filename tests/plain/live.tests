@@ -42,6 +42,7 @@ pub data Pending {
   freed: List<Block>,
   vacated: Place?,
   removed: NodeId?,
+  pages_ahead: Size = 0,
 }
 
 pub type Live {
@@ -190,9 +191,25 @@ fn Live.run(
 // A file's pages after the last operation on it, and how many of those go in earlier rounds.
 data Count { last: OpId = 0, pages: Int = 0, early: Int = 0 }
 
+// A file's first pages, up to the last that was written ahead. The count falls each time that one
+// of them is written or cut off.
+data OnDisk { count: Int = 0, end: Int = 0 }
+
+fn OnDisk.update(edit self, write: Write, pages_ahead: Size) {
+  for page in 0..@end {
+    is_written = write.first <= page < write.first + write.blocks.size
+    if is_written or page >= blocks_for(write.size) { @count = max(@count - 1, 0) }
+  }
+
+  @end = min(@end, blocks_for(write.size))
+  if pages_ahead > 0 {
+    (@count, @end) = (write.first + pages_ahead, write.first + pages_ahead)
+  }
+}
+
 // It counts everything again each time, and keeps any number of files apart.
 fn pages_behind(graph: Graph, pending: Map<OpId, Pending>) -> Costs {
-  var all = Map<OpId, Map<NodeId, Count>>()
+  var all = Map<OpId, Map<NodeId, Count>>(), on_disk = Map<NodeId, OnDisk>()
   for op in pending.keys().sorted() {
     var files = Map<NodeId, Count>()
     for need in graph.needs[op] {
@@ -214,7 +231,10 @@ fn pages_behind(graph: Graph, pending: Map<OpId, Pending>) -> Costs {
     if pending[op].record.change is :write(write) {
       edit count = files.get_or_insert(pending[op].record.node, Count {})
       made = max(count.pages + pending[op].pages.size, min(write.tail.size, 1))
-      (count.last, count.pages) = (op, min(made, count.early + blocks_for(write.size)))
+      edit known = on_disk.get_or_insert(pending[op].record.node, OnDisk {})
+      known.update(write, pending[op].pages_ahead)
+      (count.last, count.pages) =
+        (op, min(made, count.early + blocks_for(write.size) - known.count))
     }
 
     all[op] = files
@@ -230,6 +250,14 @@ fn Live.name_room_for(self, record: Record) -> Int fails Problem {
     :move(place) => place.name.size - @tree.nodes[record.node].place.name.size
     :remove | :write(_) => 0
   }
+}
+
+pub fn Live.take_pages_ahead(edit self, op: OpId, count: Size) -> List<(Block, Page)> {
+  pages = copy @pending[op].pages[..count]
+  @pending[op].pages.remove_range(0, count)
+  @pending[op].pages_ahead += count
+  for (block, _) in pages { @cache.drop_saved(op, block) }
+  pages
 }
 
 // Drops an operation that has been saved.

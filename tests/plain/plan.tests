@@ -46,6 +46,24 @@ pub fn Plan.short(live: Live, store: Store, ops: [OpId]) -> Plan fails Problem {
   plan_commits(live, store, rounds.split(live.graph, ops))
 }
 
+// Saves this many of the oldest operations. If one reuses blocks that its round frees, that round
+// ends with the last operation to free any.
+pub fn Plan.oldest(live: Live, store: Store, count: Size) -> Plan fails Problem {
+  var groups = List<List<OpId>>(), round = List<OpId>()
+  for op in live.pending.keys().sorted()[..count] {
+    if live.graph.needs[op].any(need => need.reason is :reused_blocks and round.has(need.on)) {
+      last = round.find_last_where(other => not live.pending[other].freed.is_empty())
+      rest = round.split_off(1 + (last else panic("one of them freed its blocks")))
+      groups.push(replace(edit round, rest))
+    }
+
+    round.push(op)
+  }
+
+  if count > 0 { groups.push(round) }
+  plan_commits(live, store, groups)
+}
+
 fn plan_commits(live: Live, store: Store, take groups: List<List<OpId>>) -> Plan fails Problem {
   var plan = Plan { rounds: [] }, logged = List<Commit>(), compacted: Saved? = none
   var room = store.log.capacity - store.log.used

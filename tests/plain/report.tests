@@ -17,7 +17,13 @@ pub table Method | title: Str {
 // were reused.
 pub data Pulled { id: OpId, operation: Operation, cause: Cause?, round: Size }
 
-pub data Report { method: Method, pulled: List<Pulled>, writes: Int, left_pending: Size }
+pub data Report {
+  method: Method,
+  pulled: List<Pulled>,
+  writes: Int,
+  left_pending: Size,
+  pages_ahead: Size = 0,
+}
 
 pub fn describe(plan: Plan, causes: Causes, live: Live) -> Report {
   var pulled = List<Pulled>()
@@ -51,6 +57,11 @@ Report is Shown {
     saved = @pulled.size.with_noun("operation", "operations")
     cost = @writes.with_noun("write", "writes")
     var out = "{@method.title}: {saved} in {cost}, {@left_pending} left in memory"
+    if @pages_ahead > 0 {
+      out = out.replace("nothing to save", "nothing saved yet")
+      out.add(", {@pages_ahead.with_noun("page", "pages")} written ahead")
+    }
+
     has_rounds = @pulled.any(pulled => pulled.round > 1)
     for pulled in @pulled {
       out.add(if has_rounds { "\n  round {pulled.round}: {pulled}" } else { "\n  {pulled}" })

@@ -57,6 +57,11 @@ pub fn Store.commit(edit self, pages: Map<Block, Page>, frame: [Page]) fails Pro
   @last_commit += 1
 }
 
+pub fn Store.write_ahead(edit self, pages: [(Block, Page)]) fails Problem {
+  for (block, page) in pages { @disk.write(block, page) }
+  @disk.flush()
+}
+
 // How many blocks save_tree writes, apart from the pages that it's given.
 pub fn tree_cost(tree: Tree) -> Int { tree.totals.tails + blocks_for(table_size(tree.totals)) + 1 }
 

@@ -143,6 +143,36 @@ pub fn Volume.checkpoint(edit self) -> ignorable Report fails Problem {
   summary
 }
 
+// Saves the longest run that fits, however far it has to look, and writes ahead with what's left.
+pub fn Volume.write_back(edit self, budget: Size) -> ignorable Report fails Problem {
+  @check_power()
+  ops = @live.pending.keys().sorted()
+  var count = ops.size
+  while Plan.oldest(@live, @store, count).writes() > budget { count -= 1 }
+  plan = Plan.oldest(@live, @store, count)
+  summary = report.describe(plan, Map(), @live)
+  plan.carry_out(edit @live, edit @store)
+
+  next = ops.get(count) else return summary
+  ahead = min(budget - plan.writes(), @live.pending[next].pages.size)
+  if count == 0 and ahead == 0 { fail :budget_too_small }
+  if ahead > 0 { @store.write_ahead(@live.take_pages_ahead(next, ahead)) }
+  Report { ..summary, writes: summary.writes + ahead, pages_ahead: ahead }
+}
+
+// It just tries each budget in turn.
+pub fn Volume.least_budget(self) -> Size fails Problem {
+  var trial = copy self, budget: Size = 0
+  loop {
+    _ = trial.write_back(budget) catch :budget_too_small {
+      budget += 1
+      continue
+    }
+
+    return budget
+  }
+}
+
 // How many operations a crash would lose.
 pub fn Volume.pending_count(self) -> Size { @live.pending.size }
 
