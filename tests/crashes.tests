@@ -1,6 +1,6 @@
 import crc
 import justsync { Crash, Report, Volume }
-import ./driver { Driver, Setup, ids_of, interrupted, save, view_of }
+import ./driver { Driver, Setup, ids_of, interrupted, interrupted_in, save, view_of }
 import ./model { Model }
 
 test "a power cut at any step leaves whole rounds, on a volume that still works" (
@@ -39,6 +39,24 @@ test "a power cut at any step leaves whole rounds, on a volume that still works"
       driver.volume = finished
       driver.model.save(ids_of(report))
     }
+  }
+}
+
+test "a power cut in a step leaves whole rounds of the oldest operations" (
+  setup: Setup,
+  seed: Int,
+) {
+  var driver = Driver.new(setup, seed)
+  for _ in 0..20 {
+    for _ in 0..driver.rng.below(20) { driver.make_call() }
+    if driver.rng.chance(0.3) { driver.save(driver.pick_path()) }
+
+    (budget, before) = (driver.pick_budget(), copy driver.model)
+    crashes = [Crash.keep_all, :scramble(seed)]
+    survivors = interrupted_in(driver.volume, crashes, (edit cut) => cut.write_back(budget))
+    views = after_each_round(before, driver.take_step(budget)).map(model => model.saved_view())
+    expect survivors.all(found => views.has(view_of(found)))
+    expect view_of(Volume.mount(driver.volume.after_crash())) == driver.model.saved_view()
   }
 }
 

@@ -51,6 +51,24 @@ fn problem_of(call: fn() fails Problem) -> Problem? {
 // Syncs the path, or with none, makes a checkpoint.
 pub fn Driver.save(edit self, path: Text?) { @model.save(ids_of(save(edit @volume, path))) }
 
+// Takes a step, which has to keep to its budget and save the oldest operations, in order.
+pub fn Driver.take_step(edit self, budget: Size) -> ignorable Report {
+  before = @volume.traffic().writes
+  report = @volume.write_back(budget)
+  expect report.writes == @volume.traffic().writes - before and report.writes <= budget
+  expect report.pulled.map(pulled => pulled.id) == @model.pending_ids()[..report.pulled.size]
+
+  @model.save(ids_of(report))
+  expect report.pages_ahead == @model.write_ahead(budget - (report.writes - report.pages_ahead))
+  expect report.left_pending == @model.pending_ids().size
+  expect @volume.pending_bytes() == @model.pending_bytes()
+  report
+}
+
+pub fn Driver.pick_budget(edit self) -> Size {
+  @volume.least_budget() + @rng.below(if @rng.chance(0.8) { 3 } else { 20 })
+}
+
 fn run(edit volume: Volume, call: Call) {
   match call {
     :make_folder(path) => volume.make_folder(path)
@@ -105,11 +123,19 @@ pub fn save(edit volume: Volume, path: Text?) -> Report {
 
 // What a mount finds if the power is cut at each step of that save.
 pub fn interrupted(volume: Volume, path: Text?, crashes: [Crash]) -> List<Volume> {
+  interrupted_in(volume, crashes, (edit cut) => save(edit cut, path))
+}
+
+pub fn interrupted_in(
+  volume: Volume,
+  crashes: [Crash],
+  work: fn(edit Volume) -> Report fails Problem,
+) -> List<Volume> {
   var found = List<Volume>(), steps: Size = 0
   loop {
     var cut = copy volume, has_power = true
     cut.cut_power_after(steps)
-    _ = save(edit cut, path) catch :power_lost { has_power = false }
+    _ = work(edit cut) catch :power_lost { has_power = false }
     if has_power { return found }
     for crash in crashes { found.push(Volume.mount(cut.after_crash(crash))) }
     steps += 1

@@ -69,3 +69,25 @@ test "a small append takes one write, or two if it fills a block, whatever else 
     expect driver.volume.traffic().writes == before + 1 + fills
   }
 }
+
+test "steps of the least budget save everything, and no smaller one is accepted" (
+  setup: Setup,
+  seed: Int,
+) {
+  var driver = Driver.new(setup, seed)
+  for _ in 0..3 {
+    for _ in 0..driver.rng.below(80) { driver.make_call() }
+    while driver.volume.pending_count() > 0 {
+      least = driver.volume.least_budget()
+      expect driver.volume.write_back(least - 1) fails :budget_too_small
+      var other = copy driver.volume
+      other.write_back(least + driver.rng.below(5))
+      _ = sync_and_count(edit other, driver.pick_path())
+
+      report = driver.take_step(least)
+      expect report.writes == least and report.pulled.size + report.pages_ahead > 0
+    }
+
+    expect view_of(Volume.mount(driver.volume.after_crash())) == driver.model.live_view()
+  }
+}

@@ -4,7 +4,7 @@
 //
 // The calls keep to a few names, so that each file goes through a lot between its syncs.
 import justsync { Crash, Volume }
-import ./driver { Driver, Setup, interrupted, save, view_of }
+import ./driver { Driver, Setup, interrupted, interrupted_in, save, view_of }
 import ./model { Call, Item, View }
 
 const names: List<Text> = ["a", "b", "c"]
@@ -61,6 +61,25 @@ fn play(take run: Run) {
 
     // A checkpoint touches every file, so one is also tried on a copy each time.
     _ = run.check_crashes(none)
+  }
+}
+
+test "so it is wherever the power fails in a step, or after one" (
+  setup: Setup,
+  seed: Int,
+  has_folders: Bool,
+) {
+  var run = Run { driver: Driver.new(setup, seed), has_folders }
+  for _ in 0..60 {
+    for _ in 0..run.driver.rng.below(6) { run.make_call(run.pick_call()) }
+    run.step_or_crash(run.driver.pick_budget())
+    path = run.driver.pick_path()
+    match run.driver.rng.below(16) {
+      0 => run.save_or_crash(none)
+      1 if run.driver.volume.kind(path) == :file => run.fill_log(path)
+      2..=4 => run.save_or_crash(path)
+      else => {}
+    }
   }
 }
 
@@ -165,6 +184,20 @@ fn Run.save_or_crash(edit self, path: Text?) {
     _ = save(edit wary, path)
     @save(path)
     @check(Volume.mount(wary.after_crash()))
+  }
+
+  @check(Volume.mount(@driver.volume.after_crash()))
+  expect view_of(@driver.volume) == @driver.model.live_view()
+}
+
+fn Run.step_or_crash(edit self, budget: Size) {
+  crashes = [Crash.lose_all, :keep_all, :scramble(@driver.rng.below(1 << 30))]
+  survivors = interrupted_in(@driver.volume, crashes, (edit cut) => cut.write_back(budget))
+  for found in survivors { @check(found) }
+  if not survivors.is_empty() and @driver.rng.below(8) == 0 {
+    @restart(survivors[@driver.rng.below(survivors.size)])
+  } else if @driver.take_step(budget).left_pending == 0 {
+    @note_all_synced()
   }
 
   @check(Volume.mount(@driver.volume.after_crash()))

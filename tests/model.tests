@@ -38,7 +38,14 @@ data Op {
 }
 
 // What an operation writes to a file, and how many blocks it leaves it. A removal leaves none.
-data Output { file: Int, whole_pages: Int = 0, has_bytes: Bool = false, blocks: Int = 0 }
+data Output {
+  file: Int,
+  touched: (Int, Int) = (0, 0),  // Its first page, and the one after its last.
+  whole_pages: Int = 0,
+  written_ahead: Int = 0,
+  has_bytes: Bool = false,
+  blocks: Int = 0,
+}
 
 // By file, the pages that are behind an operation.
 type Pages = Map<Int, Int>
@@ -125,6 +132,17 @@ pub fn Model.save(edit self, ids: [Size]) {
   @pending.retain(op => not ids.has(op.id))
 }
 
+// Writes as many pages of the oldest operation ahead as the budget allows, and returns how many.
+pub fn Model.write_ahead(edit self, budget: Int) -> Int {
+  if edit @pending.first() is some(oldest) and edit oldest.output is some(output) {
+    count = min(budget, output.whole_pages - output.written_ahead)
+    output.written_ahead += count
+    return count
+  }
+
+  0
+}
+
 pub fn Model.crash(edit self) {
   self = Model { capacity: @capacity, live: @saved, saved: @saved, node_count: @node_count }
 }
@@ -159,7 +177,8 @@ fn Model.resize(edit self, path: Str, size: Size) {
 fn Model.put(edit self, path: Str, offset: Size, bytes: [u8]) {
   var all = @bytes_at(path)
   end = offset + bytes.size
-  touched = end.ceil_div(page_size) - min(offset, all.size) / page_size
+  first = min(offset, all.size) / page_size
+  touched = end.ceil_div(page_size) - first
   adds_to_page = offset >= all.size and all.size % page_size != 0 and not @has_pending_cut(path)
   taken = touched - Int(adds_to_page)
   if taken > @free().blocks { fail Problem.volume_full }
@@ -168,7 +187,14 @@ fn Model.put(edit self, path: Str, offset: Size, bytes: [u8]) {
   all[offset..end].copy_from(bytes)
   is_at_end = end.ceil_div(page_size) == all.size.ceil_div(page_size)
   whole = touched - Int(is_at_end and all.size % page_size != 0)
-  @fill(path, all, if is_at_end { :written } else { :untouched }, taken, whole)
+  @fill(
+    path,
+    all,
+    if is_at_end { :written } else { :untouched },
+    taken,
+    whole,
+    (first, first + touched),
+  )
   @pending[@pending.size - 1].bytes_passed = bytes.size
 }
 
@@ -178,7 +204,15 @@ fn Model.has_pending_cut(self, path: Str) -> Bool {
   @pending.last_where(op => op.changes.has(:bytes(node)) and op.end != :untouched)?.end == :cut
 }
 
-fn Model.fill(edit self, path: Str, bytes: [u8], end: End, taken: Int = 0, new_pages: Int = 0) {
+fn Model.fill(
+  edit self,
+  path: Str,
+  bytes: [u8],
+  end: End,
+  taken: Int = 0,
+  new_pages: Int = 0,
+  touched: (Int, Int) = (0, 0),
+) {
   node = @find(path)
   op = Op {
     effects: [:fill(node, bytes)],
@@ -187,6 +221,7 @@ fn Model.fill(edit self, path: Str, bytes: [u8], end: End, taken: Int = 0, new_p
     end,
     output: Output {
       file: node,
+      touched,
       whole_pages: new_pages,
       has_bytes: end != :cut,
       blocks: bytes.size.ceil_div(page_size),
@@ -287,14 +322,32 @@ fn Model.pages_behind_each(self) -> List<Int> {
 
     raise(edit pages, saved_first)
     if op.output is some(output) {
-      made = max((pages.get(output.file) else 0) + output.whole_pages, Int(output.has_bytes))
-      pages[output.file] = min(made, (saved_first.get(output.file) else 0) + output.blocks)
+      own = output.whole_pages - output.written_ahead
+      made = max((pages.get(output.file) else 0) + own, Int(output.has_bytes))
+      most = output.blocks - pages_on_disk(@pending[..=at], output.file)
+      pages[output.file] = min(made, (saved_first.get(output.file) else 0) + most)
     }
 
     behind[op.id] = pages
   }
 
   behind.values().map(pages => pages.values().sum())
+}
+
+// A file's pages up to the last that was written ahead, less one each time that any is changed.
+fn pages_on_disk(ops: [Op], file: Int) -> Int {
+  outputs = ops.filter_map(op => op.output).filter(output => output.file == file)
+  if outputs[0].written_ahead == 0 { return 0 }
+  var end = outputs[0].touched.0 + outputs[0].written_ahead, count = end
+  for later in outputs[1..] {
+    for page in 0..end {
+      if page >= later.blocks or later.touched.0 <= page < later.touched.1 { count -= 1 }
+    }
+
+    end = min(end, later.blocks)
+  }
+
+  max(count, 0)
 }
 
 fn raise(edit pages: Pages, least: Pages) {
