@@ -22,12 +22,11 @@ pub data Step { plan: Plan, pages_ahead: Size }
 pub fn Step.within(budget: Size, live: Live, store: Store) -> Step fails Problem {
   var forecast = Forecast.new(live, store, budget), next = live.pending.ops.first_key()
   var best = Run { next }
-  while next is some(id)
-      and forecast.ops.size < best.op_count + lookahead
-      and forecast.floor() <= budget {
+  while next is some(id) and forecast.ops.size < best.op_count + lookahead {
+    writes = forecast.add(id, live, store)
+    if forecast.floor() > budget { break }
     next = live.pending.ops.key_after(id)
-    writes = forecast.add(id, live, store) else continue
-    cost = writes + page_count(live, next)
+    cost = (writes else continue) + page_count(live, next)
     if forecast.ops.size.ceil_div(ops_per_block) <= budget or cost < best.cost {
       best = Run { op_count: forecast.ops.size, start_count: forecast.starts.size, next, cost }
     }
