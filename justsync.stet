@@ -8,6 +8,7 @@ pub module
 import ./core/disk
 import ./core/graph
 import ./core/history { latest_are_enough }
+import ./core/id_list { is_rising }
 import ./core/layout { Layout }
 import ./core/live { Live }
 import ./core/pending
@@ -261,6 +262,25 @@ pub fn Volume.checkpoint(edit self) -> ignorable Report fails Problem {
 // operations that fit, and then writes pages of the next one ahead. It fails with :budget_too_small
 // if something is pending and it can do neither.
 pub fn Volume.write_back(edit self, budget: Size) -> ignorable Report fails Problem {
+  claim if succeeds { result.writes <= budget and @is_left_by(old self, result) }
+
+  // It saves operations in order, and leaves none that's older than one that it saved.
+  claim if succeeds {
+    is_rising(result.pulled.map(it => it.id)) and every left: graph.OpId {
+      every saved: graph.OpId {
+        if @is_pending(left) and result.has(saved) { saved < left }
+      }
+    }
+  }
+
+  // It only succeeds without doing anything if nothing is pending.
+  claim if succeeds and result.pulled.is_empty() and result.pages_ahead == 0 {
+    every id: graph.OpId { not @is_pending(id) }
+  }
+
+  claim if succeeds { @store.disk.is_flushed() }
+  claim if fails and not @store.disk.is_off() { identical(self, old self) }
+
   @check_power()
   step = write_back.Step.within(budget, @live, @store)
   var summary = report.describe(step.plan, [], [], @live)

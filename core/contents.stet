@@ -59,7 +59,10 @@ fn Write.keeps_last_block(self, old_size: Size) -> Bool {
 // Where the file's tail begins after the write, given where it did before. An empty one has none.
 pub fn Write.tail_start_after(self, before: Size?) -> Size? {
   claim every file: Contents {
-    if file.shape().is_ready_for(Placement.of(self)) and file.shape().has_tail_at(before) {
+    leaves_gap = @keeps_last_block(file.size) and @size - @tail.size > file.size  // No call's does.
+    if file.shape().is_ready_for(Placement.of(self))
+        and not leaves_gap
+        and file.shape().has_tail_at(before) {
       file.shape().after(Placement.of(self)).has_tail_at(result)
     }
   }

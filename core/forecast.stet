@@ -52,6 +52,8 @@ pub fn Forecast.floor(self) -> Int { @begun.writes + @round.lasting_pages + 1 }
 
 // Adds the next operation. Returns the run's writes, or none if they're over the limit.
 pub fn Forecast.add(edit self, id: OpId, live: Live, store: Store) -> Size? {
+  claim @ops == old @ops + [id]
+
   if @ops.get(@begun.op_count) is some(first) and reuses_since(live.graph, id, first) {
     @begin_round(id, live, store)
   }

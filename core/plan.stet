@@ -177,7 +177,15 @@ pub fn Plan.in_order(live: Live, store: Store, ops: [OpId], starts: [OpId]) -> P
     every id: OpId { result.has(id) == ops.has(id) }
   }
 
-  plan_commits(live, store, rounds.split_in_order(live.graph, ops, starts))
+  plan = plan_commits(live, store, rounds.split_in_order(live.graph, ops, starts))
+  proof groups_have_the_ops(plan.rounds)
+  plan
+}
+
+proof fn groups_have_the_ops(all: [Round]) {
+  claim all.map(round => round.ops).flat_map(ops => ops) == all.flat_map(round => round.ops)
+
+  if not all.is_empty() { groups_have_the_ops(all[..all.size - 1]) }
 }
 
 fn plan_commits(live: Live, store: Store, take groups: List<List<OpId>>) -> Plan fails Problem {

@@ -35,10 +35,16 @@ pub fn split_in_order(graph: Graph, ids: [OpId], starts: [OpId]) -> List<List<Op
 
   var rounds = List<List<OpId>>(), start: Size = 0
   while start < ids.size {
+    invariant start <= ids.size and rounds.flat_map(round => round) == ids[..start]
+    invariant is_split_of(rounds, ids[..start]) and is_in_time(graph, rounds)
+
     var end = start + 1
     while end < ids.size
         and position(starts, ids[end]) is none
         and not reuses_since(graph, ids[end], ids[start]) {
+      invariant start < end <= ids.size
+      invariant every at in start + 1..end { not reuses_since(graph, ids[at], ids[start]) }
+
       end += 1
     }
 

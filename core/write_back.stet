@@ -1,6 +1,7 @@
 // Chooses what a step saves, and finds the smallest budget that lets it do anything.
 import ./forecast { Forecast }
-import ./graph { OpId }
+import ./graph { Graph, OpId }
+import ./id_list { is_rising }
 import ./live { Live }
 import ./plan { Plan }
 import ./problem { Problem }
@@ -20,9 +21,31 @@ data Run { op_count: Size = 0, start_count: Size = 0, next: OpId?, cost: Int = 0
 pub data Step { plan: Plan, pages_ahead: Size }
 
 pub fn Step.within(budget: Size, live: Live, store: Store) -> Step fails Problem {
+  claim if succeeds {
+    result.plan.is_sound(live.graph) and result.plan.writes() + result.pages_ahead <= budget
+  }
+
+  claim if succeeds {
+    saved = result.plan.rounds.flat_map(round => round.ops)
+    are_oldest(saved, live.graph) and every id: OpId { result.plan.has(id) == saved.has(id) }
+  }
+
+  claim if succeeds
+      and result.pages_ahead == 0
+      and result.plan.rounds.flat_map(round => round.ops).is_empty() {
+    every id: OpId { not live.graph.needs.has(id) }
+  }
+
   var forecast = Forecast.new(live, store, budget), next = live.pending.ops.first_key()
   var best = Run { next }
   while next is some(id) and forecast.ops.size < best.op_count + lookahead {
+    invariant are_oldest(forecast.ops, live.graph)
+    invariant live.pending.ops.is_lowest_from(
+      if forecast.ops.last() is some(last) { last + 1 } else { 0 },
+      next,
+    )
+    invariant best.op_count > 0 or live.pending.ops.is_lowest_from(0, best.next)
+
     writes = forecast.add(id, live, store)
     if forecast.floor() > budget { break }
     next = live.pending.ops.key_after(id)
@@ -34,13 +57,31 @@ pub fn Step.within(budget: Size, live: Live, store: Store) -> Step fails Problem
 
   (ops, starts) = (forecast.ops[..best.op_count], forecast.starts[..best.start_count])
   plan = Plan.in_order(live, store, ops, starts)
-  if plan.writes() > budget { panic("a plan takes the writes that were forecast") }
+  if plan.writes() > budget { panic("a run that was forecast to fit does") }
   pages_ahead = min(budget - plan.writes(), page_count(live, best.next))
   if ops.is_empty() and pages_ahead == 0 and best.next is not none { fail :budget_too_small }
   Step { plan, pages_ahead }
 }
 
+// The operations are pending and in order, and no other pending one is older than any of them.
+pub spec fn are_oldest(ops: [OpId], graph: Graph) -> Bool {
+  is_rising(ops) and every id in ops {
+    graph.needs.has(id) and every other: OpId {
+      if other < id and graph.needs.has(other) { ops.has(other) }
+    }
+  }
+}
+
 pub fn Step.carry_out(self, edit live: Live, edit store: Store) fails Problem {
+  proved require @plan.is_sound(live.graph) and store.disk.is_flushed()
+  claim if succeeds {
+    every id: OpId {
+      live.graph.needs.has(id) == ((old live.graph).needs.has(id) and not @plan.has(id))
+    }
+  }
+
+  claim if succeeds { store.disk.is_flushed() } else { store.disk.is_off() }
+
   @plan.carry_out(edit live, edit store)
   if @pages_ahead == 0 { return }
   oldest = live.pending.ops.first_key() else panic("the plan leaves the pages' operation")
