@@ -19,6 +19,7 @@
 ## Other rules
 - Nothing is saved in the background. Each pending operation keeps its bytes in memory until it's saved or they're written ahead, even if they've since been overwritten. If it changes little of a page that's still pending, it keeps only what changed.
 - A step is never a checkpoint. Its report gives no causes, and counts the pages written ahead among its writes. If it saves no operation, its method is `:nothing`.
+- A compaction writes every saved tail to its block, even if an append's first page has been written ahead there. That leaves the page as it is.
 - A resize adds nothing to `pending_bytes()`, and nor does the gap before a write. Their pages of zeros are written ahead like any others.
 - A file that was never synced can be found empty after a crash, if another sync needed its name but not its bytes.
 - Paths begin with `/`. Spare slashes are ignored, `.` and `..` are refused, and names are compared byte for byte.

@@ -269,3 +269,19 @@ test "a tail that was filled out and cut again in one commit costs a compaction 
   expect volume.least_budget() == 2
   expect volume.write_back(2).method == :compaction
 }
+
+test "a page that's written ahead over a saved tail survives a compaction, and so does the tail" {
+  var volume = Volume.format(64, log_blocks: 1)
+  add(edit volume, "/wal", "synced")
+  volume.sync("/wal")
+  volume.append("/wal", pages(3))
+  expect step(edit volume, 1).ahead == 1
+  volume.create("/other")
+  expect volume.sync("/other").method == :compaction
+
+  var found = restarted(volume)
+  found.resize("/wal", 8)
+  expect found.read("/wal") == concat(["synced", [0, 0]])
+  volume.sync("/wal")
+  expect restarted(volume).read("/wal") == "synced" + pages(3)
+}
