@@ -41,8 +41,9 @@ These are Volume's, and justsync.stet describes each. They fail with a `Problem`
 | Change things, in memory | `make_folder`, `create`, `append`, `write`, `resize`, `rename`, `remove` |
 | Read | `read`, `file_size`, `kind`, `list` |
 | Save | `sync(path)` for a file or a folder, or `checkpoint()` for everything. Both return a `Report` |
+| Save a little at a time | `write_back(budget)`, which returns one too, and `least_budget()` |
 | See what a sync would do | `explain(path)` |
-| Measure | `traffic()`, `pending_count()`, `free_blocks()` |
+| Measure | `traffic()`, `pending_count()`, `pending_bytes()`, `free_blocks()` |
 | Simulate a failure | `cut_power_after(steps)`, and `after_crash(crash)`, which loses, keeps or tears unflushed writes |
 
 ## What a sync pulls in
@@ -65,19 +66,37 @@ A sync happens whole or not at all, unless it reuses blocks. Then it goes in rou
 
 **Sync a file before you move it into place.** A rename into a vacated name doesn't save the file's bytes. If you move /config to /config.bak and an unsynced /new to /config, and then sync the folder, a crash leaves /config empty.
 
+## Saving the backlog in steps
+Nothing is saved unless you ask. `write_back(budget)` takes a step that writes at most that many blocks of any kind. Call this between transactions to keep the backlog under a limit:
+
+```stet
+fn limit_backlog(edit volume: Volume) {
+  while volume.pending_bytes() > 4 << 20 or volume.pending_count() > 10_000 {
+    volume.write_back(max(64, volume.least_budget()))
+  }
+}
+```
+
+- **It saves the oldest operations,** skipping none, by a short commit or a compaction. If they reuse blocks it goes in rounds, which keep their order too.
+- **It looks ahead,** since a longer run can cost less by removing or replacing pages. It takes the longest run that it finds to fit, and stops looking 1,024 operations past that. To stay quick it saves up to 1,024 operations for each block of its budget. It only goes past that to lower the run's writes plus the pages of the operation that comes next.
+- **It writes pages ahead** with what's left: the whole pages of the oldest operation that's still pending, lowest first, even those that a later one replaces. They leave memory and aren't written again unless they change. A crash shows none of them until the operation is saved. The report's `pages_ahead` counts them, and its `writes` includes them.
+- **It fails with `:budget_too_small`** if something is pending and it can do neither. `least_budget()` is the smallest budget that would do. That's usually 1, but when the log is full it's a whole compaction, which writes the table of all that's saved.
+
 ## Whose space is reused
 Unused space goes first. After that, blocks and room for names come from the pending operation with the fewest pages behind it, and then from the oldest. If only costly space is left, it's used.
 
-The pages behind an operation are those that would be written to save it, in its own file and in any other that it depends on, directly or indirectly. Pages that have been saved don't count. Nor do those that have been cut off or removed by then, unless an earlier round would have to write them. Removing a file that has nothing pending always counts 0.
+The pages behind an operation are those that would be written to save it, in its own file and in any other that it depends on, directly or indirectly. Pages that have been saved or written ahead don't count. Nor do those that have been cut off or removed by then, unless an earlier round would have to write them. Removing a file that has nothing pending always counts 0.
 
 The count is an estimate. It's never less than the whole pages that any one file would write in one round, but it can be wrong in these ways:
 - **Overwrites.** A page counts each time that it's written, up to the size of its file, though one write may do. If a file is written in several rounds, some of those can be missed.
+- **Cuts.** The pages that a cut keeps can count though they're on the disk, if the file had others pending. Those that were written ahead don't.
 - **Records.** The log's own blocks don't count, however many operations and rounds there are. A file's last, partial page only counts if the file had no other page pending.
 - **More than 8 files.** Only the largest are kept apart. Of the rest that are saved in one round, all but one can be missed. They can also count more than once, or after they've been removed.
-- **Very many dependents.** If syncs keep lowering the counts of thousands of operations, small drops aren't passed on, so some saved pages still count. An operation that directly needs more than 64 others can lag in the same way, and so can those that depend on it.
+- **Very many dependents.** If syncs or steps keep lowering the counts of thousands of operations, small drops aren't passed on, so some pages that have been written still count. An operation that directly needs more than 64 others can lag in the same way, and so can those that depend on it.
 
 ## Known limits
-- What's pending has no limit. It stays in memory until a sync or a checkpoint saves it, even for a file that's been removed. Ten thousand temporary files of 64 KiB took 655 MB on a volume of 16 MiB.
+- What's pending has no limit of its own. It stays in memory until a sync, a step or a checkpoint saves it, even for a file that's been removed. Ten thousand temporary files of 64 KiB took 655 MB on a volume of 16 MiB, or 13 MB with steps that kept the backlog to 4 MiB.
+- The choice of space counts pages and not rounds, and a tie goes to the oldest. Make, write and remove 1,000 temporary files through one spare block, and then remove a saved file. A one-byte append takes the last temporary file's block, and its sync takes 1,061 writes where 2 would do. The remedy is to take steps, so that such a line of operations never builds up.
 - A sync's comparison with a checkpoint is exact. A quick lower bound usually settles it, and otherwise the sync plans a checkpoint of all that's pending. That can happen on every sync when unused blocks have run out, the table is small, and one page is rewritten many times through two or more spare blocks: up to 120 ms each, beside a million pending operations.
 
 ## Speed
@@ -93,6 +112,8 @@ bench/databases.stet has several databases share a volume of 4 GiB with 200,000 
 
 bench/reuse.stet reuses space beside a million pending operations. The first choice counts them all, in about 0.15 s. After that a write and its sync average 1 to 100 µs, though one that lowers most of the counts makes the next choice about as slow as the first.
 
+bench/steps.stet takes steps of 64 until nothing is pending. Partway through a write of 1 GiB, or beside a million pending overwrites, they average 0.4 ms or less. One that saves tens of thousands of small operations takes 20 to 40 ms. The slowest of all took 0.2 s: as a sync does, a step sometimes compacts a large table, or gives back the memory of half the backlog.
+
 ## What's proved
 These hold for calls that return. The code isn't proved to finish, or to accept a call that it should. Each line says where its proof stops.
 
@@ -104,6 +125,11 @@ These hold for calls that return. The code isn't proved to finish, or to accept 
 - An operation's round is no earlier than that of anything pending that it needs, and is later if it reuses that one's blocks. It's only before the last round if another operation needs it to be. A round's pages are only written once all that's recorded as freeing their blocks has been saved.
 - A sync is only a checkpoint if the plan counts fewer writes for that. That the counts are true is only tested.
 - The rounds of a plan hold at most one new table between them, however often they fill the log.
+
+**What a step saves**
+- A step reports operations in order, round after round, and leaves none pending that's older than one of them. Afterward those are no longer pending, and all the others still are.
+- If something is pending, a step that succeeds reports a saved operation or a page written ahead. One that fails changes nothing, unless the power has failed. That it accepts `least_budget()` or more, and saves as many as fit, are only tested.
+- An operation's pages are only written ahead once all that it's recorded as needing has been saved, including whatever freed their blocks. That they have the right bytes is only tested.
 
 **How it's written**
 - A commit goes in the log only after its pages have been flushed, and never over an earlier commit. A new table goes in the slot that isn't in use, and the header is only written once that table and the round's pages have been flushed. After every call, a mount included, the disk has no unflushed writes unless it has lost power.
@@ -119,6 +145,7 @@ These hold for calls that return. The code isn't proved to finish, or to accept 
 A bug that broke one of these would panic.
 - Indexes and sums that aren't proved safe.
 - A commit fits in the log, a table fits in its slot, and each file in a table has a block for each page.
+- A step's plan counts no more writes than its budget. That's checked before it writes any.
 - A pending operation is where its folder's list of them is thought to have it.
 
 ## What's only tested
@@ -126,8 +153,9 @@ A bug that broke one of these would panic.
 - Wherever the power fails, each file that's found has exactly the size and bytes that one of its calls left, is in a place where it was put, and is no older than its last finished sync. The calls make, move and remove folders too.
 - Random calls agree with a plain model, in what they read, what each sync pulls in and what a mount then finds. The model counts space for itself, so it says exactly which calls are refused and why, and which reuse space.
 - Random calls get the same answers, reports and counts as from the plain version in tests/plain/, which is the package without its tuning. The two leave the same bytes in the log and the data blocks once a sync has finished, and mount each other's disks.
-- With the power cut at every write and flush of random syncs and checkpoints, the volume mounts, holds only whole rounds, and goes on working.
+- With the power cut at every write and flush of random syncs, steps and checkpoints, the volume mounts, holds only whole rounds, and goes on working.
 - A torn commit isn't taken for a whole one, even if its files hold rows with checksums of their own.
 - A sync of writes to single pages stays quick when another file's pending overwrites have taken every unused block. The known limits have a case that doesn't.
 - A sync saves no one else's bytes for space that the removal of a saved file could give it. The choice of space agrees with the model's, no count hides a large write, and choosing stays quick beside a million pending operations.
+- A step writes just what its report says, and saves the same run as the plain version, which plans every one. `least_budget()` and `pending_bytes()` are exact, and steps of the least budget end with nothing pending, on full volumes too. Steps stay quick in the loads above.
 - The counts of writes above, that no sync writes more than a checkpoint would, and that none fails for lack of space.
