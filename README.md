@@ -80,7 +80,7 @@ fn limit_backlog(edit volume: Volume) {
 - **It saves the oldest operations,** skipping none, by a short commit or a compaction. If they reuse blocks it goes in rounds, which keep their order too.
 - **It looks ahead,** since a longer run can cost less by removing or replacing pages. It takes the longest run that it finds to fit, and stops looking 1,024 operations past that. To stay quick it saves up to 1,024 operations for each block of its budget. It only goes past that to lower the run's writes plus the pages of the operation that comes next.
 - **It writes pages ahead** with what's left: the whole pages of the oldest operation that's still pending, lowest first, even those that a later one replaces. They leave memory and aren't written again unless they change. A crash shows none of them until the operation is saved. The report's `pages_ahead` counts them, and its `writes` includes them.
-- **It fails with `:budget_too_small`** if something is pending and it can do neither. `least_budget()` is the smallest budget that would do. That's usually 1, but when the log is full it's a whole compaction, which writes the table of all that's saved.
+- **It fails with `:budget_too_small`** if something is pending and it can do neither. `least_budget()` is the smallest budget that would do. That's usually 1, but when the log is full it can be a whole compaction, which writes the table of all that's saved.
 
 ## Whose space is reused
 Unused space goes first. After that, blocks and room for names come from the pending operation with the fewest pages behind it, and then from the oldest. If only costly space is left, it's used.

@@ -372,8 +372,7 @@ pub fn Live.take_pages(edit self, disk: Disk, ops: [OpId]) -> Pages {
 }
 
 // Gives up an operation's lowest pages, to be written before it's saved. All that it needs has been
-// saved, so nothing on the disk uses their blocks, but for bytes that an append writes as they
-// were.
+// saved, so the only saved bytes in their blocks are those that an append writes as they were.
 pub fn Live.take_pages_ahead(edit self, disk: Disk, id: OpId, count: Size) -> Pages {
   proved require can_go_next(@graph, [id])
   claim identical(@graph, old @graph)

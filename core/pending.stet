@@ -76,7 +76,7 @@ fn Op.block_count(self) -> Size { Int(@page_count) + @freed_count }
 pub type Pending {
   pub readonly ops: IdList<Op> = IdList.new(),
   pub readonly bytes_passed: Size = 0,  // To the appends and writes among them.
-  pub readonly table_growth: Int = 0,
+  pub readonly table_growth: Int = 0,   // From the table of what's saved to that of the live tree.
   bytes: List<u8> = [],
   blocks: List<Block> = [],
   in_use: Size = 0,  // How many items of those two lists belong to operations that are still here.
