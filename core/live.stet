@@ -269,7 +269,8 @@ fn Live.put(edit self, disk: Disk, facts: Facts, path: Str, offset: Size, bytes:
   if wanted > @space.free_blocks { fail :volume_full }
 
   var reuses = List<Need>(), patches = List<u8>()
-  @space.take_blocks(wanted, @graph, edit @pending, edit reuses, edit blocks)
+  file_id = @tree.node(facts.node).id
+  @space.take_blocks(wanted, file_id, @graph, edit @pending, edit reuses, edit blocks)
   tail = @cache.write(@graph.next_id, disk, file, offset, bytes, blocks, edit patches)
   write = Write { size, first, blocks, tail }
   if write.reaches_last_page() { @cut_short.swap_remove(facts.node) }
@@ -410,7 +411,7 @@ fn Live.retire_one(edit self, id: OpId) {
   @graph.remove(id)
   @space.release(id, op.facts, @pending.freed(op))
   @latest.forget_write(id, node)
-  if op.facts.verb is :append | :write | :resize {
+  if op.facts.verb.is_write() {
     @logged_tails.add(node)
     if op.facts.verb is :resize and @cut_short.get(node) == id { @cut_short.swap_remove(node) }
     return

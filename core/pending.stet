@@ -36,6 +36,8 @@ Operation is Shown {
 
 pub type Verb = make_folder | create | rename | remove | append | write | resize
 
+pub inline fn Verb.is_write(self) -> Bool { self is :append | :write | :resize }
+
 // What's known about an operation, apart from its lists.
 pub data Facts {
   verb: Verb,

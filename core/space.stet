@@ -7,10 +7,12 @@ import ./disk { Block }
 import ./graph { Graph, Need, OpId }
 import ./holders { Holders }
 import ./layout { Layout }
+import ./loans { Loans }
 import ./pending { Facts, Pending }
 import ./problem { Problem }
+import ./records
 import ./table { names_size }
-import ./tree { Tree }
+import ./tree { NodeId, Tree }
 
 pub type Space {
   // The blocks from untouched to block_count are free, as are the recycled ones.
@@ -19,6 +21,7 @@ pub type Space {
   block_count: Size,
   unused_name_room: Size,
   holders: Holders = Holders.new(),
+  pub readonly loans: Loans = Loans.new(),
   pub readonly lender_count: Size = 0,
 
   // These two include what's held.
@@ -69,9 +72,11 @@ spec fn Space.accounts_for(self, pending: Pending, blocks: [Block], needs: [Need
     }
 }
 
+// The blocks are for the next operation that's added to the graph, which writes to this file.
 pub fn Space.take_blocks(
   edit self,
   count: Size,
+  file: NodeId,
   graph: Graph,
   edit pending: Pending,
   edit needs: List<Need>,
@@ -113,11 +118,16 @@ pub fn Space.take_blocks(
     needs.push(Need { on: id, reason: :reused_blocks })
     op = pending.ops.at(id)
     if not has_lent(op.facts, pending.freed(op)) { @lender_count += 1 }
-    left = max(op.facts.held_blocks - (end - blocks.size), 0)
+    lent = u32(min(op.facts.held_blocks, end - blocks.size))
     spec taken = blocks[old blocks.size..]
-    blocks.extend(pending.freed(op)[left..op.facts.held_blocks])
+
+    // A file's writes are discarded together, so what they lend each other needs no record.
+    is_own = op.facts.verb.is_write() and records.node_of(pending.record(op)) == file
+    borrower: OpId? = if is_own { none } else { graph.next_id }
+    positions = @loans.lend(id, borrower, op.facts.held_blocks, lent)
+    blocks.extend(positions.map(at => pending.freed(op)[at]))
     prove (old pending).has_freed(id, blocks[old blocks.size..][taken.size])
-    pending.facts(id).held_blocks = u32(left)
+    pending.facts(id).held_blocks -= lent
   }
 }
 
@@ -176,6 +186,7 @@ pub fn Space.note_written_ahead(edit self, id: OpId) { @holders.note_written_ahe
 pub inline fn Space.release(edit self, id: OpId, facts: Facts, freed: [Block]) {
   @recycle(facts, freed)
   @holders.forget(id)
+  if not freed.is_empty() { @loans.forget(id) }
 }
 
 // The same, for all the operations that were still pending.
@@ -186,6 +197,7 @@ pub fn Space.release_all(edit self, ids: [OpId], pending: Pending) {
   }
 
   @holders = Holders.new()
+  @loans = Loans.new()
 }
 
 inline fn Space.recycle(edit self, facts: Facts, freed: [Block]) {

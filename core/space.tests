@@ -39,7 +39,7 @@ fn Scene.release(edit self, id: OpId) {
 
 fn Scene.take_blocks(edit self, count: Size) -> List<Block> {
   var blocks = List<Block>()
-  @space.take_blocks(count, @graph, edit @pending, edit @needs, edit blocks)
+  @space.take_blocks(count, @graph.next_id, @graph, edit @pending, edit @needs, edit blocks)
   blocks
 }
 
@@ -71,9 +71,11 @@ test "held blocks go last, starting with those that are cheapest to free" {
   light = scene.hold(0, [9, 10], 0)
   expect scene.take_blocks(2) == [11, 10]
   expect scene.needs == [Need { on: light, reason: :reused_blocks }]
+  expect scene.space.loans.made_by(light).map(loan => (loan.from, loan.to)) == [(1, 2)]
 
   scene.needs.clear()
   scene.release(light)
+  expect scene.space.loans.made_by(light) == []
   expect scene.take_blocks(2) == [9, 8]
   expect scene.needs == [Need { on: heavy, reason: :reused_blocks }]
 }
