@@ -137,7 +137,7 @@ pub fn Merged.absorb(edit self, next: Write) {
   @size = next.size
 }
 
-fn update_tail(edit tail: List<u8>, old_size: Size, write: Write) {
+pub fn update_tail(edit tail: List<u8>, old_size: Size, write: Write) {
   old_start = old_size - tail.size
   new_start = write.size - write.tail.size
   tail.truncate(if write.keeps_last_block(old_size) { max(new_start - old_start, 0) } else { 0 })

@@ -5,12 +5,13 @@ import ./dependencies { Latest }
 import ./disk { Block, Disk, block_size, blocks_for }
 import ./graph { Graph, Need, OpId }
 import ./history { Books, History, are_reuses, step_is_right }
-import ./id_list { is_rising }
+import ./id_list { is_rising, position }
 import ./layout { Layout }
 import ./pending { Facts, Pending }
 import ./problem { Problem }
 import ./records { Link, Record }
 import ./rounds { can_go_next }
+import ./saved_ends { SavedEnds }
 import ./space { Space }
 import ./table { block_number_size, entry_size }
 import ./tally { Growth }
@@ -24,6 +25,7 @@ pub type Live {
   pub readonly graph: Graph,
   pub readonly latest: Latest,
   pub readonly cache: Cache,
+  pub readonly saved_ends: SavedEnds = SavedEnds.new(),
 
   // Files whose last block has bytes past their end that are still saved, and the operation that
   // cut those off. An append has to move to a new block, or it would write over them. If the
@@ -90,6 +92,7 @@ pub fn Live.create(edit self, path: Str, kind: Kind) fails Problem {
   spec own = needs
   record = Record { node: @tree.next_id, change: :create(@link(place), kind) }
   node = @tree.add(record.node, place, Body.empty(kind))
+  @saved_ends.forget(node)
 
   @space.take_name_room(room, @graph, edit @pending, edit needs)
   var facts = Facts { verb: if kind is :file { :create } else { :make_folder }, node }
@@ -296,7 +299,9 @@ fn Live.change_contents(
   spec own = needs
   if not reuses.is_empty() { needs.extend(reuses) }
   blocks_before = @tree.totals.blocks
+  end = @saved_ends.at_risk(@graph.next_id, call.node, @tree.contents(call.node), write)
   @tree.write(call.node, write, edit freed)
+  if take end is some(kept) { @saved_ends.keep(call.node, kept) }
   facts.table_growth = (@tree.totals.blocks - blocks_before) * block_number_size
   facts.reaches_last_page = write.reaches_last_page()
   facts.growth = Growth {
@@ -395,14 +400,14 @@ pub fn Live.retire(edit self, ops: [OpId]) {
   for at, op in ops {
     invariant @graph.is_left_of(old @graph, ops[..at])
 
-    @retire_one(op)
+    @retire_one(op, ops)
   }
 
   @pending.tidy()
   @graph.tidy()
 }
 
-fn Live.retire_one(edit self, id: OpId) {
+fn Live.retire_one(edit self, id: OpId, round: [OpId]) {
   proved require @graph.is_closed([id])
   claim @graph.is_left_of(old @graph, [id])
 
@@ -413,6 +418,14 @@ fn Live.retire_one(edit self, id: OpId) {
   @latest.forget_write(id, node)
   if op.facts.verb.is_write() {
     @logged_tails.add(node)
+    if @saved_ends.has(node) {
+      if @latest.last_write(node) is some(last) and position(round, last) is none {
+        @saved_ends.note_saved(id, node, @pending.record(op))
+      } else {
+        @saved_ends.forget(node)
+      }
+    }
+
     if op.facts.verb is :resize and @cut_short.get(node) == id { @cut_short.swap_remove(node) }
     return
   }
@@ -435,6 +448,7 @@ pub fn Live.retire_all(edit self, ops: [OpId]) {
   @graph.clear()
   @latest = Latest.new()
   @cache = Cache.new()
+  @saved_ends = SavedEnds.new()
   @cut_short = Map()
   @logged_tails = Set()
   for at in 0..@tree.nodes.size { @tree.drop_tail(at) }
