@@ -103,6 +103,14 @@ pub fn Volume.resize(edit self, path: Str, size: Size) fails Problem {
   @live.resize(@store.disk, path, size)
 }
 
+// Drops a file's pending appends, writes and resizes, and returns how many there were. The file
+// goes back to what was last saved, and keeps its path. It fails with :volume_full if other files'
+// pending writes have taken blocks that it needs back.
+pub fn Volume.discard(edit self, path: Str) -> ignorable Size fails Problem {
+  @check_power()
+  @live.discard(path)
+}
+
 // As in POSIX, a file replaces any file at the destination, and a folder any empty folder.
 pub fn Volume.rename(edit self, from: Str, to: Str) fails Problem {
   claim if fails { identical(self, old self) }

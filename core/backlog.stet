@@ -18,12 +18,14 @@ const recounts_per_operation = 4
 const free_recounts = 4
 const looks_per_change = 64
 
+// Those that need it may include some that have been discarded.
 data Entry { tally: Tally, credit: Size, needed_by: List<OpId> = [] }
 
 pub type Backlog {
   entries: IdList<Entry> = IdList.new(),  // An operation with no writes behind it has none.
   counted_until: OpId = 0,
   outdated: Heap<OpId> = Heap(),
+  may_rise: Set<OpId> = Set(),  // These are outdated too, and their recounts aren't rationed.
   spare_recounts: Size = max_spare_recounts,
 }
 
@@ -40,6 +42,30 @@ pub inline fn Backlog.forget(edit self, id: OpId) {
   entry = @entries.remove(id) else return
   @mark_outdated(entry.needed_by)
   @entries.tidy()
+}
+
+// Call this when a file's writes are discarded. If they borrowed blocks, what depended on them may
+// no longer depend on a removal or a cut, and then its count can rise.
+pub fn Backlog.drop(edit self, ops: [OpId], graph: Graph, has_borrowed: Bool) {
+  for id in reverse ops {
+    entry = @entries.remove(id) else continue
+    @mark_outdated(entry.needed_by, may_rise: has_borrowed)
+    for need in graph.needs.at(id) { @prune(need.on) }
+  }
+
+  @entries.tidy()
+}
+
+fn Backlog.prune(edit self, id: OpId) {
+  needed_by = @entries.get(id)?.needed_by else return
+  if needed_by.size > 2 * @entries.size {
+    @entries.at(id).needed_by = needed_by.filter(other => @entries.has(other))
+  }
+}
+
+// Call this when an operation that needed a discarded one needs another in its place.
+pub fn Backlog.note_need(edit self, id: OpId, on: OpId) {
+  if @entries.has(id) and edit @entries.get(on) is some(needed) { needed.needed_by.push(id) }
 }
 
 // Call this when some of an operation's pages have been written ahead.
@@ -78,25 +104,26 @@ fn Backlog.add(edit self, id: OpId, needs: [Need], pending: Pending) {
 
 // Returns whether its count has changed.
 fn Backlog.recount(edit self, id: OpId, graph: Graph, pending: Pending) -> Bool {
-  credit = @entries.get(id)?.credit else return false  // It has been saved too.
+  may_rise = not @may_rise.is_empty() and @may_rise.swap_remove(id)
+  credit = @entries.get(id)?.credit else return false  // It's no longer pending.
   is_oldest = pending.ops.first_key() == id            // Then its needs have all been met.
   needs: [Need] = if is_oldest { [] } else { graph.needs.at(id) }
-  if credit < needs.size { return false }
+  if credit < needs.size and not may_rise { return false }
   tally = @count(id, needs, pending)
   edit entry = @entries.at(id)
-  entry.credit -= needs.size
+  if not may_rise { entry.credit -= needs.size }
   if tally == entry.tally { return false }
 
   file = file_of(id, pending)
   is_small_change = rough_size(tally, file) == rough_size(entry.tally, file)
   has_new_count = tally.pages() != entry.tally.pages()
   entry.tally = tally
-  if is_small_change {
+  if is_small_change and not may_rise {
     if entry.needed_by.size > @spare_recounts { return has_new_count }
     @spare_recounts -= entry.needed_by.size
   }
 
-  @mark_outdated(@entries.at(id).needed_by)
+  @mark_outdated(@entries.at(id).needed_by, may_rise)
   has_new_count
 }
 
@@ -106,9 +133,11 @@ fn rough_size(tally: Tally, file: NodeId) -> (Int, Int) {
   (tally.pages().bit_width(), tally.pages(without: file).bit_width())
 }
 
-fn Backlog.mark_outdated(edit self, ids: [OpId]) {
+fn Backlog.mark_outdated(edit self, ids: [OpId], may_rise: Bool = false) {
   for id in ids {
-    @entries.at(id).credit += looks_per_change
+    edit entry = @entries.get(id) else continue
+    entry.credit += looks_per_change
+    if may_rise { @may_rise.add(id) }
     @outdated.push(id, (a, b) => a < b)
   }
 }

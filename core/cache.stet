@@ -68,6 +68,15 @@ fn Cache.take_replaced(edit self, block: Block) -> Version? {
   version
 }
 
+// Drops every page of an operation that's been discarded, given the blocks that it wrote.
+pub fn Cache.drop(edit self, op: OpId, blocks: [Block]) {
+  @replaced.swap_remove(op)
+  for block in blocks {
+    if @is_current(block, op) { @unsaved.remove(block) }
+    @replaced_by_block.swap_remove((op, block))
+  }
+}
+
 // Collects the pages that a round has to write. Those that are replaced in it are left out.
 pub data Collected { current: Pages = [], replaced: Map<Block, Version> = Map() }
 

@@ -315,6 +315,9 @@ fn Latest.changes(edit self, folder: Index) -> edit Changes {
   (marks.changes else panic("it was just made")).value
 }
 
+// Call this when a file's writes have been discarded, with its create if that's still pending.
+pub fn Latest.rewind(edit self, node: Index, create: OpId?) { @nodes[node].contents = create }
+
 // Nothing is new, and only this operation may have been forgotten.
 pub spec fn Latest.forgets(self, before: Latest, saved: OpId) -> Bool {
   @is_sound() and every thing: Thing {

@@ -26,7 +26,8 @@ pub spec fn is_on(needs: [Need], id: Int) -> Bool {
 pub data Cause { needed_by: OpId?, reason: Reason }
 pub type Causes = Map<OpId, Cause>
 
-// An operation leaves the graph when it's saved. A need for it may stay, and then counts as met.
+// An operation leaves the graph when it's saved or discarded. A need for it may stay, and then
+// counts as met.
 pub type Graph {
   pub readonly needs: IdList<List<Need>> = IdList.new(),
   pub readonly next_id: OpId = 1,
@@ -48,6 +49,18 @@ pub fn Graph.add(edit self, take needs: List<Need>) -> OpId {
   @needs.push(id, needs)
   @next_id += 1
   id
+}
+
+pub fn Graph.add_need(edit self, id: OpId, need: Need) {
+  require need.on < id
+
+  @needs.at(id).push(need)
+}
+
+// For a write, this is the operation that last wrote or made its file, if that was pending then.
+pub fn Graph.previous_write(self, id: OpId) -> OpId? {
+  need = try @needs.get(id)?.first()
+  if need.reason is :contents { need.on } else { none }
 }
 
 pub fn Graph.remove(edit self, id: OpId) { @needs.remove(id) }

@@ -31,6 +31,20 @@ pub inline fn Holders.forget(edit self, id: OpId) { @backlog.forget(id) }
 
 pub fn Holders.note_written_ahead(edit self, id: OpId) { @backlog.note_written_ahead(id) }
 
+pub fn Holders.drop(edit self, ops: [OpId], graph: Graph, has_borrowed: Bool) {
+  @backlog.drop(ops, graph, has_borrowed)
+}
+
+pub fn Holders.note_need(edit self, id: OpId, on: OpId) { @backlog.note_need(id, on) }
+
+// The cheapest holder has just lent its last block. It leaves the queue at once, so that it isn't
+// there twice if a discard gives it some back.
+pub fn Holders.note_blocks_spent(edit self) { @of_blocks.pop((a, b) => a < b) }
+
+pub fn Holders.note_blocks_returned(edit self, op: OpId) {
+  @of_blocks.push(Holder { pages_behind: @backlog.pages_behind(op), op }, (a, b) => a < b)
+}
+
 pub fn Holders.cheapest(edit self, resource: Resource, graph: Graph, pending: Pending) -> OpId {
   claim holds(pending, result, resource)
 

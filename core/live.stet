@@ -17,6 +17,7 @@ import ./table { block_number_size, entry_size }
 import ./tally { Growth }
 import ./things { Reliance, Step, folder_of }
 import ./tree { Body, Index, Kind, Place, Tree, last_name }
+import ./undo { Undo }
 
 pub type Live {
   pub readonly tree: Tree,
@@ -362,6 +363,55 @@ inline fn Live.add(
   op
 }
 
+// Drops a file's pending writes, and returns how many there were.
+pub fn Live.discard(edit self, path: Str) -> Size fails Problem {
+  node = @tree.find(path)
+  file = @tree.contents(node)
+  (ops, create) = @pending_writes(node)
+  oldest = ops.first() else return 0
+  var end = @saved_ends.find(oldest, node, file, @pending.record(@pending.ops.at(oldest)))
+  undo = Undo.of(ops, file, end.size, @graph, @pending, @space.loans)
+  if not undo.reclaimed.is_empty() { fail :volume_full }
+
+  @space.undo(ops, undo, @graph, edit @pending)
+  @drop_writes(node, ops, create)
+  for run in undo.borrowed.chunks_by(it => (it.lender, it.next)) {
+    borrower = run[0].next else continue
+    @graph.add_need(borrower, Need { on: run[0].lender, reason: :reused_blocks })
+    @space.note_need(borrower, run[0].lender)
+  }
+
+  if not @logged_tails.has(node) { end.tail.clear() }  // A compaction has put it in its block.
+  @tree.restore(node, end.size, undo.pages, take end.tail)
+  @saved_ends.forget(node)
+  @cut_short.swap_remove(node)
+  ops.size
+}
+
+// Returns a file's pending writes from the oldest, and its create if that's pending too.
+fn Live.pending_writes(self, node: Index) -> (List<OpId>, OpId?) {
+  var writes = List<OpId>(), next = @latest.last_write(node)
+  while next is some(id) and @pending.ops.get(id) is some(op) {
+    if not op.facts.verb.is_write() { return (writes.reversed(), id) }
+    writes.push(id)
+    next = @graph.previous_write(id)
+  }
+
+  (writes.reversed(), none)
+}
+
+fn Live.drop_writes(edit self, node: Index, ops: [OpId], create: OpId?) {
+  for id in ops {
+    op = @pending.remove(id)
+    @graph.remove(id)
+    @cache.drop(id, @pending.blocks_of(op))
+  }
+
+  @latest.rewind(node, create)
+  @pending.tidy()
+  @graph.tidy()
+}
+
 // Gives up the pages that have to be written to save these operations.
 pub fn Live.take_pages(edit self, disk: Disk, ops: [OpId]) -> Pages {
   proved require can_go_next(@graph, ops)
@@ -417,7 +467,11 @@ fn Live.retire_one(edit self, id: OpId, round: [OpId]) {
   @space.release(id, op.facts, @pending.freed(op))
   @latest.forget_write(id, node)
   if op.facts.verb.is_write() {
-    @logged_tails.add(node)
+    if not @logged_tails.has(node)
+        and @tree.nodes[node]?.id == records.node_of(@pending.record(op)) {
+      @logged_tails.add(node)
+    }
+
     if @saved_ends.has(node) {
       if @latest.last_write(node) is some(last) and position(round, last) is none {
         @saved_ends.note_saved(id, node, @pending.record(op))

@@ -13,6 +13,7 @@ import ./problem { Problem }
 import ./records
 import ./table { names_size }
 import ./tree { NodeId, Tree }
+import ./undo { Undo }
 
 pub type Space {
   // The blocks from untouched to block_count are free, as are the recycled ones.
@@ -128,6 +129,7 @@ pub fn Space.take_blocks(
     blocks.extend(positions.map(at => pending.freed(op)[at]))
     prove (old pending).has_freed(id, blocks[old blocks.size..][taken.size])
     pending.facts(id).held_blocks -= lent
+    if pending.facts(id).held_blocks == 0 { @holders.note_blocks_spent() }
   }
 }
 
@@ -181,6 +183,42 @@ pub fn Space.hold(edit self, facts: Facts) {
 
 // Pages that are written ahead no longer count in choosing whose space is reused.
 pub fn Space.note_written_ahead(edit self, id: OpId) { @holders.note_written_ahead(id) }
+
+// Call this just before a file's writes are dropped.
+pub fn Space.undo(edit self, ops: [OpId], undo: Undo, graph: Graph, edit pending: Pending) {
+  for id in ops {
+    op = pending.ops.at(id)
+    @free_blocks -= op.facts.held_blocks
+    if has_lent(op.facts, pending.freed(op)) { @lender_count -= 1 }
+    @loans.forget(id)
+    for need in graph.needs.at(id) {
+      if need.reason is :reused_blocks { @loans.cancel(need.on, id) }
+    }
+  }
+
+  @holders.drop(ops, graph, has_borrowed: not undo.borrowed.is_empty())
+  @recycled.extend(undo.unused)
+  @free_blocks += undo.unused.size
+  for block in undo.borrowed {
+    if block.next is some(borrower) {
+      @loans.pass_on(block.lender, block.at, borrower)
+    } else {
+      @give_back(block.lender, block.at, edit pending)
+    }
+  }
+}
+
+fn Space.give_back(edit self, lender: OpId, at: u32, edit pending: Pending) {
+  @loans.give_back(lender, at)
+  @free_blocks += 1
+  pending.facts(lender).held_blocks += 1
+  op = pending.ops.at(lender)
+  if op.facts.held_blocks == 1 { @holders.note_blocks_returned(lender) }
+  if not has_lent(op.facts, pending.freed(op)) { @lender_count -= 1 }
+}
+
+// Call this when a discard has given an operation a new need.
+pub fn Space.note_need(edit self, id: OpId, on: OpId) { @holders.note_need(id, on) }
 
 // The operation has been saved, so what's left of what it freed comes with no need.
 pub inline fn Space.release(edit self, id: OpId, facts: Facts, freed: [Block]) {

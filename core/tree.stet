@@ -1,7 +1,7 @@
 // A volume's files and folders. Running an operation and replaying it after a crash both come down
 // to the same calls here.
 import ./contents { Contents, Write }
-import ./disk { Block }
+import ./disk { Block, blocks_for }
 import ./problem { Problem }
 
 // On the disk, a node goes by its id, which isn't reused while the volume is mounted.
@@ -185,6 +185,27 @@ pub inline fn Tree.write(edit self, at: Index, write: Write, edit freed: List<Bl
   }
 
   fail :not_a_file
+}
+
+// Gives a file back an earlier size and tail, and the blocks that these pages had then.
+pub fn Tree.restore(
+  edit self,
+  at: Index,
+  size: Size,
+  pages: Map<Size, Block>,
+  take tail: List<u8>,
+) {
+  if edit @node(at).body is :file(contents) {
+    @totals.blocks += blocks_for(size) - contents.blocks.size
+    @totals.tails += Int(not tail.is_empty()) - tail_count(contents)
+    contents.blocks.truncate(blocks_for(size))
+    for page in contents.blocks.size..blocks_for(size) { contents.blocks.push(pages[page]) }
+    for page, block in pages { contents.blocks[page] = block }
+    (contents.size, contents.tail) = (size, tail)
+    return
+  }
+
+  panic("only a file is restored")
 }
 
 fn tail_count(contents: Contents) -> Size { Int(not contents.tail.is_empty()) }

@@ -1,0 +1,122 @@
+// Discarding a file's unsaved writes.
+import justsync { Report, Volume, block_size }
+import tasks
+import ./driver { ids_of }
+
+fn pages(count: Size, letter: Str = "p") -> Text { letter.repeat(count * block_size) }
+fn restarted(volume: Volume) -> Volume { Volume.mount(volume.after_crash()) }
+
+fn add(edit volume: Volume, path: Str, bytes: [u8]) {
+  volume.create(path)
+  volume.append(path, bytes)
+}
+
+data Cost { saved: List<Size>, writes: Int, left: Size }
+
+fn cost_of(report: Report) -> Cost {
+  Cost { saved: ids_of(report), writes: report.writes, left: report.left_pending }
+}
+
+test "a discard goes back to what was synced, and writes nothing" {
+  var volume = Volume.format(4096)
+  add(edit volume, "/wal", "set a=1;")
+  volume.sync("/wal")
+  volume.append("/wal", "set b=2;")
+  volume.write("/wal", 0, "X")
+  before = volume.traffic()
+  expect volume.discard("/wal") == 2
+  expect volume.traffic() == before and volume.read("/wal") == "set a=1;"
+  expect volume.pending_count() == 0 and volume.pending_bytes() == 0
+
+  volume.append("/wal", "set c=3;")
+  expect cost_of(volume.sync("/wal")) == Cost { saved: [5], writes: 1, left: 0 }
+  expect restarted(volume).read("/wal") == "set a=1;set c=3;"
+}
+
+test "pages that were overwritten or cut off come back" {
+  var volume = Volume.format(4096)
+  saved = List.filled_by(1000, i => "{i}".pad_end(block_size)).join("")
+  add(edit volume, "/db", saved)
+  volume.checkpoint()
+  volume.write("/db", 0, pages(500))
+  volume.resize("/db", 10 * block_size)
+  expect volume.free_blocks() == 3885
+  expect volume.discard("/db") == 2
+  expect volume.read("/db") == saved and volume.free_blocks() == 2895
+
+  volume.append("/db", "x")
+  expect volume.sync("/db").writes == 1
+}
+
+test "pages that were only written ahead aren't saved" {
+  var volume = Volume.format(4096)
+  add(edit volume, "/upload", pages(1000))
+  for _ in 0..3 { volume.write_back(100) }
+  expect volume.discard("/upload") == 1
+  expect volume.read("/upload") == ""
+  expect volume.free_blocks() == 3895 and volume.least_budget() == 0
+}
+
+test "a file's create and renames stay pending, and keep their numbers" {
+  var volume = Volume.format(4096)
+  volume.make_folder("/d")
+  add(edit volume, "/d/a", "abc")
+  volume.rename("/d/a", "/d/b")
+  add(edit volume, "/other", "xyz")
+  expect volume.discard("/d/b") == 1
+  volume.append("/d/b", "q")
+  expect cost_of(volume.sync("/d/b")) == Cost { saved: [1, 2, 4, 7], writes: 1, left: 2 }
+  expect volume.read("/other") == "xyz" and restarted(volume).read("/d/b") == "q"
+}
+
+test "a discard keeps what a step saved, and is refused as a resize is" {
+  var volume = Volume.format(4096)
+  add(edit volume, "/f", "one")
+  volume.write_back(1)
+  volume.append("/f", "two")
+  expect volume.discard("/f") == 1
+  expect volume.read("/f") == "one"
+  expect volume.discard("/f") == 0
+  expect volume.discard("/nope") fails :missing
+  expect volume.discard("/") fails :not_a_file
+  expect volume.discard("/f/g") fails :not_a_folder
+  expect volume.discard("f") fails :bad_path
+
+  volume.cut_power_after(0)
+  expect volume.checkpoint() fails :power_lost
+  expect volume.discard("/f") fails :power_lost
+}
+
+test "a file that was replaced doesn't come back" {
+  var volume = Volume.format(4096)
+  add(edit volume, "/config", "old")
+  volume.sync("/config")
+  add(edit volume, "/new", "new")
+  volume.rename("/new", "/config")
+  expect volume.discard("/config") == 1
+  expect volume.read("/config") == "" and volume.pending_count() == 2
+  expect restarted(volume).read("/config") == "old"
+
+  expect cost_of(volume.sync("/")) == Cost { saved: [3, 5], writes: 1, left: 0 }
+  expect restarted(volume).read("/config") == ""
+}
+
+test "a canceled upload costs one write" {
+  var volume = Volume.format(4096)
+  volume.create("/upload")
+  for _ in 0..3000 { volume.append("/upload", pages(1)) }
+  expect volume.discard("/upload") == 3000
+  volume.remove("/upload")
+  expect cost_of(volume.write_back(64)) == Cost { saved: [1, 3002], writes: 1, left: 0 }
+}
+
+test "ten thousand discarded appends stay within 60 MB" {
+  tasks.isolated(limits: tasks.Limits { memory: 60_000_000 }, () => {
+    var volume = Volume.format(4096)
+    volume.create("/tmp")
+    for _ in 0..10_000 {
+      volume.append("/tmp", pages(16))
+      expect volume.discard("/tmp") == 1
+    }
+  })
+}
