@@ -46,6 +46,10 @@ pub fn Loans.give_back(edit self, lender: OpId, at: u32) {
   @returned.get_or_insert(lender, Heap()).push(at, (a, b) => a > b)
 }
 
+pub inline fn Loans.returned_to(self, lender: OpId) -> [u32] {
+  @returned.get(lender)?.unordered() else []
+}
+
 // The lender's loans to one borrower, or by default to all of them.
 pub fn Loans.made_by(self, lender: OpId, to: OpId? = none) -> List<Loan> {
   if @ends.is_empty() { return [] }

@@ -222,7 +222,7 @@ pub fn Space.note_need(edit self, id: OpId, on: OpId) { @holders.note_need(id, o
 
 // The operation has been saved, so what's left of what it freed comes with no need.
 pub inline fn Space.release(edit self, id: OpId, facts: Facts, freed: [Block]) {
-  @recycle(facts, freed)
+  @recycle(id, facts, freed)
   @holders.forget(id)
   if not freed.is_empty() { @loans.forget(id) }
 }
@@ -231,15 +231,20 @@ pub inline fn Space.release(edit self, id: OpId, facts: Facts, freed: [Block]) {
 pub fn Space.release_all(edit self, ids: [OpId], pending: Pending) {
   for id in ids {
     op = pending.ops.at(id)
-    @recycle(op.facts, pending.freed(op))
+    @recycle(id, op.facts, pending.freed(op))
   }
 
   @holders = Holders.new()
   @loans = Loans.new()
 }
 
-inline fn Space.recycle(edit self, facts: Facts, freed: [Block]) {
-  if facts.held_blocks > 0 { @recycled.extend(freed[..facts.held_blocks]) }
+inline fn Space.recycle(edit self, id: OpId, facts: Facts, freed: [Block]) {
+  if facts.held_blocks > 0 {
+    returned = @loans.returned_to(id)
+    @recycled.extend(freed[..facts.held_blocks - returned.size])
+    if not returned.is_empty() { @recycled.extend(returned.sorted().map(at => freed[at])) }
+  }
+
   if has_lent(facts, freed) { @lender_count -= 1 }
   @unused_name_room += facts.held_name_room
 }

@@ -1,7 +1,7 @@
 // Discarding a file's unsaved writes.
 import justsync { Report, Volume, block_size }
 import tasks
-import ./driver { ids_of }
+import ./driver { ids_of, interrupted }
 
 fn pages(count: Size, letter: Str = "p") -> Text { letter.repeat(count * block_size) }
 fn restarted(volume: Volume) -> Volume { Volume.mount(volume.after_crash()) }
@@ -119,4 +119,46 @@ test "ten thousand discarded appends stay within 60 MB" {
       expect volume.discard("/tmp") == 1
     }
   })
+}
+
+// All that's free is what a pending removal of /old has freed.
+fn with_old_removed(old_pages: Size) -> Volume {
+  var volume = Volume.format(200, log_blocks: 50)
+  for path in ["/tmp", "/wal", "/ballast"] { volume.create(path) }
+  add(edit volume, "/old", pages(old_pages, "o"))
+  volume.resize("/ballast", volume.free_blocks() * block_size)
+  volume.checkpoint()
+  volume.remove("/old")
+  volume
+}
+
+test "a block that's given back is still not written until the removal that freed it is saved" {
+  var volume = with_old_removed(1)
+  volume.append("/tmp", pages(1))
+  if each(true, false) {
+    volume.discard("/tmp")
+    volume.append("/wal", pages(1, "w"))
+  } else {
+    volume.resize("/tmp", 0)
+    volume.append("/wal", pages(1, "w"))
+    volume.discard("/tmp")
+  }
+
+  for found in interrupted(volume, "/wal", [:keep_all]) {
+    expect found.kind("/old") is none or found.read("/old") == pages(1, "o")
+  }
+
+  expect volume.sync("/wal").pulled.map(it => it.operation)
+    == [:remove("/old"), :append("/wal", block_size)]
+}
+
+test "saving that removal frees the blocks that were given back, and not those still lent" {
+  var volume = with_old_removed(2)
+  volume.append("/tmp", pages(1))
+  volume.append("/wal", pages(1, "w"))
+  volume.discard("/tmp")
+  if each(true, false) { volume.sync("/wal") } else { volume.checkpoint() }
+  volume.append("/tmp", pages(1, "t"))
+  volume.sync("/tmp")
+  expect restarted(volume).read("/wal") == pages(1, "w")
 }
