@@ -104,8 +104,9 @@ pub fn Volume.resize(edit self, path: Str, size: Size) fails Problem {
 }
 
 // Drops a file's pending appends, writes and resizes, and returns how many there were. The file
-// goes back to what was last saved, and keeps its path. It fails with :volume_full if other files'
-// pending writes have taken blocks that it needs back.
+// goes back to what was last saved, and keeps its path. If other files' writes have taken blocks
+// that it needs back, they move to unused ones, and it fails with :volume_full if there are too
+// few.
 pub fn Volume.discard(edit self, path: Str) -> ignorable Size fails Problem {
   @check_power()
   @live.discard(path)

@@ -4,6 +4,11 @@
 // A block is a place on the disk.
 pub type Block = u32
 
+// Blocks that have to be given up, and the one that takes the place of each.
+pub type Moves = Map<Block, Block>
+
+pub fn moved(block: Block, moves: Moves) -> Block { moves.get(block) else block }
+
 const chunk_size = 256
 
 // Without the Box, each edit would move the whole array out of the Frozen and back.

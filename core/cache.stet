@@ -2,7 +2,7 @@
 //
 // A sync may need any version of a page, even one that has since been replaced. To keep those
 // small, a write that changes little of an unsaved page changes it in place, and keeps a patch.
-import ./block_map { BlockMap }
+import ./block_map { BlockMap, Moves, moved }
 import ./contents { Contents }
 import ./disk { Block, Disk, Page, block_size, prefetch }
 import ./graph { OpId }
@@ -74,6 +74,18 @@ pub fn Cache.drop(edit self, op: OpId, blocks: [Block]) {
   for block in blocks {
     if @is_current(block, op) { @unsaved.remove(block) }
     @replaced_by_block.swap_remove((op, block))
+  }
+}
+
+// Moves an operation's pages, given the blocks that it wrote. It has none written ahead.
+pub fn Cache.move_blocks(edit self, op: OpId, blocks: [Block], moves: Moves) {
+  if edit @replaced.get(op) is some(pages) {
+    for edit pair in pages { pair.0 = moved(pair.0, moves) }
+  }
+
+  for block in blocks {
+    to = moves.get(block) else continue
+    if @is_current(block, op) and @unsaved.remove(block) is some(page) { @unsaved.put(to, page) }
   }
 }
 

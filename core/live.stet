@@ -1,4 +1,5 @@
 // The volume as its users see it, and the pending operations that set it apart from what's saved.
+import ./block_map { Moves }
 import ./cache { Cache, Collected, Pages, read_saved }
 import ./contents { Write }
 import ./dependencies { Latest }
@@ -371,7 +372,7 @@ pub fn Live.discard(edit self, path: Str) -> Size fails Problem {
   oldest = ops.first() else return 0
   var end = @saved_ends.find(oldest, node, file, @pending.record(@pending.ops.at(oldest)))
   undo = Undo.of(ops, file, end.size, @graph, @pending, @space.loans)
-  if not undo.reclaimed.is_empty() { fail :volume_full }
+  if undo.reclaimed.size > @space.unused_blocks() + undo.unused.size { fail :volume_full }
 
   @space.undo(ops, undo, @graph, edit @pending)
   @drop_writes(node, ops, create)
@@ -381,6 +382,7 @@ pub fn Live.discard(edit self, path: Str) -> Size fails Problem {
     @space.note_need(borrower, run[0].lender)
   }
 
+  @reclaim(undo.reclaimed)
   if not @logged_tails.has(node) { end.tail.clear() }  // A compaction has put it in its block.
   @tree.restore(node, end.size, undo.pages, take end.tail)
   @saved_ends.forget(node)
@@ -410,6 +412,20 @@ fn Live.drop_writes(edit self, node: Index, ops: [OpId], create: OpId?) {
   @latest.rewind(node, create)
   @pending.tidy()
   @graph.tidy()
+}
+
+// Puts unused blocks in the place of these, from the operations that took them on. None has been
+// written yet, since what freed it was never saved.
+fn Live.reclaim(edit self, taken: [(OpId, Block)]) {
+  (first, _) = taken.first() else return
+  var moves = Moves(), unused = List<Block>()
+  @space.take_unused(taken.size, edit unused)
+  for i, (_, block) in taken { moves[block] = unused[i] }
+
+  @pending.move_blocks(first, moves, (id, node, write) => {
+    @cache.move_blocks(id, write.blocks, moves)
+    @tree.move_blocks(node, write.first, write.blocks.size, moves)
+  })
 }
 
 // Gives up the pages that have to be written to save these operations.

@@ -3,6 +3,7 @@
 //   4 bytes each    the new version's block, and the old one's
 //   1 byte          how many pieces there are
 //   33 bytes each   a piece's position, and its new bytes
+import ./block_map { Moves, moved }
 import ./disk { Block, block_size }
 
 const piece_size = 32
@@ -97,6 +98,14 @@ pub fn Patch.read(bytes: [u8]) -> (Patch, [u8]) {
   }
 
   (patch, bytes[end..])
+}
+
+pub fn move_blocks(edit patches: [u8], moves: Moves) {
+  var start: Size = 0
+  while start < patches.size {
+    for at in [start, start + 4] { patches.store_le32(at, moved(patches.load_le32(at), moves)) }
+    start = patches.size - Patch.read(patches[start..]).1.size
+  }
 }
 
 pub fn Patch.apply(self, edit page: [u8]) {

@@ -2,10 +2,13 @@
 //
 // There can be millions, so none owns any memory. Their paths, records and blocks lie in two lists,
 // in the order that they were made.
+import ./block_map { Moves, moved }
+import ./contents { Write }
 import ./disk { Block }
 import ./graph { OpId }
 import ./id_list { IdList, cut_to }
 import ./patch { Patch }
+import ./records { Record, with_write }
 import ./tally { Growth }
 import ./tree { Index, NodeId }
 
@@ -189,6 +192,40 @@ pub fn Pending.drop_first_pages(edit self, id: OpId, count: u32) {
   (op.blocks_at, op.page_count) = (op.blocks_at + count, op.page_count - count)
   op.facts.growth.write_ahead(count)
   @in_use -= patches_size + count
+}
+
+// Moves blocks in each operation from `first` on, and visits the writes that placed any, as they
+// were. A record's size depends on its blocks, so all their bytes are laid out again.
+pub fn Pending.move_blocks(edit self, first: OpId, moves: Moves, visit: fn(OpId, Index, Write)) {
+  start = @ops.at(first).at
+  var bytes = List<u8>()
+  for id in @ops.keys_from(first) {
+    edit op = @ops.at(id)
+    for edit block in @blocks[op.blocks_at..][..op.block_count()] { block = moved(block, moves) }
+
+    parts = @bytes[op.at..][..op.byte_count()]
+    record = parts[op.paths_size..][..op.record_size]
+    op.at = start + bytes.size
+    bytes.extend(parts[..op.paths_size + record.size])
+    if not op.facts.verb.is_write() { continue }
+    with_write(record, write => if write.blocks.any(block => moves.has(block)) {
+      visit(id, op.facts.node, write)
+      blocks = write.blocks.map(block => moved(block, moves))
+      bytes.truncate(bytes.size - record.size)
+      records.put(edit bytes, Record {
+        node: records.node_of(record),
+        change: :write(Write { ..write, blocks }),
+      })
+    })
+
+    op.record_size = start + bytes.size - op.at - op.paths_size
+    @in_use += op.record_size - record.size
+    bytes.extend(parts.last_items(op.patches_size))
+    patch.move_blocks(edit bytes[bytes.size - op.patches_size..], moves)
+  }
+
+  @bytes.truncate(start)
+  @bytes.extend(bytes)
 }
 
 pub inline fn Pending.remove(edit self, id: OpId) -> Op {

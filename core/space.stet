@@ -73,6 +73,22 @@ spec fn Space.accounts_for(self, pending: Pending, blocks: [Block], needs: [Need
     }
 }
 
+pub inline fn Space.unused_blocks(self) -> Int { @recycled.size + @block_count - @untouched }
+
+pub inline fn Space.take_unused(edit self, count: Size, edit blocks: List<Block>) {
+  require count <= @unused_blocks()
+
+  @free_blocks -= count
+  end = blocks.size + count
+  kept = max(@recycled.size - count, 0)
+  blocks.extend(@recycled[kept..])
+  @recycled.truncate(kept)
+  while blocks.size < end {
+    blocks.push(u32(@untouched))
+    @untouched += 1
+  }
+}
+
 // The blocks are for the next operation that's added to the graph, which writes to this file.
 pub fn Space.take_blocks(
   edit self,
@@ -91,17 +107,10 @@ pub fn Space.take_blocks(
   claim if count <= old @recycled.size + old @block_count - old @untouched { needs == old needs }
   claim every id: OpId { pending.ops.has(id) == (old pending.ops).has(id) }
 
-  @free_blocks -= count
   end = blocks.size + count
   blocks.reserve(count)
-  kept = max(@recycled.size - count, 0)
-  blocks.extend(@recycled[kept..])
-  @recycled.truncate(kept)
-  while blocks.size < end and @untouched < @block_count {
-    blocks.push(u32(@untouched))
-    @untouched += 1
-  }
-
+  @take_unused(min(count, @unused_blocks()), edit blocks)
+  @free_blocks -= end - blocks.size
   while blocks.size < end {
     invariant every id: OpId {
       pending.ops.has(id) == (old pending.ops).has(id) and every block: Block {

@@ -1,5 +1,6 @@
 // A volume's files and folders. Running an operation and replaying it after a crash both come down
 // to the same calls here.
+import ./block_map { Moves, moved }
 import ./contents { Contents, Write }
 import ./disk { Block, blocks_for }
 import ./problem { Problem }
@@ -206,6 +207,15 @@ pub fn Tree.restore(
   }
 
   panic("only a file is restored")
+}
+
+// Moves the blocks of those of these pages that a file still has. The index may be unused by now.
+pub fn Tree.move_blocks(edit self, at: Index, first: Size, count: Size, moves: Moves) {
+  if edit @nodes[at] is some(node) and edit node.body is :file(contents) {
+    for page in first..min(first + count, contents.blocks.size) {
+      contents.blocks[page] = moved(contents.blocks[page], moves)
+    }
+  }
 }
 
 fn tail_count(contents: Contents) -> Size { Int(not contents.tail.is_empty()) }

@@ -162,3 +162,61 @@ test "saving that removal frees the blocks that were given back, and not those s
   volume.sync("/tmp")
   expect restarted(volume).read("/wal") == pages(1, "w")
 }
+
+// /db has four saved pages, and /old has two.
+fn nearly_full(spare_blocks: Size) -> Volume {
+  var volume = Volume.format(400, log_blocks: 50)
+  for path in ["/wal", "/ballast"] { volume.create(path) }
+  add(edit volume, "/db", pages(4, "d"))
+  add(edit volume, "/old", pages(2, "o"))
+  volume.resize("/ballast", (volume.free_blocks() - spare_blocks) * block_size)
+  volume.checkpoint()
+  volume
+}
+
+test "a write that took an overwritten page's block gets the discarded page's instead" {
+  var volume = nearly_full(spare_blocks: 2)
+  volume.write("/db", 0, pages(2))
+  volume.append("/wal", pages(1, "w") + "tail")
+  before = volume.traffic()
+  expect volume.discard("/db") == 1
+  expect volume.traffic() == before and volume.free_blocks() == 0
+  expect volume.read("/db") == pages(4, "d") and volume.read("/wal") == pages(1, "w") + "tail"
+
+  expect cost_of(volume.sync("/wal")) == Cost { saved: [9], writes: 2, left: 0 }
+  found = restarted(volume)
+  expect found.read("/db") == pages(4, "d") and found.read("/wal") == pages(1, "w") + "tail"
+}
+
+test "a discard that has no room for the file is refused, until a removal is saved" {
+  var volume = nearly_full(spare_blocks: 0)
+  volume.resize("/db", 0)
+  volume.append("/wal", pages(2, "w"))
+  expect volume.discard("/db") fails :volume_full
+  expect volume.read("/db") == "" and volume.pending_count() == 2 and volume.free_blocks() == 2
+
+  volume.remove("/old")
+  expect volume.discard("/db") fails :volume_full
+  volume.sync("/")
+  expect volume.discard("/db") == 1
+  volume.checkpoint()
+  found = restarted(volume)
+  expect found.read("/db") == pages(4, "d") and found.read("/wal") == pages(2, "w")
+}
+
+test "every version of a page is moved, however it was kept" {
+  var volume = nearly_full(spare_blocks: 3), versions = List<List<u8>>()
+  volume.write("/db", 0, pages(3))
+  for bytes in [pages(1, "w"), "a", "bb", pages(1, "x"), "c", "dd"] {
+    volume.write("/wal", 0, bytes)
+    versions.push(volume.read("/wal"))
+  }
+
+  volume.discard("/db")
+  while volume.pending_count() > 0 {
+    volume.write_back(volume.least_budget())
+    found = restarted(volume)
+    expect found.read("/wal") == (versions.get(5 - volume.pending_count()) else [])
+    expect found.read("/db") == pages(4, "d")
+  }
+}
