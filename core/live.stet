@@ -483,8 +483,7 @@ fn Live.retire_one(edit self, id: OpId, round: [OpId]) {
   @space.release(id, op.facts, @pending.freed(op))
   @latest.forget_write(id, node)
   if op.facts.verb.is_write() {
-    if not @logged_tails.has(node)
-        and @tree.nodes[node]?.id == records.node_of(@pending.record(op)) {
+    if not @logged_tails.has(node) and @tree.nodes[node]?.id == @pending.node_of(op) {
       @logged_tails.add(node)
     }
 

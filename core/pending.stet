@@ -129,6 +129,8 @@ pub fn Pending.facts(self, id: OpId) -> edit Facts { @ops.at(id).facts }
 // that has been written ahead is no longer among its blocks or its patches.
 pub fn Pending.record(self, op: Op) -> [u8] { @bytes[op.at + op.paths_size..][..op.record_size] }
 
+pub inline fn Pending.node_of(self, op: Op) -> NodeId { records.node_of(@record(op)) }
+
 pub fn Pending.patches(self, op: Op) -> [u8] {
   @bytes[op.at + op.paths_size + op.record_size..][..op.patches_size]
 }

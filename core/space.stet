@@ -8,9 +8,8 @@ import ./graph { Graph, Need, OpId }
 import ./holders { Holders }
 import ./layout { Layout }
 import ./loans { Loans }
-import ./pending { Facts, Pending }
+import ./pending { Facts, Op, Pending }
 import ./problem { Problem }
-import ./records
 import ./table { names_size }
 import ./tree { NodeId, Tree }
 import ./undo { Undo }
@@ -32,6 +31,11 @@ pub type Space {
 
 // A lender is a pending operation that freed a block which has since been reused.
 pub inline fn has_lent(facts: Facts, freed: [Block]) -> Bool { facts.held_blocks < freed.size }
+
+// A file's writes are discarded together, so what they lend each other is never among the loans.
+inline fn is_write_to(pending: Pending, op: Op, file: NodeId) -> Bool {
+  op.facts.verb.is_write() and pending.node_of(op) == file
+}
 
 pub fn Space.left_by(tree: Tree, layout: Layout) -> Space fails Problem {
   var used = BitSet.new()
@@ -130,10 +134,7 @@ pub fn Space.take_blocks(
     if not has_lent(op.facts, pending.freed(op)) { @lender_count += 1 }
     lent = u32(min(op.facts.held_blocks, end - blocks.size))
     spec taken = blocks[old blocks.size..]
-
-    // A file's writes are discarded together, so what they lend each other needs no record.
-    is_own = op.facts.verb.is_write() and records.node_of(pending.record(op)) == file
-    borrower: OpId? = if is_own { none } else { graph.next_id }
+    borrower: OpId? = if is_write_to(pending, op, file) { none } else { graph.next_id }
     positions = @loans.lend(id, borrower, op.facts.held_blocks, lent)
     blocks.extend(positions.map(at => pending.freed(op)[at]))
     prove (old pending).has_freed(id, blocks[old blocks.size..][taken.size])
@@ -210,6 +211,8 @@ pub fn Space.undo(edit self, ops: [OpId], undo: Undo, graph: Graph, edit pending
   @free_blocks += undo.unused.size
   for block in undo.borrowed {
     if block.next is some(borrower) {
+      file = pending.node_of(pending.ops.at(borrower))
+      if is_write_to(pending, pending.ops.at(block.lender), file) { continue }
       @loans.pass_on(block.lender, block.at, borrower)
     } else {
       @give_back(block.lender, block.at, edit pending)

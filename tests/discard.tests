@@ -220,3 +220,13 @@ test "every version of a page is moved, however it was kept" {
     expect found.read("/db") == pages(4, "d")
   }
 }
+
+test "a block that went to another file and back survives a discard of each" {
+  var volume = nearly_full(spare_blocks: 0)
+  volume.resize("/db", 3 * block_size)
+  volume.append("/wal", pages(1, "w"))
+  volume.resize("/wal", 0)
+  volume.append("/db", pages(1))
+  for path in ["/wal", "/db"] { expect volume.discard(path) == 2 }
+  expect volume.read("/db") == pages(4, "d") and volume.free_blocks() == 0
+}
