@@ -36,16 +36,29 @@ fn Scene.take_step(edit self, extra_budget: Size) {
   }
 }
 
+fn Scene.discard(edit self, path: Str) {
+  before = copy @live.graph
+  _ = @live.discard(path)
+  dropped = before.needs.keys().filter(id => not @live.graph.needs.has(id))
+  @backlog.drop(dropped, before, has_borrowed: true)
+  for id in @live.graph.needs.keys() {
+    for need in @live.graph.needs.at(id)[before.needs.at(id).size..] {
+      @backlog.note_need(id, need.on)
+    }
+  }
+}
+
 fn Scene.act(edit self, edit rng: Rng, file_count: Size) {
   (path, other) = ("/{rng.below(file_count)}", "/{rng.below(file_count)}")
   size = [0, 20, block_size, 3 * block_size][rng.below(4)]
   @live.create(path, :file) catch :exists {}
-  match rng.below(12) {
+  match rng.below(13) {
     0..=2 => @live.append(@store.disk, path, "a".repeat(size))
     3..=6 => @live.write(@store.disk, path, 0, "w".repeat(size))
     7 => @live.resize(@store.disk, path, size)
     8 | 9 => @live.rename(path, other)
     10 => @live.remove(path)
+    11 => @discard(path)
     else => if rng.choice(@live.pending.ops.keys()) is some(id) { @save(id) }
   }
 }

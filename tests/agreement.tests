@@ -3,6 +3,7 @@
 // disks. Only the order of a table's entries is free to differ.
 import justsync { Crash, Disk, Volume, block_size }
 import random { Rng }
+import ./driver { pick_file_call }
 import ./model { Call }
 import ./plain/disk as plain_disk
 import ./plain/layout { Layout }
@@ -69,6 +70,23 @@ test "so do its steps, and all that follows them" (shape: Shape, seed: Int) {
   pair.compare_files("/")
 }
 
+test "so do discards, among files that take each other's blocks" (shape: Shape, seed: Int) {
+  var pair = Pair.new(shape, seed)
+  for _ in 0..30 {
+    for _ in 0..pair.rng.below(30) { pair.make_call(pick_file_call(edit pair.rng)) }
+    pair.compare_files("/")
+    match pair.rng.below(12) {
+      0 => pair.save(none)
+      1 => pair.crash()
+      2..=4 => pair.edit_pages()
+      5..=7 => pair.take_step(pair.rng.below(4))
+      else => pair.save(pair.pick_path())
+    }
+  }
+
+  pair.compare_disks()
+}
+
 // What a call returned, or why it failed, in a form that both versions share.
 fn outcome<E: Shown>(call: fn() -> Text fails E) -> Text {
   call() catch problem { "{problem}" }
@@ -88,6 +106,7 @@ fn run_fast(edit volume: Volume, call: Call) -> Text {
     :resize(path, size) => volume.resize(path, size)
     :rename(from, to) => volume.rename(from, to)
     :remove(path) => volume.remove(path)
+    :discard(path) => return "{volume.discard(path)} dropped"
   }
 
   "done"
@@ -102,6 +121,7 @@ fn run_slow(edit volume: plain.Volume, call: Call) -> Text {
     :resize(path, size) => volume.resize(path, size)
     :rename(from, to) => volume.rename(from, to)
     :remove(path) => volume.remove(path)
+    :discard(path) => return "{volume.discard(path)} dropped"
   }
 
   "done"
@@ -210,14 +230,15 @@ fn Pair.compare_disks(self) {
 }
 
 fn Pair.pick_call(edit self) -> Call {
-  match @rng.below(20) {
+  match @rng.below(21) {
     0 | 1 => :make_folder(@pick_place())
     2..=5 => :create(@pick_place())
     6..=9 => :append(@pick_path(), @pick_bytes())
     10..=12 => :write(@pick_path(), @pick_size(), @pick_bytes())
     13 | 14 => :resize(@pick_path(), @pick_size())
     15..=17 => :rename(@pick_path(), @pick_place())
-    else => :remove(@pick_path())
+    18 | 19 => :remove(@pick_path())
+    else => :discard(@pick_path())
   }
 }
 

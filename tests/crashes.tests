@@ -1,6 +1,8 @@
 import crc
 import justsync { Crash, Report, Volume }
-import ./driver { Driver, Setup, ids_of, interrupted, interrupted_in, save, view_of }
+import ./driver {
+  Driver, Setup, ids_of, interrupted, interrupted_in, pick_file_call, save, view_of,
+}
 import ./model { Model }
 
 test "a power cut at any step leaves whole rounds, on a volume that still works" (
@@ -57,6 +59,21 @@ test "a power cut in a step leaves whole rounds of the oldest operations" (
     views = after_each_round(before, driver.take_step(budget)).map(model => model.saved_view())
     expect survivors.all(found => views.has(view_of(found)))
     expect view_of(Volume.mount(driver.volume.after_crash())) == driver.model.saved_view()
+  }
+}
+
+test "a power cut leaves whole rounds after discards, among files that take each other's blocks" (
+  seed: Int,
+) {
+  var driver = Driver.new(each(Setup.few_blocks, :cramped), seed)
+  for _ in 0..10 {
+    for _ in 0..driver.rng.below(40) { _ = driver.try_call(pick_file_call(edit driver.rng)) }
+    path = driver.pick_path()
+    survivors = interrupted(driver.volume, path, [:keep_all, :scramble(seed)])
+    report = driver.volume.sync(path)
+    views = after_each_round(driver.model, report).map(model => model.saved_view())
+    expect survivors.all(found => views.has(view_of(found)))
+    driver.model.save(ids_of(report))
   }
 }
 

@@ -78,18 +78,40 @@ fn run(edit volume: Volume, call: Call) {
     :resize(path, size) => volume.resize(path, size)
     :rename(from, to) => volume.rename(from, to)
     :remove(path) => volume.remove(path)
+    :discard(path) => {
+      (count, traffic) = (volume.pending_count(), volume.traffic())
+      dropped = volume.discard(path)
+      expect dropped == count - volume.pending_count() and volume.traffic() == traffic
+    }
   }
 }
 
 fn Driver.pick_call(edit self) -> Call {
-  match @rng.below(16) {
+  match @rng.below(17) {
     0 | 1 => :make_folder(@pick_place())
     2..=4 => :create(@pick_place())
     5..=7 => :append(@pick_path(), @pick_bytes())
     8 | 9 => :write(@pick_path(), @pick_size(), @pick_bytes())
     10 | 11 => :resize(@pick_path(), @pick_size())
     12..=14 => :rename(@pick_path(), @pick_place())
-    else => :remove(@pick_path())
+    15 => :remove(@pick_path())
+    else => :discard(@pick_path())
+  }
+}
+
+// These keep to a few files, so that blocks go from one to another and back between discards.
+pub fn pick_file_call(edit rng: Rng) -> Call {
+  (path, other) = ("/{rng.below(3)}", "/{rng.below(3)}")
+  size = [1, 20, block_size, block_size + 20, 2 * block_size][rng.below(5)]
+  offset = rng.below(5) * block_size / 2
+  match rng.below(20) {
+    0..=2 => :create(path)
+    3..=6 => :append(path, rng.bytes(size))
+    7..=12 => :write(path, offset, rng.bytes(size))
+    13 | 14 => :resize(path, offset)
+    15 => :rename(path, other)
+    16 => :remove(path)
+    else => :discard(path)
   }
 }
 

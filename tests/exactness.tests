@@ -1,30 +1,46 @@
 import justsync { Report, Volume, block_size }
-import ./driver { Driver, Setup, ids_of, view_of }
+import ./driver { Driver, Setup, ids_of, pick_file_call, view_of }
 
 test "a sync saves exactly what the model says it depends on" (setup: Setup, seed: Int) {
   var driver = Driver.new(setup, seed)
   for _ in 0..12 {
     for _ in 0..driver.rng.below(20) { driver.make_call() }
     expect view_of(driver.volume) == driver.model.live_view()
+    sync_exactly(edit driver)
+  }
+}
 
-    path = driver.pick_path()
-    report = sync_and_count(edit driver.volume, path)
-    reuses = reuses_in(report)
-    if setup is :roomy | :short_log { expect reuses == [] }
-    expect reuses.all(((later, earlier)) => driver.model.reuses(later, earlier))
-    if report.method is :checkpoint {
-      expect ids_of(report) == driver.model.pending_ids()
-      caused = report.pulled.filter(pulled => pulled.cause is not none)
-      expect caused.map(pulled => pulled.id).sorted() == driver.model.needed_by_sync(path)
-    } else {
-      expect ids_of(report) == driver.model.needed_by_sync(path)
+test "so it does after discards, among files that take each other's blocks" (seed: Int) {
+  var driver = Driver.new(each(Setup.few_blocks, :cramped, :exact_names), seed)
+  for _ in 0..12 {
+    for _ in 0..driver.rng.below(40) {
+      _ = driver.try_call(pick_file_call(edit driver.rng))
+      expect view_of(driver.volume) == driver.model.live_view()
     }
 
-    // The disk has to agree with the report.
-    driver.model.save(ids_of(report))
-    expect report.left_pending == driver.model.pending_ids().size
-    expect view_of(Volume.mount(driver.volume.after_crash())) == driver.model.saved_view()
+    if driver.rng.chance(0.3) { driver.take_step(driver.pick_budget()) }
+    sync_exactly(edit driver)
   }
+}
+
+fn sync_exactly(edit driver: Driver) {
+  path = driver.pick_path()
+  report = sync_and_count(edit driver.volume, path)
+  reuses = reuses_in(report)
+  if driver.setup is :roomy | :short_log { expect reuses == [] }
+  expect reuses.all(((later, earlier)) => driver.model.reuses(later, earlier))
+  if report.method is :checkpoint {
+    expect ids_of(report) == driver.model.pending_ids()
+    caused = report.pulled.filter(pulled => pulled.cause is not none)
+    expect caused.map(pulled => pulled.id).sorted() == driver.model.needed_by_sync(path)
+  } else {
+    expect ids_of(report) == driver.model.needed_by_sync(path)
+  }
+
+  // The disk has to agree with the report.
+  driver.model.save(ids_of(report))
+  expect report.left_pending == driver.model.pending_ids().size
+  expect view_of(Volume.mount(driver.volume.after_crash())) == driver.model.saved_view()
 }
 
 // The report has to match both the preview and the disk's own count, and not lose to a checkpoint.

@@ -107,13 +107,14 @@ fn Run.pick_call(edit self) -> Call {
 
 fn Run.pick_change(edit self, path: Str) -> Call {
   within_file = @pick_offset(@driver.volume.file_size(path))
-  match @driver.rng.below(12) {
+  match @driver.rng.below(13) {
     0..=3 => :append(path, @driver.pick_bytes())
     4..=6 => :resize(path, within_file)
     7 => :resize(path, @driver.pick_size())
     8 => :write(path, within_file, @driver.pick_bytes())
     9 => :write(path, @driver.pick_size(), @driver.pick_bytes())
     10 => :rename(path, @pick_place())
+    11 => :discard(path)
     else => :remove(path)
   }
 }
@@ -141,7 +142,7 @@ fn Run.make_call(edit self, call: Call) {
       @pasts[node].place = stay.place
       @pasts[node].stays.push(stay)
     }
-    :append(path, _) | :write(path, _, _) | :resize(path, _) => {
+    :append(path, _) | :write(path, _, _) | :resize(path, _) | :discard(path) => {
       bytes = @driver.model.bytes_at(path)
       for edit stay in @pasts[@find(path)].stays { stay.versions.push(:file(bytes)) }
     }

@@ -1,5 +1,5 @@
-// A slow and plain file system, which shares no code with the real one. It has no log, it only
-// counts its blocks, and it finds dependencies by comparing every pair of pending operations.
+// A slow and plain file system, which shares no code with the real one. It has no log, its blocks
+// hold nothing, and it finds dependencies by comparing every pair of pending operations.
 import justsync { Problem }
 
 const page_size = 4096
@@ -13,14 +13,24 @@ pub type Call =
   | resize(Text, Size)
   | rename(Text, Text)
   | remove(Text)
+  | discard(Text)
 
 // What a user can see: each path, and what's there.
 pub type Item = folder | file(List<u8>)
 pub type View = Map<Text, Item>
 
-data Node { folder: Int, name: Text, item: Item }
+// A block gets a new number each time that it's taken from unused space.
+type Block = Int
+
+data Node { folder: Int, name: Text, item: Item, blocks: List<Block> = [] }
 type World = Map<Int, Node>  // The root is 0, and isn't in it.
-type Effect = make(Int, Node) | put(Int, Int, Text) | fill(Int, List<u8>) | delete(Int)
+
+type Effect =
+  | make(Int, Node)
+  | put(Int, Int, Text)
+  | fill(Int, List<u8>)
+  | place(Int, List<Block>)
+  | delete(Int)
 
 // One operation depends on an earlier one if it relies on something that the earlier one changed.
 type Thing = bytes(Int) | place(Int) | name(Int, Text) | listing(Int)
@@ -33,6 +43,8 @@ data Op {
   end: End = :untouched,
   reuses: List<(Size, Resource)> = [],  // The earlier operations whose space it took.
   held: Room = Room {},                 // What it freed, less what has been reused.
+  taken: List<Block> = [],
+  freed: List<Block> = [],
   output: Output? = none,
   bytes_passed: Size = 0,
 }
@@ -43,7 +55,7 @@ data Output {
   touched: (Int, Int) = (0, 0),  // Its first page, and the one after its last.
   whole_pages: Int = 0,
   written_ahead: Int = 0,
-  has_bytes: Bool = false,
+  has_tail: Bool = false,
   blocks: Int = 0,
 }
 
@@ -68,6 +80,7 @@ pub type Model {
   pending: List<Op> = [],
   op_count: Size = 0,
   node_count: Int = 0,
+  block_count: Int = 0,
 }
 
 pub fn Model.new(capacity: Room) -> Model { Model { capacity } }
@@ -97,6 +110,7 @@ pub fn Model.run(edit self, call: Call) fails Problem {
     :resize(path, size) => @resize(path, size)
     :rename(from, to) => @rename(from, to)
     :remove(path) => @remove(path)
+    :discard(path) => @discard(path)
   }
 }
 
@@ -144,7 +158,7 @@ pub fn Model.write_ahead(edit self, budget: Int) -> Int {
 }
 
 pub fn Model.crash(edit self) {
-  self = Model { capacity: @capacity, live: @saved, saved: @saved, node_count: @node_count }
+  self = Model { ..self, live: @saved, pending: [], op_count: 0 }
 }
 
 fn Model.create(edit self, path: Str, item: Item) {
@@ -223,12 +237,60 @@ fn Model.fill(
       file: node,
       touched,
       whole_pages: new_pages,
-      has_bytes: end != :cut,
+      has_tail: touched.1 - touched.0 > new_pages,
       blocks: bytes.size.ceil_div(page_size),
     },
   }
 
   @record(op, taken)
+}
+
+// What's left is as it would be if the file's writes had never held any blocks.
+fn Model.discard(edit self, path: Str) {
+  _ = @bytes_at(path)
+  node = @find(path)
+  saved = @saved.get(node) else Node { folder: 0, name: "", item: :file([]) }
+  var after = copy self
+  after.pending.retain(op => not (op.effects[0] is :fill(file, _) and file == node))
+  for block in saved.blocks { after.swap_for_unused(block) }
+  after.live[node] = Node { ..@live[node], item: saved.item, blocks: saved.blocks }
+
+  for at in 0..after.pending.size {
+    lenders = after.pending[at].taken.filter_map(block => {
+      after.pending[..at].last_where(earlier => earlier.freed.has(block))?.id
+    })
+
+    held = after.held_by(at).size
+    edit op = after.pending[at]
+    op.reuses.retain(it => it.1 != :blocks)
+    op.reuses.extend(lenders.map(id => (id, Resource.blocks)))
+    op.held.blocks = held
+  }
+
+  if after.free().blocks < after.pending.sum(op => op.held.blocks) { fail Problem.volume_full }
+  self = after
+}
+
+// Changes all that isn't saved.
+fn Model.swap_for_unused(edit self, block: Block) {
+  unused = @new_block()
+  for _, edit node in @live { swap_block(edit node.blocks, block, unused) }
+  for edit op in @pending {
+    swap_block(edit op.taken, block, unused)
+    swap_block(edit op.freed, block, unused)
+    for edit effect in op.effects {
+      if edit effect is :place(_, blocks) { swap_block(edit blocks, block, unused) }
+    }
+  }
+}
+
+fn swap_block(edit blocks: [Block], from: Block, to: Block) {
+  if blocks.find(from) is some(at) { blocks[at] = to }
+}
+
+// The blocks that a pending operation freed, and that no later one has taken.
+fn Model.held_by(self, at: Size) -> List<Block> {
+  @pending[at].freed.filter(block => not @pending[at + 1..].any(later => later.taken.has(block)))
 }
 
 fn Model.remove(edit self, path: Str) {
@@ -270,12 +332,25 @@ fn Model.rename(edit self, from: Str, to: Str) {
 // What an operation frees, or takes for names, is found by counting before and after.
 fn Model.record(edit self, take op: Op, taken_blocks: Int = 0) {
   before = @free()
+  had = copy (@live.get(op.output?.file else 0)?.blocks else [])
   apply(edit @live, op.effects)
   taken = Room { blocks: taken_blocks, name_bytes: max(before.name_bytes - @free().name_bytes, 0) }
   for resource in Resource.all {
-    ids = @reuse(resource, taken.of(resource), before.of(resource))
+    ids = @reuse(resource, taken.of(resource), before.of(resource), edit op.taken)
     op.reuses.extend(ids.map(id => (id, resource)))
     op.held.of(resource) = @free().of(resource) - before.of(resource) + taken.of(resource)
+  }
+
+  op.taken = List.filled_by(taken_blocks - op.taken.size, _ => @new_block()) + op.taken
+  if op.output is some(output) {
+    end = output.touched.1
+    var blocks = had[..end - taken_blocks] + op.taken + had[min(end, had.size)..]
+    blocks.truncate(output.blocks)
+    op.freed = had.filter(block => not blocks.has(block))
+    if @live.has(output.file) {
+      @live[output.file].blocks = blocks
+      op.effects.push(:place(output.file, blocks))
+    }
   }
 
   @op_count += 1
@@ -283,17 +358,29 @@ fn Model.record(edit self, take op: Op, taken_blocks: Int = 0) {
   @pending.push(op)
 }
 
+fn Model.new_block(edit self) -> Block {
+  @block_count += 1
+  @block_count
+}
+
 // Takes from what pending operations have freed, but only what unused space can't give. Returns
 // those operations.
-fn Model.reuse(edit self, resource: Resource, wanted: Int, free: Int) -> List<Size> {
+fn Model.reuse(
+  edit self,
+  resource: Resource,
+  wanted: Int,
+  free: Int,
+  edit blocks: List<Block>,
+) -> List<Size> {
   unused = free - @pending.sum(op => op.held.of(resource))
   var missing = wanted - unused, ids = List<Size>()
   if missing <= 0 { return ids }
   behind = @pages_behind_each()
   for at in List.filled_by(@pending.size, at => at).sorted_by(at => behind[at]) {
-    edit op = @pending[at]
-    part = min(missing, op.held.of(resource))
+    part = min(missing, @pending[at].held.of(resource))
     if part <= 0 { continue }
+    if resource is :blocks { blocks.extend(@held_by(at).last_items(part)) }
+    edit op = @pending[at]
     op.held.of(resource) -= part
     missing -= part
     ids.push(op.id)
@@ -323,7 +410,7 @@ fn Model.pages_behind_each(self) -> List<Int> {
     raise(edit pages, saved_first)
     if op.output is some(output) {
       own = output.whole_pages - output.written_ahead
-      made = max((pages.get(output.file) else 0) + own, Int(output.has_bytes))
+      made = max((pages.get(output.file) else 0) + own, Int(output.has_tail))
       most = output.blocks - pages_on_disk(@pending[..=at], output.file)
       pages[output.file] = min(made, (saved_first.get(output.file) else 0) + most)
     }
@@ -394,6 +481,7 @@ fn apply(edit world: World, effects: [Effect]) {
       :make(id, node) => world[id] = node
       :put(id, folder, name) => world[id] = Node { ..world[id], folder, name }
       :fill(id, bytes) => world[id].item = :file(bytes)
+      :place(id, blocks) => world[id].blocks = blocks
       :delete(id) => world.swap_remove(id)
     }
   }

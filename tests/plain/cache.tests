@@ -21,6 +21,10 @@ pub fn Cache.drop_saved(edit self, op: OpId, block: Block) {
   if @unsaved.get(block)?.op == op { @unsaved.swap_remove(block) }
 }
 
+pub fn Cache.move_page(edit self, from: Block, to: Block) {
+  if @unsaved.swap_remove(from) is some(page) { @unsaved[to] = page }
+}
+
 pub fn Cache.read(self, disk: Disk, file: Contents, from: Size, to: Size) -> List<u8> {
   require from <= to <= file.size
 

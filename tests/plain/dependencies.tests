@@ -52,6 +52,11 @@ pub fn Latest.needs_of_sync(self, tree: Tree, node: NodeId) -> List<Need> {
 // Creating a file counts as its first write.
 pub fn Latest.last_write(self, node: NodeId) -> OpId? { @contents.get(node) }
 
+pub fn Latest.set_last_write(edit self, node: NodeId, op: OpId?) {
+  @contents.swap_remove(node)
+  if op is some(id) { @contents[node] = id }
+}
+
 fn Latest.need_contents(self, edit needs: List<Need>, node: NodeId) {
   need(edit needs, @last_write(node), :contents)
   @need_entries(edit needs, node)

@@ -35,6 +35,7 @@ pub fn Graph.add(edit self, take needs: List<Need>) -> OpId {
   id
 }
 
+pub fn Graph.add_need(edit self, id: OpId, need: Need) { @needs[id].push_unique(need) }
 pub fn Graph.remove(edit self, id: OpId) { @needs.swap_remove(id) }
 
 // Returns the pending operations that are wanted, directly or through others.

@@ -1,6 +1,6 @@
 // The volume as its users see it, and the pending operations that set it apart from what's saved.
 import ./cache { Cache }
-import ./contents { Write }
+import ./contents { Contents, Write }
 import ./dependencies { Latest }
 import ./disk { Block, Disk, Page, block_size, blocks_for }
 import ./graph { Graph, Need, OpId }
@@ -43,6 +43,7 @@ pub data Pending {
   vacated: Place?,
   removed: NodeId?,
   pages_ahead: Size = 0,
+  before: Contents?,  // For a write or a resize.
 }
 
 pub type Live {
@@ -56,11 +57,15 @@ pub type Live {
   // Files whose last block has bytes past their end that are still saved, and the operation that
   // cut those off. An append has to move to a new block, or it would write over them.
   cut_short: Map<NodeId, OpId> = Map(),
+
+  // Files that may have a tail that's in the log.
+  logged_tails: Set<NodeId>,
 }
 
 pub fn Live.new(take tree: Tree, layout: Layout) -> Live fails Problem {
   Live {
     space: Space.left_by(tree, layout),
+    logged_tails: Set.of(tree.nodes.keys()),
     tree,
     graph: Graph.new(),
     latest: Latest.new(),
@@ -173,6 +178,7 @@ fn Live.run(
     else => none
   }
 
+  before: Contents? = if record.change is :write(_) { @tree.contents(record.node) } else { none }
   names_before = names_size(@tree.totals)
   freed = @tree.apply(record)
 
@@ -184,8 +190,78 @@ fn Live.run(
   @latest.note(op, record, vacated)
   for block in freed { @cache.drop_freed(block) }
   for (block, page) in pages { @cache.put(op, block, page) }
-  @pending[op] = Pending { operation, record, pages, freed, vacated, removed }
+  @pending[op] = Pending { operation, record, pages, freed, vacated, removed, before }
   op
+}
+
+// It leaves the volume in no fit state if it fails, so call it on a copy.
+pub fn Live.discard(edit self, path: Str) -> Size fails Problem {
+  node = @tree.find(path)
+  var touched = Set.of(@tree.contents(node).blocks)
+  own = @pending.keys().sorted().filter(op => @pending[op].record.node == node)
+  dropped = own.filter(op => @pending[op].before is not none)
+  var saved = dropped.filter_map(op => @pending[op].before).first() else return 0
+  if not @logged_tails.has(node) { saved.tail = [] }
+
+  @latest.set_last_write(node, own.first_where(op => @pending[op].operation is :create(_)))
+  for op in dropped {
+    touched.extend(@pending[op].freed)
+    for (block, _) in @pending[op].pages { @cache.drop_saved(op, block) }
+    @pending.swap_remove(op)
+    @graph.remove(op)
+  }
+
+  ops = @pending.keys().sorted()
+  named = ops.flat_map(op => @pending[op].placed().sorted() + @pending[op].freed)
+  @space.recycle(
+    touched.keys().sorted().filter(it => not named.has(it) and not saved.blocks.has(it))
+  )
+  clashes = Set.of(named.filter(block => saved.blocks.has(block))).keys()
+  for i, block in @space.take_unused(clashes.size) { @move_block(clashes[i], block) }
+  @tree.set_contents(node, saved)
+  @cut_short.swap_remove(node)
+  @find_loans()
+  dropped.size
+}
+
+fn Pending.placed(self) -> List<Block> {
+  if @record.change is :write(write) { write.blocks } else { [] }
+}
+
+fn Live.move_block(edit self, from: Block, to: Block) {
+  @cache.move_page(from, to)
+  for _, edit op in @pending {
+    change_block(edit op.freed, from, to)
+    if edit op.record.change is :write(write) { change_block(edit write.blocks, from, to) }
+    if edit op.before is some(contents) { change_block(edit contents.blocks, from, to) }
+    op.pages = op.pages.map(((block, page)) => (if block == from { to } else { block }, page))
+  }
+
+  for node in @tree.nodes.keys() {
+    if @tree.nodes[node].body is not :file(_) { continue }
+    var contents = copy @tree.contents(node)
+    change_block(edit contents.blocks, from, to)
+    @tree.set_contents(node, contents)
+  }
+}
+
+fn change_block(edit blocks: [Block], from: Block, to: Block) {
+  if blocks.find(from) is some(at) { blocks[at] = to }
+}
+
+// Goes through all that's pending, to find who takes and who holds each block that's freed.
+fn Live.find_loans(edit self) {
+  var holders = Map<Block, OpId>()
+  ops = @pending.keys().sorted()
+  for op in ops {
+    for on in @pending[op].placed().filter_map(block => holders.swap_remove(block)).sorted() {
+      @graph.add_need(op, Need { on, reason: :reused_blocks })
+    }
+
+    for block in @pending[op].freed { holders[block] = op }
+  }
+
+  @space.set_held(Map.of(ops, op => (op, @pending[op].freed.filter(it => holders.get(it) == op))))
 }
 
 // A file's pages after the last operation on it, and how many of those go in earlier rounds.
@@ -266,6 +342,7 @@ pub fn Live.retire(edit self, op: OpId) {
   @graph.remove(op)
   @latest.forget(op, saved.record, saved.vacated)
   @space.release(op)
+  if saved.before is not none { @logged_tails.add(saved.record.node) }
   for (block, _) in saved.pages { @cache.drop_saved(op, block) }
   if @cut_short.get(saved.record.node) == op { @cut_short.swap_remove(saved.record.node) }
 }
@@ -273,4 +350,5 @@ pub fn Live.retire(edit self, op: OpId) {
 // Call this when a table has just been saved, which puts each saved tail in its block.
 pub fn Live.drop_saved_tails(edit self) {
   @tree.drop_tails(node => @latest.last_write(node) is none)
+  @logged_tails = Set()
 }

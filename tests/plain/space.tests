@@ -115,3 +115,21 @@ pub fn Space.release(edit self, holder: OpId) {
   if @held_blocks.swap_remove(holder) is some(blocks) { @recycled.extend(blocks) }
   if @held_name_room.swap_remove(holder) is some(size) { @unused_name_room += size }
 }
+
+// A discard uses these, and ends with set_held, which counts the free blocks again.
+
+pub fn Space.recycle(edit self, blocks: [Block]) { @recycled.extend(blocks) }
+
+fn Space.unused(self) -> Size { @recycled.size + @block_count - @untouched }
+
+pub fn Space.take_unused(edit self, count: Size) -> List<Block> fails Problem {
+  @set_held(Map())
+  if count > @free_blocks { fail :volume_full }
+  var needs = List<Need>()
+  @take_blocks(count, () => Costs(), edit needs)
+}
+
+pub fn Space.set_held(edit self, held: Map<OpId, List<Block>>) {
+  @held_blocks = held.filter((_, blocks) => not blocks.is_empty())
+  @free_blocks = @unused() + held.values().sum(blocks => blocks.size)
+}

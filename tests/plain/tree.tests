@@ -177,3 +177,10 @@ pub fn Tree.drop_tails(edit self, is_written: fn(NodeId) -> Bool) {
     }
   }
 }
+
+pub fn Tree.set_contents(edit self, id: NodeId, take contents: Contents) {
+  :file(before) = @nodes[id].body else panic("it's a file")
+  @totals.blocks += contents.blocks.size - before.blocks.size
+  @totals.tails += min(contents.tail.size, 1) - min(before.tail.size, 1)
+  @nodes[id].body = :file(contents)
+}

@@ -82,6 +82,14 @@ pub fn Volume.resize(edit self, path: Str, size: Size) fails Problem {
   @live.resize(@store.disk, path, size)
 }
 
+pub fn Volume.discard(edit self, path: Str) -> Size fails Problem {
+  @check_power()
+  var trial = copy @live
+  count = trial.discard(path)
+  @live = trial
+  count
+}
+
 // As in POSIX, a file replaces any file at the destination, and a folder any empty folder.
 pub fn Volume.rename(edit self, from: Str, to: Str) fails Problem {
   @check_power()
