@@ -108,6 +108,13 @@ pub fn Volume.resize(edit self, path: Str, size: Size) fails Problem {
 // that it needs back, they move to unused ones, and it fails with :volume_full if there are too
 // few.
 pub fn Volume.discard(edit self, path: Str) -> ignorable Size fails Problem {
+  claim if fails { identical(self, old self) }
+  claim identical(@store, old @store)
+  claim if succeeds {
+    @live.has_dropped(old @live, (old self).find(path))
+      and result == (old self).pending_count() - @pending_count()
+  }
+
   @check_power()
   @live.discard(path)
 }

@@ -64,6 +64,8 @@ pub fn Latest.needs_of_create(self, tree: Tree, place: Place) -> List<Need> {
 
 pub fn Latest.needs_of_write(self, node: Index) -> List<Need> {
   claim every op: OpId { is_on(result, op) == @has(:bytes(node), op) }
+  claim result
+    == if @last_write(node) is some(last) { [Need { on: last, reason: :contents }] } else { [] }
 
   on = @last_write(node) else return []
   [Need { on, reason: :contents }]
@@ -316,7 +318,21 @@ fn Latest.changes(edit self, folder: Index) -> edit Changes {
 }
 
 // Call this when a file's writes have been discarded, with its create if that's still pending.
-pub fn Latest.rewind(edit self, node: Index, create: OpId?) { @nodes[node].contents = create }
+pub fn Latest.rewind(edit self, node: Index, create: OpId?) {
+  proved require @is_sound()
+  claim @is_sound() and @last_write(node) == create
+  claim every other: Index {
+    other == node or @last_write(other) == (old self).last_write(other)
+  }
+
+  claim every thing: Thing {
+    every op: OpId {
+      thing == :bytes(node) or @has(thing, op) == (old self).has(thing, op)
+    }
+  }
+
+  @nodes[node].contents = create
+}
 
 // Nothing is new, and only this operation may have been forgotten.
 pub spec fn Latest.forgets(self, before: Latest, saved: OpId) -> Bool {

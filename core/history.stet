@@ -2,8 +2,9 @@
 // recorded. The program only keeps the latest for each thing, and none of this runs.
 import ./dependencies { Latest }
 import ./graph { Graph, Need, OpId, is_on }
+import ./pending { Pending }
 import ./things { Reliance, Step, Steps, Thing, above }
-import ./tree { Tree, root }
+import ./tree { Index, Tree, root }
 
 pub spec data History { changes: List<(Thing, OpId)> = [] }
 
@@ -82,6 +83,38 @@ spec fn History.has_follower(self, graph: Graph, thing: Thing, op: OpId) -> Bool
   }
 }
 
+// The operation is pending, and made or wrote the file.
+pub spec fn History.is_unsaved(self, graph: Graph, node: Index, op: OpId) -> Bool {
+  @has(:bytes(node), op) and graph.needs.has(op)
+}
+
+// Those form a line, from the latest back through each write's previous one. Only the oldest can be
+// anything but a write, and a write changes nothing else.
+pub spec fn History.is_in_line(self, graph: Graph, latest: Latest, pending: Pending) -> Bool {
+  every node: Index {
+    every op: OpId {
+      if @is_unsaved(graph, node, op) {
+        is_reached(graph, op, latest.last_write(node))
+          and (not pending.is_write(op) or @only_writes(graph, node, op))
+          and every earlier: OpId {
+            if earlier < op and @is_unsaved(graph, node, earlier) {
+              pending.is_write(op) and is_reached(graph, earlier, graph.previous_write(op))
+            }
+          }
+      }
+    }
+  }
+}
+
+pub spec fn is_reached(graph: Graph, op: OpId, from: OpId?) -> Bool {
+  from is some(start) and op <= start and graph.needs.has(start)
+}
+
+spec fn History.only_writes(self, graph: Graph, node: Index, op: OpId) -> Bool {
+  (graph.previous_write(op) is not some(previous) or @has(:bytes(node), previous))
+    and every thing: Thing { thing == :bytes(node) or not @has(thing, op) }
+}
+
 pub proof fn latest_are_enough(
   history: History,
   graph: Graph,
@@ -144,7 +177,7 @@ proof fn chain_is_followed(
 }
 
 // The graph and the latest operations, at one time.
-pub spec data Books { history: History, graph: Graph, latest: Latest, tree: Tree }
+pub spec data Books { history: History, graph: Graph, latest: Latest, pending: Pending, tree: Tree }
 
 // A new operation has been recorded, whose needs are the latest for all that it relies on, and
 // then any for reuse.
@@ -169,4 +202,46 @@ pub proof fn step_is_right(
 
   latest_are_enough(before.history, before.graph, before.latest, before.tree, reliance, own)
   prove graph.needs.get(step.op) is some(needs) and needs[..own.size] == own
+}
+
+// A write joins its file's line. Any other operation that changes a file's bytes begins a new one.
+pub proof fn step_keeps_lines(
+  before: Books,
+  graph: Graph,
+  latest: Latest,
+  pending: Pending,
+  reliance: Reliance,
+  step: Step,
+) {
+  require before.history.is_chained(before.graph, before.latest)
+  require before.history.is_in_line(before.graph, before.latest, before.pending)
+  require latest.follows(before.latest, step, reliance.things)
+  require step.op == before.graph.next_id, graph.has_added(before.graph)
+  require every op: OpId {
+    op == step.op or pending.is_write(op) == before.pending.is_write(op)
+  }
+
+  require every node: Index {
+    if step.changed.has(:bytes(node)) {
+      if pending.is_write(step.op) {
+        step == Step.of_write(step.op, node)
+          and graph.previous_write(step.op) == before.latest.last_write(node)
+      } else {
+        step.ends(:bytes(node))
+      }
+    }
+  }
+
+  claim before.history.after(step).is_in_line(graph, latest, pending)
+
+  prove every node: Index {
+    every op: OpId {
+      before.latest.has(:bytes(node), op) == (before.latest.last_write(node) == op)
+        and latest.has(:bytes(node), op) == (latest.last_write(node) == op)
+    }
+  }
+
+  prove every op: OpId {
+    op == step.op or graph.previous_write(op) == before.graph.previous_write(op)
+  }
 }

@@ -93,7 +93,7 @@ pub fn IdList.remove(edit self, id: Size) -> ignorable T? {
 // Call this after a batch of removals. It drops the holes at the end, and the rest once they
 // outnumber the items.
 pub fn IdList.tidy(edit self) {
-  claim every id: Size { identical(@get(id), (old self).get(id)) }
+  claim @size == old @size and every id: Size { identical(@get(id), (old self).get(id)) }
 
   @drop_last_holes()
   if @items.size > 2 * @size { @close_holes() }
@@ -101,7 +101,7 @@ pub fn IdList.tidy(edit self) {
 }
 
 inline fn IdList.drop_last_holes(edit self) {
-  claim every id: Size { identical(@get(id), (old self).get(id)) }
+  claim @size == old @size and every id: Size { identical(@get(id), (old self).get(id)) }
 
   var end = @items.size
   while end > 0 and @items[end - 1] is none { end -= 1 }
@@ -112,11 +112,12 @@ inline fn IdList.drop_last_holes(edit self) {
 }
 
 fn IdList.close_holes(edit self) {
-  claim every id: Size { identical(@get(id), (old self).get(id)) }
+  claim @size == old @size and every id: Size { identical(@get(id), (old self).get(id)) }
 
   spec before = self
   var kept = IdList<T>.new()
   for at, id in @ids {
+    invariant kept.size == before.items[..at].count(item => item is not none)
     invariant every later in at..@ids.size { identical(@items[later], before.items[later]) }
     invariant every other: Size {
       identical(

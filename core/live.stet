@@ -5,7 +5,7 @@ import ./contents { Write }
 import ./dependencies { Latest }
 import ./disk { Block, Disk, block_size, blocks_for }
 import ./graph { Graph, Need, OpId }
-import ./history { Books, History, are_reuses, step_is_right }
+import ./history { Books, History, are_reuses, is_reached, step_is_right, step_keeps_lines }
 import ./id_list { is_rising, position }
 import ./layout { Layout }
 import ./pending { Facts, Pending }
@@ -18,7 +18,7 @@ import ./table { block_number_size, entry_size }
 import ./tally { Growth }
 import ./things { Reliance, Step, folder_of }
 import ./tree { Body, Index, Kind, Place, Tree, last_name }
-import ./undo { Undo }
+import ./undo { Borrowed, Undo }
 
 pub type Live {
   pub readonly tree: Tree,
@@ -40,9 +40,10 @@ pub type Live {
 }
   claim every id: OpId { @pending.ops.has(id) == @graph.needs.has(id) }
   claim @latest.is_sound() and @history.is_chained(@graph, @latest)
+  claim @history.is_in_line(@graph, @latest, @pending)
 
 spec fn Live.books(self) -> Books {
-  Books { history: @history, graph: @graph, latest: @latest, tree: @tree }
+  Books { history: @history, graph: @graph, latest: @latest, pending: @pending, tree: @tree }
 }
 
 // The step is the one new operation, and it has the right needs for what it relies on.
@@ -104,6 +105,14 @@ pub fn Live.create(edit self, path: Str, kind: Kind) fails Problem {
 
   spec step = Step.of_create(op, node, place, kind)
   proof step_is_right((old self).books(), @graph, @latest, Reliance.of_create(place), step, own)
+  proof step_keeps_lines(
+    (old self).books(),
+    @graph,
+    @latest,
+    @pending,
+    Reliance.of_create(place),
+    step,
+  )
   @history = proof_only(@history.after(step))
 }
 
@@ -159,6 +168,14 @@ pub fn Live.rename(edit self, from: Str, to: Str) fails Problem {
     step,
     own,
   )
+  proof step_keeps_lines(
+    (old self).books(),
+    @graph,
+    @latest,
+    @pending,
+    Reliance.of_move(node, place, occupant),
+    step,
+  )
   @history = proof_only(@history.after(step))
 }
 
@@ -190,6 +207,14 @@ pub fn Live.remove(edit self, path: Str) fails Problem {
 
   spec step = Step.of_removal(op, node, vacated)
   proof step_is_right((old self).books(), @graph, @latest, Reliance.of_removal(node), step, own)
+  proof step_keeps_lines(
+    (old self).books(),
+    @graph,
+    @latest,
+    @pending,
+    Reliance.of_removal(node),
+    step,
+  )
   @history = proof_only(@history.after(step))
 }
 
@@ -253,6 +278,7 @@ pub fn Live.resize(edit self, disk: Disk, path: Str, size: Size) fails Problem {
 // page that's touched goes in a new one.
 fn Live.put(edit self, disk: Disk, facts: Facts, path: Str, offset: Size, bytes: [u8])
     fails Problem {
+  proved require facts.verb.is_write()
   claim if fails and not fails :damaged { identical(self, old self) }
   claim if succeeds { @has_written(old self, facts.node) }
 
@@ -293,7 +319,7 @@ fn Live.change_contents(
   patches: [u8] = [],
   reuses: [Need] = [],
 ) -> ignorable OpId fails Problem {
-  proved require are_reuses(reuses)
+  proved require call.verb.is_write() and are_reuses(reuses)
   claim if fails { identical(self, old self) }
   claim if succeeds { @has_written(old self, call.node) }
 
@@ -319,6 +345,14 @@ fn Live.change_contents(
 
   spec step = Step.of_write(op, call.node)
   proof step_is_right((old self).books(), @graph, @latest, Reliance.of_write(call.node), step, own)
+  proof step_keeps_lines(
+    (old self).books(),
+    @graph,
+    @latest,
+    @pending,
+    Reliance.of_write(call.node),
+    step,
+  )
   @history = proof_only(@history.after(step))
   op
 }
@@ -336,6 +370,11 @@ inline fn Live.add(
   claim result == old @graph.next_id
     and @graph.has_added(old @graph)
     and @graph.needs.get(result) == some(old needs)
+  claim every id: OpId {
+    @pending.is_write(id)
+      == if id == result { (old facts.verb).is_write() } else { (old @pending).is_write(id) }
+  }
+
   claim identical(self, Live {
     ..old self,
     graph: @graph,
@@ -364,8 +403,23 @@ inline fn Live.add(
   op
 }
 
+pub spec fn Live.is_pending_write(self, node: Index, id: OpId) -> Bool {
+  @history.has(:bytes(node), id) and @pending.is_write(id)
+}
+
+// The file's pending writes are gone, and no other operation has come or gone.
+pub spec fn Live.has_dropped(self, before: Live, node: Index) -> Bool {
+  @graph.next_id == before.graph.next_id and every id: OpId {
+    @pending.ops.has(id) == (before.pending.ops.has(id) and not before.is_pending_write(node, id))
+  }
+}
+
 // Drops a file's pending writes, and returns how many there were.
 pub fn Live.discard(edit self, path: Str) -> Size fails Problem {
+  claim if fails { identical(self, old self) }
+  claim if succeeds { @has_dropped(old self, (old @tree).find(path)) }
+  claim if succeeds { result == old @pending.ops.size - @pending.ops.size }
+
   node = @tree.find(path)
   file = @tree.contents(node)
   (ops, create) = @pending_writes(node)
@@ -376,12 +430,7 @@ pub fn Live.discard(edit self, path: Str) -> Size fails Problem {
 
   @space.undo(ops, undo, @graph, edit @pending)
   @drop_writes(node, ops, create)
-  for run in undo.borrowed.chunks_by(it => (it.lender, it.next)) {
-    borrower = run[0].next else continue
-    @graph.add_need(borrower, Need { on: run[0].lender, reason: :reused_blocks })
-    @space.note_need(borrower, run[0].lender)
-  }
-
+  @pass_on_needs(undo.borrowed)
   @reclaim(undo.reclaimed)
   if not @logged_tails.has(node) { end.tail.clear() }  // A compaction has put it in its block.
   @tree.restore(node, end.size, undo.pages, take end.tail)
@@ -390,10 +439,27 @@ pub fn Live.discard(edit self, path: Str) -> Size fails Problem {
   ops.size
 }
 
+spec fn Live.are_unsaved(self, node: Index, writes: [OpId], create: OpId?) -> Bool {
+  every id: OpId {
+    writes.has(id) == @is_pending_write(node, id)
+      and (create == id) == (@history.is_unsaved(@graph, node, id) and not @pending.is_write(id))
+  }
+}
+
 // Returns a file's pending writes from the oldest, and its create if that's pending too.
 fn Live.pending_writes(self, node: Index) -> (List<OpId>, OpId?) {
+  claim @are_unsaved(node, result.0, result.1)
+
   var writes = List<OpId>(), next = @latest.last_write(node)
   while next is some(id) and @pending.ops.get(id) is some(op) {
+    invariant next is not some(at) or @history.has(:bytes(node), at)
+    invariant every write in writes { @is_pending_write(node, write) }
+    invariant every other: OpId {
+      if @history.is_unsaved(@graph, node, other) {
+        writes.has(other) or is_reached(@graph, other, next)
+      }
+    }
+
     if not op.facts.verb.is_write() { return (writes.reversed(), id) }
     writes.push(id)
     next = @graph.previous_write(id)
@@ -403,7 +469,20 @@ fn Live.pending_writes(self, node: Index) -> (List<OpId>, OpId?) {
 }
 
 fn Live.drop_writes(edit self, node: Index, ops: [OpId], create: OpId?) {
-  for id in ops {
+  proved require @are_unsaved(node, ops, create)
+  claim @has_dropped(old self, node) and @pending.ops.size == old @pending.ops.size - ops.size
+
+  for at, id in ops {
+    invariant @graph.is_left_of(old @graph, ops[..at])
+      and @pending.ops.size == old @pending.ops.size - at
+    invariant every other: OpId {
+      if ops[..at].has(other) {
+        not @pending.ops.has(other)
+      } else {
+        identical(@pending.ops.get(other), (old @pending.ops).get(other))
+      }
+    }
+
     op = @pending.remove(id)
     @graph.remove(id)
     @cache.drop(id, @pending.blocks_of(op))
@@ -412,11 +491,33 @@ fn Live.drop_writes(edit self, node: Index, ops: [OpId], create: OpId?) {
   @latest.rewind(node, create)
   @pending.tidy()
   @graph.tidy()
+  prove every id: OpId {
+    if ops.has(id) {
+      not @graph.needs.has(id)
+    } else {
+      @graph.needs.has(id) == (old @graph).needs.has(id)
+        and @graph.previous_write(id) == (old @graph).previous_write(id)
+        and @pending.is_write(id) == (old @pending).is_write(id)
+    }
+  }
+}
+
+// Whoever took a borrowed block from the dropped writes now needs its lender.
+fn Live.pass_on_needs(edit self, borrowed: [Borrowed]) {
+  claim identical(@pending, old @pending) and @graph.next_id == old @graph.next_id
+
+  for run in borrowed.chunks_by(it => (it.lender, it.next)) {
+    borrower = run[0].next else continue
+    @graph.add_need(borrower, Need { on: run[0].lender, reason: :reused_blocks })
+    @space.note_need(borrower, run[0].lender)
+  }
 }
 
 // Puts unused blocks in the place of these, from the operations that took them on. None has been
 // written yet, since what freed it was never saved.
 fn Live.reclaim(edit self, taken: [(OpId, Block)]) {
+  claim @pending.has_same_ops(old @pending) and identical(@graph, old @graph)
+
   (first, _) = taken.first() else return
   var moves = Moves(), unused = List<Block>()
   @space.take_unused(taken.size, edit unused)

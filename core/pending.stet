@@ -123,6 +123,17 @@ pub inline fn Pending.push(
   @ops.push(id, op)
 }
 
+pub spec fn Pending.is_write(self, id: OpId) -> Bool {
+  @ops.get(id) is some(op) and op.facts.verb is :append | :write | :resize
+}
+
+// The same operations are pending, and each is of the same kind.
+pub spec fn Pending.has_same_ops(self, before: Pending) -> Bool {
+  @ops.size == before.ops.size and every id: OpId {
+    @ops.has(id) == before.ops.has(id) and @is_write(id) == before.is_write(id)
+  }
+}
+
 pub fn Pending.facts(self, id: OpId) -> edit Facts { @ops.at(id).facts }
 
 // The parts of an operation. One that has been removed keeps them until the list is tidied. A page
@@ -182,7 +193,7 @@ pub fn Pending.first_patches(self, op: Op, page_count: Size) -> [u8] {
 
 // Drops an operation's lowest pages, which are being written ahead.
 pub fn Pending.drop_first_pages(edit self, id: OpId, count: u32) {
-  claim every other: OpId { @ops.has(other) == (old @ops).has(other) }
+  claim @has_same_ops(old self)
 
   patches_size = @first_patches(@ops.at(id), count).size
   edit op = @ops.at(id)
@@ -199,6 +210,8 @@ pub fn Pending.drop_first_pages(edit self, id: OpId, count: u32) {
 // Moves blocks in each operation from `first` on, and visits the writes that placed any, as they
 // were. A record's size depends on its blocks, so all their bytes are laid out again.
 pub fn Pending.move_blocks(edit self, first: OpId, moves: Moves, visit: fn(OpId, Index, Write)) {
+  claim @has_same_ops(old self)
+
   start = @ops.at(first).at
   var bytes = List<u8>()
   for id in @ops.keys_from(first) {
@@ -241,7 +254,7 @@ pub inline fn Pending.remove(edit self, id: OpId) -> Op {
 // Call this after a batch of removals. It drops what they left at the end of the lists, and the
 // rest once that's more than is in use.
 pub fn Pending.tidy(edit self) {
-  claim every id: OpId { @ops.has(id) == (old @ops).has(id) }
+  claim @has_same_ops(old self)
 
   @ops.tidy()
   var byte_count: Size = 0, block_count: Size = 0
@@ -256,7 +269,7 @@ pub fn Pending.tidy(edit self) {
 
 // Returns how many bytes and blocks are left.
 fn Pending.close_gaps(edit self) -> (Size, Size) {
-  claim every id: OpId { @ops.has(id) == (old @ops).has(id) }
+  claim @has_same_ops(old self)
 
   var at: Size = 0, blocks_at: Size = 0
   for id in @ops.keys() {

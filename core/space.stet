@@ -109,15 +109,16 @@ pub fn Space.take_blocks(
     and (old needs).is_prefix_of(needs)
   claim (old self).accounts_for(old pending, blocks[old blocks.size..], needs[old needs.size..])
   claim if count <= old @recycled.size + old @block_count - old @untouched { needs == old needs }
-  claim every id: OpId { pending.ops.has(id) == (old pending.ops).has(id) }
+  claim pending.has_same_ops(old pending)
 
   end = blocks.size + count
   blocks.reserve(count)
   @take_unused(min(count, @unused_blocks()), edit blocks)
   @free_blocks -= end - blocks.size
   while blocks.size < end {
+    invariant pending.has_same_ops(old pending)
     invariant every id: OpId {
-      pending.ops.has(id) == (old pending.ops).has(id) and every block: Block {
+      every block: Block {
         pending.has_freed(id, block) == (old pending).has_freed(id, block)
       }
     }
@@ -161,7 +162,7 @@ pub fn Space.take_name_room(
     need.reason is :reused_name_room and holds_name_room(old pending, need.on)
   }
 
-  claim every id: OpId { pending.ops.has(id) == (old pending.ops).has(id) }
+  claim pending.has_same_ops(old pending)
 
   @free_name_room -= size
   var missing = size - @unused_name_room
@@ -173,9 +174,9 @@ pub fn Space.take_name_room(
       size > old @unused_name_room
     }
 
+    invariant pending.has_same_ops(old pending)
     invariant every id: OpId {
-      pending.ops.has(id) == (old pending.ops).has(id)
-        and (not holds_name_room(pending, id) or holds_name_room(old pending, id))
+      not holds_name_room(pending, id) or holds_name_room(old pending, id)
     }
 
     id = @holders.cheapest(:name_room, graph, pending)
@@ -196,6 +197,8 @@ pub fn Space.note_written_ahead(edit self, id: OpId) { @holders.note_written_ahe
 
 // Call this just before a file's writes are dropped.
 pub fn Space.undo(edit self, ops: [OpId], undo: Undo, graph: Graph, edit pending: Pending) {
+  claim pending.has_same_ops(old pending)
+
   for id in ops {
     op = pending.ops.at(id)
     @free_blocks -= op.facts.held_blocks
