@@ -142,3 +142,26 @@ test "a count falls to 0 when the pages behind it are saved, however far back th
   scene.update()
   expect scene.backlog.pages_behind(scene.last_op()) == 0
 }
+
+test "a count that rises after a discard is passed on, even when recounts are rationed" {
+  var scene = Scene.new(3)
+  for path in ["/upload", "/wal", "/tmp"] { scene.live.create(path, :file) }
+  scene.live.resize(scene.store.disk, "/tmp", 1)
+  scene.live.resize(scene.store.disk, "/upload", 2 * block_size)
+  scene.live.rename("/upload", "/wal")
+  scene.live.rename("/wal", "/upload")
+  scene.live.create("/wal", :file)
+
+  // The log depends on the upload for its name, but only on the cut by way of /tmp.
+  scene.live.resize(scene.store.disk, "/upload", 0)
+  scene.live.write(scene.store.disk, "/tmp", 0, "t")
+  scene.live.resize(scene.store.disk, "/tmp", block_size + 1)
+  for _ in 0..2 { scene.live.append(scene.store.disk, "/wal", "w") }
+  scene.update()
+  expect scene.backlog.pages_behind(scene.last_op()) == 2
+
+  scene.discard("/tmp")
+  scene.backlog.spare_recounts = 0
+  scene.update()
+  expect scene.backlog.pages_behind(scene.last_op()) == 3
+}

@@ -230,3 +230,34 @@ test "a block that went to another file and back survives a discard of each" {
   for path in ["/wal", "/db"] { expect volume.discard(path) == 2 }
   expect volume.read("/db") == pages(4, "d") and volume.free_blocks() == 0
 }
+
+test "a saved tail comes back after a compaction, and after a page was written ahead over it" {
+  var volume = Volume.format(64, log_blocks: 1)
+  add(edit volume, "/wal", "synced")
+  volume.sync("/wal")
+  volume.append("/wal", pages(3))
+  if each(true, false) { expect volume.write_back(1).pages_ahead == 1 }
+  volume.create("/other")
+  is_compacted = each(true, false)
+  if is_compacted { expect volume.sync("/other").method == :compaction }
+
+  expect volume.discard("/wal") == 1
+  expect volume.read("/wal") == "synced"
+  expect volume.checkpoint().writes == if is_compacted { 2 } else { 3 }
+  volume.resize("/wal", 8)
+  volume.sync("/wal")
+  expect restarted(volume).read("/wal") == concat(["synced", [0, 0]])
+}
+
+test "discards leave nothing in memory when they borrow and lend blocks" {
+  tasks.isolated(limits: tasks.Limits { memory: 400_000 }, () => {
+    var volume = nearly_full(spare_blocks: 0)
+    volume.resize("/db", 3 * block_size)
+    for _ in 0..30_000 {
+      volume.append("/wal", "w")
+      volume.resize("/wal", 0)
+      volume.append("/old", "o")
+      expect volume.discard("/wal") + volume.discard("/old") == 3
+    }
+  })
+}
