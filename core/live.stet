@@ -475,13 +475,6 @@ fn Live.drop_writes(edit self, node: Index, ops: [OpId], create: OpId?) {
   for at, id in ops {
     invariant @graph.is_left_of(old @graph, ops[..at])
       and @pending.ops.size == old @pending.ops.size - at
-    invariant every other: OpId {
-      if ops[..at].has(other) {
-        not @pending.ops.has(other)
-      } else {
-        identical(@pending.ops.get(other), (old @pending.ops).get(other))
-      }
-    }
 
     op = @pending.remove(id)
     @graph.remove(id)

@@ -116,7 +116,6 @@ pub fn Space.take_blocks(
   @take_unused(min(count, @unused_blocks()), edit blocks)
   @free_blocks -= end - blocks.size
   while blocks.size < end {
-    invariant pending.has_same_ops(old pending)
     invariant every id: OpId {
       every block: Block {
         pending.has_freed(id, block) == (old pending).has_freed(id, block)
