@@ -39,6 +39,7 @@ These are Volume's, and justsync.stet describes each. They fail with a `Problem`
 |-|-|
 | Start | `format(block_count, log_blocks, name_blocks)`, where the last two are optional, or `mount(disk)` |
 | Change things, in memory | `make_folder`, `create`, `append`, `write`, `resize`, `rename`, `remove` |
+| Drop a file's unsaved writes | `discard(path)` |
 | Read | `read`, `file_size`, `kind`, `list` |
 | Save | `sync(path)` for a file or a folder, or `checkpoint()` for everything. Both return a `Report` |
 | Save a little at a time | `write_back(budget)`, which returns one too, and `least_budget()` |
@@ -82,6 +83,14 @@ fn limit_backlog(edit volume: Volume) {
 - **It writes pages ahead** with what's left: the whole pages of the oldest operation that's still pending, lowest first, even those that a later one replaces. They leave memory and aren't written again unless they change. A crash shows none of them until the operation is saved. The report's `pages_ahead` counts them, and its `writes` includes them.
 - **It fails with `:budget_too_small`** if something is pending and it can do neither. `least_budget()` is the smallest budget that would do. That's usually 1, but when the log is full it can be a whole compaction, which writes the table of all that's saved.
 
+## Discarding unsaved writes
+`discard(path)` drops all of a file's pending appends, writes and resizes, and returns how many there were. Use it to abort a transaction, or before you remove a canceled upload. It writes nothing.
+
+- **The file goes back to what was last saved,** or is empty if nothing was. That may have been by a step, a checkpoint or another file's sync, so it can be newer than your own last sync. Pages that were only written ahead don't count.
+- **Its create and renames stay pending,** so it keeps its path. A file that it replaced doesn't come back.
+- **It isn't an operation.** Those that it drops leave memory, `pending_count()` and `pending_bytes()`, and their numbers aren't given out again. `free_blocks()` counts the file at its restored size.
+- **It can fail as `resize` does.** Once unused space has run out, other files' pending writes may take blocks that this one cut off or overwrote. A discard moves those writes to unused blocks, counting any that it frees itself, and fails with `:volume_full` if there are too few. Blocks that a pending operation freed aren't unused until it's saved, so to make room, remove a file and sync its folder.
+
 ## Whose space is reused
 Unused space goes first. After that, blocks and room for names come from the pending operation with the fewest pages behind it, and then from the oldest. If only costly space is left, it's used.
 
@@ -95,9 +104,10 @@ The count is an estimate. It's never less than the whole pages that any one file
 - **Very many dependents.** If syncs or steps keep lowering the counts of thousands of operations, small drops aren't passed on, so some pages that have been written still count. An operation that directly needs more than 64 others can lag in the same way, and so can those that depend on it.
 
 ## Known limits
-- What's pending has no limit of its own. It stays in memory until a sync, a step or a checkpoint saves it, even for a file that's been removed. Ten thousand temporary files of 64 KiB took 655 MB on a volume of 16 MiB, or 13 MB with steps that kept the backlog to 4 MiB.
+- What's pending has no limit of its own. It stays in memory until a sync, a step or a checkpoint saves it or it's discarded, even for a file that's been removed. Ten thousand temporary files of 64 KiB took 655 MB on a volume of 16 MiB, or 13 MB with steps that kept the backlog to 4 MiB.
 - The choice of space counts pages and not rounds, and a tie goes to the oldest. Make, write and remove 1,000 temporary files through one spare block, and then remove a saved file. A one-byte append takes the last temporary file's block, and its sync takes 1,061 writes where 2 would do. The remedy is to take steps, so that such a line of operations never builds up.
 - A sync's comparison with a checkpoint is exact. A quick lower bound usually settles it, and otherwise the sync plans a checkpoint of all that's pending. That can happen on every sync when unused blocks have run out, the table is small, and one page is rewritten many times through two or more spare blocks: up to 120 ms each, beside a million pending operations.
+- A discard that has to move another file's write goes through every operation since that write. That took 60 ms for a million.
 
 ## Speed
 From bench/main.stet, on one core, with a write of 1 GiB pending throughout. The times include the simulated disk.
@@ -114,11 +124,13 @@ bench/reuse.stet reuses space beside a million pending operations. The first cho
 
 bench/steps.stet takes steps of 64 until nothing is pending. Partway through a write of 1 GiB, or beside a million pending overwrites, they average 0.4 ms or less. One that saves tens of thousands of small operations takes 20 to 40 ms. The slowest of all took 0.2 s: as a sync does, a step sometimes compacts a large table, or gives back the memory of half the backlog.
 
+bench/discard.stet discards beside a million pending operations. Appending 16 pages and discarding them takes 5 µs, or 50 µs if they reuse blocks. Dropping a million appends at once takes 0.15 s.
+
 ## What's proved
 These hold for calls that return. The code isn't proved to finish, or to accept a call that it should. Each line says where its proof stops.
 
 **What a sync saves**
-- An operation depends on every pending one that changed something it relies on, as the table above says. It depends directly on no other, except to reuse space. The same goes for a sync. core/things.stet has those rules as claims state them. Finding the file or folder that a path names is only tested.
+- When it's made, an operation depends on every pending one that changed something it relies on, as the table above says. It depends directly on no other, except to reuse space. The same goes for a sync. core/things.stet has those rules as claims state them. Finding the file or folder that a path names is only tested.
 - A block that's handed out was counted as unused, or comes with a need for the operation that freed it. There's no such need, for blocks or for room for names, while there's enough that's unused. Counting what's unused, choosing among operations, and passing those needs on to the new operation, are only tested.
 - A sync reports exactly the pending operations that it depends on, directly or indirectly, or all of them if it's a checkpoint. Its plan has each just once. Afterward those are no longer pending, and all the others still are. So nothing is left pending that wrote the file, named it, or made or moved a folder above it.
 - Each cause that the search finds is a recorded dependency. Putting causes in the report is only tested.
@@ -130,6 +142,10 @@ These hold for calls that return. The code isn't proved to finish, or to accept 
 - A step reports operations in order, round after round, and leaves none pending that's older than one of them. Afterward those are no longer pending, and all the others still are.
 - If something is pending, a step that succeeds reports a saved operation or a page written ahead. One that fails changes nothing, unless the power has failed. That it accepts `least_budget()` or more, and saves as many as fit, are only tested.
 - An operation's pages are only written ahead once all that it's recorded as needing has been saved, including whatever freed their blocks. That they have the right bytes is only tested.
+
+**What a discard drops**
+- It drops exactly the file's pending appends, writes and resizes, and returns how many. All the other operations are still pending, and the next number to be given out stays the same. What's proved of syncs and steps holds afterward too. What the files then read, and that the remaining operations still have the right dependencies, are only tested.
+- It leaves the disk as it was, and a refused one changes nothing.
 
 **How it's written**
 - A commit goes in the log only after its pages have been flushed, and never over an earlier commit. A new table goes in the slot that isn't in use, and the header is only written once that table and the round's pages have been flushed. After every call, a mount included, the disk has no unflushed writes unless it has lost power.
@@ -158,4 +174,5 @@ A bug that broke one of these would panic.
 - A sync of writes to single pages stays quick when another file's pending overwrites have taken every unused block. The known limits have a case that doesn't.
 - A sync saves no one else's bytes for space that the removal of a saved file could give it. The choice of space agrees with the model's, no count hides a large write, and choosing stays quick beside a million pending operations.
 - A step writes just what its report says, and saves the same run as the plain version, which plans every one. `least_budget()` and `pending_bytes()` are exact, and steps of the least budget end with nothing pending, on full volumes too. Steps stay quick in the loads above.
+- After a discard, the file reads as it was last saved, every other file reads as before, and no crash shows a dropped write. Discards are among the random calls above, including runs where a few files keep taking each other's blocks. They give their memory back, and stay quick in the loads above.
 - The counts of writes above, that no sync writes more than a checkpoint would, and that none fails for lack of space.

@@ -34,7 +34,7 @@ pub type Live {
   // index is reused, the new file's first write takes it out.
   cut_short: Map<Index, OpId> = Map(),
 
-  // Files that may have a tail that's in the log.
+  // Files that may have a tail that's in the log. Any other file's saved tail is in its block.
   logged_tails: Set<Index>,
   pub readonly history: ProofOnly<History> = proof_only(History {}),
 }
@@ -506,7 +506,7 @@ fn Live.pass_on_needs(edit self, borrowed: [Borrowed]) {
   }
 }
 
-// Puts unused blocks in the place of these, from the operations that took them on. None has been
+// Moves other files out of these blocks, given the operation that first took each. None has been
 // written yet, since what freed it was never saved.
 fn Live.reclaim(edit self, taken: [(OpId, Block)]) {
   claim @pending.has_same_ops(old @pending) and identical(@graph, old @graph)
