@@ -127,31 +127,37 @@ bench/steps.stet takes steps of 64 until nothing is pending. Partway through a w
 bench/discard.stet discards beside a million pending operations. Appending 16 pages and discarding them takes 5 µs, or 50 µs if they reuse blocks. Dropping a million appends at once takes 0.15 s.
 
 ## What's proved
+The proofs cover which operations are saved and in what order, and some parts of writing them. **That a file has the right bytes, when it's read or after a crash, is only tested.** So is finding the file or folder that a path names.
+
 These hold for calls that return. The code isn't proved to finish, or to accept a call that it should. Each line says where its proof stops.
 
 **What a sync saves**
-- When it's made, an operation depends on every pending one that changed something it relies on, as the table above says. It depends directly on no other, except to reuse space. The same goes for a sync. core/things.stet has those rules as claims state them. Finding the file or folder that a path names is only tested.
-- A block that's handed out was counted as unused, or comes with a need for the operation that freed it. There's no such need, for blocks or for room for names, while there's enough that's unused. Counting what's unused, choosing among operations, and passing those needs on to the new operation, are only tested.
-- A sync reports exactly the pending operations that it depends on, directly or indirectly, or all of them if it's a checkpoint. Its plan has each just once. Afterward those are no longer pending, and all the others still are. So nothing is left pending that wrote the file, named it, or made or moved a folder above it.
-- Each cause that the search finds is a recorded dependency. Putting causes in the report is only tested.
-- An operation's round is no earlier than that of anything pending that it needs, and is later if it reuses that one's blocks. It's only before the last round if another operation needs it to be. A round's pages are only written once all that's recorded as freeing their blocks has been saved.
-- A sync is only a checkpoint if the plan counts fewer writes for that. That the counts are true is only tested.
-- The rounds of a plan hold at most one new table between them, however often they fill the log.
+- When it's made, an operation depends on every pending one that changed something it relies on, as the table in "What a sync pulls in" says. It depends directly on no other, except to reuse space. The same goes for a sync. The exact rules are in core/things.stet.
+- Each block that a write is given was counted as unused, or comes with a dependency on the operation that freed it. No such dependency is made, for blocks or for room for names, while enough is unused. Counting what's unused, choosing whose space to reuse, and recording that dependency on the new operation, are only tested.
+- A sync reports exactly the pending operations that it depends on, directly or indirectly, or all of them if it's a checkpoint. It plans to save each just once. Afterward those are no longer pending, and all the others still are. So nothing is left pending that wrote the file, named it, or made or moved a folder above it.
+- Each reason that's found for pulling an operation in is a recorded dependency. That the report shows the right reasons and round numbers is only tested.
+- No operation is saved in an earlier round than one that it depends on. If it's recorded as reusing that one's blocks, it goes in a later round, and its pages aren't written until that one is saved. An operation only goes before the last round if another needs it to.
+- A sync is only a checkpoint if it counts fewer writes for that. That the counts are true is only tested.
+- A sync's plan keeps at most one new table in memory, however often its rounds fill the log.
 
 **What a step saves**
 - A step reports operations in order, round after round, and leaves none pending that's older than one of them. Afterward those are no longer pending, and all the others still are.
 - If something is pending, a step that succeeds reports a saved operation or a page written ahead. One that fails changes nothing, unless the power has failed. That it accepts `least_budget()` or more, and saves as many as fit, are only tested.
-- An operation's pages are only written ahead once all that it's recorded as needing has been saved, including whatever freed their blocks. That they have the right bytes is only tested.
+- An operation's pages are only written ahead once all that it's recorded as needing has been saved, including whatever freed their blocks.
 
 **What a discard drops**
-- It drops exactly the file's pending appends, writes and resizes, and returns how many. All the other operations are still pending, and the next number to be given out stays the same. What's proved of syncs and steps holds afterward too. What the files then read, and that the remaining operations still have the right dependencies, are only tested.
+- It drops exactly the file's pending appends, writes and resizes, and returns how many. All the other operations are still pending, and the next number to be given out stays the same.
 - It leaves the disk as it was, and a refused one changes nothing.
+- Later syncs and steps keep to the dependencies that it leaves. That those are the right ones is only tested. So are restoring the file, giving its blocks back, and moving other files' writes out of them.
 
 **How it's written**
-- A commit goes in the log only after its pages have been flushed, and never over an earlier commit. A new table goes in the slot that isn't in use, and the header is only written once that table and the round's pages have been flushed. After every call, a mount included, the disk has no unflushed writes unless it has lost power.
+- A commit goes in the log only after the pages gathered for it have been flushed. A new table goes in the slot that isn't in use, and the header is only written once that table and those pages have been flushed. Gathering all the right pages, and putting each in its block, are only tested.
+- A commit goes after the log's known end, so it overwrites no earlier one. That a mount finds the true end is only tested.
+- After every call, a mount included, the disk has no unflushed writes unless it has lost power.
 - What's read from a record's bytes is the record that was written, and merging two writes at a file's end doesn't change what they do. Gathering a round's records, and framing them in the log, are only tested.
-- A patch makes the new page of the old one. Each page that a write touches gets the bytes written, and around them what the file had, whether or not a patch is kept. That's given that no two of those pages share a block, which is only tested. So is finding the right earlier version when a replaced page has to be made again.
-- A compaction's table has one entry for each file and folder that the last table and the records leave, with the folder, name, size and blocks that they leave it, and no other. Each tail that they leave is among those to write. That's given that no id is used for two nodes, which is only tested. So are giving it the right records, its checksum, and putting folders before what's in them. That a checkpoint's table has the whole tree is only tested.
+- Each page that's made for a write has the bytes written, and around them what the file had. That's given that no two of those pages share a block, which is only tested. A small append that stays within the file's last page makes no page, so it's only tested too.
+- If only the changes to a page are kept, applying them to its earlier version gives the page back. Finding that version is only tested.
+- A compaction's table has one entry for each file and folder that the last table and the records leave, with the folder, name, size and blocks that they leave it, and no other. Any bytes at a file's end that were only in the log are listed to be written to their block. That's given that no id is used for two nodes, which is only tested. So are giving it the right records, its checksum, and putting folders before what's in them. That a checkpoint's table has the whole tree is only tested.
 
 **Other rules**
 - If a list of commits replays successfully, replaying it again succeeds and changes nothing. Commits are numbered, and one that's already included is passed over. Reading them from the disk, and what the first replay does, are only tested.
