@@ -43,3 +43,58 @@ These are all documented, but could hurt a user.
 - **So does keeping a backup.** Move a synced /config to /config.bak and an unsynced /new to /config, and sync the folder. A crash finds /config empty.
 - **Some damage is silent.** With one bit flipped in the last commit, a mount drops a synced append. With one flipped in a data block, `read` returns the wrong byte.
 - **A one-byte sync can take 1,061 writes where 2 would do,** just as the known limits describe.
+
+## 2027-01-08, at df1f96b
+A second review of the same code, which looked where the first didn't. The first one's bugs are still open.
+
+### What I tried
+- Larger random runs against a model of my own: 700 runs with 300,000 saves, on up to 3,000 data blocks with logs of up to 16,300. They had thousands of files and pending operations, names of 6 KB and writes of 1 MB, with discards, torn power cuts and remounts. No read, count or mount was wrong, no sync wrote more than a checkpoint would, and nothing panicked.
+- The ticket's promise to programs that never discard, against 4be507e. 250 such runs got the same reports and refusals from both, and four benchmarks got the same writes in about the same time.
+- 16 kinds of transaction, each timed beside 15 kinds of backlog, on three sizes of volume.
+- Files that don't end at a page's end, and README.md's first example from a project of its own.
+
+### Bugs
+None of these loses data or gives wrong bytes.
+
+**1. Steps past a canceled upload take time that grows with the square of its size.** On `format(4_000_000)`:
+1. Create /upload, and resize it to 4 GiB.
+2. Create 100 other files, and append 3,000 bytes to each.
+3. Remove /upload.
+4. Call `write_back(max(budget, least_budget()))` until nothing is pending.
+
+It should be about as quick as without the removal, since it takes the same number of steps and writes. README.md gives 0.4 ms or less for a step of 64 partway through a write of 1 GiB.
+
+| Upload | Budget | Steps | Kept | Removed |
+|-|-:|-:|-:|-:|
+| 1 GiB | 64 | 4,098 | 0.04 s | 5 s |
+| 1 GiB | 8 | 32,779 | 0.06 s | 38 s |
+| 4 GiB | 64 | 16,386 | 0.15 s | 80 s |
+
+The first row is as slow if /upload is filled by one append, and then removed, cut to 0 or replaced by a rename. Unlike the first review's bug 2, it needs no discard or sync, and only 203 operations.
+
+**2. A small overwrite in a file's last, partial page keeps all of that page in memory, each time.** On `format(2_000_000)`, give /f 4,000 bytes and sync it. Then write an 8-digit counter at offset 3,900, a million times.
+
+It should take about 290 MB, as it does if /f has 4,096 bytes. NOTES.md says that an operation which "changes little of a page that's still pending" keeps only what changed.
+
+It took 4,050 MB, while `pending_bytes()` was 8 MB. With a file of 1,003,000 bytes, and the counter 100 from its end, it took 3,640 MB.
+
+**3. A volume that once had many files stays slow after they've gone.** On `format(1_000_000)`:
+1. Create a million empty files, and remove them all.
+2. Create /db, resize it to 8 pages, and checkpoint. It's now the only file, and nothing is pending.
+3. 2,000 times, write 8 bytes at each of the offsets 0, 32, 64 and so on to 31,968, and sync /db.
+
+It should take 2.4 s, as it does if the same disk is mounted again after step 2. Either way, each sync is a checkpoint of 10 writes.
+
+It took 198 s, or 0.1 s for each sync.
+
+**4. Syncing a busy folder takes a third of a second each time, beside someone else's temporary files.** On `format(65536)`:
+1. Make /tmp and /spool, and checkpoint.
+2. 300,000 times, create a file in /tmp, append a page to it and remove it.
+3. 500 times, create and remove /spool/lock-for-job-number-K for each K below 300, and sync /spool.
+
+It should take under a second. The syncs are short commits of about 3 writes, and with 100 names in place of 300 they take 0.2 s in all.
+
+They took 166 s. README.md's known limits have a wait like this, but only when "one page is rewritten many times", and of up to 120 ms. Here no page is rewritten, and the folder's files have no bytes.
+
+### For the owner to decide
+- **A sync can take 960 writes where 7 would do, or save someone else's upload, because a file doesn't end at a page's end.** On `format(65536)`, checkpoint /db with 8,000 bytes, and then resize a new /upload to 3,000 pages. A thousand times, write 8 bytes at offset 7,900 and 8 at offset 0. Syncing /db takes 960 writes. If /upload has 500 pages, it's a checkpoint of 504 that saves the upload too. If /db has 8,192 bytes, it's a short commit of 7 both times. README.md says that the last, partial page travels in its record, but not what that can cost, and SPEC.md asks for compact records.
