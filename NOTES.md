@@ -1,8 +1,5 @@
 # Notes
 
-## Open questions
-- **Should a discard use space that's only been freed in memory?** If another file's pending write has taken a block that my file needs back, that write moves to an unused block. With too few of those, the discard fails with `:volume_full`, even if `free_blocks()` is large because of pending removals. Syncing those lets it through. Using their space at once would make the other file's sync save more, and can't be done for a removal that's newer than its write without breaking rule 9 or 10.
-
 ## Rules that must always hold
 1. After a crash, a file that I synced has the bytes that I synced, at the path where I synced it. A later change to it, or to a folder above it, wins once it's saved, whether by another sync, a step or a checkpoint.
 2. A short commit saves exactly the pending operations that my file depends on, directly or indirectly. Everything else stays in memory.
@@ -17,6 +14,7 @@
 11. A crash shows no page that was written ahead until its operation is saved, and nothing writes that page again unless it has changed.
 12. After a discard, my file reads exactly as it was last saved, and every other file reads as before.
 13. A discard writes nothing, and no dropped operation is ever saved or reported afterward.
+14. Following README.md after a refused discard never loses the bytes that the file last saved.
 
 ## Other rules
 - Nothing is saved in the background. Each pending operation keeps its bytes in memory until it's saved or discarded, or they're written ahead, even if they've since been overwritten. If it changes little of a page that's still pending, it keeps only what changed.
@@ -26,6 +24,7 @@
 - A file that was never synced can be found empty after a crash, if another sync needed its name but not its bytes.
 - Paths begin with `/`. Spare slashes are ignored, `.` and `..` are refused, and names are compared byte for byte.
 - Whose space is reused is settled by the call that needs the space, and not by the sync. Space that's freed in between doesn't change it.
+- A discard doesn't use space that's only been freed in memory, so it can be refused while `free_blocks()` is large.
 - A discard gives each block back to where its file got it. If another file's write has taken it since, that write now depends on the operation that my file got it from, if that's still pending.
 - A rename that replaced a file no longer needs the writes that were discarded. Saving it puts the file there as it was last saved, which may be empty.
 - On a full volume, a file may reuse its own blocks. An interrupted sync may then leave it as one of its earlier calls did, such as cut to nothing.

@@ -89,7 +89,54 @@ fn limit_backlog(edit volume: Volume) {
 - **The file goes back to what was last saved,** or is empty if nothing was. That may have been by a step, a checkpoint or another file's sync, so it can be newer than your own last sync. Pages that were only written ahead don't count.
 - **Its create and renames stay pending,** so it keeps its path. A file that it replaced doesn't come back.
 - **It isn't an operation.** Those that it drops leave memory, `pending_count()` and `pending_bytes()`, and their numbers aren't given out again. `free_blocks()` counts the file at its restored size.
-- **It can fail as `resize` does.** Once unused space has run out, other files' pending writes may take blocks that this one cut off or overwrote. A discard moves those writes to unused blocks, counting any that it frees itself, and fails with `:volume_full` if there are too few. Blocks that a pending operation freed aren't unused until it's saved, so to make room, remove a file and sync its folder.
+- **It can fail as `resize` does.** Once unused space has run out, other files' pending writes may take blocks that this one cut off or overwrote. A discard moves those writes to unused blocks, counting any that it frees itself, and fails with `:volume_full` if there are too few. Blocks that a pending operation freed aren't unused until it's saved.
+
+### Another sync can save your transaction first
+**Even an unrelated sync on a roomy volume can save the writes that you meant to abort,** since any sync becomes a checkpoint when that's cheaper. A discard then returns 0, and the old bytes are gone. To tell beforehand, ask this just before the sync, with no other change in between:
+
+```stet
+// Whether a sync of `synced`, made now, might save a pending write to the file at `path`.
+fn might_save(volume: Volume, synced: Str, path: Str) -> Bool {
+  saved = Set.of(volume.explain(synced).pulled.map(it => it.id))
+  volume.explain(path).pulled.any(it => {
+    is_write = it.operation is :append(_, _) | :write(_, _) | :resize(_, _)
+    is_write and it.cause is not none and saved.has(it.id)
+  })
+}
+```
+
+It compares numbers, since a report has the paths that files had at the time. It errs on the safe side, by also counting other files' writes that yours depends on. A checkpoint saves every write and a step saves the oldest, so make neither while you may still want to abort.
+
+### If a discard is refused
+Don't just remove a file and sync its folder. If that file took your blocks, the sync saves the very writes that you're trying to drop. Use this, which gives up other files' unsaved writes and then their saved bytes, and only makes a sync that's safe:
+
+```stet
+// The spares are other files, whose bytes you can afford to lose.
+fn discard_making_room(edit volume: Volume, path: Str, spares: [Text]) -> Size {
+  for spare in spares {
+    if try_discard(edit volume, path) is some(count) { return count }
+    _ = try_discard(edit volume, spare)
+  }
+
+  for spare in spares {
+    if try_discard(edit volume, path) is some(count) { return count }
+    volume.resize(spare, 0)
+    if might_save(volume, spare, path) {
+      _ = try_discard(edit volume, spare)  // This takes the cut back.
+    } else {
+      volume.sync(spare)
+    }
+  }
+
+  volume.discard(path)
+}
+
+fn try_discard(edit volume: Volume, path: Str) -> Size? {
+  volume.discard(path) catch :volume_full { none }
+}
+```
+
+If it can't make room safely, it fails with `:volume_full`. Your writes are then still pending, and what your file last saved is still on the disk. You can try again with more spares, or after syncing a folder with pending removals, if `might_save` is false for that folder.
 
 ## Whose space is reused
 Unused space goes first. After that, blocks and room for names come from the pending operation with the fewest pages behind it, and then from the oldest. If only costly space is left, it's used.
@@ -181,4 +228,5 @@ A bug that broke one of these would panic.
 - A sync saves no one else's bytes for space that the removal of a saved file could give it. The choice of space agrees with the model's, no count hides a large write, and choosing stays quick beside a million pending operations.
 - A step writes just what its report says, and saves the same run as the plain version, which plans every one. `least_budget()` and `pending_bytes()` are exact, and steps of the least budget end with nothing pending, on full volumes too. Steps stay quick in the loads above.
 - After a discard, the file reads as it was last saved, every other file reads as before, and no crash shows a dropped write. Discards are among the random calls above, including runs where a few files keep taking each other's blocks. They give their memory back, and stay quick in the loads above.
+- The remedy for a refused discard, as it's written above, drops all of the file's writes or saves none of them.
 - The counts of writes above, that no sync writes more than a checkpoint would, and that none fails for lack of space.

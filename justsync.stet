@@ -106,7 +106,7 @@ pub fn Volume.resize(edit self, path: Str, size: Size) fails Problem {
 // Drops a file's pending appends, writes and resizes, and returns how many there were. The file
 // goes back to what was last saved, and keeps its path. If other files' writes have taken blocks
 // that it needs back, they move to unused ones, and it fails with :volume_full if there are too
-// few.
+// few. Any sync may save the writes first, so see README.md before you sync to make room.
 pub fn Volume.discard(edit self, path: Str) -> ignorable Size fails Problem {
   claim if fails { identical(self, old self) }
   claim identical(@store, old @store)
