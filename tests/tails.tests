@@ -1,5 +1,6 @@
 // What small writes cost in a file that doesn't end at a page's end.
 import justsync { Volume, block_size }
+import random
 
 fn restarted(volume: Volume) -> Volume { Volume.mount(volume.after_crash()) }
 
@@ -26,4 +27,52 @@ test "writes by turns at a file's end and its start take a short commit" {
   (found, last) = (restarted(volume), pairs.zero_pad(8))
   expect found.list("/") == ["db"]
   expect found.read("/db") == last + "d".repeat(7892) + last + "d".repeat(92)
+}
+
+// Makes a random mix of small changes, at places that count from the file's start or its end.
+fn change_a_little(edit volume: Volume, count: Size, seed: Int) {
+  var rng = random.new(seed)
+  kinds = List.filled_by(3, _ => rng.below(6))
+  for _ in 0..count {
+    (size, bytes) = (volume.file_size("/db"), rng.bytes(8))
+    match kinds[rng.below(3)] {
+      0 => volume.write("/db", rng.below(1000), bytes)
+      1 => volume.write("/db", size - 100, bytes)
+      2 => volume.write("/db", size - 8 - rng.below(5000), bytes)
+      3 => volume.write("/db", size - 7, bytes)
+      4 => volume.append("/db", bytes)
+      else => {
+        volume.resize("/db", size - 8)
+        volume.append("/db", bytes)
+      }
+    }
+  }
+}
+
+type Fate = kept | cut | removed | replaced
+
+fn writes_to_sync(size: Size, fate: Fate, seed: Int) -> Int {
+  var volume = with_db(size)
+  volume.checkpoint()
+  for path in ["/upload", "/new"] { volume.create(path) }
+  volume.resize("/upload", 1000 * block_size)
+  change_a_little(edit volume, 400, seed)
+  match fate {
+    :kept => {}
+    :cut => volume.resize("/db", 0)
+    :removed => {
+      volume.remove("/db")
+      volume.create("/db")
+    }
+    :replaced => volume.rename("/new", "/db")
+  }
+
+  writes = volume.sync("/db").writes
+  expect restarted(volume).read("/db") == volume.read("/db")
+  writes
+}
+
+test "small changes take about as many writes wherever the file ends" (fate: Fate, seed: Int) {
+  size = 3 * block_size - 1 - seed.floor_mod(block_size - 1)
+  expect (writes_to_sync(size, fate, seed) - writes_to_sync(3 * block_size, fate, seed)).abs() <= 2
 }
