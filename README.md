@@ -59,7 +59,7 @@ These are Volume's, and justsync.stet describes each. They fail with a `Problem`
 | Any of them, once unused space runs out | freed the blocks, or the room for names, that it reuses |
 
 The sync then saves those in one of three ways:
-- **A short commit** appends their records to a log. A file's last, partial page travels in its record, so a small append takes one write and one flush, or two of each if it fills a block.
+- **A short commit** appends their records to a log. A file's last, partial page travels in its record, so a small append takes one write and one flush, or two of each if it fills a block. A record leaves those bytes out if a later one in the commit replaces or removes the page.
 - **A compaction** takes its place when the log is full. It writes a new table of what's saved, and still leaves unrelated changes in memory.
 - **A full checkpoint** saves everything. It's used only if that writes fewer blocks.
 

@@ -56,6 +56,25 @@ fn Write.keeps_last_block(self, old_size: Size) -> Bool {
   blocks_for(old_size) == blocks_for(@size) and (@blocks.is_empty() or not @reaches_last_page())
 }
 
+// Whether a file of this size has a partial last page that the write fills, moves or cuts off.
+pub fn Write.replaces_tail(self, old_size: Size) -> Bool {
+  // Then it makes no difference what tail the file had.
+  claim every file: Contents {
+    if result and file.size == old_size {
+      file.shape().after(Placement.of(self))
+        == Shape { ..file.shape(), tail: [] }.after(Placement.of(self))
+    }
+  }
+
+  old_size % block_size != 0 and not @keeps_last_block(old_size)
+}
+
+// It places the same blocks. One that places none can only lengthen its file by its tail.
+pub fn Write.without_tail(self) -> Write {
+  size = if @blocks.is_empty() { @size - @tail.size } else { @size }
+  Write { size, first: @first, blocks: @blocks }
+}
+
 // Where the file's tail begins after the write, given where it did before. An empty one has none.
 pub fn Write.tail_start_after(self, before: Size?) -> Size? {
   claim every file: Contents {

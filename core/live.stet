@@ -149,6 +149,7 @@ pub fn Live.rename(edit self, from: Str, to: Str) fails Problem {
     size: from.size,
     vacated_folder: vacated.folder,
     replaced: occupant.map(other => @tree.node(other).id),
+    replaces_tail: occupant is some(other) and @tree.ends_within_page(other),
     held_name_room: max(-growth, 0),
   }
 
@@ -194,11 +195,12 @@ pub fn Live.remove(edit self, path: Str) fails Problem {
   node = @tree.find(path)
   vacated = Place { folder: @tree.node(node).folder, name: last_name(path) }
   record = Record { node: @tree.node(node).id, change: :remove }
+  held_name_room = entry_size + vacated.name.size
+  var facts = Facts { verb: :remove, node, vacated_folder: vacated.folder, held_name_room }
+  facts.replaces_tail = @tree.ends_within_page(node)
   var freed = List<Block>()
   @tree.remove(node, edit freed)
 
-  held_name_room = entry_size + vacated.name.size
-  var facts = Facts { verb: :remove, node, vacated_folder: vacated.folder, held_name_room }
   facts.table_growth = -held_name_room - freed.size * block_number_size
   needs = @latest.needs_of_removal(node)
   spec own = needs
@@ -327,7 +329,9 @@ fn Live.change_contents(
   spec own = needs
   if not reuses.is_empty() { needs.extend(reuses) }
   blocks_before = @tree.totals.blocks
-  end = @saved_ends.at_risk(@graph.next_id, call.node, @tree.contents(call.node), write)
+  file = @tree.contents(call.node)
+  end = @saved_ends.at_risk(@graph.next_id, call.node, file, write)
+  facts.replaces_tail = write.replaces_tail(file.size)
   @tree.write(call.node, write, edit freed)
   if take end is some(kept) { @saved_ends.keep(call.node, kept) }
   facts.table_growth = (@tree.totals.blocks - blocks_before) * block_number_size

@@ -49,6 +49,7 @@ pub data Facts {
   vacated_folder: Index = 0,  // For a rename or a removal.
   replaced: NodeId? = none,
   reaches_last_page: Bool = false,
+  replaces_tail: Bool = false,  // It fills, moves or removes a file's last, partial page.
   growth: Growth = Growth {},
   table_growth: Int = 0,  // The bytes that saving it adds to a table.
 
@@ -141,6 +142,9 @@ pub fn Pending.facts(self, id: OpId) -> edit Facts { @ops.at(id).facts }
 pub fn Pending.record(self, op: Op) -> [u8] { @bytes[op.at + op.paths_size..][..op.record_size] }
 
 pub inline fn Pending.node_of(self, op: Op) -> NodeId { records.node_of(@record(op)) }
+
+// The only file whose bytes it can change. For a rename, that's the one that it replaces.
+pub fn Pending.file_changed_by(self, op: Op) -> NodeId { op.facts.replaced else @node_of(op) }
 
 pub fn Pending.patches(self, op: Op) -> [u8] {
   @bytes[op.at + op.paths_size + op.record_size..][..op.patches_size]

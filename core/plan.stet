@@ -1,19 +1,17 @@
 // Decides what a sync will write, and then writes it.
+import ./batch { Batch, put_removal }
 import ./cache { Pages }
 import ./compaction { Compaction }
-import ./contents { Merged }
 import ./disk { Block }
 import ./graph { Graph, Need, OpId }
 import ./id_list { is_rising }
 import ./live { Live }
 import ./log { frame_blocks }
-import ./pending { Facts, Pending }
+import ./pending { Pending }
 import ./problem { Problem }
-import ./records { Record, with_write }
 import ./rounds { are_apart, is_before, is_in_time }
 import ./space
 import ./store { Store, tree_cost }
-import ./tree { NodeId }
 
 // A commit goes in the log if it fits. Otherwise it's merged with what's saved into a new table,
 // which empties the log and still leaves unrelated operations in memory.
@@ -25,9 +23,6 @@ pub type Ending =
   | compaction(Compaction)
   | later_compaction(Batch, Int)
   | checkpoint(Int)
-
-// A round's records, and one more for each node that they replace.
-pub data Batch { records: List<u8>, removals: List<u8> }
 
 pub data Round { ops: List<OpId>, page_count: Size, ending: Ending }
 pub data Plan { rounds: List<Round> }
@@ -116,10 +111,6 @@ pub inline fn commit_alone(edit live: Live, edit store: Store, id: OpId) -> Int?
   blocks + page_count
 }
 
-fn put_removal(edit out: List<u8>, facts: Facts) {
-  if facts.replaced is some(node) { records.put(edit out, Record { node, change: :remove }) }
-}
-
 // Saves these operations, or all that are pending if that takes fewer writes.
 pub fn Plan.cheapest(live: Live, store: Store, ops: [OpId]) -> Plan fails Problem {
   proved require is_rising(ops) and live.graph.is_closed(ops)
@@ -199,7 +190,7 @@ fn plan_commits(live: Live, store: Store, take groups: List<List<OpId>>) -> Plan
   var plan = Plan { rounds: [] }, room = store.log.capacity - store.log.used
   var newest: Compaction? = none
   for ops in take groups {
-    batch = batch_of(live.pending, ops)
+    batch = Batch.of(live.pending, ops)
     blocks = frame_blocks(batch.records.size)
     page_count = count_pages(live.pending, ops)
     if blocks <= room {
@@ -240,43 +231,6 @@ fn Plan.compaction(self, store: Store, newest: Compaction?, last: Batch) -> Comp
 
   newest_first.push(store.logged)
   Compaction.of(store.table, newest_first.reversed())
-}
-
-// A run of writes at the end of one file becomes one record, in the place of the first.
-fn batch_of(pending: Pending, ops: [OpId]) -> Batch {
-  var kept = List<[u8]>(), open_runs = Map<NodeId, Size>(), runs = Map<Size, Merged>()
-  var batch = Batch { records: [], removals: [] }
-  for id in ops {
-    op = pending.ops.at(id)
-    record = pending.record(op)
-    put_removal(edit batch.removals, op.facts)
-    if op.facts.reaches_last_page {
-      first = open_runs.get_or_insert(records.node_of(record), kept.size)
-      if first < kept.size {
-        if not runs.has(first) {
-          with_write(kept[first], write => { runs[first] = Merged.of(write) })
-        }
-
-        with_write(record, write => runs[first].absorb(write))
-        continue
-      }
-    } else if op.facts.verb is :write and not open_runs.is_empty() {
-      open_runs.swap_remove(records.node_of(record))
-    }
-
-    kept.push(record)
-  }
-
-  for at, record in kept {
-    if runs.get(at) is some(run) {
-      merged = Record { node: records.node_of(record), change: :write(run.write()) }
-      records.put(edit batch.records, merged)
-    } else {
-      batch.records.extend(record)
-    }
-  }
-
-  batch
 }
 
 // A page whose block is freed in the same round is never written.

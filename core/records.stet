@@ -177,3 +177,5 @@ pub fn node_of(record: [u8]) -> NodeId {
   NodeId.of(leb128.read(record, edit at) else panic("the record is sound"))
     else panic("so is its id")
 }
+
+pub fn is_write(record: [u8]) -> Bool { record[0] == Int(Tag.write) }

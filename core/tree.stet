@@ -2,7 +2,7 @@
 // to the same calls here.
 import ./block_map { Moves, moved }
 import ./contents { Contents, Write }
-import ./disk { Block, blocks_for }
+import ./disk { Block, block_size, blocks_for }
 import ./problem { Problem }
 
 // On the disk, a node goes by its id, which isn't reused while the volume is mounted.
@@ -51,6 +51,10 @@ pub inline fn Tree.entries(self, at: Index) -> read Map<Text, Index> fails Probl
 pub inline fn Tree.contents(self, at: Index) -> read Contents fails Problem {
   :file(contents) = @node(at).body else fail :not_a_file
   contents
+}
+
+pub fn Tree.ends_within_page(self, at: Index) -> Bool {
+  @node(at).body is :file(contents) and contents.size % block_size != 0
 }
 
 pub fn Tree.name(self, at: Index) -> Str {

@@ -85,6 +85,13 @@ test "the least budget can be that of a longer run, which leaves a smaller table
   expect step(edit volume, 1) == Cost { saved: 1001, writes: 1, left: 0 }
 }
 
+test "that's so even if the long record's file stays, and with it the record's tail" {
+  var volume = with_large_table()
+  for name in volume.list("/")[1..] { volume.remove("/{name}") }
+  expect volume.least_budget() == 3
+  expect step(edit volume, 3) == Cost { saved: 1000, writes: 3, left: 0 }
+}
+
 test "a step's rounds keep the operations in order, where a sync's needn't" {
   var volume = Volume.format(12, log_blocks: 4)
   add(edit volume, "/old", pages(3))

@@ -19,7 +19,7 @@ fn Write.end(self) -> Int { @first + @blocks.size }
 pub fn Write.reaches_last_page(self) -> Bool { @end() == blocks_for(@size) }
 
 // Whether a file of this size would still end in the same partial block after the write.
-fn Write.keeps_last_block(self, old_size: Size) -> Bool {
+pub fn Write.keeps_last_block(self, old_size: Size) -> Bool {
   blocks_for(old_size) == blocks_for(@size) and (@blocks.is_empty() or not @reaches_last_page())
 }
 

@@ -90,12 +90,18 @@ fn plan_commits(live: Live, store: Store, take groups: List<List<OpId>>) -> Plan
   plan
 }
 
-// A run of writes at the end of one file becomes one record.
+// A run of writes at the end of one file becomes one record. No record carries the tail of a page
+// that a later one fills, moves, cuts off or removes.
 fn records_of(live: Live, ops: [OpId]) -> List<Record> {
   var records = List<Record>(), open_runs = Map<NodeId, Size>()
   for op in ops {
     record = live.pending[op].record
+    if live.pending[op].removed is some(node) { drop_tails(edit records, node) }
     if record.change is :write(write) {
+      if live.pending[op].before is some(file) and not write.keeps_last_block(file.size) {
+        drop_tails(edit records[..(open_runs.get(record.node) else records.size)], record.node)
+      }
+
       if not write.reaches_last_page() {
         open_runs.swap_remove(record.node)
       } else if open_runs.get(record.node) is some(at) and edit records[at].change is :write(run) {
@@ -110,6 +116,15 @@ fn records_of(live: Live, ops: [OpId]) -> List<Record> {
   }
 
   records
+}
+
+fn drop_tails(edit records: [Record], node: NodeId) {
+  for edit record in records {
+    if record.node == node and edit record.change is :write(write) {
+      if write.blocks.is_empty() { write.size -= write.tail.size }
+      write.tail = []
+    }
+  }
 }
 
 // A page whose block is freed in the same round is never written.
