@@ -1,6 +1,7 @@
 // What small writes cost in a file that doesn't end at a page's end.
 import justsync { Volume, block_size }
 import random
+import tasks
 
 fn restarted(volume: Volume) -> Volume { Volume.mount(volume.after_crash()) }
 
@@ -75,4 +76,18 @@ fn writes_to_sync(size: Size, fate: Fate, seed: Int) -> Int {
 test "small changes take about as many writes wherever the file ends" (fate: Fate, seed: Int) {
   size = 3 * block_size - 1 - seed.floor_mod(block_size - 1)
   expect (writes_to_sync(size, fate, seed) - writes_to_sync(3 * block_size, fate, seed)).abs() <= 2
+}
+
+test "a counter near a file's end takes under 450 bytes for each count" {
+  (size, count) = (each(4000, 1_003_000), 60_000)
+  var volume = with_db(size, block_count: 2_000_000)
+  volume.sync("/db")
+  tasks.isolated(limits: tasks.Limits { memory: 450 * count }, () => {
+    var counted = copy volume
+    for i in 1..=count { counted.write("/db", size - 100, i.zero_pad(8)) }
+    expect counted.pending_bytes() == 8 * count
+    counted.sync("/db")
+    expect restarted(counted).read("/db")
+      == "d".repeat(size - 100) + count.zero_pad(8) + "d".repeat(92)
+  })
 }
