@@ -1,5 +1,5 @@
 // What small writes cost in a file that doesn't end at a page's end.
-import justsync { Volume, block_size }
+import justsync { Problem, Volume, block_size }
 import random
 import tasks
 
@@ -89,5 +89,43 @@ test "a counter near a file's end takes under 450 bytes for each count" {
     counted.sync("/db")
     expect restarted(counted).read("/db")
       == "d".repeat(size - 100) + count.zero_pad(8) + "d".repeat(92)
+  })
+}
+
+// One limit has to do for a file of whole pages and for one that's this much shorter.
+fn expect_same_memory(limit: Size, short_by: Size, work: fn(Size) fails Problem) {
+  for size in [3 * block_size, 3 * block_size - short_by] {
+    tasks.isolated(limits: tasks.Limits { memory: limit }, () => work(size))
+  }
+}
+
+test "small changes take about as much memory wherever the file ends" (seed: Int) {
+  expect_same_memory(1_500_000, 1 + seed.floor_mod(2000), size => {
+    var volume = with_db(size)
+    change_a_little(edit volume, 1000, seed)
+  })
+}
+
+test "so do a few in each of many files" {
+  (count, limit) = each((1, 4_000_000), (3, 5_000_000))
+  expect_same_memory(limit, 96, size => {
+    var volume = Volume.format(4096)
+    for i in 0..200 {
+      volume.create("/{i}")
+      volume.append("/{i}", "d".repeat(size))
+      volume.checkpoint()
+    }
+
+    for i in 0..200 * count { volume.write("/{i % 200}", size - 100, "{i}") }
+  })
+}
+
+test "so does a sync that has to save each one in a round of its own" {
+  expect_same_memory(3_000_000, 96, size => {
+    var volume = with_db(size, block_count: 64)
+    volume.create("/ballast")
+    volume.resize("/ballast", (volume.free_blocks() - 1) * block_size)
+    for i in 0..2000 { volume.write("/db", size - 100, "{i}") }
+    expect volume.sync("/db").pulled.last()?.round == 2000
   })
 }
