@@ -15,9 +15,10 @@
 12. After a discard, my file reads exactly as it was last saved, and every other file reads as before.
 13. A discard writes nothing, and no dropped operation is ever saved or reported afterward.
 14. Following README.md after a refused discard never loses the bytes that the file last saved.
+15. Small writes cost about the same memory, and about the same writes to sync, whether or not the file ends at a page's end.
 
 ## Other rules
-- Nothing is saved in the background. Each pending operation keeps its bytes in memory until it's saved or discarded, or they're written ahead, even if they've since been overwritten. If it changes little of a page that's still pending, it keeps only what changed.
+- Nothing is saved in the background. Each pending operation keeps its bytes in memory until it's saved or discarded, or they're written ahead, even if they've since been overwritten. If it changes little of a page that's still pending, whole or partial, it keeps only what changed. An append that fills up a file's last block keeps that whole page.
 - A step is never a checkpoint. Its report gives no causes, and counts the pages written ahead among its writes. If it saves no operation, its method is `:nothing`.
 - A compaction writes every saved tail to its block, even if an append's first page has been written ahead there. That leaves the page as it is.
 - A resize adds nothing to `pending_bytes()`, and nor does the gap before a write. Their pages of zeros are written ahead like any others.

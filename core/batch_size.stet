@@ -1,7 +1,7 @@
 // The size of a round's records, kept up to date as operations join the round.
 //
 // It merges the same writes as a Batch does, and leaves out the same tails, but keeps no bytes.
-import ./contents { Write }
+import ./contents { Outline }
 import ./disk { Block }
 import ./pending { Op, Pending }
 import ./records { number_size, with_write }
@@ -30,19 +30,19 @@ pub fn BatchSize.new() -> BatchSize { BatchSize {} }
 pub fn BatchSize.add(edit self, pending: Pending, op: Op) {
   record = pending.record(op)
   node = pending.file_changed_by(op)
-  if op.facts.reaches_last_page {
+  if op.facts.growth.reaches_last_page {
     with_write(record, write => {
       edit run = @open_runs.get_or_insert(node, Run { first: write.first })
       @bytes -= run.bytes
-      run.absorb(node, write)
+      run.absorb(node, pending.outline(op), write.blocks)
       @bytes += run.bytes
     })
   } else {
-    if op.facts.verb is :write or op.facts.replaces_tail { @close_run(node) }
+    if op.facts.verb is :write or op.facts.replaces_tail() { @close_run(node) }
     @bytes += record.size
   }
 
-  if op.facts.replaces_tail { @bytes -= @closed_tails.swap_remove(node) else 0 }
+  if op.facts.replaces_tail() { @bytes -= @closed_tails.swap_remove(node) else 0 }
 }
 
 fn BatchSize.close_run(edit self, node: NodeId) {
@@ -50,10 +50,10 @@ fn BatchSize.close_run(edit self, node: NodeId) {
   if run.tail_bytes > 0 { @closed_tails.get_or_insert(node, 0) += run.tail_bytes }
 }
 
-fn Run.absorb(edit self, node: NodeId, write: Write) {
+fn Run.absorb(edit self, node: NodeId, write: Outline, blocks: [Block]) {
   @first = min(@first, write.first)
   @cut_before(write.first)
-  for i, block in write.blocks { @place(write.first + i, block) }
+  for i, block in blocks { @place(write.first + i, block) }
   @tail_start = write.tail_start_after(@tail_start)
 
   tail = write.size - (@tail_start else write.size)

@@ -355,7 +355,8 @@ pub fn Cache.write(
     }
 
     (low, high) = (max(from, offset), min(to, end))
-    base: Block? = if to <= file.size { file.blocks[first + i] } else { none }
+    is_moved = from < file.size and file.blocks[first + i] != block
+    base: Block? = if is_moved { file.blocks[first + i] } else { none }
     if high - low == block_size {
       whole = bytes[low - offset..high - offset]
       if @patch(op, block, base, whole, edit patches) { continue }

@@ -52,9 +52,15 @@ fn Write.end(self) -> Int { @first + @blocks.size }
 pub fn Write.reaches_last_page(self) -> Bool { @end() == blocks_for(@size) }
 
 // Whether a file of this size would still end in the same partial block after the write.
-fn Write.keeps_last_block(self, old_size: Size) -> Bool {
-  blocks_for(old_size) == blocks_for(@size) and (@blocks.is_empty() or not @reaches_last_page())
+fn Write.keeps_last_block(self, old_size: Size) -> Bool { @outline().keeps_last_block(old_size) }
+
+fn Outline.keeps_last_block(self, old_size: Size) -> Bool {
+  blocks_for(old_size) == blocks_for(@size) and (@first == @end or @end != blocks_for(@size))
 }
+
+// Whether all that it does to the end of a file of this size is to add its tail. A write that
+// leaves the last page alone adds an empty one.
+pub inline fn Write.only_adds_to(self, old_size: Size) -> Bool { @size - @tail.size == old_size }
 
 // Whether a file of this size has a partial last page that the write fills, moves or cuts off.
 pub fn Write.replaces_tail(self, old_size: Size) -> Bool {
@@ -75,20 +81,28 @@ pub fn Write.without_tail(self) -> Write {
   Write { size, first: @first, blocks: @blocks }
 }
 
-// Where the file's tail begins after the write, given where it did before. An empty one has none.
-pub fn Write.tail_start_after(self, before: Size?) -> Size? {
-  claim every file: Contents {
-    leaves_gap = @keeps_last_block(file.size) and @size - @tail.size > file.size  // No call's does.
-    if file.shape().is_ready_for(Placement.of(self))
-        and not leaves_gap
-        and file.shape().has_tail_at(before) {
-      file.shape().after(Placement.of(self)).has_tail_at(result)
-    }
-  }
+// A write's numbers, which can be had without listing its blocks or its tail.
+pub data Outline { size: Size, first: Size, end: Int, tail_size: Size }
 
-  own = @size - @tail.size
+pub fn Write.outline(self) -> Outline {
+  Outline { size: @size, first: @first, end: @end(), tail_size: @tail.size }
+}
+
+// Where the file's tail begins after the write, given where it did before. An empty one has none.
+pub fn Outline.tail_start_after(self, before: Size?) -> Size? {
+  own = @size - @tail_size
   if before is some(start) and start < own and @keeps_last_block(start + 1) { return start }
-  if @tail.is_empty() { none } else { own }
+  if @tail_size == 0 { none } else { own }
+}
+
+pub proof fn tail_start_is_right(write: Write, file: Contents, before: Size?) {
+  // No call's write leaves a gap.
+  spec leaves_gap = write.keeps_last_block(file.size) and write.size - write.tail.size > file.size
+  claim if file.shape().is_ready_for(Placement.of(write))
+      and not leaves_gap
+      and file.shape().has_tail_at(before) {
+    file.shape().after(Placement.of(write)).has_tail_at(write.outline().tail_start_after(before))
+  }
 }
 
 // Whether the write leaves the file with a block for each page, and no bytes unaccounted for.

@@ -3,6 +3,7 @@
 // A longer run can cost less, so a step has to try many. This gives a plan's count for each without
 // making one, and only reads an operation's record if the run's pages are within the limit.
 import ./batch_size { BatchSize }
+import ./contents { Outline }
 import ./graph { OpId }
 import ./live { Live }
 import ./log { frame_blocks }
@@ -85,7 +86,7 @@ fn LastRound.add_pages(edit self, id: OpId, live: Live, limit: Size) {
       growth = op.facts.growth
       end = Int(growth.first_page) + growth.whole_pages
       @pages.add(file, growth.first_page, end)
-      @pages.remove(file, if growth.has_tail { end } else { growth.blocks_left })
+      @pages.remove(file, if growth.has_tail() { end } else { growth.blocks_left })
     }
     :remove => @pages.remove(file, 0)
     :rename => if op.facts.replaced is some(replaced) { @pages.remove(replaced, 0) }
@@ -123,7 +124,12 @@ fn Forecast.count_tails(edit self, live: Live, store: Store) -> Size {
   var tails = @tails.take() else Tails.in_log(store)
   for id in @ops[tails.op_count..] {
     op = live.pending.ops.at(id)
-    tails.apply(live.pending.record(op))
+    if op.facts.verb.is_write() {
+      tails.note_write(live.pending.node_of(op), live.pending.outline(op))
+    } else {
+      tails.apply(live.pending.record(op))
+    }
+
     if op.facts.replaced is some(replaced) { tails.starts.swap_remove(replaced) }
   }
 
@@ -141,10 +147,12 @@ fn Tails.in_log(store: Store) -> Tails {
 
 fn Tails.apply(edit self, batch: [u8]) {
   records.read_own(batch, record => match record.change {
-    :write(write) => if write.tail_start_after(@starts.swap_remove(record.node)) is some(start) {
-      @starts[record.node] = start
-    }
+    :write(write) => @note_write(record.node, write.outline())
     :remove => { @starts.swap_remove(record.node) }
     :create(_, _) | :move(_) => {}
   })
+}
+
+fn Tails.note_write(edit self, file: NodeId, write: Outline) {
+  if write.tail_start_after(@starts.swap_remove(file)) is some(start) { @starts[file] = start }
 }

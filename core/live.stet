@@ -15,6 +15,7 @@ import ./rounds { can_go_next }
 import ./saved_ends { SavedEnds }
 import ./space { Space }
 import ./table { block_number_size, entry_size }
+import ./tail_versions { TailVersions, tail_change }
 import ./tally { Growth }
 import ./things { Reliance, Step, folder_of }
 import ./tree { Body, Index, Kind, Place, Tree, last_name }
@@ -28,6 +29,7 @@ pub type Live {
   pub readonly latest: Latest,
   pub readonly cache: Cache,
   pub readonly saved_ends: SavedEnds = SavedEnds.new(),
+  pub readonly tail_versions: TailVersions = TailVersions.new(),
 
   // Files whose last block has bytes past their end that are still saved, and the operation that
   // cut those off. An append has to move to a new block, or it would write over them. If the
@@ -149,11 +151,13 @@ pub fn Live.rename(edit self, from: Str, to: Str) fails Problem {
     size: from.size,
     vacated_folder: vacated.folder,
     replaced: occupant.map(other => @tree.node(other).id),
-    replaces_tail: occupant is some(other) and @tree.ends_within_page(other),
     held_name_room: max(-growth, 0),
   }
 
+  if occupant is some(other) and @tree.ends_within_page(other) { facts.tail = :replaced }
+  tail = if occupant is some(other) { @tail_versions.at_risk(@tree.node(other)) } else { none }
   @tree.move(node, place, edit freed)
+  if take tail is some(lost) { @tail_versions.keep(lost) }
   facts.table_growth = growth - freed.size * block_number_size
   @space.take_name_room(max(growth, 0), @graph, edit @pending, edit needs)
   record = Record { node: @tree.node(node).id, change: :move(@link(place)) }
@@ -197,9 +201,11 @@ pub fn Live.remove(edit self, path: Str) fails Problem {
   record = Record { node: @tree.node(node).id, change: :remove }
   held_name_room = entry_size + vacated.name.size
   var facts = Facts { verb: :remove, node, vacated_folder: vacated.folder, held_name_room }
-  facts.replaces_tail = @tree.ends_within_page(node)
+  if @tree.ends_within_page(node) { facts.tail = :replaced }
   var freed = List<Block>()
+  tail = @tail_versions.at_risk(@tree.node(node))
   @tree.remove(node, edit freed)
+  if take tail is some(lost) { @tail_versions.keep(lost) }
 
   facts.table_growth = -held_name_room - freed.size * block_number_size
   needs = @latest.needs_of_removal(node)
@@ -331,20 +337,29 @@ fn Live.change_contents(
   blocks_before = @tree.totals.blocks
   file = @tree.contents(call.node)
   end = @saved_ends.at_risk(@graph.next_id, call.node, file, write)
-  facts.replaces_tail = write.replaces_tail(file.size)
+  facts.tail = tail_change(write, file.size)
+  tail = if write.only_adds_to(file.size) {
+    none
+  } else {
+    @tail_versions.at_risk(@tree.node(call.node))
+  }
+
   @tree.write(call.node, write, edit freed)
+  if take tail is some(lost) { @tail_versions.keep(lost) }
   if take end is some(kept) { @saved_ends.keep(call.node, kept) }
   facts.table_growth = (@tree.totals.blocks - blocks_before) * block_number_size
-  facts.reaches_last_page = write.reaches_last_page()
   facts.growth = Growth {
     first_page: u32(write.first),
     whole_pages: u32(blocks.size),
-    has_tail: not write.tail.is_empty(),
+    tail_size: u16(write.tail.size),
+    reaches_last_page: write.reaches_last_page(),
     blocks_left: u32(blocks_for(write.size)),
   }
 
-  record = Record { node: @tree.node(call.node).id, change: :write(write) }
+  recorded = Write { ..write, tail: if facts.omits_tail() { [] } else { write.tail } }
+  record = Record { node: @tree.node(call.node).id, change: :write(recorded) }
   op = @add(edit facts, path, record, needs, patches, blocks, freed)
+  if facts.omits_tail() { @tail_versions.add(record.node, op) }
   @latest.note_write(op, call.node)
 
   spec step = Step.of_write(op, call.node)
@@ -483,6 +498,7 @@ fn Live.drop_writes(edit self, node: Index, ops: [OpId], create: OpId?) {
     op = @pending.remove(id)
     @graph.remove(id)
     @cache.drop(id, @pending.blocks_of(op))
+    if op.facts.omits_tail() { @tail_versions.forget(@pending.node_of(op), id) }
   }
 
   @latest.rewind(node, create)
@@ -587,12 +603,14 @@ fn Live.retire_one(edit self, id: OpId, round: [OpId]) {
 
     if @saved_ends.has(node) {
       if @latest.last_write(node) is some(last) and position(round, last) is none {
-        @saved_ends.note_saved(id, node, @pending.record(op))
+        omitted = @tail_versions.omitted_by(id, op, @pending, @tree)
+        @saved_ends.note_saved(id, node, @pending.record(op), omitted)
       } else {
         @saved_ends.forget(node)
       }
     }
 
+    if op.facts.omits_tail() { @tail_versions.forget(@pending.node_of(op), id) }
     if op.facts.verb is :resize and @cut_short.get(node) == id { @cut_short.swap_remove(node) }
     return
   }
@@ -616,6 +634,7 @@ pub fn Live.retire_all(edit self, ops: [OpId]) {
   @latest = Latest.new()
   @cache = Cache.new()
   @saved_ends = SavedEnds.new()
+  @tail_versions = TailVersions.new()
   @cut_short = Map()
   @logged_tails = Set()
   for at in 0..@tree.nodes.size { @tree.drop_tail(at) }

@@ -3,7 +3,7 @@
 // There can be millions, so none owns any memory. Their paths, records and blocks lie in two lists,
 // in the order that they were made.
 import ./block_map { Moves, moved }
-import ./contents { Write }
+import ./contents { Outline, Write }
 import ./disk { Block }
 import ./graph { OpId }
 import ./id_list { IdList, cut_to }
@@ -41,6 +41,10 @@ pub type Verb = make_folder | create | rename | remove | append | write | resize
 
 pub inline fn Verb.is_write(self) -> Bool { self is :append | :write | :resize }
 
+// What an operation does to a file's last, partial page. To replace it is to fill, move or remove
+// it. A write that moves it is `omitted` if its record is kept without the new tail.
+pub type TailChange = kept | replaced | omitted
+
 // What's known about an operation, apart from its lists.
 pub data Facts {
   verb: Verb,
@@ -48,8 +52,7 @@ pub data Facts {
   size: Size = 0,             // The Operation's size. For a rename, it's that of the first path.
   vacated_folder: Index = 0,  // For a rename or a removal.
   replaced: NodeId? = none,
-  reaches_last_page: Bool = false,
-  replaces_tail: Bool = false,  // It fills, moves or removes a file's last, partial page.
+  tail: TailChange = :kept,
   growth: Growth = Growth {},
   table_growth: Int = 0,  // The bytes that saving it adds to a table.
 
@@ -60,6 +63,9 @@ pub data Facts {
   held_blocks: u32 = 0,
   held_name_room: Size = 0,
 }
+
+pub inline fn Facts.replaces_tail(self) -> Bool { @tail is not :kept }
+pub inline fn Facts.omits_tail(self) -> Bool { @tail is :omitted }
 
 fn Facts.bytes_passed(self) -> Size {
   if @verb is :append | :write { @size } else { 0 }
@@ -142,6 +148,18 @@ pub fn Pending.facts(self, id: OpId) -> edit Facts { @ops.at(id).facts }
 pub fn Pending.record(self, op: Op) -> [u8] { @bytes[op.at + op.paths_size..][..op.record_size] }
 
 pub inline fn Pending.node_of(self, op: Op) -> NodeId { records.node_of(@record(op)) }
+
+pub inline fn Pending.outline(self, write: Op) -> Outline {
+  (size, first, _) = records.head_of(@record(write))
+  growth = write.facts.growth
+  end: Int = if growth.reaches_last_page {
+    growth.blocks_left
+  } else {
+    growth.first_page + growth.whole_pages
+  }
+
+  Outline { size, first, end, tail_size: growth.tail_size }
+}
 
 // The only file whose bytes it can change. For a rename, that's the one that it replaces.
 pub fn Pending.file_changed_by(self, op: Op) -> NodeId { op.facts.replaced else @node_of(op) }

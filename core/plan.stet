@@ -1,5 +1,5 @@
 // Decides what a sync will write, and then writes it.
-import ./batch { Batch, put_removal }
+import ./batch { Batch, put_removal, record_with_tail }
 import ./cache { Pages }
 import ./compaction { Compaction }
 import ./disk { Block }
@@ -98,7 +98,8 @@ pub inline fn commit_alone(edit live: Live, edit store: Store, id: OpId) -> Int?
   claim if fails { store.disk.is_off() }
 
   op = copy live.pending.ops.at(id)
-  blocks = frame_blocks(live.pending.record(op).size)
+  filled: List<u8>? = if op.facts.omits_tail() { record_with_tail(live, id) } else { none }
+  blocks = frame_blocks(filled?.size else live.pending.record(op).size)
   page_count = live.pending.blocks_of(op).size
   if blocks > store.log.capacity - store.log.used { return none }
   if blocks + page_count > checkpoint_floor(live) { return none }
@@ -106,7 +107,7 @@ pub inline fn commit_alone(edit live: Live, edit store: Store, id: OpId) -> Int?
   var removals = List<u8>()
   put_removal(edit removals, op.facts)
   pages: Pages = if page_count == 0 { [] } else { live.take_pages(store.disk, [id]) }
-  store.commit(pages, live.pending.record(op), removals)
+  store.commit(pages, if filled is some(it) { it[..] } else { live.pending.record(op) }, removals)
   live.retire([id])
   blocks + page_count
 }
@@ -191,14 +192,14 @@ fn plan_commits(live: Live, store: Store, take groups: List<List<OpId>>) -> Plan
   var newest: Compaction? = none
   for ops in take groups {
     batch = Batch.of(live.pending, ops)
-    blocks = frame_blocks(batch.records.size)
+    blocks = frame_blocks(batch.size())
     page_count = count_pages(live.pending, ops)
     if blocks <= room {
       room -= blocks
       plan.rounds.push(Round { ops, page_count, ending: :commit(batch) })
     } else {
       room = store.log.capacity
-      compaction = plan.compaction(store, newest, batch)
+      compaction = plan.compaction(live, store, newest, batch)
       if plan.rounds.any(round => round.ending is :compaction(_)) {
         ending: Ending = :later_compaction(batch, compaction.writes())
         plan.rounds.push(Round { ops, page_count, ending })
@@ -214,23 +215,19 @@ fn plan_commits(live: Live, store: Store, take groups: List<List<OpId>>) -> Plan
 
 // Merges a batch with all that will be saved once the rounds so far have been. If any of those is
 // a later compaction, `newest` is what the last such one made.
-fn Plan.compaction(self, store: Store, newest: Compaction?, last: Batch) -> Compaction
+fn Plan.compaction(self, live: Live, store: Store, newest: Compaction?, last: Batch) -> Compaction
     fails Problem {
-  var newest_first: List<[u8]> = [last.removals, last.records]
-  for round in reverse @rounds {
-    match round.ending {
-      :commit(batch) => newest_first.extend([batch.removals[..], batch.records[..]])
-      :compaction(earlier) => return Compaction.of(earlier.table, newest_first.reversed())
-      :later_compaction(_, _) => {
-        earlier = newest else panic("the newest compaction is kept")
-        return Compaction.of(earlier.table, newest_first.reversed())
-      }
-      :checkpoint(_) => panic("a checkpoint is the last round")
-    }
+  previous = @rounds.find_last_where(round => round.ending is not :commit(_))
+  var added = List<u8>()
+  for round in @rounds[(previous else -1) + 1..] {
+    if round.ending is :commit(batch) { batch.put_all(edit added, live) }
   }
 
-  newest_first.push(store.logged)
-  Compaction.of(store.table, newest_first.reversed())
+  last.put_all(edit added, live)
+  at = previous else return Compaction.of(store.table, [store.logged[..], added[..]])
+  if @rounds[at].ending is :compaction(first) { return Compaction.of(first.table, [added[..]]) }
+  earlier = newest else panic("the newest compaction is kept")
+  Compaction.of(earlier.table, [added[..]])
 }
 
 // A page whose block is freed in the same round is never written.
@@ -262,7 +259,7 @@ pub fn Plan.writes(self) -> Int {
 
 fn Ending.writes(self) -> Int {
   match self {
-    :commit(batch) => frame_blocks(batch.records.size)
+    :commit(batch) => frame_blocks(batch.size())
     :compaction(compaction) => compaction.writes()
     :later_compaction(_, writes) | :checkpoint(writes) => writes
   }
@@ -292,9 +289,10 @@ pub fn Plan.carry_out(self, edit live: Live, edit store: Store) fails Problem {
 
     pages = live.take_pages(store.disk, round.ops)
     match round.ending {
-      :commit(batch) => store.commit(pages, batch.records, batch.removals)
+      :commit(batch) if batch.gaps.is_empty() => store.commit(pages, batch.records, batch.removals)
+      :commit(batch) => store.commit(pages, batch.filled(live), batch.removals)
       :compaction(compaction) => store.compact(pages, compaction)
-      :later_compaction(batch, _) => store.compact(pages, compact_again(store, batch))
+      :later_compaction(batch, _) => store.compact(pages, compact_again(live, store, batch))
       :checkpoint(_) => store.save_tree(pages, live.tree)
     }
 
@@ -306,8 +304,9 @@ pub fn Plan.carry_out(self, edit live: Live, edit store: Store) fails Problem {
   }
 }
 
-fn compact_again(store: Store, batch: Batch) -> Compaction {
-  Compaction.of(store.table, [store.logged[..], batch.records[..], batch.removals[..]]) catch _ {
+fn compact_again(live: Live, store: Store, batch: Batch) -> Compaction {
+  filled = batch.filled(live)
+  Compaction.of(store.table, [store.logged[..], filled[..], batch.removals[..]]) catch _ {
     panic("it succeeded when it was planned")
   }
 }

@@ -78,6 +78,6 @@ test "a batch's size is known without making it" (seed: Int) {
     }
 
     for id in live.pending.ops.keys_from(next) { size.add(live.pending, live.pending.ops.at(id)) }
-    expect size.bytes == Batch.of(live.pending, live.pending.ops.keys()).records.size
+    expect size.bytes == Batch.of(live.pending, live.pending.ops.keys()).filled(live).size
   }
 }

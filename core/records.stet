@@ -51,6 +51,13 @@ pub fn put(edit out: List<u8>, record: Record) {
   }
 }
 
+// Puts a write's record as far as the bytes of its tail, of which there will be this many.
+pub fn put_until_tail(edit out: List<u8>, node: NodeId, write: Write, tail_size: Size) {
+  put(edit out, Record { node, change: :write(Write { ..write, tail: [] }) })
+  out.truncate(out.size - number_size(0))
+  leb128.put(edit out, u64(tail_size))
+}
+
 pub fn number_size(number: Size) -> Size { max(number.bit_width(), 1).ceil_div(7) }
 
 fn put_blocks(edit out: List<u8>, blocks: [Block]) {
@@ -171,11 +178,25 @@ pub inline fn read_next_own(edit input: Cursor, edit blocks: List<Block>, visit:
   }
 }
 
-// The id of the node that a record of this program's own is about.
+// These read parts of a record of this program's own.
+
 pub fn node_of(record: [u8]) -> NodeId {
   var at = 1
-  NodeId.of(leb128.read(record, edit at) else panic("the record is sound"))
-    else panic("so is its id")
+  next_number(record, edit at)
+}
+
+// A write's size and first page, and where its blocks begin in the record.
+pub inline fn head_of(record: [u8]) -> (Size, Size, Size) {
+  var at = 1
+  _ = next_number(record, edit at)
+  size = next_number(record, edit at)
+  first = next_number(record, edit at)
+  (size, first, at)
+}
+
+pub inline fn next_number(bytes: [u8], edit at: Int) -> Size {
+  Size.of(leb128.read(bytes, edit at) else panic("the record is sound"))
+    else panic("so are its numbers")
 }
 
 pub fn is_write(record: [u8]) -> Bool { record[0] == Int(Tag.write) }

@@ -16,7 +16,7 @@ pub fn SavedEnds.new() -> SavedEnds { SavedEnds {} }
 
 // Returns the end that has to be kept if the write is made.
 pub inline fn SavedEnds.at_risk(self, op: OpId, node: Index, file: Contents, write: Write) -> End? {
-  if write.size - write.tail.size == file.size or @kept.has(node) { return none }
+  if write.only_adds_to(file.size) or @kept.has(node) { return none }
   End { before: op, size: file.size, tail: file.tail }
 }
 
@@ -25,12 +25,14 @@ pub fn SavedEnds.keep(edit self, node: Index, take end: End) { @kept[node] = end
 pub inline fn SavedEnds.has(self, node: Index) -> Bool { @kept.has(node) }
 pub inline fn SavedEnds.forget(edit self, node: Index) { @kept.swap_remove(node) }
 
-// Call this when a write has been saved, and later ones are still pending.
-pub fn SavedEnds.note_saved(edit self, op: OpId, node: Index, record: [u8]) {
+// Call this when a write has been saved, and later ones are still pending. Pass any tail that its
+// record was kept without.
+pub fn SavedEnds.note_saved(edit self, op: OpId, node: Index, record: [u8], omitted: [u8]) {
   edit end = @kept.get(node) else return
   if op < end.before { return }
   with_write(record, write => {
     update_tail(edit end.tail, end.size, write)
+    end.tail.extend(omitted)
     (end.before, end.size) = (op + 1, write.size)
   })
 }

@@ -30,7 +30,7 @@ fn OnDisk.after(self, growth: Growth) -> OnDisk {
   }
 
   end = min(@end, growth.blocks_left)
-  touched_end = Int(growth.first_page) + growth.whole_pages + Int(growth.has_tail)
+  touched_end = Int(growth.first_page) + growth.whole_pages + Int(growth.has_tail())
   lost = Int(@end - end) + max(min(touched_end, end) - growth.first_page, 0)
   if lost < @count { OnDisk { count: u32(@count - lost), end } } else { OnDisk {} }
 }
@@ -39,10 +39,13 @@ fn OnDisk.after(self, growth: Growth) -> OnDisk {
 pub data Growth {
   first_page: u32 = 0,
   whole_pages: u32 = 0,
-  has_tail: Bool = false,
+  tail_size: u16 = 0,
+  reaches_last_page: Bool = false,
   is_written_ahead: Bool = false,
   blocks_left: u32 = 0,
 }
+
+pub fn Growth.has_tail(self) -> Bool { @tail_size > 0 }
 
 pub fn Growth.write_ahead(edit self, count: u32) {
   @first_page += count
@@ -79,7 +82,7 @@ pub fn Tally.change(edit self, op: OpId, file: NodeId, growth: Growth) {
   @on_disk = @on_disk.after(growth)
   most = growth.blocks_left - @on_disk.count
   edit share = @share_of(file)
-  made = max(share.pages + growth.whole_pages, Int(growth.has_tail))
+  made = max(share.pages + growth.whole_pages, Int(growth.has_tail()))
   (share.as_of, share.pages) = (op, min(made, share.early + most))
 }
 

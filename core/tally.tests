@@ -44,7 +44,7 @@ test "a removed file's pages do count if an earlier round has to write them" {
 }
 
 test "tails count as one page between them" {
-  tail = Growth { has_tail: true, blocks_left: 5 }
+  tail = Growth { tail_size: 1, blocks_left: 5 }
   expect after([]).changing(1, 1, tail).changing(2, 1, tail).pages() == 1
 }
 

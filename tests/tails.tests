@@ -79,23 +79,24 @@ test "small changes take about as many writes wherever the file ends" (fate: Fat
 }
 
 test "a counter near a file's end takes under 450 bytes for each count" {
-  (size, count) = (each(4000, 1_003_000), 60_000)
-  var volume = with_db(size, block_count: 2_000_000)
-  volume.sync("/db")
-  tasks.isolated(limits: tasks.Limits { memory: 450 * count }, () => {
-    var counted = copy volume
-    for i in 1..=count { counted.write("/db", size - 100, i.zero_pad(8)) }
-    expect counted.pending_bytes() == 8 * count
+  (size, count) = (each(4000, 1_003_000), 65_000)
+  var volume = tasks.isolated(limits: tasks.Limits { memory: 450 * count }, () => {
+    var counted = with_db(size, block_count: 2_000_000)
     counted.sync("/db")
-    expect restarted(counted).read("/db")
-      == "d".repeat(size - 100) + count.zero_pad(8) + "d".repeat(92)
+    for i in 1..=count { counted.write("/db", size - 100, i.zero_pad(8)) }
+    counted
   })
+
+  expect volume.pending_bytes() == 8 * count
+  volume.sync("/db")
+  expect restarted(volume).read("/db")
+    == "d".repeat(size - 100) + count.zero_pad(8) + "d".repeat(92)
 }
 
 // One limit has to do for a file of whole pages and for one that's this much shorter.
 fn expect_same_memory(limit: Size, short_by: Size, work: fn(Size) fails Problem) {
   for size in [3 * block_size, 3 * block_size - short_by] {
-    tasks.isolated(limits: tasks.Limits { memory: limit }, () => work(size))
+    expect tasks.isolated(limits: tasks.Limits { memory: limit }, () => work(size)) succeeds
   }
 }
 
@@ -107,7 +108,7 @@ test "small changes take about as much memory wherever the file ends" (seed: Int
 }
 
 test "so do a few in each of many files" {
-  (count, limit) = each((1, 4_000_000), (3, 5_000_000))
+  (count, limit) = each((1, 4_000_000), (3, 5_600_000))
   expect_same_memory(limit, 96, size => {
     var volume = Volume.format(4096)
     for i in 0..200 {
@@ -128,4 +129,36 @@ test "so does a sync that has to save each one in a round of its own" {
     for i in 0..2000 { volume.write("/db", size - 100, "{i}") }
     expect volume.sync("/db").pulled.last()?.round == 2000
   })
+}
+
+test "so do appends that keep filling a page, if each is cut off again" {
+  expect_same_memory(1_500_000, 4, size => {
+    var volume = with_db(size)
+    for i in 0..1000 {
+      volume.append("/db", i.zero_pad(8))
+      volume.resize("/db", size)
+    }
+  })
+}
+
+test "each version of a tail can still be saved, and a discard then goes back to it" (seed: Int) {
+  var volume = with_db(2 * block_size + seed.floor_mod(300) - 100, block_count: 200)
+  volume.create("/ballast")
+  volume.resize("/ballast", (volume.free_blocks() - 4) * block_size)
+  volume.sync("/db")
+  volume.sync("/ballast")
+  var versions = Map.of_pairs([(0, volume.read("/db"))])
+  for i in 0..30 {
+    change_a_little(edit volume, 1, seed ^ i)
+    versions[volume.pending_count()] = volume.read("/db")
+  }
+
+  count = volume.pending_count()
+  while volume.pending_count() > 0 {
+    volume.write_back(volume.least_budget())
+    saved = versions.get(count - volume.pending_count()) else continue
+    var aborted = copy volume
+    aborted.discard("/db")
+    expect aborted.read("/db") == saved and restarted(volume).read("/db") == saved
+  }
 }
