@@ -3,12 +3,13 @@
 import justsync { Volume, block_size }
 import tasks
 
-type Fate = removed | cut | replaced
+type Fate = removed | cut | halved | replaced
 
 fn cancel(edit volume: Volume, path: Str, fate: Fate) {
   match fate {
     :removed => volume.remove(path)
     :cut => volume.resize(path, 0)
+    :halved => volume.resize(path, volume.file_size(path) / 2)
     :replaced => {
       volume.create("{path}.new")
       volume.rename("{path}.new", path)
@@ -37,5 +38,55 @@ test "steps past a canceled upload are quick" {
   volume.resize("/upload", 100_000 * block_size)
   add_small_files(edit volume)
   cancel(edit volume, "/upload", each(Fate.all))
+  expect_quick_steps(volume)
+}
+
+// Each of these is large, and could be gone through by every step that looks ahead.
+type Past = scattered_blocks | full_log | many_lenders | discarded_operations
+
+fn volume_after(past: Past, count: Size) -> Volume {
+  var volume = Volume.format(u32(3 * count), log_blocks: 150, name_blocks: 1)
+  for path in ["/upload", "/other", "/wal"] { volume.create(path) }
+  volume.checkpoint()
+  match past {
+    :scattered_blocks => {
+      for i in 1..=count {
+        for path in ["/upload", "/other"] { volume.resize(path, i * block_size) }
+      }
+
+      for path in ["/other", "/upload"] { volume.discard(path) }
+    }
+    :full_log => for _ in 0..150 {
+      for _ in 0..300 {
+        volume.create("/a")
+        volume.remove("/a")
+      }
+
+      expect volume.sync("/").writes == 1
+    }
+    :many_lenders => {
+      volume.resize("/other", volume.free_blocks() * block_size)
+      volume.checkpoint()
+      for _ in 0..count + 20 {
+        volume.resize("/other", volume.file_size("/other") - block_size)
+      }
+    }
+    :discarded_operations => {}
+  }
+
+  volume
+}
+
+test "they're quick whatever came before it" {
+  (past, count) = (each(Past.all), 60_000)
+  var volume = volume_after(past, count)
+  for pages in [count / 2, count] { volume.resize("/upload", pages * block_size) }
+  add_small_files(edit volume)
+  appends = if past is :discarded_operations { 2 * count } else { 0 }
+  for _ in 0..appends { volume.append("/other", "x") }
+  cancel(edit volume, "/upload", each(Fate.all))
+  volume.resize("/wal", 5 * block_size)
+  for _ in 0..appends { volume.append("/wal", "x") }
+  if appends > 0 { volume.discard("/other") }
   expect_quick_steps(volume)
 }
