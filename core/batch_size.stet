@@ -2,9 +2,10 @@
 //
 // It merges the same writes as a Batch does, and leaves out the same tails, but keeps no bytes.
 import ./contents { Outline }
-import ./disk { Block }
+import ./graph { OpId }
+import ./listing { Listing }
 import ./pending { Op, Pending }
-import ./records { number_size, with_write }
+import ./records { number_size }
 import ./tree { NodeId }
 
 pub type BatchSize {
@@ -16,30 +17,30 @@ pub type BatchSize {
 // Writes at the end of a file, which share one record of this many bytes.
 data Run {
   first: Size,
-  extents: List<Extent> = [],
+  parts: List<Part> = [],
+  listing: Listing = Listing.new(),
   tail_start: Size? = none,
   bytes: Size = 0,
   tail_bytes: Size = 0,  // It would be this much shorter without its tail.
 }
 
-// Pages that are in adjacent blocks, and how many bytes it takes to list those before them.
-data Extent { page: Size, block: Block, length: Size, bytes_before: Size }
+// A write that places some of a run's pages, and the listing of those before them.
+data Part { op: OpId, before: Listing }
 
 pub fn BatchSize.new() -> BatchSize { BatchSize {} }
 
-pub fn BatchSize.add(edit self, pending: Pending, op: Op) {
-  record = pending.record(op)
+pub fn BatchSize.add(edit self, pending: Pending, id: OpId) {
+  op = pending.ops.at(id)
   node = pending.file_changed_by(op)
   if op.facts.growth.reaches_last_page {
-    with_write(record, write => {
-      edit run = @open_runs.get_or_insert(node, Run { first: write.first })
-      @bytes -= run.bytes
-      run.absorb(node, pending.outline(op), write.blocks)
-      @bytes += run.bytes
-    })
+    write = pending.outline(op)
+    edit run = @open_runs.get_or_insert_by(node, () => Run { first: write.first })
+    @bytes -= run.bytes
+    run.absorb(node, id, op, write, pending)
+    @bytes += run.bytes
   } else {
     if op.facts.verb is :write or op.facts.replaces_tail() { @close_run(node) }
-    @bytes += record.size
+    @bytes += pending.record(op).size
   }
 
   if op.facts.replaces_tail() { @bytes -= @closed_tails.swap_remove(node) else 0 }
@@ -50,33 +51,28 @@ fn BatchSize.close_run(edit self, node: NodeId) {
   if run.tail_bytes > 0 { @closed_tails.get_or_insert(node, 0) += run.tail_bytes }
 }
 
-fn Run.absorb(edit self, node: NodeId, write: Outline, blocks: [Block]) {
+fn Run.absorb(edit self, node: NodeId, id: OpId, op: Op, write: Outline, pending: Pending) {
   @first = min(@first, write.first)
-  @cut_before(write.first)
-  for i, block in blocks { @place(write.first + i, block) }
-  @tail_start = write.tail_start_after(@tail_start)
+  @cut_to(write.first - @first, pending)
+  if write.end > write.first {
+    @parts.push(Part { op: id, before: @listing })
+    @listing = @listing.then(pending.listing(id, op, write.end - write.first))
+  }
 
+  @tail_start = write.tail_start_after(@tail_start)
   tail = write.size - (@tail_start else write.size)
   numbers = [node, write.size, @first, tail].sum(number => number_size(number))
-  @bytes = 2 + numbers + @extent_bytes() + tail  // The 2 are its tag, and the 0 after its blocks.
-  bare_size = if @extents.is_empty() { write.size - tail } else { write.size }
+  @bytes = 2 + numbers + @listing.bytes + tail  // The 2 are its tag, and the 0 after its blocks.
+  bare_size = if @listing.pages == 0 { write.size - tail } else { write.size }
   @tail_bytes = tail + number_size(tail) - 1 + number_size(write.size) - number_size(bare_size)
 }
 
-fn Run.cut_before(edit self, page: Size) {
-  @extents.truncate(@extents.partition_point(extent => extent.page < page))
-  if edit @extents.last() is some(last) { last.length = page - last.page }
-}
-
-fn Run.place(edit self, page: Size, block: Block) {
-  if edit @extents.last() is some(last) and block == last.block + last.length {
-    last.length += 1
+fn Run.cut_to(edit self, pages: Size, pending: Pending) {
+  if pages == @listing.pages { return }
+  @parts.truncate(@parts.partition_point(part => part.before.pages < pages))
+  @listing = if @parts.last() is some(Part { op, before }) {
+    before.then(pending.listing(op, pending.ops.at(op), pages - before.pages))
   } else {
-    @extents.push(Extent { page, block, length: 1, bytes_before: @extent_bytes() })
+    Listing.new()
   }
-}
-
-fn Run.extent_bytes(self) -> Size {
-  last = @extents.last() else return 0
-  last.bytes_before + number_size(last.length) + number_size(last.block)
 }

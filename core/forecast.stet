@@ -106,7 +106,7 @@ fn Forecast.end(edit self, live: Live, store: Store) -> Boundary {
   if before >= @limit { return too_costly }
 
   for id in @ops[@begun.op_count + @round.record_count..] {
-    @round.records.add(live.pending, live.pending.ops.at(id))
+    @round.records.add(live.pending, id)
     @round.record_count += 1
   }
 

@@ -7,6 +7,7 @@ import ./contents { Outline, Write }
 import ./disk { Block }
 import ./graph { OpId }
 import ./id_list { IdList, cut_to }
+import ./listing { Listing, extents_per_mark, marks_of }
 import ./patch { Patch }
 import ./records { Record, with_write }
 import ./tally { Growth }
@@ -92,6 +93,7 @@ pub type Pending {
   bytes: List<u8> = [],
   blocks: List<Block> = [],
   in_use: Size = 0,  // How many items of those two lists belong to operations that are still here.
+  marks: Map<OpId, List<Listing>> = Map(),  // For the writes whose blocks are scattered.
 }
 
 pub fn Pending.new() -> Pending { Pending {} }
@@ -128,6 +130,14 @@ pub inline fn Pending.push(
   @bytes_passed += facts.bytes_passed()
   @table_growth += facts.table_growth
   @ops.push(id, op)
+  if facts.growth.whole_pages > extents_per_mark {
+    mark(edit @marks, id, @bytes[at + paths.size..])
+  }
+}
+
+fn mark(edit all: Map<OpId, List<Listing>>, id: OpId, record: [u8]) {
+  marks = marks_of(record)
+  if marks.is_empty() { all.swap_remove(id) } else { all[id] = marks }
 }
 
 pub spec fn Pending.is_write(self, id: OpId) -> Bool {
@@ -159,6 +169,11 @@ pub inline fn Pending.outline(self, write: Op) -> Outline {
   }
 
   Outline { size, first, end, tail_size: growth.tail_size }
+}
+
+// Measures the first pages that a write places, including any that were written ahead.
+pub fn Pending.listing(self, id: OpId, write: Op, pages: Size) -> Listing {
+  Listing.of(@record(write), pages, if @marks.get(id) is some(marks) { marks[..] } else { [] })
 }
 
 // The only file whose bytes it can change. For a rename, that's the one that it replaces.
@@ -253,6 +268,8 @@ pub fn Pending.move_blocks(edit self, first: OpId, moves: Moves, visit: fn(OpId,
         node: records.node_of(record),
         change: :write(Write { ..write, blocks }),
       })
+
+      mark(edit @marks, id, bytes[op.at - start + op.paths_size..])
     })
 
     op.record_size = start + bytes.size - op.at - op.paths_size
@@ -270,6 +287,7 @@ pub inline fn Pending.remove(edit self, id: OpId) -> Op {
   @in_use -= op.byte_count() + op.block_count()
   @bytes_passed -= op.facts.bytes_passed()
   @table_growth -= op.facts.table_growth
+  if not @marks.is_empty() { @marks.swap_remove(id) }
   op
 }
 

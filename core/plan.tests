@@ -77,7 +77,23 @@ test "a batch's size is known without making it" (seed: Int) {
       else => live.remove(path)
     }
 
-    for id in live.pending.ops.keys_from(next) { size.add(live.pending, live.pending.ops.at(id)) }
+    for id in live.pending.ops.keys_from(next) { size.add(live.pending, id) }
     expect size.bytes == Batch.of(live.pending, live.pending.ops.keys()).filled(live).size
   }
+}
+
+test "that's so for scattered blocks that are cut, and after a discard has moved them" {
+  var (live, store) = nearly_full(Layout { block_count: 400, log_blocks: 1, name_blocks: 1 })
+  live.resize(store.disk, "/db", 200 * block_size)
+  Plan.full(live, store).carry_out(edit live, edit store)
+  for i in 0..live.space.free_blocks {
+    live.write(store.disk, "/db", i * 7 % 200 * block_size, "x")
+  }
+
+  live.create("/upload", :file)
+  for pages in [100, each(0..100)] { live.resize(store.disk, "/upload", pages * block_size) }
+  if each(true, false) { _ = live.discard("/db") }
+  var size = BatchSize.new()
+  for id in live.pending.ops.keys() { size.add(live.pending, id) }
+  expect size.bytes == Batch.of(live.pending, live.pending.ops.keys()).filled(live).size
 }
