@@ -3,16 +3,16 @@
 // A longer run can cost less, so a step has to try many. This gives a plan's count for each without
 // making one, and only reads an operation's record if the run's pages are within the limit.
 import ./batch_size { BatchSize }
-import ./contents { Outline }
 import ./graph { OpId }
 import ./live { Live }
 import ./log { frame_blocks }
 import ./page_set { PageSet }
 import ./records
 import ./rounds { reuses_since }
+import ./space { has_lent }
 import ./store { Store, table_cost }
 import ./table { table_size }
-import ./tree { NodeId }
+import ./tail_starts { LaterTails }
 
 pub type Forecast {
   limit: Size,
@@ -24,9 +24,10 @@ pub type Forecast {
   next: Boundary,
   round: LastRound = LastRound {},
 
-  // What a compaction at the end of the run would write. The tails aren't found until then.
+  // What a compaction at the end of the run would write. The tails are only counted for one.
   table_size: Size,
-  tails: Tails? = none,
+  tails: LaterTails,
+  tails_until: Size = 0,
 }
 
 // A place between rounds: the operations and writes before it, and the room that's left in the log.
@@ -37,15 +38,14 @@ data LastRound {
   lasting_pages: Size = 0,  // It has at least this many that no pending operation replaces.
   records: BatchSize = BatchSize.new(),
   record_count: Size = 0,
+  has_lender: Bool = false,  // Until it has, no operation's needs have to be gone through.
 }
-
-// Where each tail that's in the log begins, once this many of the operations are saved.
-data Tails { starts: Map<NodeId, Size> = Map(), op_count: Size = 0 }
 
 pub fn Forecast.new(live: Live, store: Store, limit: Size) -> Forecast {
   start = Boundary { room: store.log.capacity - store.log.used }
   saved_size = table_size(live.tree.totals) - live.pending.table_growth
-  Forecast { limit, begun: start, next: start, table_size: saved_size }
+  tails = LaterTails.from(live.tail_starts)
+  Forecast { limit, begun: start, next: start, table_size: saved_size, tails }
 }
 
 // No longer run takes fewer writes than this.
@@ -55,7 +55,9 @@ pub fn Forecast.floor(self) -> Int { @begun.writes + @round.lasting_pages + 1 }
 pub fn Forecast.add(edit self, id: OpId, live: Live, store: Store) -> Size? {
   claim @ops == old @ops + [id]
 
-  if @ops.get(@begun.op_count) is some(first) and reuses_since(live.graph, id, first) {
+  if @round.has_lender
+      and @ops.get(@begun.op_count) is some(first)
+      and reuses_since(live.graph, id, first) {
     @begin_round(id, live, store)
   }
 
@@ -74,13 +76,17 @@ fn Forecast.begin_round(edit self, borrower: OpId, live: Live, store: Store) {
   (@begun, @round) = (@next, LastRound {})
   @starts.push(@ops.get(@begun.op_count) else borrower)
   was_compacted = @begun.room == store.log.capacity
-  if was_compacted { @tails = Tails { op_count: @begun.op_count } }
+  if was_compacted {
+    (@tails, @tails_until) = (LaterTails.from_compaction(), @begun.op_count)
+  }
+
   for id in @ops[@begun.op_count..] { @round.add_pages(id, live, @limit) }
 }
 
 fn LastRound.add_pages(edit self, id: OpId, live: Live, limit: Size) {
   op = live.pending.ops.at(id)
   file = records.node_of(live.pending.record(op))
+  if has_lent(op.facts, live.pending.freed(op)) { @has_lender = true }
   match op.facts.verb {
     :append | :write | :resize => {
       growth = op.facts.growth
@@ -116,43 +122,15 @@ fn Forecast.end(edit self, live: Live, store: Store) -> Boundary {
   }
 
   if before + table_cost(@table_size, tails: 0) > @limit { return too_costly }
-  writes = before + table_cost(@table_size, @count_tails(live, store))
+  writes = before + table_cost(@table_size, @count_tails(live))
   Boundary { op_count: @ops.size, writes, room: store.log.capacity }
 }
 
-fn Forecast.count_tails(edit self, live: Live, store: Store) -> Size {
-  var tails = @tails.take() else Tails.in_log(store)
-  for id in @ops[tails.op_count..] {
-    op = live.pending.ops.at(id)
-    if op.facts.verb.is_write() {
-      tails.note_write(live.pending.node_of(op), live.pending.outline(op))
-    } else {
-      tails.apply(live.pending.record(op))
-    }
-
-    if op.facts.replaced is some(replaced) { tails.starts.swap_remove(replaced) }
+fn Forecast.count_tails(edit self, live: Live) -> Size {
+  for id in @ops[@tails_until..] {
+    @tails.add(live.pending, live.pending.ops.at(id), live.tail_starts)
   }
 
-  tails.op_count = @ops.size
-  count = tails.starts.size
-  @tails = tails
-  count
-}
-
-fn Tails.in_log(store: Store) -> Tails {
-  var tails = Tails {}
-  tails.apply(store.logged)
-  tails
-}
-
-fn Tails.apply(edit self, batch: [u8]) {
-  records.read_own(batch, record => match record.change {
-    :write(write) => @note_write(record.node, write.outline())
-    :remove => { @starts.swap_remove(record.node) }
-    :create(_, _) | :move(_) => {}
-  })
-}
-
-fn Tails.note_write(edit self, file: NodeId, write: Outline) {
-  if write.tail_start_after(@starts.swap_remove(file)) is some(start) { @starts[file] = start }
+  @tails_until = @ops.size
+  @tails.count
 }

@@ -1,10 +1,14 @@
 // A map whose keys are added in rising order, as the ids of operations are. Its items lie in that
 // order, so a run of them is read straight through memory, and most are found with no search.
 
+// About this many holes can be passed in the time that it takes to move an item.
+const passes_per_move = 8
+
 pub type IdList<T: Owned> {
   ids: List<Size> = [],
   items: List<T?> = [],  // A removed item leaves a hole, until the list is tidied.
   start: Size = 0,       // There are only holes before this.
+  holes_passed: Size = 0,
   pub readonly size: Size = 0,
 }
   claim @ids.size == @items.size and is_rising(@ids)
@@ -98,6 +102,20 @@ pub fn IdList.tidy(edit self) {
   @drop_last_holes()
   if @items.size > 2 * @size { @close_holes() }
   while @start < @items.size and @items[@start] is none { @start += 1 }
+}
+
+// How many items and holes lie between the first item and this one, or with none, the end.
+pub fn IdList.distance_to(self, id: Size?) -> Int {
+  (if id is some(key) { @ids.partition_point(other => other < key) } else { @ids.size }) - @start
+}
+
+// Going from key to key can pass the same holes again and again. They're closed once that has taken
+// as long as closing them would.
+pub fn IdList.note_holes_passed(edit self, count: Size) {
+  claim @size == old @size and every id: Size { identical(@get(id), (old self).get(id)) }
+
+  @holes_passed += count
+  if @holes_passed > passes_per_move * @items.size { @close_holes() }
 }
 
 inline fn IdList.drop_last_holes(edit self) {

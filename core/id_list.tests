@@ -1,4 +1,4 @@
-type Step = push(u8) | remove(u8) | tidy
+type Step = push(u8) | remove(u8) | tidy | pass_holes(u8)
 
 test "an id list agrees with a Map" (steps: List<Step>) {
   var list = IdList<Text>.new(), plain = Map<Size, Text>(), last: Size = 0
@@ -10,6 +10,7 @@ test "an id list agrees with a Map" (steps: List<Step>) {
         plain[last] = "{last}"
       }
       :remove(pick) => expect list.remove(pick % (last + 2)) == plain.swap_remove(pick % (last + 2))
+      :pass_holes(count) => list.note_holes_passed(count)
       :tidy => {
         list.tidy()
         expect list.items.size <= 2 * list.size

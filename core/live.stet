@@ -15,6 +15,7 @@ import ./rounds { can_go_next }
 import ./saved_ends { SavedEnds }
 import ./space { Space }
 import ./table { block_number_size, entry_size }
+import ./tail_starts { TailStarts }
 import ./tail_versions { TailVersions, tail_change }
 import ./tally { Growth }
 import ./things { Reliance, Step, folder_of }
@@ -38,6 +39,9 @@ pub type Live {
 
   // Files that may have a tail that's in the log. Any other file's saved tail is in its block.
   logged_tails: Set<Index>,
+
+  // Just which files have one, including any whose removal is pending.
+  pub readonly tail_starts: TailStarts,
   pub readonly history: ProofOnly<History> = proof_only(History {}),
 }
   claim every id: OpId { @pending.ops.has(id) == @graph.needs.has(id) }
@@ -69,6 +73,7 @@ pub fn Live.new(take tree: Tree, layout: Layout) -> Live fails Problem {
   Live {
     space: Space.left_by(tree, layout),
     logged_tails,
+    tail_starts: TailStarts.of(tree),
     tree,
     graph: Graph.new(),
     latest: Latest.new(),
@@ -572,6 +577,13 @@ pub fn Live.take_pages_ahead(edit self, disk: Disk, id: OpId, count: Size) -> Pa
   pages
 }
 
+// Call this when a step has looked past this many holes among the operations.
+pub fn Live.note_holes_passed(edit self, count: Size) {
+  claim identical(@graph, old @graph)
+
+  @pending.note_holes_passed(count)
+}
+
 // Drops operations that have been saved.
 pub fn Live.retire(edit self, ops: [OpId]) {
   proved require is_rising(ops) and @graph.is_closed(ops)
@@ -596,6 +608,7 @@ fn Live.retire_one(edit self, id: OpId, round: [OpId]) {
   @graph.remove(id)
   @space.release(id, op.facts, @pending.freed(op))
   @latest.forget_write(id, node)
+  @tail_starts.note_saved(@pending, op)
   if op.facts.verb.is_write() {
     if not @logged_tails.has(node) and @tree.nodes[node]?.id == @pending.node_of(op) {
       @logged_tails.add(node)
@@ -637,10 +650,14 @@ pub fn Live.retire_all(edit self, ops: [OpId]) {
   @tail_versions = TailVersions.new()
   @cut_short = Map()
   @logged_tails = Set()
+  @tail_starts = TailStarts.new()
   for at in 0..@tree.nodes.size { @tree.drop_tail(at) }
 }
 
-// Call this after a compaction, which puts each saved tail in its block.
+// Call this after each compaction, which puts each saved tail in its block.
+pub fn Live.note_compaction(edit self) { @tail_starts = TailStarts.new() }
+
+// Call this too if it was a plan's last round.
 pub fn Live.drop_saved_tails(edit self) {
   for node in replace(edit @logged_tails, Set()) {
     if @latest.last_write(node) is none { @tree.drop_tail(node) }

@@ -307,6 +307,12 @@ pub fn Pending.tidy(edit self) {
   cut_to(edit @blocks, block_count)
 }
 
+pub fn Pending.note_holes_passed(edit self, count: Size) {
+  claim @has_same_ops(old self)
+
+  @ops.note_holes_passed(count)
+}
+
 // Returns how many bytes and blocks are left.
 fn Pending.close_gaps(edit self) -> (Size, Size) {
   claim @has_same_ops(old self)

@@ -297,6 +297,7 @@ pub fn Plan.carry_out(self, edit live: Live, edit store: Store) fails Problem {
     }
 
     if round.ending is :checkpoint(_) { live.retire_all(round.ops) } else { live.retire(round.ops) }
+    if round.ending is :compaction(_) | :later_compaction(_, _) { live.note_compaction() }
   }
 
   if @rounds.last()?.ending is some(:compaction(_) | :later_compaction(_, _)) {

@@ -18,7 +18,7 @@ const ops_per_block = 1024
 data Run { op_count: Size = 0, start_count: Size = 0, next: OpId?, cost: Int = 0 }
 
 // What's left of the budget after the plan goes to pages of the oldest operation that it leaves.
-pub data Step { plan: Plan, pages_ahead: Size }
+pub data Step { plan: Plan, pages_ahead: Size, holes_passed: Size }
 
 pub fn Step.within(budget: Size, live: Live, store: Store) -> Step fails Problem {
   claim if succeeds {
@@ -47,8 +47,8 @@ pub fn Step.within(budget: Size, live: Live, store: Store) -> Step fails Problem
     invariant best.op_count > 0 or live.pending.ops.is_lowest_from(0, best.next)
 
     writes = forecast.add(id, live, store)
-    if forecast.floor() > budget { break }
     next = live.pending.ops.key_after(id)
+    if forecast.floor() > budget { break }
     cost = (writes else continue) + page_count(live, next)
     if forecast.ops.size.ceil_div(ops_per_block) <= budget or cost < best.cost {
       best = Run { op_count: forecast.ops.size, start_count: forecast.starts.size, next, cost }
@@ -60,7 +60,7 @@ pub fn Step.within(budget: Size, live: Live, store: Store) -> Step fails Problem
   if plan.writes() > budget { panic("a run that was forecast to fit does") }
   pages_ahead = min(budget - plan.writes(), page_count(live, best.next))
   if ops.is_empty() and pages_ahead == 0 and best.next is not none { fail :budget_too_small }
-  Step { plan, pages_ahead }
+  Step { plan, pages_ahead, holes_passed: live.pending.ops.distance_to(next) - forecast.ops.size }
 }
 
 // The operations are pending and in order, and no other pending one is older than any of them.
@@ -83,6 +83,7 @@ pub fn Step.carry_out(self, edit live: Live, edit store: Store) fails Problem {
   claim if succeeds { store.disk.is_flushed() } else { store.disk.is_off() }
 
   @plan.carry_out(edit live, edit store)
+  live.note_holes_passed(@holes_passed)
   if @pages_ahead == 0 { return }
   oldest = live.pending.ops.first_key() else panic("the plan leaves the pages' operation")
   store.write_ahead(live.take_pages_ahead(store.disk, oldest, @pages_ahead))
