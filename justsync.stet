@@ -39,7 +39,7 @@ pub const block_size = disk.block_size
 // A longer log is compacted less often, but takes longer to replay.
 const max_default_log_blocks = 8192
 
-pub type Volume { live: Live, store: Store }
+pub type Volume { live: Live, store: Store, stall: write_back.Stall? = none }
   // Between calls, a crash can only lose what's pending.
   claim @store.disk.is_flushed() or @store.disk.is_off()
 
@@ -298,11 +298,12 @@ pub fn Volume.write_back(edit self, budget: Size) -> ignorable Report fails Prob
   claim if fails and not @store.disk.is_off() { identical(self, old self) }
 
   @check_power()
-  step = write_back.Step.within(budget, @live, @store)
+  step = write_back.Step.within(budget, @live, @store, @stall)
   var summary = report.describe(step.plan, [], [], @live)
   summary.pages_ahead = step.pages_ahead
   summary.writes += step.pages_ahead
   step.carry_out(edit @live, edit @store)
+  @stall = step.stall
   summary
 }
 

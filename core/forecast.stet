@@ -7,6 +7,7 @@ import ./graph { OpId }
 import ./live { Live }
 import ./log { frame_blocks }
 import ./page_set { PageSet }
+import ./pending { Op }
 import ./records
 import ./rounds { reuses_since }
 import ./space { has_lent }
@@ -28,6 +29,11 @@ pub type Forecast {
   table_size: Size,
   tails: LaterTails,
   tails_until: Size = 0,
+
+  // The least by which the limit is passed, for the pages of any run that has some of the first
+  // operation's.
+  least_excess: Int = Size.largest(),
+  has_first_pages: Bool = true,
 }
 
 // A place between rounds: the operations and writes before it, and the room that's left in the log.
@@ -51,6 +57,12 @@ pub fn Forecast.new(live: Live, store: Store, limit: Size) -> Forecast {
 // No longer run takes fewer writes than this.
 pub fn Forecast.floor(self) -> Int { @begun.writes + @round.lasting_pages + 1 }
 
+// If no run has fitted, none will until this many of the first operation's pages are written ahead.
+pub fn Forecast.excess_pages(self) -> Int {
+  // The floor may be all that has ruled out the longer runs.
+  if @has_first_pages and @floor() > @limit { 0 } else { @least_excess }
+}
+
 // Adds the next operation. Returns the run's writes, or none if they're over the limit.
 pub fn Forecast.add(edit self, id: OpId, live: Live, store: Store) -> Size? {
   claim @ops == old @ops + [id]
@@ -65,11 +77,25 @@ pub fn Forecast.add(edit self, id: OpId, live: Live, store: Store) -> Size? {
   @ops.push(id)
   @table_size += op.facts.table_growth
   @round.add_pages(id, live, @limit)
+  if @has_first_pages and @least_excess > 0 { @count_excess(op, live) }
   end = @end(live, store)
 
   // What frees no blocks can wait for the next round, where its pages may be replaced.
   if not live.pending.freed(op).is_empty() { @next = end }
   if end.writes <= @limit { end.writes } else { none }
+}
+
+// Writing those pages ahead does nothing for a run that has replaced them all.
+fn Forecast.count_excess(edit self, last: Op, live: Live) {
+  if last.facts.frees_unsaved and @starts.is_empty() {
+    first = live.pending.ops.at(@ops[0])
+    (from, count) = (Int(first.facts.growth.first_page), first.facts.growth.whole_pages)
+    @has_first_pages = @round.pages.has_any(live.pending.node_of(first), from, from + count)
+  }
+
+  if @has_first_pages {
+    @least_excess = min(@least_excess, @begun.writes + @round.pages.size + 1 - @limit)
+  }
 }
 
 fn Forecast.begin_round(edit self, borrower: OpId, live: Live, store: Store) {

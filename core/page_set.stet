@@ -25,6 +25,10 @@ pub fn PageSet.remove(edit self, file: NodeId, from: Size, to: Size = Size.large
   }
 }
 
+pub fn PageSet.has_any(self, file: NodeId, from: Size, to: Size) -> Bool {
+  from < to and @last_span_before(file, to) is some((_, end)) and end > from
+}
+
 fn PageSet.last_span_before(self, file: NodeId, page: Size) -> (Size, Size)? {
   span = try @ends.iter().less_than((file, page)).descending().first()
   if span.key.0 == file { (span.key.1, span.value) } else { none }

@@ -11,6 +11,8 @@ test "a page set is as large as a Set of the same pages" (changes: List<Change>)
         for page in from..to { plain.add((file, page)) }
       }
       :remove(file, from, to) => {
+        expect pages.has_any(file, from, to)
+          == plain.any(((owner, page)) => owner == file and from <= page < to)
         pages.remove(file, from, to)
         plain.retain(((owner, page)) => owner != file or not from <= page < to)
       }

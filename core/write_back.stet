@@ -17,10 +17,22 @@ const ops_per_block = 1024
 // The cost is the run's writes, and the pages of the operation that it leaves to go next.
 data Run { op_count: Size = 0, start_count: Size = 0, next: OpId?, cost: Int = 0 }
 
-// What's left of the budget after the plan goes to pages of the oldest operation that it leaves.
-pub data Step { plan: Plan, pages_ahead: Size, holes_passed: Size }
+// No run fits this budget while the oldest operation has more pages than this, and nothing else
+// changes. A large write can take a million steps, and they needn't each find that out again.
+pub data Stall { budget: Size, pages: Int, next_id: OpId, op_count: Size }
 
-pub fn Step.within(budget: Size, live: Live, store: Store) -> Step fails Problem {
+fn Stall.holds(self, budget: Size, live: Live) -> Bool {
+  budget <= @budget
+    and live.graph.next_id == @next_id
+    and live.pending.ops.size == @op_count
+    and page_count(live, live.pending.ops.first_key()) > @pages
+}
+
+// What's left of the budget after the plan goes to pages of the oldest operation that it leaves.
+pub data Step { plan: Plan, pages_ahead: Size, holes_passed: Size, stall: Stall? }
+
+pub fn Step.within(budget: Size, live: Live, store: Store, known: Stall? = none) -> Step
+    fails Problem {
   claim if succeeds {
     result.plan.is_sound(live.graph) and result.plan.writes() + result.pages_ahead <= budget
   }
@@ -38,7 +50,8 @@ pub fn Step.within(budget: Size, live: Live, store: Store) -> Step fails Problem
 
   var forecast = Forecast.new(live, store, budget), next = live.pending.ops.first_key()
   var best = Run { next }
-  while next is some(id) and forecast.ops.size < best.op_count + lookahead {
+  is_stalled = known is some(it) and it.holds(budget, live)
+  while not is_stalled and next is some(id) and forecast.ops.size < best.op_count + lookahead {
     invariant are_oldest(forecast.ops, live.graph)
     invariant live.pending.ops.is_lowest_from(
       if forecast.ops.last() is some(last) { last + 1 } else { 0 },
@@ -60,7 +73,16 @@ pub fn Step.within(budget: Size, live: Live, store: Store) -> Step fails Problem
   if plan.writes() > budget { panic("a run that was forecast to fit does") }
   pages_ahead = min(budget - plan.writes(), page_count(live, best.next))
   if ops.is_empty() and pages_ahead == 0 and best.next is not none { fail :budget_too_small }
-  Step { plan, pages_ahead, holes_passed: live.pending.ops.distance_to(next) - forecast.ops.size }
+  holes_passed = live.pending.ops.distance_to(next) - forecast.ops.size
+  found = Stall {
+    budget,
+    pages: page_count(live, best.next) - forecast.excess_pages(),
+    next_id: live.graph.next_id,
+    op_count: live.pending.ops.size,
+  }
+
+  stall = if is_stalled { known } else if ops.is_empty() { found } else { none }
+  Step { plan, pages_ahead, holes_passed, stall }
 }
 
 // The operations are pending and in order, and no other pending one is older than any of them.

@@ -87,6 +87,23 @@ test "so do discards, among files that take each other's blocks" (shape: Shape, 
   pair.compare_disks()
 }
 
+test "so do many steps in a row, through large writes that were partly undone" (seed: Int) {
+  var pair = Pair.new(each(Shape.roomy, :short_log, :few_blocks), seed)
+  for _ in 0..12 {
+    (path, size) = ("/{pair.rng.below(3)}", pair.rng.below(20) * block_size)
+    pair.make_call(:create(path))
+    pair.make_call(
+      if pair.rng.chance(0.4) { :resize(path, size) } else { pick_file_call(edit pair.rng) }
+    )
+  }
+
+  while pair.fast.pending_count() > 0 {
+    pair.take_step(max(pair.fast.least_budget(), 1 + pair.rng.below(4)))
+  }
+
+  pair.compare_disks()
+}
+
 // What a call returned, or why it failed, in a form that both versions share.
 fn outcome<E: Shown>(call: fn() -> Text fails E) -> Text {
   call() catch problem { "{problem}" }

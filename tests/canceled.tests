@@ -25,17 +25,25 @@ fn add_small_files(edit volume: Volume) {
   }
 }
 
-fn expect_quick_steps(take volume: Volume) {
+// If the volume is busy, no step can go by what the last one found.
+fn expect_quick_steps(volume: Volume, is_busy: Bool = false) {
   expect tasks.isolated(limits: tasks.Limits { cpu: :total(5s) }, () => {
     var stepped = copy volume
-    while stepped.pending_count() > 0 { stepped.write_back(max(4, stepped.least_budget())) }
+    while stepped.pending_count() > 0 {
+      stepped.write_back(max(4, stepped.least_budget()))
+      if is_busy {
+        stepped.append("/busy", "x")
+        stepped.discard("/busy")
+      }
+    }
   }) succeeds
 }
 
 test "steps past a canceled upload are quick" {
   var volume = Volume.format(400_000)
   volume.create("/upload")
-  volume.resize("/upload", 100_000 * block_size)
+  pieces = each(1, 200)
+  for i in 1..=pieces { volume.resize("/upload", 100_000 * i / pieces * block_size) }
   add_small_files(edit volume)
   cancel(edit volume, "/upload", each(Fate.all))
   expect_quick_steps(volume)
@@ -46,7 +54,8 @@ type Past = scattered_blocks | full_log | many_lenders | discarded_operations
 
 fn volume_after(past: Past, count: Size) -> Volume {
   var volume = Volume.format(u32(3 * count), log_blocks: 150, name_blocks: 1)
-  for path in ["/upload", "/other", "/wal"] { volume.create(path) }
+  for path in ["/upload", "/other", "/wal", "/busy"] { volume.create(path) }
+  volume.append("/busy", "x")
   volume.checkpoint()
   match past {
     :scattered_blocks => {
@@ -88,5 +97,5 @@ test "they're quick whatever came before it" {
   volume.resize("/wal", 5 * block_size)
   for _ in 0..appends { volume.append("/wal", "x") }
   if appends > 0 { volume.discard("/other") }
-  expect_quick_steps(volume)
+  expect_quick_steps(volume, is_busy: true)
 }
