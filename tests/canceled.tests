@@ -99,3 +99,38 @@ test "they're quick whatever came before it" {
   if appends > 0 { volume.discard("/other") }
   expect_quick_steps(volume, is_busy: true)
 }
+
+// Several times as many pages as the volume has are written, so they reuse each other's blocks.
+fn with_temporary_files(fate: Fate, size: Size = block_size, log_blocks: u32 = 1000) -> Volume {
+  var volume = Volume.format(8000 + log_blocks, log_blocks, name_blocks: 500)
+  for path in ["/tmp", "/spool"] { volume.make_folder(path) }
+  volume.checkpoint()
+  for i in 0..30_000 { use_temporary_file(edit volume, i, fate, size) }
+  volume
+}
+
+fn use_temporary_file(edit volume: Volume, number: Size, fate: Fate, size: Size) {
+  path = "/tmp/t{if fate is :removed { number } else { number % 20 }}"
+  volume.create(path) catch :exists {}
+  volume.resize(path, size)
+  cancel(edit volume, path, fate)
+}
+
+fn use_locks(edit volume: Volume, count: Size) {
+  for i in 0..count {
+    path = "/spool/lock-for-job-number-{i}".pad_end(250, '-')
+    volume.create(path)
+    volume.remove(path)
+  }
+}
+
+test "syncs of a folder are quick beside someone else's temporary files" {
+  before = with_temporary_files(:removed)
+  tasks.isolated(limits: tasks.Limits { cpu: :total(3s) }, () => {
+    var volume = copy before
+    for _ in 0..200 {
+      use_locks(edit volume, 40)
+      expect volume.sync("/spool").writes == 3
+    }
+  })
+}
