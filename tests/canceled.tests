@@ -110,10 +110,11 @@ fn with_temporary_files(fate: Fate, size: Size = block_size, log_blocks: u32 = 1
 }
 
 fn use_temporary_file(edit volume: Volume, number: Size, fate: Fate, size: Size) {
-  path = "/tmp/t{if fate is :removed { number } else { number % 20 }}"
+  path = "/tmp/t{number % if fate is :replaced { 20 } else { 30_000 }}"
   volume.create(path) catch :exists {}
   volume.resize(path, size)
   cancel(edit volume, path, fate)
+  if fate is :cut { volume.remove(path) }
 }
 
 fn use_locks(edit volume: Volume, count: Size) {
@@ -131,6 +132,32 @@ test "syncs of a folder are quick beside someone else's temporary files" {
     for _ in 0..200 {
       use_locks(edit volume, 40)
       expect volume.sync("/spool").writes == 3
+    }
+  })
+}
+
+test "so are longer ones and their previews, however those files went, and while more go by" {
+  (fate, size, log_blocks, lock_count) = each(
+    (Fate.removed, block_size, 1000, 150),
+    (Fate.removed, 3000, 20, 80),
+    (Fate.cut, block_size, 1000, 80),
+    (Fate.replaced, 5000, 1000, 150),
+  )
+
+  before = with_temporary_files(fate, size, u32(log_blocks))
+  is_busy = each(false, true)
+  tasks.isolated(limits: tasks.Limits { cpu: :total(3s) }, () => {
+    var volume = copy before
+    for i in 0..100 {
+      if is_busy {
+        use_temporary_file(edit volume, 30_000 + i, fate, size)
+        volume.create("/spool/{i}")
+        volume.resize("/spool/{i}", block_size)
+      }
+
+      use_locks(edit volume, lock_count)
+      preview = volume.explain("/spool")
+      expect volume.sync("/spool") == preview and preview.left_pending > 50_000
     }
   })
 }
