@@ -16,6 +16,7 @@
 13. A discard writes nothing, and no dropped operation is ever saved or reported afterward.
 14. Following README.md after a refused discard never loses the bytes that the file last saved.
 15. Small writes cost about the same memory, and about the same writes to sync, whether or not the file ends at a page's end.
+16. Syncs and steps stay quick beside pending writes to files that have since been removed, cut or replaced.
 
 ## Other rules
 - Nothing is saved in the background. Each pending operation keeps its bytes in memory until it's saved or discarded, or they're written ahead, even if they've since been overwritten. If it changes little of a page that's still pending, whole or partial, it keeps only what changed. An append that fills up a file's last block keeps that whole page.

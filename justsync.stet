@@ -6,6 +6,7 @@
 pub module
 
 import ./core/disk
+import ./core/early_rounds { Recount }
 import ./core/graph
 import ./core/history { latest_are_enough }
 import ./core/id_list { is_rising }
@@ -173,7 +174,8 @@ pub fn Volume.sync(edit self, path: Str) -> ignorable Report fails Problem {
 
   wanted = @needs_of_sync(path)
   if @live.graph.only_need(wanted) is some(need) and @sync_alone(need) is some(done) { return done }
-  (plan, summary) = @plan_sync(wanted)
+  (plan, summary, recount) = @plan_sync(wanted)
+  if take recount is some(found) { @live.keep_recount(found) }
   plan.carry_out(edit @live, edit @store)
   summary
 }
@@ -250,11 +252,12 @@ fn Volume.needs_of_sync(self, path: Str) -> List<graph.Need> fails Problem {
   wanted
 }
 
-fn Volume.plan_sync(self, wanted: [graph.Need]) -> (Plan, Report) fails Problem {
+fn Volume.plan_sync(self, wanted: [graph.Need]) -> (Plan, Report, Recount?) fails Problem {
   (needed, causes) = @live.graph.needed(wanted)
-  plan = Plan.cheapest(@live, @store, needed)
+  var recount: Recount? = none
+  plan = Plan.cheapest(@live, @store, needed, edit recount)
   summary = report.describe(plan, needed, causes, @live)
-  (plan, summary)
+  (plan, summary, recount)
 }
 
 // Saves every pending operation, and empties the log.

@@ -4,6 +4,7 @@ import ./cache { Cache, Collected, Pages, read_saved }
 import ./contents { Write }
 import ./dependencies { Latest }
 import ./disk { Block, Disk, block_size, blocks_for }
+import ./early_rounds { EarlyRounds, Recount }
 import ./graph { Graph, Need, OpId }
 import ./history { Books, History, are_reuses, is_reached, step_is_right, step_keeps_lines }
 import ./id_list { is_rising, position }
@@ -31,6 +32,7 @@ pub type Live {
   pub readonly cache: Cache,
   pub readonly saved_ends: SavedEnds = SavedEnds.new(),
   pub readonly tail_versions: TailVersions = TailVersions.new(),
+  pub readonly early_rounds: EarlyRounds = EarlyRounds.new(),
 
   // Files whose last block has bytes past their end that are still saved, and the operation that
   // cut those off. An append has to move to a new block, or it would write over them. If the
@@ -452,6 +454,7 @@ pub fn Live.discard(edit self, path: Str) -> Size fails Problem {
   undo = Undo.of(ops, file, end.size, @graph, @pending, @space.loans)
   if undo.reclaimed.size > @space.unused_blocks() + undo.unused.size { fail :volume_full }
 
+  @early_rounds.note_dropped(ops, has_borrowed: not undo.borrowed.is_empty())
   @space.undo(ops, undo, @graph, edit @pending)
   @drop_writes(node, ops, create)
   @pass_on_needs(undo.borrowed)
@@ -571,6 +574,7 @@ pub fn Live.take_pages_ahead(edit self, disk: Disk, id: OpId, count: Size) -> Pa
   op = @pending.ops.at(id)
   (blocks, patches) = (@pending.blocks_of(op)[..count], @pending.first_patches(op, count))
   pages = @cache.take_ahead(id, blocks, patches, disk)
+  @early_rounds.note_written_ahead(id, @pending.node_of(op))
   @pending.drop_first_pages(id, u32(count))
   @pending.tidy()
   @space.note_written_ahead(id)
@@ -582,6 +586,12 @@ pub fn Live.note_holes_passed(edit self, count: Size) {
   claim identical(@graph, old @graph)
 
   @pending.note_holes_passed(count)
+}
+
+pub fn Live.keep_recount(edit self, take recount: Recount) {
+  claim identical(self, Live { ..old self, early_rounds: @early_rounds })
+
+  @early_rounds.update(recount)
 }
 
 // Drops operations that have been saved.
@@ -609,6 +619,7 @@ fn Live.retire_one(edit self, id: OpId, round: [OpId]) {
   @space.release(id, op.facts, @pending.freed(op))
   @latest.forget_write(id, node)
   @tail_starts.note_saved(@pending, op)
+  @early_rounds.note_saved(id, op, @pending)
   if op.facts.verb.is_write() {
     if not @logged_tails.has(node) and @tree.nodes[node]?.id == @pending.node_of(op) {
       @logged_tails.add(node)
@@ -648,6 +659,7 @@ pub fn Live.retire_all(edit self, ops: [OpId]) {
   @cache = Cache.new()
   @saved_ends = SavedEnds.new()
   @tail_versions = TailVersions.new()
+  @early_rounds = EarlyRounds.new()
   @cut_short = Map()
   @logged_tails = Set()
   @tail_starts = TailStarts.new()

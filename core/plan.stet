@@ -3,6 +3,7 @@ import ./batch { Batch, put_removal, record_with_tail }
 import ./cache { Pages }
 import ./compaction { Compaction }
 import ./disk { Block }
+import ./early_rounds { Recount }
 import ./graph { Graph, Need, OpId }
 import ./id_list { is_rising }
 import ./live { Live }
@@ -69,7 +70,7 @@ fn is_lender(pending: Pending, id: OpId) -> Bool {
   space.has_lent(op.facts, pending.freed(op))
 }
 
-fn current_pages(live: Live, id: OpId) -> Int {
+pub fn current_pages(live: Live, id: OpId) -> Int {
   live.pending.blocks_of(live.pending.ops.at(id)).count(block => live.cache.is_current(block, id))
 }
 
@@ -112,8 +113,10 @@ pub inline fn commit_alone(edit live: Live, edit store: Store, id: OpId) -> Int?
   blocks + page_count
 }
 
-// Saves these operations, or all that are pending if that takes fewer writes.
-pub fn Plan.cheapest(live: Live, store: Store, ops: [OpId]) -> Plan fails Problem {
+// Saves these operations, or all that are pending if that takes fewer writes. If it has to recount
+// the early rounds, it leaves that in `recount`, for the caller to keep.
+pub fn Plan.cheapest(live: Live, store: Store, ops: [OpId], edit recount: Recount?) -> Plan
+    fails Problem {
   proved require is_rising(ops) and live.graph.is_closed(ops)
   claim if succeeds { result.is_sound(live.graph) }
   claim if succeeds and not result.is_checkpoint() {
@@ -125,7 +128,18 @@ pub fn Plan.cheapest(live: Live, store: Store, ops: [OpId]) -> Plan fails Proble
   }
 
   short = Plan.short(live, store, ops)
-  if short.writes() <= checkpoint_floor(live) + short.cost_of_rounds(live) { return short }
+  excess = short.writes() - checkpoint_floor(live)
+  least_rounds = max(live.early_rounds.least_count(), Int(live.space.lender_count > 0))
+  if excess <= least_rounds or excess <= short.cost_of_rounds(live) { return short }
+
+  // If most of what's pending is being saved anyway, it's as quick to plan the checkpoint.
+  if live.pending.ops.size > 2 * ops.size and live.space.lender_count > 0 {
+    found = live.early_rounds.recount(live)
+    is_settled = excess <= found.least_writes(live, store)
+    recount = found
+    if is_settled { return short }
+  }
+
   full = Plan.full(live, store)
   if full.writes() < short.writes() { full } else { short }
 }
@@ -231,7 +245,7 @@ fn Plan.compaction(self, live: Live, store: Store, newest: Compaction?, last: Ba
 }
 
 // A page whose block is freed in the same round is never written.
-fn count_pages(pending: Pending, ops: [OpId]) -> Size {
+pub fn count_pages(pending: Pending, ops: [OpId]) -> Size {
   var count: Size = 0
   for id in ops {
     op = pending.ops.at(id)

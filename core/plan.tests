@@ -19,7 +19,8 @@ test "a sync that compacts a thousand times doesn't keep a thousand tables in me
   tasks.isolated(limits: tasks.Limits { memory: 24 << 20 }, () => {
     var (live, store) = nearly_full(Layout { block_count: 32_768, log_blocks: 1, name_blocks: 1 })
     for i in 0..2000 { live.write(store.disk, "/db", 0, "{i}") }
-    plan = Plan.cheapest(live, store, live.pending.ops.keys())
+    var recount: Recount? = none
+    plan = Plan.cheapest(live, store, live.pending.ops.keys(), edit recount)
     before = store.disk.traffic.writes
     plan.carry_out(edit live, edit store)
     expect store.disk.traffic.writes == before + plan.writes()

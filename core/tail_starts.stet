@@ -18,6 +18,10 @@ pub fn TailStarts.of(tree: Tree) -> TailStarts {
   TailStarts { starts }
 }
 
+pub fn TailStarts.count(self, is_wanted: fn(NodeId) -> Bool) -> Size {
+  @starts.count((file, _) => is_wanted(file))
+}
+
 pub inline fn TailStarts.note_saved(edit self, pending: Pending, op: Op) {
   if not may_change_tail(op) { return }
   file = pending.file_changed_by(op)

@@ -1,0 +1,217 @@
+// What the rounds before a checkpoint's last would cost, found without planning them.
+//
+// Those rounds have each lender and all that it needs, which can be a million operations on files
+// that are long gone. Nothing is counted until a sync asks, and then only what has changed since.
+import sorted { SortedMap }
+import ./batch_size { BatchSize }
+import ./graph { OpId }
+import ./live { Live }
+import ./log { frame_blocks }
+import ./pending { Op, Pending }
+import ./plan { count_pages, current_pages }
+import ./store { Store, table_cost }
+import ./table { table_size }
+import ./tail_starts { LaterTails }
+import ./tree { NodeId }
+
+// An operation's lead is how many rounds before the last it goes. That's set by what needs it, so
+// it doesn't change as others are saved, and only a discard can lower it.
+type Lead = Size
+
+pub type EarlyRounds {
+  counted_until: OpId = 0,
+  leads: Map<OpId, Lead> = Map(),  // Those of 0 are left out.
+  rounds: Rounds = Rounds {},
+  groups: SortedMap<(NodeId, Lead), Group> = SortedMap(),
+  outdated: Set<(NodeId, Lead)> = Set(),
+}
+
+// The leads and groups that have changed, and all the rounds.
+pub type Recount {
+  until: OpId,
+  rounds: Rounds,
+  leads: Map<OpId, Lead> = Map(),
+  groups: Map<(NodeId, Lead), Group> = Map(),
+}
+
+// Both begin with a lead of 1. The costs may go on past the earliest round that's still pending.
+data Rounds { op_counts: List<Size> = [], costs: List<Cost> = [] }
+
+// One file's operations in one round. What they cost doesn't depend on any others in the round.
+data Group { ops: List<OpId> = [], cost: Cost = Cost {}, has_current_pages: Bool = false }
+
+// The stale pages are those that it writes, but that no file has any longer.
+data Cost { record_bytes: Size = 0, stale_pages: Size = 0, table_growth: Int = 0, tails: Size = 0 }
+
+fn Cost.add(edit self, other: Cost, times: Int) {
+  @record_bytes += times * other.record_bytes
+  @stale_pages += times * other.stale_pages
+  @table_growth += times * other.table_growth
+  @tails += times * other.tails
+}
+
+pub fn EarlyRounds.new() -> EarlyRounds { EarlyRounds {} }
+
+// There are at least this many, however much has changed since they were counted.
+pub fn EarlyRounds.least_count(self) -> Size { @rounds.op_counts.size }
+
+pub inline fn EarlyRounds.note_saved(edit self, id: OpId, op: Op, pending: Pending) {
+  if id < @counted_until { @remove(id, pending.file_changed_by(op)) }
+}
+
+fn EarlyRounds.remove(edit self, id: OpId, file: NodeId) {
+  lead = @leads.swap_remove(id) else return
+  @outdated.add((file, lead))
+  @rounds.op_counts[lead - 1] -= 1
+  while @rounds.op_counts.last() == 0 { _ = @rounds.op_counts.pop() }
+  if @leads.is_empty() { self = EarlyRounds { counted_until: @counted_until } }
+}
+
+pub fn EarlyRounds.note_written_ahead(edit self, id: OpId, file: NodeId) {
+  if @leads.get(id) is some(lead) { @outdated.add((file, lead)) }
+}
+
+// Call this when a file's writes are discarded. If that may lower a lead, the count starts again.
+pub fn EarlyRounds.note_dropped(edit self, ops: [OpId], has_borrowed: Bool) {
+  if ops.any(id => id < @counted_until and (has_borrowed or @leads.has(id))) {
+    self = EarlyRounds {}
+  }
+}
+
+pub fn EarlyRounds.recount(self, live: Live) -> Recount {
+  var found = Recount { until: live.graph.next_id, rounds: @rounds }, waiting = Heap<OpId>()
+  var rewritten = Set<NodeId>()
+  for id in live.pending.ops.keys_from(@counted_until) {
+    found.raise_needs(id, 0, self, live, edit waiting)
+    op = live.pending.ops.at(id)
+    if op.facts.frees_unsaved and not @groups.is_empty() {
+      rewritten.add(live.pending.file_changed_by(op))
+    }
+  }
+
+  // They come from the newest, so all that need an operation are done before it.
+  while waiting.pop((a, b) => a > b) is some(id) {
+    found.move(id, live.pending.file_changed_by(live.pending.ops.at(id)), self)
+    found.raise_needs(id, found.leads[id], self, live, edit waiting)
+  }
+
+  for key in @outdated { _ = found.group(key, self) }
+  for file in rewritten {
+    for entry in @groups.iter().at_least((file, 0)).less_than((file + 1, 0)) {
+      if entry.value.has_current_pages { _ = found.group(entry.key, self) }
+    }
+  }
+
+  found.count_groups(self, live)
+  found
+}
+
+fn Recount.raise_needs(
+  edit self,
+  id: OpId,
+  lead: Lead,
+  known: EarlyRounds,
+  live: Live,
+  edit waiting: Heap<OpId>,
+) {
+  for need in live.graph.needs.at(id) {
+    least = lead + Int(need.reason is :reused_blocks)
+    if least == 0 or not live.graph.needs.has(need.on) { continue }
+    if least <= lead_of(need.on, @leads, known) { continue }
+    if not @leads.has(need.on) { waiting.push(need.on, (a, b) => a > b) }
+    @leads[need.on] = least
+  }
+}
+
+fn lead_of(id: OpId, raised: Map<OpId, Lead>, known: EarlyRounds) -> Lead {
+  raised.get(id) else known.leads.get(id) else 0
+}
+
+// Moves an operation to the round that its new lead gives it.
+fn Recount.move(edit self, id: OpId, file: NodeId, known: EarlyRounds) {
+  if known.leads.get(id) is some(before) {
+    @rounds.op_counts[before - 1] -= 1
+    _ = @group((file, before), known)
+  }
+
+  lead = @leads[id]
+  if lead > @rounds.op_counts.size { @rounds.op_counts.push(0) }
+  if lead > @rounds.costs.size { @rounds.costs.push(Cost {}) }
+  @rounds.op_counts[lead - 1] += 1
+  @group((file, lead), known).ops.push(id)
+}
+
+// The group will be counted again.
+fn Recount.group(edit self, key: (NodeId, Lead), known: EarlyRounds) -> edit Group {
+  @groups.get_or_insert_by(key, () => known.groups.get(key) else Group {})
+}
+
+fn Recount.count_groups(edit self, known: EarlyRounds, live: Live) {
+  for (_, lead), edit group in @groups {
+    @rounds.costs[lead - 1].add(group.cost, times: -1)
+    group.ops.retain(id => lead_of(id, @leads, known) == lead)
+    group.count(live)
+    @rounds.costs[lead - 1].add(group.cost, times: 1)
+  }
+
+  @rounds.costs.truncate(@rounds.op_counts.size)
+}
+
+fn Group.count(edit self, live: Live) {
+  @ops.sort()
+  var size = BatchSize.new(), tails = LaterTails.from_compaction()
+  for id in @ops {
+    size.add(live.pending, id)
+    tails.add(live.pending, live.pending.ops.at(id), live.tail_starts)
+  }
+
+  current = @ops.sum(id => current_pages(live, id))
+  @has_current_pages = current > 0
+  @cost = Cost {
+    record_bytes: size.bytes,
+    stale_pages: count_pages(live.pending, @ops) - current,
+    table_growth: @ops.sum(id => live.pending.facts(id).table_growth),
+    tails: tails.count,
+  }
+}
+
+// Nothing may have changed since the recount was made.
+pub fn EarlyRounds.update(edit self, take found: Recount) {
+  Recount { until, rounds, leads, groups } = take found
+  (@counted_until, @rounds, @outdated) = (until, rounds, Set())
+  for id, lead in leads { @leads[id] = lead }
+  for (key, group) in take groups.into_list() {
+    _ = if group.ops.is_empty() { @groups.remove(key) } else { @groups.put(key, group) }
+  }
+}
+
+// The least that these rounds add to the live files' pages and the last table. It's exact, except
+// that a compaction can have more tails to write, from files that other early rounds change.
+pub fn Recount.least_writes(self, live: Live, store: Store) -> Int {
+  var writes = 0, room = store.log.capacity - store.log.used, was_compacted = false
+  var size = table_size(live.tree.totals) - live.pending.table_growth
+  for cost in reverse @rounds.costs {
+    writes += cost.stale_pages
+    size += cost.table_growth
+    blocks = frame_blocks(cost.record_bytes)
+    if blocks <= room {
+      writes += blocks
+      room -= blocks
+    } else {
+      logged = if was_compacted { 0 } else { @untouched_tails(live) }
+      writes += table_cost(size, cost.tails + logged)
+      (room, was_compacted) = (store.log.capacity, true)
+    }
+  }
+
+  writes
+}
+
+// The tails that are in the log now, for files that these rounds leave alone.
+fn Recount.untouched_tails(self, live: Live) -> Size {
+  recounted = Set.of(@groups.map(((file, _), _) => file))
+  live.tail_starts.count(file => {
+    next = live.early_rounds.groups.iter().at_least((file, 0)).first()
+    not recounted.has(file) and next?.key.0 != file
+  })
+}
