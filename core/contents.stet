@@ -49,7 +49,7 @@ pub fn Write.cut_to(size: Size) -> Write { Write { size, first: blocks_for(size)
 // The index of the page after those that this write places.
 fn Write.end(self) -> Int { @first + @blocks.size }
 
-pub fn Write.reaches_last_page(self) -> Bool { @end() == blocks_for(@size) }
+pub inline fn Write.reaches_last_page(self) -> Bool { @end() == blocks_for(@size) }
 
 // Whether a file of this size would still end in the same partial block after the write.
 fn Write.keeps_last_block(self, old_size: Size) -> Bool { @outline().keeps_last_block(old_size) }
@@ -106,7 +106,7 @@ pub proof fn tail_start_is_right(write: Write, file: Contents, before: Size?) {
 }
 
 // Whether the write leaves the file with a block for each page, and no bytes unaccounted for.
-pub fn Contents.accepts(self, write: Write) -> Bool {
+pub inline fn Contents.accepts(self, write: Write) -> Bool {
   write.first <= @blocks.size
     and write.end() <= blocks_for(write.size) <= max(@blocks.size, write.end())
     and write.tail.size <= write.size % block_size

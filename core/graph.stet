@@ -41,7 +41,7 @@ pub type Graph {
 
 pub fn Graph.new() -> Graph { Graph {} }
 
-pub fn Graph.add(edit self, take needs: List<Need>) -> OpId {
+pub inline fn Graph.add(edit self, take needs: List<Need>) -> OpId {
   require every need in needs { need.on < @next_id }
   claim result == old @next_id and @has_added(old self) and @needs.get(result) == some(old needs)
 

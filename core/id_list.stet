@@ -27,7 +27,7 @@ pub fn IdList.new() -> IdList<T> {
   IdList {}
 }
 
-pub fn IdList.push(edit self, id: Size, take item: T) {
+pub inline fn IdList.push(edit self, id: Size, take item: T) {
   require @ids.is_empty() or @ids[@ids.size - 1] < id
   claim identical(@get(id), some(old item))
   claim every other: Size { other == id or identical(@get(other), (old self).get(other)) }

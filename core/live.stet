@@ -67,15 +67,18 @@ spec fn Live.has_written(self, before: Live, node: Index) -> Bool {
 }
 
 pub fn Live.new(take tree: Tree, layout: Layout) -> Live fails Problem {
-  var logged_tails = Set<Index>()
-  for at, node in tree.nodes {
-    if node?.body is some(:file(contents)) and not contents.tail.is_empty() { logged_tails.add(at) }
+  var logged_tails = Set<Index>(), tail_starts = TailStarts.new()
+  for at, slot in tree.nodes {
+    if slot is some(node) and node.body is :file(contents) and not contents.tail.is_empty() {
+      logged_tails.add(at)
+      tail_starts.add(node.id, contents.size - contents.tail.size)
+    }
   }
 
   Live {
     space: Space.left_by(tree, layout),
     logged_tails,
-    tail_starts: TailStarts.of(tree),
+    tail_starts,
     tree,
     graph: Graph.new(),
     latest: Latest.new(),

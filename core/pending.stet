@@ -155,7 +155,9 @@ pub fn Pending.facts(self, id: OpId) -> edit Facts { @ops.at(id).facts }
 
 // The parts of an operation. One that has been removed keeps them until the list is tidied. A page
 // that has been written ahead is no longer among its blocks or its patches.
-pub fn Pending.record(self, op: Op) -> [u8] { @bytes[op.at + op.paths_size..][..op.record_size] }
+pub inline fn Pending.record(self, op: Op) -> [u8] {
+  @bytes[op.at + op.paths_size..][..op.record_size]
+}
 
 pub inline fn Pending.node_of(self, op: Op) -> NodeId { records.node_of(@record(op)) }
 
@@ -177,7 +179,9 @@ pub fn Pending.listing(self, id: OpId, write: Op, pages: Size) -> Listing {
 }
 
 // The only file whose bytes it can change. For a rename, that's the one that it replaces.
-pub fn Pending.file_changed_by(self, op: Op) -> NodeId { op.facts.replaced else @node_of(op) }
+pub inline fn Pending.file_changed_by(self, op: Op) -> NodeId {
+  op.facts.replaced else @node_of(op)
+}
 
 pub fn Pending.patches(self, op: Op) -> [u8] {
   @bytes[op.at + op.paths_size + op.record_size..][..op.patches_size]
@@ -185,7 +189,7 @@ pub fn Pending.patches(self, op: Op) -> [u8] {
 
 pub fn Pending.blocks_of(self, op: Op) -> [Block] { @blocks[op.blocks_at..][..op.page_count] }
 
-pub fn Pending.freed(self, op: Op) -> [Block] {
+pub inline fn Pending.freed(self, op: Op) -> [Block] {
   @blocks[op.blocks_at + op.page_count..][..op.freed_count]
 }
 

@@ -186,7 +186,7 @@ pub fn Space.take_name_room(
 }
 
 // Counts what a new operation has freed.
-pub fn Space.hold(edit self, facts: Facts) {
+pub inline fn Space.hold(edit self, facts: Facts) {
   @free_blocks += facts.held_blocks
   @free_name_room += facts.held_name_room
 }

@@ -1,22 +1,13 @@
 // Where each tail that's in the log begins. A compaction has to write every one to its block.
 import ./pending { Op, Pending }
-import ./tree { NodeId, Tree }
+import ./tree { NodeId }
 
 pub type TailStarts { starts: Map<NodeId, Size> = Map() }
 
 pub fn TailStarts.new() -> TailStarts { TailStarts {} }
 
-// The tree has just been mounted.
-pub fn TailStarts.of(tree: Tree) -> TailStarts {
-  var starts = Map<NodeId, Size>()
-  for slot in tree.nodes {
-    if slot is some(node) and node.body is :file(file) and not file.tail.is_empty() {
-      starts[node.id] = file.size - file.tail.size
-    }
-  }
-
-  TailStarts { starts }
-}
+// Call this for each tail that a mount finds.
+pub fn TailStarts.add(edit self, file: NodeId, start: Size) { @starts[file] = start }
 
 pub fn TailStarts.count(self, is_wanted: fn(NodeId) -> Bool) -> Size {
   @starts.count((file, _) => is_wanted(file))

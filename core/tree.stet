@@ -116,7 +116,7 @@ fn split_last(path: Str) -> (Str, Str) {
 
 inline fn check_spelling(path: Str) fails Problem {
   if not path.starts_with("/") { fail :bad_path }
-  for at in 1..path.size {
+  for at in path.find_or_end('.')..path.size {
     if path[at] == '.' and path[at - 1] == '/' and path[at..].cut('/').0 is "." | ".." {
       fail :bad_path
     }
