@@ -4,15 +4,16 @@
 // that are long gone. Nothing is counted until a sync asks, and then only what has changed since.
 import sorted { SortedMap }
 import ./batch_size { BatchSize }
-import ./graph { OpId }
+import ./graph { Graph, Need, OpId }
 import ./live { Live }
 import ./log { frame_blocks }
 import ./pending { Op, Pending }
-import ./plan { count_pages, current_pages }
+import ./plan { count_pages, current_pages, is_lender }
 import ./store { Store, table_cost }
 import ./table { table_size }
 import ./tail_starts { LaterTails }
 import ./tree { NodeId }
+import ./undo { Borrowed }
 
 // An operation's lead is how many rounds before the last it goes. That's set by what needs it, so
 // it doesn't change as others are saved, and only a discard can lower it.
@@ -21,6 +22,7 @@ type Lead = Size
 pub type EarlyRounds {
   counted_until: OpId = 0,
   leads: Map<OpId, Lead> = Map(),  // Those of 0 are left out.
+  needed_by: Map<OpId, List<Dependent>> = Map(),
   rounds: Rounds = Rounds {},
   groups: SortedMap<(NodeId, Lead), Group> = SortedMap(),
   outdated: Set<(NodeId, Lead)> = Set(),
@@ -33,6 +35,11 @@ pub type Recount {
   leads: Map<OpId, Lead> = Map(),
   groups: Map<(NodeId, Lead), Group> = Map(),
 }
+
+// An operation that has, or once had, a lead. It goes at least `gap` rounds after the one it needs.
+data Dependent { op: OpId, gap: Size }
+
+fn gap_of(need: Need) -> Size { Int(need.reason is :reused_blocks) }
 
 // Both begin with a lead of 1. The costs may go on past the earliest round that's still pending.
 data Rounds { op_counts: List<Size> = [], costs: List<Cost> = [] }
@@ -61,21 +68,71 @@ pub inline fn EarlyRounds.note_saved(edit self, id: OpId, op: Op, pending: Pendi
 
 fn EarlyRounds.remove(edit self, id: OpId, file: NodeId) {
   lead = @leads.swap_remove(id) else return
+  @leave_round(file, lead)
+  @needed_by.swap_remove(id)
+  if @leads.is_empty() { self = EarlyRounds { counted_until: @counted_until } }
+}
+
+fn EarlyRounds.leave_round(edit self, file: NodeId, lead: Lead) {
   @outdated.add((file, lead))
   @rounds.op_counts[lead - 1] -= 1
   while @rounds.op_counts.last() == 0 { _ = @rounds.op_counts.pop() }
-  if @leads.is_empty() { self = EarlyRounds { counted_until: @counted_until } }
 }
 
 pub fn EarlyRounds.note_written_ahead(edit self, id: OpId, file: NodeId) {
   if @leads.get(id) is some(lead) { @outdated.add((file, lead)) }
 }
 
-// Call this when a file's writes are discarded. If that may lower a lead, the count starts again.
-pub fn EarlyRounds.note_dropped(edit self, ops: [OpId], has_borrowed: Bool) {
-  if ops.any(id => id < @counted_until and (has_borrowed or @leads.has(id))) {
-    self = EarlyRounds {}
+// Call this when a file's writes have been discarded, with the blocks that they had borrowed.
+pub fn EarlyRounds.note_dropped(
+  edit self,
+  ops: [OpId],
+  borrowed: [Borrowed],
+  graph: Graph,
+  pending: Pending,
+) {
+  // If they were needed themselves, other writes may now have new needs and new blocks.
+  if ops.any(id => @leads.has(id)) { self = EarlyRounds {} }
+
+  var waiting = Heap<OpId>()
+  for block in borrowed {
+    if @leads.has(block.lender) { waiting.push(block.lender, is_newer) }
   }
+
+  while waiting.pop(is_newer) is some(id) {
+    if waiting.peek() == id or not @lower(id, pending) { continue }
+    for need in graph.needs.at(id) { waiting.push(need.on, is_newer) }
+  }
+}
+
+// Operations are visited from the newest, so all that need one are done before it.
+fn is_newer(a: OpId, b: OpId) -> Bool { a > b }
+
+// Gives an operation the least lead that will do. Returns whether that has moved it.
+fn EarlyRounds.lower(edit self, id: OpId, pending: Pending) -> Bool {
+  before = @leads.get(id) else return false
+  edit dependents = @needed_by.get_or_insert(id, [])
+  while dependents.last() is some(last) and not @leads.has(last.op) { _ = dependents.pop() }
+
+  var lead: Lead = Int(is_lender(pending, id))
+  for dependent in dependents {
+    if lead == before { break }
+    if @leads.get(dependent.op) is some(theirs) { lead = max(lead, theirs + dependent.gap) }
+  }
+
+  if lead == before { return false }
+  file = pending.file_changed_by(pending.ops.at(id))
+  if lead == 0 {
+    @remove(id, file)
+  } else {
+    @leads[id] = lead
+    @rounds.op_counts[lead - 1] += 1
+    @groups.get_or_insert((file, lead), Group {}).ops.push(id)
+    @outdated.add((file, lead))
+    @leave_round(file, before)
+  }
+
+  true
 }
 
 pub fn EarlyRounds.recount(self, live: Live) -> Recount {
@@ -89,8 +146,7 @@ pub fn EarlyRounds.recount(self, live: Live) -> Recount {
     }
   }
 
-  // They come from the newest, so all that need an operation are done before it.
-  while waiting.pop((a, b) => a > b) is some(id) {
+  while waiting.pop(is_newer) is some(id) {
     found.move(id, live.pending.file_changed_by(live.pending.ops.at(id)), self)
     found.raise_needs(id, found.leads[id], self, live, edit waiting)
   }
@@ -115,10 +171,10 @@ fn Recount.raise_needs(
   edit waiting: Heap<OpId>,
 ) {
   for need in live.graph.needs.at(id) {
-    least = lead + Int(need.reason is :reused_blocks)
+    least = lead + gap_of(need)
     if least == 0 or not live.graph.needs.has(need.on) { continue }
     if least <= lead_of(need.on, @leads, known) { continue }
-    if not @leads.has(need.on) { waiting.push(need.on, (a, b) => a > b) }
+    if not @leads.has(need.on) { waiting.push(need.on, is_newer) }
     @leads[need.on] = least
   }
 }
@@ -159,6 +215,7 @@ fn Recount.count_groups(edit self, known: EarlyRounds, live: Live) {
 
 fn Group.count(edit self, live: Live) {
   @ops.sort()
+  @ops.dedup()  // One may have left and come back since the last count.
   var size = BatchSize.new(), tails = LaterTails.from_compaction()
   for id in @ops {
     size.add(live.pending, id)
@@ -176,10 +233,17 @@ fn Group.count(edit self, live: Live) {
 }
 
 // Nothing may have changed since the recount was made.
-pub fn EarlyRounds.update(edit self, take found: Recount) {
+pub fn EarlyRounds.update(edit self, take found: Recount, graph: Graph) {
   Recount { until, rounds, leads, groups } = take found
   (@counted_until, @rounds, @outdated) = (until, rounds, Set())
-  for id, lead in leads { @leads[id] = lead }
+  for id, lead in leads {
+    if @leads.put(id, lead) is not none { continue }
+    for need in graph.needs.at(id) {
+      if not graph.needs.has(need.on) { continue }
+      @needed_by.get_or_insert(need.on, []).push(Dependent { op: id, gap: gap_of(need) })
+    }
+  }
+
   for (key, group) in take groups.into_list() {
     _ = if group.ops.is_empty() { @groups.remove(key) } else { @groups.put(key, group) }
   }

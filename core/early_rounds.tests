@@ -11,14 +11,14 @@ fn act(edit live: Live, edit store: Store, edit rng: Rng) {
   (path, other) = (paths[rng.below(5)], paths[rng.below(5)])
   size = [20, 4000, block_size, rng.below(4 * block_size)][rng.below(4)]
   live.create(path, :file) catch :exists {}
-  match rng.below(24) {
+  match rng.below(27) {
     0..=4 => live.append(store.disk, path, "a".repeat(size))
     5..=11 => live.write(store.disk, path, rng.below(2 * block_size), "w".repeat(size))
     12..=15 => live.resize(store.disk, path, size)
     16 | 17 => live.rename(path, other)
     18..=20 => live.remove(path)
-    21 => _ = live.discard(path)
-    22 => Step.within(least_budget(live, store), live, store).carry_out(edit live, edit store)
+    21..=24 => _ = live.discard(path)
+    25 => Step.within(least_budget(live, store), live, store).carry_out(edit live, edit store)
     else => {
       (needed, _) = live.graph.needed(live.latest.needs_of_sync(live.tree, live.tree.find(path)))
       Plan.short(live, store, needed).carry_out(edit live, edit store)

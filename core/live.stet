@@ -457,11 +457,11 @@ pub fn Live.discard(edit self, path: Str) -> Size fails Problem {
   undo = Undo.of(ops, file, end.size, @graph, @pending, @space.loans)
   if undo.reclaimed.size > @space.unused_blocks() + undo.unused.size { fail :volume_full }
 
-  @early_rounds.note_dropped(ops, has_borrowed: not undo.borrowed.is_empty())
   @space.undo(ops, undo, @graph, edit @pending)
   @drop_writes(node, ops, create)
   @pass_on_needs(undo.borrowed)
   @reclaim(undo.reclaimed)
+  @early_rounds.note_dropped(ops, undo.borrowed, @graph, @pending)
   if not @logged_tails.has(node) { end.tail.clear() }  // A compaction has put it in its block.
   @tree.restore(node, end.size, undo.pages, take end.tail)
   @saved_ends.forget(node)
@@ -594,7 +594,7 @@ pub fn Live.note_holes_passed(edit self, count: Size) {
 pub fn Live.keep_recount(edit self, take recount: Recount) {
   claim identical(self, Live { ..old self, early_rounds: @early_rounds })
 
-  @early_rounds.update(recount)
+  @early_rounds.update(recount, @graph)
 }
 
 // Drops operations that have been saved.

@@ -65,7 +65,7 @@ fn Plan.cost_of_rounds(self, live: Live) -> Int {
   @rounds[1..].sum(round => 1 + round.ops.sum(id => stale_pages_before(live, id)))
 }
 
-fn is_lender(pending: Pending, id: OpId) -> Bool {
+pub fn is_lender(pending: Pending, id: OpId) -> Bool {
   op = pending.ops.at(id)
   space.has_lent(op.facts, pending.freed(op))
 }

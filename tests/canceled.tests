@@ -153,6 +153,7 @@ test "so are longer ones and their previews, however those files went, and while
         use_temporary_file(edit volume, 30_000 + i, fate, size)
         volume.create("/spool/{i}")
         volume.resize("/spool/{i}", block_size)
+        if i % 2 == 1 { volume.discard("/spool/{i - 1}") }
       }
 
       use_locks(edit volume, lock_count)
