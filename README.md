@@ -153,7 +153,9 @@ The count is an estimate. It's never less than the whole pages that any one file
 ## Known limits
 - What's pending has no limit of its own. It stays in memory until a sync, a step or a checkpoint saves it or it's discarded, even for a file that's been removed. Ten thousand temporary files of 64 KiB took 655 MB on a volume of 16 MiB, or 13 MB with steps that kept the backlog to 4 MiB.
 - The choice of space counts pages and not rounds, and a tie goes to the oldest. Make, write and remove 1,000 temporary files through one spare block, and then remove a saved file. A one-byte append takes the last temporary file's block, and its sync takes 1,061 writes where 2 would do. The remedy is to take steps, so that such a line of operations never builds up.
-- A sync's comparison with a checkpoint is exact. A quick lower bound usually settles it, and otherwise the sync plans a checkpoint of all that's pending. That can happen on every sync when unused blocks have run out, the table is small, and one page is rewritten many times through two or more spare blocks: up to 120 ms each, beside a million pending operations.
+- A sync's comparison with a checkpoint is exact. A quick lower bound usually settles it. Otherwise the sync counts the rounds that reused blocks would force on a checkpoint. The first count goes through all that's pending, and so does the next after a discard of writes that had lent blocks. Later ones only go through the files that have changed.
+- That count can miss a few of the tails that a compaction among those rounds would write. A sync whose cost falls within that margin plans the whole checkpoint each time: about 120 ms, beside a million pending operations.
+- An append that fills up a file's last block keeps that whole page in memory. So a file that's cut to just short of a page's end, overwritten there and filled again takes 4 KiB each time.
 - A discard that has to move another file's write goes through every operation since that write. That took 60 ms for a million.
 
 ## Speed
@@ -170,6 +172,11 @@ bench/databases.stet has several databases share a volume of 4 GiB with 200,000 
 bench/reuse.stet reuses space beside a million pending operations. The first choice counts them all, in about 0.15 s. After that a write and its sync average 1 to 100 µs, though one that lowers most of the counts makes the next choice about as slow as the first.
 
 bench/steps.stet takes steps of 64 until nothing is pending. Partway through a write of 1 GiB, or beside a million pending overwrites, they average 0.4 ms or less. One that saves tens of thousands of small operations takes 20 to 40 ms. The slowest of all took 0.2 s: as a sync does, a step sometimes compacts a large table, or gives back the memory of half the backlog.
+
+These three were timed on a machine that's about three times slower:
+- bench/canceled.stet takes steps of 64 past an upload of 4 GiB. They take 0.1 s in all if it's kept, 0.3 s if it has been removed, cut or replaced, and up to 1.1 s if it also came in many pieces.
+- bench/spool.stet syncs a busy folder 500 times beside 300,000 temporary files, in 1 to 2.5 s. The first count takes up to 1 s of that.
+- bench/counter.stet writes a counter a million times and syncs it. That peaks at about 405 MB in a file's last, partial page, and 430 MB in a whole one.
 
 bench/discard.stet discards beside a million pending operations. Appending 16 pages and discarding them takes 5 µs, or 50 µs if they reuse blocks. Dropping a million appends at once takes 0.15 s.
 
@@ -201,9 +208,9 @@ These hold for calls that return. The code isn't proved to finish, or to accept 
 - A commit goes in the log only after the pages gathered for it have been flushed. A new table goes in the slot that isn't in use, and the header is only written once that table and those pages have been flushed. Gathering all the right pages, and putting each in its block, are only tested.
 - A commit goes after the log's known end, so it overwrites no earlier one. That a mount finds the true end is only tested.
 - After every call, a mount included, the disk has no unflushed writes unless it has lost power.
-- What's read from a record's bytes is the record that was written, and merging two writes at a file's end doesn't change what they do. Gathering a round's records, and framing them in the log, are only tested.
+- What's read from a record's bytes is the record that was written, and merging two writes at a file's end doesn't change what they do. Gathering a round's records, leaving out the tails that it replaces, and framing them in the log, are only tested.
 - Each page that's made for a write has the bytes written, and around them what the file had. That's given that no two of those pages share a block, which is only tested. A small append that stays within the file's last page makes no page, so it's only tested too.
-- If only the changes to a page are kept, applying them to its earlier version gives the page back. Finding that version is only tested.
+- If only the changes to a whole page are kept, applying them to its earlier version gives the page back. Finding that version is only tested, and so is keeping the versions of a last, partial page.
 - A compaction's table has one entry for each file and folder that the last table and the records leave, with the folder, name, size and blocks that they leave it, and no other. Any bytes at a file's end that were only in the log are listed to be written to their block. That's given that no id is used for two nodes, which is only tested. So are giving it the right records, its checksum, and putting folders before what's in them. That a checkpoint's table has the whole tree is only tested.
 
 **Other rules**
@@ -225,6 +232,7 @@ A bug that broke one of these would panic.
 - With the power cut at every write and flush of random syncs, steps and checkpoints, the volume mounts, holds only whole rounds, and goes on working.
 - A torn commit isn't taken for a whole one, even if its files hold rows with checksums of their own.
 - A sync of writes to single pages stays quick when another file's pending overwrites have taken every unused block. The known limits have a case that doesn't.
+- Small writes take about the same memory, and about as many writes to sync, wherever the file ends. Syncs and steps stay quick beside pending writes to files that have been removed, cut or replaced. The known limits have the exceptions.
 - A sync saves no one else's bytes for space that the removal of a saved file could give it. The choice of space agrees with the model's, no count hides a large write, and choosing stays quick beside a million pending operations.
 - A step writes just what its report says, and saves the same run as the plain version, which plans every one. `least_budget()` and `pending_bytes()` are exact, and steps of the least budget end with nothing pending, on full volumes too. Steps stay quick in the loads above.
 - After a discard, the file reads as it was last saved, every other file reads as before, and no crash shows a dropped write. Discards are among the random calls above, including runs where a few files keep taking each other's blocks. They give their memory back, and stay quick in the loads above.
