@@ -250,8 +250,9 @@ pub fn EarlyRounds.update(edit self, take found: Recount, graph: Graph) {
 }
 
 // The least that these rounds add to the live files' pages and the last table. It's exact, except
-// that a compaction can have more tails to write, from files that other early rounds change.
-pub fn Recount.least_writes(self, live: Live, store: Store) -> Int {
+// that a compaction can have more tails to write, from files that other early rounds change. Once
+// it has reached `enough`, it doesn't go through the log's tails.
+pub fn Recount.least_writes(self, live: Live, store: Store, enough: Int = Size.largest()) -> Int {
   var writes = 0, room = store.log.capacity - store.log.used, was_compacted = false
   var size = table_size(live.tree.totals) - live.pending.table_growth
   for cost in reverse @rounds.costs {
@@ -262,16 +263,15 @@ pub fn Recount.least_writes(self, live: Live, store: Store) -> Int {
       writes += blocks
       room -= blocks
     } else {
-      logged = if was_compacted { 0 } else { @untouched_tails(live) }
-      writes += table_cost(size, cost.tails + logged)
+      writes += table_cost(size, cost.tails)
       (room, was_compacted) = (store.log.capacity, true)
     }
   }
 
-  writes
+  if was_compacted and writes < enough { writes + @untouched_tails(live) } else { writes }
 }
 
-// The tails that are in the log now, for files that these rounds leave alone.
+// The first compaction writes the tails that are in the log now, for files that no round changes.
 fn Recount.untouched_tails(self, live: Live) -> Size {
   recounted = Set.of(@groups.map(((file, _), _) => file))
   live.tail_starts.count(file => {

@@ -135,7 +135,7 @@ pub fn Plan.cheapest(live: Live, store: Store, ops: [OpId], edit recount: Recoun
   // If most of what's pending is being saved anyway, it's as quick to plan the checkpoint.
   if live.pending.ops.size > 2 * ops.size and live.space.lender_count > 0 {
     found = live.early_rounds.recount(live)
-    is_settled = excess <= found.least_writes(live, store)
+    is_settled = excess <= found.least_writes(live, store, enough: excess)
     recount = found
     if is_settled { return short }
   }
