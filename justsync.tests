@@ -1,31 +1,24 @@
 import random
 import tasks
-
-fn pages(count: Size, letter: Str = "x") -> Text { letter.repeat(count * block_size) }
-fn Volume.restarted(self) -> Volume { Volume.mount(@after_crash()) }
-
-fn Volume.add(edit self, path: Str, bytes: [u8]) {
-  @create(path)
-  @append(path, bytes)
-}
+import ./tests/helpers { add, pages, restarted }
 
 // Someone else has a large write pending.
 fn busy_volume(log_blocks: u32 = 64) -> Volume {
   var volume = Volume.format(1024, log_blocks)
-  volume.add("/video", pages(200))
+  add(edit volume, "/video", pages(200))
   volume
 }
 
 test "a synced file survives a crash, with its folders and nothing else" {
   var volume = busy_volume()
   volume.make_folder("/db")
-  volume.add("/db/wal", "synced")
-  volume.add("/db/other", "lost")
+  add(edit volume, "/db/wal", "synced")
+  add(edit volume, "/db/other", "lost")
   volume.sync("/db/wal")
   volume.append("/db/wal", ", and lost")
   expect volume.read("/db/wal", 8, 3) == "and" and volume.pending_count() == 5
 
-  found = volume.restarted()
+  found = restarted(volume)
   expect found.list("/") == ["db"] and found.list("/db") == ["wal"]
   expect found.read("/db/wal") == "synced"
   expect found.kind("/db") == :folder and found.kind("/db/wal") == :file
@@ -44,7 +37,7 @@ test "a small append takes one write, and one more if it fills a block" {
       == Traffic { writes: before.writes + cost, flushes: before.flushes + cost }
   }
 
-  expect volume.restarted().read("/wal") == "x".repeat(25_000)
+  expect restarted(volume).read("/wal") == "x".repeat(25_000)
 }
 
 test "many appends take a write for each block that they fill, and one more" {
@@ -54,7 +47,7 @@ test "many appends take a write for each block that they fill, and one more" {
   before = volume.traffic().writes
   volume.sync("/wal")
   expect volume.traffic().writes - before == 40_000 / block_size + 1
-  expect volume.restarted().read("/wal") == "twenty bytes of log\n".repeat(2000)
+  expect restarted(volume).read("/wal") == "twenty bytes of log\n".repeat(2000)
 }
 
 test "a full log doesn't make a sync wait for someone else's write" {
@@ -63,21 +56,21 @@ test "a full log doesn't make a sync wait for someone else's write" {
   for i in 1..10 {
     volume.append("/wal", "x")
     volume.sync("/wal")
-    expect volume.restarted().read("/wal") == "x".repeat(i)
+    expect restarted(volume).read("/wal") == "x".repeat(i)
   }
 
-  expect volume.restarted().list("/") == ["wal"]
+  expect restarted(volume).list("/") == ["wal"]
 }
 
 test "syncing a folder saves a removal from it" {
   var volume = busy_volume()
   volume.make_folder("/db")
-  volume.add("/db/lock", "held")
+  add(edit volume, "/db/lock", "held")
   volume.sync("/db/lock")
   volume.remove("/db/lock")
-  expect volume.restarted().list("/db") == ["lock"]
+  expect restarted(volume).list("/db") == ["lock"]
   volume.sync("/db")
-  expect volume.restarted().list("/db") == []
+  expect restarted(volume).list("/db") == []
 }
 
 test "once the power fails, so does every call" {
@@ -87,17 +80,17 @@ test "once the power fails, so does every call" {
   expect volume.sync("/") fails :power_lost
   expect volume.create("/a") fails :power_lost
   expect volume.read("/video") fails :power_lost
-  expect volume.restarted().list("/") == []
+  expect restarted(volume).list("/") == []
 }
 
 test "a sync explains a new folder and a vacated name, and leaves the renamed file's bytes" {
   var volume = busy_volume()
   volume.make_folder("/old")
   volume.rename("/video", "/old/video")
-  volume.add("/video", "new")
+  add(edit volume, "/video", "new")
 
   preview = volume.explain("/video")
-  expect volume.restarted().list("/") == []
+  expect restarted(volume).list("/") == []
   expect volume.sync("/video") == preview
   expect "{preview}" == """
     short commit: 5 operations in 1 write, 1 left in memory
@@ -114,10 +107,10 @@ test "a sync explains a new folder and a vacated name, and leaves the renamed fi
 
 test "a removed file that a crash brings back hasn't lost its blocks to another" {
   var volume = Volume.format(12, log_blocks: 4)
-  volume.add("/old", pages(3, "o"))
+  add(edit volume, "/old", pages(3, "o"))
   volume.sync("/old")
   volume.remove("/old")
-  volume.add("/new", pages(2, "n"))
+  add(edit volume, "/new", pages(2, "n"))
   cause = Cause { needed_by: 5, reason: :reused_blocks }
   expect volume.explain("/new").pulled[0]
     == Pulled { id: 3, operation: :remove("/old"), cause, round: 1 }
@@ -152,19 +145,19 @@ fn Volume.shuffle(edit self, path: Str) {
 
 test "a sync falls back to a checkpoint when that takes fewer writes" {
   var volume = Volume.format(1024)
-  volume.add("/a", "needed")
+  add(edit volume, "/a", "needed")
   volume.create("/b")
   volume.shuffle("/a")
   synced = volume.sync("/a")
   expect synced.method == :checkpoint and synced.writes == 3 and synced.left_pending == 0
   expect synced.pulled.filter(it => it.cause is none).map(it => it.operation) == [:create("/b")]
-  expect volume.restarted().list("/") == ["a", "b"] and volume.restarted().read("/a") == "needed"
+  expect restarted(volume).list("/") == ["a", "b"] and restarted(volume).read("/a") == "needed"
 }
 
 test "a tie goes to the short commit" {
   var volume = Volume.format(1024)
-  volume.add("/a", "needed")
-  volume.add("/b", "one more write")
+  add(edit volume, "/a", "needed")
+  add(edit volume, "/b", "one more write")
   volume.shuffle("/a")
   var other = copy volume
   expect other.checkpoint().writes == 4
@@ -176,7 +169,7 @@ test "an interrupted checkpoint spares synced bytes that were cut off and rewrit
   crash: Crash,
 ) {
   var volume = Volume.format(64)
-  volume.add("/a", "synced bytes")
+  add(edit volume, "/a", "synced bytes")
   volume.checkpoint()
   volume.resize("/a", 3)
   volume.append("/a", "tax")
@@ -188,25 +181,25 @@ test "an interrupted checkpoint spares synced bytes that were cut off and rewrit
 
 test "a round that's logged after a compaction in the same sync is recovered" {
   var volume = Volume.format(14, log_blocks: 1)
-  volume.add("/old", "old")
+  add(edit volume, "/old", "old")
   volume.sync("/old")
-  volume.add("/video", pages(volume.free_blocks()))
+  add(edit volume, "/video", pages(volume.free_blocks()))
   volume.remove("/old")
-  volume.add("/new", "new")
+  add(edit volume, "/new", "new")
   expect volume.sync("/new").method == :compaction
-  expect volume.restarted().list("/") == ["new"]
+  expect restarted(volume).list("/") == ["new"]
 }
 
 test "a file that's replaced in a sync's second compaction stays replaced" {
   var volume = Volume.format(14, log_blocks: 1)
   volume.create("/old")
-  volume.add("/new", pages(volume.free_blocks() - 1))
+  add(edit volume, "/new", pages(volume.free_blocks() - 1))
   volume.checkpoint()
   volume.create("/unrelated")
   for i in 0..4 { volume.write("/new", 0, "{i}") }
   volume.rename("/new", "/old")
   expect volume.sync("/old").method == :compaction
-  expect volume.restarted().list("/") == ["old"] and volume.restarted().read("/old", 0, 2) == "3x"
+  expect restarted(volume).list("/") == ["old"] and restarted(volume).read("/old", 0, 2) == "3p"
 }
 
 test "a damaged byte in the log is refused, unless it could be a torn last commit" {
@@ -234,7 +227,7 @@ test "the largest volume works, with a file that's been extended to 256 MiB" {
   volume.create("/table")
   volume.write("/table", 1 << 28, "end")
   volume.sync("/table")
-  expect volume.restarted().read("/table", (1 << 28) - 1, 1 << 56) == [0, 'e', 'n', 'd']
+  expect restarted(volume).read("/table", (1 << 28) - 1, 1 << 56) == [0, 'e', 'n', 'd']
   expect volume.resize("/table", 1 << 56) fails :volume_full
 }
 
@@ -261,7 +254,7 @@ test "a disk that was never formatted doesn't mount" {
 // A copy of a disk that has /a, made block by block and not flushed.
 fn restored_disk() -> Disk {
   var volume = Volume.format(64), restored = Disk.new(64)
-  volume.add("/a", "synced")
+  add(edit volume, "/a", "synced")
   volume.sync("/a")
   backup = volume.after_crash()
   for block in 0..backup.block_count { restored.write(u32(block), backup.read(u32(block))) }
@@ -271,7 +264,7 @@ fn restored_disk() -> Disk {
 test "a synced file survives even if the disk hadn't been flushed before it was mounted" {
   var volume = Volume.mount(restored_disk())
   volume.sync("/a")
-  expect volume.restarted().read("/a") == "synced"
+  expect restarted(volume).read("/a") == "synced"
 }
 
 test "a disk that has lost power doesn't mount" {
@@ -284,7 +277,7 @@ test "a disk that has lost power doesn't mount" {
 
 test "each version of a page that's overwritten while pending can still be saved" {
   var volume = Volume.format(14, log_blocks: 4), page = pages(1).into_bytes()
-  volume.add("/db", pages(volume.free_blocks() - 1))
+  add(edit volume, "/db", pages(volume.free_blocks() - 1))
 
   // Each write takes the block that the last one freed, so each is a round of its own.
   var versions = List<List<u8>>()
@@ -299,8 +292,8 @@ test "each version of a page that's overwritten while pending can still be saved
     var cut = copy volume
     cut.cut_power_after(steps)
     _ = cut.sync("/db") catch :power_lost {}
-    restarted = cut.restarted()
-    if restarted.kind("/db") == :file { found.push_unique(restarted.read("/db", 0, block_size)) }
+    mounted = restarted(cut)
+    if mounted.kind("/db") == :file { found.push_unique(mounted.read("/db", 0, block_size)) }
   }
 
   expect found == versions
@@ -309,8 +302,8 @@ test "each version of a page that's overwritten while pending can still be saved
 // Someone else's pending overwrites have used up the unused blocks, though few blocks are in use.
 fn with_hot_file(hot_pages: Size = 1) -> Volume {
   var volume = Volume.format(65_536)
-  volume.add("/db", pages(16))
-  volume.add("/hot", pages(hot_pages))
+  add(edit volume, "/db", pages(16))
+  add(edit volume, "/hot", pages(hot_pages))
   volume.checkpoint()
   for i in 0..volume.free_blocks() { volume.write("/hot", i % hot_pages * block_size, "1") }
   volume
@@ -346,11 +339,11 @@ test "nor does a transaction of writes to single pages, however many and however
 
 test "pending bytes are those passed to appends and writes, until those are saved" {
   var volume = Volume.format(64)
-  volume.add("/a", "12345")
+  add(edit volume, "/a", "12345")
   volume.write("/a", 9000, "678")
   volume.resize("/a", 20_000)
   volume.remove("/a")
-  volume.add("/b", "90")
+  add(edit volume, "/b", "90")
   expect volume.pending_bytes() == 10
   volume.sync("/b")
   expect volume.pending_bytes() == 8

@@ -1,8 +1,7 @@
 import crc
 import justsync { Crash, Report, Volume }
-import ./driver {
-  Driver, Setup, ids_of, interrupted, interrupted_in, pick_file_call, save, view_of,
-}
+import ./driver { Driver, Setup, interrupted, interrupted_in, pick_file_call, save, view_of }
+import ./helpers { ids_of, restarted }
 import ./model { Model }
 
 test "a power cut at any step leaves whole rounds, on a volume that still works" (
@@ -58,7 +57,7 @@ test "a power cut in a step leaves whole rounds of the oldest operations" (
     survivors = interrupted_in(driver.volume, crashes, (edit cut) => cut.write_back(budget))
     views = after_each_round(before, driver.take_step(budget)).map(model => model.saved_view())
     expect survivors.all(found => views.has(view_of(found)))
-    expect view_of(Volume.mount(driver.volume.after_crash())) == driver.model.saved_view()
+    expect view_of(restarted(driver.volume)) == driver.model.saved_view()
   }
 }
 

@@ -1,21 +1,8 @@
 // Discarding a file's unsaved writes.
-import justsync { Report, Volume, block_size }
+import justsync { Volume, block_size }
 import tasks
-import ./driver { ids_of, interrupted }
-
-fn pages(count: Size, letter: Str = "p") -> Text { letter.repeat(count * block_size) }
-fn restarted(volume: Volume) -> Volume { Volume.mount(volume.after_crash()) }
-
-fn add(edit volume: Volume, path: Str, bytes: [u8]) {
-  volume.create(path)
-  volume.append(path, bytes)
-}
-
-data Cost { saved: List<Size>, writes: Int, left: Size }
-
-fn cost_of(report: Report) -> Cost {
-  Cost { saved: ids_of(report), writes: report.writes, left: report.left_pending }
-}
+import ./driver { interrupted }
+import ./helpers { Cost, add, cost_of, ids_of, numbered_pages, pages, restarted }
 
 test "a discard goes back to what was synced, and writes nothing" {
   var volume = Volume.format(4096)
@@ -29,13 +16,15 @@ test "a discard goes back to what was synced, and writes nothing" {
   expect volume.pending_count() == 0 and volume.pending_bytes() == 0
 
   volume.append("/wal", "set c=3;")
-  expect cost_of(volume.sync("/wal")) == Cost { saved: [5], writes: 1, left: 0 }
+  report = volume.sync("/wal")
+  expect ids_of(report) == [5]
+  expect cost_of(report) == Cost { saved: 1, writes: 1, left: 0 }
   expect restarted(volume).read("/wal") == "set a=1;set c=3;"
 }
 
 test "pages that were overwritten or cut off come back" {
   var volume = Volume.format(4096)
-  saved = List.filled_by(1000, i => "{i}".pad_end(block_size)).join("")
+  saved = numbered_pages(1000)
   add(edit volume, "/db", saved)
   volume.checkpoint()
   volume.write("/db", 0, pages(500))
@@ -65,7 +54,9 @@ test "a file's create and renames stay pending, and keep their numbers" {
   add(edit volume, "/other", "xyz")
   expect volume.discard("/d/b") == 1
   volume.append("/d/b", "q")
-  expect cost_of(volume.sync("/d/b")) == Cost { saved: [1, 2, 4, 7], writes: 1, left: 2 }
+  report = volume.sync("/d/b")
+  expect ids_of(report) == [1, 2, 4, 7]
+  expect cost_of(report) == Cost { saved: 4, writes: 1, left: 2 }
   expect volume.read("/other") == "xyz" and restarted(volume).read("/d/b") == "q"
 }
 
@@ -97,7 +88,9 @@ test "a file that was replaced doesn't come back" {
   expect volume.read("/config") == "" and volume.pending_count() == 2
   expect restarted(volume).read("/config") == "old"
 
-  expect cost_of(volume.sync("/")) == Cost { saved: [3, 5], writes: 1, left: 0 }
+  report = volume.sync("/")
+  expect ids_of(report) == [3, 5]
+  expect cost_of(report) == Cost { saved: 2, writes: 1, left: 0 }
   expect restarted(volume).read("/config") == ""
 }
 
@@ -107,7 +100,9 @@ test "a canceled upload costs one write" {
   for _ in 0..3000 { volume.append("/upload", pages(1)) }
   expect volume.discard("/upload") == 3000
   volume.remove("/upload")
-  expect cost_of(volume.write_back(64)) == Cost { saved: [1, 3002], writes: 1, left: 0 }
+  report = volume.write_back(64)
+  expect ids_of(report) == [1, 3002]
+  expect cost_of(report) == Cost { saved: 2, writes: 1, left: 0 }
 }
 
 test "ten thousand discarded appends stay within 60 MB" {
@@ -183,7 +178,9 @@ test "a write that took an overwritten page's block gets the discarded page's in
   expect volume.traffic() == before and volume.free_blocks() == 0
   expect volume.read("/db") == pages(4, "d") and volume.read("/wal") == pages(1, "w") + "tail"
 
-  expect cost_of(volume.sync("/wal")) == Cost { saved: [9], writes: 2, left: 0 }
+  report = volume.sync("/wal")
+  expect ids_of(report) == [9]
+  expect cost_of(report) == Cost { saved: 1, writes: 2, left: 0 }
   found = restarted(volume)
   expect found.read("/db") == pages(4, "d") and found.read("/wal") == pages(1, "w") + "tail"
 }

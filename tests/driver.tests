@@ -1,6 +1,7 @@
 // Makes the same random calls on a volume and on the model.
 import justsync { Crash, Problem, Report, Volume, block_size }
 import random { Rng }
+import ./helpers { ids_of }
 import ./model { Call, Model, Room, View }
 
 // On the small ones, syncs reuse blocks and room for names, and fill the log. On the last, four
@@ -176,5 +177,3 @@ pub fn view_of(volume: Volume) -> View {
 
   view
 }
-
-pub fn ids_of(report: Report) -> List<Size> { report.pulled.map(pulled => pulled.id).sorted() }

@@ -1,5 +1,6 @@
 import justsync { Report, Volume, block_size }
-import ./driver { Driver, Setup, ids_of, pick_file_call, view_of }
+import ./driver { Driver, Setup, pick_file_call, view_of }
+import ./helpers { checked_sync, ids_of, restarted }
 
 test "a sync saves exactly what the model says it depends on" (setup: Setup, seed: Int) {
   var driver = Driver.new(setup, seed)
@@ -40,17 +41,14 @@ fn sync_exactly(edit driver: Driver) {
   // The disk has to agree with the report.
   driver.model.save(ids_of(report))
   expect report.left_pending == driver.model.pending_ids().size
-  expect view_of(Volume.mount(driver.volume.after_crash())) == driver.model.saved_view()
+  expect view_of(restarted(driver.volume)) == driver.model.saved_view()
 }
 
-// The report has to match both the preview and the disk's own count, and not lose to a checkpoint.
+// The sync also mustn't lose to a checkpoint.
 fn sync_and_count(edit volume: Volume, path: Str) -> Report {
   var other = copy volume
   other.checkpoint()
-  preview = volume.explain(path)
-  before = volume.traffic().writes
-  report = volume.sync(path)
-  expect report == preview and report.writes == volume.traffic().writes - before
+  report = checked_sync(edit volume, path)
   expect volume.traffic().writes <= other.traffic().writes
   report
 }
@@ -104,6 +102,6 @@ test "steps of the least budget save everything, and no smaller one is accepted"
       expect report.writes == least and report.pulled.size + report.pages_ahead > 0
     }
 
-    expect view_of(Volume.mount(driver.volume.after_crash())) == driver.model.live_view()
+    expect view_of(restarted(driver.volume)) == driver.model.live_view()
   }
 }

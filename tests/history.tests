@@ -5,6 +5,7 @@
 // The calls keep to a few names, so that each file goes through a lot between its syncs.
 import justsync { Crash, Volume }
 import ./driver { Driver, Setup, interrupted, interrupted_in, save, view_of }
+import ./helpers { restarted }
 import ./model { Call, Item, View }
 
 const names: List<Text> = ["a", "b", "c"]
@@ -184,10 +185,10 @@ fn Run.save_or_crash(edit self, path: Text?) {
     wary.cut_power_after(1 << 40)
     _ = save(edit wary, path)
     @save(path)
-    @check(Volume.mount(wary.after_crash()))
+    @check(restarted(wary))
   }
 
-  @check(Volume.mount(@driver.volume.after_crash()))
+  @check(restarted(@driver.volume))
   expect view_of(@driver.volume) == @driver.model.live_view()
 }
 
@@ -201,7 +202,7 @@ fn Run.step_or_crash(edit self, budget: Size) {
     @note_all_synced()
   }
 
-  @check(Volume.mount(@driver.volume.after_crash()))
+  @check(restarted(@driver.volume))
   expect view_of(@driver.volume) == @driver.model.live_view()
 }
 

@@ -1,6 +1,7 @@
 // Follows README.md's advice for a discard that's refused.
 import justsync { Volume, block_size }
-import ./driver { Driver, Setup, ids_of, pick_file_call, view_of }
+import ./driver { Driver, Setup, pick_file_call, view_of }
+import ./helpers { add, ids_of, pages, restarted }
 
 // Whether a sync of `synced`, made now, might save a pending write to the file at `path`.
 fn might_save(volume: Volume, synced: Str, path: Str) -> Bool {
@@ -42,14 +43,6 @@ test "that's just the code that README.md gives" {
   name = each("fn might_save", "fn discard_making_room")
   code = readme.split_text("```").first_where(it => it.contains(name)) else panic("it's there")
   expect this_file.contains(code.trim_prefix("stet"))
-}
-
-fn pages(count: Size, letter: Str = "p") -> Text { letter.repeat(count * block_size) }
-fn restarted(volume: Volume) -> Volume { Volume.mount(volume.after_crash()) }
-
-fn add(edit volume: Volume, path: Str, bytes: [u8]) {
-  volume.create(path)
-  volume.append(path, bytes)
 }
 
 // /db is cut to nothing by #5, and an upload takes some of its blocks in #7.

@@ -1,15 +1,8 @@
 // Whose space is reused, once there's none that's unused.
-import justsync { Crash, Report, Volume, block_size }
+import justsync { Crash, Volume, block_size }
 import random { Rng }
 import ./driver { interrupted }
-
-fn pages(count: Size, letter: Str = "p") -> Text { letter.repeat(count * block_size) }
-fn restarted(volume: Volume) -> Volume { Volume.mount(volume.after_crash()) }
-
-fn add(edit volume: Volume, path: Str, bytes: [u8]) {
-  volume.create(path)
-  volume.append(path, bytes)
-}
+import ./helpers { Cost, add, checked_sync, cost_of, pages, restarted }
 
 fn with_wal_and_old() -> Volume {
   var volume = Volume.format(4096)
@@ -31,17 +24,10 @@ fn fill_up(edit volume: Volume) {
   add(edit volume, "/tmp", pages(1))
 }
 
-data Cost { saved: Size, writes: Int, left: Size }
-
-fn cost_of(report: Report) -> Cost {
-  Cost { saved: report.pulled.size, writes: report.writes, left: report.left_pending }
-}
-
 fn sync_wal(edit volume: Volume) -> Cost {
-  (preview, before) = (volume.explain("/wal"), volume.traffic().writes)
-  expect volume.sync("/wal") == preview and preview.method == :short_commit
-  expect volume.traffic().writes == before + preview.writes
-  cost_of(preview)
+  report = checked_sync(edit volume, "/wal")
+  expect report.method == :short_commit
+  cost_of(report)
 }
 
 fn log_a_byte(edit volume: Volume) -> Cost {

@@ -2,13 +2,11 @@
 import justsync { Problem, Volume, block_size }
 import random
 import tasks
-
-fn restarted(volume: Volume) -> Volume { Volume.mount(volume.after_crash()) }
+import ./helpers { add, restarted }
 
 fn with_db(size: Size, block_count: u32 = 65_536) -> Volume {
   var volume = Volume.format(block_count)
-  volume.create("/db")
-  volume.append("/db", "d".repeat(size))
+  add(edit volume, "/db", "d".repeat(size))
   volume
 }
 
@@ -112,8 +110,7 @@ test "so do a few in each of many files" {
   expect_same_memory(limit, 96, size => {
     var volume = Volume.format(4096)
     for i in 0..200 {
-      volume.create("/{i}")
-      volume.append("/{i}", "d".repeat(size))
+      add(edit volume, "/{i}", "d".repeat(size))
       volume.checkpoint()
     }
 

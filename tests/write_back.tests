@@ -1,29 +1,11 @@
 // Saving the backlog in steps.
 import justsync { Crash, Report, Volume, block_size }
 import tasks
-
-fn pages(count: Size, letter: Str = "p") -> Text { letter.repeat(count * block_size) }
-fn restarted(volume: Volume) -> Volume { Volume.mount(volume.after_crash()) }
-
-fn add(edit volume: Volume, path: Str, bytes: [u8]) {
-  volume.create(path)
-  volume.append(path, bytes)
-}
+import ./helpers { Cost, add, checked_sync, cost_of, numbered_pages, pages, restarted }
 
 fn use_temporary_file(edit volume: Volume) {
   add(edit volume, "/tmp", pages(16))
   volume.remove("/tmp")
-}
-
-data Cost { saved: Size, writes: Int, left: Size, ahead: Size = 0 }
-
-fn cost_of(report: Report) -> Cost {
-  Cost {
-    saved: report.pulled.size,
-    writes: report.writes,
-    left: report.left_pending,
-    ahead: report.pages_ahead,
-  }
 }
 
 fn step(edit volume: Volume, budget: Size) -> ignorable Cost {
@@ -131,11 +113,6 @@ test "once the power fails, so do steps" {
   expect volume.least_budget() fails :power_lost
 }
 
-// Each page has its own number in it.
-fn numbered_pages(count: Size) -> Text {
-  List.filled_by(count, i => "{i}".pad_end(block_size)).join("")
-}
-
 fn upload_after(steps: Size) -> Volume {
   var volume = Volume.format(4096)
   add(edit volume, "/upload", numbered_pages(1000))
@@ -143,11 +120,7 @@ fn upload_after(steps: Size) -> Volume {
   volume
 }
 
-fn sync(edit volume: Volume, path: Str) -> Cost {
-  (preview, before) = (volume.explain(path), volume.traffic().writes)
-  expect volume.sync(path) == preview and volume.traffic().writes == before + preview.writes
-  cost_of(preview)
-}
+fn sync(edit volume: Volume, path: Str) -> Cost { cost_of(checked_sync(edit volume, path)) }
 
 test "a large write is written ahead, and isn't found after a crash until it's saved" {
   var volume = upload_after(steps: 0)
