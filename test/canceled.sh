@@ -1,12 +1,9 @@
 #!/bin/sh
 # Takes 100,000 steps past canceled uploads of 4 GiB, in a few seconds. If each step went through
 # the upload's blocks, that would take minutes.
-set -e
-work=$(mktemp -d)
-trap 'rm -rf "$work"' EXIT
-stet build bench/canceled.stet -o "$work/canceled"
-timeout 60 "$work/canceled" > "$work/printed"
-diff - "$work/printed" <<'END'
+. test/helpers.sh
+build_bench canceled
+expect_output 60 <<'END'
 kept: 16,386 steps, 1,048,652 writes
 removed: 16,386 steps, 1,048,652 writes
 cut to nothing: 16,386 steps, 1,048,652 writes

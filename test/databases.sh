@@ -1,11 +1,8 @@
 #!/bin/sh
 # Runs the largest load through a real build. The plain version printed exactly this.
-set -e
-work=$(mktemp -d)
-trap 'rm -rf "$work"' EXIT
-stet build bench/databases.stet -o "$work/databases"
-"$work/databases" > "$work/printed"
-diff - "$work/printed" <<'END'
+. test/helpers.sh
+build_bench databases
+expect_output 0 <<'END'
 leave a write of 1 GiB pending: 0 writes
 make 200,000 small files: 0 writes
 append and sync 200,000 times: 204,976 writes

@@ -1,12 +1,9 @@
 #!/bin/sh
 # Makes 50,000 discards beside a million pending operations, in a few seconds. If each looked at
 # them all, that would take many minutes.
-set -e
-work=$(mktemp -d)
-trap 'rm -rf "$work"' EXIT
-stet build bench/discard.stet -o "$work/discard"
-timeout 60 "$work/discard" > "$work/printed"
-diff - "$work/printed" <<'END'
+. test/helpers.sh
+build_bench discard
+expect_output 60 <<'END'
 16 pages, beside a million appends: 10,000 dropped, 1,000,003 left
 a write that's older than a million appends: 10,000 dropped, 1,010,002 left
 16 blocks that a million overwrites lent: 10,000 dropped, 1,000,000 left

@@ -1,12 +1,9 @@
 #!/bin/sh
 # Chooses space 60,000 times beside a million pending operations, which takes about 10 seconds. If
 # each choice looked at them all, it would take over an hour.
-set -e
-work=$(mktemp -d)
-trap 'rm -rf "$work"' EXIT
-stet build bench/reuse.stet -o "$work/reuse"
-timeout 120 "$work/reuse" > "$work/printed"
-diff - "$work/printed" <<'END'
+. test/helpers.sh
+build_bench reuse
+expect_output 120 <<'END'
 overwrites of one page: 40,000 writes
 overwrites of every page of a file: 40,000 writes
 removals that all depend on an upload: 20,001 writes

@@ -1,12 +1,9 @@
 #!/bin/sh
 # Takes 330,000 steps beside a million pending operations or a write of 1 GiB, in about 20 seconds.
 # If each step looked at them all, or at all of its pages, that would take many minutes.
-set -e
-work=$(mktemp -d)
-trap 'rm -rf "$work"' EXIT
-stet build bench/steps.stet -o "$work/steps"
-timeout 120 "$work/steps" > "$work/printed"
-diff - "$work/printed" <<'END'
+. test/helpers.sh
+build_bench steps
+expect_output 120 <<'END'
 a write of 1 GiB, a page at a time: 262,146 steps, 262,146 writes
 a write of 1 GiB that's all been overwritten: 12,289 steps, 786,436 writes
 1,024 writes of 1 MiB that are removed too late: 4,117 steps, 263,426 writes
