@@ -4,14 +4,15 @@ import ./layout { Layout }
 import ./live { Live }
 import ./plan { Plan }
 import ./store { Store }
-import ./tree { Tree }
+import ./workloads { blank_volume }
 import ./write_back { Step, least_budget }
 
 data Scene { live: Live, store: Store, backlog: Backlog = Backlog.new() }
 
 fn Scene.new(data_blocks: u32) -> Scene {
   layout = Layout { block_count: 105 + data_blocks, log_blocks: 100, name_blocks: 1 }
-  Scene { live: Live.new(Tree.new(), layout), store: Store.format(layout) }
+  (live, store) = blank_volume(layout)
+  Scene { live, store }
 }
 
 fn Scene.update(edit self) { _ = @backlog.update(@live.graph, @live.pending) }

@@ -3,12 +3,12 @@ import tasks
 import ./batch_size { BatchSize }
 import ./disk { block_size }
 import ./layout { Layout }
-import ./tree { Tree }
+import ./workloads { blank_volume, short_plan }
 
 // One file fills all but a block of the volume, so each overwrite reuses the block that the last
 // one freed, and is a round of its own.
 fn nearly_full(layout: Layout) -> (Live, Store) {
-  var store = Store.format(layout), live = Live.new(Tree.new(), layout)
+  var (live, store) = blank_volume(layout)
   live.create("/db", :file)
   live.resize(store.disk, "/db", (live.space.free_blocks - 1) * block_size)
   Plan.full(live, store).carry_out(edit live, edit store)
@@ -54,27 +54,25 @@ test "no checkpoint is cheaper than the floor that a sync is compared with" (see
 
     expect live.space.lender_count
       == live.pending.ops.keys().count(id => is_lender(live.pending, id))
-    (needed, _) = live.graph.needed(live.latest.needs_of_sync(live.tree, live.tree.find(path)))
-    short = Plan.short(live, store, needed)
+    short = short_plan(live, store, path)
     expect checkpoint_floor(live) + short.cost_of_rounds(live) <= Plan.full(live, store).writes()
     if rng.chance(0.3) { short.carry_out(edit live, edit store) }
   }
 }
 
 test "a batch's size is known without making it" (seed: Int) {
-  layout = Layout { block_count: 100_000, log_blocks: 1, name_blocks: 1 }
-  disk = Store.format(layout).disk
-  var live = Live.new(Tree.new(), layout), size = BatchSize.new(), rng = random.new(seed)
+  var (live, store) = blank_volume(Layout { block_count: 100_000, log_blocks: 1, name_blocks: 1 })
+  var size = BatchSize.new(), rng = random.new(seed)
   for _ in 0..60 {
     (path, next) = ("/{rng.below(2)}", live.graph.next_id)
     count = [1 + rng.below(200), rng.below(2 * block_size), block_size][rng.below(3)]
     live.create(path, :file) catch :exists {}
     near_end = max(live.tree.contents(live.tree.find(path)).size - rng.below(3) * count, 0)
     match rng.below(12) {
-      0..=4 => live.append(disk, path, rng.bytes(count))
-      5..=7 => live.write(disk, path, near_end, rng.bytes(count))
-      8 | 9 => live.resize(disk, path, near_end)
-      10 => live.resize(disk, path, rng.below(200) * count)
+      0..=4 => live.append(store.disk, path, rng.bytes(count))
+      5..=7 => live.write(store.disk, path, near_end, rng.bytes(count))
+      8 | 9 => live.resize(store.disk, path, near_end)
+      10 => live.resize(store.disk, path, rng.below(200) * count)
       else => live.remove(path)
     }
 

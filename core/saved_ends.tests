@@ -2,15 +2,12 @@ import random
 import ./disk { block_size }
 import ./graph { Need }
 import ./layout { Layout }
-import ./live { Live }
 import ./plan { Plan }
-import ./store { Store }
-import ./tree { Tree }
+import ./workloads { blank_volume }
 
 test "a file's saved end is found, however many of its writes are saved" (seed: Int) {
-  layout = Layout { block_count: 2000, log_blocks: 1000, name_blocks: 1 }
-  var live = Live.new(Tree.new(), layout), store = Store.format(layout), rng = random.new(seed)
-  var unsaved = List<(OpId, Contents)>()
+  var (live, store) = blank_volume(Layout { block_count: 2000, log_blocks: 1000, name_blocks: 1 })
+  var unsaved = List<(OpId, Contents)>(), rng = random.new(seed)
   live.create("/a", :file)
   node = live.tree.find("/a")
   for _ in 0..100 {
