@@ -7,7 +7,6 @@ import ./id_list { IdList }
 import ./pending { Pending }
 import ./tally { Growth, Tally }
 import ./tree { NodeId }
-import ./records
 
 // How many recounts can go to passing on small changes, and how many each new operation earns back.
 const max_spare_recounts = 10_000
@@ -114,7 +113,7 @@ fn Backlog.recount(edit self, id: OpId, graph: Graph, pending: Pending) -> Bool 
   if not may_rise { entry.credit -= needs.size }
   if tally == entry.tally { return false }
 
-  file = file_of(id, pending)
+  file = pending.node_of(pending.ops.at(id))
   is_small_change = rough_size(tally, file) == rough_size(entry.tally, file)
   has_new_count = tally.pages() != entry.tally.pages()
   entry.tally = tally
@@ -143,7 +142,7 @@ fn Backlog.mark_outdated(edit self, ids: [OpId], may_rise: Bool = false) {
 }
 
 fn Backlog.count(self, id: OpId, needs: [Need], pending: Pending) -> Tally {
-  (file, facts) = (file_of(id, pending), pending.facts(id))
+  (file, facts) = (pending.node_of(pending.ops.at(id)), pending.facts(id))
   var tally = Tally.new()
   for need in needs {
     needed = @entries.get(need.on) else continue
@@ -161,8 +160,4 @@ fn Backlog.count(self, id: OpId, needs: [Need], pending: Pending) -> Tally {
 
   tally.trim(file, facts.replaced)
   tally
-}
-
-fn file_of(id: OpId, pending: Pending) -> NodeId {
-  records.node_of(pending.record(pending.ops.at(id)))
 }

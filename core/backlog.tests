@@ -72,7 +72,7 @@ fn Scene.largest_write(self, id: OpId) -> Size {
     for saved in round.ops {
       op = @live.pending.ops.at(saved)
       for block in @live.pending.freed(op) { owners.swap_remove(block) }
-      for block in @live.pending.blocks_of(op) { owners[block] = file_of(saved, @live.pending) }
+      for block in @live.pending.blocks_of(op) { owners[block] = @live.pending.node_of(op) }
     }
 
     for _, file in owners { largest = max(largest, owners.count((_, it) => it == file)) }

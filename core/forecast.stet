@@ -8,7 +8,6 @@ import ./live { Live }
 import ./log { frame_blocks }
 import ./page_set { PageSet }
 import ./pending { Op }
-import ./records
 import ./rounds { reuses_since }
 import ./space { has_lent }
 import ./store { Store, table_cost }
@@ -111,7 +110,7 @@ fn Forecast.begin_round(edit self, borrower: OpId, live: Live, store: Store) {
 
 fn LastRound.add_pages(edit self, id: OpId, live: Live, limit: Size) {
   op = live.pending.ops.at(id)
-  file = records.node_of(live.pending.record(op))
+  file = live.pending.node_of(op)
   if has_lent(op.facts, live.pending.freed(op)) { @has_lender = true }
   match op.facts.verb {
     :append | :write | :resize => {

@@ -219,32 +219,6 @@ spec fn Graph.is_true_cause(self, id: OpId, cause: Cause, wanted: [Need], chosen
   chosen.has(other) and @needs.has(other) and @needs.at(other).has(need)
 }
 
-// A choice whose causes are all true, as the closure's are, has nothing to spare: any other choice
-// that meets every need includes all of it.
-pub proof fn nothing_is_spare(
-  graph: Graph,
-  wanted: [Need],
-  chosen: Causes,
-  other: Causes,
-  id: OpId,
-) {
-  require every each, cause in chosen {
-    graph.needs.has(each) and graph.is_true_cause(each, cause, wanted, chosen)
-  }
-
-  require graph.is_met(wanted, other)
-  require every each, _ in other {
-    graph.needs.has(each) and graph.is_met(graph.needs.at(each), other)
-  }
-
-  claim if chosen.has(id) { other.has(id) }
-  decreases graph.next_id - id
-
-  if chosen.get(id)?.needed_by is some(later) {
-    nothing_is_spare(graph, wanted, chosen, other, later)
-  }
-}
-
 proof fn closure_is_what_is_needed(graph: Graph, wanted: [Need], chosen: Causes, id: OpId) {
   require graph.is_met(wanted, chosen)
   require every each, cause in chosen {
