@@ -186,7 +186,7 @@ The proofs cover which operations are saved and in what order, and some parts of
 These hold for calls that return. The code isn't proved to finish, or to accept a call that it should. Each line says where its proof stops.
 
 **What a sync saves**
-- When it's made, an operation depends on every pending one that changed something it relies on, as the table in "What a sync pulls in" says. It depends directly on no other, except to reuse space. The same goes for a sync. The exact rules are in core/things.stet.
+- When it's made, an operation depends on every pending one that changed something it relies on, as the table in "What a sync pulls in" says. It depends directly on no other, except to reuse space. The same goes for a sync. The exact rules are in core/proofs/things.stet.
 - Each block that a write is given was counted as unused, or comes with a dependency on the operation that freed it. No such dependency is made, for blocks or for room for names, while enough is unused. Counting what's unused, choosing whose space to reuse, and recording that dependency on the new operation, are only tested.
 - A sync reports exactly the pending operations that it depends on, directly or indirectly, or all of them if it's a checkpoint. It plans to save each just once. Afterward those are no longer pending, and all the others still are. So nothing is left pending that wrote the file, named it, or made or moved a folder above it.
 - Each reason that's found for pulling an operation in is a recorded dependency. That the report shows the right reasons and round numbers is only tested.

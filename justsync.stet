@@ -8,16 +8,16 @@ pub module
 import ./core/disk
 import ./core/early_rounds { Recount }
 import ./core/graph
-import ./core/history { latest_are_enough }
 import ./core/id_list { is_rising }
 import ./core/layout { Layout }
 import ./core/live { Live }
 import ./core/pending
 import ./core/plan { Plan, commit_alone }
 import ./core/problem
+import ./core/proofs/history { latest_are_enough }
+import ./core/proofs/things { Reliance }
 import ./core/report
 import ./core/store { Store }
-import ./core/things { Reliance }
 import ./core/tree
 import ./core/write_back
 

@@ -7,13 +7,13 @@ part proofs/compaction
 import cursor
 import ./contents { Contents, Shape }
 import ./disk { Block }
-import ./logged { Logged, Spot, records_in }
 import ./problem { Problem }
-import ./records { Link, Record }
-import ./rows { Row, row_of, rows_in }
-import ./states {
+import ./proofs/logged { Logged, Spot, records_in }
+import ./proofs/rows { Row, row_of, rows_in }
+import ./proofs/states {
   State, all_in, first_use, has_distinct_ids, is_stored, next_state, replayed, state_in, state_of,
 }
+import ./records { Link, Record }
 import ./table { Entry, Table, Writer }
 import ./tree { Body, NodeId }
 

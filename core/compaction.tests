@@ -1,8 +1,8 @@
 import crc
+import ./contents { Write }
 import ./loader { Loader }
 import ./records { Change }
 import ./samples { listing }
-import ./contents { Write }
 import ./table { decode }
 import ./tree { root }
 

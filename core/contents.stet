@@ -3,7 +3,7 @@
 // Whole pages are stored in blocks. What's written to a file's last, partial page is its tail,
 // which travels inside the record, so that a small append needs no write but the record's own.
 import ./disk { Block, block_size, blocks_for }
-import ./logged { Placement, numbers }
+import ./proofs/logged { Placement, numbers }
 
 // The tail is the file's last bytes, if they haven't been written to its last block yet.
 pub data Contents { size: Size = 0, blocks: List<Block> = [], tail: List<u8> = [] }

@@ -1,6 +1,6 @@
 // The rules for what an operation, or a sync, depends on. Space adds those about reuse.
 import ./graph { Need, OpId, Reason, is_on }
-import ./things { Reliance, Step, Steps, Thing, above, all_of, vacancy }
+import ./proofs/things { Reliance, Step, Steps, Thing, above, all_of, vacancy }
 import ./tree { Index, Kind, Place, Tree, root }
 
 // The latest pending operation to touch each thing. That one needs those before it in turn.

@@ -6,11 +6,12 @@ import ./dependencies { Latest }
 import ./disk { Block, Disk, block_size, blocks_for }
 import ./early_rounds { EarlyRounds, Recount }
 import ./graph { Graph, Need, OpId }
-import ./history { Books, History, are_reuses, is_reached, step_is_right, step_keeps_lines }
 import ./id_list { is_rising, position }
 import ./layout { Layout }
 import ./pending { Facts, Pending }
 import ./problem { Problem }
+import ./proofs/history { Books, History, are_reuses, is_reached, step_is_right, step_keeps_lines }
+import ./proofs/things { Reliance, Step, folder_of }
 import ./records { Link, Record }
 import ./rounds { can_go_next }
 import ./saved_ends { SavedEnds }
@@ -19,7 +20,6 @@ import ./table { block_number_size, entry_size }
 import ./tail_starts { TailStarts }
 import ./tail_versions { TailVersions, tail_change }
 import ./tally { Growth }
-import ./things { Reliance, Step, folder_of }
 import ./tree { Body, Index, Kind, Place, Tree, last_name }
 import ./undo { Borrowed, Undo }
 

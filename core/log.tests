@@ -3,8 +3,8 @@ import random { Rng }
 import xxh
 import ./contents { Write }
 import ./disk { Crash, image_of, sector_size }
-import ./samples
 import ./records { Record }
+import ./samples
 
 fn commit_with(number: Size, tail: [u8]) -> Commit {
   write = Write { size: tail.size, first: 1, tail }

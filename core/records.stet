@@ -8,11 +8,11 @@ import cursor { Cursor }
 import leb128
 import ./contents { Write }
 import ./disk { Block }
-import ./logged {
+import ./problem { Problem }
+import ./proofs/logged {
   Logged, Spot, encoded, encoded_blocks, first_blocks, first_bytes, first_number, first_record,
   first_spot, numbers, run_size,
 }
-import ./problem { Problem }
 import ./tree { Kind, NodeId }
 
 // Records name files by id and not by path, so a write doesn't depend on the renames before it.

@@ -1,5 +1,5 @@
-import ./samples
 import ./records { Link }
+import ./samples
 import ./tree { root }
 
 fn top(name: Str) -> Link { Link { folder: root, name } }

@@ -1,7 +1,7 @@
-import ./samples
 import ./contents { Write }
 import ./disk { block_size }
 import ./records { Link, Record }
+import ./samples
 import ./tally { Growth }
 import ./tree { root }
 

@@ -9,8 +9,8 @@ import ./layout { Header, Layout, header_block, log_start }
 import ./loader { Loader }
 import ./log { CommitLog }
 import ./problem { Problem }
+import ./proofs/rows { is_whole }
 import ./replay { Saved }
-import ./rows { is_whole }
 import ./table { Table, decode, table_size }
 import ./tree { Tree }
 

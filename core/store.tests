@@ -1,7 +1,7 @@
 import ./contents { Write }
 import ./disk { Crash, image_of, page_of }
-import ./samples
 import ./records { Link, Record }
+import ./samples
 import ./tree { root }
 
 const small = Layout { block_count: 20, log_blocks: 2, name_blocks: 1 }

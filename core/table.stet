@@ -15,8 +15,8 @@ import ./contents { Contents }
 import ./disk { Page, block_size, blocks_for, page_of }
 import ./loader { Loader }
 import ./problem { Problem }
+import ./proofs/rows { Row, first_size, is_entry, is_whole, row_of, rows_in, rows_join }
 import ./records { Link }
-import ./rows { Row, is_entry, is_whole, first_size, row_of, rows_in, rows_join }
 import ./tree { Body, Index, NodeId, Totals, Tree, root }
 
 pub const entry_size = 33

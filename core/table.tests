@@ -1,6 +1,6 @@
-import ./samples
 import ./contents { Write }
 import ./records { Record }
+import ./samples
 
 fn encode(tree: Tree) -> List<u8> {
   table = Table.of(tree)

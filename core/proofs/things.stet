@@ -1,6 +1,6 @@
 // What operations change and rely on, for the claims about dependencies. None of this runs.
-import ./graph { OpId }
-import ./tree { Index, Kind, Place, Tree, root }
+import ../graph { OpId }
+import ../tree { Index, Kind, Place, Tree, root }
 
 pub type Thing =
   | bytes(Index)          // A file's bytes, which creating it changes too.

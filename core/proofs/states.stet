@@ -1,6 +1,6 @@
 // What a table and some records say of each node, for the claim about a compaction. None of this
 // runs.
-import ./contents { Contents, Shape }
+import ../contents { Contents, Shape }
 import ./logged { Logged, Spot, numbers, records_in }
 import ./rows { Row }
 

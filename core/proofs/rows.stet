@@ -1,5 +1,5 @@
 // What a table's bytes mean, for the claims about tables. None of this runs.
-import ./tree { Body }
+import ../tree { Body }
 
 // It's a file if it has blocks, even none.
 pub spec data Row { id: Int, folder: Int, name: List<u8>, size: Int, blocks: List<u32>? }

@@ -1,10 +1,10 @@
 // Which operations have changed which things, for the claims that the right dependencies are
 // recorded. The program only keeps the latest for each thing, and none of this runs.
-import ./dependencies { Latest }
-import ./graph { Graph, Need, OpId, is_on }
-import ./pending { Pending }
+import ../dependencies { Latest }
+import ../graph { Graph, Need, OpId, is_on }
+import ../pending { Pending }
+import ../tree { Index, Tree, root }
 import ./things { Reliance, Step, Steps, Thing, above }
-import ./tree { Index, Tree, root }
 
 pub spec data History { changes: List<(Thing, OpId)> = [] }
 
