@@ -1,6 +1,6 @@
 // The rules for what an operation, or a sync, depends on. Space adds those about reuse.
 import ./graph { Need, OpId, Reason, is_on }
-import ./proofs/things { Reliance, Step, Steps, Thing, above, all_of, vacancy }
+import ./proofs/things { Effect, Levels, Reliance, Thing, above, all_of, vacancy }
 import ./tree { Index, Kind, Place, Tree, root }
 
 // The latest pending operation to touch each thing. That one needs those before it in turn.
@@ -40,7 +40,7 @@ spec fn Changes.vacater(self, name: Text) -> OpId? { @list.get(try @vacated.get(
 // Whether it's the latest to touch anything that's relied on.
 pub spec fn Latest.has_any(self, tree: Tree, reliance: Reliance, op: OpId) -> Bool {
   (any thing in reliance.things { @has(thing, op) })
-    or any steps: Steps { @has_moved(tree, reliance.folder, steps.count, op) }
+    or any levels: Levels { @has_moved(tree, reliance.folder, levels.count, op) }
 }
 
 pub spec fn Latest.has_moved(self, tree: Tree, folder: Index, count: Int, op: OpId) -> Bool {
@@ -144,28 +144,28 @@ fn Latest.need_vacancy(self, edit needs: List<Need>, tree: Tree, place: Place) {
 fn Latest.need_path(self, edit needs: List<Need>, tree: Tree, folder: Index) {
   claim every op: OpId {
     is_on(needs, op)
-      == (is_on(old needs, op) or any steps: Steps { @has_moved(tree, folder, steps.count, op) })
+      == (is_on(old needs, op) or any levels: Levels { @has_moved(tree, folder, levels.count, op) })
   }
 
   var at = folder
-  spec var done = Steps { count: 0 }
+  spec var done = Levels { count: 0 }
   while at != root {
     invariant done.count >= 0 and at == above(tree, folder, done.count)
     invariant every op: OpId {
       is_on(needs, op)
-        == (is_on(old needs, op) or any steps: Steps {
-          steps.count < done.count and @has_moved(tree, folder, steps.count, op)
+        == (is_on(old needs, op) or any levels: Levels {
+          levels.count < done.count and @has_moved(tree, folder, levels.count, op)
         })
     }
 
     need(edit needs, @last_move(at), :parent_folder)
 
     at = tree.node(at).folder
-    spec done = Steps { count: done.count + 1 }
+    spec done = Levels { count: done.count + 1 }
   }
 
-  prove every steps: Steps {
-    steps.count < done.count or above(tree, folder, steps.count) == root
+  prove every levels: Levels {
+    levels.count < done.count or above(tree, folder, levels.count) == root
   }
 }
 
@@ -187,33 +187,40 @@ spec fn Changes.is_sound(self) -> Bool {
     }
 }
 
-// The step's operation is now the latest for what it changed, and nothing else is new. Any that it
-// displaced was the latest for something that it relied on, unless that thing has ended.
-pub spec fn Latest.follows(self, before: Latest, step: Step, relied: [Thing]) -> Bool {
-  @is_sound() and (every thing in step.changed { @has(thing, step.op) }) and every thing: Thing {
-    every op: OpId {
-      counts = before.has(thing, op) and not step.ends(thing)
-      if @has(thing, op) {
-        counts or (op == step.op and step.changed.has(thing))
-      } else {
-        not counts or (step.changed.has(thing) and any other in relied { before.has(other, op) })
+// The effect's operation is now the latest for what it changed, and nothing else is new. Any that
+// it displaced was the latest for something that it relied on, unless that thing has ended.
+pub spec fn Latest.follows(self, before: Latest, effect: Effect, relied: [Thing]) -> Bool {
+  @is_sound()
+    and (every thing in effect.changed { @has(thing, effect.op) })
+    and every thing: Thing {
+      every op: OpId {
+        counts = before.has(thing, op) and not effect.ends(thing)
+        if @has(thing, op) {
+          counts or (op == effect.op and effect.changed.has(thing))
+        } else {
+          not counts
+            or (effect.changed.has(thing) and any other in relied { before.has(other, op) })
+        }
       }
     }
-  }
 }
 
 // These note a new operation.
 
 pub inline fn Latest.note_write(edit self, op: OpId, node: Index) {
   proved require @is_sound()
-  claim @follows(old self, Step.of_write(op, node), Reliance.of_write(node).things)
+  claim @follows(old self, Effect.of_write(op, node), Reliance.of_write(node).things)
 
   @marks(node).contents = op
 }
 
 pub fn Latest.note_create(edit self, op: OpId, node: Index, place: Place, kind: Kind) {
   proved require @is_sound()
-  claim @follows(old self, Step.of_create(op, node, place, kind), Reliance.of_create(place).things)
+  claim @follows(
+    old self,
+    Effect.of_create(op, node, place, kind),
+    Reliance.of_create(place).things,
+  )
 
   if kind is :file { @note_write(op, node) }
   @note_arrival(op, node, place, none)
@@ -231,7 +238,7 @@ pub fn Latest.note_move(
   proved require @is_sound()
   claim @follows(
     old self,
-    Step.of_move(op, node, from, to, replaced),
+    Effect.of_move(op, node, from, to, replaced),
     Reliance.of_move(node, to, replaced).things,
   )
 
@@ -242,7 +249,7 @@ pub fn Latest.note_move(
 pub fn Latest.note_removal(edit self, op: OpId, node: Index, from: Place) {
   require node != from.folder
   proved require @is_sound()
-  claim @follows(old self, Step.of_removal(op, node, from), Reliance.of_removal(node).things)
+  claim @follows(old self, Effect.of_removal(op, node, from), Reliance.of_removal(node).things)
 
   @note_departure(op, node, from)
   @marks(node) = Marks {}
@@ -250,13 +257,13 @@ pub fn Latest.note_removal(edit self, op: OpId, node: Index, from: Place) {
 
 fn Latest.note_departure(edit self, op: OpId, node: Index, place: Place) {
   proved require @is_sound()
-  spec step = Step {
+  spec effect = Effect {
     op,
     changed: [vacancy(place), :listing(place.folder)],
     voided: [vacancy(place)],
   }
 
-  claim @follows(old self, step, [:place(node)])
+  claim @follows(old self, effect, [:place(node)])
 
   earlier = @entry_of(node, place.folder)
   edit changes = @changes(place.folder)
@@ -266,14 +273,14 @@ fn Latest.note_departure(edit self, op: OpId, node: Index, place: Place) {
 
 fn Latest.note_arrival(edit self, op: OpId, node: Index, place: Place, replaced: Index?) {
   proved require @is_sound() and replaced != node and replaced != place.folder
-  spec step = Step {
+  spec effect = Effect {
     op,
     changed: [:place(node), :listing(place.folder)],
     voided: if replaced is none { [:place(node), vacancy(place)] } else { [:place(node)] },
     removed: replaced,
   }
 
-  claim @follows(old self, step, [
+  claim @follows(old self, effect, [
     if replaced is some(other) { :place(other) } else { vacancy(place) },
   ])
 

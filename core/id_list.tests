@@ -1,9 +1,9 @@
-type Step = push(u8) | remove(u8) | tidy | pass_holes(u8)
+type Action = push(u8) | remove(u8) | tidy | pass_holes(u8)
 
-test "an id list agrees with a Map" (steps: List<Step>) {
+test "an id list agrees with a Map" (actions: List<Action>) {
   var list = IdList<Text>.new(), plain = Map<Size, Text>(), last: Size = 0
-  for step in steps {
-    match step {
+  for action in actions {
+    match action {
       :push(gap) => {
         last += 1 + gap % 3 / 2
         list.push(last, "{last}")

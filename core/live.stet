@@ -10,8 +10,10 @@ import ./id_list { is_rising, position }
 import ./layout { Layout }
 import ./pending { Facts, Pending }
 import ./problem { Problem }
-import ./proofs/history { Books, History, are_reuses, is_reached, step_is_right, step_keeps_lines }
-import ./proofs/things { Reliance, Step, folder_of }
+import ./proofs/history {
+  Books, History, are_reuses, is_reached, effect_is_right, effect_keeps_lines,
+}
+import ./proofs/things { Effect, Reliance, folder_of }
 import ./records { Link, Record }
 import ./rounds { can_go_next }
 import ./saved_ends { SavedEnds }
@@ -54,16 +56,16 @@ spec fn Live.books(self) -> Books {
   Books { history: @history, graph: @graph, latest: @latest, pending: @pending, tree: @tree }
 }
 
-// The step is the one new operation, and it has the right needs for what it relies on.
-spec fn Live.has_recorded(self, before: Live, reliance: Reliance, step: Step) -> Bool {
-  @history == before.history.after(step)
+// There is one new operation, which has this effect, and the right needs for what it relies on.
+spec fn Live.has_recorded(self, before: Live, reliance: Reliance, effect: Effect) -> Bool {
+  @history == before.history.after(effect)
     and @graph.has_added(before.graph)
     and @graph.needs.get(before.graph.next_id) is some(needs)
     and before.history.are_right_with_reuse(before.graph, before.tree, reliance, needs)
 }
 
 spec fn Live.has_written(self, before: Live, node: Index) -> Bool {
-  @has_recorded(before, Reliance.of_write(node), Step.of_write(before.graph.next_id, node))
+  @has_recorded(before, Reliance.of_write(node), Effect.of_write(before.graph.next_id, node))
 }
 
 pub fn Live.new(take tree: Tree, layout: Layout) -> Live fails Problem {
@@ -96,7 +98,7 @@ pub fn Live.create(edit self, path: Str, kind: Kind) fails Problem {
       and @has_recorded(
         old self,
         Reliance.of_create(place),
-        Step.of_create(old @graph.next_id, node, place, kind),
+        Effect.of_create(old @graph.next_id, node, place, kind),
       )
   }
 
@@ -115,17 +117,17 @@ pub fn Live.create(edit self, path: Str, kind: Kind) fails Problem {
   op = @add(edit facts, path, record, needs, [], [], [])
   @latest.note_create(op, node, place, kind)
 
-  spec step = Step.of_create(op, node, place, kind)
-  proof step_is_right((old self).books(), @graph, @latest, Reliance.of_create(place), step, own)
-  proof step_keeps_lines(
+  spec effect = Effect.of_create(op, node, place, kind)
+  proof effect_is_right((old self).books(), @graph, @latest, Reliance.of_create(place), effect, own)
+  proof effect_keeps_lines(
     (old self).books(),
     @graph,
     @latest,
     @pending,
     Reliance.of_create(place),
-    step,
+    effect,
   )
-  @history = proof_only(@history.after(step))
+  @history = proof_only(@history.after(effect))
 }
 
 pub fn Live.rename(edit self, from: Str, to: Str) fails Problem {
@@ -134,11 +136,11 @@ pub fn Live.rename(edit self, from: Str, to: Str) fails Problem {
     (node, place) = ((old @tree).find(from), (old @tree).place_of(to))
     occupant = (old @tree).occupant(place)
     vacated = Place { folder: folder_of(old @tree, node), name: last_name(from) }
-    step = Step.of_move(old @graph.next_id, node, vacated, place, occupant)
+    effect = Effect.of_move(old @graph.next_id, node, vacated, place, occupant)
     if occupant == node {
       identical(self, old self)
     } else {
-      @has_recorded(old self, Reliance.of_move(node, place, occupant), step)
+      @has_recorded(old self, Reliance.of_move(node, place, occupant), effect)
     }
   }
 
@@ -174,24 +176,24 @@ pub fn Live.rename(edit self, from: Str, to: Str) fails Problem {
   op = @add(edit facts, from + to, record, needs, [], [], freed)
   @latest.note_move(op, node, vacated, place, occupant)
 
-  spec step = Step.of_move(op, node, vacated, place, occupant)
-  proof step_is_right(
+  spec effect = Effect.of_move(op, node, vacated, place, occupant)
+  proof effect_is_right(
     (old self).books(),
     @graph,
     @latest,
     Reliance.of_move(node, place, occupant),
-    step,
+    effect,
     own,
   )
-  proof step_keeps_lines(
+  proof effect_keeps_lines(
     (old self).books(),
     @graph,
     @latest,
     @pending,
     Reliance.of_move(node, place, occupant),
-    step,
+    effect,
   )
-  @history = proof_only(@history.after(step))
+  @history = proof_only(@history.after(effect))
 }
 
 pub fn Live.remove(edit self, path: Str) fails Problem {
@@ -202,7 +204,7 @@ pub fn Live.remove(edit self, path: Str) fails Problem {
     @has_recorded(
       old self,
       Reliance.of_removal(node),
-      Step.of_removal(old @graph.next_id, node, vacated),
+      Effect.of_removal(old @graph.next_id, node, vacated),
     )
   }
 
@@ -223,17 +225,17 @@ pub fn Live.remove(edit self, path: Str) fails Problem {
   op = @add(edit facts, path, record, needs, [], [], freed)
   @latest.note_removal(op, node, vacated)
 
-  spec step = Step.of_removal(op, node, vacated)
-  proof step_is_right((old self).books(), @graph, @latest, Reliance.of_removal(node), step, own)
-  proof step_keeps_lines(
+  spec effect = Effect.of_removal(op, node, vacated)
+  proof effect_is_right((old self).books(), @graph, @latest, Reliance.of_removal(node), effect, own)
+  proof effect_keeps_lines(
     (old self).books(),
     @graph,
     @latest,
     @pending,
     Reliance.of_removal(node),
-    step,
+    effect,
   )
-  @history = proof_only(@history.after(step))
+  @history = proof_only(@history.after(effect))
 }
 
 fn Live.link(self, place: Place) -> Link {
@@ -372,17 +374,24 @@ fn Live.change_contents(
   if facts.omits_tail() { @tail_versions.add(record.node, op) }
   @latest.note_write(op, call.node)
 
-  spec step = Step.of_write(op, call.node)
-  proof step_is_right((old self).books(), @graph, @latest, Reliance.of_write(call.node), step, own)
-  proof step_keeps_lines(
+  spec effect = Effect.of_write(op, call.node)
+  proof effect_is_right(
+    (old self).books(),
+    @graph,
+    @latest,
+    Reliance.of_write(call.node),
+    effect,
+    own,
+  )
+  proof effect_keeps_lines(
     (old self).books(),
     @graph,
     @latest,
     @pending,
     Reliance.of_write(call.node),
-    step,
+    effect,
   )
-  @history = proof_only(@history.after(step))
+  @history = proof_only(@history.after(effect))
   op
 }
 

@@ -1,9 +1,9 @@
-type Step = push(Text, List<u8>, List<Block>) | remove(u8) | tidy
+type Action = push(Text, List<u8>, List<Block>) | remove(u8) | tidy
 
-test "an operation keeps its parts, whichever others are removed" (steps: List<Step>) {
+test "an operation keeps its parts, whichever others are removed" (actions: List<Action>) {
   var pending = Pending.new(), plain = Map<OpId, (Text, List<u8>, List<Block>)>()
-  for i, step in steps {
-    match step {
+  for i, action in actions {
+    match action {
       :push(path, bytes, blocks) => {
         (facts, half) = (Facts { verb: :create, node: 1 }, blocks.size / 2)
         record = bytes.reversed()

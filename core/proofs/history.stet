@@ -4,30 +4,30 @@ import ../dependencies { Latest }
 import ../graph { Graph, Need, OpId, is_on }
 import ../pending { Pending }
 import ../tree { Index, Tree, root }
-import ./things { Reliance, Step, Steps, Thing, above }
+import ./things { Effect, Levels, Reliance, Thing, above }
 
 pub spec data History { changes: List<(Thing, OpId)> = [] }
 
 pub spec fn History.has(self, thing: Thing, op: OpId) -> Bool { @changes.has((thing, op)) }
 
-pub spec fn History.after(self, step: Step) -> History {
+pub spec fn History.after(self, effect: Effect) -> History {
   claim every thing: Thing {
     every op: OpId {
       result.has(thing, op)
-        == ((@has(thing, op) and not step.ends(thing))
-          or (op == step.op and step.changed.has(thing)))
+        == ((@has(thing, op) and not effect.ends(thing))
+          or (op == effect.op and effect.changed.has(thing)))
     }
   }
 
-  kept = @changes.filter(change => not step.ends(change.0))
-  History { changes: kept + step.changed.map(thing => (thing, step.op)) }
+  kept = @changes.filter(change => not effect.ends(change.0))
+  History { changes: kept + effect.changed.map(thing => (thing, effect.op)) }
 }
 
 // Whether the operation changed anything that's relied on.
 pub spec fn History.affects(self, tree: Tree, reliance: Reliance, op: OpId) -> Bool {
-  (any thing in reliance.things { @has(thing, op) }) or any steps: Steps {
-    folder = above(tree, reliance.folder, steps.count)
-    steps.count >= 0 and folder != root and @has(:place(folder), op)
+  (any thing in reliance.things { @has(thing, op) }) or any levels: Levels {
+    folder = above(tree, reliance.folder, levels.count)
+    levels.count >= 0 and folder != root and @has(:place(folder), op)
   }
 }
 
@@ -135,9 +135,9 @@ pub proof fn latest_are_enough(
       chain_is_followed(history, graph, latest, needs, thing, op)
     }
 
-    prove every steps: Steps {
-      folder = above(tree, reliance.folder, steps.count)
-      if steps.count >= 0 and folder != root and history.has(:place(folder), op) {
+    prove every levels: Levels {
+      folder = above(tree, reliance.folder, levels.count)
+      if levels.count >= 0 and folder != root and history.has(:place(folder), op) {
         graph.is_needed(needs, op)
       }
     } by {
@@ -146,7 +146,7 @@ pub proof fn latest_are_enough(
         graph,
         latest,
         needs,
-        :place(above(tree, reliance.folder, steps.count)),
+        :place(above(tree, reliance.folder, levels.count)),
         op,
       )
     }
@@ -181,58 +181,58 @@ pub spec data Books { history: History, graph: Graph, latest: Latest, pending: P
 
 // A new operation has been recorded, whose needs are the latest for all that it relies on, and
 // then any for reuse.
-pub proof fn step_is_right(
+pub proof fn effect_is_right(
   before: Books,
   graph: Graph,
   latest: Latest,
   reliance: Reliance,
-  step: Step,
+  effect: Effect,
   own: [Need],
 ) {
   require before.history.is_chained(before.graph, before.latest)
   require before.latest.are_needs(before.tree, reliance, own)
-  require latest.follows(before.latest, step, reliance.things)
-  require step.op == before.graph.next_id, graph.has_added(before.graph)
-  require graph.needs.get(step.op) is some(needs)
+  require latest.follows(before.latest, effect, reliance.things)
+  require effect.op == before.graph.next_id, graph.has_added(before.graph)
+  require graph.needs.get(effect.op) is some(needs)
     and own.is_prefix_of(needs)
     and are_reuses(needs[own.size..])
-  claim before.history.after(step).is_chained(graph, latest)
-  claim graph.needs.get(step.op) is some(needs)
+  claim before.history.after(effect).is_chained(graph, latest)
+  claim graph.needs.get(effect.op) is some(needs)
     and before.history.are_right_with_reuse(before.graph, before.tree, reliance, needs)
 
   latest_are_enough(before.history, before.graph, before.latest, before.tree, reliance, own)
-  prove graph.needs.get(step.op) is some(needs) and needs[..own.size] == own
+  prove graph.needs.get(effect.op) is some(needs) and needs[..own.size] == own
 }
 
 // A write joins its file's line. Any other operation that changes a file's bytes begins a new one.
-pub proof fn step_keeps_lines(
+pub proof fn effect_keeps_lines(
   before: Books,
   graph: Graph,
   latest: Latest,
   pending: Pending,
   reliance: Reliance,
-  step: Step,
+  effect: Effect,
 ) {
   require before.history.is_chained(before.graph, before.latest)
   require before.history.is_in_line(before.graph, before.latest, before.pending)
-  require latest.follows(before.latest, step, reliance.things)
-  require step.op == before.graph.next_id, graph.has_added(before.graph)
+  require latest.follows(before.latest, effect, reliance.things)
+  require effect.op == before.graph.next_id, graph.has_added(before.graph)
   require every op: OpId {
-    op == step.op or pending.is_write(op) == before.pending.is_write(op)
+    op == effect.op or pending.is_write(op) == before.pending.is_write(op)
   }
 
   require every node: Index {
-    if step.changed.has(:bytes(node)) {
-      if pending.is_write(step.op) {
-        step == Step.of_write(step.op, node)
-          and graph.previous_write(step.op) == before.latest.last_write(node)
+    if effect.changed.has(:bytes(node)) {
+      if pending.is_write(effect.op) {
+        effect == Effect.of_write(effect.op, node)
+          and graph.previous_write(effect.op) == before.latest.last_write(node)
       } else {
-        step.ends(:bytes(node))
+        effect.ends(:bytes(node))
       }
     }
   }
 
-  claim before.history.after(step).is_in_line(graph, latest, pending)
+  claim before.history.after(effect).is_in_line(graph, latest, pending)
 
   prove every node: Index {
     every op: OpId {
@@ -242,6 +242,6 @@ pub proof fn step_keeps_lines(
   }
 
   prove every op: OpId {
-    op == step.op or graph.previous_write(op) == before.graph.previous_write(op)
+    op == effect.op or graph.previous_write(op) == before.graph.previous_write(op)
   }
 }

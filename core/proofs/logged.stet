@@ -5,22 +5,22 @@ import ../disk { Block }
 import ../records { Link, Record }
 import ../tree { Kind }
 
-pub spec data Logged { node: Int, effect: Effect }
+pub spec data Logged { node: Int, change: LoggedChange }
 
-pub spec type Effect = create(Spot, Kind) | move(Spot) | remove | write(Placement)
+pub spec type LoggedChange = create(Spot, Kind) | move(Spot) | remove | write(Placement)
 
 pub spec data Spot { folder: Int, name: List<u8> }
 pub spec data Placement { size: Int, first: Int, blocks: List<Int>, tail: List<u8> }
 
 pub spec fn Logged.of(record: Record) -> Logged {
-  effect: Effect = match record.change {
+  change: LoggedChange = match record.change {
     :create(link, kind) => :create(Spot { folder: link.folder, name: link.name.bytes }, kind)
     :move(link) => :move(Spot { folder: link.folder, name: link.name.bytes })
     :remove => :remove
     :write(write) => :write(Placement.of(write))
   }
 
-  Logged { node: record.node, effect }
+  Logged { node: record.node, change }
 }
 
 pub spec fn Placement.of(write: Write) -> Placement {
@@ -48,17 +48,17 @@ pub spec fn first_record(bytes: [u8]) -> (Logged, [u8])? {
 
   tag = try bytes.first()
   (node, body) = try first_number(bytes[1..])
-  if tag == 3 { return (Logged { node, effect: :remove }, body) }
+  if tag == 3 { return (Logged { node, change: :remove }, body) }
   if tag == 4 {
     (placement, rest) = try first_placement(body)
-    return (Logged { node, effect: :write(placement) }, rest)
+    return (Logged { node, change: :write(placement) }, rest)
   }
 
   (spot, rest) = try first_spot(body)
   match tag {
-    0 => (Logged { node, effect: :create(spot, :file) }, rest)
-    1 => (Logged { node, effect: :create(spot, :folder) }, rest)
-    2 => (Logged { node, effect: :move(spot) }, rest)
+    0 => (Logged { node, change: :create(spot, :file) }, rest)
+    1 => (Logged { node, change: :create(spot, :folder) }, rest)
+    2 => (Logged { node, change: :move(spot) }, rest)
     else => none
   }
 }

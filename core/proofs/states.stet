@@ -15,7 +15,7 @@ pub spec fn replayed(first: State?, id: Int, all: [Logged]) -> State? {
 
 pub spec fn next_state(before: State?, id: Int, record: Logged) -> State? {
   if record.node != id { return before }
-  match record.effect {
+  match record.change {
     :create(spot, kind) => State { spot, file: if kind is :file { Shape {} } else { none } }
     :move(spot) => State { ..try before, spot }
     :remove => none
@@ -35,7 +35,7 @@ pub spec fn first_use(all: [Logged], id: Int) -> Use {
   last = all.last() else return :unused
   earlier = first_use(all[..all.size - 1], id)
   if earlier is not :unused or last.node != id { return earlier }
-  if last.effect is :create(_, _) { :creates } else { :changes }
+  if last.change is :create(_, _) { :creates } else { :changes }
 }
 
 // No two entries have the same id, and none has that of a node which the records begin by creating.

@@ -42,24 +42,28 @@ pub spec fn Reliance.of_sync(tree: Tree, node: Index) -> Reliance {
 
 // What an operation does. No earlier one counts any more for the things that it voids, or for those
 // of the node that it removes.
-pub spec data Step {
+pub spec data Effect {
   op: OpId,
   changed: List<Thing>,
   voided: List<Thing> = [],
   removed: Index? = none,
 }
 
-pub spec fn Step.ends(self, thing: Thing) -> Bool { @voided.has(thing) or @removed == thing.node() }
-
-pub spec fn Step.of_create(op: OpId, node: Index, place: Place, kind: Kind) -> Step {
-  own: [Thing] = if kind is :file { [:place(node), :bytes(node)] } else { [:place(node)] }
-  Step { op, changed: own + [:listing(place.folder)], voided: own + [vacancy(place)] }
+pub spec fn Effect.ends(self, thing: Thing) -> Bool {
+  @voided.has(thing) or @removed == thing.node()
 }
 
-pub spec fn Step.of_write(op: OpId, node: Index) -> Step { Step { op, changed: [:bytes(node)] } }
+pub spec fn Effect.of_create(op: OpId, node: Index, place: Place, kind: Kind) -> Effect {
+  own: [Thing] = if kind is :file { [:place(node), :bytes(node)] } else { [:place(node)] }
+  Effect { op, changed: own + [:listing(place.folder)], voided: own + [vacancy(place)] }
+}
 
-pub spec fn Step.of_removal(op: OpId, node: Index, from: Place) -> Step {
-  Step {
+pub spec fn Effect.of_write(op: OpId, node: Index) -> Effect {
+  Effect { op, changed: [:bytes(node)] }
+}
+
+pub spec fn Effect.of_removal(op: OpId, node: Index, from: Place) -> Effect {
+  Effect {
     op,
     changed: [vacancy(from), :listing(from.folder)],
     voided: [vacancy(from)],
@@ -67,8 +71,14 @@ pub spec fn Step.of_removal(op: OpId, node: Index, from: Place) -> Step {
   }
 }
 
-pub spec fn Step.of_move(op: OpId, node: Index, from: Place, to: Place, replaced: Index?) -> Step {
-  Step {
+pub spec fn Effect.of_move(
+  op: OpId,
+  node: Index,
+  from: Place,
+  to: Place,
+  replaced: Index?,
+) -> Effect {
+  Effect {
     op,
     changed: [:place(node), vacancy(from), :listing(from.folder), :listing(to.folder)],
     voided: if replaced is none { [vacancy(from), vacancy(to)] } else { [vacancy(from)] },
@@ -82,9 +92,9 @@ pub spec fn folder_of(tree: Tree, node: Index) -> Index {
   if tree.nodes.get(node) is some(some(it)) { it.folder } else { root }
 }
 
-pub spec data Steps { count: Int }
+pub spec data Levels { count: Int }
 
-// The folder that's this many steps above another, or else the root.
+// The folder that's this many levels above another, or else the root.
 pub spec fn above(tree: Tree, folder: Index, count: Int) -> Index {
   claim if folder == root { result == root }
 
