@@ -1,9 +1,9 @@
 // The size of a round's records, kept up to date as operations join the round.
 //
 // It merges the same writes as a Batch does, and leaves out the same tails, but keeps no bytes.
+import ./block_list_size { BlockListSize }
 import ./contents { Outline }
 import ./graph { OpId }
-import ./listing { Listing }
 import ./pending { Op, Pending }
 import ./records { number_size }
 import ./tree { NodeId }
@@ -18,14 +18,14 @@ pub type BatchSize {
 data Run {
   first: Size,
   parts: List<Part> = [],
-  listing: Listing = Listing.new(),
+  block_list: BlockListSize = BlockListSize.new(),
   tail_start: Size? = none,
   bytes: Size = 0,
   tail_bytes: Size = 0,  // It would be this much shorter without its tail.
 }
 
-// A write that places some of a run's pages, and the listing of those before them.
-data Part { op: OpId, before: Listing }
+// A write that places some of a run's pages, and the size of the list of those before them.
+data Part { op: OpId, before: BlockListSize }
 
 pub fn BatchSize.new() -> BatchSize { BatchSize {} }
 
@@ -55,24 +55,24 @@ fn Run.absorb(edit self, node: NodeId, id: OpId, op: Op, write: Outline, pending
   @first = min(@first, write.first)
   @cut_to(write.first - @first, pending)
   if write.end > write.first {
-    @parts.push(Part { op: id, before: @listing })
-    @listing = @listing.then(pending.listing(id, op, write.end - write.first))
+    @parts.push(Part { op: id, before: @block_list })
+    @block_list = @block_list.then(pending.block_list_size(id, op, write.end - write.first))
   }
 
   @tail_start = write.tail_start_after(@tail_start)
   tail = write.size - (@tail_start else write.size)
   numbers = [node, write.size, @first, tail].sum(number => number_size(number))
-  @bytes = 2 + numbers + @listing.bytes + tail  // The 2 are its tag, and the 0 after its blocks.
-  bare_size = if @listing.pages == 0 { write.size - tail } else { write.size }
+  @bytes = 2 + numbers + @block_list.bytes + tail  // The 2 are its tag, and the 0 after its blocks.
+  bare_size = if @block_list.pages == 0 { write.size - tail } else { write.size }
   @tail_bytes = tail + number_size(tail) - 1 + number_size(write.size) - number_size(bare_size)
 }
 
 fn Run.cut_to(edit self, pages: Size, pending: Pending) {
-  if pages == @listing.pages { return }
+  if pages == @block_list.pages { return }
   @parts.truncate(@parts.partition_point(part => part.before.pages < pages))
-  @listing = if @parts.last() is some(Part { op, before }) {
-    before.then(pending.listing(op, pending.ops.at(op), pages - before.pages))
+  @block_list = if @parts.last() is some(Part { op, before }) {
+    before.then(pending.block_list_size(op, pending.ops.at(op), pages - before.pages))
   } else {
-    Listing.new()
+    BlockListSize.new()
   }
 }

@@ -2,7 +2,7 @@ import crc
 import ./contents { Write }
 import ./loader { Loader }
 import ./records { Change }
-import ./samples { listing }
+import ./samples { nodes_of }
 import ./table { decode }
 import ./tree { root }
 
@@ -26,7 +26,7 @@ fn Scene.compact(edit self, changes: [(NodeId, Change)]) -> ignorable Size {
   samples.apply(edit @loader, all)
   before = replace(edit @table, Compaction.of(@table, [samples.encode(all)]).table)
   bytes = @table.bytes(0, @table.size)
-  expect listing(decode(bytes).tree) == listing(@loader.tree)
+  expect nodes_of(decode(bytes).tree) == nodes_of(@loader.tree)
   expect @table.crc == crc.crc32c(0, bytes)
   @table.pages.size - @table.pages.common_prefix(before.pages).size
 }

@@ -1,8 +1,8 @@
 // Chooses whose space is reused: that of the pending operation with the fewest pages behind it, and
 // then that of the oldest.
-import ./backlog { Backlog }
 import ./graph { Graph, OpId }
 import ./pending { Pending }
+import ./tallies { Tallies }
 
 pub type Resource = blocks | name_room
 
@@ -19,7 +19,7 @@ Holder is Ordered
 // An operation is queued again whenever its count changes. What's out of date is dropped as it
 // comes up.
 pub type Holders {
-  backlog: Backlog = Backlog.new(),
+  tallies: Tallies = Tallies.new(),
   of_blocks: Heap<Holder> = Heap(),
   of_name_room: Heap<Holder> = Heap(),
 }
@@ -27,34 +27,34 @@ pub type Holders {
 pub fn Holders.new() -> Holders { Holders {} }
 
 // Call this when an operation has been saved.
-pub inline fn Holders.forget(edit self, id: OpId) { @backlog.forget(id) }
+pub inline fn Holders.forget(edit self, id: OpId) { @tallies.forget(id) }
 
-pub fn Holders.note_written_ahead(edit self, id: OpId) { @backlog.note_written_ahead(id) }
+pub fn Holders.note_written_ahead(edit self, id: OpId) { @tallies.note_written_ahead(id) }
 
 pub fn Holders.drop(edit self, ops: [OpId], graph: Graph, has_borrowed: Bool) {
-  @backlog.drop(ops, graph, has_borrowed)
+  @tallies.drop(ops, graph, has_borrowed)
 }
 
-pub fn Holders.note_need(edit self, id: OpId, on: OpId) { @backlog.note_need(id, on) }
+pub fn Holders.note_need(edit self, id: OpId, on: OpId) { @tallies.note_need(id, on) }
 
 // The cheapest holder has just lent its last block. It leaves the queue at once, so that it isn't
 // there twice if a discard gives it some back.
 pub fn Holders.note_blocks_spent(edit self) { @of_blocks.pop((a, b) => a < b) }
 
 pub fn Holders.note_blocks_returned(edit self, op: OpId) {
-  @of_blocks.push(Holder { pages_behind: @backlog.pages_behind(op), op }, (a, b) => a < b)
+  @of_blocks.push(Holder { pages_behind: @tallies.pages_behind(op), op }, (a, b) => a < b)
 }
 
 pub fn Holders.cheapest(edit self, resource: Resource, graph: Graph, pending: Pending) -> OpId {
   claim holds(pending, result, resource)
 
-  changed = @backlog.update(graph, pending)
-  enqueue(edit @of_blocks, :blocks, changed, @backlog, pending)
-  enqueue(edit @of_name_room, :name_room, changed, @backlog, pending)
+  changed = @tallies.update(graph, pending)
+  enqueue(edit @of_blocks, :blocks, changed, @tallies, pending)
+  enqueue(edit @of_name_room, :name_room, changed, @tallies, pending)
   edit queue = if resource is :blocks { @of_blocks } else { @of_name_room }
   loop {
     first = queue.peek() else panic("the rest of what's free is held")
-    if first.is_current(resource, @backlog, pending) { return first.op }
+    if first.is_current(resource, @tallies, pending) { return first.op }
     queue.pop((a, b) => a < b)
   }
 }
@@ -63,20 +63,20 @@ fn enqueue(
   edit queue: Heap<Holder>,
   resource: Resource,
   ops: [OpId],
-  backlog: Backlog,
+  tallies: Tallies,
   pending: Pending,
 ) {
   if queue.size > 2 * pending.ops.size {
-    queue.retain(holder => holder.is_current(resource, backlog, pending), (a, b) => a < b)
+    queue.retain(holder => holder.is_current(resource, tallies, pending), (a, b) => a < b)
   }
 
   for op in ops {
     if holds(pending, op, resource) {
-      queue.push(Holder { pages_behind: backlog.pages_behind(op), op }, (a, b) => a < b)
+      queue.push(Holder { pages_behind: tallies.pages_behind(op), op }, (a, b) => a < b)
     }
   }
 }
 
-fn Holder.is_current(self, resource: Resource, backlog: Backlog, pending: Pending) -> Bool {
-  holds(pending, @op, resource) and backlog.pages_behind(@op) == @pages_behind
+fn Holder.is_current(self, resource: Resource, tallies: Tallies, pending: Pending) -> Bool {
+  holds(pending, @op, resource) and tallies.pages_behind(@op) == @pages_behind
 }

@@ -2,12 +2,12 @@
 //
 // There can be millions, so none owns any memory. Their paths, records and blocks lie in two lists,
 // in the order that they were made.
+import ./block_list_size { BlockListSize, extents_per_mark, marks_of }
 import ./block_map { Moves, moved }
 import ./contents { Outline, Write }
 import ./disk { Block }
 import ./graph { OpId }
 import ./id_list { IdList, cut_to }
-import ./listing { Listing, extents_per_mark, marks_of }
 import ./patch { Patch }
 import ./records { Record, with_write }
 import ./tally { Growth }
@@ -93,7 +93,7 @@ pub type Pending {
   bytes: List<u8> = [],
   blocks: List<Block> = [],
   in_use: Size = 0,  // How many items of those two lists belong to operations that are still here.
-  marks: Map<OpId, List<Listing>> = Map(),  // For the writes whose blocks are scattered.
+  marks: Map<OpId, List<BlockListSize>> = Map(),  // For the writes whose blocks are scattered.
 }
 
 pub fn Pending.new() -> Pending { Pending {} }
@@ -135,7 +135,7 @@ pub inline fn Pending.push(
   }
 }
 
-fn mark(edit all: Map<OpId, List<Listing>>, id: OpId, record: [u8]) {
+fn mark(edit all: Map<OpId, List<BlockListSize>>, id: OpId, record: [u8]) {
   marks = marks_of(record)
   if marks.is_empty() { all.swap_remove(id) } else { all[id] = marks }
 }
@@ -174,8 +174,12 @@ pub inline fn Pending.outline(self, write: Op) -> Outline {
 }
 
 // Measures the first pages that a write places, including any that were written ahead.
-pub fn Pending.listing(self, id: OpId, write: Op, pages: Size) -> Listing {
-  Listing.of(@record(write), pages, if @marks.get(id) is some(marks) { marks[..] } else { [] })
+pub fn Pending.block_list_size(self, id: OpId, write: Op, pages: Size) -> BlockListSize {
+  BlockListSize.of(
+    @record(write),
+    pages,
+    if @marks.get(id) is some(marks) { marks[..] } else { [] },
+  )
 }
 
 // The only file whose bytes it can change. For a rename, that's the one that it replaces.

@@ -23,7 +23,7 @@ pub fn tree_of(all: [Record]) -> Tree {
 }
 
 // Each node's folder, name and contents, whatever its index.
-pub fn listing(tree: Tree) -> Map<NodeId, (NodeId, Text, Contents?)> {
+pub fn nodes_of(tree: Tree) -> Map<NodeId, (NodeId, Text, Contents?)> {
   var found = Map<NodeId, (NodeId, Text, Contents?)>()
   for at, slot in tree.nodes {
     node = slot else continue

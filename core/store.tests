@@ -41,8 +41,8 @@ test "a commit is never found without its pages" (crash: Crash) {
   store.add_file() catch :power_lost { is_done = false }
 
   (found, tree) = Store.mount(store.disk.after_crash(crash))
-  if is_done { expect samples.listing(tree).has(1) }
-  if samples.listing(tree).has(1) { expect found.disk.read(10) == image_of([7]) }
+  if is_done { expect samples.nodes_of(tree).has(1) }
+  if samples.nodes_of(tree).has(1) { expect found.disk.read(10) == image_of([7]) }
 }
 
 test "a tail is in the log or in its block, wherever saving the tree stops" (crash: Crash) {

@@ -20,7 +20,7 @@ fn sample() -> Tree {
 test "a table reads back, and has the size that the totals predict" {
   tree = each(sample(), Tree.new())
   found = decode(encode(tree)).tree
-  expect samples.listing(found) == samples.listing(tree)
+  expect samples.nodes_of(found) == samples.nodes_of(tree)
   expect found.totals == tree.totals and found.next_id == tree.next_id
   expect encode(tree).size == table_size(tree.totals)
 }

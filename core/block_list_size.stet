@@ -9,26 +9,26 @@ data Extent { block: Size = 0, length: Size = 0 }
 
 fn Extent.bytes(self) -> Size { number_size(@length) + number_size(@block) }
 
-pub type Listing {
+pub type BlockListSize {
   pub readonly pages: Size = 0,
   pub readonly bytes: Size = 0,
   first: Extent = Extent {},
   last: Extent = Extent {},
 }
 
-pub fn Listing.new() -> Listing { Listing {} }
+pub fn BlockListSize.new() -> BlockListSize { BlockListSize {} }
 
 // These blocks and then those. The extents where they meet may become one.
-pub inline fn Listing.then(self, next: Listing) -> Listing {
+pub inline fn BlockListSize.then(self, next: BlockListSize) -> BlockListSize {
   if @pages == 0 { return next }
   if next.pages == 0 { return self }
   (pages, bytes) = (@pages + next.pages, @bytes + next.bytes)
   if @last.block + @last.length != next.first.block {
-    return Listing { pages, bytes, first: @first, last: next.last }
+    return BlockListSize { pages, bytes, first: @first, last: next.last }
   }
 
   joined = Extent { block: @last.block, length: @last.length + next.first.length }
-  Listing {
+  BlockListSize {
     pages,
     bytes: bytes + joined.bytes() - @last.bytes() - next.first.bytes(),
     first: if @last.length == @pages { joined } else { @first },
@@ -37,32 +37,33 @@ pub inline fn Listing.then(self, next: Listing) -> Listing {
 }
 
 // Measures the first pages of a write's record, given its marks.
-pub fn Listing.of(record: [u8], pages: Size, marks: [Listing]) -> Listing {
-  var listing = marks.get(marks.partition_point(mark => mark.pages <= pages) - 1) else Listing {}
+pub fn BlockListSize.of(record: [u8], pages: Size, marks: [BlockListSize]) -> BlockListSize {
+  var measured = marks.get(marks.partition_point(mark => mark.pages <= pages) - 1)
+    else BlockListSize {}
   extents = record[records.head_of(record).2..]
-  while listing.pages < pages {
-    listing = listing.then(read_extent(extents[listing.bytes..], most: pages - listing.pages))
+  while measured.pages < pages {
+    measured = measured.then(read_extent(extents[measured.bytes..], most: pages - measured.pages))
   }
 
-  listing
+  measured
 }
 
-pub fn marks_of(record: [u8]) -> List<Listing> {
-  var marks = List<Listing>(), listing = Listing {}
+pub fn marks_of(record: [u8]) -> List<BlockListSize> {
+  var marks = List<BlockListSize>(), measured = BlockListSize {}
   extents = record[records.head_of(record).2..]
   loop {
     for _ in 0..extents_per_mark {
-      if extents[listing.bytes] == 0 { return marks }
-      listing = listing.then(read_extent(extents[listing.bytes..], most: Size.largest()))
+      if extents[measured.bytes] == 0 { return marks }
+      measured = measured.then(read_extent(extents[measured.bytes..], most: Size.largest()))
     }
 
-    marks.push(listing)
+    marks.push(measured)
   }
 }
 
-inline fn read_extent(bytes: [u8], most: Size) -> Listing {
+inline fn read_extent(bytes: [u8], most: Size) -> BlockListSize {
   var at = 0
   length = min(next_number(bytes, edit at), most)
   extent = Extent { block: next_number(bytes, edit at), length }
-  Listing { pages: length, bytes: extent.bytes(), first: extent, last: extent }
+  BlockListSize { pages: length, bytes: extent.bytes(), first: extent, last: extent }
 }

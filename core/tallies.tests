@@ -7,7 +7,7 @@ import ./store { Store }
 import ./workloads { blank_volume }
 import ./write_back { Step, least_budget }
 
-data Scene { live: Live, store: Store, backlog: Backlog = Backlog.new() }
+data Scene { live: Live, store: Store, tallies: Tallies = Tallies.new() }
 
 fn Scene.new(data_blocks: u32) -> Scene {
   layout = Layout { block_count: 105 + data_blocks, log_blocks: 100, name_blocks: 1 }
@@ -15,7 +15,7 @@ fn Scene.new(data_blocks: u32) -> Scene {
   Scene { live, store }
 }
 
-fn Scene.update(edit self) { _ = @backlog.update(@live.graph, @live.pending) }
+fn Scene.update(edit self) { _ = @tallies.update(@live.graph, @live.pending) }
 fn Scene.last_op(self) -> OpId { @live.graph.next_id - 1 }
 
 fn Scene.plan_for(self, id: OpId) -> Plan {
@@ -25,15 +25,15 @@ fn Scene.plan_for(self, id: OpId) -> Plan {
 fn Scene.save(edit self, id: OpId) {
   plan = @plan_for(id)
   plan.carry_out(edit @live, edit @store)
-  for saved in plan.rounds.flat_map(round => round.ops) { @backlog.forget(saved) }
+  for saved in plan.rounds.flat_map(round => round.ops) { @tallies.forget(saved) }
 }
 
 fn Scene.take_step(edit self, extra_budget: Size) {
   step = Step.within(least_budget(@live, @store) + extra_budget, @live, @store)
   step.carry_out(edit @live, edit @store)
-  for saved in step.plan.rounds.flat_map(round => round.ops) { @backlog.forget(saved) }
+  for saved in step.plan.rounds.flat_map(round => round.ops) { @tallies.forget(saved) }
   if step.pages_ahead > 0 and @live.pending.ops.first_key() is some(oldest) {
-    @backlog.note_written_ahead(oldest)
+    @tallies.note_written_ahead(oldest)
   }
 }
 
@@ -41,10 +41,10 @@ fn Scene.discard(edit self, path: Str) {
   before = copy @live.graph
   _ = @live.discard(path)
   dropped = before.needs.keys().filter(id => not @live.graph.needs.has(id))
-  @backlog.drop(dropped, before, has_borrowed: true)
+  @tallies.drop(dropped, before, has_borrowed: true)
   for id in @live.graph.needs.keys() {
     for need in @live.graph.needs.at(id)[before.needs.at(id).size..] {
-      @backlog.note_need(id, need.on)
+      @tallies.note_need(id, need.on)
     }
   }
 }
@@ -93,7 +93,7 @@ fn play<E>(
   for step in 1..=200 {
     scene.act(edit rng, file_count) catch :volume_full {}
     if takes_steps and step % 5 == 0 { scene.take_step(rng.below(3)) }
-    if is_rationed { scene.backlog.spare_recounts = 0 }
+    if is_rationed { scene.tallies.spare_recounts = 0 }
     if step % 2 == 0 { scene.update() }
     if step % 50 == 0 { check(scene) }
   }
@@ -109,7 +109,7 @@ test "no count hides a large write, even when recounts are rationed" (
 ) {
   play(seed, file_count, is_rationed, each(false, true), scene => {
     for id in scene.live.pending.ops.keys() {
-      expect scene.backlog.pages_behind(id) >= scene.largest_write(id)
+      expect scene.tallies.pages_behind(id) >= scene.largest_write(id)
     }
   })
 }
@@ -119,9 +119,9 @@ test "counts that were kept through syncs are the same as new ones" (
   file_count: FileCount,
 ) {
   play(seed, file_count, is_rationed: false, takes_steps: each(false, true), check: scene => {
-    var fresh = Backlog.new()
+    var fresh = Tallies.new()
     for id in fresh.update(scene.live.graph, scene.live.pending) {
-      expect scene.backlog.pages_behind(id) == fresh.pages_behind(id)
+      expect scene.tallies.pages_behind(id) == fresh.pages_behind(id)
     }
   })
 }
@@ -136,12 +136,12 @@ test "a count falls to 0 when the pages behind it are saved, however far back th
   for _ in 0..1000 { scene.live.append(scene.store.disk, "/tmp", "t") }
   scene.live.remove("/tmp")
   scene.update()
-  expect scene.backlog.pages_behind(scene.last_op()) == 49
+  expect scene.tallies.pages_behind(scene.last_op()) == 49
 
   scene.save(upload)
-  scene.backlog.spare_recounts = 0
+  scene.tallies.spare_recounts = 0
   scene.update()
-  expect scene.backlog.pages_behind(scene.last_op()) == 0
+  expect scene.tallies.pages_behind(scene.last_op()) == 0
 }
 
 test "a count that rises after a discard is passed on, even when recounts are rationed" {
@@ -159,10 +159,10 @@ test "a count that rises after a discard is passed on, even when recounts are ra
   scene.live.resize(scene.store.disk, "/tmp", block_size + 1)
   for _ in 0..2 { scene.live.append(scene.store.disk, "/wal", "w") }
   scene.update()
-  expect scene.backlog.pages_behind(scene.last_op()) == 2
+  expect scene.tallies.pages_behind(scene.last_op()) == 2
 
   scene.discard("/tmp")
-  scene.backlog.spare_recounts = 0
+  scene.tallies.spare_recounts = 0
   scene.update()
-  expect scene.backlog.pages_behind(scene.last_op()) == 3
+  expect scene.tallies.pages_behind(scene.last_op()) == 3
 }

@@ -20,7 +20,7 @@ const looks_per_change = 64
 // Those that need it may include some that have been discarded.
 data Entry { tally: Tally, credit: Size, needed_by: List<OpId> = [] }
 
-pub type Backlog {
+pub type Tallies {
   entries: IdList<Entry> = IdList.new(),  // An operation with no writes behind it has none.
   counted_until: OpId = 0,
   outdated: Heap<OpId> = Heap(),
@@ -28,15 +28,15 @@ pub type Backlog {
   spare_recounts: Size = max_spare_recounts,
 }
 
-pub fn Backlog.new() -> Backlog { Backlog {} }
+pub fn Tallies.new() -> Tallies { Tallies {} }
 
 // This is as of the last update.
-pub fn Backlog.pages_behind(self, id: OpId) -> Size {
+pub fn Tallies.pages_behind(self, id: OpId) -> Size {
   if @entries.get(id) is some(entry) { entry.tally.pages() } else { 0 }
 }
 
 // Call this when an operation has been saved.
-pub inline fn Backlog.forget(edit self, id: OpId) {
+pub inline fn Tallies.forget(edit self, id: OpId) {
   if id >= @counted_until { return }
   entry = @entries.remove(id) else return
   @mark_outdated(entry.needed_by)
@@ -45,7 +45,7 @@ pub inline fn Backlog.forget(edit self, id: OpId) {
 
 // Call this when a file's writes are discarded. If they borrowed blocks, what depended on them may
 // no longer depend on a removal or a cut, and then its count can rise.
-pub fn Backlog.drop(edit self, ops: [OpId], graph: Graph, has_borrowed: Bool) {
+pub fn Tallies.drop(edit self, ops: [OpId], graph: Graph, has_borrowed: Bool) {
   for id in reverse ops {
     entry = @entries.remove(id) else continue
     @mark_outdated(entry.needed_by, may_rise: has_borrowed)
@@ -55,7 +55,7 @@ pub fn Backlog.drop(edit self, ops: [OpId], graph: Graph, has_borrowed: Bool) {
   @entries.tidy()
 }
 
-fn Backlog.prune(edit self, id: OpId) {
+fn Tallies.prune(edit self, id: OpId) {
   needed_by = @entries.get(id)?.needed_by else return
   if needed_by.size > 2 * @entries.size {
     @entries.at(id).needed_by = needed_by.filter(other => @entries.has(other))
@@ -63,17 +63,17 @@ fn Backlog.prune(edit self, id: OpId) {
 }
 
 // Call this when an operation that needed a discarded one needs another in its place.
-pub fn Backlog.note_need(edit self, id: OpId, on: OpId) {
+pub fn Tallies.note_need(edit self, id: OpId, on: OpId) {
   if @entries.has(id) and edit @entries.get(on) is some(needed) { needed.needed_by.push(id) }
 }
 
 // Call this when some of an operation's pages have been written ahead.
-pub fn Backlog.note_written_ahead(edit self, id: OpId) {
+pub fn Tallies.note_written_ahead(edit self, id: OpId) {
   if @entries.has(id) { @mark_outdated([id]) }
 }
 
 // Returns the operations that are new since the last update, or whose counts have changed.
-pub fn Backlog.update(edit self, graph: Graph, pending: Pending) -> List<OpId> {
+pub fn Tallies.update(edit self, graph: Graph, pending: Pending) -> List<OpId> {
   var changed = List<OpId>()
 
   // They come from the oldest, so an operation's needs are all done before it.
@@ -89,7 +89,7 @@ pub fn Backlog.update(edit self, graph: Graph, pending: Pending) -> List<OpId> {
   changed
 }
 
-fn Backlog.add(edit self, id: OpId, needs: [Need], pending: Pending) {
+fn Tallies.add(edit self, id: OpId, needs: [Need], pending: Pending) {
   @counted_until = id + 1
   @spare_recounts = min(@spare_recounts + recounts_per_operation, max_spare_recounts)
   tally = @count(id, needs, pending)
@@ -102,7 +102,7 @@ fn Backlog.add(edit self, id: OpId, needs: [Need], pending: Pending) {
 }
 
 // Returns whether its count has changed.
-fn Backlog.recount(edit self, id: OpId, graph: Graph, pending: Pending) -> Bool {
+fn Tallies.recount(edit self, id: OpId, graph: Graph, pending: Pending) -> Bool {
   may_rise = not @may_rise.is_empty() and @may_rise.swap_remove(id)
   credit = @entries.get(id)?.credit else return false  // It's no longer pending.
   is_oldest = pending.ops.first_key() == id            // Then its needs have all been met.
@@ -132,7 +132,7 @@ fn rough_size(tally: Tally, file: NodeId) -> (Int, Int) {
   (tally.pages().bit_width(), tally.pages(without: file).bit_width())
 }
 
-fn Backlog.mark_outdated(edit self, ids: [OpId], may_rise: Bool = false) {
+fn Tallies.mark_outdated(edit self, ids: [OpId], may_rise: Bool = false) {
   for id in ids {
     edit entry = @entries.get(id) else continue
     entry.credit += looks_per_change
@@ -141,7 +141,7 @@ fn Backlog.mark_outdated(edit self, ids: [OpId], may_rise: Bool = false) {
   }
 }
 
-fn Backlog.count(self, id: OpId, needs: [Need], pending: Pending) -> Tally {
+fn Tallies.count(self, id: OpId, needs: [Need], pending: Pending) -> Tally {
   (file, facts) = (pending.node_of(pending.ops.at(id)), pending.facts(id))
   var tally = Tally.new()
   for need in needs {

@@ -8,11 +8,11 @@ fn record_of(blocks: [Block]) -> List<u8> {
   encode([Record { node: 1, change: :write(Write { size: 0, first: 0, blocks }) }])
 }
 
-fn listing_of(blocks: [Block], pages: Size) -> Listing {
-  Listing.of(record_of(blocks), pages, marks_of(record_of(blocks)))
+fn size_of(blocks: [Block], pages: Size) -> BlockListSize {
+  BlockListSize.of(record_of(blocks), pages, marks_of(record_of(blocks)))
 }
 
-test "a listing is as long as in a record, however it's cut or joined" (seed: Int) {
+test "a list of blocks measures what it takes in a record, however it's cut or joined" (seed: Int) {
   var rng = random.new(seed), blocks: List<Block> = [100]
   chance_of_jump = [0.002, 0.3, 1.0][rng.below(3)]
   for i in 0..rng.below(400) {
@@ -20,7 +20,7 @@ test "a listing is as long as in a record, however it's cut or joined" (seed: In
   }
 
   at = rng.below(blocks.size + 1)
-  start = listing_of(blocks, at)
+  start = size_of(blocks, at)
   expect start.pages == at and start.bytes == record_of(blocks[..at]).size - record_of([]).size
-  expect start.then(listing_of(blocks[at..], blocks.size - at)) == listing_of(blocks, blocks.size)
+  expect start.then(size_of(blocks[at..], blocks.size - at)) == size_of(blocks, blocks.size)
 }
