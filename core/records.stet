@@ -165,9 +165,10 @@ pub fn read_own(bytes: [u8], visit: fn(Record)) {
   read_each(bytes, u32.max_value(), visit) catch _ { panic("these records are sound") }
 }
 
+// Visits the write in the record of an append, a write or a resize.
 pub fn with_write(record: [u8], visit: fn(Write)) {
   read_own(record, it => {
-    :write(write) = it.change else panic("only a write reaches a last page")
+    :write(write) = it.change else panic("the record is a write's")
     visit(write)
   })
 }

@@ -114,8 +114,12 @@ fn split_last(path: Str) -> (Str, Str) {
   (path[..start], path[start..end])
 }
 
+// A path begins with a slash, and has no name that's . or .. in it.
 inline fn check_spelling(path: Str) fails Problem {
   if not path.starts_with("/") { fail :bad_path }
+
+  // Both names begin with a dot. Every call comes through here, and searching for the first dot is
+  // quicker than this loop, which a path with none then skips.
   for at in path.find_or_end('.')..path.size {
     if path[at] == '.' and path[at - 1] == '/' and path[at..].cut('/').0 is "." | ".." {
       fail :bad_path
