@@ -6,6 +6,7 @@ part proofs/compaction
 
 import cursor
 import ./contents { Contents, Shape }
+import ./cost { table_cost }
 import ./disk { Block }
 import ./problem { Problem }
 import ./proofs/logged { Logged, Spot, records_in }
@@ -54,7 +55,7 @@ pub fn Compaction.of(table: Table, batches: [[u8]]) -> Compaction fails Problem 
   Compaction { table: out.finish(), with_tails }
 }
 
-pub fn Compaction.writes(self) -> Int { @with_tails.size + @table.pages.size + 1 }
+pub fn Compaction.writes(self) -> Int { table_cost(@table.size, @with_tails.size) }
 
 // The nodes that the records change, apart from those that they create.
 fn changed_entries(batches: [[u8]]) -> Set<NodeId> {

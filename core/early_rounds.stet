@@ -4,13 +4,12 @@
 // that are long gone. Nothing is counted until a sync asks, and then only what has changed since.
 import sorted { SortedMap }
 import ./batch_size { BatchSize }
+import ./cost { LogRoom, count_pages, saved_table_size, table_cost }
 import ./graph { Graph, Need, OpId }
 import ./live { Live }
-import ./log { frame_blocks }
 import ./pending { Op, Pending }
-import ./plan { count_pages, current_pages, is_lender }
-import ./store { Store, table_cost }
-import ./table { table_size }
+import ./plan { current_pages, is_lender }
+import ./store { Store }
 import ./tail_starts { LaterTails }
 import ./tree { NodeId }
 import ./undo { Borrowed }
@@ -253,18 +252,17 @@ pub fn EarlyRounds.update(edit self, take found: Recount, graph: Graph) {
 // that a compaction can have more tails to write, from files that other early rounds change. Once
 // it has reached `enough`, it doesn't go through the log's tails.
 pub fn Recount.least_writes(self, live: Live, store: Store, enough: Int = Size.largest()) -> Int {
-  var writes = 0, room = store.log.capacity - store.log.used, was_compacted = false
-  var size = table_size(live.tree.totals) - live.pending.table_growth
+  var writes = 0, room = LogRoom.of(store.log), was_compacted = false
+  var size = saved_table_size(live.tree, live.pending)
   for cost in reverse @rounds.costs {
     writes += cost.stale_pages
     size += cost.table_growth
-    blocks = frame_blocks(cost.record_bytes)
-    if blocks <= room {
-      writes += blocks
-      room -= blocks
-    } else {
-      writes += table_cost(size, cost.tails)
-      (room, was_compacted) = (store.log.capacity, true)
+    match room.place(cost.record_bytes) {
+      :commit(blocks) => writes += blocks
+      :compaction => {
+        writes += table_cost(size, cost.tails)
+        was_compacted = true
+      }
     }
   }
 

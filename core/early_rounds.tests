@@ -1,6 +1,6 @@
 import random
+import ./cost { tree_cost }
 import ./plan { Plan }
-import ./store { tree_cost }
 import ./workloads { Workload, pick_volume }
 
 const workload = Workload {

@@ -3,15 +3,14 @@
 // A longer run can cost less, so a step has to try many. This gives a plan's count for each without
 // making one, and only reads an operation's record if the run's pages are within the limit.
 import ./batch_size { BatchSize }
+import ./cost { LogRoom, saved_table_size, table_cost }
 import ./graph { OpId }
 import ./live { Live }
-import ./log { frame_blocks }
 import ./page_set { PageSet }
 import ./pending { Op }
 import ./rounds { reuses_since }
 import ./space { has_lent }
-import ./store { Store, table_cost }
-import ./table { table_size }
+import ./store { Store }
 import ./tail_starts { LaterTails }
 
 pub type Forecast {
@@ -36,7 +35,12 @@ pub type Forecast {
 }
 
 // A place between rounds: the operations and writes before it, and the room that's left in the log.
-data Boundary { op_count: Size = 0, writes: Int = 0, room: Int }
+data Boundary {
+  op_count: Size = 0,
+  writes: Int = 0,
+  room: LogRoom,
+  follows_compaction: Bool = false,
+}
 
 data LastRound {
   pages: PageSet = PageSet.new(),
@@ -47,8 +51,8 @@ data LastRound {
 }
 
 pub fn Forecast.new(live: Live, store: Store, limit: Size) -> Forecast {
-  start = Boundary { room: store.log.capacity - store.log.used }
-  saved_size = table_size(live.tree.totals) - live.pending.table_growth
+  start = Boundary { room: LogRoom.of(store.log) }
+  saved_size = saved_table_size(live.tree, live.pending)
   tails = LaterTails.from(live.tail_starts)
   Forecast { limit, begun: start, next: start, table_size: saved_size, tails }
 }
@@ -63,13 +67,13 @@ pub fn Forecast.excess_pages(self) -> Int {
 }
 
 // Adds the next operation. Returns the run's writes, or none if they're over the limit.
-pub fn Forecast.add(edit self, id: OpId, live: Live, store: Store) -> Size? {
+pub fn Forecast.add(edit self, id: OpId, live: Live) -> Size? {
   claim @ops == old @ops + [id]
 
   if @round.has_lender
       and @ops.get(@begun.op_count) is some(first)
       and reuses_since(live.graph, id, first) {
-    @begin_round(id, live, store)
+    @begin_round(id, live)
   }
 
   op = live.pending.ops.at(id)
@@ -77,7 +81,7 @@ pub fn Forecast.add(edit self, id: OpId, live: Live, store: Store) -> Size? {
   @table_size += op.facts.table_growth
   @round.add_pages(id, live, @limit)
   if @has_first_pages and @least_excess > 0 { @count_excess(op, live) }
-  end = @end(live, store)
+  end = @end(live)
 
   // What frees no blocks can wait for the next round, where its pages may be replaced.
   if not live.pending.freed(op).is_empty() { @next = end }
@@ -97,11 +101,11 @@ fn Forecast.count_excess(edit self, last: Op, live: Live) {
   }
 }
 
-fn Forecast.begin_round(edit self, borrower: OpId, live: Live, store: Store) {
+fn Forecast.begin_round(edit self, borrower: OpId, live: Live) {
   (@begun, @round) = (@next, LastRound {})
   @starts.push(@ops.get(@begun.op_count) else borrower)
-  was_compacted = @begun.room == store.log.capacity
-  if was_compacted {
+  if @begun.follows_compaction {
+    // That wrote every tail so far, so the next one only has those of later operations.
     (@tails, @tails_until) = (LaterTails.from_compaction(), @begun.op_count)
   }
 
@@ -131,9 +135,9 @@ fn LastRound.add_pages(edit self, id: OpId, live: Live, limit: Size) {
 }
 
 // Ends the last round here. It stops counting once the writes are sure to be over the limit.
-fn Forecast.end(edit self, live: Live, store: Store) -> Boundary {
+fn Forecast.end(edit self, live: Live) -> Boundary {
   before = @begun.writes + @round.pages.size
-  too_costly = Boundary { op_count: @ops.size, writes: @limit + 1, room: 0 }
+  too_costly = Boundary { op_count: @ops.size, writes: @limit + 1, room: @begun.room }
   if before >= @limit { return too_costly }
 
   for id in @ops[@begun.op_count + @round.record_count..] {
@@ -141,14 +145,14 @@ fn Forecast.end(edit self, live: Live, store: Store) -> Boundary {
     @round.record_count += 1
   }
 
-  blocks = frame_blocks(@round.records.bytes)
-  if blocks <= @begun.room {
-    return Boundary { op_count: @ops.size, writes: before + blocks, room: @begun.room - blocks }
+  var room = @begun.room
+  if room.place(@round.records.bytes) is :commit(blocks) {
+    return Boundary { op_count: @ops.size, writes: before + blocks, room }
   }
 
   if before + table_cost(@table_size, tails: 0) > @limit { return too_costly }
   writes = before + table_cost(@table_size, @count_tails(live))
-  Boundary { op_count: @ops.size, writes, room: store.log.capacity }
+  Boundary { op_count: @ops.size, writes, room, follows_compaction: true }
 }
 
 fn Forecast.count_tails(edit self, live: Live) -> Size {

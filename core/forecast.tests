@@ -20,7 +20,7 @@ test "a forecast is the plan's own count, and no longer run beats its floor" (se
     var forecast = Forecast.new(live, store, limit), floor = 0
     for id in live.pending.ops.keys() {
       floor = max(floor, forecast.floor())
-      predicted = forecast.add(id, live, store)
+      predicted = forecast.add(id, live)
       plan = Plan.in_order(live, store, forecast.ops, forecast.starts)
       expect plan.rounds[1..].map(round => round.ops[0]) == forecast.starts
       if plan.rounds.last()?.ending is some(:compaction(compaction)) {

@@ -2,7 +2,7 @@
 import ./batch { Batch, put_removal, record_with_tail }
 import ./cache { Pages }
 import ./compaction { Compaction }
-import ./disk { Block }
+import ./cost { LogRoom, count_pages, tree_cost }
 import ./early_rounds { Recount }
 import ./graph { Graph, Need, OpId }
 import ./id_list { is_rising }
@@ -12,10 +12,9 @@ import ./pending { Pending }
 import ./problem { Problem }
 import ./rounds { are_apart, is_before, is_in_time }
 import ./space
-import ./store { Store, tree_cost }
+import ./store { Store }
 
-// A commit goes in the log if it fits. Otherwise it's merged with what's saved into a new table,
-// which empties the log and still leaves unrelated operations in memory.
+// How a round's records are saved. Only a checkpoint saves unrelated operations too.
 //
 // Only a plan's first compaction keeps its table. A later one makes it again when its turn comes,
 // and a checkpoint makes one from the live tree, so those hold how many writes that takes.
@@ -100,9 +99,9 @@ pub inline fn commit_alone(edit live: Live, edit store: Store, id: OpId) -> Int?
 
   op = copy live.pending.ops.at(id)
   filled: List<u8>? = if op.facts.omits_tail() { record_with_tail(live, id) } else { none }
-  blocks = frame_blocks(filled?.size else live.pending.record(op).size)
+  var room = LogRoom.of(store.log)
+  :commit(blocks) = room.place(filled?.size else live.pending.record(op).size) else return none
   page_count = live.pending.blocks_of(op).size
-  if blocks > store.log.capacity - store.log.used { return none }
   if blocks + page_count > checkpoint_floor(live) { return none }
 
   var removals = List<u8>()
@@ -202,17 +201,14 @@ fn plan_commits(live: Live, store: Store, take groups: List<List<OpId>>) -> Plan
     result.rounds.count(round => round.ending is :compaction(_)) <= 1
   }
 
-  var plan = Plan { rounds: [] }, room = store.log.capacity - store.log.used
+  var plan = Plan { rounds: [] }, room = LogRoom.of(store.log)
   var newest: Compaction? = none
   for ops in take groups {
     batch = Batch.of(live.pending, ops)
-    blocks = frame_blocks(batch.size())
     page_count = count_pages(live.pending, ops)
-    if blocks <= room {
-      room -= blocks
+    if room.place(batch.size()) is :commit(_) {
       plan.rounds.push(Round { ops, page_count, ending: :commit(batch) })
     } else {
-      room = store.log.capacity
       compaction = plan.compaction(live, store, newest, batch)
       if plan.rounds.any(round => round.ending is :compaction(_)) {
         ending: Ending = :later_compaction(batch, compaction.writes())
@@ -242,29 +238,6 @@ fn Plan.compaction(self, live: Live, store: Store, newest: Compaction?, last: Ba
   if @rounds[at].ending is :compaction(first) { return Compaction.of(first.table, [added[..]]) }
   earlier = newest else panic("the newest compaction is kept")
   Compaction.of(earlier.table, [added[..]])
-}
-
-// A page whose block is freed in the same round is never written.
-pub fn count_pages(pending: Pending, ops: [OpId]) -> Size {
-  var count: Size = 0
-  for id in ops {
-    op = pending.ops.at(id)
-    if op.facts.frees_unsaved { return count_surviving_pages(pending, ops) }
-    count += pending.blocks_of(op).size
-  }
-
-  count
-}
-
-fn count_surviving_pages(pending: Pending, ops: [OpId]) -> Size {
-  var blocks = Set<Block>()
-  for id in ops {
-    op = pending.ops.at(id)
-    for block in pending.freed(op) { blocks.swap_remove(block) }
-    blocks.extend(pending.blocks_of(op))
-  }
-
-  blocks.size
 }
 
 pub fn Plan.writes(self) -> Int {

@@ -11,7 +11,7 @@ import ./log { CommitLog }
 import ./problem { Problem }
 import ./proofs/rows { is_whole }
 import ./replay { Saved }
-import ./table { Table, decode, table_size }
+import ./table { Table, decode }
 import ./tree { Tree }
 
 pub type Store {
@@ -113,11 +113,6 @@ pub fn Store.compact(edit self, take pages: Pages, compaction: Compaction) fails
   for contents in compaction.with_tails { @write_tail(contents) }
   @save_table(compaction.table)
 }
-
-// How many blocks save_tree writes, apart from the pages that it's given.
-pub fn tree_cost(tree: Tree) -> Int { table_cost(table_size(tree.totals), tree.totals.tails) }
-
-pub fn table_cost(size: Size, tails: Size) -> Int { tails + blocks_for(size) + 1 }
 
 pub fn Store.save_tree(edit self, take pages: Pages, tree: Tree) fails Problem {
   claim if succeeds { @last_commit == old @last_commit + 1 and @disk.is_flushed() }

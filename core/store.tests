@@ -1,4 +1,5 @@
 import ./contents { Write }
+import ./cost { tree_cost }
 import ./disk { Crash, image_of, page_of }
 import ./records { Link, Record }
 import ./samples

@@ -59,7 +59,7 @@ pub fn Step.within(budget: Size, live: Live, store: Store, known: Stall? = none)
     )
     invariant best.op_count > 0 or live.pending.ops.is_lowest_from(0, best.next)
 
-    writes = forecast.add(id, live, store)
+    writes = forecast.add(id, live)
     next = live.pending.ops.key_after(id)
     if forecast.floor() > budget { break }
     cost = (writes else continue) + page_count(live, next)
@@ -117,7 +117,7 @@ pub fn least_budget(live: Live, store: Store) -> Size {
 
   var forecast = Forecast.new(live, store, Size.largest()), least: Size? = none
   while next is some(id) and forecast.ops.size < lookahead {
-    writes = forecast.add(id, live, store) else panic("there's no limit")
+    writes = forecast.add(id, live) else panic("there's no limit")
     cheapest = min(least else writes, writes)
     if cheapest <= forecast.floor() { return cheapest }
     (least, next) = (cheapest, live.pending.ops.key_after(id))
