@@ -5,6 +5,7 @@
 
 pub module
 
+import ./core/choice { cheapest_plan, commit_alone }
 import ./core/disk
 import ./core/early_rounds { Recount }
 import ./core/graph
@@ -12,7 +13,7 @@ import ./core/id_list { is_rising }
 import ./core/layout { Layout }
 import ./core/live { Live }
 import ./core/pending
-import ./core/plan { Plan, commit_alone }
+import ./core/plan { Plan }
 import ./core/problem
 import ./core/proofs/history { latest_are_enough }
 import ./core/proofs/things { Reliance }
@@ -255,7 +256,7 @@ fn Volume.needs_of_sync(self, path: Str) -> List<graph.Need> fails Problem {
 fn Volume.plan_sync(self, wanted: [graph.Need]) -> (Plan, Report, Recount?) fails Problem {
   (needed, causes) = @live.graph.needed(wanted)
   var recount: Recount? = none
-  plan = Plan.cheapest(@live, @store, needed, edit recount)
+  plan = cheapest_plan(@live, @store, needed, edit recount)
   summary = report.describe(plan, needed, causes, @live)
   (plan, summary, recount)
 }

@@ -8,7 +8,7 @@ import ./cost { LogRoom, count_pages, saved_table_size, table_cost }
 import ./graph { Graph, Need, OpId }
 import ./live { Live }
 import ./pending { Op, Pending }
-import ./plan { current_pages, is_lender }
+import ./space { is_lender }
 import ./store { Store }
 import ./tail_starts { LaterTails }
 import ./tree { NodeId }
@@ -221,7 +221,7 @@ fn Group.count(edit self, live: Live) {
     tails.add(live.pending, live.pending.ops.at(id), live.tail_starts)
   }
 
-  current = @ops.sum(id => current_pages(live, id))
+  current = @ops.sum(id => live.current_pages(id))
   @has_current_pages = current > 0
   @cost = Cost {
     record_bytes: size.bytes,

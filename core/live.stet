@@ -255,6 +255,11 @@ pub fn Live.read(self, disk: Disk, path: Str, offset: Size, count: Size) -> List
   @cache.read(disk, file, from, to)
 }
 
+// How many of a pending operation's pages are still part of their file.
+pub fn Live.current_pages(self, id: OpId) -> Int {
+  @pending.blocks_of(@pending.ops.at(id)).count(block => @cache.is_current(block, id))
+}
+
 pub fn Live.append(edit self, disk: Disk, path: Str, bytes: [u8]) fails Problem {
   claim if fails and not fails :damaged { identical(self, old self) }
   claim if succeeds and not bytes.is_empty() { @has_written(old self, (old @tree).find(path)) }

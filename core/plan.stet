@@ -1,17 +1,13 @@
-// Decides what a sync will write, and then writes it.
-import ./batch { Batch, put_removal, record_with_tail }
-import ./cache { Pages }
+// Lays out the rounds that will save some operations, and then writes them.
+import ./batch { Batch }
 import ./compaction { Compaction }
 import ./cost { LogRoom, count_pages, tree_cost }
-import ./early_rounds { Recount }
-import ./graph { Graph, Need, OpId }
+import ./graph { Graph, OpId }
 import ./id_list { is_rising }
 import ./live { Live }
 import ./log { frame_blocks }
-import ./pending { Pending }
 import ./problem { Problem }
 import ./rounds { are_apart, is_before, is_in_time }
-import ./space
 import ./store { Store }
 
 // How a round's records are saved. Only a checkpoint saves unrelated operations too.
@@ -43,104 +39,6 @@ pub spec fn Plan.is_sound(self, graph: Graph) -> Bool {
     and is_in_time(graph, @groups())
     and (every at in 0..@rounds.size - 1 { @rounds[at].ending is not :checkpoint(_) })
     and (not @is_checkpoint() or every id: OpId { @has(id) == graph.needs.has(id) })
-}
-
-// No checkpoint writes less than this, so most syncs never look at the other operations.
-fn checkpoint_floor(live: Live) -> Int { live.cache.page_count() + tree_cost(live.tree) }
-
-// A checkpoint would have to save this plan's operations too, so it has at least as many rounds.
-// This is the least that those add to its floor.
-fn Plan.cost_of_rounds(self, live: Live) -> Int {
-  if @rounds.size <= 1 { return 0 }
-
-  // Only a lender, and what it needs, goes before the last round. So if these rounds have every
-  // lender, a checkpoint begins with just the same ones.
-  early = @rounds[..@rounds.size - 1]
-  if early.sum(round => round.ops.count(id => is_lender(live.pending, id)))
-      == live.space.lender_count {
-    return early.sum(round => 1 + round.page_count - round.ops.sum(id => current_pages(live, id)))
-  }
-
-  @rounds[1..].sum(round => 1 + round.ops.sum(id => stale_pages_before(live, id)))
-}
-
-pub fn is_lender(pending: Pending, id: OpId) -> Bool {
-  op = pending.ops.at(id)
-  space.has_lent(op.facts, pending.freed(op))
-}
-
-pub fn current_pages(live: Live, id: OpId) -> Int {
-  live.pending.blocks_of(live.pending.ops.at(id)).count(block => live.cache.is_current(block, id))
-}
-
-// If an operation reuses blocks that its file's last write freed, any plan writes all of that
-// write's pages in an earlier round. This counts those that have since been replaced.
-fn stale_pages_before(live: Live, id: OpId) -> Int {
-  needs = live.graph.needs.at(id)
-  last = needs.first_where(need => need.reason is :contents)?.on else return 0
-  if not needs.has(Need { on: last, reason: :reused_blocks }) { return 0 }
-  op = live.pending.ops.get(last) else return 0
-  live.pending.blocks_of(op).count(block => not live.cache.is_current(block, last))
-}
-
-// Saves an operation that needs no other, without the cost of making a plan, and returns how many
-// writes that took. It does nothing unless a plan would be sure to choose a short commit.
-pub inline fn commit_alone(edit live: Live, edit store: Store, id: OpId) -> Int? fails Problem {
-  proved require live.graph.needs.get(id) is some(needs)
-    and every need in needs { not live.graph.needs.has(need.on) }
-  claim if succeeds and result is none { identical(live, old live) and identical(store, old store) }
-  claim if succeeds and result is not none {
-    live.graph.is_left_of(old live.graph, [id])
-      and store.last_commit == old store.last_commit + 1
-      and store.disk.is_flushed()
-  }
-
-  claim if fails { store.disk.is_off() }
-
-  op = copy live.pending.ops.at(id)
-  filled: List<u8>? = if op.facts.omits_tail() { record_with_tail(live, id) } else { none }
-  var room = LogRoom.of(store.log)
-  :commit(blocks) = room.place(filled?.size else live.pending.record(op).size) else return none
-  page_count = live.pending.blocks_of(op).size
-  if blocks + page_count > checkpoint_floor(live) { return none }
-
-  var removals = List<u8>()
-  put_removal(edit removals, op.facts)
-  pages: Pages = if page_count == 0 { [] } else { live.take_pages(store.disk, [id]) }
-  store.commit(pages, if filled is some(it) { it[..] } else { live.pending.record(op) }, removals)
-  live.retire([id])
-  blocks + page_count
-}
-
-// Saves these operations, or all that are pending if that takes fewer writes. If it has to recount
-// the early rounds, it leaves that in `recount`, for the caller to keep.
-pub fn Plan.cheapest(live: Live, store: Store, ops: [OpId], edit recount: Recount?) -> Plan
-    fails Problem {
-  proved require is_rising(ops) and live.graph.is_closed(ops)
-  claim if succeeds { result.is_sound(live.graph) }
-  claim if succeeds and not result.is_checkpoint() {
-    every id: OpId { result.has(id) == ops.has(id) }
-  }
-
-  claim if succeeds and result.is_checkpoint() {
-    result.writes() < Plan.short(live, store, ops).writes()
-  }
-
-  short = Plan.short(live, store, ops)
-  excess = short.writes() - checkpoint_floor(live)
-  least_rounds = max(live.early_rounds.least_count(), Int(live.space.lender_count > 0))
-  if excess <= least_rounds or excess <= short.cost_of_rounds(live) { return short }
-
-  // If most of what's pending is being saved anyway, it's as quick to plan the checkpoint.
-  if live.pending.ops.size > 2 * ops.size and live.space.lender_count > 0 {
-    found = live.early_rounds.recount(live)
-    is_settled = excess <= found.least_writes(live, store, enough: excess)
-    recount = found
-    if is_settled { return short }
-  }
-
-  full = Plan.full(live, store)
-  if full.writes() < short.writes() { full } else { short }
 }
 
 // Saves every pending operation.

@@ -1,26 +1,18 @@
 import random
 import tasks
 import ./batch_size { BatchSize }
+import ./choice { cheapest_plan }
 import ./disk { block_size }
+import ./early_rounds { Recount }
 import ./layout { Layout }
-import ./workloads { blank_volume, short_plan }
-
-// One file fills all but a block of the volume, so each overwrite reuses the block that the last
-// one freed, and is a round of its own.
-fn nearly_full(layout: Layout) -> (Live, Store) {
-  var (live, store) = blank_volume(layout)
-  live.create("/db", :file)
-  live.resize(store.disk, "/db", (live.space.free_blocks - 1) * block_size)
-  Plan.full(live, store).carry_out(edit live, edit store)
-  (live, store)
-}
+import ./workloads { blank_volume, nearly_full }
 
 test "a sync that compacts a thousand times doesn't keep a thousand tables in memory" {
   tasks.isolated(limits: tasks.Limits { memory: 24 << 20 }, () => {
     var (live, store) = nearly_full(Layout { block_count: 32_768, log_blocks: 1, name_blocks: 1 })
     for i in 0..2000 { live.write(store.disk, "/db", 0, "{i}") }
     var recount: Recount? = none
-    plan = Plan.cheapest(live, store, live.pending.ops.keys(), edit recount)
+    plan = cheapest_plan(live, store, live.pending.ops.keys(), edit recount)
     before = store.disk.traffic.writes
     plan.carry_out(edit live, edit store)
     expect store.disk.traffic.writes == before + plan.writes()
@@ -38,26 +30,6 @@ test "a sync that ends with a later compaction leaves no tail for a checkpoint t
   expect plan.rounds.last()?.ending is some(:later_compaction(_, _))
   plan.carry_out(edit live, edit store)
   expect live.tree.totals.tails == 0 and live.read(store.disk, "/db", 0, 9) == "tail"
-}
-
-test "no checkpoint is cheaper than the floor that a sync is compared with" (seed: Int) {
-  var rng = random.new(seed)
-  var (live, store) = nearly_full(Layout { block_count: 100, log_blocks: 80, name_blocks: 1 })
-  live.resize(store.disk, "/db", (8 + rng.below(4)) * block_size)
-  live.create("/other", :file)
-  for _ in 0..40 {
-    path = if rng.chance(0.5) { "/db" } else { "/other" }
-    for _ in 0..rng.below(6) {
-      at = rng.below(3 * block_size)
-      live.write(store.disk, path, at, rng.bytes(rng.below(2000))) catch :volume_full {}
-    }
-
-    expect live.space.lender_count
-      == live.pending.ops.keys().count(id => is_lender(live.pending, id))
-    short = short_plan(live, store, path)
-    expect checkpoint_floor(live) + short.cost_of_rounds(live) <= Plan.full(live, store).writes()
-    if rng.chance(0.3) { short.carry_out(edit live, edit store) }
-  }
 }
 
 test "a batch's size is known without making it" (seed: Int) {

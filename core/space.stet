@@ -32,6 +32,11 @@ pub type Space {
 // A lender is a pending operation that freed a block which has since been reused.
 pub inline fn has_lent(facts: Facts, freed: [Block]) -> Bool { facts.held_blocks < freed.size }
 
+pub fn is_lender(pending: Pending, id: OpId) -> Bool {
+  op = pending.ops.at(id)
+  has_lent(op.facts, pending.freed(op))
+}
+
 // A file's writes are discarded together, so what they lend each other is never among the loans.
 inline fn is_write_to(pending: Pending, op: Op, file: NodeId) -> Bool {
   op.facts.verb.is_write() and pending.node_of(op) == file

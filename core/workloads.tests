@@ -12,6 +12,16 @@ pub fn blank_volume(layout: Layout) -> (Live, Store) {
   (Live.new(Tree.new(), layout), Store.format(layout))
 }
 
+// One file fills all but a block of the volume, so each overwrite reuses the block that the last
+// one freed, and is a round of its own.
+pub fn nearly_full(layout: Layout) -> (Live, Store) {
+  var (live, store) = blank_volume(layout)
+  live.create("/db", :file)
+  live.resize(store.disk, "/db", (live.space.free_blocks - 1) * block_size)
+  Plan.full(live, store).carry_out(edit live, edit store)
+  (live, store)
+}
+
 // Its log and its data each have one of these numbers of blocks.
 pub fn pick_volume(edit rng: Rng, log_sizes: [u32], data_sizes: [u32]) -> (Live, Store) {
   log_blocks = log_sizes[rng.below(log_sizes.size)]
