@@ -7,10 +7,10 @@ import ./batch_size { BatchSize }
 import ./cost { LogRoom, count_pages, saved_table_size, table_cost }
 import ./graph { Graph, Need, OpId }
 import ./live { Live }
+import ./logged_tails { LaterTails }
 import ./pending { Op, Pending }
 import ./space { is_lender }
 import ./store { Store }
-import ./tail_starts { LaterTails }
 import ./tree { NodeId }
 import ./undo { Borrowed }
 
@@ -218,7 +218,7 @@ fn Group.count(edit self, live: Live) {
   var size = BatchSize.new(), tails = LaterTails.from_compaction()
   for id in @ops {
     size.add(live.pending, id)
-    tails.add(live.pending, live.pending.ops.at(id), live.tail_starts)
+    tails.add(live.pending, live.pending.ops.at(id), live.logged_tails)
   }
 
   current = @ops.sum(id => live.current_pages(id))
@@ -272,7 +272,7 @@ pub fn Recount.least_writes(self, live: Live, store: Store, enough: Int = Size.l
 // The first compaction writes the tails that are in the log now, for files that no round changes.
 fn Recount.untouched_tails(self, live: Live) -> Size {
   recounted = Set.of(@groups.map(((file, _), _) => file))
-  live.tail_starts.count(file => {
+  live.logged_tails.count(file => {
     next = live.early_rounds.groups.iter().at_least((file, 0)).first()
     not recounted.has(file) and next?.key.0 != file
   })

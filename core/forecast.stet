@@ -6,12 +6,12 @@ import ./batch_size { BatchSize }
 import ./cost { LogRoom, saved_table_size, table_cost }
 import ./graph { OpId }
 import ./live { Live }
+import ./logged_tails { LaterTails }
 import ./page_set { PageSet }
 import ./pending { Op }
 import ./rounds { reuses_since }
 import ./space { has_lent }
 import ./store { Store }
-import ./tail_starts { LaterTails }
 
 pub type Forecast {
   limit: Size,
@@ -53,7 +53,7 @@ data LastRound {
 pub fn Forecast.new(live: Live, store: Store, limit: Size) -> Forecast {
   start = Boundary { room: LogRoom.of(store.log) }
   saved_size = saved_table_size(live.tree, live.pending)
-  tails = LaterTails.from(live.tail_starts)
+  tails = LaterTails.from(live.logged_tails)
   Forecast { limit, begun: start, next: start, table_size: saved_size, tails }
 }
 
@@ -157,7 +157,7 @@ fn Forecast.end(edit self, live: Live) -> Boundary {
 
 fn Forecast.count_tails(edit self, live: Live) -> Size {
   for id in @ops[@tails_until..] {
-    @tails.add(live.pending, live.pending.ops.at(id), live.tail_starts)
+    @tails.add(live.pending, live.pending.ops.at(id), live.logged_tails)
   }
 
   @tails_until = @ops.size

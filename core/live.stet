@@ -8,6 +8,7 @@ import ./early_rounds { EarlyRounds, Recount }
 import ./graph { Graph, Need, OpId }
 import ./id_list { is_rising, position }
 import ./layout { Layout }
+import ./logged_tails as tail_starts { LoggedTails }
 import ./pending { Facts, Pending }
 import ./problem { Problem }
 import ./proofs/history {
@@ -19,7 +20,6 @@ import ./rounds { can_go_next }
 import ./saved_ends { SavedEnds }
 import ./space { Space }
 import ./table { block_number_size, entry_size }
-import ./tail_starts { TailStarts }
 import ./tail_versions { TailVersions, tail_change }
 import ./tally { Growth }
 import ./tree { Body, Index, Kind, Place, Tree, last_name }
@@ -33,6 +33,7 @@ pub type Live {
   pub readonly latest: Latest,
   pub readonly cache: Cache,
   pub readonly saved_ends: SavedEnds = SavedEnds.new(),
+  pub readonly logged_tails: LoggedTails,
   pub readonly tail_versions: TailVersions = TailVersions.new(),
   pub readonly early_rounds: EarlyRounds = EarlyRounds.new(),
 
@@ -41,11 +42,6 @@ pub type Live {
   // index is reused, the new file's first write takes it out.
   cut_short: Map<Index, OpId> = Map(),
 
-  // Files that may have a tail that's in the log. Any other file's saved tail is in its block.
-  logged_tails: Set<Index>,
-
-  // Just which files have one, including any whose removal is pending.
-  pub readonly tail_starts: TailStarts,
   pub readonly history: ProofOnly<History> = proof_only(History {}),
 }
   claim every id: OpId { @pending.ops.has(id) == @graph.needs.has(id) }
@@ -69,18 +65,9 @@ spec fn Live.has_written(self, before: Live, node: Index) -> Bool {
 }
 
 pub fn Live.new(take tree: Tree, layout: Layout) -> Live fails Problem {
-  var logged_tails = Set<Index>(), tail_starts = TailStarts.new()
-  for at, slot in tree.nodes {
-    if slot is some(node) and node.body is :file(contents) and not contents.tail.is_empty() {
-      logged_tails.add(at)
-      tail_starts.add(node.id, contents.size - contents.tail.size)
-    }
-  }
-
   Live {
     space: Space.left_by(tree, layout),
-    logged_tails,
-    tail_starts,
+    logged_tails: LoggedTails.found_in(tree),
     tree,
     graph: Graph.new(),
     latest: Latest.new(),
@@ -476,7 +463,7 @@ pub fn Live.discard(edit self, path: Str) -> Size fails Problem {
   @pass_on_needs(undo.borrowed)
   @reclaim(undo.reclaimed)
   @early_rounds.note_dropped(ops, undo.borrowed, @graph, @pending)
-  if not @logged_tails.has(node) { end.tail.clear() }  // A compaction has put it in its block.
+  if not @logged_tails.belongs_in_tree(node) { end.tail.clear() }
   @tree.restore(node, end.size, undo.pages, take end.tail)
   @saved_ends.forget(node)
   @cut_short.swap_remove(node)
@@ -635,13 +622,9 @@ fn Live.retire_one(edit self, id: OpId, round: [OpId]) {
   @graph.remove(id)
   @space.release(id, op.facts, @pending.freed(op))
   @latest.forget_write(id, node)
-  @tail_starts.note_saved(@pending, op)
+  @logged_tails.note_saved(op, @pending, @tree)
   @early_rounds.note_saved(id, op, @pending)
   if op.facts.verb.is_write() {
-    if not @logged_tails.has(node) and @tree.nodes[node]?.id == @pending.node_of(op) {
-      @logged_tails.add(node)
-    }
-
     if @saved_ends.has(node) {
       if @latest.last_write(node) is some(last) and position(round, last) is none {
         omitted = @tail_versions.omitted_by(id, op, @pending, @tree)
@@ -678,17 +661,11 @@ pub fn Live.retire_all(edit self, ops: [OpId]) {
   @tail_versions = TailVersions.new()
   @early_rounds = EarlyRounds.new()
   @cut_short = Map()
-  @logged_tails = Set()
-  @tail_starts = TailStarts.new()
+  @logged_tails = LoggedTails.new()
   for at in 0..@tree.nodes.size { @tree.drop_tail(at) }
 }
 
-// Call this after each compaction, which puts each saved tail in its block.
-pub fn Live.note_compaction(edit self) { @tail_starts = TailStarts.new() }
-
-// Call this too if it was a plan's last round.
-pub fn Live.drop_saved_tails(edit self) {
-  for node in replace(edit @logged_tails, Set()) {
-    if @latest.last_write(node) is none { @tree.drop_tail(node) }
-  }
+// Call this after retiring a round that was saved by a compaction.
+pub fn Live.note_compaction(edit self, ends_plan: Bool) {
+  @logged_tails.note_compaction(ends_plan, edit @tree, @latest)
 }

@@ -182,11 +182,9 @@ pub fn Plan.carry_out(self, edit live: Live, edit store: Store) fails Problem {
     }
 
     if round.ending is :checkpoint(_) { live.retire_all(round.ops) } else { live.retire(round.ops) }
-    if round.ending is :compaction(_) | :later_compaction(_, _) { live.note_compaction() }
-  }
-
-  if @rounds.last()?.ending is some(:compaction(_) | :later_compaction(_, _)) {
-    live.drop_saved_tails()
+    if round.ending is :compaction(_) | :later_compaction(_, _) {
+      live.note_compaction(ends_plan: at == @rounds.size - 1)
+    }
   }
 }
 
