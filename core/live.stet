@@ -25,15 +25,17 @@ import ./tally { Growth }
 import ./tree { Body, Index, Kind, Place, Tree, last_name }
 import ./undo { Borrowed, Undo }
 
+// Each field's default is right for a volume with nothing pending and an empty log. That's what a
+// checkpoint leaves, so it gives them all their defaults again.
 pub type Live {
   pub readonly tree: Tree,
   pub readonly space: Space,
   pub readonly pending: Pending = Pending.new(),
-  pub readonly graph: Graph,
-  pub readonly latest: Latest,
-  pub readonly cache: Cache,
+  pub readonly graph: Graph = Graph.new(),
+  pub readonly latest: Latest = Latest.new(),
+  pub readonly cache: Cache = Cache.new(),
   pub readonly saved_ends: SavedEnds = SavedEnds.new(),
-  pub readonly logged_tails: LoggedTails,
+  pub readonly logged_tails: LoggedTails = LoggedTails.new(),
   pub readonly tail_versions: TailVersions = TailVersions.new(),
   pub readonly early_rounds: EarlyRounds = EarlyRounds.new(),
 
@@ -65,14 +67,7 @@ spec fn Live.has_written(self, before: Live, node: Index) -> Bool {
 }
 
 pub fn Live.new(take tree: Tree, layout: Layout) -> Live fails Problem {
-  Live {
-    space: Space.left_by(tree, layout),
-    logged_tails: LoggedTails.found_in(tree),
-    tree,
-    graph: Graph.new(),
-    latest: Latest.new(),
-    cache: Cache.new(),
-  }
+  Live { space: Space.left_by(tree, layout), logged_tails: LoggedTails.found_in(tree), tree }
 }
 
 // In each of these, nothing can fail once the tree has accepted the change.
@@ -154,9 +149,7 @@ pub fn Live.rename(edit self, from: Str, to: Str) fails Problem {
   }
 
   if occupant is some(other) and @tree.ends_within_page(other) { facts.tail = :replaced }
-  tail = if occupant is some(other) { @tail_versions.at_risk(@tree.node(other)) } else { none }
-  @tree.move(node, place, edit freed)
-  if take tail is some(lost) { @tail_versions.keep(lost) }
+  @tail_versions.keep_through(edit @tree, occupant, (edit it) => it.move(node, place, edit freed))
   facts.table_growth = growth - freed.size * block_number_size
   @space.take_name_room(max(growth, 0), @graph, edit @pending, edit needs)
   record = Record { node: @tree.node(node).id, change: :move(@link(place)) }
@@ -202,9 +195,7 @@ pub fn Live.remove(edit self, path: Str) fails Problem {
   var facts = Facts { verb: :remove, node, vacated_folder: vacated.folder, held_name_room }
   if @tree.ends_within_page(node) { facts.tail = :replaced }
   var freed = List<Block>()
-  tail = @tail_versions.at_risk(@tree.node(node))
-  @tree.remove(node, edit freed)
-  if take tail is some(lost) { @tail_versions.keep(lost) }
+  @tail_versions.keep_through(edit @tree, node, (edit it) => it.remove(node, edit freed))
 
   facts.table_growth = -held_name_room - freed.size * block_number_size
   needs = @latest.needs_of_removal(node)
@@ -342,14 +333,12 @@ fn Live.change_contents(
   file = @tree.contents(call.node)
   end = @saved_ends.at_risk(@graph.next_id, call.node, file, write)
   facts.tail = tail_change(write, file.size)
-  tail = if write.only_adds_to(file.size) {
-    none
-  } else {
-    @tail_versions.at_risk(@tree.node(call.node))
-  }
-
-  @tree.write(call.node, write, edit freed)
-  if take tail is some(lost) { @tail_versions.keep(lost) }
+  at_risk: Index? = if write.only_adds_to(file.size) { none } else { call.node }
+  @tail_versions.keep_through(
+    edit @tree,
+    at_risk,
+    (edit it) => it.write(call.node, write, edit freed),
+  )
   if take end is some(kept) { @saved_ends.keep(call.node, kept) }
   facts.table_growth = (@tree.totals.blocks - blocks_before) * block_number_size
   facts.growth = Growth {
@@ -653,15 +642,8 @@ pub fn Live.retire_all(edit self, ops: [OpId]) {
   claim every id: OpId { not @graph.needs.has(id) }
 
   @space.release_all(ops, @pending)
-  @pending = Pending.new()
-  @graph.clear()
-  @latest = Latest.new()
-  @cache = Cache.new()
-  @saved_ends = SavedEnds.new()
-  @tail_versions = TailVersions.new()
-  @early_rounds = EarlyRounds.new()
-  @cut_short = Map()
-  @logged_tails = LoggedTails.new()
+  @graph.clear()  // It still has the next operation's number.
+  self = Live { tree: @tree, space: @space, graph: @graph, history: @history }
   for at in 0..@tree.nodes.size { @tree.drop_tail(at) }
 }
 

@@ -8,7 +8,8 @@ import ./contents { Write }
 import ./disk { block_size }
 import ./graph { OpId }
 import ./pending { Op, Pending, TailChange }
-import ./tree { Node, NodeId, Tree }
+import ./problem { Problem }
+import ./tree { Index, Node, NodeId, Tree }
 
 // A tail up to this size stays in its record, since its changes would take about as much memory.
 const short_tail_size = 64
@@ -44,17 +45,30 @@ pub fn TailVersions.new() -> TailVersions { TailVersions {} }
 // Call this when a write has given the file a tail that its record leaves out.
 pub fn TailVersions.add(edit self, file: NodeId, op: OpId) { @in_file[file] = op }
 
+// Makes a change to the tree that may take this node's tail, and keeps the tail if a write needs
+// it. If the change is refused, nothing is kept.
+pub inline fn TailVersions.keep_through(
+  edit self,
+  edit tree: Tree,
+  node: Index?,
+  change: fn(edit Tree) fails Problem,
+) fails Problem {
+  tail = if node is some(at) { @at_risk(tree.node(at)) } else { none }
+  change(edit tree)
+  if take tail is some(lost) { @keep(lost) }
+}
+
 // A write's tail, and any bytes that were appended to it.
-pub data Tail { file: NodeId, op: OpId, bytes: List<u8> }
+data Tail { file: NodeId, op: OpId, bytes: List<u8> }
 
 // Returns what has to be kept if the node is removed, or its tail changes other than by growing.
-pub inline fn TailVersions.at_risk(self, node: Node) -> Tail? {
+inline fn TailVersions.at_risk(self, node: Node) -> Tail? {
   if @in_file.is_empty() { return none }
   :file(contents) = node.body else return none
   Tail { file: node.id, op: try @in_file.get(node.id), bytes: contents.tail }
 }
 
-pub fn TailVersions.keep(edit self, take tail: Tail) {
+fn TailVersions.keep(edit self, take tail: Tail) {
   var Tail { file, op, bytes } = take tail
   bytes.reserve_exact(word_size)
   bytes.grow_to(bytes.size.round_up(word_size), 0)
