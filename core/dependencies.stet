@@ -19,6 +19,9 @@ data Changes { list: List<Entry> = [], vacated: Map<Text, Size> = Map() }
 data Entry { op: OpId, holder: Holder }
 type Holder = node(Index) | vacated(Box<Text>)
 
+// What an operation does to its node. A move is from one place to another, and may replace a node.
+pub type Act = create(Place, Kind) | write | move(Place, Place, Index?) | remove(Place)
+
 pub fn Latest.new() -> Latest { Latest {} }
 
 pub inline fn Latest.last_write(self, node: Index) -> OpId? { @nodes.get(node)?.contents }
@@ -205,16 +208,27 @@ pub spec fn Latest.follows(self, before: Latest, effect: Effect, relied: [Thing]
     }
 }
 
-// These note a new operation.
+// Call this for each new operation.
+pub inline fn Latest.note(edit self, op: OpId, node: Index, act: Act) {
+  proved require @is_sound()
+  claim @follows(old self, Effect.of(op, node, act), Reliance.of(node, act).things)
 
-pub inline fn Latest.note_write(edit self, op: OpId, node: Index) {
+  match act {
+    :create(place, kind) => @note_create(op, node, place, kind)
+    :write => @note_write(op, node)
+    :move(from, to, replaced) => @note_move(op, node, from, to, replaced)
+    :remove(from) => @note_removal(op, node, from)
+  }
+}
+
+inline fn Latest.note_write(edit self, op: OpId, node: Index) {
   proved require @is_sound()
   claim @follows(old self, Effect.of_write(op, node), Reliance.of_write(node).things)
 
   @marks(node).contents = op
 }
 
-pub fn Latest.note_create(edit self, op: OpId, node: Index, place: Place, kind: Kind) {
+fn Latest.note_create(edit self, op: OpId, node: Index, place: Place, kind: Kind) {
   proved require @is_sound()
   claim @follows(
     old self,
@@ -226,14 +240,7 @@ pub fn Latest.note_create(edit self, op: OpId, node: Index, place: Place, kind: 
   @note_arrival(op, node, place, none)
 }
 
-pub fn Latest.note_move(
-  edit self,
-  op: OpId,
-  node: Index,
-  from: Place,
-  to: Place,
-  replaced: Index?,
-) {
+fn Latest.note_move(edit self, op: OpId, node: Index, from: Place, to: Place, replaced: Index?) {
   require from != to, replaced != node, replaced != from.folder, replaced != to.folder
   proved require @is_sound()
   claim @follows(
@@ -246,7 +253,7 @@ pub fn Latest.note_move(
   @note_arrival(op, node, to, replaced)
 }
 
-pub fn Latest.note_removal(edit self, op: OpId, node: Index, from: Place) {
+fn Latest.note_removal(edit self, op: OpId, node: Index, from: Place) {
   require node != from.folder
   proved require @is_sound()
   claim @follows(old self, Effect.of_removal(op, node, from), Reliance.of_removal(node).things)

@@ -2,7 +2,7 @@
 import ./block_map { Moves }
 import ./cache { Cache, Collected, Pages, read_saved }
 import ./contents { Write }
-import ./dependencies { Latest }
+import ./dependencies { Act, Latest }
 import ./disk { Block, Disk, block_size, blocks_for }
 import ./early_rounds { EarlyRounds, Recount }
 import ./graph { Graph, Need, OpId }
@@ -54,6 +54,14 @@ spec fn Live.books(self) -> Books {
   Books { history: @history, graph: @graph, latest: @latest, pending: @pending, tree: @tree }
 }
 
+// The same operations are pending, and they have the same needs and history.
+spec fn Live.has_same_ops(self, before: Live) -> Bool {
+  identical(@graph, before.graph)
+    and identical(@latest, before.latest)
+    and @history == before.history
+    and @pending.has_same_ops(before.pending)
+}
+
 // There is one new operation, which has this effect, and the right needs for what it relies on.
 spec fn Live.has_recorded(self, before: Live, reliance: Reliance, effect: Effect) -> Bool {
   @history == before.history.after(effect)
@@ -87,29 +95,16 @@ pub fn Live.create(edit self, path: Str, kind: Kind) fails Problem {
   place = @tree.place_of(path)
   room = entry_size + place.name.size
   if room > @space.free_name_room and @tree.occupant(place) is none { fail :names_full }
-  var needs = @latest.needs_of_create(@tree, place)
-  spec own = needs
+  needs = @latest.needs_of_create(@tree, place)
   record = Record { node: @tree.next_id, change: :create(@link(place), kind) }
   node = @tree.add(record.node, place, Body.empty(kind))
   @saved_ends.forget(node)
 
-  @space.take_name_room(room, @graph, edit @pending, edit needs)
+  var reuses = List<Need>()
+  @space.take_name_room(room, @graph, edit @pending, edit reuses)
   var facts = Facts { verb: if kind is :file { :create } else { :make_folder }, node }
   facts.table_growth = room
-  op = @add(edit facts, path, record, needs, [], [], [])
-  @latest.note_create(op, node, place, kind)
-
-  spec effect = Effect.of_create(op, node, place, kind)
-  proof effect_is_right((old self).books(), @graph, @latest, Reliance.of_create(place), effect, own)
-  proof effect_keeps_lines(
-    (old self).books(),
-    @graph,
-    @latest,
-    @pending,
-    Reliance.of_create(place),
-    effect,
-  )
-  @history = proof_only(@history.after(effect))
+  @add(proof_only(old self), :create(place, kind), edit facts, path, record, needs, reuses)
 }
 
 pub fn Live.rename(edit self, from: Str, to: Str) fails Problem {
@@ -137,8 +132,8 @@ pub fn Live.rename(edit self, from: Str, to: Str) fails Problem {
     fail :names_full
   }
 
-  var needs = @latest.needs_of_move(@tree, node, place, occupant), freed = List<Block>()
-  spec own = needs
+  needs = @latest.needs_of_move(@tree, node, place, occupant)
+  var freed = List<Block>(), reuses = List<Need>()
   var facts = Facts {
     verb: :rename,
     node,
@@ -151,29 +146,10 @@ pub fn Live.rename(edit self, from: Str, to: Str) fails Problem {
   if occupant is some(other) and @tree.ends_within_page(other) { facts.tail = :replaced }
   @tail_versions.keep_through(edit @tree, occupant, (edit it) => it.move(node, place, edit freed))
   facts.table_growth = growth - freed.size * block_number_size
-  @space.take_name_room(max(growth, 0), @graph, edit @pending, edit needs)
+  @space.take_name_room(max(growth, 0), @graph, edit @pending, edit reuses)
   record = Record { node: @tree.node(node).id, change: :move(@link(place)) }
-  op = @add(edit facts, from + to, record, needs, [], [], freed)
-  @latest.note_move(op, node, vacated, place, occupant)
-
-  spec effect = Effect.of_move(op, node, vacated, place, occupant)
-  proof effect_is_right(
-    (old self).books(),
-    @graph,
-    @latest,
-    Reliance.of_move(node, place, occupant),
-    effect,
-    own,
-  )
-  proof effect_keeps_lines(
-    (old self).books(),
-    @graph,
-    @latest,
-    @pending,
-    Reliance.of_move(node, place, occupant),
-    effect,
-  )
-  @history = proof_only(@history.after(effect))
+  act = Act.move(vacated, place, occupant)
+  @add(proof_only(old self), act, edit facts, from + to, record, needs, reuses, freed)
 }
 
 pub fn Live.remove(edit self, path: Str) fails Problem {
@@ -199,21 +175,7 @@ pub fn Live.remove(edit self, path: Str) fails Problem {
 
   facts.table_growth = -held_name_room - freed.size * block_number_size
   needs = @latest.needs_of_removal(node)
-  spec own = needs
-  op = @add(edit facts, path, record, needs, [], [], freed)
-  @latest.note_removal(op, node, vacated)
-
-  spec effect = Effect.of_removal(op, node, vacated)
-  proof effect_is_right((old self).books(), @graph, @latest, Reliance.of_removal(node), effect, own)
-  proof effect_keeps_lines(
-    (old self).books(),
-    @graph,
-    @latest,
-    @pending,
-    Reliance.of_removal(node),
-    effect,
-  )
-  @history = proof_only(@history.after(effect))
+  @add(proof_only(old self), :remove(vacated), edit facts, path, record, needs, freed: freed)
 }
 
 fn Live.link(self, place: Place) -> Link {
@@ -326,9 +288,8 @@ fn Live.change_contents(
   claim if fails { identical(self, old self) }
   claim if succeeds { @has_written(old self, call.node) }
 
-  var facts = call, needs = @latest.needs_of_write(call.node), freed = List<Block>()
-  spec own = needs
-  if not reuses.is_empty() { needs.extend(reuses) }
+  needs = @latest.needs_of_write(call.node)
+  var facts = call, freed = List<Block>()
   blocks_before = @tree.totals.blocks
   file = @tree.contents(call.node)
   end = @saved_ends.at_risk(@graph.next_id, call.node, file, write)
@@ -351,57 +312,47 @@ fn Live.change_contents(
 
   recorded = Write { ..write, tail: if facts.omits_tail() { [] } else { write.tail } }
   record = Record { node: @tree.node(call.node).id, change: :write(recorded) }
-  op = @add(edit facts, path, record, needs, patches, blocks, freed)
+  op = @add(
+    proof_only(old self),
+    :write,
+    edit facts,
+    path,
+    record,
+    needs,
+    reuses,
+    freed,
+    blocks,
+    patches,
+  )
   if facts.omits_tail() { @tail_versions.add(record.node, op) }
-  @latest.note_write(op, call.node)
-
-  spec effect = Effect.of_write(op, call.node)
-  proof effect_is_right(
-    (old self).books(),
-    @graph,
-    @latest,
-    Reliance.of_write(call.node),
-    effect,
-    own,
-  )
-  proof effect_keeps_lines(
-    (old self).books(),
-    @graph,
-    @latest,
-    @pending,
-    Reliance.of_write(call.node),
-    effect,
-  )
-  @history = proof_only(@history.after(effect))
   op
 }
 
+// Makes an operation pending, once the tree has accepted it. It needs the latest operations for all
+// that it relies on, as of before the call, and those whose space it reuses. The blocks are those
+// that it has whole pages for.
 inline fn Live.add(
   edit self,
+  before: ProofOnly<Live>,
+  act: Act,
   edit facts: Facts,
   paths: Str,
   record: Record,
   take needs: List<Need>,
-  patches: [u8],
-  blocks: [Block],
-  freed: [Block],
-) -> OpId {
-  claim result == old @graph.next_id
-    and @graph.has_added(old @graph)
-    and @graph.needs.get(result) == some(old needs)
-  claim every id: OpId {
-    @pending.is_write(id)
-      == if id == result { (old facts.verb).is_write() } else { (old @pending).is_write(id) }
-  }
+  reuses: [Need] = [],
+  freed: [Block] = [],
+  blocks: [Block] = [],
+  patches: [u8] = [],
+) -> ignorable OpId {
+  spec reliance = Reliance.of(old facts.node, act)
+  spec effect = Effect.of(before.graph.next_id, old facts.node, act)
+  proved require @has_same_ops(before) and facts.verb.is_write() == (act is :write)
+  proved require @latest.are_needs(before.tree, reliance, needs) and are_reuses(reuses)
+  proved require act is not :write or needs == @latest.needs_of_write(facts.node)
+  claim result == effect.op and @has_recorded(before, reliance, effect)
+  claim identical(@tree, old @tree)
 
-  claim identical(self, Live {
-    ..old self,
-    graph: @graph,
-    space: @space,
-    pending: @pending,
-    cache: @cache,
-  })
-
+  if not reuses.is_empty() { needs.extend(reuses) }
   facts.held_blocks = u32(freed.size)
   facts.frees_unsaved = not patches.is_empty()
   for block in freed {
@@ -419,6 +370,11 @@ inline fn Live.add(
     blocks,
     freed,
   )
+  @latest.note(op, facts.node, act)
+
+  proof effect_is_right(before.books(), @graph, @latest, reliance, effect, old needs)
+  proof effect_keeps_lines(before.books(), @graph, @latest, @pending, reliance, effect)
+  @history = proof_only(@history.after(effect))
   op
 }
 

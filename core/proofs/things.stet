@@ -1,4 +1,5 @@
 // What operations change and rely on, for the claims about dependencies. None of this runs.
+import ../dependencies { Act }
 import ../graph { OpId }
 import ../tree { Index, Kind, Place, Tree, root }
 
@@ -18,6 +19,15 @@ pub spec fn Thing.node(self) -> Index {
 
 // Something relies on these things, and on where the folder is, and each folder above it.
 pub spec data Reliance { things: List<Thing>, folder: Index = root }
+
+pub spec fn Reliance.of(node: Index, act: Act) -> Reliance {
+  match act {
+    :create(place, _) => Reliance.of_create(place)
+    :write => Reliance.of_write(node)
+    :move(_, to, replaced) => Reliance.of_move(node, to, replaced)
+    :remove(_) => Reliance.of_removal(node)
+  }
+}
 
 pub spec fn Reliance.of_create(place: Place) -> Reliance {
   Reliance { things: [vacancy(place)], folder: place.folder }
@@ -51,6 +61,15 @@ pub spec data Effect {
 
 pub spec fn Effect.ends(self, thing: Thing) -> Bool {
   @voided.has(thing) or @removed == thing.node()
+}
+
+pub spec fn Effect.of(op: OpId, node: Index, act: Act) -> Effect {
+  match act {
+    :create(place, kind) => Effect.of_create(op, node, place, kind)
+    :write => Effect.of_write(op, node)
+    :move(from, to, replaced) => Effect.of_move(op, node, from, to, replaced)
+    :remove(from) => Effect.of_removal(op, node, from)
+  }
 }
 
 pub spec fn Effect.of_create(op: OpId, node: Index, place: Place, kind: Kind) -> Effect {
