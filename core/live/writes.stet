@@ -94,7 +94,6 @@ fn Live.change_contents(
   claim if fails { identical(self, old self) }
   claim if succeeds { @has_written(old self, call.node) }
 
-  needs = @latest.needs_of_write(call.node)
   var facts = call, freed = List<Block>()
   blocks_before = @tree.totals.blocks
   file = @tree.contents(call.node)
@@ -118,6 +117,7 @@ fn Live.change_contents(
 
   recorded = Write { ..write, tail: if facts.omits_tail() { [] } else { write.tail } }
   record = Record { node: @tree.node(call.node).id, change: :write(recorded) }
+  needs = @latest.needs_of_write(call.node)
   op = @add(
     proof_only(old self),
     :write,
