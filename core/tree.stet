@@ -257,3 +257,8 @@ pub fn Tree.drop_tail(edit self, at: Index) {
     contents.tail = []
   }
 }
+
+// The same, for every file.
+pub fn Tree.drop_tails(edit self) {
+  for at in 0..@nodes.size { @drop_tail(at) }
+}

@@ -86,10 +86,10 @@ pub fn Live.retire_all(edit self, ops: [OpId]) {
   proved require every id: OpId { ops.has(id) == @graph.needs.has(id) }
   claim every id: OpId { not @graph.needs.has(id) }
 
+  @tree.drop_tails()
   @space.release_all(ops, @pending)
   @graph.clear()  // It still has the next operation's number.
   self = Live { tree: @tree, space: @space, graph: @graph, history: @history }
-  for at in 0..@tree.nodes.size { @tree.drop_tail(at) }
 }
 
 // Call this after retiring a round that was saved by a compaction.
