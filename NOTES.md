@@ -19,7 +19,7 @@ README.md explains the terms that are used here.
 ## Other rules
 Names and files:
 - Paths begin with `/`. Spare slashes are ignored, the names `.` and `..` are refused, and names are compared byte for byte.
-- A name has no limit of its own, but all names share the room that the volume was formatted with.
+- A name has no limit of its own, apart from the room for names that the volume was formatted with.
 - There are no links, open handles or sparse files. A gap in a file is zeros, and takes blocks.
 
 Operations:
@@ -42,6 +42,6 @@ What a crash can find:
 The disk:
 - In a crash, each sector of 512 bytes is written whole or not at all.
 - A torn commit is told by a 32-bit XXH32, so about one in four billion would pass for whole. It's no defense against bytes that were chosen to collide.
-- A mount fails with `:damaged` if the format isn't version 2, if the header or the table is damaged, or if a damaged commit has another after it. It also fails if damage raises the number of any commit in the log past the next one. A damaged last commit looks like a torn one, and is dropped. Data blocks have no checksums.
+- A mount fails with `:damaged` if the format isn't version 2, if the header or the table is damaged, or if a damaged commit has another after it. It also fails if damage raises the number of any commit in the log past the next one.
 - A table's entries are in no fixed order, except that each comes after its folder's.
-- A compaction writes every saved tail to its block. If an append's first page has been written ahead there, that leaves the page as it is.
+- If an append's first page has been written ahead, a compaction still writes the file's saved tail to that block, and leaves the page as it is.

@@ -2,6 +2,21 @@
 //
 // Few volumes run out of unused space, so nothing is counted until someone asks. Saving one
 // operation can lower a million tallies, so recounts are rationed, and a tally can be too high.
+//
+// A count is never less than the whole pages that any one file would write in one round, but it can
+// be wrong in these ways:
+// - Overwrites. A page counts each time that it's written, up to the size of its file, though one
+//   write may do. If a file is written in several rounds, some of those can be missed.
+// - Cuts. The pages that a cut keeps can count though they're on the disk, if the file had others
+//   pending. Those that were written ahead don't.
+// - Records. The log's own blocks don't count, however many operations and rounds there are. A
+//   file's last, partial page only counts if the file had no other page pending.
+// - More than 8 files. Only the largest are kept apart. Of the rest that are saved in one round,
+//   all but one can be missed. They can also count more than once, or after they've been removed.
+// - Very many dependents. If syncs or steps keep lowering the counts of thousands of operations,
+//   small drops aren't passed on, so some pages that have been written still count. An operation
+//   that directly needs more than 64 others can lag in the same way, and so can those that depend
+//   on it.
 import ./graph { Graph, Need, OpId }
 import ./id_list { IdList }
 import ./pending { Pending }
