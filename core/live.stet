@@ -117,7 +117,20 @@ inline fn Live.add(
   proved require @latest.are_needs(before.tree, reliance, needs) and are_reuses(reuses)
   proved require act is not :write or needs == @latest.needs_of_write(facts.node)
   claim result == effect.op and @has_recorded(before, reliance, effect)
-  claim identical(@tree, old @tree)
+  claim @graph.needs.get(result) == some(old needs + reuses)
+  claim every id: OpId {
+    @pending.is_write(id) == if id == result { act is :write } else { (old @pending).is_write(id) }
+  }
+
+  claim identical(self, Live {
+    ..old self,
+    graph: @graph,
+    space: @space,
+    pending: @pending,
+    cache: @cache,
+    latest: @latest,
+    history: @history,
+  })
 
   if not reuses.is_empty() { needs.extend(reuses) }
   facts.held_blocks = u32(freed.size)
