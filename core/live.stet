@@ -31,7 +31,7 @@ import ./tree { Body, Index, Kind, Place, Tree, last_name }
 import ./undo { Borrowed, Undo }
 
 // Each field's default is right for a volume with nothing pending and an empty log. That's what a
-// checkpoint leaves, so it gives them all their defaults again.
+// checkpoint leaves, so retire_all resets every field that it doesn't name.
 pub type Live {
   pub readonly tree: Tree,
   pub readonly space: Space,
